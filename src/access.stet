@@ -1,0 +1,28 @@
+// Who may do what. Anyone can open an account, but it gives them nothing until the administrator
+// gives them a job. Everyone who has a job may read everything.
+import error
+import server/http
+import server/verbs
+import ./state { database }
+
+pub const admin_role = 1
+
+// The administrator, who gives out jobs.
+pub type Admin = http.Staff<Text>
+
+// A caller who may read the company's data.
+pub check Reader {}
+
+pub Reader is verbs.Caller<Text> {
+  checks = ["has a job or is the administrator"]
+  may_write = false
+
+  fn admit(take by: http.SignedIn<Text>, _given: (), edit _tx: verbs.NoDatabase) -> Reader {
+    if by.role < admin_role and not database.state().staff.has(by.id) { fail no_job() }
+    Reader {}
+  }
+}
+
+fn no_job() -> error.Error {
+  error.forbidden("The administrator hasn't given you a job.", code: "no_job")
+}

@@ -1,0 +1,18 @@
+// These tests break each rule in `State.rules` on purpose. The routes never do, so nothing else
+// would notice if a rule were weakened or removed.
+
+// Returns the name of the first rule that the edit breaks, or "" if it's allowed.
+fn broken_rule(before: State, user_id: Str, make_edit: fn(edit State)) -> Text {
+  role = if user_id == "admin" { access.admin_role } else { 0 }
+  var after = copy before, tx = saved_state.fake_tx(user_id, Moment.epoch(), role)
+  make_edit(edit after)
+  saved_state.run_rules(before, after, edit tx)
+  if tx.broken_rule is some(rule) { "{rule.text()}" } else { "" }
+}
+
+test "only the administrator gives out jobs" {
+  vera = Person { name: "vera", job: :veterinarian }
+  expect broken_rule(State {}, "admin", state => state.staff.put("vera", vera)) == ""
+  expect broken_rule(State {}, "vera", state => state.staff.put("vera", vera))
+    == "only the administrator gives out jobs"
+}
