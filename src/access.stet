@@ -7,7 +7,7 @@ import ./state { database }
 
 pub const admin_role = 1
 
-// The administrator, who gives out jobs.
+// The administrator, who gives out jobs and sets up fjords, sites and pens.
 pub type Admin = http.Staff<Text>
 
 // A caller who may read the company's data.

@@ -11,10 +11,12 @@ import server/members
 import server/saved_state
 import ./access
 import ./routes/accounts
+import ./routes/places
 import ./state { database }
 
 fn add_routes(edit router: http.Router<Text>) {
   accounts.add_routes(edit router)
+  places.add_routes(edit router)
   router.health("/healthz", () => true)
 }
 

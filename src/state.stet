@@ -2,10 +2,20 @@
 import server/saved_state { Tx }
 import server/store
 import ./access
+import ./farm { Fjord, Pen, Site }
 import ./staff { Person }
+
+pub data PenIndexes { site: store.Index<Text> }
+
+pub PenIndexes is store.Indexes<Text, Pen> {
+  fn add_keys(edit self, _id: Text, pen: Pen) { @site.add(pen.site) }
+}
 
 pub type State {
   pub staff: store.Table<Text, Person> = store.Table(),  // by account id
+  pub fjords: store.Table<Text, Fjord> = store.Table(),
+  pub sites: store.Table<Text, Site> = store.Table(),
+  pub pens: store.Table<Text, Pen, store.InMemory, PenIndexes> = store.Table(),
 }
 
 pub State is store.Tables
@@ -18,10 +28,15 @@ pub State is saved_state.Stored {
   // This runs after every change, whichever route made it. If a rule is broken, nothing is saved.
   fn rules(before: State, after: State, edit tx: Tx) {
     // A new table won't compile until it's listed here.
-    State { staff } = after
+    State { staff, fjords, sites, pens } = after
 
     is_admin = tx.role >= access.admin_role
     only_admin_appoints = staff.all_changes(before.staff, (_, _, _) => is_admin)
     tx.guard_rule("only the administrator gives out jobs", only_admin_appoints)
+
+    only_admin_sets_limits = fjords.all_changes(before.fjords, (_, _, _) => is_admin)
+      and sites.all_changes(before.sites, (_, _, _) => is_admin)
+      and pens.all_new_values(before.pens, pen => pen.limit_kg, _ => is_admin)
+    tx.guard_rule("only the administrator sets limits and empty periods", only_admin_sets_limits)
   }
 }

@@ -16,3 +16,14 @@ test "only the administrator gives out jobs" {
   expect broken_rule(State {}, "vera", state => state.staff.put("vera", vera))
     == "only the administrator gives out jobs"
 }
+
+test "only the administrator sets limits and empty periods" {
+  rule = "only the administrator sets limits and empty periods"
+  user = each("admin", "paul")
+  expected = if user == "admin" { "" } else { rule }
+  (fjord, site) = (Fjord { empty_periods: [] }, Site { fjord: none, limit_kg: 1 })
+  pen = Pen { site: "north", limit_kg: 1 }
+  expect broken_rule(State {}, user, state => state.fjords.put("long-fjord", fjord)) == expected
+  expect broken_rule(State {}, user, state => state.sites.put("north", site)) == expected
+  expect broken_rule(State {}, user, state => state.pens.put("north-1", pen)) == expected
+}

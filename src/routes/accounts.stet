@@ -7,6 +7,7 @@ import server/http { Anyone, NoLimit, Request, Response, SignedIn }
 import server/members
 import server/verbs { Verbs }
 import ../access { Admin, Reader }
+import ../farm { PlaceId }
 import ../staff { Job, Person }
 import ../state { database }
 import ./paging { Page, PageWanted }
@@ -46,10 +47,10 @@ fn change_password(caller: SignedIn<Text>, request: Request) -> Response {
   })
 }
 
-data PersonView is Json { id: Text, name: Text, job: Job }
+data PersonView is Json { id: Text, name: Text, job: Job, sites: List<PlaceId> }
 
 fn view(id: Str, person: Person) -> PersonView {
-  PersonView { id, name: person.name, job: person.job }
+  PersonView { id, name: person.name, job: person.job, sites: person.sites }
 }
 
 fn list_staff(_: Reader, request: Request, wanted: PageWanted) -> Page<PersonView> {
@@ -59,12 +60,18 @@ fn list_staff(_: Reader, request: Request, wanted: PageWanted) -> Page<PersonVie
   })
 }
 
-data Appointment is Json { job: Job }
+data Appointment is Json { job: Job, sites: List<PlaceId> = [] }
 
 fn appoint(admin: Admin, request: Request, id: Str, appointment: Appointment) -> Response {
   database.write(request, admin, (state, tx) => {
     member = error.found(tx.members.get(id))
-    person = Person { name: member.name, job: appointment.job }
+    Appointment { job, sites } = appointment
+    error.check(job is :site_manager or sites.is_empty(), "Only a site manager has sites.")
+    for site in sites {
+      _ = error.check_field("sites", state.sites.get(site), "must all exist")
+    }
+
+    person = Person { name: member.name, job, sites }
     state.staff.put(id, person)
     http.json_of(200, view(id, person))
   })

@@ -1,5 +1,6 @@
 // Helpers for the tests that run the real server on a simulated network, disk and clock. Each scene
 // begins on Monday 2027-03-01.
+import json
 import server/scenarios { Reply, TestClient, anonymous, as_user }
 import ../main
 
@@ -27,3 +28,48 @@ pub fn hire(admin: TestClient, name: Str, appointment: Str) -> (TestClient, Text
 
 // The status and the error code, as in "403 no_job".
 pub fn refusal(reply: Reply) -> Text { "{reply.status()} {reply.text_at("error")}" }
+
+pub data Company {
+  admin: TestClient,
+  hanna: TestClient,     // manages the hatchery
+  nils: TestClient,      // manages the site north
+  sara: TestClient,      // manages the site south
+  vera: TestClient,      // the veterinarian
+  paul: TestClient,      // the planner
+  ids: Map<Text, Text>,  // their account ids, by name
+}
+
+// A hatchery, and the sites north and south in a fjord that stands empty for September. Each site
+// may hold 30 tonnes, and has two pens that may hold 20.
+pub fn set_up_company() -> Company {
+  admin = log_in("admin")
+  september = `{"empty_periods":[{"first_day":"2027-09-01","last_day":"2027-09-30"}]}`
+  expect admin.put("/fjords/long-fjord", september).status() == 200
+  for site in ["hatchery", "north", "south"] {
+    fjord = if site == "hatchery" { "null" } else { `"long-fjord"` }
+    expect admin.put("/sites/{site}", "\{\"fjord\":{fjord},\"limit_kg\":30000}").status() == 200
+    pen = json.object().put("site", site).put("limit_kg", 20_000).finish()
+    for number in 1..=2 {
+      expect admin.put("/pens/{site}-{number}", pen).status() == 200
+    }
+  }
+
+  var ids = Map<Text, Text>()
+  Company {
+    admin,
+    hanna: hire_into(edit ids, admin, "hanna", `{"job":"site_manager","sites":["hatchery"]}`),
+    nils: hire_into(edit ids, admin, "nils", `{"job":"site_manager","sites":["north"]}`),
+    sara: hire_into(edit ids, admin, "sara", `{"job":"site_manager","sites":["south"]}`),
+    vera: hire_into(edit ids, admin, "vera", `{"job":"veterinarian"}`),
+    paul: hire_into(edit ids, admin, "paul", `{"job":"planner"}`),
+    ids,
+  }
+}
+
+fn hire_into(edit ids: Map<Text, Text>, admin: TestClient, name: Str, job: Str) -> TestClient {
+  (client, id) = hire(admin, name, job)
+  ids[name] = id
+  client
+}
+
+pub fn with_company(scene: fn(Company)) { with_server(() => scene(set_up_company())) }

@@ -1,0 +1,108 @@
+// Fjords, sites and pens. The administrator sets them up, so that nobody who signs for a transfer
+// can lift the limit or the empty period that stands in its way.
+import error
+import json { Json }
+import server/http { Request, Response }
+import server/verbs { Verbs }
+import ../access { Admin, Reader }
+import ../farm { EmptyPeriod, EmptyPeriods, Fjord, Kilograms, Pen, PlaceId, Site }
+import ../state { database }
+import ./paging { Page, PageWanted }
+
+pub fn add_routes(edit router: http.Router<Text>) {
+  router.read("GET /fjords", list_fjords)
+  router.write("PUT /fjords/:id", put_fjord)
+  router.read("GET /sites", list_sites)
+  router.write("PUT /sites/:id", put_site)
+  router.read("GET /sites/:id/pens", list_pens)
+  router.read("GET /pens/:id", show_pen)
+  router.write("PUT /pens/:id", put_pen)
+}
+
+data FjordView is Json { id: Text, empty_periods: List<EmptyPeriod> }
+
+fn list_fjords(_: Reader, request: Request, wanted: PageWanted) -> Page<FjordView> {
+  database.read(request, state => {
+    page = state.fjords.all().page(wanted.from, wanted.limit, (id, fjord) => {
+      FjordView { id, empty_periods: fjord.empty_periods }
+    })
+
+    Page { items: page.items, next: page.next }
+  })
+}
+
+data FjordForm is Json { empty_periods: EmptyPeriods }
+
+fn put_fjord(admin: Admin, request: Request, id: PlaceId, form: FjordForm) -> Response {
+  database.write(request, admin, (state, _) => {
+    state.fjords.put(id, Fjord { empty_periods: form.empty_periods })
+    http.json_of(200, FjordView { id, empty_periods: form.empty_periods })
+  })
+}
+
+data SiteView { id: Text, fjord: Text?, limit_kg: Int }
+SiteView is Json { writes_null = true }
+
+fn site_view(id: Str, site: Site) -> SiteView {
+  SiteView { id, fjord: site.fjord, limit_kg: site.limit_kg }
+}
+
+fn list_sites(_: Reader, request: Request, wanted: PageWanted) -> Page<SiteView> {
+  database.read(request, state => {
+    page = state.sites.all().page(wanted.from, wanted.limit, (id, site) => site_view(id, site))
+    Page { items: page.items, next: page.next }
+  })
+}
+
+data SiteForm is Json { fjord: PlaceId??, limit_kg: Kilograms }
+
+fn put_site(admin: Admin, request: Request, id: PlaceId, form: SiteForm) -> Response {
+  // If a forgotten fjord meant "on land", the site would escape its empty periods.
+  fjord = error.check_field("fjord", form.fjord, "is needed, and is null for a site on land")
+  database.write(request, admin, (state, _) => {
+    if fjord is some(fjord_id) {
+      _ = error.check_field("fjord", state.fjords.get(fjord_id), "doesn't exist")
+    }
+
+    if state.sites.get(id) is some(existing) and existing.fjord != fjord {
+      fail error.conflict("A site can't move to another fjord.", code: "cannot_move")
+    }
+
+    site = Site { fjord, limit_kg: form.limit_kg }
+    state.sites.put(id, site)
+    http.json_of(200, site_view(id, site))
+  })
+}
+
+data PenView is Json { id: Text, site: Text, limit_kg: Int }
+
+fn pen_view(id: Str, pen: Pen) -> PenView { PenView { id, site: pen.site, limit_kg: pen.limit_kg } }
+
+fn list_pens(_: Reader, request: Request, id: PlaceId, wanted: PageWanted) -> Page<PenView> {
+  database.read(request, state => {
+    _ = error.found(state.sites.get(id))
+    pens = state.pens.all_with_key(it => it.site, id)
+    page = pens.page(wanted.from, wanted.limit, (pen_id, pen) => pen_view(pen_id, pen))
+    Page { items: page.items, next: page.next }
+  })
+}
+
+fn show_pen(_: Reader, request: Request, id: PlaceId) -> PenView {
+  database.read(request, state => pen_view(id, error.found(state.pens.get(id))))
+}
+
+data PenForm is Json { site: PlaceId, limit_kg: Kilograms }
+
+fn put_pen(admin: Admin, request: Request, id: PlaceId, form: PenForm) -> Response {
+  database.write(request, admin, (state, _) => {
+    _ = error.check_field("site", state.sites.get(form.site), "doesn't exist")
+    var pen = state.pens.get(id) else Pen { site: form.site, limit_kg: form.limit_kg }
+    if pen.site != form.site {
+      fail error.conflict("A pen can't move to another site.", code: "cannot_move")
+    }
+
+    pen.limit_kg = form.limit_kg
+    state.pens.put(id, pen)
+    http.json_of(200, pen_view(id, pen))
+  })
+}
