@@ -2,8 +2,10 @@
 // gives them a job. Everyone who has a job may read everything.
 import error
 import server/http
+import server/saved_state { Tx }
 import server/verbs
-import ./state { database }
+import ./staff { Job, Person }
+import ./state { database, State }
 
 pub const admin_role = 1
 
@@ -20,6 +22,20 @@ pub Reader is verbs.Caller<Text> {
   fn admit(take by: http.SignedIn<Text>, _given: (), edit _tx: verbs.NoDatabase) -> Reader {
     if by.role < admin_role and not database.state().staff.has(by.id) { fail no_job() }
     Reader {}
+  }
+}
+
+// The employee who is making a change. It's looked up inside the change, so that a job which has
+// just ended can't be used.
+pub check Actor { person: Person }
+
+pub fn actor(state: State, tx: Tx) -> Actor {
+  Actor { person: state.staff.get(tx.user_id) else fail no_job() }
+}
+
+pub fn Actor.must_be(self, job: Job) {
+  if @person.job != job {
+    fail error.forbidden("Only a {job} may do that.", code: "wrong_job")
   }
 }
 

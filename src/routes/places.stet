@@ -1,11 +1,13 @@
 // Fjords, sites and pens. The administrator sets them up, so that nobody who signs for a transfer
-// can lift the limit or the empty period that stands in its way.
+// can lift the limit or the empty period that stands in its way. A planner supplies each site's
+// growth tables.
 import error
 import json { Json }
-import server/http { Request, Response }
+import server/http { Request, Response, SignedIn }
 import server/verbs { Verbs }
 import ../access { Admin, Reader }
 import ../farm { EmptyPeriod, EmptyPeriods, Fjord, Kilograms, Pen, PlaceId, Site }
+import ../growth { GrowthTables }
 import ../state { database }
 import ./paging { Page, PageWanted }
 
@@ -14,6 +16,10 @@ pub fn add_routes(edit router: http.Router<Text>) {
   router.write("PUT /fjords/:id", put_fjord)
   router.read("GET /sites", list_sites)
   router.write("PUT /sites/:id", put_site)
+  router.read("GET /sites/:id/growth-tables", show_tables)
+
+  // allow(mass-assignment): the planner is meant to set every field of the tables.
+  router.write("PUT /sites/:id/growth-tables", put_tables)
   router.read("GET /sites/:id/pens", list_pens)
   router.read("GET /pens/:id", show_pen)
   router.write("PUT /pens/:id", put_pen)
@@ -71,6 +77,24 @@ fn put_site(admin: Admin, request: Request, id: PlaceId, form: SiteForm) -> Resp
     site = Site { fjord, limit_kg: form.limit_kg }
     state.sites.put(id, site)
     http.json_of(200, site_view(id, site))
+  })
+}
+
+fn show_tables(_: Reader, request: Request, id: PlaceId) -> GrowthTables {
+  database.read(request, state => error.found(state.growth_tables.get(id)))
+}
+
+fn put_tables(
+  caller: SignedIn<Text>,
+  request: Request,
+  id: PlaceId,
+  tables: GrowthTables,
+) -> Response {
+  database.write(request, caller, (state, tx) => {
+    access.actor(state, tx).must_be(:planner)
+    _ = error.found(state.sites.get(id))
+    state.growth_tables.put(id, tables)
+    http.empty(204)
   })
 }
 

@@ -29,6 +29,15 @@ pub fn hire(admin: TestClient, name: Str, appointment: Str) -> (TestClient, Text
 // The status and the error code, as in "403 no_job".
 pub fn refusal(reply: Reply) -> Text { "{reply.status()} {reply.text_at("error")}" }
 
+// Fish gain 1% a day all year, so they double in 70 days.
+pub const steady_tables = `
+  {
+    "monthly_temperature_c": [8, 8, 8, 8, 8, 8, 8, 8, 8, 8, 8, 8],
+    "columns_up_to_c": [20],
+    "rows": [{"up_to_g": 8000, "feed_percent": [1.1], "feed_conversion": 1.1}]
+  }
+  `
+
 pub data Company {
   admin: TestClient,
   hanna: TestClient,     // manages the hatchery
@@ -55,7 +64,7 @@ pub fn set_up_company() -> Company {
   }
 
   var ids = Map<Text, Text>()
-  Company {
+  company = Company {
     admin,
     hanna: hire_into(edit ids, admin, "hanna", `{"job":"site_manager","sites":["hatchery"]}`),
     nils: hire_into(edit ids, admin, "nils", `{"job":"site_manager","sites":["north"]}`),
@@ -64,6 +73,12 @@ pub fn set_up_company() -> Company {
     paul: hire_into(edit ids, admin, "paul", `{"job":"planner"}`),
     ids,
   }
+
+  for site in ["hatchery", "north", "south"] {
+    expect company.paul.put("/sites/{site}/growth-tables", steady_tables).status() == 204
+  }
+
+  company
 }
 
 fn hire_into(edit ids: Map<Text, Text>, admin: TestClient, name: Str, job: Str) -> TestClient {

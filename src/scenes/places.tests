@@ -1,5 +1,5 @@
 import server/scenarios
-import ./company { refusal, with_company }
+import ./company { refusal, steady_tables, with_company }
 
 with scenarios
 
@@ -35,5 +35,17 @@ test "a place has to be somewhere that exists, and stays there" {
     nils = "/staff/{farm.ids["nils"]}"
     expect admin.put(nils, `{"job":"site_manager","sites":["west"]}`).status() == 400
     expect admin.put(nils, `{"job":"planner","sites":["north"]}`).status() == 400
+  })
+}
+
+test "a planner supplies a site's growth tables" {
+  with_company(farm => {
+    path = "/sites/north/growth-tables"
+    expect farm.nils.get(path).int_at("rows.0.up_to_g") == 8000
+    expect refusal(farm.nils.put(path, steady_tables)) == "403 wrong_job"
+    expect farm.paul.put("/sites/west/growth-tables", steady_tables).status() == 404
+
+    too_cold = farm.paul.put(path, steady_tables.replace("[20]", "[7]"))
+    expect too_cold.status() == 400 and too_cold.contains("a column for each month")
   })
 }
