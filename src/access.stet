@@ -4,6 +4,7 @@ import error
 import server/http
 import server/saved_state { Tx }
 import server/verbs
+import ./farm { Site }
 import ./staff { Job, Person }
 import ./state { database, State }
 
@@ -25,17 +26,35 @@ pub Reader is verbs.Caller<Text> {
   }
 }
 
-// The employee who is making a change. It's looked up inside the change, so that a job which has
-// just ended can't be used.
-pub check Actor { person: Person }
+// Whoever is making a change. They're looked up inside the change, so that a job which has just
+// ended can't be used.
+pub check Actor { person: Person?, is_admin: Bool }
 
 pub fn actor(state: State, tx: Tx) -> Actor {
-  Actor { person: state.staff.get(tx.user_id) else fail no_job() }
+  (person, is_admin) = (state.staff.get(tx.user_id), tx.role >= admin_role)
+  if person is none and not is_admin { fail no_job() }
+  Actor { person, is_admin }
 }
 
 pub fn Actor.must_be(self, job: Job) {
-  if @person.job != job {
+  if @person?.job != job {
     fail error.forbidden("Only a {job} may do that.", code: "wrong_job")
+  }
+}
+
+pub fn Actor.must_manage(self, site: Str) {
+  if not (@person is some(person) and person.manages(site)) {
+    fail error.forbidden("Only the site's manager may do that.", code: "wrong_job")
+  }
+}
+
+// Stocking skips every check that a transfer gets. So at sea it's only for the administrator, to
+// enter the fish that were there before the company began to use this service.
+pub fn Actor.must_be_able_to_stock(self, site_id: Str, site: Site) {
+  if site.fjord is none {
+    @must_manage(site_id)
+  } else if not @is_admin {
+    fail error.forbidden("Fish go to sea only by a transfer.", code: "needs_transfer")
   }
 }
 

@@ -3,13 +3,26 @@ import server/saved_state { Tx }
 import server/store
 import ./access
 import ./farm { Fjord, Pen, Site }
-import ./growth { GrowthTables }
+import ./growth { Grams, GrowthTables }
 import ./staff { Person }
+import ./stock { Batch, Count, Record, RecordKind }
 
 pub data PenIndexes { site: store.Index<Text> }
 
 pub PenIndexes is store.Indexes<Text, Pen> {
   fn add_keys(edit self, _id: Text, pen: Pen) { @site.add(pen.site) }
+}
+
+// These leave out the batches that have no fish left.
+pub data BatchIndexes { in_pen: store.Index<Text>, at_site: store.Index<Text> }
+
+pub BatchIndexes is store.Indexes<Text, Batch> {
+  fn add_keys(edit self, _id: Text, batch: Batch) {
+    if batch.fish.count > 0 {
+      @in_pen.add(batch.pen)
+      @at_site.add(batch.site)
+    }
+  }
 }
 
 pub type State {
@@ -18,11 +31,33 @@ pub type State {
   pub sites: store.Table<Text, Site> = store.Table(),
   pub growth_tables: store.Table<Text, GrowthTables> = store.Table(),  // by site
   pub pens: store.Table<Text, Pen, store.InMemory, PenIndexes> = store.Table(),
+  pub batches: store.Table<Text, Batch, store.InMemory, BatchIndexes> = store.Table(),
+  pub records: store.Table<(Text, Text), Record> = store.Table(),  // by batch, and then in order
 }
 
 pub State is store.Tables
 
 pub const database = saved_state.Database<State>.new()
+
+// Use this for an id that came from another row.
+pub fn State.site(self, id: Str) -> Site { @sites.get(id) else panic("no site is ever removed") }
+
+pub fn State.add_record(
+  edit self,
+  edit tx: Tx,
+  batch: Str,
+  kind: RecordKind,
+  count: Count,
+  average_g: Grams,
+) {
+  @records.insert((batch, tx.new_id()), Record {
+    kind,
+    count,
+    average_g,
+    by: tx.user_id,
+    at: tx.now,
+  })
+}
 
 pub State is saved_state.Stored {
   keeps_members = true
@@ -30,7 +65,7 @@ pub State is saved_state.Stored {
   // This runs after every change, whichever route made it. If a rule is broken, nothing is saved.
   fn rules(before: State, after: State, edit tx: Tx) {
     // A new table won't compile until it's listed here.
-    State { staff, fjords, sites, growth_tables, pens } = after
+    State { staff, fjords, sites, growth_tables, pens, batches, records } = after
 
     is_admin = tx.role >= access.admin_role
     only_admin_appoints = staff.all_changes(before.staff, (_, _, _) => is_admin)
@@ -44,5 +79,14 @@ pub State is saved_state.Stored {
     job = before.staff.get(tx.user_id)?.job
     only_planners = growth_tables.all_changes(before.growth_tables, (_, _, _) => job == :planner)
     tx.guard_rule("only a planner supplies growth tables", only_planners)
+
+    fish_add_up = batches.total_change(before.batches, batch => batch.fish.count)
+      == records.total_change(before.records, record => record.change_in_fish())
+    kept_fish_add_up = tx.keeps_rule("no fish appears or vanishes without a record", fish_add_up)
+    proved require kept_fish_add_up
+
+    records_stay = records.all_old_rows(before.records, _ => false)
+    kept_records_stay = tx.keeps_rule("a record is never edited or removed", records_stay)
+    proved require kept_records_stay
   }
 }

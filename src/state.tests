@@ -1,6 +1,8 @@
 // These tests break each rule in `State.rules` on purpose. The routes never do, so nothing else
 // would notice if a rule were weakened or removed.
+import time
 import ./growth { FeedRow }
+import ./stock { Fish }
 
 // Returns the name of the first rule that the edit breaks, or "" if it's allowed.
 fn broken_rule(before: State, user_id: Str, make_edit: fn(edit State)) -> Text {
@@ -43,4 +45,51 @@ test "only a planner supplies growth tables" {
   expect broken_rule(with_staff(), "paul", state => state.growth_tables.put("north", tables)) == ""
   expect broken_rule(with_staff(), "nils", state => state.growth_tables.put("north", tables))
     == "only a planner supplies growth tables"
+}
+
+fn fish(count: Count) -> Fish {
+  Fish {
+    count,
+    year_class: 2027,
+    average_g: 100,
+    weighed_on: time.date(Moment.epoch()),
+    harvests: [],
+  }
+}
+
+fn record(kind: RecordKind, count: Count) -> Record {
+  Record { kind, count, average_g: 100, by: "nils", at: Moment.epoch() }
+}
+
+// The pen north-1 has a batch called "smolt", of 100 fish.
+fn with_fish() -> State {
+  var state = with_staff()
+  state.sites.put("north", Site { fjord: none, limit_kg: 1000 })
+  for pen in ["north-1", "north-2"] { state.pens.put(pen, Pen { site: "north", limit_kg: 1000 }) }
+  state.batches.put("smolt", Batch { site: "north", pen: "north-1", fish: fish(100) })
+  state.records.put(("smolt", "1"), record(:stocked, 100))
+  state
+}
+
+fn State.set_count(edit self, count: Count) {
+  expect @batches.update("smolt", batch => { batch.fish.count = count })
+}
+
+test "no fish appears or vanishes without a record" {
+  count = each(89, 90, 91)
+  broken = broken_rule(with_fish(), "nils", state => {
+    state.set_count(count)
+    state.records.put(("smolt", "2"), record(:died, 10))
+  })
+
+  expect broken == if count == 90 { "" } else { "no fish appears or vanishes without a record" }
+}
+
+test "a record is never edited or removed" {
+  broken = broken_rule(with_fish(), "nils", state => {
+    state.set_count(90)
+    state.records.put(("smolt", "1"), record(:stocked, 90))
+  })
+
+  expect broken == "a record is never edited or removed"
 }

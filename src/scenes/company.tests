@@ -88,3 +88,9 @@ fn hire_into(edit ids: Map<Text, Text>, admin: TestClient, name: Str, job: Str) 
 }
 
 pub fn with_company(scene: fn(Company)) { with_server(() => scene(set_up_company())) }
+
+// Puts 50,000 fish of 100 g in hatchery-1, and returns their batch's id.
+pub fn stock_hatchery(farm: Company) -> Text {
+  smolt = `{"count":50000,"year_class":2027,"average_g":100}`
+  farm.hanna.post("/pens/hatchery-1/batches", smolt).text_at("id")
+}

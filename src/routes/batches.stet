@@ -1,0 +1,131 @@
+// The fish in each pen: stocking, weighing, and recording harvests and deaths.
+import error
+import json { Json }
+import time { Date }
+import server/http { Request, Response, SignedIn }
+import server/verbs { Verbs }
+import ../access { Reader }
+import ../farm { PlaceId }
+import ../growth { Grams }
+import ../state { database }
+import ../stock { Batch, Fish, Harvest, HarvestPlan, PositiveCount, RecordKind, YearClass }
+import ./checks
+import ./paging { Page, PageWanted }
+
+pub fn add_routes(edit router: http.Router<Text>) {
+  router.read("GET /pens/:id/batches", list)
+  router.write("POST /pens/:id/batches", stock_pen)
+  router.read("GET /batches/:id", show)
+  router.read("GET /batches/:id/records", list_records)
+  router.write("POST /batches/:id/removals", remove_fish)
+  router.write("POST /batches/:id/weighings", weigh)
+}
+
+data BatchView is Json {
+  id: Text,
+  pen: Text,
+  count: Int,
+  year_class: Int,
+  average_g: Int,
+  weighed_on: Date,
+  harvests: List<Harvest>,
+}
+
+fn view(id: Str, batch: Batch) -> BatchView {
+  Fish { count, year_class, average_g, weighed_on, harvests } = batch.fish
+  BatchView { id, pen: batch.pen, count, year_class, average_g, weighed_on, harvests }
+}
+
+fn list(_: Reader, request: Request, id: PlaceId, wanted: PageWanted) -> Page<BatchView> {
+  database.read(request, state => {
+    _ = error.found(state.pens.get(id))
+    batches = state.batches.all_with_key(it => it.in_pen, id)
+    page = batches.page(wanted.from, wanted.limit, (batch_id, batch) => view(batch_id, batch))
+    Page { items: page.items, next: page.next }
+  })
+}
+
+fn show(_: Reader, request: Request, id: Str) -> BatchView {
+  database.read(request, state => view(id, error.found(state.batches.get(id))))
+}
+
+data RecordView is Json { kind: RecordKind, count: Int, average_g: Int, by: Text, at: Moment }
+
+fn list_records(_: Reader, request: Request, id: Str, wanted: PageWanted) -> Page<RecordView> {
+  database.read(request, state => {
+    _ = error.found(state.batches.get(id))
+    page = state.records.all().under(id).page(wanted.from, wanted.limit, (_, record) => {
+      stock.Record { kind, count, average_g, by, at } = record
+      RecordView { kind, count, average_g, by, at }
+    })
+
+    Page { items: page.items, next: page.next }
+  })
+}
+
+data Stocking is Json {
+  count: PositiveCount,
+  year_class: YearClass,
+  average_g: Grams,
+  harvests: HarvestPlan = [],
+}
+
+// Records fish that are in a pen without having come from another one.
+fn stock_pen(caller: SignedIn<Text>, request: Request, id: PlaceId, form: Stocking) -> Response {
+  database.write(request, caller, (state, tx) => {
+    actor = access.actor(state, tx)
+    pen = error.found(state.pens.get(id))
+    actor.must_be_able_to_stock(pen.site, state.site(pen.site))
+    checks.site_has_room_for_a_batch(state, pen.site)
+
+    Stocking { count, year_class, average_g, harvests } = form
+    today = time.date(tx.now)
+    if not harvests.is_empty() { checks.harvest_plan(harvests, count, today, today) }
+    fish = Fish { count, year_class, average_g, weighed_on: today, harvests }
+    (batch_id, batch) = (tx.new_id(), Batch { site: pen.site, pen: id, fish })
+    state.batches.insert(batch_id, batch)
+    state.add_record(edit tx, batch_id, :stocked, count, average_g)
+    http.json_of(201, view(batch_id, batch))
+  })
+}
+
+table Cause | kind: RecordKind {
+  harvested | :harvested
+  died      | :died
+  escaped   | :escaped
+  missing   | :missing
+}
+
+data Removal is Json { cause: Cause, count: PositiveCount }
+
+fn remove_fish(caller: SignedIn<Text>, request: Request, id: Str, form: Removal) -> Response {
+  database.write(request, caller, (state, tx) => {
+    actor = access.actor(state, tx)
+    var batch = error.found(state.batches.get(id))
+    actor.must_manage(batch.site)
+    if form.count > batch.fish.count {
+      fail error.conflict("The batch has only {batch.fish.count} fish.", code: "not_enough_fish")
+    }
+
+    batch.fish.count -= form.count
+    state.batches.put(id, batch)
+    state.add_record(edit tx, id, form.cause.kind, form.count, batch.fish.average_g)
+    http.json_of(200, view(id, batch))
+  })
+}
+
+data Weighing is Json { average_g: Grams }
+
+// Projections of this batch start again from today's sample.
+fn weigh(caller: SignedIn<Text>, request: Request, id: Str, form: Weighing) -> Response {
+  database.write(request, caller, (state, tx) => {
+    actor = access.actor(state, tx)
+    var batch = error.found(state.batches.get(id))
+    actor.must_manage(batch.site)
+    batch.fish.average_g = form.average_g
+    batch.fish.weighed_on = time.date(tx.now)
+    state.batches.put(id, batch)
+    state.add_record(edit tx, id, :weighed, batch.fish.count, form.average_g)
+    http.json_of(200, view(id, batch))
+  })
+}

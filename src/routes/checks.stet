@@ -1,0 +1,26 @@
+// Checks that several routes make on what they're sent.
+import error
+import time { Date }
+import ../state { State }
+import ../stock { HarvestPlan }
+
+// These two quotas bound the work of one projection. Salmon stay at sea for under two years.
+const max_days_ahead = 5 * 366
+const max_batches_per_site = 500
+
+// A plan has to harvest all of its fish, and none of them before they're in the pen.
+pub fn harvest_plan(harvests: HarvestPlan, count: Int, in_pen_from: Date, today: Date) {
+  planned = harvests.sum(harvest => Int(harvest.count))
+  error.check(planned == count, "The harvests have to add up to {count} fish.", "bad_plan")
+  for harvest in harvests {
+    error.check(harvest.on >= in_pen_from, "A harvest is too early.", "bad_plan")
+    is_near = time.days_between(today, harvest.on) <= max_days_ahead
+    error.check(is_near, "A harvest is more than five years away.", "bad_plan")
+  }
+}
+
+pub fn site_has_room_for_a_batch(state: State, site: Str) {
+  if state.batches.count_by(it => it.at_site, site) >= max_batches_per_site {
+    fail error.conflict("A site can have {max_batches_per_site} batches.", code: "too_many_batches")
+  }
+}

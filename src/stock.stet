@@ -1,0 +1,47 @@
+// The fish in the pens, and the records of what has happened to them.
+import json { Json }
+import time { Date }
+import ./farm { PlaceId }
+import ./growth { Grams }
+
+pub const max_count = 10_000_000
+pub type Count = Int where 0 <= it <= max_count
+pub type PositiveCount = Int where 1 <= it <= max_count
+
+// An age group, which is named by the year that its fish go to sea.
+pub type YearClass = Int where 1000 <= it <= 9999
+
+pub data Harvest { on: Date, count: PositiveCount }
+pub Harvest is Json
+
+pub type HarvestPlan = List<Harvest> where it.size <= 24, "can have at most 24 harvests"
+
+// Fish that are counted, weighed and harvested together.
+pub data Fish {
+  count: Count,
+  year_class: YearClass,
+  average_g: Grams,
+  weighed_on: Date,
+  harvests: HarvestPlan,
+}
+
+// Fish that came into a pen together. A batch is kept after it's empty, for its records.
+pub data Batch { site: PlaceId, pen: PlaceId, fish: Fish }
+
+// `sign` says whether a record adds its count to the company's fish, or takes it away.
+pub table RecordKind | sign: Int {
+  stocked            | 1
+  harvested          | -1
+  died               | -1
+  escaped            | -1
+  missing            | -1
+  weighed            | 0
+}
+
+pub RecordKind is Json
+
+// Something that happened to a batch, other than a transfer. `average_g` is what its fish weighed
+// when they were last sampled.
+pub data Record { kind: RecordKind, count: Count, average_g: Grams, by: Text, at: Moment }
+
+pub fn Record.change_in_fish(self) -> Int { @kind.sign * @count }
