@@ -1,0 +1,123 @@
+// How many of a group of fish are in their pen on each day to come, and what they weigh.
+import time { DayNumber }
+import ./growth { GrowthTables, Milligrams }
+import ./stock { Count, Fish }
+
+// Fish that are in a pen from `first_day`. That's today, unless they have yet to be moved there.
+pub data Stay { pen: Text, first_day: DayNumber, fish: Fish }
+
+// How many fish the plan harvests on that day or later.
+pub fn planned_from(fish: Fish, day: DayNumber) -> Int {
+  claim result >= 0
+
+  fish.harvests.sum(harvest => if harvest.on.day_number() >= day { Int(harvest.count) } else { 0 })
+}
+
+// Fish whose harvest is overdue, or that never had a plan. Nothing says when they'll leave, so a
+// projection has them stay for good.
+pub fn Stay.unplanned(self) -> Int { max(@fish.count - planned_from(@fish, @first_day), 0) }
+
+// Fish still count on the day of their harvest. If some have died or left since the plan was made,
+// they're taken to be those that were to go first, which keeps the most fish for longest.
+pub fn Stay.count_on(self, day: DayNumber) -> Count {
+  // Fish that are in a pen today are never overlooked, whatever their plan says.
+  claim if day == @first_day { result == @fish.count }
+
+  if day < @first_day { 0 } else { min(@fish.count, @unplanned() + planned_from(@fish, day)) }
+}
+
+// The day of the last harvest.
+pub fn Stay.last_day(self) -> DayNumber {
+  claim result >= @first_day
+  claim every harvest in @fish.harvests { harvest.on.day_number() <= result }
+
+  var last = @first_day
+  for harvest in @fish.harvests { last = max(last, harvest.on.day_number()) }
+  last
+}
+
+// What one of the fish weighs on a day, or none if it has outgrown the tables by then.
+pub spec fn weight_on(fish: Fish, tables: GrowthTables, day: DayNumber) -> Milligrams? {
+  decreases max(day - fish.weighed_on.day_number(), 0)
+
+  if day <= fish.weighed_on.day_number() { return fish.average_g * 1000 }
+  tables.grow(try weight_on(fish, tables, day - 1), day - 1)
+}
+
+pub spec fn Stay.is_projected_on(self, tables: GrowthTables, day: DayNumber) -> Bool {
+  @count_on(day) == 0 or weight_on(@fish, tables, day) is not none
+}
+
+// What all of the fish weigh on a day, in milligrams.
+pub spec fn Stay.biomass_on(self, tables: GrowthTables, day: DayNumber) -> Int {
+  @count_on(day) * (weight_on(@fish, tables, day) else 0)
+}
+
+// Returns the fish's total weight in milligrams on each day from `first` through `last`, or none if
+// they outgrow the tables while they're still in the pen.
+pub fn Stay.biomass_by_day(
+  self,
+  tables: GrowthTables,
+  first: DayNumber,
+  last: DayNumber,
+) -> List<Int>? {
+  require first <= last
+  claim if result is some(biomass) {
+    biomass.size == last - first + 1 and every day in first..=last {
+      @is_projected_on(tables, day) and biomass[day - first] == @biomass_on(tables, day)
+    }
+  }
+
+  var biomass = List<Int>()
+  var weight: Milligrams = @fish.average_g * 1000
+  var grown_to = @fish.weighed_on.day_number()
+  for day in first..last + 1 {
+    invariant weight_on(@fish, tables, grown_to) == weight
+    invariant @fish.weighed_on.day_number() <= grown_to <= max(day, @fish.weighed_on.day_number())
+    invariant biomass.size == day - first and every done in first..day {
+      @is_projected_on(tables, done) and biomass[done - first] == @biomass_on(tables, done)
+    }
+
+    count = @count_on(day)
+    while count > 0 and grown_to < day {
+      invariant weight_on(@fish, tables, grown_to) == weight
+      invariant @fish.weighed_on.day_number() <= grown_to <= max(day, @fish.weighed_on.day_number())
+
+      weight = try tables.grow(weight, grown_to)
+      grown_to += 1
+    }
+
+    biomass.push(count * weight)
+  }
+
+  biomass
+}
+
+// Returns what the stays weigh together on each of those days.
+pub fn total_by_day(
+  stays: [Stay],
+  tables: GrowthTables,
+  first: DayNumber,
+  last: DayNumber,
+) -> List<Int>? {
+  require first <= last
+  claim if result is some(totals) {
+    totals.size == last - first + 1 and every day in first..=last {
+      totals[day - first] == stays.sum(stay => stay.biomass_on(tables, day))
+        and every stay in stays { stay.is_projected_on(tables, day) }
+    }
+  }
+
+  var totals = List.filled(last - first + 1, 0)
+  for done, next in stays {
+    invariant totals.size == last - first + 1 and every day in first..=last {
+      totals[day - first] == stays[..done].sum(stay => stay.biomass_on(tables, day))
+        and every stay in stays[..done] { stay.is_projected_on(tables, day) }
+    }
+
+    biomass = try next.biomass_by_day(tables, first, last)
+    totals = List.filled_by(totals.size, at => totals[at] + biomass[at])
+  }
+
+  totals
+}

@@ -1,0 +1,58 @@
+import time { Date }
+import ./growth { FeedRow, Grams }
+import ./stock { Harvest, PositiveCount }
+
+// Fish gain 10% a day, and the tables end at 1 kg.
+pub fn fast_tables() -> GrowthTables {
+  row = FeedRow { up_to_g: 1000, feed_percent: [10], feed_conversion: 1 }
+  GrowthTables { monthly_temperature_c: [8; 12], columns_up_to_c: [20], rows: [row] }
+}
+
+// Fish that were weighed on day 0. Each harvest is a day and a count.
+pub fn fish(count: Count, average_g: Grams, harvests: [(DayNumber, PositiveCount)]) -> Fish {
+  Fish {
+    count,
+    year_class: 2027,
+    average_g,
+    weighed_on: Date.from_day_number(0),
+    harvests: harvests.map(((day, taken)) => Harvest {
+      on: Date.from_day_number(day),
+      count: taken,
+    }),
+  }
+}
+
+fn counts(first_day: DayNumber, count: Count, harvests: [(DayNumber, PositiveCount)]) -> List<Int> {
+  stay = Stay { pen: "a", first_day, fish: fish(count, 100, harvests) }
+  List.filled_by(6, day => Int(stay.count_on(day)))
+}
+
+test "fish count from their arrival through the day of their harvest, in any order" {
+  expect counts(1, 10, [(2, 4), (4, 6)]) == [0, 10, 10, 6, 6, 0]
+  expect counts(1, 10, [(4, 6), (2, 3), (2, 1)]) == [0, 10, 10, 6, 6, 0]
+  expect counts(1, 10, [(1, 10)]) == [0, 10, 0, 0, 0, 0]
+}
+
+test "fish that have died are taken from the earliest harvest" {
+  expect counts(0, 7, [(2, 4), (4, 6)]) == [7, 7, 7, 6, 6, 0]
+  expect counts(0, 5, [(2, 4), (4, 6)]) == [5, 5, 5, 5, 5, 0]
+}
+
+test "fish with no plan, or whose harvest is overdue, stay for good" {
+  expect counts(0, 10, []) == [10, 10, 10, 10, 10, 10]
+  expect counts(3, 10, [(2, 4), (4, 6)]) == [0, 0, 0, 10, 10, 4]
+  expect counts(3, 6, [(2, 4), (4, 6)]) == [0, 0, 0, 6, 6, 0]
+}
+
+test "fish grow from the day that they were weighed, and stays add up" {
+  early = Stay { pen: "a", first_day: 0, fish: fish(2, 100, [(2, 2)]) }
+  late = Stay { pen: "b", first_day: 2, fish: fish(1, 100, [(3, 1)]) }
+  expect early.biomass_by_day(fast_tables(), 1, 3) == [220_000, 242_000, 0]
+  expect total_by_day([early, late], fast_tables(), 1, 4) == [220_000, 363_000, 133_100, 0]
+}
+
+test "outgrowing the tables only matters while the fish are in the pen" {
+  harvest_day = each(2, 3)
+  stay = Stay { pen: "a", first_day: 0, fish: fish(1, 900, [(harvest_day, 1)]) }
+  expect (stay.biomass_by_day(fast_tables(), 0, 9) is none) == (harvest_day == 3)
+}
