@@ -1,0 +1,148 @@
+// Whether fish fit at a destination for the whole of their stay.
+import json { Json }
+import time { Date, DayNumber }
+import ./farm { EmptyPeriod, Kilograms }
+import ./growth { GrowthTables }
+import ./stay { Stay }
+
+const mg_per_kg = 1_000_000
+
+// `others` is all the other fish that are at the site, or have been promised a place there.
+pub data Destination {
+  pen_limit_kg: Kilograms,
+  site_limit_kg: Kilograms,
+  is_at_sea: Bool,
+  empty_periods: List<EmptyPeriod>,
+  tables: GrowthTables?,
+  others: List<Stay>,
+}
+
+// `on` is the first day over the limit, and `projected_kg` is that day's weight, rounded up.
+pub data Overweight { on: Date, projected_kg: Int, limit_kg: Int }
+
+// The fish that the newcomers would meet.
+pub data Mixing { pen: Text, year_class: Int }
+
+pub type Breach =
+  | pen_limit(Overweight)
+  | site_limit(Overweight)
+  | empty_period(EmptyPeriod)
+  | mixed_year_classes(Mixing)
+  | no_growth_tables
+  | outgrows_tables
+
+pub Breach is Json { tag = :member("kind") }
+
+// ## What the claims mean
+
+// All the fish at the site, and all those in the newcomers' pen.
+pub fn Destination.site_with(self, newcomers: Stay) -> List<Stay> { @others + [newcomers] }
+
+pub fn Destination.pen_with(self, newcomers: Stay) -> List<Stay> {
+  @others.filter(other => other.pen == newcomers.pen) + [newcomers]
+}
+
+spec fn is_within(stays: [Stay], tables: GrowthTables, day: DayNumber, limit_kg: Int) -> Bool {
+  (every stay in stays { stay.is_projected_on(tables, day) })
+    and stays.sum(stay => stay.biomass_on(tables, day)) <= limit_kg * 1_000_000
+}
+
+spec fn Destination.is_light_enough(self, newcomers: Stay, day: DayNumber) -> Bool {
+  @tables is some(tables)
+    and is_within(@others + [newcomers], tables, day, @site_limit_kg)
+    and is_within(
+      @others.filter(other => other.pen == newcomers.pen) + [newcomers],
+      tables,
+      day,
+      @pen_limit_kg,
+    )
+}
+
+spec fn includes(period: EmptyPeriod, day: DayNumber) -> Bool {
+  period.first_day.day_number() <= day <= period.last_day.day_number()
+}
+
+// ## The checks
+
+// Returns each kind of rule that the newcomers would break, once. Their plan has to harvest them
+// all.
+pub fn Destination.breaches(self, newcomers: Stay) -> List<Breach> {
+  require newcomers.unplanned() == 0
+
+  // If nothing is reported, then on every day that any of the newcomers are there, the pen and the
+  // site are within their limits, the fjord needn't be empty, and they meet no other year class.
+  claim if result.is_empty() {
+    every day: DayNumber {
+      if newcomers.count_on(day) > 0 {
+        @is_light_enough(newcomers, day)
+          and (every period in @empty_periods { not includes(period, day) })
+          and every other in @others {
+            if other.count_on(day) > 0 and (@is_at_sea or other.pen == newcomers.pen) {
+              other.fish.year_class == newcomers.fish.year_class
+            }
+          }
+      }
+    }
+  }
+
+  var found = @weight_breaches(newcomers)
+  if @empty_periods.first_where(period => overlaps(newcomers, period)) is some(period) {
+    found.push(:empty_period(period))
+  }
+
+  if @others.first_where(other => @would_mix(newcomers, other)) is some(other) {
+    found.push(:mixed_year_classes(Mixing { pen: other.pen, year_class: other.fish.year_class }))
+  }
+
+  found
+}
+
+fn Destination.weight_breaches(self, newcomers: Stay) -> List<Breach> {
+  claim if result.is_empty() {
+    every day in newcomers.first_day..=newcomers.last_day() { @is_light_enough(newcomers, day) }
+  }
+
+  tables = @tables else return [:no_growth_tables]
+  (first, last) = (newcomers.first_day, newcomers.last_day())
+  in_pen =
+    stay.total_by_day(@pen_with(newcomers), tables, first, last) else return [:outgrows_tables]
+  at_site =
+    stay.total_by_day(@site_with(newcomers), tables, first, last) else return [:outgrows_tables]
+
+  var found = List<Breach>()
+  if overweight(in_pen, first, @pen_limit_kg) is some(over) { found.push(:pen_limit(over)) }
+  if overweight(at_site, first, @site_limit_kg) is some(over) { found.push(:site_limit(over)) }
+  found
+}
+
+// A weight that's exactly at its limit is allowed.
+fn overweight(mg_by_day: [Int], first_day: DayNumber, limit_kg: Kilograms) -> Overweight? {
+  claim (result is none) == every mg in mg_by_day { mg <= limit_kg * 1_000_000 }
+
+  at = try mg_by_day.find_where(mg => mg > limit_kg * mg_per_kg)
+  on = Date.from_day_number(first_day + at)
+  Overweight { on, projected_kg: mg_by_day[at].ceil_div(mg_per_kg), limit_kg }
+}
+
+// Whether any of the fish are in their pen during the period. A stay's count only falls, so it's
+// enough to look at the first day that they could be.
+pub fn overlaps(fish: Stay, period: EmptyPeriod) -> Bool {
+  claim result == any day: DayNumber { includes(period, day) and fish.count_on(day) > 0 }
+
+  day = max(fish.first_day, period.first_day.day_number())
+  day <= period.last_day.day_number() and fish.count_on(day) > 0
+}
+
+// At sea, disease passes from pen to pen, so a whole site holds one year class at a time.
+fn Destination.would_mix(self, newcomers: Stay, other: Stay) -> Bool {
+  (@is_at_sea or other.pen == newcomers.pen)
+    and other.fish.year_class != newcomers.fish.year_class
+    and meet(newcomers, other)
+}
+
+fn meet(a: Stay, b: Stay) -> Bool {
+  claim result == any day: DayNumber { a.count_on(day) > 0 and b.count_on(day) > 0 }
+
+  day = max(a.first_day, b.first_day)
+  a.count_on(day) > 0 and b.count_on(day) > 0
+}
