@@ -12,12 +12,14 @@ import server/saved_state
 import ./access
 import ./routes/accounts
 import ./routes/batches
+import ./routes/pens
 import ./routes/places
 import ./state { database }
 
 fn add_routes(edit router: http.Router<Text>) {
   accounts.add_routes(edit router)
   places.add_routes(edit router)
+  pens.add_routes(edit router)
   batches.add_routes(edit router)
   router.health("/healthz", () => true)
 }

@@ -2,7 +2,7 @@
 import server/saved_state { Tx }
 import server/store
 import ./access
-import ./farm { Fjord, Pen, Site }
+import ./farm { Clearance, Fjord, Pen, Site }
 import ./growth { Grams, GrowthTables }
 import ./staff { Person }
 import ./stock { Batch, Count, Record, RecordKind }
@@ -41,6 +41,15 @@ pub const database = saved_state.Database<State>.new()
 
 // Use this for an id that came from another row.
 pub fn State.site(self, id: Str) -> Site { @sites.get(id) else panic("no site is ever removed") }
+
+pub fn State.pen(self, id: Str) -> Pen { @pens.get(id) else panic("no pen is ever removed") }
+
+// Call this whenever a pen gains fish.
+pub fn State.note_arrival(edit self, pen_id: Str) {
+  var pen = @pen(pen_id)
+  pen.note_arrival()
+  @pens.put(pen_id, pen)
+}
 
 pub fn State.add_record(
   edit self,
@@ -88,5 +97,26 @@ pub State is saved_state.Stored {
     records_stay = records.all_old_rows(before.records, _ => false)
     kept_records_stay = tx.keeps_rule("a record is never edited or removed", records_stay)
     proved require kept_records_stay
+
+    clearances_lapse = batches.all_changes(before.batches, (_, old_batch, new_batch) => {
+      batch = new_batch else return true
+      had = if old_batch is some(was) and was.pen == batch.pen { was.fish.count } else { 0 }
+      batch.fish.count <= had
+        or (pens.get(batch.pen) is some(pen) and not has_standing(pen.clearance))
+    })
+
+    kept_clearances_lapse = tx.keeps_rule("a clearance lapses when new fish join", clearances_lapse)
+    proved require kept_clearances_lapse
+
+    only_vets_clear = pens.all_new_values(
+      before.pens,
+      pen => pen.clearance,
+      clearance => { not has_standing(clearance) or job == :veterinarian },
+    )
+
+    kept_only_vets_clear = tx.keeps_rule("only a veterinarian clears a pen", only_vets_clear)
+    proved require kept_only_vets_clear
   }
 }
+
+fn has_standing(clearance: Clearance?) -> Bool { clearance is some(given) and not given.has_lapsed }

@@ -93,3 +93,27 @@ test "a record is never edited or removed" {
 
   expect broken == "a record is never edited or removed"
 }
+
+fn State.clear(edit self, pen_id: Str) {
+  clearance = Clearance { valid_through: time.date(Moment.epoch()), by: "vera", at: Moment.epoch() }
+  expect @pens.update(pen_id, pen => { pen.clearance = clearance })
+}
+
+test "a clearance lapses when new fish join" {
+  var cleared = with_fish()
+  cleared.clear("north-1")
+  lapses = each(false, true)
+  broken = broken_rule(cleared, "nils", state => {
+    state.set_count(101)
+    state.records.put(("smolt", "2"), record(:stocked, 1))
+    if lapses { state.note_arrival("north-1") }
+  })
+
+  expect broken == if lapses { "" } else { "a clearance lapses when new fish join" }
+}
+
+test "only a veterinarian clears a pen" {
+  expect broken_rule(with_fish(), "vera", state => state.clear("north-1")) == ""
+  expect broken_rule(with_fish(), "nils", state => state.clear("north-1"))
+    == "only a veterinarian clears a pen"
+}

@@ -84,6 +84,7 @@ fn stock_pen(caller: SignedIn<Text>, request: Request, id: PlaceId, form: Stocki
     fish = Fish { count, year_class, average_g, weighed_on: today, harvests }
     (batch_id, batch) = (tx.new_id(), Batch { site: pen.site, pen: id, fish })
     state.batches.insert(batch_id, batch)
+    state.note_arrival(id)
     state.add_record(edit tx, batch_id, :stocked, count, average_g)
     http.json_of(201, view(batch_id, batch))
   })

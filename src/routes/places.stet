@@ -1,12 +1,11 @@
-// Fjords, sites and pens. The administrator sets them up, so that nobody who signs for a transfer
-// can lift the limit or the empty period that stands in its way. A planner supplies each site's
-// growth tables.
+// Fjords and sites. The administrator sets them up, so that nobody who signs for a transfer can
+// lift the limit or the empty period that stands in its way. A planner supplies the growth tables.
 import error
 import json { Json }
 import server/http { Request, Response, SignedIn }
 import server/verbs { Verbs }
 import ../access { Admin, Reader }
-import ../farm { EmptyPeriod, EmptyPeriods, Fjord, Kilograms, Pen, PlaceId, Site }
+import ../farm { EmptyPeriod, EmptyPeriods, Fjord, Kilograms, PlaceId, Site }
 import ../growth { GrowthTables }
 import ../state { database }
 import ./paging { Page, PageWanted }
@@ -20,9 +19,6 @@ pub fn add_routes(edit router: http.Router<Text>) {
 
   // allow(mass-assignment): the planner is meant to set every field of the tables.
   router.write("PUT /sites/:id/growth-tables", put_tables)
-  router.read("GET /sites/:id/pens", list_pens)
-  router.read("GET /pens/:id", show_pen)
-  router.write("PUT /pens/:id", put_pen)
 }
 
 data FjordView is Json { id: Text, empty_periods: List<EmptyPeriod> }
@@ -95,38 +91,5 @@ fn put_tables(
     _ = error.found(state.sites.get(id))
     state.growth_tables.put(id, tables)
     http.empty(204)
-  })
-}
-
-data PenView is Json { id: Text, site: Text, limit_kg: Int }
-
-fn pen_view(id: Str, pen: Pen) -> PenView { PenView { id, site: pen.site, limit_kg: pen.limit_kg } }
-
-fn list_pens(_: Reader, request: Request, id: PlaceId, wanted: PageWanted) -> Page<PenView> {
-  database.read(request, state => {
-    _ = error.found(state.sites.get(id))
-    pens = state.pens.all_with_key(it => it.site, id)
-    page = pens.page(wanted.from, wanted.limit, (pen_id, pen) => pen_view(pen_id, pen))
-    Page { items: page.items, next: page.next }
-  })
-}
-
-fn show_pen(_: Reader, request: Request, id: PlaceId) -> PenView {
-  database.read(request, state => pen_view(id, error.found(state.pens.get(id))))
-}
-
-data PenForm is Json { site: PlaceId, limit_kg: Kilograms }
-
-fn put_pen(admin: Admin, request: Request, id: PlaceId, form: PenForm) -> Response {
-  database.write(request, admin, (state, _) => {
-    _ = error.check_field("site", state.sites.get(form.site), "doesn't exist")
-    var pen = state.pens.get(id) else Pen { site: form.site, limit_kg: form.limit_kg }
-    if pen.site != form.site {
-      fail error.conflict("A pen can't move to another site.", code: "cannot_move")
-    }
-
-    pen.limit_kg = form.limit_kg
-    state.pens.put(id, pen)
-    http.json_of(200, pen_view(id, pen))
   })
 }

@@ -94,3 +94,10 @@ pub fn stock_hatchery(farm: Company) -> Text {
   smolt = `{"count":50000,"year_class":2027,"average_g":100}`
   farm.hanna.post("/pens/hatchery-1/batches", smolt).text_at("id")
 }
+
+// The veterinarian clears the fish that are in the pen now, for the rest of the year.
+pub fn clear_pen(farm: Company, pen: Str) {
+  arrivals = farm.vera.get("/pens/{pen}").int_at("arrivals")
+  form = json.object().put("arrivals", arrivals).put("valid_through", "2027-12-31").finish()
+  expect farm.vera.put("/pens/{pen}/clearance", form).status() == 200
+}
