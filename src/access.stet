@@ -7,6 +7,7 @@ import server/verbs
 import ./farm { Site }
 import ./staff { Job, Person }
 import ./state { database, State }
+import ./transfers { Transfer }
 
 pub const admin_role = 1
 
@@ -55,6 +56,15 @@ pub fn Actor.must_be_able_to_stock(self, site_id: Str, site: Site) {
     @must_manage(site_id)
   } else if not @is_admin {
     fail error.forbidden("Fish go to sea only by a transfer.", code: "needs_transfer")
+  }
+}
+
+// The managers at both ends have a say, and so does every veterinarian and planner.
+pub fn Actor.must_have_a_say_in(self, transfer: Transfer) {
+  person = @person else fail no_job()
+  is_involved = person.manages(transfer.from_site) or person.manages(transfer.to_site)
+  if person.job is :site_manager and not is_involved {
+    fail error.forbidden("The transfer isn't from or to your site.", code: "wrong_job")
   }
 }
 

@@ -14,6 +14,7 @@ import ./routes/accounts
 import ./routes/batches
 import ./routes/pens
 import ./routes/places
+import ./routes/proposals
 import ./state { database }
 
 fn add_routes(edit router: http.Router<Text>) {
@@ -21,6 +22,7 @@ fn add_routes(edit router: http.Router<Text>) {
   places.add_routes(edit router)
   pens.add_routes(edit router)
   batches.add_routes(edit router)
+  proposals.add_routes(edit router)
   router.health("/healthz", () => true)
 }
 

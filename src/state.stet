@@ -6,6 +6,7 @@ import ./farm { Clearance, Fjord, Pen, Site }
 import ./growth { Grams, GrowthTables }
 import ./staff { Person }
 import ./stock { Batch, Count, Record, RecordKind }
+import ./transfers { Transfer }
 
 pub data PenIndexes { site: store.Index<Text> }
 
@@ -25,6 +26,16 @@ pub BatchIndexes is store.Indexes<Text, Batch> {
   }
 }
 
+// `bound_for` has the transfers whose fish may yet come to a site.
+pub data TransferIndexes { status: store.Index<Text>, bound_for: store.Index<Text> }
+
+pub TransferIndexes is store.Indexes<Text, Transfer> {
+  fn add_keys(edit self, _id: Text, transfer: Transfer) {
+    @status.add(transfer.status().name)
+    if transfer.is_waiting() { @bound_for.add(transfer.to_site) }
+  }
+}
+
 pub type State {
   pub staff: store.Table<Text, Person> = store.Table(),  // by account id
   pub fjords: store.Table<Text, Fjord> = store.Table(),
@@ -33,6 +44,7 @@ pub type State {
   pub pens: store.Table<Text, Pen, store.InMemory, PenIndexes> = store.Table(),
   pub batches: store.Table<Text, Batch, store.InMemory, BatchIndexes> = store.Table(),
   pub records: store.Table<(Text, Text), Record> = store.Table(),  // by batch, and then in order
+  pub transfers: store.Table<Text, Transfer, store.InMemory, TransferIndexes> = store.Table(),
 }
 
 pub State is store.Tables
@@ -74,7 +86,7 @@ pub State is saved_state.Stored {
   // This runs after every change, whichever route made it. If a rule is broken, nothing is saved.
   fn rules(before: State, after: State, edit tx: Tx) {
     // A new table won't compile until it's listed here.
-    State { staff, fjords, sites, growth_tables, pens, batches, records } = after
+    State { staff, fjords, sites, growth_tables, pens, batches, records, transfers: _ } = after
 
     is_admin = tx.role >= access.admin_role
     only_admin_appoints = staff.all_changes(before.staff, (_, _, _) => is_admin)

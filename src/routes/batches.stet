@@ -104,9 +104,7 @@ fn remove_fish(caller: SignedIn<Text>, request: Request, id: Str, form: Removal)
     actor = access.actor(state, tx)
     var batch = error.found(state.batches.get(id))
     actor.must_manage(batch.site)
-    if form.count > batch.fish.count {
-      fail error.conflict("The batch has only {batch.fish.count} fish.", code: "not_enough_fish")
-    }
+    checks.batch_has(batch, form.count)
 
     batch.fish.count -= form.count
     state.batches.put(id, batch)

@@ -2,7 +2,8 @@
 import error
 import time { Date }
 import ../state { State }
-import ../stock { HarvestPlan }
+import ../stock { Batch, HarvestPlan }
+import ../transfers { Transfer }
 
 // These two quotas bound the work of one projection. Salmon stay at sea for under two years.
 const max_days_ahead = 5 * 366
@@ -19,8 +20,20 @@ pub fn harvest_plan(harvests: HarvestPlan, count: Int, in_pen_from: Date, today:
   }
 }
 
+pub fn batch_has(batch: Batch, count: Int) {
+  if count > batch.fish.count {
+    fail error.conflict("The batch has only {batch.fish.count} fish.", code: "not_enough_fish")
+  }
+}
+
+// A transfer that's bound for the site counts as the batch that it would become.
 pub fn site_has_room_for_a_batch(state: State, site: Str) {
-  if state.batches.count_by(it => it.at_site, site) >= max_batches_per_site {
+  present = state.batches.count_by(it => it.at_site, site)
+  if present + state.transfers.count_by(it => it.bound_for, site) >= max_batches_per_site {
     fail error.conflict("A site can have {max_batches_per_site} batches.", code: "too_many_batches")
   }
+}
+
+pub fn wrong_status(transfer: Transfer) -> error.Error {
+  error.conflict("The transfer's status is {transfer.status()}.", code: "wrong_status")
 }

@@ -101,3 +101,33 @@ pub fn clear_pen(farm: Company, pen: Str) {
   form = json.object().put("arrivals", arrivals).put("valid_through", "2027-12-31").finish()
   expect farm.vera.put("/pens/{pen}/clearance", form).status() == 200
 }
+
+// By default, 30,000 fish that grow from 3 tonnes to 13.8 by their harvest.
+pub data Proposal {
+  batch: Text,
+  to_pen: Text = "north-1",
+  move_on: Text = "2027-03-01",
+  count: Int = 30_000,
+  average_g: Int = 100,
+  harvest_on: Text = "2027-08-01",
+}
+
+pub fn Proposal.json(self) -> Text {
+  json.object()
+    .put("batch", @batch)
+    .put("to_pen", @to_pen)
+    .put("move_on", @move_on)
+    .put("count", @count)
+    .put("average_g", @average_g)
+    .put("harvests", [HarvestForm { on: @harvest_on, count: @count }])
+    .finish()
+}
+
+data HarvestForm is json.Json { on: Text, count: Int }
+
+// Returns the new transfer's path.
+pub fn propose(manager: TestClient, proposal: Proposal) -> Text {
+  reply = manager.post("/transfers", proposal.json())
+  expect reply.status() == 201
+  "/transfers/{reply.text_at("id")}"
+}

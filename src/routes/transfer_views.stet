@@ -1,0 +1,47 @@
+// A transfer as clients see it.
+import json { Json }
+import time { Date }
+import ../stock { Harvest }
+import ../transfers { Cancellation, Status, Transfer }
+
+pub data TransferView {
+  id: Text,
+  status: Status,
+  batch: Text,
+  from_pen: Text,
+  to_pen: Text,
+  move_on: Date,
+  count: Int,
+  average_g: Int,
+  year_class: Int,
+  harvests: List<Harvest>,
+  proposed_by: Text,
+  proposed_at: Moment,
+  cancellation: Cancellation? = none,
+}
+
+pub TransferView is Json
+
+pub fn view(id: Str, transfer: Transfer) -> TransferView {
+  var shown = TransferView {
+    id,
+    status: transfer.status(),
+    batch: transfer.batch,
+    from_pen: transfer.from_pen,
+    to_pen: transfer.to_pen,
+    move_on: transfer.move_on(),
+    count: transfer.fish.count,
+    average_g: transfer.fish.average_g,
+    year_class: transfer.fish.year_class,
+    harvests: transfer.fish.harvests,
+    proposed_by: transfer.proposed_by,
+    proposed_at: transfer.proposed_at,
+  }
+
+  match transfer.stage {
+    :proposed => {}
+    :canceled(cancellation) => shown.cancellation = cancellation
+  }
+
+  shown
+}
