@@ -11,6 +11,7 @@ import server/members
 import server/saved_state
 import ./access
 import ./routes/accounts
+import ./routes/approvals
 import ./routes/batches
 import ./routes/pens
 import ./routes/places
@@ -23,6 +24,7 @@ fn add_routes(edit router: http.Router<Text>) {
   pens.add_routes(edit router)
   batches.add_routes(edit router)
   proposals.add_routes(edit router)
+  approvals.add_routes(edit router)
   router.health("/healthz", () => true)
 }
 

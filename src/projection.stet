@@ -35,13 +35,6 @@ pub Breach is Json { tag = :member("kind") }
 
 // ## What the claims mean
 
-// All the fish at the site, and all those in the newcomers' pen.
-pub fn Destination.site_with(self, newcomers: Stay) -> List<Stay> { @others + [newcomers] }
-
-pub fn Destination.pen_with(self, newcomers: Stay) -> List<Stay> {
-  @others.filter(other => other.pen == newcomers.pen) + [newcomers]
-}
-
 spec fn is_within(stays: [Stay], tables: GrowthTables, day: DayNumber, limit_kg: Int) -> Bool {
   (every stay in stays { stay.is_projected_on(tables, day) })
     and stays.sum(stay => stay.biomass_on(tables, day)) <= limit_kg * 1_000_000
@@ -115,6 +108,13 @@ fn Destination.weight_breaches(self, newcomers: Stay) -> List<Breach> {
   found
 }
 
+// All the fish at the site, and all those in the newcomers' pen.
+fn Destination.site_with(self, newcomers: Stay) -> List<Stay> { @others + [newcomers] }
+
+fn Destination.pen_with(self, newcomers: Stay) -> List<Stay> {
+  @others.filter(other => other.pen == newcomers.pen) + [newcomers]
+}
+
 // A weight that's exactly at its limit is allowed.
 fn overweight(mg_by_day: [Int], first_day: DayNumber, limit_kg: Kilograms) -> Overweight? {
   claim (result is none) == every mg in mg_by_day { mg <= limit_kg * 1_000_000 }
@@ -145,4 +145,30 @@ fn meet(a: Stay, b: Stay) -> Bool {
 
   day = max(a.first_day, b.first_day)
   a.count_on(day) > 0 and b.count_on(day) > 0
+}
+
+// ## The projection, for people to read
+
+// `count` and `average_g` are the newcomers'. Each weight is rounded up.
+pub data ProjectedDay { on: Date, count: Int, average_g: Int, pen_kg: Int, site_kg: Int }
+pub ProjectedDay is Json
+
+// Returns each day of the newcomers' stay, or none if it can't be projected.
+pub fn Destination.days(self, newcomers: Stay) -> List<ProjectedDay>? {
+  if newcomers.unplanned() > 0 { return none }
+  tables = try @tables
+  (first, last) = (newcomers.first_day, newcomers.last_day())
+  own = try newcomers.biomass_by_day(tables, first, last)
+  in_pen = try stay.total_by_day(@pen_with(newcomers), tables, first, last)
+  at_site = try stay.total_by_day(@site_with(newcomers), tables, first, last)
+  List.filled_by(own.size, at => {
+    count = newcomers.count_on(first + at)
+    ProjectedDay {
+      on: Date.from_day_number(first + at),
+      count,
+      average_g: own[at].ceil_div(count * 1000),
+      pen_kg: in_pen[at].ceil_div(mg_per_kg),
+      site_kg: at_site[at].ceil_div(mg_per_kg),
+    }
+  })
 }

@@ -51,10 +51,17 @@ pub State is store.Tables
 
 pub const database = saved_state.Database<State>.new()
 
-// Use this for an id that came from another row.
-pub fn State.site(self, id: Str) -> Site { @sites.get(id) else panic("no site is ever removed") }
+// Use these for an id that came from another row.
+pub fn State.fjord(self, id: Str) -> Fjord {
+  @fjords.get(id) else panic("no fjord is ever removed")
+}
 
+pub fn State.site(self, id: Str) -> Site { @sites.get(id) else panic("no site is ever removed") }
 pub fn State.pen(self, id: Str) -> Pen { @pens.get(id) else panic("no pen is ever removed") }
+
+pub fn State.batch(self, id: Str) -> Batch {
+  @batches.get(id) else panic("no batch is ever removed")
+}
 
 // Call this whenever a pen gains fish.
 pub fn State.note_arrival(edit self, pen_id: Str) {

@@ -1,10 +1,14 @@
 // How many of a group of fish are in their pen on each day to come, and what they weigh.
-import time { DayNumber }
+import time { Date, DayNumber }
 import ./growth { GrowthTables, Milligrams }
-import ./stock { Count, Fish }
+import ./stock { Batch, Count, Fish }
 
 // Fish that are in a pen from `first_day`. That's today, unless they have yet to be moved there.
 pub data Stay { pen: Text, first_day: DayNumber, fish: Fish }
+
+pub fn Stay.of_batch(batch: Batch, today: Date) -> Stay {
+  Stay { pen: batch.pen, first_day: today.day_number(), fish: batch.fish }
+}
 
 // How many fish the plan harvests on that day or later.
 pub fn planned_from(fish: Fish, day: DayNumber) -> Int {

@@ -131,3 +131,18 @@ pub fn propose(manager: TestClient, proposal: Proposal) -> Text {
   expect reply.status() == 201
   "/transfers/{reply.text_at("id")}"
 }
+
+// A proposal that nothing stands in the way of.
+pub fn cleared_smolt(farm: Company) -> Proposal {
+  batch = stock_hatchery(farm)
+  clear_pen(farm, "hatchery-1")
+  Proposal { batch }
+}
+
+// The obstacles and breaches in a reply, as in "no_clearance pen_limit".
+pub fn problems(reply: Reply) -> Text {
+  obstacles = List.filled_by(reply.int_at("obstacles.size"), at => reply.text_at("obstacles.{at}"))
+  breaches =
+    List.filled_by(reply.int_at("breaches.size"), at => reply.text_at("breaches.{at}.kind"))
+  (obstacles + breaches).join(" ")
+}

@@ -1,0 +1,64 @@
+import server/scenarios { day, move_clock }
+import ./company {
+  Company, Proposal, cleared_smolt, problems, propose, stock_hatchery, with_company,
+}
+
+with scenarios
+
+fn problems_of(farm: Company, proposal: Proposal) -> Text {
+  problems(farm.vera.get("{propose(farm.hanna, proposal)}/assessment"))
+}
+
+test "an assessment projects the fish day by day" {
+  with_company(farm => {
+    reply = farm.vera.get("{propose(farm.hanna, cleared_smolt(farm))}/assessment")
+    expect problems(reply) == "" and reply.int_at("days.size") == 154
+    expect reply.json_at("days.0")
+      == `{"on":"2027-03-01","count":30000,"average_g":100,"pen_kg":3000,"site_kg":3000}`
+
+    // 100 g × 1.01^153 is 458.3 g. Rounding each day up to a milligram makes it 458.5 g.
+    expect reply.text_at("days.153.on") == "2027-08-01"
+    expect reply.int_at("days.153.average_g") == 459
+    expect reply.int_at("days.153.pen_kg") == 13_755
+  })
+}
+
+test "an assessment finds each kind of breach" {
+  with_company(farm => {
+    good = cleared_smolt(farm)
+    expect problems_of(farm, Proposal { ..good, count: 50_000 }) == "pen_limit"
+    expect problems_of(farm, Proposal { ..good, harvest_on: "2027-08-31" }) == ""
+    expect problems_of(farm, Proposal { ..good, harvest_on: "2027-09-01" }) == "empty_period"
+    expect problems_of(farm, Proposal { ..good, count: 1, average_g: 7999 }) == "outgrows_tables"
+
+    older = `{"count":40000,"year_class":2026,"average_g":100}`
+    expect farm.admin.post("/pens/north-2/batches", older).status() == 201
+    expect problems_of(farm, good) == "site_limit mixed_year_classes"
+    expect problems_of(farm, Proposal { ..good, to_pen: "south-1" }) == ""
+  })
+}
+
+test "an assessment finds each kind of obstacle" {
+  with_company(farm => {
+    smolt = cleared_smolt(farm)
+    path = "{propose(farm.hanna, smolt)}/assessment"
+    _ = stock_hatchery(farm)
+    _ = farm.hanna.post("/batches/{smolt.batch}/removals", `{"cause":"died","count":20001}`)
+    _ = farm.nils.put("/pens/north-1/damage", `{"note":"Torn net"}`)
+    expect problems(farm.vera.get(path)) == "no_clearance not_enough_fish destination_damaged"
+
+    for_today = Proposal { ..smolt, count: 1, to_pen: "south-1", harvest_on: "2027-03-01" }
+    late = "{propose(farm.hanna, for_today)}/assessment"
+    move_clock(day)
+    expect problems(farm.vera.get(late)) == "no_clearance harvest_date_passed"
+  })
+}
+
+test "fish that move within a site are counted once" {
+  with_company(farm => {
+    within = Proposal { ..cleared_smolt(farm), to_pen: "hatchery-2" }
+    reply = farm.vera.get("{propose(farm.hanna, within)}/assessment")
+    expect problems(reply) == ""
+    expect reply.int_at("days.0.pen_kg") == 3000 and reply.int_at("days.0.site_kg") == 5000
+  })
+}
