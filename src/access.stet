@@ -68,6 +68,16 @@ pub fn Actor.must_have_a_say_in(self, transfer: Transfer) {
   }
 }
 
+// Returns the job that they'd be signing for.
+pub fn Actor.signing_job(self, transfer: Transfer) -> Job {
+  person = @person else fail no_job()
+  if not transfer.can_be_signed_by(person) {
+    fail error.forbidden("You don't manage the receiving site.", code: "wrong_job")
+  }
+
+  person.job
+}
+
 fn no_job() -> error.Error {
   error.forbidden("The administrator hasn't given you a job.", code: "no_job")
 }

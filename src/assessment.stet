@@ -11,14 +11,13 @@ pub type Obstacle = no_clearance | not_enough_fish | destination_damaged | harve
 pub Obstacle is Json
 
 pub data Assessment { obstacles: List<Obstacle>, breaches: List<Breach> }
-pub Assessment is Json
 
-pub fn assess(state: State, transfer: Transfer, today: Date) -> Assessment {
+pub fn Assessment.is_clear(self) -> Bool { @obstacles.is_empty() and @breaches.is_empty() }
+
+pub fn assess(state: State, id: Str, transfer: Transfer, today: Date) -> Assessment {
   var obstacles = List<Obstacle>()
   if not state.pen(transfer.from_pen).is_cleared_on(today) { obstacles.push(:no_clearance) }
-  if transfer.fish.count > state.batch(transfer.batch).fish.count {
-    obstacles.push(:not_enough_fish)
-  }
+  if transfer.fish.count > fish_left_for(state, id, transfer) { obstacles.push(:not_enough_fish) }
 
   if state.pen(transfer.to_pen).damage is not none { obstacles.push(:destination_damaged) }
 
@@ -28,24 +27,42 @@ pub fn assess(state: State, transfer: Transfer, today: Date) -> Assessment {
     return Assessment { obstacles, breaches: [] }
   }
 
-  Assessment { obstacles, breaches: destination_of(state, transfer, today).breaches(newcomers) }
+  Assessment { obstacles, breaches: destination_of(state, id, transfer, today).breaches(newcomers) }
 }
 
-// Returns all the fish that take up room at a site, by the id of their batch.
-fn stays_at(state: State, site: Str, today: Date) -> Map<Text, Stay> {
-  var stays = Map<Text, Stay>()
+// The fish in the transfer's batch that haven't been promised to another.
+fn fish_left_for(state: State, id: Str, transfer: Transfer) -> Int {
+  var left = Int(state.batch(transfer.batch).fish.count)
+  for row in state.transfers.all_with_key(it => it.approved_from, transfer.batch) {
+    if row.key() != id { left -= row.value().fish.count }
+  }
+
+  left
+}
+
+// What takes up room at a site, by its id.
+type Occupant = batch(Text) | transfer(Text)
+
+// Fish that are approved to leave still count, since they may never go.
+fn stays_at(state: State, site: Str, today: Date) -> Map<Occupant, Stay> {
+  var stays = Map<Occupant, Stay>()
   for row in state.batches.all_with_key(it => it.at_site, site) {
-    stays[row.key()] = Stay.of_batch(row.value(), today)
+    stays[:batch(row.key())] = Stay.of_batch(row.value(), today)
+  }
+
+  for row in state.transfers.all_with_key(it => it.bound_for, site) {
+    if row.value().holds_room() { stays[:transfer(row.key())] = row.value().stay(today) }
   }
 
   stays
 }
 
-pub fn destination_of(state: State, transfer: Transfer, today: Date) -> Destination {
+pub fn destination_of(state: State, id: Str, transfer: Transfer, today: Date) -> Destination {
   var others = stays_at(state, transfer.to_site, today)
+  _ = others.swap_remove(:transfer(id))
 
   // Fish that move within a site mustn't be counted in both pens.
-  if edit others.get(transfer.batch) is some(source) {
+  if edit others.get(:batch(transfer.batch)) is some(source) {
     source.fish.count -= min(transfer.fish.count, source.fish.count)
   }
 

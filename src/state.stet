@@ -26,13 +26,19 @@ pub BatchIndexes is store.Indexes<Text, Batch> {
   }
 }
 
-// `bound_for` has the transfers whose fish may yet come to a site.
-pub data TransferIndexes { status: store.Index<Text>, bound_for: store.Index<Text> }
+// `bound_for` has the transfers whose fish may yet come to a site, and `approved_from` has those
+// that have been promised some of a batch's fish.
+pub data TransferIndexes {
+  status: store.Index<Text>,
+  bound_for: store.Index<Text>,
+  approved_from: store.Index<Text>,
+}
 
 pub TransferIndexes is store.Indexes<Text, Transfer> {
   fn add_keys(edit self, _id: Text, transfer: Transfer) {
     @status.add(transfer.status().name)
     if transfer.is_waiting() { @bound_for.add(transfer.to_site) }
+    if transfer.stage is :approved { @approved_from.add(transfer.batch) }
   }
 }
 

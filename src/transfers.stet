@@ -2,16 +2,47 @@
 import json { Json }
 import time { Date }
 import ./farm { Note, PlaceId }
+import ./staff { Job, Person }
 import ./stay { Stay }
 import ./stock { Fish }
+
+pub data Signature { by: Text, at: Moment }
+
+pub data Signatures {
+  veterinarian: Signature? = none,
+  planner: Signature? = none,
+  receiving_manager: Signature? = none,
+}
+
+pub Signatures is Json { writes_null = true }
+
+pub fn Signatures.of(self, job: Job) -> Signature? {
+  match job {
+    :veterinarian => @veterinarian
+    :planner => @planner
+    :site_manager => @receiving_manager
+  }
+}
+
+pub fn Signatures.set(edit self, job: Job, take signature: Signature) {
+  match job {
+    :veterinarian => @veterinarian = signature
+    :planner => @planner = signature
+    :site_manager => @receiving_manager = signature
+  }
+}
+
+pub fn Signatures.is_complete(self) -> Bool {
+  @veterinarian is not none and @planner is not none and @receiving_manager is not none
+}
 
 pub data Cancellation { reason: Note, by: Text, at: Moment }
 pub Cancellation is Json
 
-pub type Stage = proposed | canceled(Cancellation)
+pub type Stage = proposed | approved | canceled(Cancellation)
 
 // A stage as clients see it, and search by it.
-pub type Status = proposed | canceled
+pub type Status = proposed | approved | canceled
 pub Status is Json
 
 // `fish` is what was proposed. Its `weighed_on` is the day of the move, when the fish are to have
@@ -25,6 +56,7 @@ pub data Transfer {
   fish: Fish,
   proposed_by: Text,
   proposed_at: Moment,
+  signatures: Signatures = Signatures {},
   stage: Stage = :proposed,
 }
 
@@ -33,12 +65,20 @@ pub fn Transfer.move_on(self) -> Date { @fish.weighed_on }
 pub fn Transfer.status(self) -> Status {
   match @stage {
     :proposed => :proposed
+    :approved => :approved
     :canceled(_) => :canceled
   }
 }
 
 // Whether its fish have yet to leave their pen, and still might.
-pub fn Transfer.is_waiting(self) -> Bool { @stage is :proposed }
+pub fn Transfer.is_waiting(self) -> Bool { @stage is :proposed | :approved }
+
+// Whether its fish have been promised a place that they haven't yet taken.
+pub fn Transfer.holds_room(self) -> Bool { @stage is :approved }
+
+pub fn Transfer.can_be_signed_by(self, person: Person) -> Bool {
+  person.job is not :site_manager or person.manages(@to_site)
+}
 
 // The fish's stay at the destination. If the move is late, it could be made today.
 pub fn Transfer.stay(self, today: Date) -> Stay {

@@ -2,16 +2,19 @@
 import error
 import json { Json }
 import time
-import server/http { Request }
+import server/http { Request, Response, SignedIn }
 import server/verbs { Verbs }
 import ../access { Reader }
 import ../assessment { Obstacle }
 import ../projection { Breach, ProjectedDay }
+import ../signing
 import ../state { database }
 import ./checks
+import ./transfer_views
 
 pub fn add_routes(edit router: http.Router<Text>) {
   router.read("GET /transfers/:id/assessment", show_assessment)
+  router.write("POST /transfers/:id/signatures", sign)
 }
 
 // `days` is left out if growth can't be projected, and then one of the others says why.
@@ -27,8 +30,26 @@ fn show_assessment(_: Reader, request: Request, id: Str) -> AssessmentView {
     transfer = error.found(state.transfers.get(id))
     if not transfer.is_waiting() { fail checks.wrong_status(transfer) }
 
-    found = assessment.assess(state, transfer, today)
-    days = assessment.destination_of(state, transfer, today).days(transfer.stay(today))
+    found = assessment.assess(state, id, transfer, today)
+    days = assessment.destination_of(state, id, transfer, today).days(transfer.stay(today))
     AssessmentView { obstacles: found.obstacles, breaches: found.breaches, days }
+  })
+}
+
+fn sign(caller: SignedIn<Text>, request: Request, id: Str) -> Response {
+  database.write(request, caller, (state, tx) => {
+    actor = access.actor(state, tx)
+    var transfer = error.found(state.transfers.get(id))
+    job = actor.signing_job(transfer)
+    if transfer.stage is not :proposed { fail checks.wrong_status(transfer) }
+
+    match signing.sign(state, tx, id, edit transfer, job) {
+      some(:already_signed) =>
+        fail error.conflict("Another {job} has signed.", code: "already_signed")
+      some(:blocked(found)) => return transfer_views.blocked(found)
+      none => state.transfers.put(id, transfer)
+    }
+
+    http.json_of(200, transfer_views.view(id, transfer))
   })
 }

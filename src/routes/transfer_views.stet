@@ -1,8 +1,11 @@
 // A transfer as clients see it.
 import json { Json }
 import time { Date }
+import server/http
+import ../assessment { Assessment, Obstacle }
+import ../projection { Breach }
 import ../stock { Harvest }
-import ../transfers { Cancellation, Status, Transfer }
+import ../transfers { Cancellation, Signatures, Status, Transfer }
 
 pub data TransferView {
   id: Text,
@@ -17,6 +20,7 @@ pub data TransferView {
   harvests: List<Harvest>,
   proposed_by: Text,
   proposed_at: Moment,
+  signatures: Signatures,
   cancellation: Cancellation? = none,
 }
 
@@ -36,12 +40,27 @@ pub fn view(id: Str, transfer: Transfer) -> TransferView {
     harvests: transfer.fish.harvests,
     proposed_by: transfer.proposed_by,
     proposed_at: transfer.proposed_at,
+    signatures: transfer.signatures,
   }
 
   match transfer.stage {
-    :proposed => {}
+    :proposed | :approved => {}
     :canceled(cancellation) => shown.cancellation = cancellation
   }
 
   shown
+}
+
+data Blocked is Json {
+  error: Text,
+  message: Text,
+  obstacles: List<Obstacle>,
+  breaches: List<Breach>,
+}
+
+// An error response like any other, which also says what's in the way.
+pub fn blocked(found: Assessment) -> http.Response {
+  message = "The transfer can't go ahead as things are."
+  Assessment { obstacles, breaches } = found
+  http.json(409, json.encode(Blocked { error: "blocked", message, obstacles, breaches }))
 }

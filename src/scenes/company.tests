@@ -146,3 +146,12 @@ pub fn problems(reply: Reply) -> Text {
     List.filled_by(reply.int_at("breaches.size"), at => reply.text_at("breaches.{at}.kind"))
   (obstacles + breaches).join(" ")
 }
+
+pub fn sign(signer: TestClient, path: Str) -> Reply { signer.post("{path}/signatures", "") }
+
+// Has a transfer from the hatchery to the site north proposed and signed, and returns its path.
+pub fn approve(farm: Company, proposal: Proposal) -> Text {
+  path = propose(farm.hanna, proposal)
+  for signer in [farm.vera, farm.paul, farm.nils] { expect sign(signer, path).status() == 200 }
+  path
+}
