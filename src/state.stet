@@ -1,4 +1,5 @@
 // The stored data, and the rules that every change to it has to follow.
+import time
 import server/saved_state { Tx }
 import server/store
 import ./access
@@ -6,6 +7,7 @@ import ./farm { Clearance, Fjord, Pen, Site }
 import ./growth { Grams, GrowthTables }
 import ./staff { Person }
 import ./stock { Batch, Count, Record, RecordKind }
+import ./transfer_rules
 import ./transfers { Transfer }
 
 pub data PenIndexes { site: store.Index<Text> }
@@ -99,7 +101,7 @@ pub State is saved_state.Stored {
   // This runs after every change, whichever route made it. If a rule is broken, nothing is saved.
   fn rules(before: State, after: State, edit tx: Tx) {
     // A new table won't compile until it's listed here.
-    State { staff, fjords, sites, growth_tables, pens, batches, records, transfers: _ } = after
+    State { staff, fjords, sites, growth_tables, pens, batches, records, transfers } = after
 
     is_admin = tx.role >= access.admin_role
     only_admin_appoints = staff.all_changes(before.staff, (_, _, _) => is_admin)
@@ -141,6 +143,40 @@ pub State is saved_state.Stored {
 
     kept_only_vets_clear = tx.keeps_rule("only a veterinarian clears a pen", only_vets_clear)
     proved require kept_only_vets_clear
+
+    in_order = transfers.all_changes(before.transfers, (_, was, now) => {
+      now is some(transfer) and transfer_rules.goes_in_order(was, transfer)
+    })
+
+    kept_in_order = tx.keeps_rule("a transfer keeps its terms and goes in order", in_order)
+    proved require kept_in_order
+
+    own_signatures = transfers.all_changes(before.transfers, (_, was, now) => {
+      transfer_rules.is_signed_only_by(tx.user_id, was, now else return true)
+    })
+
+    kept_own_signatures = tx.keeps_rule("nobody signs for someone else", own_signatures)
+    proved require kept_own_signatures
+
+    fully_signed = transfers.all_changes(before.transfers, (_, was, now) => {
+      transfer = now else return true
+      not transfer_rules.is_being_approved(was, transfer)
+        or transfer_rules.has_three_signers(before, transfer)
+    })
+
+    kept_fully_signed = tx.keeps_rule("an approval has the signatures it needs", fully_signed)
+    proved require kept_fully_signed
+
+    today = time.date(tx.now)
+    is_safe = transfers.all_changes(before.transfers, (id, was, now) => {
+      transfer = now else return true
+      if not transfer_rules.is_being_approved(was, transfer) { return true }
+      transfer_rules.is_cleared(before, transfer, today)
+        and transfer_rules.fits(before, id, transfer, today)
+    })
+
+    kept_is_safe = tx.keeps_rule("an ordinary transfer is cleared and fits", is_safe)
+    proved require kept_is_safe
   }
 }
 

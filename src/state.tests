@@ -1,8 +1,9 @@
 // These tests break each rule in `State.rules` on purpose. The routes never do, so nothing else
 // would notice if a rule were weakened or removed.
-import time
 import ./growth { FeedRow }
-import ./stock { Fish }
+import ./staff { Job }
+import ./stock { Fish, Harvest }
+import ./transfers { Signature, Signatures, Stage }
 
 // Returns the name of the first rule that the edit breaks, or "" if it's allowed.
 fn broken_rule(before: State, user_id: Str, make_edit: fn(edit State)) -> Text {
@@ -39,9 +40,13 @@ fn with_staff() -> State {
   state
 }
 
-test "only a planner supplies growth tables" {
+fn no_growth() -> GrowthTables {
   row = FeedRow { up_to_g: 9000, feed_percent: [0], feed_conversion: 1 }
-  tables = GrowthTables { monthly_temperature_c: [8; 12], columns_up_to_c: [20], rows: [row] }
+  GrowthTables { monthly_temperature_c: [8; 12], columns_up_to_c: [20], rows: [row] }
+}
+
+test "only a planner supplies growth tables" {
+  tables = no_growth()
   expect broken_rule(with_staff(), "paul", state => state.growth_tables.put("north", tables)) == ""
   expect broken_rule(with_staff(), "nils", state => state.growth_tables.put("north", tables))
     == "only a planner supplies growth tables"
@@ -116,4 +121,83 @@ test "only a veterinarian clears a pen" {
   expect broken_rule(with_fish(), "vera", state => state.clear("north-1")) == ""
   expect broken_rule(with_fish(), "nils", state => state.clear("north-1"))
     == "only a veterinarian clears a pen"
+}
+
+fn signature(by: Str) -> Signature { Signature { by, at: Moment.epoch() } }
+
+// The transfer "move" takes 60 of the smolt to north-2. Everyone has signed it.
+fn with_transfer(stage: Stage) -> State {
+  var state = with_fish()
+  state.clear("north-1")
+  state.growth_tables.put("north", no_growth())
+  transfer = Transfer {
+    batch: "smolt",
+    from_site: "north",
+    from_pen: "north-1",
+    to_site: "north",
+    to_pen: "north-2",
+    fish: Fish { ..fish(60), harvests: [Harvest { on: time.date(Moment.epoch()), count: 60 }] },
+    proposed_by: "nils",
+    proposed_at: Moment.epoch(),
+    signatures: Signatures {
+      veterinarian: signature("vera"),
+      planner: signature("paul"),
+      receiving_manager: signature("nils"),
+    },
+    stage,
+  }
+
+  state.transfers.put("move", transfer)
+  state
+}
+
+fn State.edit_move(edit self, change: fn(edit Transfer)) {
+  expect @transfers.update("move", transfer => change(edit transfer))
+}
+
+fn broken_by_approving(before: State) -> Text {
+  broken_rule(before, "nils", state => state.edit_move(move => { move.stage = :approved }))
+}
+
+test "a transfer keeps its terms and goes in order" {
+  rule = "a transfer keeps its terms and goes in order"
+  (proposed, approved) = (with_transfer(:proposed), with_transfer(:approved))
+  expect broken_by_approving(proposed) == ""
+  expect broken_rule(proposed, "nils", state => state.edit_move(move => { move.fish.count = 1 }))
+    == rule
+  expect broken_rule(approved, "nils", state => state.edit_move(move => { move.stage = :proposed }))
+    == rule
+  expect broken_rule(approved, "nils", state => state.transfers.remove("move")) == rule
+}
+
+test "nobody signs for someone else" {
+  job = each(Job.all)
+  broken = broken_rule(with_transfer(:proposed), "nils", state => {
+    state.edit_move(move => move.signatures.set(job, signature("hanna")))
+  })
+
+  expect broken == "nobody signs for someone else"
+}
+
+test "an approval has the signatures it needs" {
+  var before = with_transfer(:proposed)
+  match each(0..4) {
+    0 => before.edit_move(move => { move.signatures.planner = none })
+    1 => before.edit_move(move => { move.signatures.planner = signature("vera") })
+    2 => before.staff.remove("vera")
+    else => before.staff.put("nils", Person { name: "nils", job: :site_manager, sites: ["south"] })
+  }
+
+  expect broken_by_approving(before) == "an approval has the signatures it needs"
+}
+
+test "an ordinary transfer is cleared and fits" {
+  var before = with_transfer(:proposed)
+  if each(false, true) {
+    before.note_arrival("north-1")
+  } else {
+    before.pens.put("north-2", Pen { site: "north", limit_kg: 5 })
+  }
+
+  expect broken_by_approving(before) == "an ordinary transfer is cleared and fits"
 }

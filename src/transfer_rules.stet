@@ -1,0 +1,62 @@
+// What `State.rules` asks of each change to a transfer. `was` is none for a new transfer. These
+// don't share the signing code's helpers, so that a slip in one of those can't excuse itself.
+import time { Date }
+import ./assessment
+import ./staff { Job }
+import ./state { State }
+import ./transfers { Signature, Transfer }
+
+// What was signed for stays as it was proposed, and no stage is skipped or undone.
+pub fn goes_in_order(was: Transfer?, now: Transfer) -> Bool {
+  before = was else return now.stage is :proposed
+  has_same_terms = now == Transfer { ..before, signatures: now.signatures, stage: now.stage }
+  has_same_terms and match (before.stage, now.stage) {
+    (:proposed, :proposed | :approved | :canceled(_)) => true
+    (:approved, :canceled(_)) => now.signatures == before.signatures
+    _ => now == before
+  }
+}
+
+pub fn is_signed_only_by(user_id: Str, was: Transfer?, now: Transfer) -> Bool {
+  is_own_or_old(user_id, was?.signatures.veterinarian, now.signatures.veterinarian)
+    and is_own_or_old(user_id, was?.signatures.planner, now.signatures.planner)
+    and is_own_or_old(user_id, was?.signatures.receiving_manager, now.signatures.receiving_manager)
+}
+
+fn is_own_or_old(user_id: Str, was: Signature?, now: Signature?) -> Bool {
+  signature = now else return true
+  signature.by == user_id or was == now
+}
+
+pub fn is_being_approved(was: Transfer?, now: Transfer) -> Bool {
+  now.stage is :approved and was?.stage != :approved
+}
+
+pub fn has_three_signers(state: State, transfer: Transfer) -> Bool {
+  vet = transfer.signatures.veterinarian else return false
+  planner = transfer.signatures.planner else return false
+  manager = transfer.signatures.receiving_manager else return false
+  vet.by != planner.by
+    and vet.by != manager.by
+    and planner.by != manager.by
+    and has_job(state, vet.by, :veterinarian)
+    and has_job(state, planner.by, :planner)
+    and has_job(state, manager.by, :site_manager)
+    and state.staff.get(manager.by) is some(person)
+    and person.sites.has(transfer.to_site)
+}
+
+fn has_job(state: State, user_id: Str, job: Job) -> Bool { state.staff.get(user_id)?.job == job }
+
+pub fn is_cleared(state: State, transfer: Transfer, today: Date) -> Bool {
+  state.pens.get(transfer.from_pen)?.clearance is some(clearance)
+    and not clearance.has_lapsed
+    and today <= clearance.valid_through
+}
+
+// The claim on `Destination.breaches` says what it means for this to be true.
+pub fn fits(state: State, id: Str, transfer: Transfer, today: Date) -> Bool {
+  newcomers = transfer.stay(today)
+  newcomers.unplanned() == 0
+    and assessment.destination_of(state, id, transfer, today).breaches(newcomers).is_empty()
+}
