@@ -17,7 +17,7 @@ pub fn Assessment.is_clear(self) -> Bool { @obstacles.is_empty() and @breaches.i
 pub fn assess(state: State, id: Str, transfer: Transfer, today: Date) -> Assessment {
   var obstacles = List<Obstacle>()
   if not state.pen(transfer.from_pen).is_cleared_on(today) { obstacles.push(:no_clearance) }
-  if transfer.fish.count > fish_left_for(state, id, transfer) { obstacles.push(:not_enough_fish) }
+  if transfer.count() > fish_left_for(state, id, transfer) { obstacles.push(:not_enough_fish) }
 
   if state.pen(transfer.to_pen).damage is not none { obstacles.push(:destination_damaged) }
 
@@ -63,7 +63,7 @@ pub fn destination_of(state: State, id: Str, transfer: Transfer, today: Date) ->
 
   // Fish that move within a site mustn't be counted in both pens.
   if edit others.get(:batch(transfer.batch)) is some(source) {
-    source.fish.count -= min(transfer.fish.count, source.fish.count)
+    source.fish.count -= min(transfer.count(), source.fish.count)
   }
 
   destination(state, transfer.to_pen, others.values())

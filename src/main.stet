@@ -16,6 +16,7 @@ import ./routes/batches
 import ./routes/pens
 import ./routes/places
 import ./routes/proposals
+import ./routes/shipping
 import ./state { database }
 
 fn add_routes(edit router: http.Router<Text>) {
@@ -25,6 +26,7 @@ fn add_routes(edit router: http.Router<Text>) {
   batches.add_routes(edit router)
   proposals.add_routes(edit router)
   approvals.add_routes(edit router)
+  shipping.add_routes(edit router)
   router.health("/healthz", () => true)
 }
 

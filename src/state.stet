@@ -39,7 +39,7 @@ pub data TransferIndexes {
 pub TransferIndexes is store.Indexes<Text, Transfer> {
   fn add_keys(edit self, _id: Text, transfer: Transfer) {
     @status.add(transfer.status().name)
-    if transfer.is_waiting() { @bound_for.add(transfer.to_site) }
+    if transfer.is_waiting() or transfer.holds_room() { @bound_for.add(transfer.to_site) }
     if transfer.stage is :approved { @approved_from.add(transfer.batch) }
   }
 }
@@ -51,7 +51,8 @@ pub type State {
   pub growth_tables: store.Table<Text, GrowthTables> = store.Table(),  // by site
   pub pens: store.Table<Text, Pen, store.InMemory, PenIndexes> = store.Table(),
   pub batches: store.Table<Text, Batch, store.InMemory, BatchIndexes> = store.Table(),
-  pub records: store.Table<(Text, Text), Record> = store.Table(),  // by batch, and then in order
+  // These are by the id of their batch or transfer, and then in order.
+  pub records: store.Table<(Text, Text), Record> = store.Table(),
   pub transfers: store.Table<Text, Transfer, store.InMemory, TransferIndexes> = store.Table(),
 }
 
@@ -81,12 +82,12 @@ pub fn State.note_arrival(edit self, pen_id: Str) {
 pub fn State.add_record(
   edit self,
   edit tx: Tx,
-  batch: Str,
+  subject: Str,
   kind: RecordKind,
   count: Count,
   average_g: Grams,
 ) {
-  @records.insert((batch, tx.new_id()), Record {
+  @records.insert((subject, tx.new_id()), Record {
     kind,
     count,
     average_g,
@@ -117,6 +118,7 @@ pub State is saved_state.Stored {
     tx.guard_rule("only a planner supplies growth tables", only_planners)
 
     fish_add_up = batches.total_change(before.batches, batch => batch.fish.count)
+        + transfers.total_change(before.transfers, transfer => transfer.fish_between_pens())
       == records.total_change(before.records, record => record.change_in_fish())
     kept_fish_add_up = tx.keeps_rule("no fish appears or vanishes without a record", fish_add_up)
     proved require kept_fish_add_up
@@ -170,7 +172,7 @@ pub State is saved_state.Stored {
     today = time.date(tx.now)
     is_safe = transfers.all_changes(before.transfers, (id, was, now) => {
       transfer = now else return true
-      if not transfer_rules.is_being_approved(was, transfer) { return true }
+      if not transfer_rules.is_going_ahead(was, transfer) { return true }
       transfer_rules.is_cleared(before, transfer, today)
         and transfer_rules.fits(before, id, transfer, today)
     })

@@ -3,7 +3,7 @@
 import ./growth { FeedRow }
 import ./staff { Job }
 import ./stock { Fish, Harvest }
-import ./transfers { Signature, Signatures, Stage }
+import ./transfers { Departure, Signature, Signatures, Stage }
 
 // Returns the name of the first rule that the edit breaks, or "" if it's allowed.
 fn broken_rule(before: State, user_id: Str, make_edit: fn(edit State)) -> Text {
@@ -200,4 +200,23 @@ test "an ordinary transfer is cleared and fits" {
   }
 
   expect broken_by_approving(before) == "an ordinary transfer is cleared and fits"
+}
+
+fn broken_by_sending(before: State, sent: stock.PositiveCount, left: Count) -> Text {
+  broken_rule(before, "nils", state => {
+    state.set_count(left)
+    departure = Departure { count: sent, by: "nils", at: Moment.epoch() }
+    state.edit_move(move => { move.stage = :in_transit(departure) })
+  })
+}
+
+test "only approved fish from a cleared pen are sent, and they leave their batch" {
+  var approved = with_transfer(:approved)
+  out_of_order = "a transfer keeps its terms and goes in order"
+  expect broken_by_sending(approved, 60, 40) == ""
+  expect broken_by_sending(approved, 60, 41) == "no fish appears or vanishes without a record"
+  expect broken_by_sending(approved, 61, 39) == out_of_order
+  expect broken_by_sending(with_transfer(:proposed), 60, 40) == out_of_order
+  approved.note_arrival("north-1")
+  expect broken_by_sending(approved, 60, 40) == "an ordinary transfer is cleared and fits"
 }

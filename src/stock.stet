@@ -25,6 +25,17 @@ pub data Fish {
   harvests: HarvestPlan,
 }
 
+// Any fish beyond those that the plan covers are added to its last harvest.
+pub fn Fish.recount(edit self, count: Count) {
+  claim @count == count
+
+  @count = count
+  extra = count - @harvests.sum(harvest => Int(harvest.count))
+  if extra > 0 and @harvests.find_max_by(harvest => harvest.on) is some(last) {
+    @harvests[last].count += extra
+  }
+}
+
 // Fish that came into a pen together. A batch is kept after it's empty, for its records.
 pub data Batch { site: PlaceId, pen: PlaceId, fish: Fish }
 
@@ -40,8 +51,8 @@ pub table RecordKind | sign: Int {
 
 pub RecordKind is Json
 
-// Something that happened to a batch, other than a transfer. `average_g` is what its fish weighed
-// when they were last sampled.
+// Something that happened to a batch, or to the fish on a transfer. `average_g` is what they
+// weighed when they were last sampled.
 pub data Record { kind: RecordKind, count: Count, average_g: Grams, by: Text, at: Moment }
 
 pub fn Record.change_in_fish(self) -> Int { @kind.sign * @count }

@@ -10,9 +10,12 @@ import ./transfers { Signature, Transfer }
 pub fn goes_in_order(was: Transfer?, now: Transfer) -> Bool {
   before = was else return now.stage is :proposed
   has_same_terms = now == Transfer { ..before, signatures: now.signatures, stage: now.stage }
-  has_same_terms and match (before.stage, now.stage) {
+  has_same_signatures = before.stage is :proposed or now.signatures == before.signatures
+  has_same_terms and has_same_signatures and match (before.stage, now.stage) {
     (:proposed, :proposed | :approved | :canceled(_)) => true
-    (:approved, :canceled(_)) => now.signatures == before.signatures
+    (:approved, :canceled(_)) => true
+    (:approved, :in_transit(departure)) => departure.count <= now.fish.count
+    (:in_transit(departure), :received(delivery)) => delivery.tally.sent == departure.count
     _ => now == before
   }
 }
@@ -30,6 +33,11 @@ fn is_own_or_old(user_id: Str, was: Signature?, now: Signature?) -> Bool {
 
 pub fn is_being_approved(was: Transfer?, now: Transfer) -> Bool {
   now.stage is :approved and was?.stage != :approved
+}
+
+// Whether it's being approved, or its fish are leaving their pen.
+pub fn is_going_ahead(was: Transfer?, now: Transfer) -> Bool {
+  now.stage is :approved | :in_transit(_) and was?.stage != now.stage
 }
 
 pub fn has_three_signers(state: State, transfer: Transfer) -> Bool {

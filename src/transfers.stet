@@ -4,7 +4,8 @@ import time { Date }
 import ./farm { Note, PlaceId }
 import ./staff { Job, Person }
 import ./stay { Stay }
-import ./stock { Fish }
+import ./stock { Count, Fish, PositiveCount }
+import ./tally { Tally }
 
 pub data Signature { by: Text, at: Moment }
 
@@ -39,10 +40,21 @@ pub fn Signatures.is_complete(self) -> Bool {
 pub data Cancellation { reason: Note, by: Text, at: Moment }
 pub Cancellation is Json
 
-pub type Stage = proposed | approved | canceled(Cancellation)
+pub data Departure { count: PositiveCount, by: Text, at: Moment }
+pub Departure is Json
+
+// `batch` is the one that the fish became.
+pub data Delivery { departure: Departure, batch: Text, tally: Tally, by: Text, at: Moment }
+
+pub type Stage =
+  | proposed
+  | approved
+  | in_transit(Departure)
+  | received(Delivery)
+  | canceled(Cancellation)
 
 // A stage as clients see it, and search by it.
-pub type Status = proposed | approved | canceled
+pub type Status = proposed | approved | in_transit | discrepancy | completed | canceled
 pub Status is Json
 
 // `fish` is what was proposed. Its `weighed_on` is the day of the move, when the fish are to have
@@ -66,6 +78,8 @@ pub fn Transfer.status(self) -> Status {
   match @stage {
     :proposed => :proposed
     :approved => :approved
+    :in_transit(_) => :in_transit
+    :received(delivery) => if delivery.tally.discrepancy == 0 { :completed } else { :discrepancy }
     :canceled(_) => :canceled
   }
 }
@@ -74,7 +88,21 @@ pub fn Transfer.status(self) -> Status {
 pub fn Transfer.is_waiting(self) -> Bool { @stage is :proposed | :approved }
 
 // Whether its fish have been promised a place that they haven't yet taken.
-pub fn Transfer.holds_room(self) -> Bool { @stage is :approved }
+pub fn Transfer.holds_room(self) -> Bool { @stage is :approved | :in_transit(_) }
+
+// How many fish are to come. Once they've left, that may be fewer than were proposed.
+pub fn Transfer.count(self) -> Count {
+  if @stage is :in_transit(departure) { departure.count } else { @fish.count }
+}
+
+// The fish that have left one batch, and are neither in another nor recorded as lost.
+pub fn Transfer.fish_between_pens(self) -> Int {
+  match @stage {
+    :in_transit(departure) => departure.count
+    :received(delivery) => delivery.tally.discrepancy
+    :proposed | :approved | :canceled(_) => 0
+  }
+}
 
 pub fn Transfer.can_be_signed_by(self, person: Person) -> Bool {
   person.job is not :site_manager or person.manages(@to_site)
@@ -82,5 +110,6 @@ pub fn Transfer.can_be_signed_by(self, person: Person) -> Bool {
 
 // The fish's stay at the destination. If the move is late, it could be made today.
 pub fn Transfer.stay(self, today: Date) -> Stay {
-  Stay { pen: @to_pen, first_day: max(@move_on().day_number(), today.day_number()), fish: @fish }
+  first_day = max(@move_on().day_number(), today.day_number())
+  Stay { pen: @to_pen, first_day, fish: Fish { ..@fish, count: @count() } }
 }

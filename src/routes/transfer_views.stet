@@ -5,7 +5,10 @@ import server/http
 import ../assessment { Assessment, Obstacle }
 import ../projection { Breach }
 import ../stock { Harvest }
-import ../transfers { Cancellation, Signatures, Status, Transfer }
+import ../tally { Tally }
+import ../transfers { Cancellation, Departure, Signatures, Status, Transfer }
+
+pub data Arrival { batch: Text, by: Text, at: Moment }
 
 pub data TransferView {
   id: Text,
@@ -21,6 +24,9 @@ pub data TransferView {
   proposed_by: Text,
   proposed_at: Moment,
   signatures: Signatures,
+  departure: Departure? = none,
+  arrival: Arrival? = none,
+  tally: Tally? = none,
   cancellation: Cancellation? = none,
 }
 
@@ -45,6 +51,12 @@ pub fn view(id: Str, transfer: Transfer) -> TransferView {
 
   match transfer.stage {
     :proposed | :approved => {}
+    :in_transit(departure) => shown.departure = departure
+    :received(delivery) => {
+      shown.departure = delivery.departure
+      shown.arrival = Arrival { batch: delivery.batch, by: delivery.by, at: delivery.at }
+      shown.tally = delivery.tally
+    }
     :canceled(cancellation) => shown.cancellation = cancellation
   }
 

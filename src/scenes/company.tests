@@ -155,3 +155,15 @@ pub fn approve(farm: Company, proposal: Proposal) -> Text {
   for signer in [farm.vera, farm.paul, farm.nils] { expect sign(signer, path).status() == 200 }
   path
 }
+
+pub fn send(manager: TestClient, path: Str, count: Int) -> Reply {
+  manager.post("{path}/departure", json.object().put("count", count).finish())
+}
+
+pub fn receive(manager: TestClient, path: Str, count: Int, died: Int = 0) -> Reply {
+  manager.post("{path}/arrival", json.object().put("count", count).put("died", died).finish())
+}
+
+pub fn count_of(farm: Company, batch: Str) -> Int {
+  farm.vera.get("/batches/{batch}").int_at("count")
+}
