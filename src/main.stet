@@ -13,9 +13,11 @@ import ./access
 import ./routes/accounts
 import ./routes/approvals
 import ./routes/batches
+import ./routes/discrepancies
 import ./routes/pens
 import ./routes/places
 import ./routes/proposals
+import ./routes/records
 import ./routes/shipping
 import ./state { database }
 
@@ -27,6 +29,8 @@ fn add_routes(edit router: http.Router<Text>) {
   proposals.add_routes(edit router)
   approvals.add_routes(edit router)
   shipping.add_routes(edit router)
+  discrepancies.add_routes(edit router)
+  records.add_routes(edit router)
   router.health("/healthz", () => true)
 }
 

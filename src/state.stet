@@ -3,7 +3,7 @@ import time
 import server/saved_state { Tx }
 import server/store
 import ./access
-import ./farm { Clearance, Fjord, Pen, Site }
+import ./farm { Clearance, Fjord, Note, Pen, Site }
 import ./growth { Grams, GrowthTables }
 import ./staff { Person }
 import ./stock { Batch, Count, Record, RecordKind }
@@ -86,14 +86,10 @@ pub fn State.add_record(
   kind: RecordKind,
   count: Count,
   average_g: Grams,
+  note: Note? = none,
 ) {
-  @records.insert((subject, tx.new_id()), Record {
-    kind,
-    count,
-    average_g,
-    by: tx.user_id,
-    at: tx.now,
-  })
+  record = Record { kind, count, average_g, note, by: tx.user_id, at: tx.now }
+  @records.insert((subject, tx.new_id()), record)
 }
 
 pub State is saved_state.Stored {

@@ -1,7 +1,7 @@
 // The fish in the pens, and the records of what has happened to them.
 import json { Json }
 import time { Date }
-import ./farm { PlaceId }
+import ./farm { Note, PlaceId }
 import ./growth { Grams }
 
 pub const max_count = 10_000_000
@@ -42,17 +42,27 @@ pub data Batch { site: PlaceId, pen: PlaceId, fish: Fish }
 // `sign` says whether a record adds its count to the company's fish, or takes it away.
 pub table RecordKind | sign: Int {
   stocked            | 1
+  found              | 1
   harvested          | -1
   died               | -1
   escaped            | -1
   missing            | -1
   weighed            | 0
+  recounted_sent     | 0
+  recounted_received | 0
 }
 
 pub RecordKind is Json
 
 // Something that happened to a batch, or to the fish on a transfer. `average_g` is what they
 // weighed when they were last sampled.
-pub data Record { kind: RecordKind, count: Count, average_g: Grams, by: Text, at: Moment }
+pub data Record {
+  kind: RecordKind,
+  count: Count,
+  average_g: Grams,
+  note: Note? = none,
+  by: Text,
+  at: Moment,
+}
 
 pub fn Record.change_in_fish(self) -> Int { @kind.sign * @count }

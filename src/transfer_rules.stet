@@ -4,7 +4,7 @@ import time { Date }
 import ./assessment
 import ./staff { Job }
 import ./state { State }
-import ./transfers { Signature, Transfer }
+import ./transfers { Delivery, Signature, Transfer }
 
 // What was signed for stays as it was proposed, and no stage is skipped or undone.
 pub fn goes_in_order(was: Transfer?, now: Transfer) -> Bool {
@@ -16,6 +16,7 @@ pub fn goes_in_order(was: Transfer?, now: Transfer) -> Bool {
     (:approved, :canceled(_)) => true
     (:approved, :in_transit(departure)) => departure.count <= now.fish.count
     (:in_transit(departure), :received(delivery)) => delivery.tally.sent == departure.count
+    (:received(earlier), :received(later)) => later == Delivery { ..earlier, tally: later.tally }
     _ => now == before
   }
 }

@@ -16,7 +16,6 @@ pub fn add_routes(edit router: http.Router<Text>) {
   router.read("GET /pens/:id/batches", list)
   router.write("POST /pens/:id/batches", stock_pen)
   router.read("GET /batches/:id", show)
-  router.read("GET /batches/:id/records", list_records)
   router.write("POST /batches/:id/removals", remove_fish)
   router.write("POST /batches/:id/weighings", weigh)
 }
@@ -47,20 +46,6 @@ fn list(_: Reader, request: Request, id: PlaceId, wanted: PageWanted) -> Page<Ba
 
 fn show(_: Reader, request: Request, id: Str) -> BatchView {
   database.read(request, state => view(id, error.found(state.batches.get(id))))
-}
-
-data RecordView is Json { kind: RecordKind, count: Int, average_g: Int, by: Text, at: Moment }
-
-fn list_records(_: Reader, request: Request, id: Str, wanted: PageWanted) -> Page<RecordView> {
-  database.read(request, state => {
-    _ = error.found(state.batches.get(id))
-    page = state.records.all().under(id).page(wanted.from, wanted.limit, (_, record) => {
-      stock.Record { kind, count, average_g, by, at } = record
-      RecordView { kind, count, average_g, by, at }
-    })
-
-    Page { items: page.items, next: page.next }
-  })
 }
 
 data Stocking is Json {

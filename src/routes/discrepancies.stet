@@ -1,0 +1,101 @@
+// Explaining a difference between the fish that were sent and those that arrived.
+import error
+import json { Json }
+import server/http { Request, Response, SignedIn }
+import server/saved_state { Tx }
+import server/verbs { Verbs }
+import ../access
+import ../farm { Note }
+import ../state { State, database }
+import ../stock { Count, PositiveCount, RecordKind }
+import ../tally { Tally }
+import ../transfers { Delivery }
+import ./checks
+import ./transfer_views { view }
+
+pub fn add_routes(edit router: http.Router<Text>) {
+  router.write("POST /transfers/:id/losses", record_loss)
+  router.write("POST /transfers/:id/recounts", recount)
+}
+
+table Cause | kind: RecordKind {
+  died      | :died
+  escaped   | :escaped
+  missing   | :missing
+}
+
+data Loss is Json { cause: Cause, count: PositiveCount, note: Note }
+
+fn record_loss(caller: SignedIn<Text>, request: Request, id: Str, loss: Loss) -> Response {
+  database.write(request, caller, (state, tx) => {
+    actor = access.actor(state, tx)
+    var transfer = error.found(state.transfers.get(id))
+    actor.must_manage(transfer.to_site)
+    :received(delivery) = transfer.stage else fail checks.wrong_status(transfer)
+    tally = delivery.tally.with_loss(loss.count) else fail does_not_explain(delivery.tally)
+
+    state.add_record(edit tx, id, loss.cause.kind, loss.count, transfer.fish.average_g, loss.note)
+    transfer.stage = :received(Delivery { ..delivery, tally })
+    state.transfers.put(id, transfer)
+    http.json_of(200, view(id, transfer))
+  })
+}
+
+type End = sent | received
+data Recount is Json { of: End, count: Count, note: Note }
+
+// Each manager corrects the count that was made at their own end, and their batch changes to match.
+fn recount(caller: SignedIn<Text>, request: Request, id: Str, form: Recount) -> Response {
+  database.write(request, caller, (state, tx) => {
+    actor = access.actor(state, tx)
+    var transfer = error.found(state.transfers.get(id))
+    actor.must_manage(if form.of is :sent { transfer.from_site } else { transfer.to_site })
+    :received(delivery) = transfer.stage else fail checks.wrong_status(transfer)
+
+    was = delivery.tally
+    (sent, received) = if form.of is :sent {
+      (form.count, was.received)
+    } else {
+      (was.sent, form.count)
+    }
+
+    tally = was.with_counts(sent, received) else fail does_not_explain(was)
+    if form.of is :sent {
+      take_from_source(edit state, edit tx, transfer.batch, sent - was.sent)
+    } else {
+      adjust_batch(edit state, delivery.batch, received - was.received)
+    }
+
+    kind: RecordKind = if form.of is :sent { :recounted_sent } else { :recounted_received }
+    state.add_record(edit tx, id, kind, form.count, transfer.fish.average_g, form.note)
+    transfer.stage = :received(Delivery { ..delivery, tally })
+    state.transfers.put(id, transfer)
+    http.json_of(200, view(id, transfer))
+  })
+}
+
+// If more fish left a batch than its books had in it, then the books were wrong, and the rest are
+// recorded as found.
+fn take_from_source(edit state: State, edit tx: Tx, batch_id: Str, count: Int) {
+  fish = state.batch(batch_id).fish
+  taken = min(count, fish.count)
+  if count > taken {
+    state.add_record(edit tx, batch_id, :found, count - taken, fish.average_g)
+  }
+
+  adjust_batch(edit state, batch_id, -taken)
+}
+
+fn adjust_batch(edit state: State, id: Str, change: Int) {
+  var batch = state.batch(id)
+  checks.batch_has(batch, -change)
+  count = Count.of(batch.fish.count + change)
+    else fail error.conflict("A batch can have {stock.max_count} fish.", code: "too_many_fish")
+  batch.fish.recount(count)
+  state.batches.put(id, batch)
+  if change > 0 { state.note_arrival(batch.pen) }
+}
+
+fn does_not_explain(tally: Tally) -> error.Error {
+  error.conflict("The open discrepancy is {tally.discrepancy} fish.", code: "does_not_explain")
+}
