@@ -72,7 +72,7 @@ pub fn Actor.must_have_a_say_in(self, transfer: Transfer) {
 pub fn Actor.signing_job(self, transfer: Transfer) -> Job {
   person = @person else fail no_job()
   if not transfer.can_be_signed_by(person) {
-    fail error.forbidden("You don't manage the receiving site.", code: "wrong_job")
+    fail error.forbidden("This transfer doesn't need your signature.", code: "wrong_job")
   }
 
   person.job

@@ -7,12 +7,29 @@ import ./stay { Stay }
 import ./transfers { Transfer }
 
 // A reason to hold a transfer that doesn't come from its projection.
-pub type Obstacle = no_clearance | not_enough_fish | destination_damaged | harvest_date_passed
+pub type Obstacle =
+  | no_clearance
+  | not_enough_fish
+  | destination_damaged
+  | harvest_date_passed
+  | source_not_damaged
+
 pub Obstacle is Json
 
 pub data Assessment { obstacles: List<Obstacle>, breaches: List<Breach> }
+pub Assessment is Json
 
-pub fn Assessment.is_clear(self) -> Bool { @obstacles.is_empty() and @breaches.is_empty() }
+// Returns the part of this that stops the transfer, if any does. Fish in a damaged pen may escape
+// or die, so an emergency goes ahead without a clearance, and whatever its projection says.
+pub fn Assessment.against(self, transfer: Transfer) -> Assessment? {
+  binding = if transfer.is_emergency() {
+    Assessment { obstacles: @obstacles.filter(obstacle => obstacle != :no_clearance), breaches: [] }
+  } else {
+    self
+  }
+
+  if binding.obstacles.is_empty() and binding.breaches.is_empty() { none } else { binding }
+}
 
 pub fn assess(state: State, id: Str, transfer: Transfer, today: Date) -> Assessment {
   var obstacles = List<Obstacle>()
@@ -20,6 +37,9 @@ pub fn assess(state: State, id: Str, transfer: Transfer, today: Date) -> Assessm
   if transfer.count() > fish_left_for(state, id, transfer) { obstacles.push(:not_enough_fish) }
 
   if state.pen(transfer.to_pen).damage is not none { obstacles.push(:destination_damaged) }
+  if transfer.is_emergency() and state.pen(transfer.from_pen).damage is none {
+    obstacles.push(:source_not_damaged)
+  }
 
   newcomers = transfer.stay(today)
   if newcomers.unplanned() > 0 {
@@ -30,11 +50,14 @@ pub fn assess(state: State, id: Str, transfer: Transfer, today: Date) -> Assessm
   Assessment { obstacles, breaches: destination_of(state, id, transfer, today).breaches(newcomers) }
 }
 
-// The fish in the transfer's batch that haven't been promised to another.
+// The fish in the transfer's batch that haven't been promised to another. An emergency comes before
+// any ordinary transfer.
 fn fish_left_for(state: State, id: Str, transfer: Transfer) -> Int {
   var left = Int(state.batch(transfer.batch).fish.count)
   for row in state.transfers.all_with_key(it => it.approved_from, transfer.batch) {
-    if row.key() != id { left -= row.value().fish.count }
+    other = row.value()
+    comes_first = other.is_emergency() or not transfer.is_emergency()
+    if row.key() != id and comes_first { left -= other.fish.count }
   }
 
   left

@@ -15,11 +15,12 @@ pub fn sign(state: State, tx: Tx, id: Str, edit transfer: Transfer, job: Job) ->
   if signatures.of(job) is some(earlier) and earlier.by != tx.user_id { return :already_signed }
 
   found = assessment.assess(state, id, transfer, time.date(tx.now))
-  if not found.is_clear() { return :blocked(found) }
+  if found.against(transfer) is some(binding) { return :blocked(binding) }
 
   signatures.set(job, Signature { by: tx.user_id, at: tx.now })
-  if signatures.is_complete() { transfer.stage = :approved }
   transfer.signatures = signatures
+  if transfer.is_emergency() { transfer.waived = found }
+  if transfer.is_emergency() or signatures.is_complete() { transfer.stage = :approved }
   none
 }
 

@@ -159,7 +159,7 @@ pub State is saved_state.Stored {
     fully_signed = transfers.all_changes(before.transfers, (_, was, now) => {
       transfer = now else return true
       not transfer_rules.is_being_approved(was, transfer)
-        or transfer_rules.has_three_signers(before, transfer)
+        or transfer_rules.has_its_signers(before, transfer)
     })
 
     kept_fully_signed = tx.keeps_rule("an approval has the signatures it needs", fully_signed)
@@ -168,13 +168,28 @@ pub State is saved_state.Stored {
     today = time.date(tx.now)
     is_safe = transfers.all_changes(before.transfers, (id, was, now) => {
       transfer = now else return true
-      if not transfer_rules.is_going_ahead(was, transfer) { return true }
+      if transfer.emergency is not none or not transfer_rules.is_going_ahead(was, transfer) {
+        return true
+      }
+
       transfer_rules.is_cleared(before, transfer, today)
         and transfer_rules.fits(before, id, transfer, today)
     })
 
     kept_is_safe = tx.keeps_rule("an ordinary transfer is cleared and fits", is_safe)
     proved require kept_is_safe
+
+    only_if_damaged = transfers.all_changes(before.transfers, (_, was, now) => {
+      transfer = now else return true
+      if transfer.emergency is none or not transfer_rules.is_going_ahead(was, transfer) {
+        return true
+      }
+
+      before.pens.get(transfer.from_pen)?.damage is not none
+    })
+
+    kept_only_if_damaged = tx.keeps_rule("an emergency leaves a damaged pen", only_if_damaged)
+    proved require kept_only_if_damaged
   }
 }
 

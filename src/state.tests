@@ -1,5 +1,6 @@
 // These tests break each rule in `State.rules` on purpose. The routes never do, so nothing else
 // would notice if a rule were weakened or removed.
+import ./farm { Damage }
 import ./growth { FeedRow }
 import ./staff { Job }
 import ./stock { Fish, Harvest }
@@ -219,4 +220,20 @@ test "only approved fish from a cleared pen are sent, and they leave their batch
   expect broken_by_sending(with_transfer(:proposed), 60, 40) == out_of_order
   approved.note_arrival("north-1")
   expect broken_by_sending(approved, 60, 40) == "an ordinary transfer is cleared and fits"
+}
+
+test "an emergency leaves a damaged pen, with a veterinarian's signature" {
+  var before = with_transfer(:proposed)
+  before.note_arrival("north-1")
+  before.edit_move(move => {
+    move.emergency = "Torn net"
+    move.signatures = Signatures { veterinarian: signature("vera") }
+  })
+
+  expect broken_by_approving(before) == "an emergency leaves a damaged pen"
+  damage = Damage { note: "Torn net", by: "nils", at: Moment.epoch() }
+  expect before.pens.update("north-1", pen => { pen.damage = damage })
+  expect broken_by_approving(before) == ""
+  before.staff.remove("vera")
+  expect broken_by_approving(before) == "an approval has the signatures it needs"
 }

@@ -9,9 +9,13 @@ import ./transfers { Delivery, Signature, Transfer }
 // What was signed for stays as it was proposed, and no stage is skipped or undone.
 pub fn goes_in_order(was: Transfer?, now: Transfer) -> Bool {
   before = was else return now.stage is :proposed
-  has_same_terms = now == Transfer { ..before, signatures: now.signatures, stage: now.stage }
-  has_same_signatures = before.stage is :proposed or now.signatures == before.signatures
-  has_same_terms and has_same_signatures and match (before.stage, now.stage) {
+  unchanged = if before.stage is :proposed {
+    Transfer { ..before, signatures: now.signatures, waived: now.waived, stage: now.stage }
+  } else {
+    Transfer { ..before, stage: now.stage }
+  }
+
+  now == unchanged and match (before.stage, now.stage) {
     (:proposed, :proposed | :approved | :canceled(_)) => true
     (:approved, :canceled(_)) => true
     (:approved, :in_transit(departure)) => departure.count <= now.fish.count
@@ -41,8 +45,10 @@ pub fn is_going_ahead(was: Transfer?, now: Transfer) -> Bool {
   now.stage is :approved | :in_transit(_) and was?.stage != now.stage
 }
 
-pub fn has_three_signers(state: State, transfer: Transfer) -> Bool {
+pub fn has_its_signers(state: State, transfer: Transfer) -> Bool {
   vet = transfer.signatures.veterinarian else return false
+  if transfer.emergency is not none { return has_job(state, vet.by, :veterinarian) }
+
   planner = transfer.signatures.planner else return false
   manager = transfer.signatures.receiving_manager else return false
   vet.by != planner.by

@@ -1,6 +1,7 @@
 // A move of fish from one pen to another, and the stages that it goes through.
 import json { Json }
 import time { Date }
+import ./assessment { Assessment }
 import ./farm { Note, PlaceId }
 import ./staff { Job, Person }
 import ./stay { Stay }
@@ -58,7 +59,8 @@ pub type Status = proposed | approved | in_transit | discrepancy | completed | c
 pub Status is Json
 
 // `fish` is what was proposed. Its `weighed_on` is the day of the move, when the fish are to have
-// their average weight.
+// their average weight. `emergency` is the reason for taking the emergency path, and `waived` is
+// what that overrode when the transfer was approved.
 pub data Transfer {
   batch: Text,
   from_site: PlaceId,
@@ -68,11 +70,15 @@ pub data Transfer {
   fish: Fish,
   proposed_by: Text,
   proposed_at: Moment,
+  emergency: Note? = none,
+  waived: Assessment? = none,
   signatures: Signatures = Signatures {},
   stage: Stage = :proposed,
 }
 
 pub fn Transfer.move_on(self) -> Date { @fish.weighed_on }
+
+pub fn Transfer.is_emergency(self) -> Bool { @emergency is not none }
 
 pub fn Transfer.status(self) -> Status {
   match @stage {
@@ -105,6 +111,7 @@ pub fn Transfer.fish_between_pens(self) -> Int {
 }
 
 pub fn Transfer.can_be_signed_by(self, person: Person) -> Bool {
+  if @is_emergency() { return person.job is :veterinarian }
   person.job is not :site_manager or person.manages(@to_site)
 }
 

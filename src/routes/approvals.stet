@@ -19,6 +19,7 @@ pub fn add_routes(edit router: http.Router<Text>) {
 
 // `days` is left out if growth can't be projected, and then one of the others says why.
 data AssessmentView is Json {
+  is_blocked: Bool,
   obstacles: List<Obstacle>,
   breaches: List<Breach>,
   days: List<ProjectedDay>?,
@@ -32,7 +33,8 @@ fn show_assessment(_: Reader, request: Request, id: Str) -> AssessmentView {
 
     found = assessment.assess(state, id, transfer, today)
     days = assessment.destination_of(state, id, transfer, today).days(transfer.stay(today))
-    AssessmentView { obstacles: found.obstacles, breaches: found.breaches, days }
+    is_blocked = found.against(transfer) is not none
+    AssessmentView { is_blocked, obstacles: found.obstacles, breaches: found.breaches, days }
   })
 }
 

@@ -3,11 +3,12 @@ import error
 import json { Json }
 import time { Date }
 import server/http { Request, Response, SignedIn }
+import server/saved_state { Tx }
 import server/verbs { Verbs }
 import ../access { Reader }
 import ../farm { Note, PlaceId }
 import ../growth { Grams }
-import ../state { database }
+import ../state { database, State }
 import ../stock { Fish, HarvestPlan, PositiveCount }
 import ../transfers { Cancellation, Status, Transfer }
 import ./checks
@@ -17,6 +18,7 @@ import ./transfer_views { TransferView, view }
 pub fn add_routes(edit router: http.Router<Text>) {
   router.read("GET /transfers", list)
   router.write("POST /transfers", propose)
+  router.write("POST /emergency-transfers", propose_emergency)
   router.read("GET /transfers/:id", show)
   router.write("POST /transfers/:id/cancellation", cancel)
 }
@@ -53,41 +55,70 @@ data Proposal is Json {
 }
 
 fn propose(caller: SignedIn<Text>, request: Request, proposal: Proposal) -> Response {
+  database.write(request, caller, (state, tx) => add(edit state, edit tx, proposal, none))
+}
+
+data EmergencyProposal is Json {
+  batch: Text,
+  to_pen: PlaceId,
+  count: PositiveCount,
+  average_g: Grams,
+  harvests: HarvestPlan,
+  reason: Note,
+}
+
+// An emergency is always for today.
+fn propose_emergency(
+  caller: SignedIn<Text>,
+  request: Request,
+  form: EmergencyProposal,
+) -> Response {
   database.write(request, caller, (state, tx) => {
-    Proposal { to_pen, move_on, count, average_g, harvests, .. } = proposal
-    actor = access.actor(state, tx)
-    batch = error.check_field("batch", state.batches.get(proposal.batch), "doesn't exist")
-    actor.must_manage(batch.site)
-    to_site = error.check_field("to_pen", state.pens.get(to_pen), "doesn't exist").site
-    error.check(to_pen != batch.pen, "The fish are already in that pen.")
-
-    today = time.date(tx.now)
-    error.check(move_on >= today, "move_on is in the past.")
-    checks.harvest_plan(harvests, count, move_on, today)
-    checks.batch_has(batch, count)
-    checks.site_has_room_for_a_batch(state, to_site)
-
-    id = tx.new_id()
-    transfer = Transfer {
-      batch: proposal.batch,
-      from_site: batch.site,
-      from_pen: batch.pen,
-      to_site,
-      to_pen,
-      fish: Fish {
-        count,
-        year_class: batch.fish.year_class,
-        average_g,
-        weighed_on: move_on,
-        harvests,
-      },
-      proposed_by: tx.user_id,
-      proposed_at: tx.now,
-    }
-
-    state.transfers.insert(id, transfer)
-    http.json_of(201, view(id, transfer))
+    EmergencyProposal { batch, to_pen, count, average_g, harvests, reason } = form
+    proposal = Proposal { batch, to_pen, move_on: time.date(tx.now), count, average_g, harvests }
+    add(edit state, edit tx, proposal, reason)
   })
+}
+
+fn add(edit state: State, edit tx: Tx, proposal: Proposal, emergency: Note?) -> Response {
+  Proposal { to_pen, move_on, count, average_g, harvests, .. } = proposal
+  actor = access.actor(state, tx)
+  batch = error.check_field("batch", state.batches.get(proposal.batch), "doesn't exist")
+  actor.must_manage(batch.site)
+  to_site = error.check_field("to_pen", state.pens.get(to_pen), "doesn't exist").site
+  error.check(to_pen != batch.pen, "The fish are already in that pen.")
+
+  today = time.date(tx.now)
+  error.check(move_on >= today, "move_on is in the past.")
+  checks.harvest_plan(harvests, count, move_on, today)
+  checks.batch_has(batch, count)
+  if emergency is not none and state.pen(batch.pen).damage is none {
+    fail error.conflict("The pen isn't reported damaged.", code: "not_damaged")
+  }
+
+  checks.site_has_room_for_a_batch(state, to_site)
+
+  id = tx.new_id()
+  transfer = Transfer {
+    batch: proposal.batch,
+    from_site: batch.site,
+    from_pen: batch.pen,
+    to_site,
+    to_pen,
+    fish: Fish {
+      count,
+      year_class: batch.fish.year_class,
+      average_g,
+      weighed_on: move_on,
+      harvests,
+    },
+    proposed_by: tx.user_id,
+    proposed_at: tx.now,
+    emergency,
+  }
+
+  state.transfers.insert(id, transfer)
+  http.json_of(201, view(id, transfer))
 }
 
 data Reason is Json { reason: Note }

@@ -23,6 +23,8 @@ pub data TransferView {
   harvests: List<Harvest>,
   proposed_by: Text,
   proposed_at: Moment,
+  emergency: Text?,
+  waived: Assessment?,
   signatures: Signatures,
   departure: Departure? = none,
   arrival: Arrival? = none,
@@ -46,6 +48,8 @@ pub fn view(id: Str, transfer: Transfer) -> TransferView {
     harvests: transfer.fish.harvests,
     proposed_by: transfer.proposed_by,
     proposed_at: transfer.proposed_at,
+    emergency: transfer.emergency,
+    waived: transfer.waived,
     signatures: transfer.signatures,
   }
 

@@ -1,0 +1,84 @@
+import server/scenarios { Reply }
+import ./company {
+  Company, Proposal, approve, cleared_smolt, problems, propose, receive, refusal, send, sign,
+  stock_hatchery, with_company,
+}
+
+with scenarios
+
+fn report_damage(farm: Company) {
+  expect farm.hanna.put("/pens/hatchery-1/damage", `{"note":"Cracked tank"}`).status() == 200
+}
+
+// All 50,000 fish, which would outgrow the pen and stay into the empty period.
+fn ask_for_rescue(farm: Company, batch: Str) -> Reply {
+  rest = `"to_pen":"north-1","count":50000,"average_g":100,"reason":"Losing water",`
+    + `"harvests":[{"on":"2027-09-02","count":50000}]`
+  farm.hanna.post("/emergency-transfers", "\{\"batch\":\"{batch}\",{rest}}")
+}
+
+fn rescue(farm: Company, batch: Str) -> Text {
+  "/transfers/{ask_for_rescue(farm, batch).text_at("id")}"
+}
+
+test "a veterinarian alone can get fish out of a damaged pen, and what that breaks is saved" {
+  with_company(farm => {
+    batch = stock_hatchery(farm)
+    expect refusal(ask_for_rescue(farm, batch)) == "409 not_damaged"
+    report_damage(farm)
+    path = rescue(farm, batch)
+    assessed = farm.vera.get("{path}/assessment")
+    expect problems(assessed) == "no_clearance pen_limit site_limit empty_period"
+    expect assessed.json_at("is_blocked") == "false"
+
+    for other in [farm.hanna, farm.nils, farm.paul] { expect sign(other, path).status() == 403 }
+    expect refusal(send(farm.hanna, path, 50_000)) == "409 wrong_status"
+    expect sign(farm.vera, path).text_at("status") == "approved"
+    expect send(farm.hanna, path, 50_000).status() == 200
+
+    arrived = receive(farm.nils, path, 50_000)
+    expect arrived.text_at("status") == "completed"
+      and arrived.text_at("emergency") == "Losing water"
+    expect arrived.json_at("waived.obstacles") == assessed.json_at("obstacles")
+    expect arrived.json_at("waived.breaches") == assessed.json_at("breaches")
+  })
+}
+
+test "a repair closes the emergency path, and a damaged pen can't take the fish" {
+  with_company(farm => {
+    batch = stock_hatchery(farm)
+    report_damage(farm)
+    path = rescue(farm, batch)
+    _ = farm.nils.put("/pens/north-1/damage", `{"note":"Torn net"}`)
+    expect problems(sign(farm.vera, path)) == "destination_damaged"
+    _ = farm.nils.delete("/pens/north-1/damage")
+
+    _ = farm.hanna.delete("/pens/hatchery-1/damage")
+    expect problems(sign(farm.vera, path)) == "source_not_damaged"
+    report_damage(farm)
+    expect sign(farm.vera, path).status() == 200
+    _ = farm.hanna.delete("/pens/hatchery-1/damage")
+    expect problems(send(farm.hanna, path, 50_000)) == "source_not_damaged"
+  })
+}
+
+test "an emergency takes fish that were promised to an ordinary transfer, but not to another emergency" {
+  with_company(farm => {
+    smolt = cleared_smolt(farm)
+    ordinary = approve(farm, smolt)
+    report_damage(farm)
+    expect sign(farm.vera, rescue(farm, smolt.batch)).status() == 200
+    expect problems(sign(farm.vera, rescue(farm, smolt.batch))) == "not_enough_fish"
+    expect problems(send(farm.hanna, ordinary, 1)) == "not_enough_fish pen_limit"
+  })
+}
+
+test "damage doesn't excuse an ordinary transfer" {
+  with_company(farm => {
+    batch = stock_hatchery(farm)
+    report_damage(farm)
+    path = propose(farm.hanna, Proposal { batch, count: 50_000 })
+    expect problems(sign(farm.vera, path)) == "no_clearance pen_limit"
+    expect farm.vera.get("{path}/assessment").json_at("is_blocked") == "true"
+  })
+}
