@@ -4,6 +4,7 @@ import time { Date }
 import ./projection { Breach, Destination }
 import ./state { State }
 import ./stay { Stay }
+import ./stock { Batch }
 import ./transfers { Transfer }
 
 // A reason to hold a transfer that doesn't come from its projection.
@@ -61,6 +62,21 @@ fn fish_left_for(state: State, id: Str, transfer: Transfer) -> Int {
   }
 
   left
+}
+
+// Returns what a batch would break by following a new plan, which has to harvest all of its fish.
+// Harvesting sooner is always allowed, since that's how a breach is put right.
+pub fn breaches_of_plan(state: State, id: Str, revised: Batch, today: Date) -> List<Breach> {
+  (current, planned) = (state.batch(id).fish, Stay.of_batch(revised, today))
+  is_no_later = every day in planned.first_day..=planned.last_day() {
+    stay.planned_from(revised.fish, day) <= stay.planned_from(current, day)
+  }
+
+  if is_no_later { return [] }
+
+  var others = stays_at(state, revised.site, today)
+  _ = others.swap_remove(:batch(id))
+  destination(state, revised.pen, others.values()).breaches(planned)
 }
 
 // What takes up room at a site, by its id.

@@ -48,6 +48,7 @@ pub table RecordKind | sign: Int {
   escaped            | -1
   missing            | -1
   weighed            | 0
+  replanned          | 0
   recounted_sent     | 0
   recounted_received | 0
 }

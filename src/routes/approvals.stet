@@ -48,7 +48,7 @@ fn sign(caller: SignedIn<Text>, request: Request, id: Str) -> Response {
     match signing.sign(state, tx, id, edit transfer, job) {
       some(:already_signed) =>
         fail error.conflict("Another {job} has signed.", code: "already_signed")
-      some(:blocked(found)) => return transfer_views.blocked(found)
+      some(:blocked(found)) => return checks.blocked(found)
       none => state.transfers.put(id, transfer)
     }
 

@@ -1,10 +1,11 @@
-// The fish in each pen: stocking, weighing, and recording harvests and deaths.
+// The fish in each pen: stocking, weighing, planning, and recording harvests and deaths.
 import error
 import json { Json }
 import time { Date }
 import server/http { Request, Response, SignedIn }
 import server/verbs { Verbs }
 import ../access { Reader }
+import ../assessment { Assessment }
 import ../farm { PlaceId }
 import ../growth { Grams }
 import ../state { database }
@@ -18,6 +19,7 @@ pub fn add_routes(edit router: http.Router<Text>) {
   router.read("GET /batches/:id", show)
   router.write("POST /batches/:id/removals", remove_fish)
   router.write("POST /batches/:id/weighings", weigh)
+  router.write("PUT /batches/:id/harvests", replan)
 }
 
 data BatchView is Json {
@@ -110,6 +112,29 @@ fn weigh(caller: SignedIn<Text>, request: Request, id: Str, form: Weighing) -> R
     batch.fish.weighed_on = time.date(tx.now)
     state.batches.put(id, batch)
     state.add_record(edit tx, id, :weighed, batch.fish.count, form.average_g)
+    http.json_of(200, view(id, batch))
+  })
+}
+
+data Plan is Json { harvests: HarvestPlan }
+
+// A later harvest is checked as a transfer is. Otherwise a transfer could be approved on a short
+// plan, and then be stretched into an empty period.
+fn replan(caller: SignedIn<Text>, request: Request, id: Str, plan: Plan) -> Response {
+  database.write(request, caller, (state, tx) => {
+    access.actor(state, tx).must_be(:planner)
+    var batch = error.found(state.batches.get(id))
+    today = time.date(tx.now)
+    checks.harvest_plan(plan.harvests, batch.fish.count, today, today)
+
+    batch.fish.harvests = plan.harvests
+    breaches = assessment.breaches_of_plan(state, id, batch, today)
+    if not breaches.is_empty() {
+      return checks.blocked(Assessment { obstacles: [], breaches })
+    }
+
+    state.batches.put(id, batch)
+    state.add_record(edit tx, id, :replanned, batch.fish.count, batch.fish.average_g)
     http.json_of(200, view(id, batch))
   })
 }

@@ -1,6 +1,10 @@
-// Checks that several routes make on what they're sent.
+// Checks that several routes make on what they're sent, and the refusals that they share.
 import error
+import json { Json }
 import time { Date }
+import server/http
+import ../assessment { Assessment, Obstacle }
+import ../projection { Breach }
 import ../state { State }
 import ../stock { Batch, HarvestPlan }
 import ../transfers { Transfer }
@@ -36,4 +40,18 @@ pub fn site_has_room_for_a_batch(state: State, site: Str) {
 
 pub fn wrong_status(transfer: Transfer) -> error.Error {
   error.conflict("The transfer's status is {transfer.status()}.", code: "wrong_status")
+}
+
+data Blocked is Json {
+  error: Text,
+  message: Text,
+  obstacles: List<Obstacle>,
+  breaches: List<Breach>,
+}
+
+// An error response like any other, which also says what's in the way.
+pub fn blocked(found: Assessment) -> http.Response {
+  message = "That can't go ahead as things are."
+  Assessment { obstacles, breaches } = found
+  http.json(409, json.encode(Blocked { error: "blocked", message, obstacles, breaches }))
 }

@@ -39,7 +39,7 @@ fn send(caller: SignedIn<Text>, request: Request, id: Str, loading: Loading) -> 
 
     transfer.stage = :in_transit(Departure { count: loading.count, by: tx.user_id, at: tx.now })
     found = assessment.assess(state, id, transfer, today)
-    if found.against(transfer) is some(binding) { return transfer_views.blocked(binding) }
+    if found.against(transfer) is some(binding) { return checks.blocked(binding) }
 
     var source = state.batch(transfer.batch)
     source.fish.count -= loading.count

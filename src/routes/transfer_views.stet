@@ -1,9 +1,7 @@
 // A transfer as clients see it.
 import json { Json }
 import time { Date }
-import server/http
-import ../assessment { Assessment, Obstacle }
-import ../projection { Breach }
+import ../assessment { Assessment }
 import ../stock { Harvest }
 import ../tally { Tally }
 import ../transfers { Cancellation, Departure, Signatures, Status, Transfer }
@@ -65,18 +63,4 @@ pub fn view(id: Str, transfer: Transfer) -> TransferView {
   }
 
   shown
-}
-
-data Blocked is Json {
-  error: Text,
-  message: Text,
-  obstacles: List<Obstacle>,
-  breaches: List<Breach>,
-}
-
-// An error response like any other, which also says what's in the way.
-pub fn blocked(found: Assessment) -> http.Response {
-  message = "The transfer can't go ahead as things are."
-  Assessment { obstacles, breaches } = found
-  http.json(409, json.encode(Blocked { error: "blocked", message, obstacles, breaches }))
 }

@@ -1,0 +1,57 @@
+import server/scenarios { Reply, TestClient, day, move_clock }
+import ./company {
+  Company, Proposal, approve, cleared_smolt, problems, propose, refusal, with_company,
+}
+
+with scenarios
+
+fn plan(harvest_on: Str) -> Text { "\"harvests\":[\{\"on\":\"{harvest_on}\",\"count\":1000}]" }
+
+// Puts 1,000 fish of 100 g in north-1, and returns their batch's id.
+fn stock_north(farm: Company, year_class: Int, harvest_on: Str) -> Text {
+  fish = "\{\"count\":1000,\"year_class\":{year_class},\"average_g\":100,{plan(harvest_on)}}"
+  farm.admin.post("/pens/north-1/batches", fish).text_at("id")
+}
+
+fn replan(planner: TestClient, batch: Str, harvest_on: Str) -> Reply {
+  planner.put("/batches/{batch}/harvests", "\{{plan(harvest_on)}}")
+}
+
+test "a planner can put off a harvest, but not into an empty period" {
+  with_company(farm => {
+    batch = stock_north(farm, 2027, "2027-08-01")
+    expect replan(farm.nils, batch, "2027-08-31").status() == 403
+    expect refusal(replan(farm.paul, batch, "2027-02-28")) == "400 bad_plan"
+    expect replan(farm.paul, batch, "2027-08-31").text_at("harvests.0.on") == "2027-08-31"
+    expect problems(replan(farm.paul, batch, "2027-09-01")) == "empty_period"
+    expect farm.paul.get("/batches/{batch}").text_at("harvests.0.on") == "2027-08-31"
+  })
+}
+
+test "a harvest can't be put off into room that has been promised" {
+  with_company(farm => {
+    batch = stock_north(farm, 2026, "2027-03-31")
+    _ = approve(farm, Proposal { ..cleared_smolt(farm), move_on: "2027-04-01" })
+    expect problems(replan(farm.paul, batch, "2027-04-01")) == "mixed_year_classes"
+  })
+}
+
+test "a harvest can always be brought forward, even if that isn't yet enough" {
+  with_company(farm => {
+    batch = stock_north(farm, 2027, "2027-10-15")
+    expect replan(farm.paul, batch, "2027-09-15").status() == 200
+    expect problems(replan(farm.paul, batch, "2027-09-16")) == "empty_period"
+  })
+}
+
+test "fish whose harvest is overdue keep their room until they get a new plan" {
+  with_company(farm => {
+    batch = stock_north(farm, 2026, "2027-03-01")
+    path = propose(farm.hanna, Proposal { ..cleared_smolt(farm), move_on: "2027-04-01" })
+    expect problems(farm.vera.get("{path}/assessment")) == ""
+    move_clock(day)
+    expect problems(farm.vera.get("{path}/assessment")) == "mixed_year_classes"
+    expect replan(farm.paul, batch, "2027-03-10").status() == 200
+    expect problems(farm.vera.get("{path}/assessment")) == ""
+  })
+}
