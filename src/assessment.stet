@@ -1,6 +1,7 @@
 // What stands in the way of a transfer, judged by what's stored now.
 import json { Json }
 import time { Date }
+import ./farm { EmptyPeriod }
 import ./projection { Breach, Destination }
 import ./state { State }
 import ./stay { Stay }
@@ -80,10 +81,25 @@ pub fn breaches_of_plan(state: State, id: Str, revised: Batch, today: Date) -> L
 }
 
 // What takes up room at a site, by its id.
-type Occupant = batch(Text) | transfer(Text)
+pub type Occupant = batch(Text) | transfer(Text)
 
 // Fish that are approved to leave still count, since they may never go.
 fn stays_at(state: State, site: Str, today: Date) -> Map<Occupant, Stay> {
+  // No fish at the site are overlooked, and nor are any that are approved to come or on their way.
+  claim every id: Text {
+    if state.batches.row(id) is some(batch) and batch.site == site and batch.fish.count > 0 {
+      result.get(:batch(id)) == Stay.of_batch(batch, today)
+    }
+  }
+
+  claim every id: Text {
+    if state.transfers.row(id) is some(transfer)
+        and transfer.to_site == site
+        and transfer.stage is :approved | :in_transit(_) {
+      result.get(:transfer(id)) == transfer.stay(today)
+    }
+  }
+
   var stays = Map<Occupant, Stay>()
   for row in state.batches.all_with_key(it => it.at_site, site) {
     stays[:batch(row.key())] = Stay.of_batch(row.value(), today)
@@ -119,4 +135,17 @@ fn destination(state: State, pen_id: Str, take others: List<Stay>) -> Destinatio
     tables: state.growth_tables.get(pen.site),
     others,
   }
+}
+
+// Fish that are projected to be in a pen during an empty period. `period` is the first such.
+pub data Conflict { fish: Occupant, pen: Text, period: EmptyPeriod }
+pub Conflict is Json
+
+// No ordinary approval causes one of these, but a new period, an emergency or a late harvest can.
+pub fn conflicts(state: State, site: Str, periods: [EmptyPeriod], today: Date) -> List<Conflict> {
+  in_order = periods.sorted_by(period => period.first_day)
+  stays_at(state, site, today).filter_map((fish, its_stay) => {
+    period = try in_order.first_where(period => projection.overlaps(its_stay, period))
+    Conflict { fish, pen: its_stay.pen, period }
+  })
 }

@@ -2,9 +2,11 @@
 // lift the limit or the empty period that stands in its way. A planner supplies the growth tables.
 import error
 import json { Json }
+import time
 import server/http { Request, Response, SignedIn }
 import server/verbs { Verbs }
 import ../access { Admin, Reader }
+import ../assessment { Conflict }
 import ../farm { EmptyPeriod, EmptyPeriods, Fjord, Kilograms, PlaceId, Site }
 import ../growth { GrowthTables }
 import ../state { database }
@@ -13,6 +15,7 @@ import ./paging { Page, PageWanted }
 pub fn add_routes(edit router: http.Router<Text>) {
   router.read("GET /fjords", list_fjords)
   router.write("PUT /fjords/:id", put_fjord)
+  router.read("GET /fjords/:id/conflicts", list_conflicts)
   router.read("GET /sites", list_sites)
   router.write("PUT /sites/:id", put_site)
   router.read("GET /sites/:id/growth-tables", show_tables)
@@ -39,6 +42,28 @@ fn put_fjord(admin: Admin, request: Request, id: PlaceId, form: FjordForm) -> Re
   database.write(request, admin, (state, _) => {
     state.fjords.put(id, Fjord { empty_periods: form.empty_periods })
     http.json_of(200, FjordView { id, empty_periods: form.empty_periods })
+  })
+}
+
+data SiteConflicts is Json { site: Text, conflicts: List<Conflict> }
+
+// Lists the fjord's sites that aren't on course to stand empty when they have to.
+fn list_conflicts(
+  _: Reader,
+  request: Request,
+  id: PlaceId,
+  wanted: PageWanted,
+) -> Page<SiteConflicts> {
+  today = time.date(Clock.now())
+  database.read(request, state => {
+    fjord = error.found(state.fjords.get(id))
+    page = state.sites.all().page(wanted.from, wanted.limit, (site_id, site) => {
+      if site.fjord != id { return none }
+      conflicts = assessment.conflicts(state, site_id, fjord.empty_periods, today)
+      if conflicts.is_empty() { none } else { SiteConflicts { site: site_id, conflicts } }
+    })
+
+    Page { items: page.items, next: page.next }
   })
 }
 

@@ -55,3 +55,21 @@ test "fish whose harvest is overdue keep their room until they get a new plan" {
     expect problems(farm.vera.get("{path}/assessment")) == ""
   })
 }
+
+test "a fjord lists the fish that a new empty period or a late harvest leaves in the way" {
+  with_company(farm => {
+    conflicts = "/fjords/long-fjord/conflicts"
+    batch = stock_north(farm, 2027, "2027-03-01")
+    transfer = farm.paul.get(approve(farm, cleared_smolt(farm))).text_at("id")
+    expect farm.paul.get(conflicts).int_at("items.size") == 0
+
+    move_clock(day)
+    overdue = farm.paul.get(conflicts)
+    expect overdue.int_at("items.size") == 1 and overdue.int_at("items.0.conflicts.size") == 1
+    expect overdue.text_at("items.0.conflicts.0.fish.batch") == batch
+
+    july = `{"empty_periods":[{"first_day":"2027-07-05","last_day":"2027-07-25"}]}`
+    expect farm.admin.put("/fjords/long-fjord", july).status() == 200
+    expect farm.paul.get(conflicts).text_at("items.0.conflicts.1.fish.transfer") == transfer
+  })
+}
