@@ -49,8 +49,8 @@ pub data Company {
 }
 
 // A hatchery, and the sites north and south in a fjord that stands empty for September. Each site
-// may hold 30 tonnes, and has two pens that may hold 20.
-pub fn set_up_company() -> Company {
+// may hold 30 tonnes, and has two pens that may hold 20. `prefix` goes before each person's name.
+pub fn set_up_company(prefix: Str = "") -> Company {
   admin = log_in("admin")
   september = `{"empty_periods":[{"first_day":"2027-09-01","last_day":"2027-09-30"}]}`
   expect admin.put("/fjords/long-fjord", september).status() == 200
@@ -66,11 +66,16 @@ pub fn set_up_company() -> Company {
   var ids = Map<Text, Text>()
   company = Company {
     admin,
-    hanna: hire_into(edit ids, admin, "hanna", `{"job":"site_manager","sites":["hatchery"]}`),
-    nils: hire_into(edit ids, admin, "nils", `{"job":"site_manager","sites":["north"]}`),
-    sara: hire_into(edit ids, admin, "sara", `{"job":"site_manager","sites":["south"]}`),
-    vera: hire_into(edit ids, admin, "vera", `{"job":"veterinarian"}`),
-    paul: hire_into(edit ids, admin, "paul", `{"job":"planner"}`),
+    hanna: hire_into(
+      edit ids,
+      admin,
+      "{prefix}hanna",
+      `{"job":"site_manager","sites":["hatchery"]}`,
+    ),
+    nils: hire_into(edit ids, admin, "{prefix}nils", `{"job":"site_manager","sites":["north"]}`),
+    sara: hire_into(edit ids, admin, "{prefix}sara", `{"job":"site_manager","sites":["south"]}`),
+    vera: hire_into(edit ids, admin, "{prefix}vera", `{"job":"veterinarian"}`),
+    paul: hire_into(edit ids, admin, "{prefix}paul", `{"job":"planner"}`),
     ids,
   }
 

@@ -1,0 +1,77 @@
+// These two tests find each route by themselves, including any that's added later. If they can't
+// make a request work, have `work_a_season` send that route one.
+import json
+import server/access_test { Customer }
+import server/request_search
+import server/scenarios
+import ./company {
+  approve, cleared_smolt, Company, hire, join, Proposal, propose, receive, send, set_up_company,
+  sign, steady_tables, with_server,
+}
+
+with scenarios
+
+// Leaves a transfer at each stage.
+fn work_a_season(farm: Company) {
+  two_columns = steady_tables.replace("[20]", "[5, 20]").replace("[1.1]", "[0.5, 1.1]")
+  _ = farm.paul.put("/sites/south/growth-tables", two_columns)
+  planned =
+    `{"count":9,"year_class":2027,"average_g":90,"harvests":[{"on":"2027-03-20","count":9}]}`
+  _ = farm.admin.post("/pens/south-2/batches", planned)
+
+  smolt = Proposal { ..cleared_smolt(farm), count: 10, harvest_on: "2027-03-20" }
+  batch = "/batches/{smolt.batch}"
+  _ = farm.hanna.post("{batch}/removals", `{"cause":"died","count":49900}`)
+  _ = farm.paul.put("{batch}/harvests", `{"harvests":[{"on":"2027-03-20","count":100}]}`)
+  _ = farm.hanna.post("{propose(farm.hanna, smolt)}/cancellation", `{"reason":"Storm"}`)
+  _ = propose(farm.hanna, smolt)
+  _ = approve(farm, smolt)
+  _ = send(farm.hanna, approve(farm, smolt), 10)
+
+  short = approve(farm, smolt)
+  _ = send(farm.hanna, short, 10)
+  _ = receive(farm.nils, short, 5, died: 1)
+  _ = farm.nils.post("{short}/losses", `{"cause":"escaped","count":1,"note":"Hose"}`)
+  _ = farm.nils.post("{short}/recounts", `{"of":"received","count":6,"note":"Log"}`)
+
+  _ = farm.hanna.put("/pens/hatchery-1/damage", `{"note":"Cracked tank"}`)
+  rest = `"to_pen":"south-1","count":10,"average_g":100,"reason":"Losing water",`
+    + `"harvests":[{"on":"2027-09-02","count":10}]`
+  rescue = farm.hanna.post("/emergency-transfers", "\{\"batch\":\"{smolt.batch}\",{rest}}")
+  expect sign(farm.vera, "/transfers/{rescue.text_at("id")}").status() == 200
+}
+
+// There's one company, so every "customer" is a group of its staff.
+fn set_up_staff(name: Str) -> Customer {
+  farm = set_up_company(name)
+  work_a_season(farm)
+  (stranger, _) = join("{name}-stranger")
+  change = json.object().put("password", "{name}-spare password").put("new_password", "another one")
+  expect join("{name}-spare").0.post("/password", change.finish()).status() == 200
+  (leaver, leaver_id) = hire(farm.admin, "{name}-leaver", `{"job":"planner"}`)
+  expect farm.admin.delete("/staff/{leaver_id}").status() == 204
+
+  but_own_account = "/* except /join /login /logout /password /healthz"
+  setting_up = "PUT DELETE /staff/:id /fjords/:id /sites/:id /pens/:id"
+  Customer {
+    people: [farm.admin, farm.hanna, farm.nils, farm.vera, farm.paul, stranger, leaver],
+    refused: [
+      (stranger, but_own_account),
+      (leaver, but_own_account),
+      (farm.nils, setting_up),
+      (farm.vera, setting_up),
+      (farm.paul, setting_up),
+      (farm.admin, "POST /transfers/* /emergency-transfers"),
+    ],
+  }
+}
+
+test "no route is open to someone who doesn't have the job for it" {
+  set_time_limit(5m)
+  access_test.run(with_server, set_up_staff, [:shared("/*")])
+}
+
+test "no sequence of requests breaks a rule, panics or gets a 500" (seed: request_search.Seed) {
+  set_time_limit(5m)
+  request_search.run(with_server, seed, set_up_staff)
+}
