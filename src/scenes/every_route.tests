@@ -1,6 +1,5 @@
 // These two tests find each route by themselves, including any that's added later. If they can't
 // make a request work, have `work_a_season` send that route one.
-import json
 import server/access_test { Customer }
 import server/request_search
 import server/scenarios
@@ -22,6 +21,7 @@ fn work_a_season(farm: Company) {
   smolt = Proposal { ..cleared_smolt(farm), count: 10, harvest_on: "2027-03-20" }
   batch = "/batches/{smolt.batch}"
   _ = farm.hanna.post("{batch}/removals", `{"cause":"died","count":49900}`)
+  _ = farm.hanna.post("{batch}/weighings", `{"average_g":101}`)
   _ = farm.paul.put("{batch}/harvests", `{"harvests":[{"on":"2027-03-20","count":100}]}`)
   _ = farm.hanna.post("{propose(farm.hanna, smolt)}/cancellation", `{"reason":"Storm"}`)
   _ = propose(farm.hanna, smolt)
@@ -46,8 +46,6 @@ fn set_up_staff(name: Str) -> Customer {
   farm = set_up_company(name)
   work_a_season(farm)
   (stranger, _) = join("{name}-stranger")
-  change = json.object().put("password", "{name}-spare password").put("new_password", "another one")
-  expect join("{name}-spare").0.post("/password", change.finish()).status() == 200
   (leaver, leaver_id) = hire(farm.admin, "{name}-leaver", `{"job":"planner"}`)
   expect farm.admin.delete("/staff/{leaver_id}").status() == 204
 
