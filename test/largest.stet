@@ -1,0 +1,126 @@
+// Takes the largest transfer that the quotas allow through the built server: a pen that's full of
+// batches, the largest growth tables, the most empty periods, and five years of harvests. Then it
+// kills the server, and checks that the result was on the disk.
+import exec
+import json { Json }
+import settings
+import time { Date }
+import web
+
+const batches_per_site = 500
+const days_ahead = 1829
+
+fn start() -> exec.Child {
+  program = settings.program("PROGRAM") else panic("PROGRAM isn't set")
+  options = exec.Start {
+    output: :pipe,
+    error: :discard,
+    env: [
+      exec.Variable { name: "ADMIN_NAME", value: "admin" },
+      exec.Variable { name: "ADMIN_PASSWORD", value: "admin password" },
+    ],
+    overrides: exec.any_environment(),
+  }
+
+  :started(server) = exec.start(program, options) else panic("the server didn't start")
+  if Exec.stream(server, :output)?.next() is none { panic("the server didn't start") }
+  server
+}
+
+// Fails unless the response is a success.
+fn call(client: web.Client, method: Str, path: Url, body: Str = "") -> json.Doc {
+  began = Clock.monotonic()
+  response = client.request(path, web.Request { method, body: :bytes("application/json", body) })
+  took = Clock.monotonic() - began
+  if took > 50ms { Console.print("{method} {Str(path)} took {took}") }
+  json.parse(if response.body.is_empty() { "null".bytes } else { response.body })
+}
+
+fn sign_in(path: Url, name: Str) -> (web.Client, Text) {
+  url = settings.url("URL") else panic("URL isn't set")
+  var client = web.Client { site: web.site(url) }
+  login = json.object().put("name", name).put("password", "{name} password").finish()
+  member = call(client, "POST", path, login)
+  client.auth = web.bearer_from_secret(member.at("token").text(), url)
+  (client, member.at("id").text())
+}
+
+fn hire(admin: web.Client, name: Str, appointment: Str) -> web.Client {
+  (client, id) = sign_in("/join", name)
+  _ = call(admin, "PUT", "/staff/{id}", appointment)
+  client
+}
+
+fn in_days(days: Int) -> Date {
+  time.date(Clock.now()).plus_days(days) else panic("it's near")
+}
+
+data Harvest is Json { on: Date, count: Int }
+data Period is Json { first_day: Date, last_day: Date }
+data Row is Json { up_to_g: Int, feed_percent: List<F64>, feed_conversion: F64 }
+
+// The fish are always in the last row and the last column, which take longest to find.
+fn largest_tables() -> Text {
+  rows = List.filled_by(100, at => Row {
+    up_to_g: if at == 99 { 50_000 } else { at + 1 },
+    feed_percent: List.filled(50, 0.25),
+    feed_conversion: 1.15,
+  })
+
+  json.object()
+    .put("monthly_temperature_c", List.filled(12, 25))
+    .put("columns_up_to_c", List.filled_by(50, at => F64(at + 1) / 2.0))
+    .put("rows", rows)
+    .finish()
+}
+
+fn harvests(last_day: Int) -> List<Harvest> {
+  List.filled_by(24, at => Harvest { on: in_days(last_day - at), count: 100 })
+}
+
+fn main() {
+  var server = start()
+  admin = sign_in("/login", "admin").0
+  periods =
+    List.filled_by(200, at => Period { first_day: in_days(2000 + at), last_day: in_days(3000) })
+  _ = call(admin, "PUT", "/fjords/fjord", json.object().put("empty_periods", periods).finish())
+  _ = call(admin, "PUT", "/sites/sea", `{"fjord":"fjord","limit_kg":1000000000}`)
+  _ = call(admin, "PUT", "/pens/source", `{"site":"sea","limit_kg":1000000000}`)
+  _ = call(admin, "PUT", "/pens/full", `{"site":"sea","limit_kg":1000000000}`)
+  manager = hire(admin, "nils", `{"job":"site_manager","sites":["sea"]}`)
+  vet = hire(admin, "vera", `{"job":"veterinarian"}`)
+  planner = hire(admin, "paul", `{"job":"planner"}`)
+  _ = call(planner, "PUT", "/sites/sea/growth-tables", largest_tables())
+
+  fish =
+    json.object().put("count", 2400).put("average_g", 100).put("harvests", harvests(days_ahead - 1))
+  stocking = (copy fish).put("year_class", 2027).finish()
+  source = call(admin, "POST", "/pens/source/batches", stocking).at("id").text()
+  for _ in 2..batches_per_site { _ = call(admin, "POST", "/pens/full/batches", stocking) }
+  clearance = json.object().put("arrivals", 1).put("valid_through", in_days(7)).finish()
+  _ = call(vet, "PUT", "/pens/source/clearance", clearance)
+
+  proposal = fish.put("batch", source).put("to_pen", "full").put("move_on", in_days(0)).finish()
+  id = call(manager, "POST", "/transfers", proposal).at("id").text()
+  if call(vet, "GET", "/transfers/{id}/assessment").at("days").items().count() < days_ahead - 1 {
+    panic("the projection is cut short")
+  }
+
+  _ = call(vet, "POST", "/transfers/{id}/signatures")
+  _ = call(planner, "POST", "/transfers/{id}/signatures")
+  _ = call(manager, "POST", "/transfers/{id}/signatures")
+  _ = call(manager, "POST", "/transfers/{id}/departure", `{"count":2400}`)
+  arrived = call(manager, "POST", "/transfers/{id}/arrival", `{"count":2400}`)
+  batch = arrived.at("arrival").at("batch").text()
+  later = json.object().put("harvests", harvests(days_ahead)).finish()
+  _ = call(planner, "PUT", "/batches/{batch}/harvests", later)
+  _ = call(planner, "GET", "/fjords/fjord/conflicts")
+
+  _ = exec.stop(server, :kill, 0s)
+  server = start()
+  if call(vet, "GET", "/transfers/{id}").at("status").text() != "completed" {
+    panic("the transfer is lost")
+  }
+
+  if exec.stop(server, :term, 10s) is not :exited(0) { panic("the server didn't stop cleanly") }
+}
