@@ -49,10 +49,9 @@ pub fn GrowthTables.grow(self, weight: Milligrams, day: DayNumber) -> Milligrams
   claim if result is some(grown) { grown >= weight }
   claim (result is none) == every row in @rows { weight > row.up_to_g * 1000 }
 
-  row = try @rows.first_where(row => weight <= row.up_to_g * 1000)
+  row = try @rows.get(@rows.partition_point(row => row.up_to_g * 1000 < weight))
   temperature = @monthly_temperature_c[Date.from_day_number(day).month - 1]
-  column = @columns_up_to_c.find_where(up_to => temperature <= up_to)
-    else panic("the tables have a column for each month")
+  column = @columns_up_to_c.partition_point(up_to => up_to < temperature)
   weight + daily_gain(weight, row.feed_percent[column], row.feed_conversion)
 }
 

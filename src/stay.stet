@@ -40,6 +40,25 @@ pub fn Stay.last_day(self) -> DayNumber {
   last
 }
 
+// Returns a day, `day` or later, through which the count stays as it is on `day`.
+fn Stay.same_count_through(self, day: DayNumber) -> Int {
+  claim every later: DayNumber {
+    if day <= later <= result { @count_on(later) == @count_on(day) }
+  }
+
+  if day < @first_day { return @first_day - 1 }
+  var through = Int.max_value()
+  for at, harvest in @fish.harvests {
+    invariant every seen in @fish.harvests[..at] {
+      seen.on.day_number() < day or through <= seen.on.day_number()
+    }
+
+    if harvest.on.day_number() >= day { through = min(through, harvest.on.day_number()) }
+  }
+
+  through
+}
+
 // What one of the fish weighs on a day, or none if it has outgrown the tables by then.
 pub spec fn weight_on(fish: Fish, tables: GrowthTables, day: DayNumber) -> Milligrams? {
   decreases max(day - fish.weighed_on.day_number(), 0)
@@ -75,14 +94,23 @@ pub fn Stay.biomass_by_day(
   var biomass = List<Int>()
   var weight: Milligrams = @fish.average_g * 1000
   var grown_to = @fish.weighed_on.day_number()
+  var count = @count_on(first), counted_through = @same_count_through(first)
   for day in first..last + 1 {
+    invariant every later: DayNumber {
+      if day <= later <= counted_through { @count_on(later) == count }
+    }
+
     invariant weight_on(@fish, tables, grown_to) == weight
     invariant @fish.weighed_on.day_number() <= grown_to <= max(day, @fish.weighed_on.day_number())
     invariant biomass.size == day - first and every done in first..day {
       @is_projected_on(tables, done) and biomass[done - first] == @biomass_on(tables, done)
     }
 
-    count = @count_on(day)
+    if day > counted_through {
+      count = @count_on(day)
+      counted_through = @same_count_through(day)
+    }
+
     while count > 0 and grown_to < day {
       invariant weight_on(@fish, tables, grown_to) == weight
       invariant @fish.weighed_on.day_number() <= grown_to <= max(day, @fish.weighed_on.day_number())
