@@ -27,6 +27,11 @@ pub fn Stay.count_on(self, day: DayNumber) -> Count {
   // Fish that are in a pen today are never overlooked, whatever their plan says.
   claim if day == @first_day { result == @fish.count }
 
+  // Nor is a pen taken to be empty while a harvest is still to come.
+  claim every harvest in @fish.harvests {
+    if @first_day <= day <= harvest.on.day_number() { result >= min(@fish.count, harvest.count) }
+  }
+
   if day < @first_day { 0 } else { min(@fish.count, @unplanned() + planned_from(@fish, day)) }
 }
 

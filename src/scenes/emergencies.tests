@@ -62,7 +62,7 @@ test "a repair closes the emergency path, and a damaged pen can't take the fish"
   })
 }
 
-test "an emergency takes fish that were promised to an ordinary transfer, but not to another emergency" {
+test "an emergency takes fish promised to an ordinary transfer, but not to another emergency" {
   with_company(farm => {
     smolt = cleared_smolt(farm)
     ordinary = approve(farm, smolt)
