@@ -25,3 +25,48 @@ SPEC.md is a short brief. These are the guesses that the owner should look at fi
 5. A health clearance lapses when new fish join the pen, and no ordinary transfer leaves a pen
    without a valid one.
 6. The emergency path is only for fish that leave a damaged pen.
+
+## Other rules
+Projections
+- A day is a date in UTC. An empty period includes its first and last days, and fish count on the
+  days of their move and their harvest. A weight that's exactly at its limit is allowed.
+- A row or a column of the feeding table applies up to and including its bound, with no
+  interpolation. Each day's gain is rounded up to a milligram.
+- A site with no tables, or any fish there that outgrow the last row during the newcomers' stay,
+  blocks an ordinary transfer. A last row with no feed says that fish stop growing.
+- A proposal's average weight is for the day of the move. It needn't match the batch's last sample,
+  since fish may be graded, so the signers should compare them.
+- Fish that die or leave are taken from a batch's earliest harvests. Fish counted beyond its plan
+  join the last harvest.
+- Fish with no plan, or whose harvest is overdue, are taken to stay for good, until they're removed
+  or get a new plan.
+- Fish take up room at their destination from approval, and at their source until they leave. So a
+  move within a site counts twice in other transfers' checks until it's sent.
+- A new harvest plan has to pass a transfer's projection, unless it harvests no fish later than the
+  old one did.
+- A new empty period or a lower limit is always accepted. It doesn't undo an approval, but can stop
+  the fish from leaving.
+
+Transfers
+- A proposal is saved even if it's blocked, and holds no room or fish. It can't be edited, only
+  canceled, which is possible until its fish leave.
+- Each signature, and the departure, is refused while the transfer is blocked.
+- Until approval, a signature counts only while its signer has that job. A manager of both sites may
+  propose a transfer and sign for receiving it.
+- Fish may leave on the day of the move or later, until a planned harvest's date has passed. Fewer
+  may be sent than were approved, and the rest of the approval then ends.
+- A damaged pen can't be a destination, even in an emergency.
+- An emergency may take fish that were promised to an ordinary transfer.
+- An arrival is recorded whatever it breaks, and always in the approved pen.
+- A discrepancy is negative if more fish arrived than were sent. A loss or a recount has to bring it
+  nearer to zero without passing it. If a recount shows that more fish left a batch than it had, the
+  rest are recorded as found.
+- A clearance also ends after its last day, or when a veterinarian withdraws it. A recount that adds
+  fish to a pen lapses it too. It outlasts the job of the veterinarian who gave it.
+- Stocking is checked against no limit. At sea it's for entering fish that were already there.
+
+Sizes
+- A site can't change its fjord, nor a pen its site, and none of them can be removed.
+- A site can have 500 batches, counting the open transfers to it. A batch can have 10 million fish
+  of up to 50 kg, and 24 harvests within five years. A fjord can have 200 empty periods, and a
+  feeding table 100 rows and 50 columns.
