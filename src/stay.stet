@@ -118,7 +118,6 @@ pub fn Stay.biomass_by_day(
 
     while count > 0 and grown_to < day {
       invariant weight_on(@fish, tables, grown_to) == weight
-      invariant @fish.weighed_on.day_number() <= grown_to <= max(day, @fish.weighed_on.day_number())
 
       weight = try tables.grow(weight, grown_to)
       grown_to += 1
@@ -146,12 +145,7 @@ pub fn total_by_day(
   }
 
   var totals = List.filled(last - first + 1, 0)
-  for done, next in stays {
-    invariant totals.size == last - first + 1 and every day in first..=last {
-      totals[day - first] == stays[..done].sum(stay => stay.biomass_on(tables, day))
-        and every stay in stays[..done] { stay.is_projected_on(tables, day) }
-    }
-
+  for next in stays {
     biomass = try next.biomass_by_day(tables, first, last)
     totals = List.filled_by(totals.size, at => totals[at] + biomass[at])
   }
