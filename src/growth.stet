@@ -43,11 +43,39 @@ pub data GrowthTables {
 
 pub GrowthTables is Json
 
+// What it means for a row or a column to apply. `grow` finds them by a binary search.
+spec fn GrowthTables.is_row_for(self, at: Int, weight: Int) -> Bool {
+  0 <= at < @rows.size
+    and weight <= @rows[at].up_to_g * 1000
+    and (at == 0 or @rows[at - 1].up_to_g * 1000 < weight)
+}
+
+spec fn GrowthTables.is_column_for(self, at: Int, day: DayNumber) -> Bool {
+  water = @monthly_temperature_c[Date.from_day_number(day).month - 1]
+  0 <= at < @columns_up_to_c.size
+    and water <= @columns_up_to_c[at]
+    and (at == 0 or @columns_up_to_c[at - 1] < water)
+}
+
 // Returns what a fish weighs after feeding on `day`, or none if it's too heavy for the last row.
 pub fn GrowthTables.grow(self, weight: Milligrams, day: DayNumber) -> Milligrams? {
   // A projection never has fish losing weight.
   claim if result is some(grown) { grown >= weight }
   claim (result is none) == every row in @rows { weight > row.up_to_g * 1000 }
+
+  // Fish that are always fed always grow, however small they are.
+  claim if result is some(grown) and @rows.all(row => row.feed_percent.all(fed => fed > 0)) {
+    grown > weight
+  }
+
+  // The fish gains just what the tables say, for its weight and that month's water.
+  claim if result is some(grown) {
+    any r, row in @rows {
+      @is_row_for(r, weight) and any c, percent in row.feed_percent {
+        @is_column_for(c, day) and is_gain(grown - weight, weight, percent, row.feed_conversion)
+      }
+    }
+  }
 
   row = try @rows.get(@rows.partition_point(row => row.up_to_g * 1000 < weight))
   temperature = @monthly_temperature_c[Date.from_day_number(day).month - 1]
@@ -57,9 +85,13 @@ pub fn GrowthTables.grow(self, weight: Milligrams, day: DayNumber) -> Milligrams
 
 // A day's feed divided by the conversion ratio. It's rounded up, so that rounding can't hide a
 // broken limit.
+spec fn is_gain(gain: Int, weight: Int, percent: FeedPercent, conversion: FeedConversion) -> Bool {
+  gain * conversion.units * 100 >= weight * percent.units
+    and (gain - 1) * conversion.units * 100 < weight * percent.units
+}
+
 fn daily_gain(weight: Milligrams, percent: FeedPercent, conversion: FeedConversion) -> Int {
-  claim result * conversion.units * 100 >= weight * percent.units
-  claim (result - 1) * conversion.units * 100 < weight * percent.units
+  claim is_gain(result, weight, percent, conversion)
   claim 0 <= result <= weight
 
   (weight * percent.units).ceil_div(conversion.units * 100)

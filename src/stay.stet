@@ -10,9 +10,14 @@ pub fn Stay.of_batch(batch: Batch, today: Date) -> Stay {
   Stay { pen: batch.pen, first_day: today.day_number(), fish: batch.fish }
 }
 
-// How many fish the plan harvests on that day or later.
+// How many fish the plan harvests on that day or later. Claims use this one, and code the next.
+pub spec fn due_from(fish: Fish, day: Int) -> Int {
+  fish.harvests.filter(harvest => day <= harvest.on.day_number()).sum(harvest => harvest.count)
+}
+
 pub fn planned_from(fish: Fish, day: DayNumber) -> Int {
   claim result >= 0
+  claim result == due_from(fish, day)
 
   fish.harvests.sum(harvest => if harvest.on.day_number() >= day { Int(harvest.count) } else { 0 })
 }
@@ -30,6 +35,19 @@ pub fn Stay.count_on(self, day: DayNumber) -> Count {
   // Nor is a pen taken to be empty while a harvest is still to come.
   claim every harvest in @fish.harvests {
     if @first_day <= day <= harvest.on.day_number() { result >= min(@fish.count, harvest.count) }
+  }
+
+  // Every harvest that's still to come counts, and not just the largest.
+  claim if day >= @first_day { result >= min(@fish.count, due_from(@fish, day)) }
+
+  // Fish only leave by the harvests that have passed. `short` is those that the plan expects and
+  // the pen no longer has.
+  claim if day < @first_day {
+    result == 0
+  } else {
+    passed = due_from(@fish, @first_day) - due_from(@fish, day)
+    short = max(due_from(@fish, @first_day) - @fish.count, 0)
+    result == @fish.count - max(passed - short, 0)
   }
 
   if day < @first_day { 0 } else { min(@fish.count, @unplanned() + planned_from(@fish, day)) }

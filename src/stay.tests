@@ -33,6 +33,10 @@ test "fish count from their arrival through the day of their harvest, in any ord
   expect counts(1, 10, [(1, 10)]) == [0, 10, 0, 0, 0, 0]
 }
 
+test "every harvest that's still to come counts" {
+  expect counts(0, 10, [(0, 1), (2, 2), (3, 3), (4, 4)]) == [10, 9, 9, 7, 4, 0]
+}
+
 test "fish that have died are taken from the earliest harvest" {
   expect counts(0, 7, [(2, 4), (4, 6)]) == [7, 7, 7, 6, 6, 0]
   expect counts(0, 5, [(2, 4), (4, 6)]) == [5, 5, 5, 5, 5, 0]
