@@ -5,3 +5,4 @@ limits src/main.stet
   may listen on ($HOST or 127.0.0.1):($PORT or 8080)
   may read $BACKUP_SENT
   may edit ($DATA or data)
+  nobody may use saved_state.Tx.skip_proof

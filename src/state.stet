@@ -72,6 +72,24 @@ pub fn State.batch(self, id: Str) -> Batch {
   @batches.get(id) else panic("no batch is ever removed")
 }
 
+// A batch and a transfer keep copies of where they are, which the indexes and the rules go by. This
+// says that the copies are right.
+pub spec fn State.is_valid(self) -> Bool {
+  (every id: Text {
+    if @batches.row(id) is some(batch) { @pens.row(batch.pen)?.site == batch.site }
+  })
+    and every id: Text {
+      if @transfers.row(id) is some(transfer) {
+        @pens.row(transfer.to_pen)?.site == transfer.to_site
+          and @batches.row(transfer.batch) is some(source)
+          and source.pen == transfer.from_pen
+          and source.fish.year_class == transfer.fish.year_class
+      }
+    }
+}
+
+pub proof fn new_state_is_valid() { claim State {}.is_valid() }
+
 // Call this whenever a pen gains fish.
 pub fn State.note_arrival(edit self, pen_id: Str) {
   var pen = @pen(pen_id)
@@ -113,6 +131,27 @@ pub State is saved_state.Stored {
     only_planners = growth_tables.all_changes(before.growth_tables, (_, _, _) => job == :planner)
     tx.guard_rule("only a planner supplies growth tables", only_planners)
 
+    places_stay = fjords.all_changes(before.fjords, (_, _, now) => now is not none)
+      and sites.all_changes(before.sites, (_, was, now) => {
+        now is some(site) and (was is none or was?.fjord == site.fjord)
+      })
+      and pens.all_changes(before.pens, (_, was, now) => {
+        now is some(pen) and (was is none or was?.site == pen.site)
+      })
+
+    kept_places_stay = tx.keeps_rule("no fjord, site or pen is moved or removed", places_stay)
+    proved require kept_places_stay
+
+    batches_stay = batches.all_changes(before.batches, (_, was, now) => {
+      batch = now else return false
+      earlier = was else return true
+      (batch.site, batch.pen, batch.fish.year_class)
+        == (earlier.site, earlier.pen, earlier.fish.year_class)
+    })
+
+    kept_batches_stay = tx.keeps_rule("a batch keeps its pen and its year class", batches_stay)
+    proved require kept_batches_stay
+
     fish_add_up = batches.total_change(before.batches, batch => batch.fish.count)
         + transfers.total_change(before.transfers, transfer => transfer.fish_between_pens())
       == records.total_change(before.records, record => record.change_in_fish())
@@ -148,6 +187,13 @@ pub State is saved_state.Stored {
 
     kept_in_order = tx.keeps_rule("a transfer keeps its terms and goes in order", in_order)
     proved require kept_in_order
+
+    true_to_life = transfers.all_changes(before.transfers, (_, was, now) => {
+      was is not none or transfer_rules.names_its_ends(before, now else return true)
+    })
+
+    kept_true_to_life = tx.keeps_rule("a proposal is true to its batch and its pens", true_to_life)
+    proved require kept_true_to_life
 
     own_signatures = transfers.all_changes(before.transfers, (_, was, now) => {
       transfer_rules.is_signed_only_by(tx.user_id, was, now else return true)
@@ -190,6 +236,11 @@ pub State is saved_state.Stored {
 
     kept_only_if_damaged = tx.keeps_rule("an emergency leaves a damaged pen", only_if_damaged)
     proved require kept_only_if_damaged
+
+    // This is only proved, since testing it would read every row.
+    if not tx.skips_proof {
+      proved require if before.is_valid() { after.is_valid() }
+    }
   }
 }
 

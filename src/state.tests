@@ -77,6 +77,38 @@ fn with_fish() -> State {
   state
 }
 
+test "no fjord, site or pen is moved or removed" {
+  var before = with_fish()
+  before.fjords.put("long-fjord", Fjord { empty_periods: [] })
+  before.sites.put("south", Site { fjord: "long-fjord", limit_kg: 1000 })
+  mistake = each(0..5)
+  broken = broken_rule(before, "admin", state => match mistake {
+    0 => state.sites.put("south", Site { fjord: none, limit_kg: 1000 })
+    1 => state.pens.put("north-2", Pen { site: "south", limit_kg: 1000 })
+    2 => state.fjords.remove("long-fjord")
+    3 => state.sites.remove("south")
+    else => state.pens.remove("north-2")
+  })
+
+  expect broken == "no fjord, site or pen is moved or removed"
+}
+
+fn State.edit_batch(edit self, id: Str, change: fn(edit Batch)) {
+  expect @batches.update(id, batch => change(edit batch))
+}
+
+test "a batch keeps its pen and its year class" {
+  mistake = each(0..4)
+  broken = broken_rule(with_fish(), "nils", state => match mistake {
+    0 => state.edit_batch("smolt", batch => { batch.pen = "north-2" })
+    1 => state.edit_batch("smolt", batch => { batch.site = "south" })
+    2 => state.edit_batch("smolt", batch => { batch.fish.year_class = 2026 })
+    else => state.batches.remove("smolt")
+  })
+
+  expect broken == "a batch keeps its pen and its year class"
+}
+
 fn State.set_count(edit self, count: Count) {
   expect @batches.update("smolt", batch => { batch.fish.count = count })
 }
@@ -169,6 +201,23 @@ test "a transfer keeps its terms and goes in order" {
   expect broken_rule(approved, "nils", state => state.edit_move(move => { move.stage = :proposed }))
     == rule
   expect broken_rule(approved, "nils", state => state.transfers.remove("move")) == rule
+}
+
+test "a proposal is true to its batch and its pens" {
+  before = with_transfer(:proposed)
+  var proposal = before.transfers.get("move") else panic("it's there")
+  proposal.signatures = Signatures {}
+  expect broken_rule(before, "nils", state => state.transfers.put("new", proposal)) == ""
+  match each(0..5) {
+    0 => proposal.from_pen = "north-2"
+    1 => proposal.from_site = "south"
+    2 => proposal.to_site = "south"
+    3 => proposal.batch = "nothing"
+    else => proposal.fish.year_class = 2026
+  }
+
+  expect broken_rule(before, "nils", state => state.transfers.put("new", proposal))
+    == "a proposal is true to its batch and its pens"
 }
 
 test "nobody signs for someone else" {

@@ -25,6 +25,16 @@ pub fn goes_in_order(was: Transfer?, now: Transfer) -> Bool {
   }
 }
 
+// The other rules go by these fields. With the wrong `from_pen`, a transfer could borrow another
+// pen's clearance or its damage.
+pub fn names_its_ends(state: State, transfer: Transfer) -> Bool {
+  source = state.batches.get(transfer.batch) else return false
+  transfer.from_site == source.site
+    and transfer.from_pen == source.pen
+    and transfer.fish.year_class == source.fish.year_class
+    and state.pens.get(transfer.to_pen)?.site == transfer.to_site
+}
+
 pub fn is_signed_only_by(user_id: Str, was: Transfer?, now: Transfer) -> Bool {
   is_own_or_old(user_id, was?.signatures.veterinarian, now.signatures.veterinarian)
     and is_own_or_old(user_id, was?.signatures.planner, now.signatures.planner)
