@@ -3,6 +3,7 @@ import json { Json }
 import time { Date }
 import ./farm { EmptyPeriod }
 import ./projection { Breach, Destination }
+import ./room { Newcomers }
 import ./state { State }
 import ./stay { Stay }
 import ./stock { Batch }
@@ -49,7 +50,28 @@ pub fn assess(state: State, id: Str, transfer: Transfer, today: Date) -> Assessm
     return Assessment { obstacles, breaches: [] }
   }
 
-  Assessment { obstacles, breaches: destination_of(state, id, transfer, today).breaches(newcomers) }
+  Assessment { obstacles, breaches: breaches_of_transfer(state, id, transfer, today) }
+}
+
+// Returns what the transfer's fish would break at their destination.
+pub fn breaches_of_transfer(
+  state: State,
+  id: Str,
+  transfer: Transfer,
+  today: Date,
+) -> List<Breach> {
+  claim if result.is_empty() and state.is_valid() {
+    room.has_room(state, Newcomers.of_transfer(id, transfer, today))
+  }
+
+  others = others_for(state, id, transfer, today)
+  site = destination(state, transfer.to_pen, others.values())
+  found = site.breaches(transfer.stay(today))
+  proof if found.is_empty() and state.is_valid() {
+    room.room_follows(state, Newcomers.of_transfer(id, transfer, today), others, site)
+  }
+
+  found
 }
 
 // The fish in the transfer's batch that haven't been promised to another. An emergency comes before
@@ -113,7 +135,15 @@ fn stays_at(state: State, site: Str, today: Date) -> Map<Occupant, Stay> {
 }
 
 pub fn destination_of(state: State, id: Str, transfer: Transfer, today: Date) -> Destination {
-  var others = stays_at(state, transfer.to_site, today)
+  destination(state, transfer.to_pen, others_for(state, id, transfer, today).values())
+}
+
+fn others_for(state: State, id: Str, transfer: Transfer, today: Date) -> Map<Occupant, Stay> {
+  claim if state.is_valid() {
+    room.has_all_others(state, Newcomers.of_transfer(id, transfer, today), result)
+  }
+
+  var others = stays_at(state, state.pen(transfer.to_pen).site, today)
   _ = others.swap_remove(:transfer(id))
 
   // Fish that move within a site mustn't be counted in both pens.
@@ -121,10 +151,12 @@ pub fn destination_of(state: State, id: Str, transfer: Transfer, today: Date) ->
     source.fish.count -= min(transfer.count(), source.fish.count)
   }
 
-  destination(state, transfer.to_pen, others.values())
+  others
 }
 
 fn destination(state: State, pen_id: Str, take others: List<Stay>) -> Destination {
+  claim room.has_terms_of(state, pen_id, result) and identical(result.others, old others)
+
   pen = state.pen(pen_id)
   site = state.site(pen.site)
   Destination {

@@ -55,6 +55,18 @@ spec fn includes(period: EmptyPeriod, day: DayNumber) -> Bool {
   period.first_day.day_number() <= day <= period.last_day.day_number()
 }
 
+// The pen and the site are within their limits, the fjord needn't be empty, and the newcomers meet
+// no other year class.
+pub spec fn Destination.has_room_on(self, newcomers: Stay, day: DayNumber) -> Bool {
+  @is_light_enough(newcomers, day)
+    and (every period in @empty_periods { not includes(period, day) })
+    and every other in @others {
+      if other.count_on(day) > 0 and (@is_at_sea or other.pen == newcomers.pen) {
+        other.fish.year_class == newcomers.fish.year_class
+      }
+    }
+}
+
 // ## The checks
 
 // Returns each kind of rule that the newcomers would break, once. Their plan has to harvest them
@@ -62,19 +74,10 @@ spec fn includes(period: EmptyPeriod, day: DayNumber) -> Bool {
 pub fn Destination.breaches(self, newcomers: Stay) -> List<Breach> {
   require newcomers.unplanned() == 0
 
-  // If nothing is reported, then on every day that any of the newcomers are there, the pen and the
-  // site are within their limits, the fjord needn't be empty, and they meet no other year class.
+  // If nothing is reported, there's room on every day that any of the newcomers are there.
   claim if result.is_empty() {
     every day: DayNumber {
-      if newcomers.count_on(day) > 0 {
-        @is_light_enough(newcomers, day)
-          and (every period in @empty_periods { not includes(period, day) })
-          and every other in @others {
-            if other.count_on(day) > 0 and (@is_at_sea or other.pen == newcomers.pen) {
-              other.fish.year_class == newcomers.fish.year_class
-            }
-          }
-      }
+      if newcomers.count_on(day) > 0 { @has_room_on(newcomers, day) }
     }
   }
 

@@ -2,6 +2,7 @@
 // don't share the signing code's helpers, so that a slip in one of those can't excuse itself.
 import time { Date }
 import ./assessment
+import ./room { Newcomers }
 import ./staff { Job }
 import ./state { State }
 import ./transfers { Delivery, Signature, Transfer }
@@ -79,9 +80,11 @@ pub fn is_cleared(state: State, transfer: Transfer, today: Date) -> Bool {
     and today <= clearance.valid_through
 }
 
-// The claim on `Destination.breaches` says what it means for this to be true.
 pub fn fits(state: State, id: Str, transfer: Transfer, today: Date) -> Bool {
-  newcomers = transfer.stay(today)
-  newcomers.unplanned() == 0
-    and assessment.destination_of(state, id, transfer, today).breaches(newcomers).is_empty()
+  claim if result and state.is_valid() {
+    room.has_room(state, Newcomers.of_transfer(id, transfer, today))
+  }
+
+  transfer.stay(today).unplanned() == 0
+    and assessment.breaches_of_transfer(state, id, transfer, today).is_empty()
 }
