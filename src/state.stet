@@ -3,6 +3,7 @@ import time
 import server/saved_state { Tx }
 import server/store
 import ./access
+import ./batch_rules
 import ./farm { Clearance, Fjord, Note, Pen, Site }
 import ./growth { Grams, GrowthTables }
 import ./staff { Person }
@@ -236,6 +237,42 @@ pub State is saved_state.Stored {
 
     kept_only_if_damaged = tx.keeps_rule("an emergency leaves a damaged pen", only_if_damaged)
     proved require kept_only_if_damaged
+
+    leave_in_time = transfers.all_changes(before.transfers, (_, was, now) => {
+      transfer = now else return true
+      was?.stage is not some(:approved)
+        or transfer.stage is not :in_transit(_)
+        or transfer.fish.weighed_on <= today
+    })
+
+    kept_leave_in_time = tx.keeps_rule("no fish leave before the day of their move", leave_in_time)
+    proved require kept_leave_in_time
+
+    as_approved = transfers.all_changes(before.transfers, (_, was, now) => {
+      transfer = now else return true
+      :received(delivery) = transfer.stage else return true
+      if was?.stage is some(:received(_)) { return true }
+      not before.batches.has(delivery.batch)
+        and batches.get(delivery.batch) is some(batch)
+        and batch_rules.is_as_approved(batch, transfer)
+    })
+
+    kept_as_approved = tx.keeps_rule("fish arrive as they were approved", as_approved)
+    proved require kept_as_approved
+
+    only_by_sample = batches.all_changes(before.batches, (id, was, now) => {
+      is_recorded = records.count_under(id) > before.records.count_under(id)
+      batch_rules.keeps_its_weight(
+        was?.fish else return true,
+        now?.fish else return true,
+        today,
+        is_recorded,
+      )
+    })
+
+    kept_only_by_sample =
+      tx.keeps_rule("a weight changes only by a recorded sample", only_by_sample)
+    proved require kept_only_by_sample
 
     // This is only proved, since testing it would read every row.
     if not tx.skips_proof {

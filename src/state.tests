@@ -1,10 +1,12 @@
 // These tests break each rule in `State.rules` on purpose. The routes never do, so nothing else
 // would notice if a rule were weakened or removed.
+import time { Date }
 import ./farm { Damage }
 import ./growth { FeedRow }
 import ./staff { Job }
 import ./stock { Fish, Harvest }
-import ./transfers { Departure, Signature, Signatures, Stage }
+import ./tally { Tally }
+import ./transfers { Delivery, Departure, Signature, Signatures, Stage }
 
 // Returns the name of the first rule that the edit breaks, or "" if it's allowed.
 fn broken_rule(before: State, user_id: Str, make_edit: fn(edit State)) -> Text {
@@ -285,4 +287,81 @@ test "an emergency leaves a damaged pen, with a veterinarian's signature" {
   expect broken_by_approving(before) == ""
   before.staff.remove("vera")
   expect broken_by_approving(before) == "an approval has the signatures it needs"
+}
+
+fn in_days(days: Int) -> Date { Date.from_day_number(days) }
+
+test "no fish leave before the day of their move" {
+  var approved = with_transfer(:approved)
+  approved.edit_move(move => {
+    move.fish.weighed_on = in_days(1)
+    move.fish.harvests[0].on = in_days(1)
+  })
+
+  expect broken_by_sending(approved, 60, 40) == "no fish leave before the day of their move"
+}
+
+// All 60 fish are on their way, to be harvested on days 20 and 10.
+fn with_fish_in_transit() -> State {
+  var state = with_transfer(:in_transit(Departure { count: 60, by: "nils", at: Moment.epoch() }))
+  state.set_count(40)
+  state.edit_move(move => {
+    move.fish.harvests = [
+      Harvest { on: in_days(20), count: 35 },
+      Harvest { on: in_days(10), count: 25 },
+    ]
+  })
+
+  state
+}
+
+// The fish become the batch "arrived".
+fn State.receive(edit self, count: Count) {
+  move = @transfers.get("move") else panic("it's there")
+  :in_transit(departure) = move.stage else panic("it's on its way")
+  var batch = Batch { site: "north", pen: "north-2", fish: move.fish }
+  batch.fish.recount(count)
+  @batches.put("arrived", batch)
+  tally = Tally(departure.count, count, 0)
+  delivery = Delivery { departure, batch: "arrived", tally, by: "nils", at: Moment.epoch() }
+  @transfers.put("move", Transfer { ..move, stage: :received(delivery) })
+}
+
+test "fish arrive as they were approved" {
+  (before, count) = (with_fish_in_transit(), each(50, 60, 70))
+  expect broken_rule(before, "nils", state => state.receive(count)) == ""
+
+  mistake = each(0..9)
+  broken = broken_rule(before, "nils", state => {
+    state.receive(count)
+    state.note_arrival("north-1")
+    state.edit_batch("arrived", batch => match mistake {
+      0 => batch.pen = "north-1"
+      1 => batch.site = "south"
+      2 => batch.fish.year_class = 2026
+      3 => batch.fish.average_g = 99
+      4 => batch.fish.weighed_on = in_days(1)
+      5 => batch.fish.harvests = []
+      6 => batch.fish.harvests[0].on = in_days(21)
+      7 => batch.fish.harvests[0].count += 1
+      else => batch.fish.harvests[1].count += 1
+    })
+  })
+
+  expect broken == "fish arrive as they were approved"
+}
+
+test "a weight changes only by a recorded sample" {
+  (is_recorded, day) = (each(false, true), each(0, 1))
+  broken = broken_rule(with_fish(), "nils", state => {
+    state.edit_batch("smolt", batch => {
+      batch.fish.average_g = 90
+      batch.fish.weighed_on = in_days(day)
+    })
+
+    if is_recorded { state.records.put(("smolt", "2"), record(:weighed, 100)) }
+  })
+
+  expect broken
+    == if is_recorded and day == 0 { "" } else { "a weight changes only by a recorded sample" }
 }

@@ -1,0 +1,36 @@
+// What `State.rules` asks of a batch, so that its fish can't outrun the approval that let them into
+// their pen. These don't share the routes' helpers, so that a slip in one can't excuse itself.
+import time { Date }
+import ./stock { Batch, Fish, HarvestPlan }
+import ./transfers { Transfer }
+
+// The count may differ from what was approved, since an arrival records what has happened.
+pub fn is_as_approved(batch: Batch, transfer: Transfer) -> Bool {
+  (fish, approved) = (batch.fish, transfer.fish)
+  batch.site == transfer.to_site
+    and batch.pen == transfer.to_pen
+    and fish.year_class == approved.year_class
+    and fish.average_g == approved.average_g
+    and fish.weighed_on == approved.weighed_on
+    and follows_plan(fish, approved.harvests)
+}
+
+// Whether the fish have that plan, with any that are beyond it added to its last harvest.
+fn follows_plan(fish: Fish, plan: HarvestPlan) -> Bool {
+  extra = fish.count - plan.sum(harvest => Int(harvest.count))
+  if extra <= 0 or plan.is_empty() { return fish.harvests == plan }
+
+  fish.harvests.size == plan.size and any last in 0..plan.size {
+    every at, harvest in fish.harvests {
+      harvest.on == plan[at].on
+        and harvest.on <= plan[last].on
+        and harvest.count == plan[at].count + if at == last { extra } else { 0 }
+    }
+  }
+}
+
+// Every projection starts from a batch's weight, so only a new sample may change that.
+pub fn keeps_its_weight(was: Fish, now: Fish, today: Date, is_recorded: Bool) -> Bool {
+  (now.average_g, now.weighed_on) == (was.average_g, was.weighed_on)
+    or (now.weighed_on == today and is_recorded)
+}
