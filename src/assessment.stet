@@ -90,6 +90,9 @@ fn fish_left_for(state: State, id: Str, transfer: Transfer) -> Int {
 // Returns what a batch would break by following a new plan, which has to harvest all of its fish.
 // Harvesting sooner is always allowed, since that's how a breach is put right.
 pub fn breaches_of_plan(state: State, id: Str, revised: Batch, today: Date) -> List<Breach> {
+  require Stay.of_batch(revised, today).unplanned() == 0
+  claim if result.is_empty() and state.is_valid() { room.allows_plan(state, id, revised, today) }
+
   (current, planned) = (state.batch(id).fish, Stay.of_batch(revised, today))
   is_no_later = every day in planned.first_day..=planned.last_day() {
     stay.planned_from(revised.fish, day) <= stay.planned_from(current, day)
@@ -97,9 +100,15 @@ pub fn breaches_of_plan(state: State, id: Str, revised: Batch, today: Date) -> L
 
   if is_no_later { return [] }
 
-  var others = stays_at(state, revised.site, today)
+  var others = stays_at(state, state.pen(revised.pen).site, today)
   _ = others.swap_remove(:batch(id))
-  destination(state, revised.pen, others.values()).breaches(planned)
+  site = destination(state, revised.pen, others.values())
+  found = site.breaches(planned)
+  proof if found.is_empty() and state.is_valid() {
+    room.room_follows(state, Newcomers.of_batch(id, revised, today), others, site)
+  }
+
+  found
 }
 
 // What takes up room at a site, by its id.

@@ -15,6 +15,11 @@ pub fn is_as_approved(batch: Batch, transfer: Transfer) -> Bool {
     and follows_plan(fish, approved.harvests)
 }
 
+// Whether the plan has changed, other than by taking in the fish that a recount added.
+pub fn is_replanned(was: Fish, now: Fish) -> Bool {
+  now.harvests != was.harvests and not follows_plan(now, was.harvests)
+}
+
 // Whether the fish have that plan, with any that are beyond it added to its last harvest.
 fn follows_plan(fish: Fish, plan: HarvestPlan) -> Bool {
   extra = fish.count - plan.sum(harvest => Int(harvest.count))

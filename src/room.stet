@@ -10,7 +10,7 @@ import ./growth { GrowthTables }
 import ./projection { Destination }
 import ./state { State }
 import ./stay { Stay }
-import ./stock { Count, Fish }
+import ./stock { Batch, Fish }
 import ./transfers { Transfer }
 
 // Fish that ask for room. So that they aren't counted twice, `own` is the transfer or the batch
@@ -23,6 +23,18 @@ pub spec fn has_room(state: State, newcomers: Newcomers) -> Bool {
   every day: DayNumber {
     if newcomers.stay.count_on(day) > 0 { has_room_on(state, newcomers, day) }
   }
+}
+
+// A batch's new plan harvests all of its fish. Either it leaves no more of them to any later day
+// than the old plan did, or they have room for the whole of their new stay.
+pub spec fn allows_plan(state: State, id: Text, revised: Batch, today: Date) -> Bool {
+  current = state.batches.row(id) else return false
+  is_no_later = every day: DayNumber {
+    day < today.day_number() or stay.due_from(revised.fish, day) <= stay.due_from(current.fish, day)
+  }
+
+  stay.due_from(revised.fish, today.day_number()) >= revised.fish.count
+    and (is_no_later or has_room(state, Newcomers.of_batch(id, revised, today)))
 }
 
 spec fn has_room_on(state: State, newcomers: Newcomers, day: DayNumber) -> Bool {
@@ -159,4 +171,9 @@ spec fn brought_by(transfer: Transfer, today: Date) -> Stay {
 
 pub spec fn Newcomers.of_transfer(id: Text, transfer: Transfer, today: Date) -> Newcomers {
   Newcomers { stay: brought_by(transfer, today), today, own: :transfer(id), source: transfer.batch }
+}
+
+pub spec fn Newcomers.of_batch(id: Text, batch: Batch, today: Date) -> Newcomers {
+  own_stay = Stay { pen: batch.pen, first_day: today.day_number(), fish: batch.fish }
+  Newcomers { stay: own_stay, today, own: :batch(id) }
 }

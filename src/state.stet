@@ -6,6 +6,7 @@ import ./access
 import ./batch_rules
 import ./farm { Clearance, Fjord, Note, Pen, Site }
 import ./growth { Grams, GrowthTables }
+import ./room
 import ./staff { Person }
 import ./stock { Batch, Count, Record, RecordKind }
 import ./transfer_rules
@@ -274,9 +275,26 @@ pub State is saved_state.Stored {
       tx.keeps_rule("a weight changes only by a recorded sample", only_by_sample)
     proved require kept_only_by_sample
 
-    // This is only proved, since testing it would read every row.
+    planners_replan = batches.all_changes(before.batches, (_, was, now) => {
+      job == :planner
+        or not batch_rules.is_replanned(was?.fish else return true, now?.fish else return true)
+    })
+
+    kept_planners_replan = tx.keeps_rule("only a planner revises a harvest plan", planners_replan)
+    proved require kept_planners_replan
+
+    // These are only proved. Testing the first would read every row, and testing the second would
+    // repeat a projection.
     if not tx.skips_proof {
       proved require if before.is_valid() { after.is_valid() }
+      proved require every id: Text {
+        if before.is_valid()
+            and before.batches.row(id) is some(was)
+            and batches.row(id) is some(now)
+            and batch_rules.is_replanned(was.fish, now.fish) {
+          room.allows_plan(before, id, now, today)
+        }
+      }
     }
   }
 }

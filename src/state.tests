@@ -365,3 +365,19 @@ test "a weight changes only by a recorded sample" {
   expect broken
     == if is_recorded and day == 0 { "" } else { "a weight changes only by a recorded sample" }
 }
+
+test "only a planner revises a harvest plan" {
+  var before = with_fish_in_transit()
+  before.receive(60)
+  (user, change) = (each("paul", "nils"), each(0..4))
+  broken = broken_rule(before, user, state => {
+    state.edit_batch("arrived", batch => match change {
+      0 => batch.fish.harvests = []
+      1 => batch.fish.harvests[1].on = in_days(11)
+      2 => batch.fish.harvests[0].count += 1
+      else => batch.fish.harvests.push(Harvest { on: in_days(30), count: 1 })
+    })
+  })
+
+  expect broken == if user == "paul" { "" } else { "only a planner revises a harvest plan" }
+}

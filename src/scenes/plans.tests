@@ -17,6 +17,14 @@ fn replan(planner: TestClient, batch: Str, harvest_on: Str) -> Reply {
   planner.put("/batches/{batch}/harvests", "\{{plan(harvest_on)}}")
 }
 
+// Harvests `late` of the 1,000 fish on 1 August, and the rest on 1 April.
+fn split_plan(late: Int) -> Text {
+  `{"harvests":[{"on":"2027-08-01","count":`
+    + "{late}"
+    + `},{"on":"2027-04-01","count":`
+    + "{1000 - late}}]}"
+}
+
 test "a planner can put off a harvest, but not into an empty period" {
   with_company(farm => {
     batch = stock_north(farm, 2027, "2027-08-01")
@@ -41,6 +49,18 @@ test "a harvest can always be brought forward, even if that isn't yet enough" {
     batch = stock_north(farm, 2027, "2027-10-15")
     expect replan(farm.paul, batch, "2027-09-15").status() == 200
     expect problems(replan(farm.paul, batch, "2027-09-16")) == "empty_period"
+  })
+}
+
+test "moving fish from an early harvest to a later one is checked, though no date changes" {
+  with_company(farm => {
+    path = "/batches/{stock_north(farm, 2027, "2027-08-01")}/harvests"
+    expect farm.paul.put(path, split_plan(500)).status() == 200
+
+    // On 1 August each fish weighs 459 g, and on 1 April 137 g.
+    expect farm.admin.put("/pens/north-1", `{"site":"north","limit_kg":275}`).status() == 200
+    expect problems(farm.paul.put(path, split_plan(600))) == "pen_limit"
+    expect farm.paul.put(path, split_plan(599)).status() == 200
   })
 }
 
