@@ -6,6 +6,7 @@ import ./access
 import ./batch_rules
 import ./farm { Clearance, Fjord, Note, Pen, Site }
 import ./growth { Grams, GrowthTables }
+import ./ledger
 import ./room
 import ./staff { Person }
 import ./stock { Batch, Count, Record, RecordKind }
@@ -282,6 +283,22 @@ pub State is saved_state.Stored {
 
     kept_planners_replan = tx.keeps_rule("only a planner revises a harvest plan", planners_replan)
     proved require kept_planners_replan
+
+    books_add_up = ledger.all_add_up(before, after)
+    kept_books_add_up = tx.keeps_rule("each batch's and transfer's books add up", books_add_up)
+    proved require kept_books_add_up
+
+    by_transfer = batches.all_changes(before.batches, (id, was, now) => {
+      batch = now else return true
+      is_on_land = sites.get(batch.site) is some(site) and site.fjord is none
+      was is not none
+        or is_on_land
+        or is_admin
+        or ledger.transferred(before, after, id) == batch.fish.count
+    })
+
+    kept_by_transfer = tx.keeps_rule("only the administrator stocks a pen at sea", by_transfer)
+    proved require kept_by_transfer
 
     // These are only proved. Testing the first would read every row, and testing the second would
     // repeat a projection.

@@ -111,8 +111,8 @@ test "a batch keeps its pen and its year class" {
   expect broken == "a batch keeps its pen and its year class"
 }
 
-fn State.set_count(edit self, count: Count) {
-  expect @batches.update("smolt", batch => { batch.fish.count = count })
+fn State.set_count(edit self, count: Count, id: Str = "smolt") {
+  expect @batches.update(id, batch => { batch.fish.count = count })
 }
 
 test "no fish appears or vanishes without a record" {
@@ -380,4 +380,86 @@ test "only a planner revises a harvest plan" {
   })
 
   expect broken == if user == "paul" { "" } else { "only a planner revises a harvest plan" }
+}
+
+// The batch "smolt" has 40 fish, "arrived" has 50, and the transfer between them is 10 short.
+fn with_shortfall() -> State {
+  var state = with_fish_in_transit()
+  state.receive(50)
+  state.note_arrival("north-1")
+  state
+}
+
+fn State.set_tally(edit self, sent: Count, received: Count, lost: Count) {
+  @edit_move(move => {
+    if edit move.stage is :received(delivery) { delivery.tally = Tally(sent, received, lost) }
+  })
+}
+
+// The company's total is right in every case of the next three tests.
+fn unless_right(is_right: Bool) -> Str {
+  if is_right { "" } else { "each batch's and transfer's books add up" }
+}
+
+test "fish don't go from one pen to another without a transfer" {
+  broken = broken_rule(with_shortfall(), "nils", state => {
+    state.set_count(39)
+    state.set_count(51, "arrived")
+  })
+
+  expect broken == unless_right(false)
+}
+
+test "a transfer's counts are what its own batches lost and gained" {
+  before = with_shortfall()
+  (is_source, is_of_sent) = (each(false, true), each(false, true))
+  recounted = broken_rule(before, "nils", state => {
+    if is_of_sent { state.set_tally(59, 50, 0) } else { state.set_tally(60, 51, 0) }
+    if is_source { state.set_count(41) } else { state.set_count(51, "arrived") }
+  })
+
+  expect recounted == unless_right(is_source == is_of_sent)
+
+  expect broken_rule(before, "nils", state => state.set_tally(59, 49, 0)) == unless_right(false)
+
+  overstated = broken_rule(with_fish_in_transit(), "nils", state => {
+    state.receive(50)
+    state.set_tally(60, 60, 0)
+    state.set_count(50)
+    state.note_arrival("north-1")
+  })
+
+  expect overstated == unless_right(false)
+}
+
+test "a loss is recorded for the batch or the transfer that had it" {
+  subjects = ["smolt", "arrived", "move"]
+  (loser, subject) = (subjects[each(0..3)], subjects[each(0..3)])
+  broken = broken_rule(with_shortfall(), "nils", state => {
+    match loser {
+      "smolt" => state.set_count(39)
+      "arrived" => state.set_count(49, "arrived")
+      else => state.set_tally(60, 50, 1)
+    }
+
+    state.records.put((subject, "2"), record(:died, 1))
+  })
+
+  expect broken == unless_right(loser == subject)
+}
+
+test "only the administrator stocks a pen at sea" {
+  var before = with_fish()
+  (user, is_at_sea) = (each("admin", "nils"), each(false, true))
+  if is_at_sea {
+    before.sites.put("north", Site { fjord: "long-fjord", limit_kg: 1000 })
+  }
+
+  broken = broken_rule(before, user, state => {
+    state.batches.put("new", Batch { site: "north", pen: "north-2", fish: fish(5) })
+    state.records.put(("new", "1"), record(:stocked, 5))
+  })
+
+  expect broken
+    == if is_at_sea and user == "nils" { "only the administrator stocks a pen at sea" } else { "" }
 }

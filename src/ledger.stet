@@ -1,0 +1,65 @@
+// What `State.rules` asks of each batch's and each transfer's own books. The company's total alone
+// would let fish go from one pen to another with no transfer.
+import ./state { State }
+import ./transfers { Transfer }
+
+// Whether the books of every batch and transfer that a change touches still add up.
+pub fn all_add_up(before: State, after: State) -> Bool {
+  after.batches.all_changes(before.batches, (id, _, _) => adds_up(before, after, id))
+    and after.records.all_changes(before.records, ((id, _), _, _) => adds_up(before, after, id))
+    and after.transfers.all_changes(before.transfers, (id, _, now) => {
+      transfer = now else return true
+      adds_up(before, after, id)
+        and adds_up(before, after, transfer.batch)
+        and (transfer.stage is not :received(delivery) or adds_up(before, after, delivery.batch))
+    })
+}
+
+// `id` is a batch's or a transfer's. A batch changes by its own records, and by what transfers take
+// from it or bring to it. A transfer's losses change by its own records.
+fn adds_up(before: State, after: State, id: Str) -> Bool {
+  gained = count_in(after, id) - count_in(before, id)
+  lost = lost_on(after, id) - lost_on(before, id)
+  recorded(before, after, id) == i128(gained - lost) - transferred(before, after, id)
+}
+
+fn count_in(state: State, id: Str) -> Int { state.batches.get(id)?.fish.count else 0 }
+
+fn lost_on(state: State, id: Str) -> Int {
+  if state.transfers.get(id)?.stage is some(:received(delivery)) { delivery.tally.lost } else { 0 }
+}
+
+// How many fish a change's transfers bring to a batch, less those that they take from it.
+pub fn transferred(before: State, after: State, batch: Str) -> i128 {
+  after.transfers.total_change(before.transfers, transfer => {
+    received_by(batch, transfer) - sent_from(batch, transfer)
+  })
+}
+
+fn received_by(batch: Str, transfer: Transfer) -> Int {
+  :received(delivery) = transfer.stage else return 0
+  if delivery.batch == batch { delivery.tally.received } else { 0 }
+}
+
+fn sent_from(batch: Str, transfer: Transfer) -> Int {
+  if transfer.batch != batch { return 0 }
+  match transfer.stage {
+    :in_transit(departure) => departure.count
+    :received(delivery) => delivery.tally.sent
+    :proposed | :approved | :canceled(_) => 0
+  }
+}
+
+// How many fish a change's records add under that id. `total_change` can't see a record's key, so
+// this is none, and the change is refused, if it records fish under another id as well.
+fn recorded(before: State, after: State, id: Str) -> i128? {
+  if records_fish_only(before, after, subject => subject != id) { return 0 }
+  if not records_fish_only(before, after, subject => subject == id) { return none }
+  after.records.total_change(before.records, record => record.change_in_fish())
+}
+
+fn records_fish_only(before: State, after: State, is_allowed: fn(Str) -> Bool) -> Bool {
+  after.records.all_changes(before.records, ((subject, _), _, now) => {
+    is_allowed(subject) or now?.change_in_fish() == 0
+  })
+}
