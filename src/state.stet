@@ -123,16 +123,21 @@ pub State is saved_state.Stored {
 
     is_admin = tx.role >= access.admin_role
     only_admin_appoints = staff.all_changes(before.staff, (_, _, _) => is_admin)
-    tx.guard_rule("only the administrator gives out jobs", only_admin_appoints)
+    kept_only_admin_appoints =
+      tx.keeps_rule("only the administrator gives out jobs", only_admin_appoints)
+    proved require kept_only_admin_appoints
 
     only_admin_sets_limits = fjords.all_changes(before.fjords, (_, _, _) => is_admin)
       and sites.all_changes(before.sites, (_, _, _) => is_admin)
       and pens.all_new_values(before.pens, pen => pen.limit_kg, _ => is_admin)
-    tx.guard_rule("only the administrator sets limits and empty periods", only_admin_sets_limits)
+    kept_only_admin_sets_limits =
+      tx.keeps_rule("only the administrator sets limits and empty periods", only_admin_sets_limits)
+    proved require kept_only_admin_sets_limits
 
     job = before.staff.get(tx.user_id)?.job
     only_planners = growth_tables.all_changes(before.growth_tables, (_, _, _) => job == :planner)
-    tx.guard_rule("only a planner supplies growth tables", only_planners)
+    kept_only_planners = tx.keeps_rule("only a planner supplies growth tables", only_planners)
+    proved require kept_only_planners
 
     places_stay = fjords.all_changes(before.fjords, (_, _, now) => now is not none)
       and sites.all_changes(before.sites, (_, was, now) => {
