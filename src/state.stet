@@ -305,6 +305,21 @@ pub State is saved_state.Stored {
     kept_by_transfer = tx.keeps_rule("only the administrator stocks a pen at sea", by_transfer)
     proved require kept_by_transfer
 
+    // A projection goes by `before`, so two in one change could each count on the same room.
+    one_at_a_time = transfers.all_changes(before.transfers, (id, was, now) => {
+      not transfer_rules.is_going_ahead(was, now else return true)
+        or (transfers.all_changes(before.transfers, (other, _, _) => other == id)
+          and batches.all_changes(before.batches, (other, _, _) => other == now?.batch))
+    })
+      and batches.all_changes(before.batches, (id, was, now) => {
+        not batch_rules.is_replanned(was?.fish else return true, now?.fish else return true)
+          or (transfers.all_changes(before.transfers, (_, _, _) => false)
+            and batches.all_changes(before.batches, (other, _, _) => other == id))
+      })
+
+    kept_one_at_a_time = tx.keeps_rule("room is given out one change at a time", one_at_a_time)
+    proved require kept_one_at_a_time
+
     // These are only proved. Testing the first would read every row, and testing the second would
     // repeat a projection.
     if not tx.skips_proof {

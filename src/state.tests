@@ -463,3 +463,27 @@ test "only the administrator stocks a pen at sea" {
   expect broken
     == if is_at_sea and user == "nils" { "only the administrator stocks a pen at sea" } else { "" }
 }
+
+test "room is given out one change at a time" {
+  rule = "room is given out one change at a time"
+  var proposed = with_transfer(:proposed)
+  twin = proposed.transfers.get("move") else panic("it's there")
+  proposed.transfers.put("twin", twin)
+  both_approved = broken_rule(proposed, "nils", state => {
+    for id in ["move", "twin"] {
+      state.transfers.put(id, Transfer { ..twin, stage: :approved })
+    }
+  })
+
+  expect both_approved == rule
+
+  both_replanned = broken_rule(with_shortfall(), "paul", state => {
+    for id in ["smolt", "arrived"] {
+      state.edit_batch(id, batch => {
+        batch.fish.harvests = [Harvest { on: in_days(30), count: 50 }]
+      })
+    }
+  })
+
+  expect both_replanned == rule
+}
