@@ -119,221 +119,263 @@ pub State is saved_state.Stored {
   // This runs after every change, whichever route made it. If a rule is broken, nothing is saved.
   fn rules(before: State, after: State, edit tx: Tx) {
     // A new table won't compile until it's listed here.
-    State { staff, fjords, sites, growth_tables, pens, batches, records, transfers } = after
+    State {
+      staff: _,
+      fjords: _,
+      sites: _,
+      growth_tables: _,
+      pens: _,
+      batches: _,
+      records: _,
+      transfers: _,
+    } = after
 
-    is_admin = tx.role >= access.admin_role
-    only_admin_appoints = staff.all_changes(before.staff, (_, _, _) => is_admin)
-    kept_only_admin_appoints =
-      tx.keeps_rule("only the administrator gives out jobs", only_admin_appoints)
-    proved require kept_only_admin_appoints
+    rules_on_setting_up(before, after, edit tx)
+    rules_on_stock(before, after, edit tx)
+    rules_on_transfers(before, after, edit tx)
+    rules_on_books(before, after, edit tx)
+    rules_on_projected_growth(before, after, edit tx)
 
-    only_admin_sets_limits = fjords.all_changes(before.fjords, (_, _, _) => is_admin)
-      and sites.all_changes(before.sites, (_, _, _) => is_admin)
-      and pens.all_new_values(before.pens, pen => pen.limit_kg, _ => is_admin)
-    kept_only_admin_sets_limits =
-      tx.keeps_rule("only the administrator sets limits and empty periods", only_admin_sets_limits)
-    proved require kept_only_admin_sets_limits
-
-    job = before.staff.get(tx.user_id)?.job
-    only_planners = growth_tables.all_changes(before.growth_tables, (_, _, _) => job == :planner)
-    kept_only_planners = tx.keeps_rule("only a planner supplies growth tables", only_planners)
-    proved require kept_only_planners
-
-    places_stay = fjords.all_changes(before.fjords, (_, _, now) => now is not none)
-      and sites.all_changes(before.sites, (_, was, now) => {
-        now is some(site) and (was is none or was?.fjord == site.fjord)
-      })
-      and pens.all_changes(before.pens, (_, was, now) => {
-        now is some(pen) and (was is none or was?.site == pen.site)
-      })
-
-    kept_places_stay = tx.keeps_rule("no fjord, site or pen is moved or removed", places_stay)
-    proved require kept_places_stay
-
-    batches_stay = batches.all_changes(before.batches, (_, was, now) => {
-      batch = now else return false
-      earlier = was else return true
-      (batch.site, batch.pen, batch.fish.year_class)
-        == (earlier.site, earlier.pen, earlier.fish.year_class)
-    })
-
-    kept_batches_stay = tx.keeps_rule("a batch keeps its pen and its year class", batches_stay)
-    proved require kept_batches_stay
-
-    fish_add_up = batches.total_change(before.batches, batch => batch.fish.count)
-        + transfers.total_change(before.transfers, transfer => transfer.fish_between_pens())
-      == records.total_change(before.records, record => record.change_in_fish())
-    kept_fish_add_up = tx.keeps_rule("no fish appears or vanishes without a record", fish_add_up)
-    proved require kept_fish_add_up
-
-    records_stay = records.all_old_rows(before.records, _ => false)
-    kept_records_stay = tx.keeps_rule("a record is never edited or removed", records_stay)
-    proved require kept_records_stay
-
-    clearances_lapse = batches.all_changes(before.batches, (_, old_batch, new_batch) => {
-      batch = new_batch else return true
-      had = if old_batch is some(was) and was.pen == batch.pen { was.fish.count } else { 0 }
-      batch.fish.count <= had
-        or (pens.get(batch.pen) is some(pen) and not has_standing(pen.clearance))
-    })
-
-    kept_clearances_lapse = tx.keeps_rule("a clearance lapses when new fish join", clearances_lapse)
-    proved require kept_clearances_lapse
-
-    only_vets_clear = pens.all_new_values(
-      before.pens,
-      pen => pen.clearance,
-      clearance => { not has_standing(clearance) or job == :veterinarian },
-    )
-
-    kept_only_vets_clear = tx.keeps_rule("only a veterinarian clears a pen", only_vets_clear)
-    proved require kept_only_vets_clear
-
-    in_order = transfers.all_changes(before.transfers, (_, was, now) => {
-      now is some(transfer) and transfer_rules.goes_in_order(was, transfer)
-    })
-
-    kept_in_order = tx.keeps_rule("a transfer keeps its terms and goes in order", in_order)
-    proved require kept_in_order
-
-    true_to_life = transfers.all_changes(before.transfers, (_, was, now) => {
-      was is not none or transfer_rules.names_its_ends(before, now else return true)
-    })
-
-    kept_true_to_life = tx.keeps_rule("a proposal is true to its batch and its pens", true_to_life)
-    proved require kept_true_to_life
-
-    own_signatures = transfers.all_changes(before.transfers, (_, was, now) => {
-      transfer_rules.is_signed_only_by(tx.user_id, was, now else return true)
-    })
-
-    kept_own_signatures = tx.keeps_rule("nobody signs for someone else", own_signatures)
-    proved require kept_own_signatures
-
-    fully_signed = transfers.all_changes(before.transfers, (_, was, now) => {
-      transfer = now else return true
-      not transfer_rules.is_being_approved(was, transfer)
-        or transfer_rules.has_its_signers(before, transfer)
-    })
-
-    kept_fully_signed = tx.keeps_rule("an approval has the signatures it needs", fully_signed)
-    proved require kept_fully_signed
-
-    today = time.date(tx.now)
-    is_safe = transfers.all_changes(before.transfers, (id, was, now) => {
-      transfer = now else return true
-      if transfer.emergency is not none or not transfer_rules.is_going_ahead(was, transfer) {
-        return true
-      }
-
-      transfer_rules.is_cleared(before, transfer, today)
-        and transfer_rules.fits(before, id, transfer, today)
-    })
-
-    kept_is_safe = tx.keeps_rule("an ordinary transfer is cleared and fits", is_safe)
-    proved require kept_is_safe
-
-    only_if_damaged = transfers.all_changes(before.transfers, (_, was, now) => {
-      transfer = now else return true
-      if transfer.emergency is none or not transfer_rules.is_going_ahead(was, transfer) {
-        return true
-      }
-
-      before.pens.get(transfer.from_pen)?.damage is not none
-    })
-
-    kept_only_if_damaged = tx.keeps_rule("an emergency leaves a damaged pen", only_if_damaged)
-    proved require kept_only_if_damaged
-
-    leave_in_time = transfers.all_changes(before.transfers, (_, was, now) => {
-      transfer = now else return true
-      was?.stage is not some(:approved)
-        or transfer.stage is not :in_transit(_)
-        or transfer.fish.weighed_on <= today
-    })
-
-    kept_leave_in_time = tx.keeps_rule("no fish leave before the day of their move", leave_in_time)
-    proved require kept_leave_in_time
-
-    as_approved = transfers.all_changes(before.transfers, (_, was, now) => {
-      transfer = now else return true
-      :received(delivery) = transfer.stage else return true
-      if was?.stage is some(:received(_)) { return true }
-      not before.batches.has(delivery.batch)
-        and batches.get(delivery.batch) is some(batch)
-        and batch_rules.is_as_approved(batch, transfer)
-    })
-
-    kept_as_approved = tx.keeps_rule("fish arrive as they were approved", as_approved)
-    proved require kept_as_approved
-
-    only_by_sample = batches.all_changes(before.batches, (id, was, now) => {
-      is_recorded = records.count_under(id) > before.records.count_under(id)
-      batch_rules.keeps_its_weight(
-        was?.fish else return true,
-        now?.fish else return true,
-        today,
-        is_recorded,
-      )
-    })
-
-    kept_only_by_sample =
-      tx.keeps_rule("a weight changes only by a recorded sample", only_by_sample)
-    proved require kept_only_by_sample
-
-    planners_replan = batches.all_changes(before.batches, (_, was, now) => {
-      job == :planner
-        or not batch_rules.is_replanned(was?.fish else return true, now?.fish else return true)
-    })
-
-    kept_planners_replan = tx.keeps_rule("only a planner revises a harvest plan", planners_replan)
-    proved require kept_planners_replan
-
-    books_add_up = ledger.all_add_up(before, after)
-    kept_books_add_up = tx.keeps_rule("each batch's and transfer's books add up", books_add_up)
-    proved require kept_books_add_up
-
-    by_transfer = batches.all_changes(before.batches, (id, was, now) => {
-      batch = now else return true
-      is_on_land = sites.get(batch.site) is some(site) and site.fjord is none
-      was is not none
-        or is_on_land
-        or is_admin
-        or ledger.transferred(before, after, id) == batch.fish.count
-    })
-
-    kept_by_transfer = tx.keeps_rule("only the administrator stocks a pen at sea", by_transfer)
-    proved require kept_by_transfer
-
-    // A projection goes by `before`, so two in one change could each count on the same room.
-    one_at_a_time = transfers.all_changes(before.transfers, (id, was, now) => {
-      not transfer_rules.is_going_ahead(was, now else return true)
-        or (transfers.all_changes(before.transfers, (other, _, _) => other == id)
-          and batches.all_changes(before.batches, (other, _, _) => other == now?.batch))
-    })
-      and batches.all_changes(before.batches, (id, was, now) => {
-        not batch_rules.is_replanned(was?.fish else return true, now?.fish else return true)
-          or (transfers.all_changes(before.transfers, (_, _, _) => false)
-            and batches.all_changes(before.batches, (other, _, _) => other == id))
-      })
-
-    kept_one_at_a_time = tx.keeps_rule("room is given out one change at a time", one_at_a_time)
-    proved require kept_one_at_a_time
-
-    // These are only proved. Testing the first would read every row, and testing the second would
-    // repeat a projection.
+    // This is only proved, since testing it would read every row.
     if not tx.skips_proof {
       proved require if before.is_valid() { after.is_valid() }
-      proved require every id: Text {
-        if before.is_valid()
-            and before.batches.row(id) is some(was)
-            and batches.row(id) is some(now)
-            and batch_rules.is_replanned(was.fish, now.fish) {
-          room.allows_plan(before, id, now, today)
-        }
+    }
+  }
+}
+
+fn rules_on_setting_up(before: State, after: State, edit tx: Tx) {
+  State { staff, fjords, sites, growth_tables, pens, .. } = after
+
+  is_admin = tx.role >= access.admin_role
+  only_admin_appoints = staff.all_changes(before.staff, (_, _, _) => is_admin)
+  kept_only_admin_appoints =
+    tx.keeps_rule("only the administrator gives out jobs", only_admin_appoints)
+  proved require kept_only_admin_appoints
+
+  only_admin_sets_limits = fjords.all_changes(before.fjords, (_, _, _) => is_admin)
+    and sites.all_changes(before.sites, (_, _, _) => is_admin)
+    and pens.all_new_values(before.pens, pen => pen.limit_kg, _ => is_admin)
+  kept_only_admin_sets_limits =
+    tx.keeps_rule("only the administrator sets limits and empty periods", only_admin_sets_limits)
+  proved require kept_only_admin_sets_limits
+
+  job = before.staff.get(tx.user_id)?.job
+  only_planners = growth_tables.all_changes(before.growth_tables, (_, _, _) => job == :planner)
+  kept_only_planners = tx.keeps_rule("only a planner supplies growth tables", only_planners)
+  proved require kept_only_planners
+
+  places_stay = fjords.all_changes(before.fjords, (_, _, now) => now is not none)
+    and sites.all_changes(before.sites, (_, was, now) => {
+      now is some(site) and (was is none or was?.fjord == site.fjord)
+    })
+    and pens.all_changes(before.pens, (_, was, now) => {
+      now is some(pen) and (was is none or was?.site == pen.site)
+    })
+
+  kept_places_stay = tx.keeps_rule("no fjord, site or pen is moved or removed", places_stay)
+  proved require kept_places_stay
+}
+
+fn rules_on_stock(before: State, after: State, edit tx: Tx) {
+  State { pens, batches, records, transfers, .. } = after
+  job = before.staff.get(tx.user_id)?.job
+
+  batches_stay = batches.all_changes(before.batches, (_, was, now) => {
+    batch = now else return false
+    earlier = was else return true
+    (batch.site, batch.pen, batch.fish.year_class)
+      == (earlier.site, earlier.pen, earlier.fish.year_class)
+  })
+
+  kept_batches_stay = tx.keeps_rule("a batch keeps its pen and its year class", batches_stay)
+  proved require kept_batches_stay
+
+  fish_add_up = batches.total_change(before.batches, batch => batch.fish.count)
+      + transfers.total_change(before.transfers, transfer => transfer.fish_between_pens())
+    == records.total_change(before.records, record => record.change_in_fish())
+  kept_fish_add_up = tx.keeps_rule("no fish appears or vanishes without a record", fish_add_up)
+  proved require kept_fish_add_up
+
+  records_stay = records.all_old_rows(before.records, _ => false)
+  kept_records_stay = tx.keeps_rule("a record is never edited or removed", records_stay)
+  proved require kept_records_stay
+
+  clearances_lapse = batches.all_changes(before.batches, (_, old_batch, new_batch) => {
+    batch = new_batch else return true
+    had = if old_batch is some(was) and was.pen == batch.pen { was.fish.count } else { 0 }
+    batch.fish.count <= had
+      or (pens.get(batch.pen) is some(pen) and not has_standing(pen.clearance))
+  })
+
+  kept_clearances_lapse = tx.keeps_rule("a clearance lapses when new fish join", clearances_lapse)
+  proved require kept_clearances_lapse
+
+  only_vets_clear = pens.all_new_values(
+    before.pens,
+    pen => pen.clearance,
+    clearance => { not has_standing(clearance) or job == :veterinarian },
+  )
+
+  kept_only_vets_clear = tx.keeps_rule("only a veterinarian clears a pen", only_vets_clear)
+  proved require kept_only_vets_clear
+}
+
+fn rules_on_transfers(before: State, after: State, edit tx: Tx) {
+  State { batches, transfers, .. } = after
+
+  in_order = transfers.all_changes(before.transfers, (_, was, now) => {
+    now is some(transfer) and transfer_rules.goes_in_order(was, transfer)
+  })
+
+  kept_in_order = tx.keeps_rule("a transfer keeps its terms and goes in order", in_order)
+  proved require kept_in_order
+
+  true_to_life = transfers.all_changes(before.transfers, (_, was, now) => {
+    was is not none or transfer_rules.names_its_ends(before, now else return true)
+  })
+
+  kept_true_to_life = tx.keeps_rule("a proposal is true to its batch and its pens", true_to_life)
+  proved require kept_true_to_life
+
+  own_signatures = transfers.all_changes(before.transfers, (_, was, now) => {
+    transfer_rules.is_signed_only_by(tx.user_id, was, now else return true)
+  })
+
+  kept_own_signatures = tx.keeps_rule("nobody signs for someone else", own_signatures)
+  proved require kept_own_signatures
+
+  fully_signed = transfers.all_changes(before.transfers, (_, was, now) => {
+    transfer = now else return true
+    not transfer_rules.is_being_approved(was, transfer)
+      or transfer_rules.has_its_signers(before, transfer)
+  })
+
+  kept_fully_signed = tx.keeps_rule("an approval has the signatures it needs", fully_signed)
+  proved require kept_fully_signed
+
+  today = time.date(tx.now)
+  is_safe = transfers.all_changes(before.transfers, (id, was, now) => {
+    transfer = now else return true
+    if transfer.emergency is not none or not transfer_rules.is_going_ahead(was, transfer) {
+      return true
+    }
+
+    transfer_rules.is_cleared(before, transfer, today)
+      and transfer_rules.fits(before, id, transfer, today)
+  })
+
+  kept_is_safe = tx.keeps_rule("an ordinary transfer is cleared and fits", is_safe)
+  proved require kept_is_safe
+
+  only_if_damaged = transfers.all_changes(before.transfers, (_, was, now) => {
+    transfer = now else return true
+    if transfer.emergency is none or not transfer_rules.is_going_ahead(was, transfer) {
+      return true
+    }
+
+    before.pens.get(transfer.from_pen)?.damage is not none
+  })
+
+  kept_only_if_damaged = tx.keeps_rule("an emergency leaves a damaged pen", only_if_damaged)
+  proved require kept_only_if_damaged
+
+  leave_in_time = transfers.all_changes(before.transfers, (_, was, now) => {
+    transfer = now else return true
+    was?.stage is not some(:approved)
+      or transfer.stage is not :in_transit(_)
+      or transfer.fish.weighed_on <= today
+  })
+
+  kept_leave_in_time = tx.keeps_rule("no fish leave before the day of their move", leave_in_time)
+  proved require kept_leave_in_time
+
+  as_approved = transfers.all_changes(before.transfers, (_, was, now) => {
+    transfer = now else return true
+    :received(delivery) = transfer.stage else return true
+    if was?.stage is some(:received(_)) { return true }
+    not before.batches.has(delivery.batch)
+      and batches.get(delivery.batch) is some(batch)
+      and batch_rules.is_as_approved(batch, transfer)
+  })
+
+  kept_as_approved = tx.keeps_rule("fish arrive as they were approved", as_approved)
+  proved require kept_as_approved
+}
+
+fn rules_on_books(before: State, after: State, edit tx: Tx) {
+  State { sites, batches, .. } = after
+  is_admin = tx.role >= access.admin_role
+
+  books_add_up = ledger.all_add_up(before, after)
+  kept_books_add_up = tx.keeps_rule("each batch's and transfer's books add up", books_add_up)
+  proved require kept_books_add_up
+
+  by_transfer = batches.all_changes(before.batches, (id, was, now) => {
+    batch = now else return true
+    is_on_land = sites.get(batch.site) is some(site) and site.fjord is none
+    was is not none
+      or is_on_land
+      or is_admin
+      or ledger.transferred(before, after, id) == batch.fish.count
+  })
+
+  kept_by_transfer = tx.keeps_rule("only the administrator stocks a pen at sea", by_transfer)
+  proved require kept_by_transfer
+}
+
+// An approval rests on a projection, so nothing may quietly change what that went by.
+fn rules_on_projected_growth(before: State, after: State, edit tx: Tx) {
+  State { batches, records, transfers, .. } = after
+  today = time.date(tx.now)
+  job = before.staff.get(tx.user_id)?.job
+
+  only_by_sample = batches.all_changes(before.batches, (id, was, now) => {
+    is_recorded = records.count_under(id) > before.records.count_under(id)
+    batch_rules.keeps_its_weight(
+      was?.fish else return true,
+      now?.fish else return true,
+      today,
+      is_recorded,
+    )
+  })
+
+  kept_only_by_sample = tx.keeps_rule("a weight changes only by a recorded sample", only_by_sample)
+  proved require kept_only_by_sample
+
+  planners_replan = batches.all_changes(before.batches, (_, was, now) => {
+    job == :planner
+      or not batch_rules.is_replanned(was?.fish else return true, now?.fish else return true)
+  })
+
+  kept_planners_replan = tx.keeps_rule("only a planner revises a harvest plan", planners_replan)
+  proved require kept_planners_replan
+
+  // This is only proved, since testing it would repeat the route's projection.
+  if not tx.skips_proof {
+    proved require every id: Text {
+      if before.is_valid()
+          and before.batches.row(id) is some(was)
+          and batches.row(id) is some(now)
+          and batch_rules.is_replanned(was.fish, now.fish) {
+        room.allows_plan(before, id, now, today)
       }
     }
   }
+
+  // A projection goes by `before`, so two in one change could each count on the same room.
+  one_at_a_time = transfers.all_changes(before.transfers, (id, was, now) => {
+    not transfer_rules.is_going_ahead(was, now else return true)
+      or (transfers.all_changes(before.transfers, (other, _, _) => other == id)
+        and batches.all_changes(before.batches, (other, _, _) => other == now?.batch))
+  })
+    and batches.all_changes(before.batches, (id, was, now) => {
+      not batch_rules.is_replanned(was?.fish else return true, now?.fish else return true)
+        or (transfers.all_changes(before.transfers, (_, _, _) => false)
+          and batches.all_changes(before.batches, (other, _, _) => other == id))
+    })
+
+  kept_one_at_a_time = tx.keeps_rule("room is given out one change at a time", one_at_a_time)
+  proved require kept_one_at_a_time
 }
 
 fn has_standing(clearance: Clearance?) -> Bool { clearance is some(given) and not given.has_lapsed }
