@@ -36,8 +36,8 @@ Projections
   blocks an ordinary transfer. A last row with no feed says that fish stop growing.
 - A proposal's average weight is for the day of the move. It needn't match the batch's last sample,
   since fish may be graded, so the signers should compare them.
-- Fish that die or leave are taken from a batch's earliest harvests. Fish counted beyond its plan
-  join the last harvest.
+- Fish that die or leave are taken from a batch's earliest harvests. Fish that an arrival or a
+  recount adds join the last harvest, unless the harvests from today on already cover them.
 - Fish with no plan, or whose harvest is overdue, are taken to stay for good, until they're removed
   or get a new plan.
 - Fish take up room at their destination from approval, and at their source until they leave. So a
@@ -53,8 +53,8 @@ Transfers
 - Each signature, and the departure, is refused while the transfer is blocked.
 - Until approval, a signature counts only while its signer has that job. A manager of both sites may
   propose a transfer and sign for receiving it.
-- Fish may leave on the day of the move or later, until a planned harvest's date has passed. Fewer
-  may be sent than were approved, and the rest of the approval then ends.
+- Fish may leave on the day of the move or later, but no more of them than the harvests from today
+  on cover. Fewer may be sent than were approved, and the rest of the approval then ends.
 - A damaged pen can't be a destination, even in an emergency.
 - An emergency may take fish that were promised to an ordinary transfer.
 - An arrival is recorded whatever it breaks, and always in the approved pen.

@@ -1,29 +1,32 @@
 // What `State.rules` asks of a batch, so that its fish can't outrun the approval that let them into
 // their pen. These don't share the routes' helpers, so that a slip in one can't excuse itself.
 import time { Date }
-import ./stock { Batch, Fish, HarvestPlan }
+import ./stock { Batch, Count, Fish }
 import ./transfers { Transfer }
 
 // The count may differ from what was approved, since an arrival records what has happened.
-pub fn is_as_approved(batch: Batch, transfer: Transfer) -> Bool {
-  (fish, approved) = (batch.fish, transfer.fish)
+pub fn is_as_approved(batch: Batch, transfer: Transfer, sent: Count, today: Date) -> Bool {
+  (fish, approved) = (batch.fish, Fish { ..transfer.fish, count: sent })
   batch.site == transfer.to_site
     and batch.pen == transfer.to_pen
     and fish.year_class == approved.year_class
     and fish.average_g == approved.average_g
     and fish.weighed_on == approved.weighed_on
-    and follows_plan(fish, approved.harvests)
+    and follows_plan(fish, approved, today)
 }
 
 // Whether the plan has changed, other than by taking in the fish that a recount added.
-pub fn is_replanned(was: Fish, now: Fish) -> Bool {
-  now.harvests != was.harvests and not follows_plan(now, was.harvests)
+pub fn is_replanned(was: Fish, now: Fish, today: Date) -> Bool {
+  now.harvests != was.harvests and not follows_plan(now, was, today)
 }
 
-// Whether the fish have that plan, with any that are beyond it added to its last harvest.
-fn follows_plan(fish: Fish, plan: HarvestPlan) -> Bool {
-  extra = fish.count - plan.sum(harvest => Int(harvest.count))
-  if extra <= 0 or plan.is_empty() { return fish.harvests == plan }
+// Whether the fish have the plan that they had. New fish that its remaining harvests don't cover
+// have to be added to the last one.
+pub fn follows_plan(fish: Fish, was: Fish, today: Date) -> Bool {
+  plan = was.harvests
+  due = plan.sum(harvest => if harvest.on < today { 0 } else { Int(harvest.count) })
+  extra = min(fish.count - was.count, fish.count - due)
+  if extra <= 0 or due == 0 { return fish.harvests == plan }
 
   fish.harvests.size == plan.size and any last in 0..plan.size {
     every at, harvest in fish.harvests {

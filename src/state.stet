@@ -295,7 +295,7 @@ fn rules_on_transfers(before: State, after: State, edit tx: Tx) {
     if was?.stage is some(:received(_)) { return true }
     not before.batches.has(delivery.batch)
       and batches.get(delivery.batch) is some(batch)
-      and batch_rules.is_as_approved(batch, transfer)
+      and batch_rules.is_as_approved(batch, transfer, delivery.tally.sent, today)
   })
 
   kept_as_approved = tx.keeps_rule("fish arrive as they were approved", as_approved)
@@ -344,7 +344,7 @@ fn rules_on_projected_growth(before: State, after: State, edit tx: Tx) {
 
   planners_replan = batches.all_changes(before.batches, (_, was, now) => {
     job == :planner
-      or not batch_rules.is_replanned(was?.fish else return true, now?.fish else return true)
+      or not batch_rules.is_replanned(was?.fish else return true, now?.fish else return true, today)
   })
 
   kept_planners_replan = tx.keeps_rule("only a planner revises a harvest plan", planners_replan)
@@ -356,7 +356,7 @@ fn rules_on_projected_growth(before: State, after: State, edit tx: Tx) {
       if before.is_valid()
           and before.batches.row(id) is some(was)
           and batches.row(id) is some(now)
-          and batch_rules.is_replanned(was.fish, now.fish) {
+          and batch_rules.is_replanned(was.fish, now.fish, today) {
         room.allows_plan(before, id, now, today)
       }
     }
@@ -369,7 +369,7 @@ fn rules_on_projected_growth(before: State, after: State, edit tx: Tx) {
         and batches.all_changes(before.batches, (other, _, _) => other == now?.batch))
   })
     and batches.all_changes(before.batches, (id, was, now) => {
-      not batch_rules.is_replanned(was?.fish else return true, now?.fish else return true)
+      not batch_rules.is_replanned(was?.fish else return true, now?.fish else return true, today)
         or (transfers.all_changes(before.transfers, (_, _, _) => false)
           and batches.all_changes(before.batches, (other, _, _) => other == id))
     })

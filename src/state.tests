@@ -320,7 +320,7 @@ fn State.receive(edit self, count: Count) {
   move = @transfers.get("move") else panic("it's there")
   :in_transit(departure) = move.stage else panic("it's on its way")
   var batch = Batch { site: "north", pen: "north-2", fish: move.fish }
-  batch.fish.recount(count)
+  batch.fish.recount(count, in_days(0))
   @batches.put("arrived", batch)
   tally = Tally(departure.count, count, 0)
   delivery = Delivery { departure, batch: "arrived", tally, by: "nils", at: Moment.epoch() }

@@ -1,6 +1,7 @@
 // The fish in the pens, and the records of what has happened to them.
 import json { Json }
 import time { Date }
+import ./batch_rules
 import ./farm { Note, PlaceId }
 import ./growth { Grams }
 
@@ -25,13 +26,16 @@ pub data Fish {
   harvests: HarvestPlan,
 }
 
-// Any fish beyond those that the plan covers are added to its last harvest.
-pub fn Fish.recount(edit self, count: Count) {
+// New fish that the harvests still to come don't cover are added to the last one. Harvests that
+// have passed don't count, since they can't take any more fish.
+pub fn Fish.recount(edit self, count: Count, today: Date) {
   claim @count == count
+  claim batch_rules.follows_plan(self, old self, today)
 
+  due = @harvests.sum(harvest => if harvest.on >= today { Int(harvest.count) } else { 0 })
+  extra = count - max(@count, due)
   @count = count
-  extra = count - @harvests.sum(harvest => Int(harvest.count))
-  if extra > 0 and @harvests.find_max_by(harvest => harvest.on) is some(last) {
+  if extra > 0 and due > 0 and @harvests.find_max_by(harvest => harvest.on) is some(last) {
     @harvests[last].count += extra
   }
 }

@@ -1,6 +1,7 @@
 // Explaining a difference between the fish that were sent and those that arrived.
 import error
 import json { Json }
+import time
 import server/http { Request, Response, SignedIn }
 import server/saved_state { Tx }
 import server/verbs { Verbs }
@@ -63,7 +64,7 @@ fn recount(caller: SignedIn<Text>, request: Request, id: Str, form: Recount) -> 
     if form.of is :sent {
       take_from_source(edit state, edit tx, transfer.batch, sent - was.sent)
     } else {
-      adjust_batch(edit state, delivery.batch, received - was.received)
+      adjust_batch(edit state, tx, delivery.batch, received - was.received)
     }
 
     kind: RecordKind = if form.of is :sent { :recounted_sent } else { :recounted_received }
@@ -83,15 +84,15 @@ fn take_from_source(edit state: State, edit tx: Tx, batch_id: Str, count: Int) {
     state.add_record(edit tx, batch_id, :found, count - taken, fish.average_g)
   }
 
-  adjust_batch(edit state, batch_id, -taken)
+  adjust_batch(edit state, tx, batch_id, -taken)
 }
 
-fn adjust_batch(edit state: State, id: Str, change: Int) {
+fn adjust_batch(edit state: State, tx: Tx, id: Str, change: Int) {
   var batch = state.batch(id)
   checks.batch_has(batch, -change)
   count = Count.of(batch.fish.count + change)
     else fail error.conflict("A batch can have {stock.max_count} fish.", code: "too_many_fish")
-  batch.fish.recount(count)
+  batch.fish.recount(count, time.date(tx.now))
   state.batches.put(id, batch)
   if change > 0 { state.note_arrival(batch.pen) }
 }

@@ -64,7 +64,8 @@ fn receive(caller: SignedIn<Text>, request: Request, id: Str, unloading: Unloadi
 
     batch_id = tx.new_id()
     var batch = Batch { site: transfer.to_site, pen: transfer.to_pen, fish: transfer.fish }
-    batch.fish.recount(count)
+    batch.fish.count = departure.count
+    batch.fish.recount(count, time.date(tx.now))
     state.batches.insert(batch_id, batch)
     if count > 0 { state.note_arrival(transfer.to_pen) }
     if died > 0 {

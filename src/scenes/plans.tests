@@ -1,6 +1,8 @@
+import json
 import server/scenarios { Reply, TestClient, day, move_clock }
 import ./company {
-  Company, Proposal, approve, cleared_smolt, problems, propose, refusal, with_company,
+  Company, Proposal, approve, cleared_smolt, problems, propose, receive, refusal, send, sign,
+  with_company,
 }
 
 with scenarios
@@ -91,5 +93,44 @@ test "a fjord lists the fish that a new empty period or a late harvest leaves in
     july = `{"empty_periods":[{"first_day":"2027-07-05","last_day":"2027-07-25"}]}`
     expect farm.admin.put("/fjords/long-fjord", july).status() == 200
     expect farm.paul.get(conflicts).text_at("items.0.conflicts.1.fish.transfer") == transfer
+  })
+}
+
+// Has 1,000 fish approved for north-1, to be harvested on 2 March (400) and 1 August (600).
+fn approve_two_harvests(farm: Company) -> Text {
+  harvests = `"harvests":[{"on":"2027-03-02","count":400},{"on":"2027-08-01","count":600}]`
+  terms = `"to_pen":"north-1","move_on":"2027-03-01","count":1000,"average_g":100`
+  batch = json.quote(cleared_smolt(farm).batch)
+  id = farm.hanna.post("/transfers", "\{\"batch\":{batch},{terms},{harvests}}").text_at("id")
+  path = "/transfers/{id}"
+  for signer in [farm.vera, farm.paul, farm.nils] { expect sign(signer, path).status() == 200 }
+  path
+}
+
+test "fish that a recount adds after the first harvest join the last one" {
+  with_company(farm => {
+    path = approve_two_harvests(farm)
+    expect send(farm.hanna, path, 1000).status() == 200
+    batch = "/batches/{receive(farm.nils, path, 990).text_at("arrival.batch")}"
+    move_clock(day)
+    expect farm.nils.post("{batch}/removals", `{"cause":"harvested","count":390}`).status() == 200
+    move_clock(day)
+
+    recount = `{"of":"received","count":1000,"note":"Counter's log"}`
+    expect farm.nils.post("{path}/recounts", recount).status() == 200
+    expect farm.paul.get("/fjords/long-fjord/conflicts").int_at("items.size") == 0
+    expect farm.paul.get(batch).int_at("harvests.1.count") == 610
+  })
+}
+
+test "once a harvest's date has passed, only the fish for the later ones may leave" {
+  with_company(farm => {
+    path = approve_two_harvests(farm)
+    move_clock(day * 2)
+    expect problems(send(farm.hanna, path, 601)) == "harvest_date_passed"
+    expect send(farm.hanna, path, 600).status() == 200
+
+    batch = "/batches/{receive(farm.nils, path, 605).text_at("arrival.batch")}"
+    expect farm.paul.get(batch).int_at("harvests.1.count") == 605
   })
 }
