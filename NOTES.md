@@ -21,10 +21,12 @@ SPEC.md is a short brief. These are the guesses that the owner should look at fi
 3. No ordinary transfer is approved until a veterinarian, a production planner and the receiving
    site's manager have signed it, and they are three different people.
 4. Fish sent equal fish received plus recorded losses and any open discrepancy. No fish appears or
-   vanishes without a record.
+   vanishes without a record, or changes pens without a transfer.
 5. A health clearance lapses when new fish join the pen, and no ordinary transfer leaves a pen
    without a valid one.
 6. The emergency path is only for fish that leave a damaged pen.
+7. Fish arrive in the approved pen, with the approved year class, weight and harvest plan. Their
+   harvest is only put off after a projection that passes rules 1 and 2.
 
 ## Other rules
 Projections

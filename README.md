@@ -101,31 +101,59 @@ and `message`, and a 409 `blocked` also has `obstacles` and `breaches`. A write 
 the same `Idempotency-Key` header is done once.
 
 ## What's proved
-These are proved for every route, and are also checked whenever a change is saved. The proofs trust
-the server library's store, and judge each transfer by the data from just before its change.
+These are proved for every route. They're also checked whenever a change is saved, apart from the
+projection of a revised plan.
+
+Approvals
 - An ordinary transfer is approved, and its fish leave, only if on every day of their stay the
   projected pen and site weights are within their limits, the fjord needn't be empty, and they meet
-  no other year class. Its source pen has a valid clearance at both times.
+  no other year class. That goes by the stored limits, periods and tables of their own pen, site and
+  fjord, and counts every batch there and every transfer that's approved to come or on its way.
+  src/room.stet says just what it means.
+- The pen that its fish are in has a valid clearance at both times.
 - An ordinary approval has the signatures of three different people, who are then a veterinarian, a
   planner and the receiving site's manager. Nobody signs for someone else.
 - An emergency is approved only with a veterinarian's signature, and is approved or sent only while
   its source pen is reported damaged.
-- A transfer's terms never change, no stage is skipped, and the count at departure is at most what
-  was approved.
-- Across the company, the fish in pens, in transit and in open discrepancies change only by what's
-  recorded, and no record is edited or removed.
-- A clearance lapses when a pen gains fish, and only a veterinarian gives one.
+- A transfer has its batch's year class, its terms never change, and no stage is skipped. Fish don't
+  leave before the day of the move, and the count at departure is at most what was approved.
+- A change that approves or sends a transfer, or revises a plan, touches no other transfer or batch.
 
-It's also proved that a transfer's fish sent equal those received, plus its losses and its
-discrepancy, and that the search for a site's fish finds every batch there and every transfer that's
-approved to come or on its way.
+After an approval
+- Fish arrive as a new batch in the approved pen, with the approved year class, weight and harvest
+  plan. Any extra fish that the plan doesn't cover join its last harvest, unless that has passed.
+- A batch never changes its pen or its year class. A new weight is dated that day, and has a record.
+- Apart from taking in extra fish, a plan is only changed by a planner, and then harvests every
+  fish. Either it harvests none later than before, or it passes the same projection as a transfer.
 
-## What's only tested or checked
-- The parts that feed a projection are tested: which row and column of the tables apply, exactly how
-  many fish remain after each harvest, looking up a destination's limits, periods and tables, and
-  leaving out the moving fish themselves when a site's fish are added up.
-- So are these: that a safe transfer is accepted, that two approvals don't share the same fish, that
-  fish move between the right batches, revised harvest plans, the list of conflicts, which manager
-  may do what, and surviving crashes, full disks and races.
-- That only the administrator sets jobs, limits and empty periods, and only a planner the growth
-  tables, is checked whenever a change is saved.
+Counts
+- Each batch's count changes by just its own records, plus what its transfers count as received, less
+  what they count as sent. A transfer's losses are its own records. No record is edited or removed.
+- A transfer's fish sent equal those received, plus its losses and its discrepancy. So across the
+  company too, the fish in pens, in transit and in open discrepancies change only by what's recorded.
+- A new batch at sea comes from a transfer, unless the administrator enters it.
+- A clearance lapses when a batch in its pen gains fish or is added, and only a veterinarian gives one.
+
+Setting up
+- Only the administrator sets jobs, limits and empty periods, and only a planner the growth tables.
+  No fjord, site or pen is moved or removed.
+
+The parts of a projection are proved exact. A day's gain is what the table gives for the fish's
+weight and the month's water, and a day's count is what the harvests before it leave.
+
+### Where the proofs stop
+- They trust the library's store, calendar and sign-in, and that it never gives a batch and a
+  transfer the same id. They say nothing about a request that panics, which saves nothing.
+- The proofs about room start from data in which each batch and transfer names its pen's site. Every
+  change is proved to keep that true, but data that's already on disk isn't checked for it.
+- They're about what's saved. They don't say that it's what the caller sent, or what a reply shows.
+- A projection holds for the day that it's made. A heavier sample, new tables, a new limit or empty
+  period, extra fish, an emergency or a missed harvest can still put a pen over afterward.
+
+## What's only tested
+- That a safe transfer or plan is accepted. A transfer's breaches are compared with a plain model of
+  a farm, on generated cases.
+- That two approvals don't share the same fish, that a damaged pen can't be a destination, and that
+  an emergency saves what it broke.
+- Which manager may do what, the figures in an assessment, and the list of conflicts.
+- Surviving crashes, full disks and races.
