@@ -92,7 +92,6 @@ proof fn weights_are_covered(
       .filter(other => other.pen == newcomers.stay.pen)
       .sum(other => other.biomass_on(tables, day))
 
-  occupants_differ(state)
   sum_is_covered(
     occupants(state),
     SpecMap.of(others),
@@ -120,8 +119,6 @@ spec fn are_distinct(keys: [Occupant]) -> Bool {
   }
 }
 
-proof fn occupants_differ(state: State) { claim are_distinct(occupants(state)) }
-
 // If each key's weight is covered by its own entry in the map, then so is their total.
 proof fn sum_is_covered(
   keys: [Occupant],
@@ -137,6 +134,8 @@ proof fn sum_is_covered(
   claim keys.sum(of_key) <= map.entry_list().map(entry => entry.value).sum(of_stay)
 
   last = keys.last() else return
+
+  // The last key's entry is used up, so that it can't cover another key as well.
   map_sum_without(map.entry_list(), last, entry => of_stay(entry.value))
   sum_is_covered(keys[..keys.size - 1], map.without(last), of_key, of_stay)
 }
