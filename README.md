@@ -101,8 +101,8 @@ and `message`, and a 409 `blocked` also has `obstacles` and `breaches`. A write 
 the same `Idempotency-Key` header is done once.
 
 ## What's proved
-These are proved for every route. They're also checked whenever a change is saved, apart from the
-projection of a revised plan.
+These are proved for every route. Most are also checked whenever a change is saved, but the
+projection of a revised plan isn't repeated.
 
 Approvals
 - An ordinary transfer is approved, and its fish leave, only if on every day of their stay the
@@ -117,7 +117,8 @@ Approvals
   its source pen is reported damaged.
 - A transfer has its batch's year class, its terms never change, and no stage is skipped. Fish don't
   leave before the day of the move, and the count at departure is at most what was approved.
-- A change that approves or sends a transfer, or revises a plan, touches no other transfer or batch.
+- A change that approves or sends a transfer touches no other transfer, and no batch but its source.
+  One that revises a plan touches no transfer and no other batch.
 
 After an approval
 - Fish arrive as a new batch in the approved pen, with the approved year class, weight and harvest
@@ -127,12 +128,15 @@ After an approval
   fish. Either it harvests none later than before, or it passes the same projection as a transfer.
 
 Counts
-- Each batch's count changes by just its own records, plus what its transfers count as received, less
-  what they count as sent. A transfer's losses are its own records. No record is edited or removed.
+- Each batch's count changes by just its own records, plus what transfers count as received into it,
+  less what they count as sent from it. A transfer's losses are its own records. No record is edited
+  or removed.
 - A transfer's fish sent equal those received, plus its losses and its discrepancy. So across the
-  company too, the fish in pens, in transit and in open discrepancies change only by what's recorded.
+  company too, the fish in pens, in transit and in open discrepancies change only by what's
+  recorded.
 - A new batch at sea comes from a transfer, unless the administrator enters it.
-- A clearance lapses when a batch in its pen gains fish or is added, and only a veterinarian gives one.
+- A clearance lapses when a batch in its pen gains fish or is added, and only a veterinarian gives
+  one.
 
 Setting up
 - Only the administrator sets jobs, limits and empty periods, and only a planner the growth tables.
