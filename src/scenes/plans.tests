@@ -134,3 +134,20 @@ test "once a harvest's date has passed, only the fish for the later ones may lea
     expect farm.paul.get(batch).int_at("harvests.1.count") == 605
   })
 }
+
+test "a miscount at arrival doesn't let the first harvest be put off" {
+  with_company(farm => {
+    // On 1 August 600 fish weigh 276 kg, and all 1,000 would weigh 459.
+    expect farm.admin.put("/pens/north-1", `{"site":"north","limit_kg":300}`).status() == 200
+    path = approve_two_harvests(farm)
+    expect send(farm.hanna, path, 1000).status() == 200
+    batch = receive(farm.nils, path, 1400).text_at("arrival.batch")
+    recount = `{"of":"received","count":1000,"note":"Typing error"}`
+    expect farm.nils.post("{path}/recounts", recount).text_at("status") == "completed"
+
+    all_late = replan(farm.paul, batch, "2027-08-01")
+    expect all_late.status() == 409 and problems(all_late) == "pen_limit"
+    expect farm.paul.get("/batches/{batch}").json_at("harvests")
+      == farm.paul.get(path).json_at("harvests")
+  })
+}
