@@ -1,8 +1,9 @@
 // What `State.rules` asks of a batch, so that its fish can't outrun the approval that let them into
 // their pen. These don't share the routes' helpers, so that a slip in one can't excuse itself.
 import time { Date }
+import ./stay
 import ./stock { Batch, Count, Fish }
-import ./transfers { Transfer }
+import ./transfers { Delivery, Transfer }
 
 // The count may differ from what was approved, since an arrival records what has happened.
 pub fn is_as_approved(batch: Batch, transfer: Transfer, sent: Count, today: Date) -> Bool {
@@ -20,13 +21,25 @@ pub fn is_replanned(was: Fish, now: Fish, today: Date) -> Bool {
   now.harvests != was.harvests and not follows_plan(now, was, today)
 }
 
+// How many fish the transfer's arrival added to their plan that never came, if only `received` did.
+pub fn miscounted(transfer: Transfer, delivery: Delivery, received: Count) -> Int {
+  (sent, day) = (Fish { ..transfer.fish, count: delivery.departure.count }, time.date(delivery.at))
+  uncovered(sent, delivery.tally.received, day) - uncovered(sent, received, day)
+}
+
+// Whether the plan is the one that they had, less `count` fish from its latest harvests.
+pub fn is_cut_by(count: Int, fish: Fish, was: Fish) -> Bool {
+  (was.harvests + fish.harvests).all(harvest => {
+    day = harvest.on.day_number()
+    stay.planned_from(fish, day) == max(stay.planned_from(was, day) - count, 0)
+  })
+}
+
 // Whether the fish have the plan that they had. New fish that its remaining harvests don't cover
 // have to be added to the last one.
 pub fn follows_plan(fish: Fish, was: Fish, today: Date) -> Bool {
-  plan = was.harvests
-  due = plan.sum(harvest => if harvest.on < today { 0 } else { Int(harvest.count) })
-  extra = min(fish.count - was.count, fish.count - due)
-  if extra <= 0 or due == 0 { return fish.harvests == plan }
+  (plan, extra) = (was.harvests, uncovered(was, fish.count, today))
+  if extra == 0 { return fish.harvests == plan }
 
   fish.harvests.size == plan.size and any last in 0..plan.size {
     every at, harvest in fish.harvests {
@@ -35,6 +48,11 @@ pub fn follows_plan(fish: Fish, was: Fish, today: Date) -> Bool {
         and harvest.count == plan[at].count + if at == last { extra } else { 0 }
     }
   }
+}
+
+pub fn uncovered(was: Fish, count: Count, today: Date) -> Int {
+  due = was.harvests.sum(harvest => if harvest.on < today { 0 } else { Int(harvest.count) })
+  if due == 0 { 0 } else { max(min(count - was.count, count - due), 0) }
 }
 
 // Every projection starts from a batch's weight, so only a new sample may change that.

@@ -36,6 +36,11 @@ pub fn transferred(before: State, after: State, batch: Str) -> i128 {
   })
 }
 
+// How many fish they bring to it, which is negative if a recount shows that fewer came.
+pub fn received(before: State, after: State, batch: Str) -> i128 {
+  after.transfers.total_change(before.transfers, transfer => received_by(batch, transfer))
+}
+
 fn received_by(batch: Str, transfer: Transfer) -> Int {
   :received(delivery) = transfer.stage else return 0
   if delivery.batch == batch { delivery.tally.received } else { 0 }

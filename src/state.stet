@@ -342,9 +342,26 @@ fn rules_on_projected_growth(before: State, after: State, edit tx: Tx) {
   kept_only_by_sample = tx.keeps_rule("a weight changes only by a recorded sample", only_by_sample)
   proved require kept_only_by_sample
 
-  planners_replan = batches.all_changes(before.batches, (_, was, now) => {
+  // If they stayed in the last harvest, fish from an earlier one could take their place.
+  miscounts_leave = transfers.all_changes(before.transfers, (_, was, now) => {
+    transfer = was else return true
+    :received(earlier) = transfer.stage else return true
+    some(:received(later)) = now?.stage else return true
+    if later.tally.received >= earlier.tally.received { return true }
+    batch_rules.is_cut_by(
+      batch_rules.miscounted(transfer, earlier, later.tally.received),
+      batches.get(earlier.batch)?.fish else return false,
+      before.batches.get(earlier.batch)?.fish else return false,
+    )
+  })
+
+  kept_miscounts_leave = tx.keeps_rule("fish that never came leave the plan", miscounts_leave)
+  proved require kept_miscounts_leave
+
+  planners_replan = batches.all_changes(before.batches, (id, was, now) => {
     job == :planner
       or not batch_rules.is_replanned(was?.fish else return true, now?.fish else return true, today)
+      or ledger.received(before, after, id) < 0  // The rule above says what becomes of its plan.
   })
 
   kept_planners_replan = tx.keeps_rule("only a planner revises a harvest plan", planners_replan)
@@ -354,6 +371,7 @@ fn rules_on_projected_growth(before: State, after: State, edit tx: Tx) {
   if not tx.skips_proof {
     proved require every id: Text {
       if before.is_valid()
+          and job == :planner
           and before.batches.row(id) is some(was)
           and batches.row(id) is some(now)
           and batch_rules.is_replanned(was.fish, now.fish, today) {
@@ -370,6 +388,7 @@ fn rules_on_projected_growth(before: State, after: State, edit tx: Tx) {
   })
     and batches.all_changes(before.batches, (id, was, now) => {
       not batch_rules.is_replanned(was?.fish else return true, now?.fish else return true, today)
+        or job != :planner
         or (transfers.all_changes(before.transfers, (_, _, _) => false)
           and batches.all_changes(before.batches, (other, _, _) => other == id))
     })

@@ -396,6 +396,37 @@ fn State.set_tally(edit self, sent: Count, received: Count, lost: Count) {
   })
 }
 
+test "fish that never came leave the plan" {
+  var before = with_fish_in_transit()
+  before.receive(70)
+  (last, first) = (each(41..=45), each(22, 25))
+  broken = broken_rule(before, "nils", state => {
+    state.set_tally(60, 67, 0)
+    state.edit_batch("arrived", batch => {
+      batch.fish.count = 67
+      batch.fish.harvests[0].count = last
+      batch.fish.harvests[1].count = first
+    })
+  })
+
+  expect broken
+    == if (last, first) == (42, 25) { "" } else { "fish that never came leave the plan" }
+}
+
+test "fish that die don't leave the last harvest" {
+  var before = with_fish_in_transit()
+  before.receive(70)
+  broken = broken_rule(before, "nils", state => {
+    state.records.put(("arrived", "2"), record(:died, 3))
+    state.edit_batch("arrived", batch => {
+      batch.fish.count = 67
+      batch.fish.harvests[0].count = 42
+    })
+  })
+
+  expect broken == "only a planner revises a harvest plan"
+}
+
 // The company's total is right in every case of the next three tests.
 fn unless_right(is_right: Bool) -> Str {
   if is_right { "" } else { "each batch's and transfer's books add up" }
