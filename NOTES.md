@@ -40,6 +40,7 @@ Projections
   since fish may be graded, so the signers should compare them.
 - Fish that die or leave are taken from a batch's earliest harvests. Fish that an arrival or a
   recount adds join the last harvest, unless the harvests from today on already cover them.
+- If a recount shows that such fish never came, they're taken back out of the latest harvests.
 - Fish with no plan, or whose harvest is overdue, are taken to stay for good, until they're removed
   or get a new plan.
 - Fish take up room at their destination from approval, and at their source until they leave. So a

@@ -124,8 +124,9 @@ After an approval
 - Fish arrive as a new batch in the approved pen, with the approved year class, weight and harvest
   plan. Any extra fish that the plan doesn't cover join its last harvest, unless that has passed.
 - A batch never changes its pen or its year class. A new weight is dated that day, and has a record.
-- Apart from taking in extra fish, a plan is only changed by a planner, and then harvests every
-  fish. Either it harvests none later than before, or it passes the same projection as a transfer.
+- If a recount shows that extra fish never came, just that many leave the plan's latest harvests.
+- Apart from following a recount, a plan is only changed by a planner, and then harvests every fish.
+  Either it harvests none later than before, or it passes the same projection as a transfer.
 
 Counts
 - Each batch's count changes by just its own records, plus what transfers count as received into it,

@@ -1,9 +1,10 @@
 // The fish in the pens, and the records of what has happened to them.
 import json { Json }
-import time { Date }
+import time { Date, DayNumber }
 import ./batch_rules
 import ./farm { Note, PlaceId }
 import ./growth { Grams }
+import ./stay
 
 pub const max_count = 10_000_000
 pub type Count = Int where 0 <= it <= max_count
@@ -26,17 +27,45 @@ pub data Fish {
   harvests: HarvestPlan,
 }
 
-// New fish that the harvests still to come don't cover are added to the last one. Harvests that
-// have passed don't count, since they can't take any more fish.
+// How many fish a recount would add to the last harvest: the new ones that the harvests still to
+// come don't cover. Harvests that have passed don't count, since they can't take any more fish.
+pub fn Fish.beyond_plan(self, count: Count, today: Date) -> Int {
+  claim result == batch_rules.uncovered(self, count, today)
+
+  due = @harvests.sum(harvest => if harvest.on >= today { Int(harvest.count) } else { 0 })
+  if due > 0 { max(count - max(@count, due), 0) } else { 0 }
+}
+
 pub fn Fish.recount(edit self, count: Count, today: Date) {
   claim @count == count
   claim batch_rules.follows_plan(self, old self, today)
 
-  due = @harvests.sum(harvest => if harvest.on >= today { Int(harvest.count) } else { 0 })
-  extra = count - max(@count, due)
+  extra = @beyond_plan(count, today)
   @count = count
-  if extra > 0 and due > 0 and @harvests.find_max_by(harvest => harvest.on) is some(last) {
+  if extra > 0 and @harvests.find_max_by(harvest => harvest.on) is some(last) {
     @harvests[last].count += extra
+  }
+}
+
+// Takes fish out of the plan, from the last harvest backward.
+pub fn Fish.cut_plan(edit self, count: Size) {
+  claim every day: DayNumber {
+    stay.due_from(self, day) == max(stay.due_from(old self, day) - count, 0)
+  }
+
+  var left = count
+  while left > 0 {
+    invariant every day: DayNumber {
+      stay.due_from(self, day) == max(stay.due_from(old self, day) - (count - left), 0)
+    }
+
+    last = @harvests.find_max_by(harvest => harvest.on) else return
+    if @harvests[last].count > left {
+      @harvests[last].count -= left
+      return
+    }
+
+    left -= @harvests.remove(last).count
   }
 }
 

@@ -8,9 +8,9 @@ import server/verbs { Verbs }
 import ../access
 import ../farm { Note }
 import ../state { State, database }
-import ../stock { Count, PositiveCount, RecordKind }
+import ../stock { Count, Fish, PositiveCount, RecordKind }
 import ../tally { Tally }
-import ../transfers { Delivery }
+import ../transfers { Delivery, Transfer }
 import ./checks
 import ./transfer_views { view }
 
@@ -65,6 +65,7 @@ fn recount(caller: SignedIn<Text>, request: Request, id: Str, form: Recount) -> 
       take_from_source(edit state, edit tx, transfer.batch, sent - was.sent)
     } else {
       adjust_batch(edit state, tx, delivery.batch, received - was.received)
+      unplan_miscount(edit state, transfer, delivery, received)
     }
 
     kind: RecordKind = if form.of is :sent { :recounted_sent } else { :recounted_received }
@@ -85,6 +86,19 @@ fn take_from_source(edit state: State, edit tx: Tx, batch_id: Str, count: Int) {
   }
 
   adjust_batch(edit state, tx, batch_id, -taken)
+}
+
+// An arrival that was counted too high may have added fish to the last harvest. If they stayed in
+// the plan, fish from an earlier harvest could take their place with no projection.
+fn unplan_miscount(edit state: State, transfer: Transfer, delivery: Delivery, received: Count) {
+  sent = Fish { ..transfer.fish, count: delivery.departure.count }
+  day = time.date(delivery.at)
+  miscounted = sent.beyond_plan(delivery.tally.received, day) - sent.beyond_plan(received, day)
+  if miscounted > 0 {
+    var batch = state.batch(delivery.batch)
+    batch.fish.cut_plan(miscounted)
+    state.batches.put(delivery.batch, batch)
+  }
 }
 
 fn adjust_batch(edit state: State, tx: Tx, id: Str, change: Int) {

@@ -151,3 +151,40 @@ test "a miscount at arrival doesn't let the first harvest be put off" {
       == farm.paul.get(path).json_at("harvests")
   })
 }
+
+test "a recount leaves the plan that the right count would have, however late the fish came" {
+  with_company(farm => {
+    path = approve_two_harvests(farm)
+    (days_late, sent, counted, right, last_harvest) = each(
+      (0, 1000, 1400, 1100, 700),
+      (0, 800, 900, 800, 600),
+      (0, 800, 1100, 800, 600),
+      (2, 600, 900, 600, 600),
+    )
+
+    move_clock(day * days_late)
+    expect send(farm.hanna, path, sent).status() == 200
+    batch = "/batches/{receive(farm.nils, path, counted).text_at("arrival.batch")}"
+    move_clock(day * 2)
+    recount = json.object().put("of", "received").put("count", right).put("note", "Log").finish()
+    expect farm.nils.post("{path}/recounts", recount).status() == 200
+    expect farm.paul.get(batch).int_at("harvests.0.count") == 400
+    expect farm.paul.get(batch).int_at("harvests.1.count") == last_harvest
+  })
+}
+
+test "miscounted fish come out of the latest harvests of a plan that was revised meanwhile" {
+  with_company(farm => {
+    path = approve_two_harvests(farm)
+    expect send(farm.hanna, path, 1000).status() == 200
+    batch = "/batches/{receive(farm.nils, path, 1400).text_at("arrival.batch")}"
+    revised = `{"harvests":[{"on":"2027-08-01","count":100},{"on":"2027-03-02","count":400},`
+      + `{"on":"2027-07-31","count":900}]}`
+    expect farm.paul.put("{batch}/harvests", revised).status() == 200
+
+    recount = `{"of":"received","count":1000,"note":"Typing error"}`
+    expect farm.nils.post("{path}/recounts", recount).status() == 200
+    expect farm.paul.get(batch).json_at("harvests")
+      == `[{"on":"2027-03-02","count":400},{"on":"2027-07-31","count":600}]`
+  })
+}
