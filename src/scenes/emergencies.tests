@@ -82,3 +82,27 @@ test "damage doesn't excuse an ordinary transfer" {
     expect farm.vera.get("{path}/assessment").json_at("is_blocked") == "true"
   })
 }
+
+test "what an emergency overrides when its fish leave is saved too" {
+  with_company(farm => {
+    batch = cleared_smolt(farm).batch
+    report_damage(farm)
+    path = rescue(farm, batch)
+    approved = sign(farm.vera, path)
+    expect approved.json_at("waived.obstacles") == "[]"
+
+    // The veterinarian finds disease, and older fish are entered at the destination.
+    expect farm.vera.delete("/pens/hatchery-1/clearance").status() == 204
+    older = `{"count":10,"year_class":2026,"average_g":100}`
+    expect farm.admin.post("/pens/north-2/batches", older).status() == 201
+    assessed = farm.vera.get("{path}/assessment")
+    expect problems(assessed) == "no_clearance pen_limit site_limit empty_period mixed_year_classes"
+
+    expect send(farm.hanna, path, 50_000).status() == 200
+    arrived = receive(farm.nils, path, 50_000)
+    expect arrived.contains("no_clearance") and arrived.contains("mixed_year_classes")
+    expect arrived.json_at("departure.waived.obstacles") == assessed.json_at("obstacles")
+    expect arrived.json_at("departure.waived.breaches") == assessed.json_at("breaches")
+    expect arrived.json_at("waived") == approved.json_at("waived")
+  })
+}
