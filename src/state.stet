@@ -279,6 +279,18 @@ fn rules_on_transfers(before: State, after: State, edit tx: Tx) {
   kept_only_if_damaged = tx.keeps_rule("an emergency leaves a damaged pen", only_if_damaged)
   proved require kept_only_if_damaged
 
+  on_record = transfers.all_changes(before.transfers, (id, was, now) => {
+    transfer = now else return true
+    if transfer.emergency is none or not transfer_rules.is_going_ahead(was, transfer) {
+      return true
+    }
+
+    transfer_rules.saves_what_it_overrides(before, id, transfer, today)
+  })
+
+  kept_on_record = tx.keeps_rule("an emergency saves what it overrides", on_record)
+  proved require kept_on_record
+
   leave_in_time = transfers.all_changes(before.transfers, (_, was, now) => {
     transfer = now else return true
     was?.stage is not some(:approved)

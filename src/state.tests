@@ -1,6 +1,7 @@
 // These tests break each rule in `State.rules` on purpose. The routes never do, so nothing else
 // would notice if a rule were weakened or removed.
 import time { Date }
+import ./assessment { Assessment }
 import ./farm { Damage }
 import ./growth { FeedRow }
 import ./staff { Job }
@@ -278,6 +279,7 @@ test "an emergency leaves a damaged pen, with a veterinarian's signature" {
   before.note_arrival("north-1")
   before.edit_move(move => {
     move.emergency = "Torn net"
+    move.waived = Assessment { obstacles: [:no_clearance], breaches: [] }
     move.signatures = Signatures { veterinarian: signature("vera") }
   })
 
@@ -287,6 +289,33 @@ test "an emergency leaves a damaged pen, with a veterinarian's signature" {
   expect broken_by_approving(before) == ""
   before.staff.remove("vera")
   expect broken_by_approving(before) == "an approval has the signatures it needs"
+}
+
+test "an emergency saves what it overrides, when it's approved and when it's sent" {
+  is_sent = each(false, true)
+  var before = with_transfer(if is_sent { :approved } else { :proposed })
+  before.note_arrival("north-1")
+  before.edit_move(move => { move.emergency = "Torn net" })
+  damage = Damage { note: "Torn net", by: "nils", at: Moment.epoch() }
+  expect before.pens.update("north-1", pen => { pen.damage = damage })
+  before.growth_tables.remove("north")
+
+  var waived = Assessment { obstacles: [:no_clearance], breaches: [:no_growth_tables] }
+  mistake = each(0..3)
+  if mistake == 1 { waived.obstacles.clear() }
+  if mistake == 2 { waived.breaches.clear() }
+  broken = broken_rule(before, "nils", state => if is_sent {
+    state.set_count(40)
+    departure = Departure { count: 60, by: "nils", at: Moment.epoch(), waived }
+    state.edit_move(move => { move.stage = :in_transit(departure) })
+  } else {
+    state.edit_move(move => {
+      move.waived = waived
+      move.stage = :approved
+    })
+  })
+
+  expect broken == if mistake == 0 { "" } else { "an emergency saves what it overrides" }
 }
 
 fn in_days(days: Int) -> Date { Date.from_day_number(days) }

@@ -80,6 +80,12 @@ pub fn is_cleared(state: State, transfer: Transfer, today: Date) -> Bool {
     and today <= clearance.valid_through
 }
 
+// Whether an emergency that's going ahead has saved all that stands in its way.
+pub fn saves_what_it_overrides(state: State, id: Str, transfer: Transfer, today: Date) -> Bool {
+  waived = if transfer.stage is :in_transit(departure) { departure.waived } else { transfer.waived }
+  waived == assessment.assess(state, id, transfer, today)
+}
+
 pub fn fits(state: State, id: Str, transfer: Transfer, today: Date) -> Bool {
   claim if result and state.is_valid() {
     room.has_room(state, Newcomers.of_transfer(id, transfer, today))

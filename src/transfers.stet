@@ -41,7 +41,8 @@ pub fn Signatures.is_complete(self) -> Bool {
 pub data Cancellation { reason: Note, by: Text, at: Moment }
 pub Cancellation is Json
 
-pub data Departure { count: PositiveCount, by: Text, at: Moment }
+// `waived` is what an emergency overrode when its fish left, which may be more than was signed for.
+pub data Departure { count: PositiveCount, by: Text, at: Moment, waived: Assessment? = none }
 pub Departure is Json
 
 // `batch` is the one that the fish became.
