@@ -5,7 +5,8 @@ SPEC.md is a short brief. These are the guesses that the owner should look at fi
 
 1. **Who approves an emergency, and what may it break?** Here one veterinarian does, for fish that
    leave a pen which is reported damaged. It needs no health clearance, and may break a weight
-   limit, an empty period or the rule on age groups. What it broke is saved with it.
+   limit, an empty period or the rule on age groups. What it broke is saved with it, in `waived`
+   when it's approved and in `departure.waived` when its fish leave.
 2. **How far must age groups be kept apart?** Here a site at sea holds one year class at a time, in
    all of its pens. A hatchery on land only keeps them apart pen by pen.
 3. **Which growth model?** Here a day's gain is the day's feed divided by the feed conversion

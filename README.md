@@ -114,7 +114,7 @@ Approvals
 - An ordinary approval has the signatures of three different people, who are then a veterinarian, a
   planner and the receiving site's manager. Nobody signs for someone else.
 - An emergency is approved only with a veterinarian's signature, and is approved or sent only while
-  its source pen is reported damaged.
+  its source pen is reported damaged. At both times it saves its whole assessment.
 - A transfer has its batch's year class, its terms never change, and no stage is skipped. Fish don't
   leave before the day of the move, and the count at departure is at most what was approved.
 - A change that approves or sends a transfer touches no other transfer, and no batch but its source.
@@ -159,6 +159,6 @@ weight and the month's water, and a day's count is what the harvests before it l
 - That a safe transfer or plan is accepted. A transfer's breaches are compared with a plain model of
   a farm, on generated cases.
 - That two approvals don't share the same fish, that a damaged pen can't be a destination, and that
-  an emergency saves what it broke.
+  an emergency's assessment names each rule that it breaks.
 - Which manager may do what, the figures in an assessment, and the list of conflicts.
 - Surviving crashes, full disks and races.

@@ -37,9 +37,13 @@ fn send(caller: SignedIn<Text>, request: Request, id: Str, loading: Loading) -> 
       fail error.conflict("Only {transfer.fish.count} fish were approved.", code: "too_many_fish")
     }
 
-    transfer.stage = :in_transit(Departure { count: loading.count, by: tx.user_id, at: tx.now })
+    departure = Departure { count: loading.count, by: tx.user_id, at: tx.now }
+    transfer.stage = :in_transit(departure)
     found = assessment.assess(state, id, transfer, today)
     if found.against(transfer) is some(binding) { return checks.blocked(binding) }
+    if transfer.is_emergency() {
+      transfer.stage = :in_transit(Departure { ..departure, waived: found })
+    }
 
     var source = state.batch(transfer.batch)
     source.fish.count -= loading.count
