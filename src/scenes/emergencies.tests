@@ -106,3 +106,16 @@ test "what an emergency overrides when its fish leave is saved too" {
     expect arrived.json_at("waived") == approved.json_at("waived")
   })
 }
+
+test "fish that outgrow the tables don't hide the limits that an emergency breaks" {
+  with_company(farm => {
+    large = `{"count":1,"year_class":2027,"average_g":7900}`
+    expect farm.admin.post("/pens/north-2/batches", large).status() == 201
+    batch = cleared_smolt(farm).batch
+    report_damage(farm)
+    path = rescue(farm, batch)
+    assessed = farm.vera.get("{path}/assessment")
+    expect problems(assessed) == "pen_limit site_limit outgrows_tables empty_period"
+    expect sign(farm.vera, path).json_at("waived.breaches") == assessed.json_at("breaches")
+  })
+}
