@@ -110,3 +110,50 @@ test "it agrees with a walk through the calendar" (
   expect fjord.breaches(visit("a", mine.count, mine.from, mine.from + mine.extra)).is_empty()
     == is_safe
 }
+
+type HeavyCount = Int where 1 <= it <= 150
+type HeavyGrams = Int where 500 <= it <= 1200
+data HeavyVisit { count: HeavyCount, grams: HeavyGrams, from: ModelDay, extra: ModelDay }
+
+fn HeavyVisit.stay(self, pen: Str) -> Stay {
+  Stay { pen, first_day: @from, fish: fish(@count, @grams, [(@from + @extra, @count)]) }
+}
+
+// The least that the fish can weigh on that day. They never lose weight.
+fn HeavyVisit.least_mg(self, day: Int, has_tables: Bool) -> Int {
+  if not @from <= day <= @from + @extra { return 0 }
+  var each_mg = @grams * 1000
+  for _ in 0..day {
+    if has_tables and each_mg <= 1_000_000 { each_mg += (each_mg + 9) / 10 }
+  }
+
+  each_mg * @count
+}
+
+// An emergency goes ahead whatever is reported, so one breach mustn't hide another.
+test "a limit that's sure to be broken is reported, even if some growth can't be projected" (
+  mine: HeavyVisit,
+  in_pen: HeavyVisit,
+  elsewhere: HeavyVisit,
+  has_tables: Bool,
+) {
+  var pen_breach: Breach? = none, site_breach: Breach? = none
+  for day in reverse mine.from..mine.from + mine.extra + 1 {
+    pen_mg = mine.least_mg(day, has_tables) + in_pen.least_mg(day, has_tables)
+    site_mg = pen_mg + elsewhere.least_mg(day, has_tables)
+    if pen_mg > 121_000_000 {
+      pen_breach = :pen_limit(over(day, pen_mg.ceil_div(1_000_000), 121))
+    }
+
+    if site_mg > 200_000_000 {
+      site_breach = :site_limit(over(day, site_mg.ceil_div(1_000_000), 200))
+    }
+  }
+
+  var destination = site([in_pen.stay("a"), elsewhere.stay("b")])
+  if not has_tables { destination.tables = none }
+  found = destination.breaches(mine.stay("a"))
+  expect found.first_where(breach => breach is :pen_limit(_)) == pen_breach
+  expect found.first_where(breach => breach is :site_limit(_)) == site_breach
+  expect found.has(:no_growth_tables) == not has_tables
+}
