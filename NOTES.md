@@ -37,6 +37,8 @@ Projections
   interpolation. Each day's gain is rounded up to a milligram.
 - A site with no tables, or any fish there that outgrow the last row during the newcomers' stay,
   blocks an ordinary transfer. A last row with no feed says that fish stop growing.
+- Such fish still count toward the limits, at the last weight that's known. A breach's weight is
+  then only the least that it can be.
 - A proposal's average weight is for the day of the move. It needn't match the batch's last sample,
   since fish may be graded, so the signers should compare them.
 - Fish that die or leave are taken from a batch's earliest harvests. Fish that an arrival or a

@@ -43,6 +43,13 @@ pub data GrowthTables {
 
 pub GrowthTables is Json
 
+// Fish of any size keep the weight that they have.
+pub const no_growth = GrowthTables {
+  monthly_temperature_c: [0; 12],
+  columns_up_to_c: [0],
+  rows: [FeedRow { up_to_g: 50_000, feed_percent: [0], feed_conversion: 1 }],
+}
+
 // What it means for a row or a column to apply. `grow` finds them by a binary search.
 spec fn GrowthTables.is_row_for(self, at: Int, weight: Int) -> Bool {
   0 <= at < @rows.size

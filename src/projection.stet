@@ -98,16 +98,24 @@ fn Destination.weight_breaches(self, newcomers: Stay) -> List<Breach> {
     every day in newcomers.first_day..=newcomers.last_day() { @is_light_enough(newcomers, day) }
   }
 
-  tables = @tables else return [:no_growth_tables]
+  // An emergency goes ahead whatever is found. So even where growth can't be projected, the limits
+  // are checked against the least that the fish can weigh.
+  tables = @tables else growth.no_growth
   (first, last) = (newcomers.first_day, newcomers.last_day())
-  in_pen =
-    stay.total_by_day(@pen_with(newcomers), tables, first, last) else return [:outgrows_tables]
-  at_site =
-    stay.total_by_day(@site_with(newcomers), tables, first, last) else return [:outgrows_tables]
+  in_pen = stay.total_by_day(@pen_with(newcomers), tables, first, last)
+  at_site = stay.total_by_day(@site_with(newcomers), tables, first, last)
 
   var found = List<Breach>()
-  if overweight(in_pen, first, @pen_limit_kg) is some(over) { found.push(:pen_limit(over)) }
-  if overweight(at_site, first, @site_limit_kg) is some(over) { found.push(:site_limit(over)) }
+  if overweight(in_pen.mg_by_day, first, @pen_limit_kg) is some(over) {
+    found.push(:pen_limit(over))
+  }
+
+  if overweight(at_site.mg_by_day, first, @site_limit_kg) is some(over) {
+    found.push(:site_limit(over))
+  }
+
+  if @tables is none { found.push(:no_growth_tables) }
+  if in_pen.is_outgrown or at_site.is_outgrown { found.push(:outgrows_tables) }
   found
 }
 
@@ -161,9 +169,11 @@ pub fn Destination.days(self, newcomers: Stay) -> List<ProjectedDay>? {
   if newcomers.unplanned() > 0 { return none }
   tables = try @tables
   (first, last) = (newcomers.first_day, newcomers.last_day())
-  own = try newcomers.biomass_by_day(tables, first, last)
-  in_pen = try stay.total_by_day(@pen_with(newcomers), tables, first, last)
-  at_site = try stay.total_by_day(@site_with(newcomers), tables, first, last)
+  at_site = stay.total_by_day(@site_with(newcomers), tables, first, last)
+  if at_site.is_outgrown { return none }
+
+  own = newcomers.biomass_by_day(tables, first, last).mg_by_day
+  in_pen = stay.total_by_day(@pen_with(newcomers), tables, first, last).mg_by_day
   List.filled_by(own.size, at => {
     count = newcomers.count_on(first + at)
     ProjectedDay {
@@ -171,7 +181,7 @@ pub fn Destination.days(self, newcomers: Stay) -> List<ProjectedDay>? {
       count,
       average_g: own[at].ceil_div(count * 1000),
       pen_kg: in_pen[at].ceil_div(mg_per_kg),
-      site_kg: at_site[at].ceil_div(mg_per_kg),
+      site_kg: at_site.mg_by_day[at].ceil_div(mg_per_kg),
     }
   })
 }

@@ -99,22 +99,26 @@ pub spec fn Stay.biomass_on(self, tables: GrowthTables, day: DayNumber) -> Int {
   @count_on(day) * (weight_on(@fish, tables, day) else 0)
 }
 
-// Returns the fish's total weight in milligrams on each day from `first` through `last`, or none if
-// they outgrow the tables while they're still in the pen.
+// Fish that outgrow the tables while they're still in their pen are held at the weight that they
+// had reached. So if `is_outgrown`, the weights are only the least that they can be.
+pub data Biomass { mg_by_day: List<Int>, is_outgrown: Bool }
+
+// Returns the fish's total weight on each day from `first` through `last`.
 pub fn Stay.biomass_by_day(
   self,
   tables: GrowthTables,
   first: DayNumber,
   last: DayNumber,
-) -> List<Int>? {
+) -> Biomass {
   require first <= last
-  claim if result is some(biomass) {
-    biomass.size == last - first + 1 and every day in first..=last {
-      @is_projected_on(tables, day) and biomass[day - first] == @biomass_on(tables, day)
+  claim result.mg_by_day.size == last - first + 1
+  claim if not result.is_outgrown {
+    every day in first..=last {
+      @is_projected_on(tables, day) and result.mg_by_day[day - first] == @biomass_on(tables, day)
     }
   }
 
-  var biomass = List<Int>()
+  var biomass = List<Int>(), is_outgrown = false
   var weight: Milligrams = @fish.average_g * 1000
   var grown_to = @fish.weighed_on.day_number()
   var count = @count_on(first), counted_through = @same_count_through(first)
@@ -125,7 +129,8 @@ pub fn Stay.biomass_by_day(
 
     invariant weight_on(@fish, tables, grown_to) == weight
     invariant @fish.weighed_on.day_number() <= grown_to <= max(day, @fish.weighed_on.day_number())
-    invariant biomass.size == day - first and every done in first..day {
+    invariant biomass.size == day - first
+    invariant is_outgrown or every done in first..day {
       @is_projected_on(tables, done) and biomass[done - first] == @biomass_on(tables, done)
     }
 
@@ -137,14 +142,18 @@ pub fn Stay.biomass_by_day(
     while count > 0 and grown_to < day {
       invariant weight_on(@fish, tables, grown_to) == weight
 
-      weight = try tables.grow(weight, grown_to)
+      weight = tables.grow(weight, grown_to) else {
+        is_outgrown = true
+        break
+      }
+
       grown_to += 1
     }
 
     biomass.push(count * weight)
   }
 
-  biomass
+  Biomass { mg_by_day: biomass, is_outgrown }
 }
 
 // Returns what the stays weigh together on each of those days.
@@ -153,20 +162,22 @@ pub fn total_by_day(
   tables: GrowthTables,
   first: DayNumber,
   last: DayNumber,
-) -> List<Int>? {
+) -> Biomass {
   require first <= last
-  claim if result is some(totals) {
-    totals.size == last - first + 1 and every day in first..=last {
-      totals[day - first] == stays.sum(stay => stay.biomass_on(tables, day))
+  claim result.mg_by_day.size == last - first + 1
+  claim if not result.is_outgrown {
+    every day in first..=last {
+      result.mg_by_day[day - first] == stays.sum(stay => stay.biomass_on(tables, day))
         and every stay in stays { stay.is_projected_on(tables, day) }
     }
   }
 
-  var totals = List.filled(last - first + 1, 0)
+  var totals = List.filled(last - first + 1, 0), is_outgrown = false
   for next in stays {
-    biomass = try next.biomass_by_day(tables, first, last)
-    totals = List.filled_by(totals.size, at => totals[at] + biomass[at])
+    biomass = next.biomass_by_day(tables, first, last)
+    totals = List.filled_by(totals.size, at => totals[at] + biomass.mg_by_day[at])
+    if biomass.is_outgrown { is_outgrown = true }
   }
 
-  totals
+  Biomass { mg_by_day: totals, is_outgrown }
 }

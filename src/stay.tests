@@ -51,12 +51,14 @@ test "fish with no plan, or whose harvest is overdue, stay for good" {
 test "fish grow from the day that they were weighed, and stays add up" {
   early = Stay { pen: "a", first_day: 0, fish: fish(2, 100, [(2, 2)]) }
   late = Stay { pen: "b", first_day: 2, fish: fish(1, 100, [(3, 1)]) }
-  expect early.biomass_by_day(fast_tables(), 1, 3) == [220_000, 242_000, 0]
-  expect total_by_day([early, late], fast_tables(), 1, 4) == [220_000, 363_000, 133_100, 0]
+  expect early.biomass_by_day(fast_tables(), 1, 3)
+    == Biomass { mg_by_day: [220_000, 242_000, 0], is_outgrown: false }
+  expect total_by_day([early, late], fast_tables(), 1, 4)
+    == Biomass { mg_by_day: [220_000, 363_000, 133_100, 0], is_outgrown: false }
 }
 
 test "outgrowing the tables only matters while the fish are in the pen" {
   harvest_day = each(2, 3)
   stay = Stay { pen: "a", first_day: 0, fish: fish(1, 900, [(harvest_day, 1)]) }
-  expect (stay.biomass_by_day(fast_tables(), 0, 9) is none) == (harvest_day == 3)
+  expect stay.biomass_by_day(fast_tables(), 0, 9).is_outgrown == (harvest_day == 3)
 }
