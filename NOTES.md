@@ -13,6 +13,24 @@ SPEC.md is a short brief. These are the guesses that the owner should look at fi
    ratio. No fish are assumed to die, so a projection errs on the heavy side.
 4. **Do neighboring companies share one service?** Here it serves one company, whose staff all see
    everything. Its administrator enters the empty periods that the fjord's farms have agreed on.
+5. **Should a proposal's weight be checked against its batch?** Here it isn't, since fish may be
+   graded. So a whole batch that was sampled at 5 kg can be proposed at 1 g and approved, and a
+   heavier sample after approval doesn't stop it from leaving. The assessment doesn't show the
+   sample. It could, or a weight far below it could block the transfer.
+6. **Should the people who set a check's terms also sign?** Here the administrator can take a job
+   and sign, and a planner can supply tables with no growth, sign, and put the old ones back once
+   the fish have left. Earlier tables and limits aren't kept. They could be saved with each
+   approval, or need a second person.
+7. **Should an approval expire?** Here none does. An emergency can be sent months later, after a
+   repair and a new report of damage, with no new signature. An approved transfer whose harvests
+   have all passed can't be sent, but holds its room until it's canceled.
+8. **How is a wrong count put right?** Here only by bringing an open discrepancy nearer to zero. So
+   a mistyped number of deaths at arrival can't be corrected, nor can a completed transfer, nor a
+   count that was wrong at both ends. A correction with a reason could reopen the discrepancy.
+9. **May fish with no plan, or an overdue one, be given a plan that breaks a rule?** Here they may
+   not. So in a pen that's over its limit, or during an empty period, even "harvest them all today"
+   is refused, though the harvest itself can be recorded. Allowing any plan would let a missed
+   harvest be stretched with no check.
 
 ## Rules that must always hold
 1. No ordinary transfer is approved if its fish would take the pen or the site over its weight limit
@@ -69,10 +87,11 @@ Transfers
   rest are recorded as found.
 - A clearance also ends after its last day, or when a veterinarian withdraws it. A recount that adds
   fish to a pen lapses it too. It outlasts the job of the veterinarian who gave it.
-- Stocking is checked against no limit. At sea it's for entering fish that were already there.
+- Stocking is checked against no limit or year class. At sea it's for entering fish that were already there.
 
 Sizes
 - A site can't change its fjord, nor a pen its site, and none of them can be removed.
-- A site can have 500 batches, counting the open transfers to it. A batch can have 10 million fish
-  of up to 50 kg, and 24 harvests within five years. A fjord can have 200 empty periods, and a
-  feeding table 100 rows and 50 columns.
+- A site can have 500 batches, counting the open transfers to it. Past that, even an emergency can't
+  be proposed.
+- A batch can have 10 million fish of up to 50 kg, and 24 harvests within five years. A fjord can
+  have 200 empty periods, and a feeding table 100 rows and 50 columns.

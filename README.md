@@ -152,6 +152,8 @@ weight and the month's water, and a day's count is what the harvests before it l
 - The proofs about room start from data in which each batch and transfer names its pen's site. Every
   change is proved to keep that true, but data that's already on disk isn't checked for it.
 - They're about what's saved. They don't say that it's what the caller sent, or what a reply shows.
+- A projection starts from the weight in the proposal, which nothing compares with the batch's.
+- Three different people means three accounts. The administrator decides whose they are.
 - A projection holds for the day that it's made. A heavier sample, new tables, a new limit or empty
   period, extra fish, an emergency or a missed harvest can still put a pen over afterward.
 

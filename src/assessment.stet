@@ -88,7 +88,7 @@ fn fish_left_for(state: State, id: Str, transfer: Transfer) -> Int {
 }
 
 // Returns what a batch would break by following a new plan, which has to harvest all of its fish.
-// Harvesting sooner is always allowed, since that's how a breach is put right.
+// Harvesting sooner than was planned is always allowed, since that's how a breach is put right.
 pub fn breaches_of_plan(state: State, id: Str, revised: Batch, today: Date) -> List<Breach> {
   require Stay.of_batch(revised, today).unplanned() == 0
   claim if result.is_empty() and state.is_valid() { room.allows_plan(state, id, revised, today) }

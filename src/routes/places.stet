@@ -1,5 +1,5 @@
-// Fjords and sites. The administrator sets them up, so that nobody who signs for a transfer can
-// lift the limit or the empty period that stands in its way. A planner supplies the growth tables.
+// Fjords and sites. The administrator sets them up, so that no job lets a signer lift the limit or
+// the empty period that stands in a transfer's way. A planner supplies the growth tables.
 import error
 import json { Json }
 import time
