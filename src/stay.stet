@@ -129,7 +129,6 @@ pub fn Stay.biomass_by_day(
 
     invariant weight_on(@fish, tables, grown_to) == weight
     invariant @fish.weighed_on.day_number() <= grown_to <= max(day, @fish.weighed_on.day_number())
-    invariant biomass.size == day - first
     invariant is_outgrown or every done in first..day {
       @is_projected_on(tables, done) and biomass[done - first] == @biomass_on(tables, done)
     }
