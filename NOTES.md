@@ -1,36 +1,7 @@
 # Notes
 
 ## Open questions
-SPEC.md is a short brief. These are the guesses that the owner should look at first.
-
-1. **Who approves an emergency, and what may it break?** Here one veterinarian does, for fish that
-   leave a pen which is reported damaged. It needs no health clearance, and may break a weight
-   limit, an empty period or the rule on age groups. What it broke is saved with it, in `waived`
-   when it's approved and in `departure.waived` when its fish leave.
-2. **How far must age groups be kept apart?** Here a site at sea holds one year class at a time, in
-   all of its pens. A hatchery on land only keeps them apart pen by pen.
-3. **Which growth model?** Here a day's gain is the day's feed divided by the feed conversion
-   ratio. No fish are assumed to die, so a projection errs on the heavy side.
-4. **Do neighboring companies share one service?** Here it serves one company, whose staff all see
-   everything. Its administrator enters the empty periods that the fjord's farms have agreed on.
-5. **Should a proposal's weight be checked against its batch?** Here it isn't, since fish may be
-   graded. So a whole batch that was sampled at 5 kg can be proposed at 1 g and approved, and a
-   heavier sample after approval doesn't stop it from leaving. The assessment doesn't show the
-   sample. It could, or a weight far below it could block the transfer.
-6. **Should the people who set a check's terms also sign?** Here the administrator can take a job
-   and sign, and a planner can supply tables with no growth, sign, and put the old ones back once
-   the fish have left. Earlier tables and limits aren't kept. They could be saved with each
-   approval, or need a second person.
-7. **Should an approval expire?** Here none does. An emergency can be sent months later, after a
-   repair and a new report of damage, with no new signature. An approved transfer whose harvests
-   have all passed can't be sent, but holds its room until it's canceled.
-8. **How is a wrong count put right?** Here only by bringing an open discrepancy nearer to zero. So
-   a mistyped number of deaths at arrival can't be corrected, nor can a completed transfer, nor a
-   count that was wrong at both ends. A correction with a reason could reopen the discrepancy.
-9. **May fish with no plan, or an overdue one, be given a plan that breaks a rule?** Here they may
-   not. So in a pen that's over its limit, or during an empty period, even "harvest them all today"
-   is refused, though the harvest itself can be recorded. Allowing any plan would let a missed
-   harvest be stretched with no check.
+None.
 
 ## Rules that must always hold
 1. No ordinary transfer is approved if its fish would take the pen or the site over its weight limit
@@ -48,7 +19,17 @@ SPEC.md is a short brief. These are the guesses that the owner should look at fi
    harvest is only put off after a projection that passes rules 1 and 2.
 
 ## Other rules
+People
+- The service serves one company, whose staff all see everything. Its administrator enters the empty
+  periods that the fjord's farms have agreed on.
+- The administrator may hold a job and sign, and a planner may both supply tables and sign. Earlier
+  tables and limits aren't kept.
+
 Projections
+- A day's gain is the day's feed divided by the feed conversion ratio. No fish are assumed to die,
+  so a projection errs on the heavy side.
+- A site at sea holds one year class at a time, in all of its pens. A hatchery on land only keeps
+  them apart pen by pen.
 - A day is a date in UTC. An empty period includes its first and last days, and fish count on the
   days of their move and their harvest. A weight that's exactly at its limit is allowed.
 - A row or a column of the feeding table applies up to and including its bound, with no
@@ -80,14 +61,22 @@ Transfers
 - Fish may leave on the day of the move or later, but no more of them than the harvests from today
   on cover. Fewer may be sent than were approved, and the rest of the approval then ends.
 - A damaged pen can't be a destination, even in an emergency.
-- An emergency may take fish that were promised to an ordinary transfer.
+- An ordinary approval doesn't expire. One whose harvests have all passed can't be sent, but holds
+  its room until it's canceled.
 - An arrival is recorded whatever it breaks, and always in the approved pen.
 - A discrepancy is negative if more fish arrived than were sent. A loss or a recount has to bring it
   nearer to zero without passing it. If a recount shows that more fish left a batch than it had, the
   rest are recorded as found.
 - A clearance also ends after its last day, or when a veterinarian withdraws it. A recount that adds
   fish to a pen lapses it too. It outlasts the job of the veterinarian who gave it.
-- Stocking is checked against no limit or year class. At sea it's for entering fish that were already there.
+- Stocking is checked against no limit or year class, even in a tank. At sea it's for entering fish
+  that were already there.
+
+Emergencies
+- One veterinarian approves an emergency. It needs no health clearance, and may break a weight
+  limit, an empty period or the rule on age groups. What it broke is saved with it, in `waived` when
+  it's approved and in `departure.waived` when its fish leave.
+- An emergency may take fish that were promised to an ordinary transfer.
 
 Sizes
 - A site can't change its fjord, nor a pen its site, and none of them can be removed.
