@@ -54,14 +54,7 @@ pub fn set_up_company(prefix: Str = "") -> Company {
   admin = log_in("admin")
   september = `{"empty_periods":[{"first_day":"2027-09-01","last_day":"2027-09-30"}]}`
   expect admin.put("/fjords/long-fjord", september).status() == 200
-  for site in ["hatchery", "north", "south"] {
-    fjord = if site == "hatchery" { "null" } else { `"long-fjord"` }
-    expect admin.put("/sites/{site}", "\{\"fjord\":{fjord},\"limit_kg\":30000}").status() == 200
-    pen = json.object().put("site", site).put("limit_kg", 20_000).finish()
-    for number in 1..=2 {
-      expect admin.put("/pens/{site}-{number}", pen).status() == 200
-    }
-  }
+  for site in ["hatchery", "north", "south"] { put_site(admin, site, 30_000, 20_000) }
 
   var ids = Map<Text, Text>()
   company = Company {
@@ -86,6 +79,15 @@ pub fn set_up_company(prefix: Str = "") -> Company {
   company
 }
 
+fn put_site(admin: TestClient, site: Str, limit_kg: Int, pen_limit_kg: Int) {
+  fjord = if site == "hatchery" { "null" } else { `"long-fjord"` }
+  expect admin.put("/sites/{site}", "\{\"fjord\":{fjord},\"limit_kg\":{limit_kg}}").status() == 200
+  pen = json.object().put("site", site).put("limit_kg", pen_limit_kg).finish()
+  for number in 1..=2 {
+    expect admin.put("/pens/{site}-{number}", pen).status() == 200
+  }
+}
+
 fn hire_into(edit ids: Map<Text, Text>, admin: TestClient, name: Str, job: Str) -> TestClient {
   (client, id) = hire(admin, name, job)
   ids[name] = id
@@ -94,11 +96,26 @@ fn hire_into(edit ids: Map<Text, Text>, admin: TestClient, name: Str, job: Str) 
 
 pub fn with_company(scene: fn(Company)) { with_server(() => scene(set_up_company())) }
 
-// Puts 50,000 fish of 100 g in hatchery-1, and returns their batch's id.
-pub fn stock_hatchery(farm: Company) -> Text {
-  smolt = `{"count":50000,"year_class":2027,"average_g":100}`
-  farm.hanna.post("/pens/hatchery-1/batches", smolt).text_at("id")
+// The same company, but each pen may hold 780 tonnes, the sites have room, and no fish are fed.
+pub fn with_large_pens(scene: fn(Company)) {
+  with_company(farm => {
+    no_feed = steady_tables.replace("[1.1]", "[0]")
+    for site in ["hatchery", "north", "south"] {
+      put_site(farm.admin, site, 10_000_000, 780_000)
+      expect farm.paul.put("/sites/{site}/growth-tables", no_feed).status() == 204
+    }
+
+    scene(farm)
+  })
 }
+
+// Puts fish with no plan in a pen, and returns their batch's id.
+pub fn stock(keeper: TestClient, pen: Str, count: Int, average_g: Int) -> Text {
+  fish = json.object().put("count", count).put("year_class", 2027).put("average_g", average_g)
+  keeper.post("/pens/{pen}/batches", fish.finish()).text_at("id")
+}
+
+pub fn stock_hatchery(farm: Company) -> Text { stock(farm.hanna, "hatchery-1", 50_000, 100) }
 
 // The veterinarian clears the fish that are in the pen now, for the rest of the year.
 pub fn clear_pen(farm: Company, pen: Str) {
@@ -128,11 +145,22 @@ pub fn Proposal.json(self) -> Text {
     .finish()
 }
 
+// Asks for the same move as an emergency.
+pub fn Proposal.emergency_json(self) -> Text {
+  @json().replace("\"move_on\":\"{@move_on}\"", `"reason":"Losing water"`)
+}
+
 data HarvestForm is json.Json { on: Text, count: Int }
 
 // Returns the new transfer's path.
 pub fn propose(manager: TestClient, proposal: Proposal) -> Text {
   reply = manager.post("/transfers", proposal.json())
+  expect reply.status() == 201
+  "/transfers/{reply.text_at("id")}"
+}
+
+pub fn propose_emergency(manager: TestClient, proposal: Proposal) -> Text {
+  reply = manager.post("/emergency-transfers", proposal.emergency_json())
   expect reply.status() == 201
   "/transfers/{reply.text_at("id")}"
 }

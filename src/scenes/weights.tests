@@ -1,0 +1,98 @@
+// A proposal's weight has to be near its batch's.
+import server/scenarios { day, move_clock }
+import ./company {
+  Company, Proposal, approve, clear_pen, problems, propose, propose_emergency, refusal, send, sign,
+  steady_tables, stock, with_large_pens,
+}
+
+with scenarios
+
+// A proposal to move the whole of a cleared batch of 200,000 fish, at their true weight.
+fn cleared_batch(farm: Company, average_g: Int) -> Proposal {
+  batch = stock(farm.hanna, "hatchery-1", 200_000, average_g)
+  clear_pen(farm, "hatchery-1")
+  Proposal { batch, count: 200_000, average_g }
+}
+
+fn weigh(farm: Company, batch: Str, average_g: Int) {
+  reply = farm.hanna.post("/batches/{batch}/weighings", "\{\"average_g\":{average_g}}")
+  expect reply.status() == 200
+}
+
+test "fish can't be approved or sent at less than 80% of their batch's weight" {
+  with_large_pens(farm => {
+    whole = cleared_batch(farm, 5000)
+    half = Proposal { ..whole, count: 100_000 }
+    for light in [Proposal { ..whole, average_g: 500 }, Proposal { ..half, average_g: 3999 }] {
+      path = propose(farm.hanna, light)
+      for signer in [farm.vera, farm.paul, farm.nils] {
+        expect refusal(sign(signer, path)) == "409 blocked"
+      }
+
+      assessed = farm.vera.get("{path}/assessment")
+      expect problems(assessed) == "weight_below_batch"
+      expect assessed.int_at("batch_average_g") == 5000
+    }
+
+    graded = approve(farm, Proposal { ..half, average_g: 4000 })
+    weigh(farm, whole.batch, 5001)
+    stopped = send(farm.hanna, graded, 100_000)
+    expect refusal(stopped) == "409 blocked" and problems(stopped) == "weight_below_batch"
+  })
+}
+
+test "a batch's weight is grown to the day of the move, by its own site's tables" {
+  with_large_pens(farm => {
+    expect farm.paul.put("/sites/hatchery/growth-tables", steady_tables).status() == 204
+    later = Proposal { ..cleared_batch(farm, 1000), move_on: "2027-03-31" }
+    for average_g in [1078, 1079] {
+      assessed = farm.vera.get("{propose(farm.hanna, Proposal { ..later, average_g })}/assessment")
+      expect assessed.int_at("batch_average_g") == 1348
+      expect problems(assessed) == if average_g == 1078 { "weight_below_batch" } else { "" }
+    }
+  })
+}
+
+test "where growth can't be projected, a batch has its last known weight" {
+  with_large_pens(farm => {
+    expect farm.admin.put("/sites/new", `{"fjord":null,"limit_kg":1000}`).status() == 200
+    expect farm.admin.put("/pens/new-1", `{"site":"new","limit_kg":1000}`).status() == 200
+    job = `{"job":"site_manager","sites":["new"]}`
+    expect farm.admin.put("/staff/{farm.ids["hanna"]}", job).status() == 200
+    batch = stock(farm.hanna, "new-1", 10, 1000)
+    path = propose(farm.hanna, Proposal { batch, count: 10, move_on: "2027-03-31" })
+    expect farm.vera.get("{path}/assessment").int_at("batch_average_g") == 1000
+
+    // The fish weigh 1,010 g after a day, and 1,020.1 g after two, which is past the last row.
+    short_tables = steady_tables.replace("8000", "1010")
+    expect farm.paul.put("/sites/new/growth-tables", short_tables).status() == 204
+    expect farm.vera.get("{path}/assessment").int_at("batch_average_g") == 1021
+  })
+}
+
+test "a late move goes by the day that was proposed, or by a weighing since then" {
+  with_large_pens(farm => {
+    expect farm.paul.put("/sites/hatchery/growth-tables", steady_tables).status() == 204
+    proposal = cleared_batch(farm, 1000)
+    assessment = "{approve(farm, proposal)}/assessment"
+    move_clock(day * 25)
+    expect farm.vera.get(assessment).int_at("batch_average_g") == 1000
+
+    weigh(farm, proposal.batch, 1251)
+    move_clock(day)
+    expect farm.vera.get(assessment).int_at("batch_average_g") == 1251
+    expect problems(farm.vera.get(assessment)) == "weight_below_batch"
+  })
+}
+
+test "an emergency overrides a weight below its batch's, and saves that" {
+  with_large_pens(farm => {
+    light = Proposal { ..cleared_batch(farm, 5000), count: 1000, average_g: 500 }
+    expect farm.hanna.put("/pens/hatchery-1/damage", `{"note":"Cracked tank"}`).status() == 200
+    path = propose_emergency(farm.hanna, light)
+    approved = sign(farm.vera, path)
+    expect approved.text_at("status") == "approved"
+    expect approved.json_at("waived.obstacles") == `["weight_below_batch"]`
+    expect send(farm.hanna, path, 1000).json_at("departure.waived") == approved.json_at("waived")
+  })
+}
