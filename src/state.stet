@@ -267,6 +267,16 @@ fn rules_on_transfers(before: State, after: State, edit tx: Tx) {
   kept_is_safe = tx.keeps_rule("an ordinary transfer is cleared and fits", is_safe)
   proved require kept_is_safe
 
+  true_to_weight = transfers.all_changes(before.transfers, (_, was, now) => {
+    transfer = now else return true
+    transfer.emergency is not none
+      or not transfer_rules.is_going_ahead(was, transfer)
+      or transfer_rules.is_true_to_weight(before, transfer)
+  })
+
+  kept_true_to_weight = tx.keeps_rule("an ordinary transfer is true to weight", true_to_weight)
+  proved require kept_true_to_weight
+
   only_if_damaged = transfers.all_changes(before.transfers, (_, was, now) => {
     transfer = now else return true
     if transfer.emergency is none or not transfer_rules.is_going_ahead(was, transfer) {

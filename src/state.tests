@@ -274,6 +274,14 @@ test "only approved fish from a cleared pen are sent, and they leave their batch
   expect broken_by_sending(approved, 60, 40) == "an ordinary transfer is cleared and fits"
 }
 
+test "an ordinary transfer is true to weight, when it's approved and when it's sent" {
+  (is_sent, batch_g) = (each(false, true), each(1, 125, 126))
+  var before = with_transfer(if is_sent { :approved } else { :proposed })
+  before.edit_batch("smolt", batch => { batch.fish.average_g = batch_g })
+  broken = if is_sent { broken_by_sending(before, 60, 40) } else { broken_by_approving(before) }
+  expect broken == if batch_g <= 125 { "" } else { "an ordinary transfer is true to weight" }
+}
+
 test "an emergency leaves a damaged pen, with a veterinarian's signature" {
   var before = with_transfer(:proposed)
   before.note_arrival("north-1")

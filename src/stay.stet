@@ -90,6 +90,52 @@ pub spec fn weight_on(fish: Fish, tables: GrowthTables, day: DayNumber) -> Milli
   tables.grow(try weight_on(fish, tables, day - 1), day - 1)
 }
 
+// Returns what one of the fish weighs on a day, in grams and rounded up. If their growth can't be
+// projected that far, it's the last weight that's known.
+pub fn known_grams_on(fish: Fish, tables: GrowthTables?, day: DayNumber) -> Int {
+  claim result >= fish.average_g
+  claim if tables is none { result == fish.average_g }
+  claim if tables is some(table) and weight_on(fish, table, day) is some(mg) {
+    (result - 1) * 1000 < mg <= result * 1000
+  }
+
+  // Fish that outgrow the tables are no lighter than they were on any day before.
+  claim every earlier: DayNumber {
+    if earlier <= day and tables is some(table) and weight_on(fish, table, earlier) is some(mg) {
+      mg <= result * 1000
+    }
+  }
+
+  given = tables else return fish.average_g
+  var weight: Milligrams = fish.average_g * 1000, grown_to = fish.weighed_on.day_number()
+  while grown_to < day {
+    invariant weight_on(fish, given, grown_to) == weight
+    invariant fish.weighed_on.day_number() <= grown_to <= max(day, fish.weighed_on.day_number())
+    invariant every earlier: DayNumber {
+      if earlier <= grown_to and weight_on(fish, given, earlier) is some(mg) { mg <= weight }
+    }
+
+    weight = given.grow(weight, grown_to) else {
+      proof stays_outgrown(fish, given, grown_to + 1, day)
+      break
+    }
+
+    grown_to += 1
+  }
+
+  weight.ceil_div(1000)
+}
+
+proof fn stays_outgrown(fish: Fish, tables: GrowthTables, first: DayNumber, last: DayNumber) {
+  require weight_on(fish, tables, first) is none
+  claim every day: DayNumber {
+    if first <= day <= last { weight_on(fish, tables, day) is none }
+  }
+
+  decreases max(last - first, 0)
+  if first < last { stays_outgrown(fish, tables, first, last - 1) }
+}
+
 pub spec fn Stay.is_projected_on(self, tables: GrowthTables, day: DayNumber) -> Bool {
   @count_on(day) == 0 or weight_on(@fish, tables, day) is not none
 }

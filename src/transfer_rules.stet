@@ -5,6 +5,7 @@ import ./assessment
 import ./room { Newcomers }
 import ./staff { Job }
 import ./state { State }
+import ./stay
 import ./transfers { Delivery, Signature, Transfer }
 
 // What was signed for stays as it was proposed, and no stage is skipped or undone.
@@ -78,6 +79,14 @@ pub fn is_cleared(state: State, transfer: Transfer, today: Date) -> Bool {
   state.pens.get(transfer.from_pen)?.clearance is some(clearance)
     and not clearance.has_lapsed
     and today <= clearance.valid_through
+}
+
+// Whether the proposal has at least 80% of what its batch weighs on the day of the move.
+pub fn is_true_to_weight(state: State, transfer: Transfer) -> Bool {
+  source = state.batches.get(transfer.batch) else return false
+  tables = state.growth_tables.get(source.site)
+  batch_g = stay.known_grams_on(source.fish, tables, transfer.fish.weighed_on.day_number())
+  transfer.fish.average_g * 5 >= batch_g * 4
 }
 
 // Whether an emergency that's going ahead has saved all that stands in its way.
