@@ -17,6 +17,7 @@ None.
 6. The emergency path is only for fish that leave a damaged pen.
 7. Fish arrive in the approved pen, with the approved year class, weight and harvest plan. Their
    harvest is only put off after a projection that passes rules 1 and 2.
+8. No ordinary transfer is approved or sent at less than 80% of its batch's weight.
 
 ## Other rules
 People
@@ -38,8 +39,9 @@ Projections
   blocks an ordinary transfer. A last row with no feed says that fish stop growing.
 - Such fish still count toward the limits, at the last weight that's known. A breach's weight is
   then only the least that it can be.
-- A proposal's average weight is for the day of the move. It needn't match the batch's last sample,
-  since fish may be graded, so the signers should compare them.
+- A proposal's average weight is for the day of the move, and so is the batch's that it's compared
+  with. That's the day in the proposal, even if the fish leave later. A batch that would outgrow its
+  site's tables by then has the weight that it had reached.
 - Fish that die or leave are taken from a batch's earliest harvests. Fish that an arrival or a
   recount adds join the last harvest, unless the harvests from today on already cover them.
 - If a recount shows that such fish never came, they're taken back out of the latest harvests.
@@ -74,8 +76,8 @@ Transfers
 
 Emergencies
 - One veterinarian approves an emergency. It needs no health clearance, and may break a weight
-  limit, an empty period or the rule on age groups. What it broke is saved with it, in `waived` when
-  it's approved and in `departure.waived` when its fish leave.
+  limit, an empty period, the rule on age groups or rule 8. What it broke is saved with it, in
+  `waived` when it's approved and in `departure.waived` when its fish leave.
 - An emergency may take fish that were promised to an ordinary transfer.
 
 Sizes

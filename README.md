@@ -6,6 +6,10 @@ limits, the mixing of year classes, and the periods when the whole fjord has to 
 veterinarian, a planner and the receiving manager sign. Damaged pens have an emergency path.
 NOTES.md has the open questions and the finer rules.
 
+An assessment shows `batch_average_g`, which is the batch's last weighing, grown to the day of the
+move by its own site's tables. A proposal's `average_g` may be as low as 80% of that, since fish may
+be graded. Below that it has the obstacle `weight_below_batch`, which only an emergency overrides.
+
 ## Running it
 
     stet build
@@ -110,7 +114,8 @@ Approvals
   no other year class. That goes by the stored limits, periods and tables of their own pen, site and
   fjord, and counts every batch there and every transfer that's approved to come or on its way.
   src/room.stet says just what it means.
-- The pen that its fish are in has a valid clearance at both times.
+- The pen that its fish are in has a valid clearance at both times, and its weight is at least 80%
+  of its batch's on the day of the move.
 - An ordinary approval has the signatures of three different people, who are then a veterinarian, a
   planner and the receiving site's manager. Nobody signs for someone else.
 - An emergency is approved only with a veterinarian's signature, and is approved or sent only while
@@ -152,7 +157,8 @@ weight and the month's water, and a day's count is what the harvests before it l
 - The proofs about room start from data in which each batch and transfer names its pen's site. Every
   change is proved to keep that true, but data that's already on disk isn't checked for it.
 - They're about what's saved. They don't say that it's what the caller sent, or what a reply shows.
-- A projection starts from the weight in the proposal, which nothing compares with the batch's.
+- A projection starts from the weight in the proposal, which may be 20% under the batch's. The
+  batch's is only as good as its last weighing, or the proposal that it arrived by.
 - Three different people means three accounts. The administrator decides whose they are.
 - A projection holds for the day that it's made. A heavier sample, new tables, a new limit or empty
   period, extra fish, an emergency or a missed harvest can still put a pen over afterward.

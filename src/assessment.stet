@@ -16,6 +16,7 @@ pub type Obstacle =
   | destination_damaged
   | harvest_date_passed
   | source_not_damaged
+  | weight_below_batch
 
 pub Obstacle is Json
 
@@ -23,16 +24,21 @@ pub data Assessment { obstacles: List<Obstacle>, breaches: List<Breach> }
 pub Assessment is Json
 
 // Returns the part of this that stops the transfer, if any does. Fish in a damaged pen may escape
-// or die, so an emergency goes ahead without a clearance, and whatever its projection says.
+// or die, so an emergency goes ahead without a clearance, and whatever its weight and its
+// projection say.
 pub fn Assessment.against(self, transfer: Transfer) -> Assessment? {
   binding = if transfer.is_emergency() {
-    Assessment { obstacles: @obstacles.filter(obstacle => obstacle != :no_clearance), breaches: [] }
+    obstacles = @obstacles.filter(obstacle => obstacle is not :no_clearance | :weight_below_batch)
+    Assessment { obstacles, breaches: [] }
   } else {
     self
   }
 
   if binding.obstacles.is_empty() and binding.breaches.is_empty() { none } else { binding }
 }
+
+// Graded fish may be lighter than their batch, but no lighter than this.
+const min_percent_of_batch = 80
 
 pub fn assess(state: State, id: Str, transfer: Transfer, today: Date) -> Assessment {
   var obstacles = List<Obstacle>()
@@ -44,6 +50,10 @@ pub fn assess(state: State, id: Str, transfer: Transfer, today: Date) -> Assessm
     obstacles.push(:source_not_damaged)
   }
 
+  if transfer.fish.average_g * 100 < batch_average_g(state, transfer) * min_percent_of_batch {
+    obstacles.push(:weight_below_batch)
+  }
+
   newcomers = transfer.stay(today)
   if newcomers.unplanned() > 0 {
     obstacles.push(:harvest_date_passed)
@@ -51,6 +61,13 @@ pub fn assess(state: State, id: Str, transfer: Transfer, today: Date) -> Assessm
   }
 
   Assessment { obstacles, breaches: breaches_of_transfer(state, id, transfer, today) }
+}
+
+// What a fish of the transfer's batch weighs on the day of the move, by its own site's tables.
+pub fn batch_average_g(state: State, transfer: Transfer) -> Int {
+  batch = state.batch(transfer.batch)
+  tables = state.growth_tables.get(batch.site)
+  stay.known_grams_on(batch.fish, tables, transfer.move_on().day_number())
 }
 
 // Returns what the transfer's fish would break at their destination.

@@ -133,6 +133,7 @@ proof fn stays_outgrown(fish: Fish, tables: GrowthTables, first: DayNumber, last
   }
 
   decreases max(last - first, 0)
+
   if first < last { stays_outgrown(fish, tables, first, last - 1) }
 }
 

@@ -5,7 +5,7 @@ import time
 import server/http { Request, Response, SignedIn }
 import server/verbs { Verbs }
 import ../access { Reader }
-import ../assessment { Obstacle }
+import ../assessment { Assessment, Obstacle }
 import ../projection { Breach, ProjectedDay }
 import ../signing
 import ../state { database }
@@ -22,6 +22,7 @@ data AssessmentView is Json {
   is_blocked: Bool,
   obstacles: List<Obstacle>,
   breaches: List<Breach>,
+  batch_average_g: Int,
   days: List<ProjectedDay>?,
 }
 
@@ -34,7 +35,9 @@ fn show_assessment(_: Reader, request: Request, id: Str) -> AssessmentView {
     found = assessment.assess(state, id, transfer, today)
     days = assessment.destination_of(state, id, transfer, today).days(transfer.stay(today))
     is_blocked = found.against(transfer) is not none
-    AssessmentView { is_blocked, obstacles: found.obstacles, breaches: found.breaches, days }
+    Assessment { obstacles, breaches } = found
+    batch_average_g = assessment.batch_average_g(state, transfer)
+    AssessmentView { is_blocked, obstacles, breaches, batch_average_g, days }
   })
 }
 

@@ -41,7 +41,7 @@ test "a planner can put off a harvest, but not into an empty period" {
 test "a harvest can't be put off into room that has been promised" {
   with_company(farm => {
     batch = stock_north(farm, 2026, "2027-03-31")
-    _ = approve(farm, Proposal { ..cleared_smolt(farm), move_on: "2027-04-01" })
+    _ = approve(farm, Proposal { ..cleared_smolt(farm), move_on: "2027-04-01", average_g: 137 })
     expect problems(replan(farm.paul, batch, "2027-04-01")) == "mixed_year_classes"
   })
 }
@@ -69,7 +69,8 @@ test "moving fish from an early harvest to a later one is checked, though no dat
 test "fish whose harvest is overdue keep their room until they get a new plan" {
   with_company(farm => {
     batch = stock_north(farm, 2026, "2027-03-01")
-    path = propose(farm.hanna, Proposal { ..cleared_smolt(farm), move_on: "2027-04-01" })
+    path =
+      propose(farm.hanna, Proposal { ..cleared_smolt(farm), move_on: "2027-04-01", average_g: 137 })
     expect problems(farm.vera.get("{path}/assessment")) == ""
     move_clock(day)
     expect problems(farm.vera.get("{path}/assessment")) == "mixed_year_classes"
