@@ -1,7 +1,8 @@
-import server/scenarios { Reply }
+import tasks
+import server/scenarios { Reply, day, move_clock }
 import ./company {
-  Company, Proposal, approve, cleared_smolt, problems, propose, receive, refusal, send, sign,
-  stock_hatchery, with_company,
+  Company, Proposal, approve, cleared_smolt, count_of, problems, propose, propose_emergency,
+  receive, refusal, send, sign, stock, stock_hatchery, with_company,
 }
 
 with scenarios
@@ -9,6 +10,12 @@ with scenarios
 fn report_damage(farm: Company) {
   expect farm.hanna.put("/pens/hatchery-1/damage", `{"note":"Cracked tank"}`).status() == 200
 }
+
+fn report_repair(farm: Company) {
+  expect farm.hanna.delete("/pens/hatchery-1/damage").status() == 204
+}
+
+fn status_of(farm: Company, path: Str) -> Text { farm.vera.get(path).text_at("status") }
 
 // All 50,000 fish, which would outgrow the pen and stay into the empty period.
 fn ask_for_rescue(farm: Company, batch: Str) -> Reply {
@@ -117,5 +124,102 @@ test "fish that outgrow the tables don't hide the limits that an emergency break
     assessed = farm.vera.get("{path}/assessment")
     expect problems(assessed) == "pen_limit site_limit outgrows_tables empty_period"
     expect sign(farm.vera, path).json_at("waived.breaches") == assessed.json_at("breaches")
+  })
+}
+
+test "a repair cancels an emergency, so new damage needs a new signature" {
+  with_company(farm => {
+    smolt = Proposal { batch: stock_hatchery(farm), count: 50_000 }
+    report_damage(farm)
+    first = propose_emergency(farm.hanna, smolt)
+    expect sign(farm.vera, first).text_at("status") == "approved"
+    expect farm.hanna.put("/pens/hatchery-1/damage", `{"note":"It's worse"}`).status() == 200
+    expect status_of(farm, first) == "approved"
+
+    report_repair(farm)
+    canceled = farm.vera.get(first)
+    expect canceled.text_at("status") == "canceled"
+    expect canceled.text_at("cancellation.reason") == "pen repaired"
+    expect canceled.text_at("cancellation.by") == farm.ids["hanna"]
+
+    report_damage(farm)
+    expect refusal(send(farm.hanna, first, 50_000)) == "409 wrong_status"
+    second = propose_emergency(farm.hanna, smolt)
+    expect sign(farm.vera, second).text_at("status") == "approved"
+    expect send(farm.hanna, second, 50_000).status() == 200
+    report_repair(farm)
+    expect status_of(farm, second) == "in_transit"
+  })
+}
+
+test "a repair cancels each waiting emergency from its pen, and nothing else" {
+  with_company(farm => {
+    other_batch = Proposal { batch: stock_hatchery(farm), count: 10, to_pen: "south-1" }
+    smolt = Proposal { ..cleared_smolt(farm), count: 10 }
+    other_pen = Proposal { batch: stock(farm.hanna, "hatchery-2", 10, 100), count: 10 }
+    report_damage(farm)
+    expect farm.hanna.put("/pens/hatchery-2/damage", `{"note":"Leak"}`).status() == 200
+
+    (signed, withdrawn) =
+      (propose_emergency(farm.hanna, smolt), propose_emergency(farm.hanna, smolt))
+    expect sign(farm.vera, signed).status() == 200
+    expect farm.paul.post("{withdrawn}/cancellation", `{"reason":"No boat"}`).status() == 200
+    paths = [
+      signed,
+      propose_emergency(farm.hanna, other_batch),
+      propose_emergency(farm.hanna, other_pen),
+      propose(farm.hanna, smolt),
+      approve(farm, smolt),
+    ]
+
+    report_repair(farm)
+    expect paths.map(path => status_of(farm, path)).join(" ")
+      == "canceled canceled proposed proposed approved"
+    expect farm.vera.get(withdrawn).text_at("cancellation.reason") == "No boat"
+  })
+}
+
+test "an emergency can be signed and sent on the day that it's proposed, and the three after" {
+  with_company(farm => {
+    smolt = Proposal { batch: stock_hatchery(farm), count: 10 }
+    report_damage(farm)
+    paths = List.filled_by(4, _ => propose_emergency(farm.hanna, smolt))
+    [sent_in_time, sent_late, signed_in_time, signed_late] = paths else panic("there are four")
+    for path in [sent_in_time, sent_late] { expect sign(farm.vera, path).status() == 200 }
+
+    move_clock(day * 3 + 14h + 58m)  // Just before midnight on 4 March.
+    expect send(farm.hanna, sent_in_time, 10).status() == 200
+    expect sign(farm.vera, signed_in_time).status() == 200
+
+    move_clock(2m)
+    for late in [
+      send(farm.hanna, sent_late, 10),
+      send(farm.hanna, signed_in_time, 10),
+      sign(farm.vera, signed_late),
+    ] {
+      expect refusal(late) == "409 blocked" and problems(late) == "emergency_expired"
+    }
+
+    expect receive(farm.nils, sent_in_time, 10).status() == 200
+    expect status_of(farm, sent_late) == "approved"
+    expect farm.vera.get("{sent_late}/assessment").json_at("is_blocked") == "true"
+    expect farm.vera.post("{sent_late}/cancellation", `{"reason":"Too late"}`).status() == 200
+  })
+}
+
+test "when a repair races a signature and a departure, the emergency is canceled or has left" {
+  with_company(farm => {
+    batch = stock_hatchery(farm)
+    report_damage(farm)
+    path = rescue(farm, batch)
+    replies = simulate(only: [], () => tasks.map_index(3, i => match i {
+      0 => sign(farm.vera, path)
+      1 => send(farm.hanna, path, 50_000)
+      else => farm.hanna.delete("/pens/hatchery-1/damage")
+    }))
+
+    has_left = replies[1].status() == 200
+    expect status_of(farm, path) == if has_left { "in_transit" } else { "canceled" }
+    expect count_of(farm, batch) == if has_left { 0 } else { 50_000 }
   })
 }
