@@ -32,11 +32,13 @@ pub BatchIndexes is store.Indexes<Text, Batch> {
 }
 
 // `bound_for` has the transfers whose fish may yet come to a site, and `approved_from` has those
-// that have been promised some of a batch's fish.
+// that have been promised some of a batch's fish. `emergencies_from` has the emergencies whose fish
+// may yet leave a pen.
 pub data TransferIndexes {
   status: store.Index<Text>,
   bound_for: store.Index<Text>,
   approved_from: store.Index<Text>,
+  emergencies_from: store.Index<Text>,
 }
 
 pub TransferIndexes is store.Indexes<Text, Transfer> {
@@ -44,6 +46,9 @@ pub TransferIndexes is store.Indexes<Text, Transfer> {
     @status.add(transfer.status().name)
     if transfer.is_waiting() or transfer.holds_room() { @bound_for.add(transfer.to_site) }
     if transfer.stage is :approved { @approved_from.add(transfer.batch) }
+    if transfer.is_emergency() and transfer.is_waiting() {
+      @emergencies_from.add(transfer.from_pen)
+    }
   }
 }
 
@@ -221,7 +226,7 @@ fn rules_on_stock(before: State, after: State, edit tx: Tx) {
 }
 
 fn rules_on_transfers(before: State, after: State, edit tx: Tx) {
-  State { batches, transfers, .. } = after
+  State { pens, batches, transfers, .. } = after
 
   in_order = transfers.all_changes(before.transfers, (_, was, now) => {
     now is some(transfer) and transfer_rules.goes_in_order(was, transfer)
@@ -288,6 +293,24 @@ fn rules_on_transfers(before: State, after: State, edit tx: Tx) {
 
   kept_only_if_damaged = tx.keeps_rule("an emergency leaves a damaged pen", only_if_damaged)
   proved require kept_only_if_damaged
+
+  // So an emergency is only ever used for the damage that it was proposed for.
+  ends_with_damage = pens.all_changes(before.pens, (id, was, now) => {
+    (was?.damage is none) == (now?.damage is none) or transfer_rules.has_no_emergency(after, id)
+  })
+
+  kept_ends_with_damage = tx.keeps_rule("no emergency outlasts a repair", ends_with_damage)
+  proved require kept_ends_with_damage
+
+  is_recent = transfers.all_changes(before.transfers, (_, was, now) => {
+    transfer = now else return true
+    transfer.emergency is none
+      or not transfer_rules.is_going_ahead(was, transfer)
+      or today.day_number() <= time.date(transfer.proposed_at).day_number() + 3
+  })
+
+  kept_is_recent = tx.keeps_rule("no emergency goes ahead after its last day", is_recent)
+  proved require kept_is_recent
 
   on_record = transfers.all_changes(before.transfers, (id, was, now) => {
     transfer = now else return true

@@ -7,7 +7,7 @@ import ./growth { FeedRow }
 import ./staff { Job }
 import ./stock { Fish, Harvest }
 import ./tally { Tally }
-import ./transfers { Delivery, Departure, Signature, Signatures, Stage }
+import ./transfers { Cancellation, Delivery, Departure, Signature, Signatures, Stage }
 
 // Returns the name of the first rule that the edit breaks, or "" if it's allowed.
 fn broken_rule(before: State, user_id: Str, make_edit: fn(edit State)) -> Text {
@@ -292,8 +292,7 @@ test "an emergency leaves a damaged pen, with a veterinarian's signature" {
   })
 
   expect broken_by_approving(before) == "an emergency leaves a damaged pen"
-  damage = Damage { note: "Torn net", by: "nils", at: Moment.epoch() }
-  expect before.pens.update("north-1", pen => { pen.damage = damage })
+  before.set_damage("Torn net")
   expect broken_by_approving(before) == ""
   before.staff.remove("vera")
   expect broken_by_approving(before) == "an approval has the signatures it needs"
@@ -304,8 +303,7 @@ test "an emergency saves what it overrides, when it's approved and when it's sen
   var before = with_transfer(if is_sent { :approved } else { :proposed })
   before.note_arrival("north-1")
   before.edit_move(move => { move.emergency = "Torn net" })
-  damage = Damage { note: "Torn net", by: "nils", at: Moment.epoch() }
-  expect before.pens.update("north-1", pen => { pen.damage = damage })
+  before.set_damage("Torn net")
   before.growth_tables.remove("north")
 
   var waived = Assessment { obstacles: [:no_clearance], breaches: [:no_growth_tables] }
@@ -324,6 +322,50 @@ test "an emergency saves what it overrides, when it's approved and when it's sen
   })
 
   expect broken == if mistake == 0 { "" } else { "an emergency saves what it overrides" }
+}
+
+fn State.set_damage(edit self, note: Note?) {
+  damage = note.map(text => Damage { note: text, by: "nils", at: Moment.epoch() })
+  expect @pens.update("north-1", pen => { pen.damage = damage })
+}
+
+test "no emergency outlasts a repair" {
+  var before = with_transfer(each(Stage.proposed, Stage.approved))
+  before.edit_move(move => { move.emergency = "Torn net" })
+  (was_damaged, is_damaged, cancels) = (each(false, true), each(false, true), each(false, true))
+  if was_damaged { before.set_damage("Torn net") }
+  broken = broken_rule(before, "nils", state => {
+    state.set_damage(if is_damaged { "Storm" } else { none })
+    cancellation = Cancellation { reason: "pen repaired", by: "nils", at: Moment.epoch() }
+    if cancels {
+      state.edit_move(move => { move.stage = :canceled(cancellation) })
+    }
+  })
+
+  expect broken
+    == if cancels or was_damaged == is_damaged { "" } else { "no emergency outlasts a repair" }
+}
+
+test "no emergency is approved or sent after its last day" {
+  (is_sent, age) = (each(false, true), each(72h, 72h + 1s))
+  var before = with_transfer(if is_sent { :approved } else { :proposed })
+  before.set_damage("Torn net")
+  nothing = Assessment { obstacles: [], breaches: [] }
+  before.edit_move(move => {
+    move.emergency = "Torn net"
+    move.proposed_at = Moment.epoch() - age
+    move.waived = nothing
+  })
+
+  broken = broken_rule(before, "nils", state => if is_sent {
+    state.set_count(40)
+    departure = Departure { count: 60, by: "nils", at: Moment.epoch(), waived: nothing }
+    state.edit_move(move => { move.stage = :in_transit(departure) })
+  } else {
+    state.edit_move(move => { move.stage = :approved })
+  })
+
+  expect broken == if age == 72h { "" } else { "no emergency goes ahead after its last day" }
 }
 
 fn in_days(days: Int) -> Date { Date.from_day_number(days) }

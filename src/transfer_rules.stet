@@ -89,6 +89,19 @@ pub fn is_true_to_weight(state: State, transfer: Transfer) -> Bool {
   transfer.fish.average_g * 5 >= batch_g * 4
 }
 
+// Whether there's no emergency from the pen that could still be signed or sent.
+pub fn has_no_emergency(state: State, pen: Str) -> Bool {
+  claim if result {
+    every id: Text {
+      if state.transfers.row(id) is some(transfer) and transfer.from_pen == pen {
+        transfer.emergency is none or transfer.stage is not :proposed | :approved
+      }
+    }
+  }
+
+  state.transfers.count_by(it => it.emergencies_from, pen) == 0
+}
+
 // Whether an emergency that's going ahead has saved all that stands in its way.
 pub fn saves_what_it_overrides(state: State, id: Str, transfer: Transfer, today: Date) -> Bool {
   waived = if transfer.stage is :in_transit(departure) { departure.waived } else { transfer.waived }
