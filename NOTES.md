@@ -14,7 +14,8 @@ None.
    vanishes without a record, or changes pens without a transfer.
 5. A health clearance lapses when new fish join the pen, and no ordinary transfer leaves a pen
    without a valid one.
-6. The emergency path is only for fish that leave a damaged pen.
+6. The emergency path is only for fish that leave a damaged pen. No emergency is signed or sent once
+   its pen has been repaired, or after its last day.
 7. Fish arrive in the approved pen, with the approved year class, weight and harvest plan. Their
    harvest is only put off after a projection that passes rules 1 and 2.
 8. No ordinary transfer is approved or sent at less than 80% of its batch's weight.
@@ -79,6 +80,9 @@ Emergencies
   limit, an empty period, the rule on age groups or rule 8. What it broke is saved with it, in
   `waived` when it's approved and in `departure.waived` when its fish leave.
 - An emergency may take fish that were promised to an ordinary transfer.
+- One that has expired still holds any fish and room that it was approved for, until it's canceled.
+- If an earlier release left an emergency open after a repair, the pen's next report of damage or
+  repair cancels it.
 
 Sizes
 - A site can't change its fjord, nor a pen its site, and none of them can be removed.

@@ -10,6 +10,11 @@ An assessment shows `batch_average_g`, which is the batch's last weighing, grown
 move by its own site's tables. A proposal's `average_g` may be as low as 80% of that, since fish may
 be graded. Below that it has the obstacle `weight_below_batch`, which only an emergency overrides.
 
+An emergency can be signed and sent on the day that it's proposed and the three days after, and then
+has the obstacle `emergency_expired`. Reporting a repair cancels every emergency from that pen whose
+fish haven't left, in the reporter's name, with the reason `pen repaired`. A new note on the same
+damage cancels nothing.
+
 ## Running it
 
     stet build
@@ -119,7 +124,8 @@ Approvals
 - An ordinary approval has the signatures of three different people, who are then a veterinarian, a
   planner and the receiving site's manager. Nobody signs for someone else.
 - An emergency is approved only with a veterinarian's signature, and is approved or sent only while
-  its source pen is reported damaged. At both times it saves its whole assessment.
+  its source pen is reported damaged. At both times it saves all of its obstacles and breaches.
+- No emergency is approved or sent after its last day, and none stays open when its pen is repaired.
 - A transfer has its batch's year class, its terms never change, and no stage is skipped. Fish don't
   leave before the day of the move, and the count at departure is at most what was approved.
 - A change that approves or sends a transfer touches no other transfer, and no batch but its source.

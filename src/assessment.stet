@@ -17,6 +17,7 @@ pub type Obstacle =
   | harvest_date_passed
   | source_not_damaged
   | weight_below_batch
+  | emergency_expired
 
 pub Obstacle is Json
 
@@ -40,6 +41,9 @@ pub fn Assessment.against(self, transfer: Transfer) -> Assessment? {
 // Graded fish may be lighter than their batch, but no lighter than this.
 const min_percent_of_batch = 80
 
+// An emergency lasts for this many days after the one that it's proposed on.
+const emergency_days = 3
+
 pub fn assess(state: State, id: Str, transfer: Transfer, today: Date) -> Assessment {
   var obstacles = List<Obstacle>()
   if not state.pen(transfer.from_pen).is_cleared_on(today) { obstacles.push(:no_clearance) }
@@ -50,6 +54,8 @@ pub fn assess(state: State, id: Str, transfer: Transfer, today: Date) -> Assessm
     obstacles.push(:source_not_damaged)
   }
 
+  age = today.day_number() - time.date(transfer.proposed_at).day_number()
+  if transfer.is_emergency() and age > emergency_days { obstacles.push(:emergency_expired) }
   if transfer.fish.average_g * 100 < batch_average_g(state, transfer) * min_percent_of_batch {
     obstacles.push(:weight_below_batch)
   }

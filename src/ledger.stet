@@ -7,13 +7,18 @@ import ./transfers { Transfer }
 pub fn all_add_up(before: State, after: State) -> Bool {
   after.batches.all_changes(before.batches, (id, _, _) => adds_up(before, after, id))
     and after.records.all_changes(before.records, ((id, _), _, _) => adds_up(before, after, id))
-    and after.transfers.all_changes(before.transfers, (id, _, now) => {
+    and after.transfers.all_changes(before.transfers, (id, was, now) => {
       transfer = now else return true
+
+      // A repair may cancel hundreds of these at once, and they have nothing in the books.
+      if not has_left(was) and not has_left(now) { return true }
       adds_up(before, after, id)
         and adds_up(before, after, transfer.batch)
         and (transfer.stage is not :received(delivery) or adds_up(before, after, delivery.batch))
     })
 }
+
+fn has_left(transfer: Transfer?) -> Bool { transfer?.stage is some(:in_transit(_) | :received(_)) }
 
 // `id` is a batch's or a transfer's. A batch changes by its own records, and by what transfers take
 // from it or bring to it. A transfer's losses change by its own records.

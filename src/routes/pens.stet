@@ -3,10 +3,12 @@ import error
 import json { Json }
 import time { Date }
 import server/http { Request, Response, SignedIn }
+import server/saved_state { Tx }
 import server/verbs { Verbs }
 import ../access { Admin, Reader }
 import ../farm { Clearance, Damage, Kilograms, Note, Pen, PlaceId }
-import ../state { database }
+import ../state { State, database }
+import ../transfers { Cancellation, Transfer }
 import ./paging { Page, PageWanted }
 
 pub fn add_routes(edit router: http.Router<Text>) {
@@ -128,6 +130,9 @@ fn report_damage(
     actor = access.actor(state, tx)
     var pen = error.found(state.pens.get(id))
     actor.must_manage(pen.site)
+
+    // Data from an earlier release can have emergencies that a repair left open.
+    if pen.damage is none { cancel_emergencies(edit state, tx, id) }
     pen.damage = Damage { note: form.note, by: tx.user_id, at: tx.now }
     state.pens.put(id, pen)
     http.json_of(200, view(id, pen, tx.now))
@@ -141,6 +146,26 @@ fn report_repair(caller: SignedIn<Text>, request: Request, id: PlaceId) -> Respo
     actor.must_manage(pen.site)
     pen.damage = none
     state.pens.put(id, pen)
+    cancel_emergencies(edit state, tx, id)
     http.empty(204)
   })
+}
+
+fn cancel_emergencies(edit state: State, tx: Tx, pen_id: Str) {
+  cancellation = Cancellation { reason: "pen repaired", by: tx.user_id, at: tx.now }
+  for id in state.transfers.all_with_key(it => it.emergencies_from, pen_id).keys() {
+    invariant every key: Text {
+      state.transfers.row(key) == (old state).transfers.row(key)
+        or ((old state).transfers.row(key) is some(was)
+          and was.is_waiting()
+          and state.transfers.row(key) == Transfer { ..was, stage: :canceled(cancellation) })
+    }
+
+    var transfer = state.transfers.get(id) else panic("it's in the index")
+    if not transfer.is_waiting() { panic("the index has only waiting transfers") }
+    transfer.stage = :canceled(cancellation)
+    state.transfers.put(id, transfer)
+  }
+
+  if state.transfers.count_by(it => it.emergencies_from, pen_id) != 0 { panic("one is left") }
 }

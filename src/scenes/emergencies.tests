@@ -60,12 +60,15 @@ test "a repair closes the emergency path, and a damaged pen can't take the fish"
     expect problems(sign(farm.vera, path)) == "destination_damaged"
     _ = farm.nils.delete("/pens/north-1/damage")
 
-    _ = farm.hanna.delete("/pens/hatchery-1/damage")
-    expect problems(sign(farm.vera, path)) == "source_not_damaged"
+    report_repair(farm)
+    expect refusal(sign(farm.vera, path)) == "409 wrong_status"
+    expect refusal(ask_for_rescue(farm, batch)) == "409 not_damaged"
     report_damage(farm)
-    expect sign(farm.vera, path).status() == 200
-    _ = farm.hanna.delete("/pens/hatchery-1/damage")
-    expect problems(send(farm.hanna, path, 50_000)) == "source_not_damaged"
+    expect refusal(sign(farm.vera, path)) == "409 wrong_status"
+    again = rescue(farm, batch)
+    expect sign(farm.vera, again).status() == 200
+    report_repair(farm)
+    expect refusal(send(farm.hanna, again, 50_000)) == "409 wrong_status"
   })
 }
 
