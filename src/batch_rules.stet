@@ -3,7 +3,7 @@
 import time { Date }
 import ./stay
 import ./stock { Batch, Count, Fish }
-import ./transfers { Delivery, Transfer }
+import ./transfers { AddedToPlans, Delivery, Transfer }
 
 // The count may differ from what was approved, since an arrival records what has happened.
 pub fn is_as_approved(batch: Batch, transfer: Transfer, sent: Count, today: Date) -> Bool {
@@ -21,14 +21,26 @@ pub fn is_replanned(was: Fish, now: Fish, today: Date) -> Bool {
   now.harvests != was.harvests and not follows_plan(now, was, today)
 }
 
-// How many fish the transfer's arrival added to their plan that never came, if only `received` did.
-pub fn miscounted(transfer: Transfer, delivery: Delivery, received: Count) -> Int {
+// Until there's a recount, only the arrival can have added fish to a plan.
+pub fn added_to_plans(transfer: Transfer, delivery: Delivery) -> AddedToPlans {
   (sent, day) = (Fish { ..transfer.fish, count: delivery.departure.count }, time.date(delivery.at))
-  uncovered(sent, delivery.tally.received, day) - uncovered(sent, received, day)
+  delivery.added_to_plans
+    else AddedToPlans { source: 0, destination: uncovered(sent, delivery.tally.received, day) }
+}
+
+// Whether the fish that a recount takes away leave the plan, as far as the transfer's counts had
+// added them to it. `had_added` and `added` are how many that is, before and after.
+pub fn follows_recount(was: Fish, now: Fish, had_added: Int, added: Int, today: Date) -> Bool {
+  if now.count >= was.count {
+    return follows_plan(now, was, today) and added == had_added + uncovered(was, now.count, today)
+  }
+
+  cut = min(was.count - now.count, had_added)
+  is_cut_by(cut, now, was) and added == had_added - cut
 }
 
 // Whether the plan is the one that they had, less `count` fish from its latest harvests.
-pub fn is_cut_by(count: Int, fish: Fish, was: Fish) -> Bool {
+fn is_cut_by(count: Int, fish: Fish, was: Fish) -> Bool {
   (was.harvests + fish.harvests).all(harvest => {
     day = harvest.on.day_number()
     stay.planned_from(fish, day) == max(stay.planned_from(was, day) - count, 0)

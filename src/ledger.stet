@@ -41,9 +41,14 @@ pub fn transferred(before: State, after: State, batch: Str) -> i128 {
   })
 }
 
-// How many fish they bring to it, which is negative if a recount shows that fewer came.
-pub fn received(before: State, after: State, batch: Str) -> i128 {
-  after.transfers.total_change(before.transfers, transfer => received_by(batch, transfer))
+// Whether a change has a recount which shows that fewer fish came to the batch, or more left it.
+pub fn is_recounted_down(before: State, after: State, batch: Str) -> Bool {
+  not after.transfers.all_changes(before.transfers, (_, was, now) => {
+    (earlier, later) = (was else return true, now else return true)
+    earlier.stage is not :received(_)
+      or (received_by(batch, later) >= received_by(batch, earlier)
+        and sent_from(batch, later) <= sent_from(batch, earlier))
+  })
 }
 
 fn received_by(batch: Str, transfer: Transfer) -> Int {

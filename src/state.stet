@@ -1,5 +1,5 @@
 // The stored data, and the rules that every change to it has to follow.
-import time
+import time { Date }
 import server/saved_state { Tx }
 import server/store
 import ./access
@@ -392,12 +392,20 @@ fn rules_on_projected_growth(before: State, after: State, edit tx: Tx) {
     transfer = was else return true
     :received(earlier) = transfer.stage else return true
     some(:received(later)) = now?.stage else return true
-    if later.tally.received >= earlier.tally.received { return true }
-    batch_rules.is_cut_by(
-      batch_rules.miscounted(transfer, earlier, later.tally.received),
-      batches.get(earlier.batch)?.fish else return false,
-      before.batches.get(earlier.batch)?.fish else return false,
-    )
+    had = batch_rules.added_to_plans(transfer, earlier)
+    has = batch_rules.added_to_plans(transfer, later)
+    source_follows = if later.tally.sent == earlier.tally.sent {
+      has.source == had.source
+    } else {
+      follows_recount(before, after, transfer.batch, had.source, has.source, today)
+    }
+
+    source_follows
+      and if later.tally.received == earlier.tally.received {
+        has.destination == had.destination
+      } else {
+        follows_recount(before, after, earlier.batch, had.destination, has.destination, today)
+      }
   })
 
   kept_miscounts_leave = tx.keeps_rule("fish that never came leave the plan", miscounts_leave)
@@ -406,7 +414,7 @@ fn rules_on_projected_growth(before: State, after: State, edit tx: Tx) {
   planners_replan = batches.all_changes(before.batches, (id, was, now) => {
     job == :planner
       or not batch_rules.is_replanned(was?.fish else return true, now?.fish else return true, today)
-      or ledger.received(before, after, id) < 0  // The rule above says what becomes of its plan.
+      or ledger.is_recounted_down(before, after, id)  // The rule above covers its plan.
   })
 
   kept_planners_replan = tx.keeps_rule("only a planner revises a harvest plan", planners_replan)
@@ -440,6 +448,19 @@ fn rules_on_projected_growth(before: State, after: State, edit tx: Tx) {
 
   kept_one_at_a_time = tx.keeps_rule("room is given out one change at a time", one_at_a_time)
   proved require kept_one_at_a_time
+}
+
+fn follows_recount(
+  before: State,
+  after: State,
+  batch: Str,
+  had: Int,
+  has: Int,
+  today: Date,
+) -> Bool {
+  was = before.batches.get(batch) else return false
+  now = after.batches.get(batch) else return false
+  batch_rules.follows_recount(was.fish, now.fish, had, has, today)
 }
 
 fn has_standing(clearance: Clearance?) -> Bool { clearance is some(given) and not given.has_lapsed }

@@ -7,7 +7,7 @@ import ./growth { FeedRow }
 import ./staff { Job }
 import ./stock { Fish, Harvest }
 import ./tally { Tally }
-import ./transfers { Cancellation, Delivery, Departure, Signature, Signatures, Stage }
+import ./transfers { AddedToPlans, Cancellation, Delivery, Departure, Signature, Signatures, Stage }
 
 // Returns the name of the first rule that the edit breaks, or "" if it's allowed.
 fn broken_rule(before: State, user_id: Str, make_edit: fn(edit State)) -> Text {
@@ -490,6 +490,34 @@ test "fish that never came leave the plan" {
 
   expect broken
     == if (last, first) == (42, 25) { "" } else { "fish that never came leave the plan" }
+}
+
+fn State.set_added(edit self, source: Size, destination: Size) {
+  @edit_move(move => {
+    if edit move.stage is :received(delivery) {
+      delivery.added_to_plans = AddedToPlans { source, destination }
+    }
+  })
+}
+
+fn State.plan_smolt(edit self, count: stock.PositiveCount) {
+  @edit_batch("smolt", batch => { batch.fish.harvests = [Harvest { on: in_days(30), count }] })
+}
+
+test "a recount keeps count of the fish that it adds to a plan, or takes back" {
+  var before = with_shortfall()
+  before.plan_smolt(40)
+  before.set_added(5, 0)
+  (sent, right_plan, right_added) = each((57, 43, 8), (63, 37, 2), (68, 35, 0))
+  mistake = each(0..4)
+  broken = broken_rule(before, "nils", state => {
+    state.set_tally(sent, 50, 0)
+    state.set_count(100 - sent)
+    state.plan_smolt(if mistake == 1 { 40 } else { right_plan })
+    state.set_added(if mistake == 2 { 5 } else { right_added }, if mistake == 3 { 1 } else { 0 })
+  })
+
+  expect broken == if mistake == 0 { "" } else { "fish that never came leave the plan" }
 }
 
 test "fish that die don't leave the last harvest" {

@@ -45,8 +45,18 @@ pub Cancellation is Json
 pub data Departure { count: PositiveCount, by: Text, at: Moment, waived: Assessment? = none }
 pub Departure is Json
 
-// `batch` is the one that the fish became.
-pub data Delivery { departure: Departure, batch: Text, tally: Tally, by: Text, at: Moment }
+// How many fish a transfer's counts have added to the harvest plan of the batch at each end.
+pub data AddedToPlans { source: Size, destination: Size }
+
+// `batch` is the one that the fish became. `added_to_plans` is none until there's a recount.
+pub data Delivery {
+  departure: Departure,
+  batch: Text,
+  tally: Tally,
+  by: Text,
+  at: Moment,
+  added_to_plans: AddedToPlans? = none,
+}
 
 pub type Stage =
   | proposed

@@ -10,7 +10,7 @@ import ../farm { Note }
 import ../state { State, database }
 import ../stock { Count, Fish, PositiveCount, RecordKind }
 import ../tally { Tally }
-import ../transfers { Delivery, Transfer }
+import ../transfers { AddedToPlans, Delivery, Transfer }
 import ./checks
 import ./transfer_views { view }
 
@@ -61,16 +61,16 @@ fn recount(caller: SignedIn<Text>, request: Request, id: Str, form: Recount) -> 
     }
 
     tally = was.with_counts(sent, received) else fail does_not_explain(was)
+    var added = delivery.added_to_plans else added_on_arrival(transfer, delivery)
     if form.of is :sent {
-      take_from_source(edit state, edit tx, transfer.batch, sent - was.sent)
+      take_from_source(edit state, edit tx, transfer.batch, sent - was.sent, edit added.source)
     } else {
-      adjust_batch(edit state, tx, delivery.batch, received - was.received)
-      unplan_miscount(edit state, transfer, delivery, received)
+      adjust_batch(edit state, tx, delivery.batch, received - was.received, edit added.destination)
     }
 
     kind: RecordKind = if form.of is :sent { :recounted_sent } else { :recounted_received }
     state.add_record(edit tx, id, kind, form.count, transfer.fish.average_g, form.note)
-    transfer.stage = :received(Delivery { ..delivery, tally })
+    transfer.stage = :received(Delivery { ..delivery, tally, added_to_plans: added })
     state.transfers.put(id, transfer)
     http.json_of(200, view(id, transfer))
   })
@@ -78,35 +78,40 @@ fn recount(caller: SignedIn<Text>, request: Request, id: Str, form: Recount) -> 
 
 // If more fish left a batch than its books had in it, then the books were wrong, and the rest are
 // recorded as found.
-fn take_from_source(edit state: State, edit tx: Tx, batch_id: Str, count: Int) {
+fn take_from_source(edit state: State, edit tx: Tx, batch_id: Str, count: Int, edit added: Size) {
   fish = state.batch(batch_id).fish
   taken = min(count, fish.count)
   if count > taken {
     state.add_record(edit tx, batch_id, :found, count - taken, fish.average_g)
   }
 
-  adjust_batch(edit state, tx, batch_id, -taken)
+  adjust_batch(edit state, tx, batch_id, -taken, edit added)
 }
 
-// An arrival that was counted too high may have added fish to the last harvest. If they stayed in
-// the plan, fish from an earlier harvest could take their place with no projection.
-fn unplan_miscount(edit state: State, transfer: Transfer, delivery: Delivery, received: Count) {
+fn added_on_arrival(transfer: Transfer, delivery: Delivery) -> AddedToPlans {
   sent = Fish { ..transfer.fish, count: delivery.departure.count }
-  day = time.date(delivery.at)
-  miscounted = sent.beyond_plan(delivery.tally.received, day) - sent.beyond_plan(received, day)
-  if miscounted > 0 {
-    var batch = state.batch(delivery.batch)
-    batch.fish.cut_plan(miscounted)
-    state.batches.put(delivery.batch, batch)
-  }
+  destination = sent.beyond_plan(delivery.tally.received, time.date(delivery.at))
+  AddedToPlans { source: 0, destination }
 }
 
-fn adjust_batch(edit state: State, tx: Tx, id: Str, change: Int) {
+// `added` is how many fish the transfer's counts have added to the batch's last harvest. If those
+// never came, but stayed in the plan, fish from an earlier harvest could take their place with no
+// projection.
+fn adjust_batch(edit state: State, tx: Tx, id: Str, change: Int, edit added: Size) {
   var batch = state.batch(id)
   checks.batch_has(batch, -change)
   count = Count.of(batch.fish.count + change)
     else fail error.conflict("A batch can have {stock.max_count} fish.", code: "too_many_fish")
-  batch.fish.recount(count, time.date(tx.now))
+
+  today = time.date(tx.now)
+  added += batch.fish.beyond_plan(count, today)
+  batch.fish.recount(count, today)
+  miscounted = min(-change, added)
+  if miscounted > 0 {
+    batch.fish.cut_plan(miscounted)
+    added -= miscounted
+  }
+
   state.batches.put(id, batch)
   if change > 0 { state.note_arrival(batch.pen) }
 }
