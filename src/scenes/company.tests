@@ -200,3 +200,8 @@ pub fn receive(manager: TestClient, path: Str, count: Int, died: Int = 0) -> Rep
 pub fn count_of(farm: Company, batch: Str) -> Int {
   farm.vera.get("/batches/{batch}").int_at("count")
 }
+
+pub fn recount(manager: TestClient, path: Str, of: Str, count: Int) -> Reply {
+  form = json.object().put("of", of).put("count", count).put("note", "Counter's log")
+  manager.post("{path}/recounts", form.finish())
+}

@@ -2,8 +2,8 @@ import json
 import tasks
 import server/scenarios { Reply, TestClient }
 import ./company {
-  Company, Proposal, approve, clear_pen, cleared_smolt, count_of, receive, refusal, send,
-  with_company,
+  Company, Proposal, approve, clear_pen, cleared_smolt, count_of, receive, recount, refusal, send,
+  stock, with_company, with_large_pens,
 }
 
 with scenarios
@@ -21,11 +21,6 @@ fn deliver(farm: Company, sent: Int, received: Int) -> Delivered {
 fn record_loss(manager: TestClient, path: Str, count: Int) -> Reply {
   loss = json.object().put("cause", "escaped").put("count", count).put("note", "Hose came off")
   manager.post("{path}/losses", loss.finish())
-}
-
-fn recount(manager: TestClient, path: Str, of: Str, count: Int) -> Reply {
-  form = json.object().put("of", of).put("count", count).put("note", "Counter's log")
-  manager.post("{path}/recounts", form.finish())
 }
 
 test "a shortfall stays open until losses and recounts explain it" {
@@ -88,5 +83,50 @@ test "when both managers explain the same fish at once, only one of them does" {
 
     expect statuses.has(200) and statuses.has(409)
     expect farm.paul.get(path).int_at("tally.discrepancy") == 0
+  })
+}
+
+test "a mistyped number of deaths is put right, and a completed transfer can be reopened" {
+  with_large_pens(farm => {
+    source = stock(farm.hanna, "hatchery-1", 200_000, 5000)
+    clear_pen(farm, "hatchery-1")
+    path = approve(farm, Proposal { batch: source, count: 100_000, average_g: 5000 })
+    expect send(farm.hanna, path, 100_000).status() == 200
+    arrived = receive(farm.nils, path, 99_940, died: 600)
+    expect arrived.int_at("tally.discrepancy") == -540
+
+    for other in [farm.hanna, farm.vera] { expect recount(other, path, "died", 60).status() == 403 }
+    corrected = recount(farm.nils, path, "died", 60)
+    expect corrected.int_at("tally.lost") == 60 and corrected.text_at("status") == "completed"
+    expect refusal(recount(farm.nils, path, "died", 60)) == "409 does_not_explain"
+    expect refusal(recount(farm.nils, path, "escaped", 99_941)) == "409 does_not_explain"
+    records = farm.paul.get("{path}/records")
+    expect records.int_at("items.size") == 2
+    expect records.text_at("items.0.kind") == "died" and records.int_at("items.0.count") == 600
+    expect records.text_at("items.1.kind") == "recounted_died"
+    expect records.int_at("items.1.count") == 60
+
+    reopened = recount(farm.nils, path, "received", 99_000)
+    expect reopened.text_at("status") == "discrepancy"
+    expect reopened.int_at("tally.discrepancy") == 940
+    expect count_of(farm, arrived.text_at("arrival.batch")) == 99_000
+
+    expect farm.vera.get("/pens/hatchery-1").text_at("clearance.status") == "valid"
+    expect recount(farm.hanna, path, "sent", 99_060).text_at("status") == "completed"
+    expect count_of(farm, source) == 100_940
+    expect farm.vera.get("/pens/hatchery-1").text_at("clearance.status") == "lapsed"
+  })
+}
+
+test "when a cause is recounted twice at once, it's corrected once" {
+  with_company(farm => {
+    path = deliver(farm, 1000, 900).path
+    expect record_loss(farm.nils, path, 100).status() == 200
+    statuses = simulate(only: [], () => {
+      tasks.map_index(2, _ => recount(farm.nils, path, "escaped", 60).status())
+    })
+
+    expect statuses.has(200) and statuses.has(409)
+    expect farm.paul.get(path).int_at("tally.lost") == 60
   })
 }

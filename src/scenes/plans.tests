@@ -1,8 +1,8 @@
 import json
 import server/scenarios { Reply, TestClient, day, move_clock }
 import ./company {
-  Company, Proposal, approve, cleared_smolt, problems, propose, receive, refusal, send, sign,
-  with_company,
+  Company, Proposal, approve, cleared_smolt, problems, propose, receive, recount, refusal, send,
+  sign, with_company,
 }
 
 with scenarios
@@ -117,8 +117,7 @@ test "fish that a recount adds after the first harvest join the last one" {
     expect farm.nils.post("{batch}/removals", `{"cause":"harvested","count":390}`).status() == 200
     move_clock(day)
 
-    recount = `{"of":"received","count":1000,"note":"Counter's log"}`
-    expect farm.nils.post("{path}/recounts", recount).status() == 200
+    expect recount(farm.nils, path, "received", 1000).status() == 200
     expect farm.paul.get("/fjords/long-fjord/conflicts").int_at("items.size") == 0
     expect farm.paul.get(batch).int_at("harvests.1.count") == 610
   })
@@ -143,8 +142,7 @@ test "a miscount at arrival doesn't let the first harvest be put off" {
     path = approve_two_harvests(farm)
     expect send(farm.hanna, path, 1000).status() == 200
     batch = receive(farm.nils, path, 1400).text_at("arrival.batch")
-    recount = `{"of":"received","count":1000,"note":"Typing error"}`
-    expect farm.nils.post("{path}/recounts", recount).text_at("status") == "completed"
+    expect recount(farm.nils, path, "received", 1000).text_at("status") == "completed"
 
     all_late = replan(farm.paul, batch, "2027-08-01")
     expect all_late.status() == 409 and problems(all_late) == "pen_limit"
@@ -167,8 +165,7 @@ test "a recount leaves the plan that the right count would have, however late th
     expect send(farm.hanna, path, sent).status() == 200
     batch = "/batches/{receive(farm.nils, path, counted).text_at("arrival.batch")}"
     move_clock(day * 2)
-    recount = json.object().put("of", "received").put("count", right).put("note", "Log").finish()
-    expect farm.nils.post("{path}/recounts", recount).status() == 200
+    expect recount(farm.nils, path, "received", right).status() == 200
     expect farm.paul.get(batch).int_at("harvests.0.count") == 400
     expect farm.paul.get(batch).int_at("harvests.1.count") == last_harvest
   })
@@ -183,9 +180,46 @@ test "miscounted fish come out of the latest harvests of a plan that was revised
       + `{"on":"2027-07-31","count":900}]}`
     expect farm.paul.put("{batch}/harvests", revised).status() == 200
 
-    recount = `{"of":"received","count":1000,"note":"Typing error"}`
-    expect farm.nils.post("{path}/recounts", recount).status() == 200
+    expect recount(farm.nils, path, "received", 1000).status() == 200
     expect farm.paul.get(batch).json_at("harvests")
       == `[{"on":"2027-03-02","count":400},{"on":"2027-07-31","count":600}]`
+  })
+}
+
+test "a recount that's undone leaves the destination's plan as it was" {
+  with_company(farm => {
+    path = approve_two_harvests(farm)
+    expect send(farm.hanna, path, 1000).status() == 200
+    batch = "/batches/{receive(farm.nils, path, 990).text_at("arrival.batch")}"
+    move_clock(day * 2)
+    expect farm.nils.post("{batch}/removals", `{"cause":"harvested","count":390}`).status() == 200
+
+    for (received, last_harvest) in [
+      (1000, 610),
+      (1400, 1010),
+      (995, 605),
+      (990, 600),
+      (900, 600),
+    ] {
+      expect recount(farm.nils, path, "received", received).status() == 200
+      expect farm.paul.get(batch).int_at("harvests.1.count") == last_harvest
+    }
+  })
+}
+
+test "a recount that's undone doesn't let the source's first harvest be put off" {
+  with_company(farm => {
+    smolt = Proposal { ..cleared_smolt(farm), count: 49_000, harvest_on: "2027-03-02" }
+    path = approve(farm, smolt)
+    expect send(farm.hanna, path, 49_000).status() == 200
+    expect receive(farm.nils, path, 49_000).status() == 200
+    planned = farm.paul.put("/batches/{smolt.batch}/harvests", split_plan(600))
+    expect farm.admin.put("/pens/hatchery-1", `{"site":"hatchery","limit_kg":300}`).status() == 200
+
+    expect recount(farm.hanna, path, "sent", 48_600).status() == 200
+    expect farm.paul.get("/batches/{smolt.batch}").int_at("harvests.0.count") == 1000
+    expect recount(farm.hanna, path, "sent", 49_000).status() == 200
+    expect farm.paul.get("/batches/{smolt.batch}").body == planned.body
+    expect problems(replan(farm.paul, smolt.batch, "2027-08-01")) == "pen_limit"
   })
 }
