@@ -1,7 +1,10 @@
 # Notes
 
 ## Open questions
-None.
+1. **Should a recount take back fish that an earlier one recorded as found?** Here it doesn't, since
+   batches follow a recount as they always have. So if `sent` is mistyped as more than the source
+   batch had and then put right, the batch gains the whole difference, and its manager has to remove
+   the fish that never existed as `missing`.
 
 ## Rules that must always hold
 1. No ordinary transfer is approved if its fish would take the pen or the site over its weight limit
@@ -11,7 +14,8 @@ None.
 3. No ordinary transfer is approved until a veterinarian, a production planner and the receiving
    site's manager have signed it, and they are three different people.
 4. Fish sent equal fish received plus recorded losses and any open discrepancy. No fish appears or
-   vanishes without a record, or changes pens without a transfer.
+   vanishes without a record, or changes pens without a transfer. That's so after any recount too,
+   and no record is changed or removed.
 5. A health clearance lapses when new fish join the pen, and no ordinary transfer leaves a pen
    without a valid one.
 6. The emergency path is only for fish that leave a damaged pen. No emergency is signed or sent once
@@ -45,7 +49,8 @@ Projections
   site's tables by then has the weight that it had reached.
 - Fish that die or leave are taken from a batch's earliest harvests. Fish that an arrival or a
   recount adds join the last harvest, unless the harvests from today on already cover them.
-- If a recount shows that such fish never came, they're taken back out of the latest harvests.
+- If a recount of the same transfer shows that such fish aren't there, they're taken back out of the
+  latest harvests. That leaves out any that a recount added under an earlier release.
 - Fish with no plan, or whose harvest is overdue, are taken to stay for good, until they're removed
   or get a new plan.
 - Fish take up room at their destination from approval, and at their source until they leave. So a
@@ -67,9 +72,10 @@ Transfers
 - An ordinary approval doesn't expire. One whose harvests have all passed can't be sent, but holds
   its room until it's canceled.
 - An arrival is recorded whatever it breaks, and always in the approved pen.
-- A discrepancy is negative if more fish arrived than were sent. A loss or a recount has to bring it
-  nearer to zero without passing it. If a recount shows that more fish left a batch than it had, the
-  rest are recorded as found.
+- A discrepancy is negative if more fish arrived than were sent. A new loss has to bring it nearer
+  to zero without passing it. If a recount shows that more fish left a batch than it had, the rest
+  are recorded as found.
+- A recount can't take more fish from the new batch than it still has.
 - A clearance also ends after its last day, or when a veterinarian withdraws it. A recount that adds
   fish to a pen lapses it too. It outlasts the job of the veterinarian who gave it.
 - Stocking is checked against no limit or year class, even in a tank. At sea it's for entering fish

@@ -93,7 +93,7 @@ Everyone with a job can read everything. A field with a `?` may be left out.
 | `POST /transfers/:id/departure` | sending manager | `count` |
 | `POST /transfers/:id/arrival` | receiving manager | `count` (alive), `died?` |
 | `POST /transfers/:id/losses` | receiving manager | `cause` (`died`, `escaped` or `missing`), `count`, `note` |
-| `POST /transfers/:id/recounts` | manager at that end | `of` (`sent` or `received`), `count`, `note` |
+| `POST /transfers/:id/recounts` | sending manager for `sent`, and otherwise receiving | `of` (`sent`, `received`, `died`, `escaped` or `missing`), `count`, `note` |
 
 | `GET` | Gives |
 |-|-|
@@ -104,6 +104,10 @@ Everyone with a job can read everything. A field with a `?` may be left out.
 | `/batches/:id/records`, `/transfers/:id/records` | Who recorded what, and when |
 | `/fjords/:id/conflicts` | Fish that are on course to be there in an empty period |
 | `/healthz` | Whether it's up, to anyone |
+
+A recount gives the right total, which may be zero, and adds a record such as `recounted_died`. It's
+taken whichever way it moves the discrepancy, and reopens a completed transfer that no longer
+balances. One that changes nothing, or leaves more fish lost than sent, gets 409 `does_not_explain`.
 
 A list has `items` and `next`, and takes `from` (the last `next`) and `limit`. An error has `error`
 and `message`, and a 409 `blocked` also has `obstacles` and `breaches`. A write that's repeated with
@@ -135,7 +139,8 @@ After an approval
 - Fish arrive as a new batch in the approved pen, with the approved year class, weight and harvest
   plan. Any extra fish that the plan doesn't cover join its last harvest, unless that has passed.
 - A batch never changes its pen or its year class. A new weight is dated that day, and has a record.
-- If a recount shows that extra fish never came, just that many leave the plan's latest harvests.
+- If a recount takes fish from a batch, as many leave its plan's latest harvests, up to the number
+  that the transfer's counts had added there.
 - Apart from following a recount, a plan is only changed by a planner, and then harvests every fish.
   Either it harvests none later than before, or it passes the same projection as a transfer.
 
@@ -174,5 +179,7 @@ weight and the month's water, and a day's count is what the harvests before it l
   a farm, on generated cases.
 - That two approvals don't share the same fish, that a damaged pen can't be a destination, and that
   an emergency's assessment names each rule that it breaks.
+- That each cause of loss has the right total after a recount, and that every right recount is taken.
+  Both are compared with a plain model, on generated cases.
 - Which manager may do what, the figures in an assessment, and the list of conflicts.
 - Surviving crashes, full disks and races.

@@ -113,8 +113,9 @@ pub fn State.add_record(
   count: Count,
   average_g: Grams,
   note: Note? = none,
+  replaces: Count = 0,
 ) {
-  record = Record { kind, count, average_g, note, by: tx.user_id, at: tx.now }
+  record = Record { kind, count, average_g, note, by: tx.user_id, at: tx.now, replaces }
   @records.insert((subject, tx.new_id()), record)
 }
 

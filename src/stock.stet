@@ -84,12 +84,16 @@ pub table RecordKind | sign: Int {
   replanned          | 0
   recounted_sent     | 0
   recounted_received | 0
+  recounted_died     | -1
+  recounted_escaped  | -1
+  recounted_missing  | -1
 }
 
 pub RecordKind is Json
 
 // Something that happened to a batch, or to the fish on a transfer. `average_g` is what they
-// weighed when they were last sampled.
+// weighed when they were last sampled. A recount of a loss has the right total for its cause, and
+// `replaces` is the total that the earlier records gave.
 pub data Record {
   kind: RecordKind,
   count: Count,
@@ -97,6 +101,7 @@ pub data Record {
   note: Note? = none,
   by: Text,
   at: Moment,
+  replaces: Count = 0,
 }
 
-pub fn Record.change_in_fish(self) -> Int { @kind.sign * @count }
+pub fn Record.change_in_fish(self) -> Int { @kind.sign * (@count - @replaces) }

@@ -19,8 +19,7 @@ pub fn Tally.new(sent: Count, received: Count, lost: Count) -> Tally {
   Tally { sent, received, lost, discrepancy: sent - received - lost }
 }
 
-// These return none unless they explain some or all of the discrepancy, and no more than that.
-
+// Returns none unless the loss explains some or all of the discrepancy, and no more than that.
 pub fn Tally.with_loss(self, count: PositiveCount) -> Tally? {
   claim (result is not none) == (count <= @discrepancy)
   claim if result is some(new) {
@@ -30,15 +29,14 @@ pub fn Tally.with_loss(self, count: PositiveCount) -> Tally? {
   if count <= @discrepancy { Tally(@sent, @received, @lost + count) } else { none }
 }
 
-pub fn Tally.with_counts(self, sent: Count, received: Count) -> Tally? {
+// A recount may move the discrepancy either way, but it has to change something.
+pub fn Tally.with_counts(self, sent: Count, received: Count, lost: Size) -> Tally? {
+  claim (result is none) == (lost > sent or (sent, received, lost) == (@sent, @received, @lost))
   claim if result is some(new) {
-    new.sent == sent
-      and new.received == received
-      and new.lost == @lost
-      and new.discrepancy.abs() < @discrepancy.abs()
+    new.sent == sent and new.received == received and new.lost == lost
   }
 
-  new = Tally(sent, received, @lost)
-  is_closer = 0 <= new.discrepancy < @discrepancy or @discrepancy < new.discrepancy <= 0
-  if is_closer { new } else { none }
+  if lost > sent { return none }
+  new = Tally(sent, received, lost)
+  if new == self { none } else { new }
 }

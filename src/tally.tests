@@ -4,9 +4,15 @@ test "a loss can explain fish that are short, and no others" {
   expect Tally(100, 110, 0).with_loss(1) is none
 }
 
-test "a recount moves a discrepancy toward zero, and not past it" {
+test "a recount may move a discrepancy either way, and past zero" {
   received = each(85..105)
-  expect (Tally(100, 90, 4).with_counts(100, received) is not none) == (91 <= received <= 96)
-  expect (Tally(90, 100, 0).with_counts(90, received) is not none) == (90 <= received <= 99)
-  expect Tally(100, 100, 0).with_counts(100, received) is none
+  expect (Tally(100, 90, 4).with_counts(100, received, 4) is none) == (received == 90)
+  expect (Tally(90, 100, 0).with_counts(90, received, 0) is none) == (received == 100)
+  expect (Tally(100, 100, 0).with_counts(100, received, 0) is none) == (received == 100)
+}
+
+test "a recount can't leave more fish lost than were sent" {
+  expect Tally(100, 90, 4).with_counts(100, 90, 100) == Tally(100, 90, 100)
+  expect Tally(100, 90, 4).with_counts(100, 90, 101) is none
+  expect Tally(100, 90, 4).with_counts(3, 90, 4) is none
 }

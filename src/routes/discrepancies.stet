@@ -1,4 +1,5 @@
-// Explaining a difference between the fish that were sent and those that arrived.
+// Explaining a difference between the fish that were sent and those that arrived, and putting a
+// wrong count right.
 import error
 import json { Json }
 import time
@@ -42,10 +43,19 @@ fn record_loss(caller: SignedIn<Text>, request: Request, id: Str, loss: Loss) ->
   })
 }
 
-type End = sent | received
-data Recount is Json { of: End, count: Count, note: Note }
+// What can be recounted. For a cause of loss, `loss` is the kind of record that it corrects.
+table Figure | kind: RecordKind    | loss: RecordKind? {
+  sent       | :recounted_sent     | none
+  received   | :recounted_received | none
+  died       | :recounted_died     | :died
+  escaped    | :recounted_escaped  | :escaped
+  missing    | :recounted_missing  | :missing
+}
 
-// Each manager corrects the count that was made at their own end, and their batch changes to match.
+data Recount is Json { of: Figure, count: Count, note: Note }
+
+// Each manager corrects the counts that were made at their own end, and their batch changes to
+// match.
 fn recount(caller: SignedIn<Text>, request: Request, id: Str, form: Recount) -> Response {
   database.write(request, caller, (state, tx) => {
     actor = access.actor(state, tx)
@@ -53,27 +63,45 @@ fn recount(caller: SignedIn<Text>, request: Request, id: Str, form: Recount) -> 
     actor.must_manage(if form.of is :sent { transfer.from_site } else { transfer.to_site })
     :received(delivery) = transfer.stage else fail checks.wrong_status(transfer)
 
-    was = delivery.tally
-    (sent, received) = if form.of is :sent {
-      (form.count, was.received)
-    } else {
-      (was.sent, form.count)
+    (was, count) = (delivery.tally, form.count)
+    replaces = lost_to(state, id, form.of)
+    recounted = match form.of {
+      :sent => was.with_counts(count, was.received, was.lost)
+      :received => was.with_counts(was.sent, count, was.lost)
+      else => was.with_counts(was.sent, was.received, was.lost - replaces + count)
     }
 
-    tally = was.with_counts(sent, received) else fail does_not_explain(was)
+    tally = recounted else fail error.conflict(
+      "A recount has to change something, and can't leave more fish lost than were sent.",
+      code: "does_not_explain",
+    )
+
     var added = delivery.added_to_plans else added_on_arrival(transfer, delivery)
     if form.of is :sent {
-      take_from_source(edit state, edit tx, transfer.batch, sent - was.sent, edit added.source)
-    } else {
-      adjust_batch(edit state, tx, delivery.batch, received - was.received, edit added.destination)
+      take_from_source(edit state, edit tx, transfer.batch, count - was.sent, edit added.source)
+    } else if form.of is :received {
+      adjust_batch(edit state, tx, delivery.batch, count - was.received, edit added.destination)
     }
 
-    kind: RecordKind = if form.of is :sent { :recounted_sent } else { :recounted_received }
-    state.add_record(edit tx, id, kind, form.count, transfer.fish.average_g, form.note)
+    state.add_record(edit tx, id, form.of.kind, count, transfer.fish.average_g, form.note, replaces)
     transfer.stage = :received(Delivery { ..delivery, tally, added_to_plans: added })
     state.transfers.put(id, transfer)
     http.json_of(200, view(id, transfer))
   })
+}
+
+// How many fish the transfer's records put down to that cause, or 0 if the figure isn't a loss.
+fn lost_to(state: State, id: Str, figure: Figure) -> Count {
+  claim if figure is :sent | :received { result == 0 }
+
+  loss = figure.loss else return 0
+  var total = 0
+  for row in state.records.all().under(id) {
+    record = row.value()
+    if record.kind == loss or record.kind == figure.kind { total -= record.change_in_fish() }
+  }
+
+  total
 }
 
 // If more fish left a batch than its books had in it, then the books were wrong, and the rest are

@@ -38,7 +38,7 @@ fn of_transfer(_: Reader, request: Request, id: Str, wanted: PageWanted) -> Page
 
 fn records_of(state: State, subject: Str, wanted: PageWanted) -> Page<RecordView> {
   page = state.records.all().under(subject).page(wanted.from, wanted.limit, (_, record) => {
-    Record { kind, count, average_g, note, by, at } = record
+    Record { kind, count, average_g, note, by, at, replaces: _ } = record
     RecordView { kind, count, average_g, note, by, at }
   })
 

@@ -4,8 +4,8 @@ import server/access_test { Customer }
 import server/request_search
 import server/scenarios
 import ./company {
-  approve, cleared_smolt, Company, hire, join, Proposal, propose, receive, send, set_up_company,
-  sign, steady_tables, with_server,
+  approve, cleared_smolt, Company, hire, join, Proposal, propose, receive, recount, send,
+  set_up_company, sign, steady_tables, with_server,
 }
 
 with scenarios
@@ -32,7 +32,8 @@ fn work_a_season(farm: Company) {
   _ = send(farm.hanna, short, 10)
   _ = receive(farm.nils, short, 5, died: 1)
   _ = farm.nils.post("{short}/losses", `{"cause":"escaped","count":1,"note":"Hose"}`)
-  _ = farm.nils.post("{short}/recounts", `{"of":"received","count":6,"note":"Log"}`)
+  _ = recount(farm.nils, short, "received", 6)
+  _ = recount(farm.nils, short, "missing", 1)
 
   _ = farm.hanna.put("/pens/hatchery-1/damage", `{"note":"Cracked tank"}`)
   rest = `"to_pen":"south-1","count":10,"average_g":100,"reason":"Losing water",`
