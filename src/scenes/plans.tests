@@ -2,7 +2,7 @@ import json
 import server/scenarios { Reply, TestClient, day, move_clock }
 import ./company {
   Company, Proposal, approve, cleared_smolt, problems, propose, receive, recount, refusal, send,
-  sign, with_company,
+  sign, stock, with_company, with_large_pens,
 }
 
 with scenarios
@@ -221,5 +221,49 @@ test "a recount that's undone doesn't let the source's first harvest be put off"
     expect recount(farm.hanna, path, "sent", 49_000).status() == 200
     expect farm.paul.get("/batches/{smolt.batch}").body == planned.body
     expect problems(replan(farm.paul, smolt.batch, "2027-08-01")) == "pen_limit"
+  })
+}
+
+// Each harvest is a day of March and a count.
+fn plan_march(farm: Company, batch: Str, harvests: [(Int, Int)]) -> Reply {
+  listed = harvests.map(((on, count)) => {
+    json.object().put("on", "2027-03-{on.zero_pad(2)}").put("count", count).finish()
+  })
+
+  farm.paul.put("/batches/{batch}/harvests", "\{\"harvests\":[{listed.join(",")}]}")
+}
+
+test "a batch's first plan is accepted in a pen that's over its limit, and the next is checked" {
+  with_large_pens(farm => {
+    batch = stock(farm.admin, "north-1", 200_000, 4000)
+    expect refusal(plan_march(farm, batch, [(1, 199_999)])) == "400 bad_plan"
+    expect plan_march(farm, batch, [(1, 100_000), (6, 100_000)]).status() == 200
+    put_off = plan_march(farm, batch, [(1, 100_000), (7, 100_000)])
+    expect refusal(put_off) == "409 blocked" and problems(put_off) == "pen_limit"
+  })
+}
+
+test "overdue fish can be planned for today in an empty period, but no later" {
+  with_large_pens(farm => {
+    batch = stock_north(farm, 2027, "2027-03-01")
+    move_clock(day)
+    from_today = `{"empty_periods":[{"first_day":"2027-03-02","last_day":"2027-03-31"}]}`
+    expect farm.admin.put("/fjords/long-fjord", from_today).status() == 200
+
+    expect refusal(plan_march(farm, batch, [(3, 1000)])) == "409 blocked"
+    expect refusal(plan_march(farm, batch, [(2, 999), (3, 1)])) == "409 blocked"
+    expect plan_march(farm, batch, [(2, 400), (2, 600)]).status() == 200
+  })
+}
+
+test "a batch whose plan was emptied doesn't get a second first plan" {
+  with_company(farm => {
+    path = approve_two_harvests(farm)
+    expect send(farm.hanna, path, 1000).status() == 200
+    batch = receive(farm.nils, path, 0).text_at("arrival.batch")
+    expect plan_march(farm, batch, []).status() == 200
+    expect recount(farm.nils, path, "received", 1000).status() == 200
+    expect farm.paul.get("/batches/{batch}").json_at("harvests") == "[]"
+    expect problems(replan(farm.paul, batch, "2027-09-01")) == "empty_period"
   })
 }
