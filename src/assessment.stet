@@ -115,6 +115,7 @@ fn fish_left_for(state: State, id: Str, transfer: Transfer) -> Int {
 pub fn breaches_of_plan(state: State, id: Str, revised: Batch, today: Date) -> List<Breach> {
   require Stay.of_batch(revised, today).unplanned() == 0
   claim if result.is_empty() and state.is_valid() { room.allows_plan(state, id, revised, today) }
+  claim if room.needs_no_room(state, id, revised, today) { result.is_empty() }
 
   (current, planned) = (state.batch(id).fish, Stay.of_batch(revised, today))
   is_no_later = every day in planned.first_day..=planned.last_day() {

@@ -25,16 +25,27 @@ pub spec fn has_room(state: State, newcomers: Newcomers) -> Bool {
   }
 }
 
-// A batch's new plan harvests all of its fish. Either it leaves no more of them to any later day
-// than the old plan did, or they have room for the whole of their new stay.
+// A batch's new plan harvests all of its fish, and they have room for the whole of their new stay
+// if they need it.
 pub spec fn allows_plan(state: State, id: Text, revised: Batch, today: Date) -> Bool {
+  stay.due_from(revised.fish, today.day_number()) >= revised.fish.count
+    and (needs_no_room(state, id, revised, today)
+      or has_room(state, Newcomers.of_batch(id, revised, today)))
+}
+
+// A new plan needs no room if it's the batch's first, if it harvests no fish after today, or if it
+// leaves no more of them to any later day than the old plan did.
+pub spec fn needs_no_room(state: State, id: Text, revised: Batch, today: Date) -> Bool {
   current = state.batches.row(id) else return false
+  is_first = current.fish.harvests.is_empty()
+    and every key: (Text, Text) { key.0 != id or state.records.row(key)?.kind != :replanned }
+
+  is_for_today = every harvest in revised.fish.harvests { harvest.on <= today }
   is_no_later = every day: DayNumber {
     day < today.day_number() or stay.due_from(revised.fish, day) <= stay.due_from(current.fish, day)
   }
 
-  stay.due_from(revised.fish, today.day_number()) >= revised.fish.count
-    and (is_no_later or has_room(state, Newcomers.of_batch(id, revised, today)))
+  is_first or is_for_today or is_no_later
 }
 
 spec fn has_room_on(state: State, newcomers: Newcomers, day: DayNumber) -> Bool {
