@@ -21,7 +21,8 @@
 6. The emergency path is only for fish that leave a damaged pen. No emergency is signed or sent once
    its pen has been repaired, or after its last day.
 7. Fish arrive in the approved pen, with the approved year class, weight and harvest plan. Their
-   harvest is only put off after a projection that passes rules 1 and 2.
+   harvest is only put off after a projection that passes rules 1 and 2, unless they're overdue and
+   are all to be harvested today.
 8. No ordinary transfer is approved or sent at less than 80% of its batch's weight.
 
 ## Other rules
@@ -55,8 +56,9 @@ Projections
   or get a new plan.
 - Fish take up room at their destination from approval, and at their source until they leave. So a
   move within a site counts twice in other transfers' checks until it's sent.
-- A new harvest plan has to pass a transfer's projection, unless it harvests no fish later than the
-  old one did.
+- A new harvest plan has to pass a transfer's projection, unless it's the batch's first, harvests
+  every fish today, or harvests no fish later than the old one did. A batch that was stocked with a
+  plan or came by a transfer has had its first, even if it has no harvests left.
 - A new empty period or a lower limit is always accepted. It doesn't undo an approval, but can stop
   the fish from leaving.
 

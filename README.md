@@ -142,7 +142,9 @@ After an approval
 - If a recount takes fish from a batch, as many leave its plan's latest harvests, up to the number
   that the transfer's counts had added there.
 - Apart from following a recount, a plan is only changed by a planner, and then harvests every fish.
-  Either it harvests none later than before, or it passes the same projection as a transfer.
+  It passes the same projection as a transfer, unless it harvests them all today, harvests none later
+  than before, or is the first, which means that the batch has no plan and no record of one. The
+  check of a plan never finds a breach in one of those three kinds.
 
 Counts
 - Each batch's count changes by just its own records, plus what transfers count as received into it,

@@ -111,7 +111,8 @@ fn fish_left_for(state: State, id: Str, transfer: Transfer) -> Int {
 }
 
 // Returns what a batch would break by following a new plan, which has to harvest all of its fish.
-// Harvesting sooner than was planned is always allowed, since that's how a breach is put right.
+// A first plan, harvesting today and harvesting sooner than was planned are always allowed, since
+// that's how a breach is put right.
 pub fn breaches_of_plan(state: State, id: Str, revised: Batch, today: Date) -> List<Breach> {
   require Stay.of_batch(revised, today).unplanned() == 0
   claim if result.is_empty() and state.is_valid() { room.allows_plan(state, id, revised, today) }
@@ -122,7 +123,8 @@ pub fn breaches_of_plan(state: State, id: Str, revised: Batch, today: Date) -> L
     stay.planned_from(revised.fish, day) <= stay.planned_from(current, day)
   }
 
-  if is_no_later { return [] }
+  is_for_today = revised.fish.harvests.all(harvest => harvest.on <= today)
+  if is_no_later or is_for_today or is_first_plan(state, id) { return [] }
 
   var others = stays_at(state, state.pen(revised.pen).site, today)
   _ = others.swap_remove(:batch(id))
@@ -133,6 +135,14 @@ pub fn breaches_of_plan(state: State, id: Str, revised: Batch, today: Date) -> L
   }
 
   found
+}
+
+// A batch with no harvests may have had them replaced while it was empty, and since been recounted.
+fn is_first_plan(state: State, id: Str) -> Bool {
+  claim result == room.has_had_no_plan(state, id)
+
+  state.batch(id).fish.harvests.is_empty()
+    and state.records.all().under(id).values().all(record => record.kind != :replanned)
 }
 
 // What takes up room at a site, by its id.

@@ -37,15 +37,18 @@ pub spec fn allows_plan(state: State, id: Text, revised: Batch, today: Date) -> 
 // leaves no more of them to any later day than the old plan did.
 pub spec fn needs_no_room(state: State, id: Text, revised: Batch, today: Date) -> Bool {
   current = state.batches.row(id) else return false
-  is_first = current.fish.harvests.is_empty()
-    and every key: (Text, Text) { key.0 != id or state.records.row(key)?.kind != :replanned }
-
   is_for_today = every harvest in revised.fish.harvests { harvest.on <= today }
   is_no_later = every day: DayNumber {
     day < today.day_number() or stay.due_from(revised.fish, day) <= stay.due_from(current.fish, day)
   }
 
-  is_first or is_for_today or is_no_later
+  has_had_no_plan(state, id) or is_for_today or is_no_later
+}
+
+pub spec fn has_had_no_plan(state: State, id: Text) -> Bool {
+  batch = state.batches.row(id) else return false
+  batch.fish.harvests.is_empty()
+    and every key: (Text, Text) { key.0 != id or state.records.row(key)?.kind != :replanned }
 }
 
 spec fn has_room_on(state: State, newcomers: Newcomers, day: DayNumber) -> Bool {
