@@ -226,3 +226,18 @@ test "when a repair races a signature and a departure, the emergency is canceled
     expect count_of(farm, batch) == if has_left { 0 } else { 50_000 }
   })
 }
+
+test "abandoned proposals don't stop an emergency" {
+  set_time_limit(120s)
+  with_company(farm => {
+    smolt = Proposal { batch: stock_hatchery(farm), count: 10 }
+    for _ in 0..500 { _ = propose(farm.hanna, smolt) }
+    expect refusal(farm.hanna.post("/transfers", smolt.json())) == "409 too_many_batches"
+
+    report_damage(farm)
+    path = propose_emergency(farm.hanna, smolt)
+    expect sign(farm.vera, path).text_at("status") == "approved"
+    expect send(farm.hanna, path, 10).status() == 200
+    expect receive(farm.nils, path, 10).text_at("status") == "completed"
+  })
+}
