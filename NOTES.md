@@ -94,7 +94,8 @@ Emergencies
 
 Sizes
 - A site can't change its fjord, nor a pen its site, and none of them can be removed.
-- A site can have 500 batches, counting the open transfers to it. Past that, even an emergency can't
-  be proposed.
+- Nothing can be stocked at a site, or proposed to it, once it has 500 batches, counting the open
+  transfers to it. Against an emergency, ordinary proposals only count once they're approved. Those
+  can still be approved afterward, so a site may come to have up to 1,000.
 - A batch can have 10 million fish of up to 50 kg, and 24 harvests within five years. A fjord can
   have 200 empty periods, and a feeding table 100 rows and 50 columns.

@@ -31,12 +31,13 @@ pub BatchIndexes is store.Indexes<Text, Batch> {
   }
 }
 
-// `bound_for` has the transfers whose fish may yet come to a site, and `approved_from` has those
-// that have been promised some of a batch's fish. `emergencies_from` has the emergencies whose fish
-// may yet leave a pen.
+// `bound_for` has the transfers whose fish may yet come to a site, and `proposed_for` has those of
+// them that are ordinary and not yet approved. `approved_from` has the transfers that have been
+// promised some of a batch's fish, and `emergencies_from` the emergencies that may yet leave a pen.
 pub data TransferIndexes {
   status: store.Index<Text>,
   bound_for: store.Index<Text>,
+  proposed_for: store.Index<Text>,
   approved_from: store.Index<Text>,
   emergencies_from: store.Index<Text>,
 }
@@ -45,6 +46,10 @@ pub TransferIndexes is store.Indexes<Text, Transfer> {
   fn add_keys(edit self, _id: Text, transfer: Transfer) {
     @status.add(transfer.status().name)
     if transfer.is_waiting() or transfer.holds_room() { @bound_for.add(transfer.to_site) }
+    if transfer.stage is :proposed and not transfer.is_emergency() {
+      @proposed_for.add(transfer.to_site)
+    }
+
     if transfer.stage is :approved { @approved_from.add(transfer.batch) }
     if transfer.is_emergency() and transfer.is_waiting() {
       @emergencies_from.add(transfer.from_pen)

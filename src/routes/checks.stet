@@ -30,10 +30,17 @@ pub fn batch_has(batch: Batch, count: Int) {
   }
 }
 
-// A transfer that's bound for the site counts as the batch that it would become.
-pub fn site_has_room_for_a_batch(state: State, site: Str) {
+// A transfer that's bound for the site counts as the batch that it would become. But ordinary
+// proposals may have been abandoned, so they don't count against an emergency until they're
+// approved.
+pub fn site_has_room_for_a_batch(state: State, site: Str, is_emergency: Bool = false) {
   present = state.batches.count_by(it => it.at_site, site)
-  if present + state.transfers.count_by(it => it.bound_for, site) >= max_batches_per_site {
+  var coming: Int = state.transfers.count_by(it => it.bound_for, site)
+  if is_emergency {
+    coming -= state.transfers.count_by(it => it.proposed_for, site)
+  }
+
+  if present + coming >= max_batches_per_site {
     fail error.conflict("A site can have {max_batches_per_site} batches.", code: "too_many_batches")
   }
 }

@@ -96,7 +96,7 @@ fn add(edit state: State, edit tx: Tx, proposal: Proposal, emergency: Note?) -> 
     fail error.conflict("The pen isn't reported damaged.", code: "not_damaged")
   }
 
-  checks.site_has_room_for_a_batch(state, to_site)
+  checks.site_has_room_for_a_batch(state, to_site, is_emergency: emergency is not none)
 
   id = tx.new_id()
   transfer = Transfer {
