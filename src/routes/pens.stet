@@ -153,19 +153,18 @@ fn report_repair(caller: SignedIn<Text>, request: Request, id: PlaceId) -> Respo
 
 fn cancel_emergencies(edit state: State, tx: Tx, pen_id: Str) {
   cancellation = Cancellation { reason: "pen repaired", by: tx.user_id, at: tx.now }
-  for id in state.transfers.all_with_key(it => it.emergencies_from, pen_id).keys() {
+  ids = state.transfers.all_with_key(it => it.emergencies_from, pen_id).keys()
+  for done, id in ids {
     invariant every key: Text {
-      state.transfers.row(key) == (old state).transfers.row(key)
-        or ((old state).transfers.row(key) is some(was)
-          and was.is_waiting()
-          and state.transfers.row(key) == Transfer { ..was, stage: :canceled(cancellation) })
+      if ids[..done].has(key) {
+        (old state).transfers.row(key) is some(was)
+          and state.transfers.row(key) == Transfer { ..was, stage: :canceled(cancellation) }
+      } else {
+        state.transfers.row(key) == (old state).transfers.row(key)
+      }
     }
 
-    var transfer = state.transfers.get(id) else panic("it's in the index")
-    if not transfer.is_waiting() { panic("the index has only waiting transfers") }
-    transfer.stage = :canceled(cancellation)
-    state.transfers.put(id, transfer)
+    transfer = state.transfers.get(id) else panic("no transfer is ever removed")
+    state.transfers.put(id, Transfer { ..transfer, stage: :canceled(cancellation) })
   }
-
-  if state.transfers.count_by(it => it.emergencies_from, pen_id) != 0 { panic("one is left") }
 }
