@@ -1,6 +1,7 @@
 // Takes the largest transfer that the quotas allow through the built server: a pen that's full of
-// batches, the largest growth tables, the most empty periods, and five years of harvests. Then it
-// kills the server, and checks that the result was on the disk.
+// batches, the largest growth tables, the most empty periods, and five years of harvests. On the
+// way, a repair cancels a whole site's worth of emergencies. Then it kills the server, and checks
+// that the result was on the disk.
 import exec
 import json { Json }
 import settings
@@ -100,10 +101,24 @@ fn main() {
   clearance = json.object().put("arrivals", 1).put("valid_through", in_days(7)).finish()
   _ = call(vet, "PUT", "/pens/source/clearance", clearance)
 
-  proposal = fish.put("batch", source).put("to_pen", "full").put("move_on", in_days(0)).finish()
+  terms = fish.put("batch", source)
+  proposal = (copy terms).put("to_pen", "full").put("move_on", in_days(0)).finish()
   id = call(manager, "POST", "/transfers", proposal).at("id").text()
   if call(vet, "GET", "/transfers/{id}/assessment").at("days").items().count() < days_ahead - 1 {
     panic("the projection is cut short")
+  }
+
+  _ = call(admin, "PUT", "/sites/spare", `{"fjord":"fjord","limit_kg":1000000000}`)
+  _ = call(admin, "PUT", "/pens/spare", `{"site":"spare","limit_kg":1000000000}`)
+  _ = call(manager, "PUT", "/pens/source/damage", `{"note":"Torn net"}`)
+  to_full = (copy terms).put("to_pen", "full").put("reason", "Torn net").finish()
+  to_spare = terms.put("to_pen", "spare").put("reason", "Torn net").finish()
+  for _ in 0..batches_per_site { _ = call(manager, "POST", "/emergency-transfers", to_spare) }
+  emergency = call(manager, "POST", "/emergency-transfers", to_full).at("id").text()
+  _ = call(vet, "POST", "/transfers/{emergency}/signatures")
+  _ = call(manager, "DELETE", "/pens/source/damage")
+  if call(vet, "GET", "/transfers/{emergency}").at("status").text() != "canceled" {
+    panic("an emergency outlasts the repair")
   }
 
   _ = call(vet, "POST", "/transfers/{id}/signatures")

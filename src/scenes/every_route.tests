@@ -33,7 +33,8 @@ fn work_a_season(farm: Company) {
   _ = receive(farm.nils, short, 5, died: 1)
   _ = farm.nils.post("{short}/losses", `{"cause":"escaped","count":1,"note":"Hose"}`)
   _ = recount(farm.nils, short, "received", 6)
-  _ = recount(farm.nils, short, "missing", 1)
+  _ = recount(farm.hanna, short, "sent", 11)
+  for cause in ["died", "escaped", "missing"] { _ = recount(farm.nils, short, cause, 2) }
 
   _ = farm.hanna.put("/pens/hatchery-1/damage", `{"note":"Cracked tank"}`)
   rest = `"to_pen":"south-1","count":10,"average_g":100,"reason":"Losing water",`
