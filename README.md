@@ -142,9 +142,9 @@ After an approval
 - If a recount takes fish from a batch, as many leave its plan's latest harvests, up to the number
   that the transfer's counts had added there.
 - Apart from following a recount, a plan is only changed by a planner, and then harvests every fish.
-  It passes the same projection as a transfer, unless it harvests them all today, harvests none later
-  than before, or is the first, which means that the batch has no plan and no record of one. The
-  check of a plan never finds a breach in one of those three kinds.
+  It passes the same projection as a transfer, unless it harvests them all today, harvests none
+  later than before, or is the first, which means that the batch has no plan and no record of one.
+  The check of a plan never finds a breach in one of those three kinds.
 
 Counts
 - Each batch's count changes by just its own records, plus what transfers count as received into it,
@@ -172,6 +172,8 @@ weight and the month's water, and a day's count is what the harvests before it l
 - They're about what's saved. They don't say that it's what the caller sent, or what a reply shows.
 - A projection starts from the weight in the proposal, which may be 20% under the batch's. The
   batch's is only as good as its last weighing, or the proposal that it arrived by.
+- If an earlier release saw a pen repaired and damaged anew, that looks like a changed note. An
+  emergency from before the repair is then only stopped by its last day.
 - Three different people means three accounts. The administrator decides whose they are.
 - A projection holds for the day that it's made. A heavier sample, new tables, a new limit or empty
   period, extra fish, an emergency or a missed harvest can still put a pen over afterward.
@@ -181,7 +183,9 @@ weight and the month's water, and a day's count is what the harvests before it l
   a farm, on generated cases.
 - That two approvals don't share the same fish, that a damaged pen can't be a destination, and that
   an emergency's assessment names each rule that it breaks.
-- That each cause of loss has the right total after a recount, and that every right recount is taken.
-  Both are compared with a plain model, on generated cases.
+- That a repair cancels nothing else, and gives the reporter's name and its reason. That abandoned
+  proposals don't stop an emergency.
+- Which recounts are taken, and that each cause of loss then has the right total. Both are compared
+  with a plain model, on generated cases.
 - Which manager may do what, the figures in an assessment, and the list of conflicts.
 - Surviving crashes, full disks and races.
