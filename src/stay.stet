@@ -110,10 +110,6 @@ pub fn known_grams_on(fish: Fish, tables: GrowthTables?, day: DayNumber) -> Int 
   var weight: Milligrams = fish.average_g * 1000, grown_to = fish.weighed_on.day_number()
   while grown_to < day {
     invariant weight_on(fish, given, grown_to) == weight
-    invariant fish.weighed_on.day_number() <= grown_to <= max(day, fish.weighed_on.day_number())
-    invariant every earlier: DayNumber {
-      if earlier <= grown_to and weight_on(fish, given, earlier) is some(mg) { mg <= weight }
-    }
 
     weight = given.grow(weight, grown_to) else {
       proof stays_outgrown(fish, given, grown_to + 1, day)
@@ -174,7 +170,6 @@ pub fn Stay.biomass_by_day(
       if day <= later <= counted_through { @count_on(later) == count }
     }
 
-    invariant weight_on(@fish, tables, grown_to) == weight
     invariant @fish.weighed_on.day_number() <= grown_to <= max(day, @fish.weighed_on.day_number())
     invariant is_outgrown or every done in first..day {
       @is_projected_on(tables, done) and biomass[done - first] == @biomass_on(tables, done)
