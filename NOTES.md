@@ -1,10 +1,10 @@
 # Notes
 
 ## Open questions
-1. **Should a recount take back fish that an earlier one recorded as found?** Here it doesn't, since
-   batches follow a recount as they always have. So if `sent` is mistyped as more than the source
-   batch had and then put right, the batch gains the whole difference, and its manager has to remove
-   the fish that never existed as `missing`.
+1. **In an outlook, which of a batch's harvests lose the fish that are approved to leave it?** Here
+   it's the earliest ones from the day of the move on, as it will be once they've left. So if 30,000
+   are to leave before two harvests of 50,000, the batch has 70,000 and then 50,000. Taking them off
+   every day's count would give 70,000 and then 20,000, and could hide a broken limit.
 
 ## Rules that must always hold
 1. No ordinary transfer is approved if its fish would take the pen or the site over its weight limit
@@ -24,6 +24,10 @@
    harvest is only put off after a projection that passes rules 1 and 2, unless they're overdue and
    are all to be harvested today.
 8. No ordinary transfer is approved or sent at less than 80% of its batch's weight.
+9. Unless the room shown for a pen is 0, proposing that count at once with the plan given is blocked
+   by nothing but a missing clearance. One fish more is blocked, even with a clearance.
+10. If an outlook's projection takes a pen or the site over its limit, `first_over` gives the first
+    such day.
 
 ## Other rules
 People
@@ -77,11 +81,23 @@ Transfers
 - A discrepancy is negative if more fish arrived than were sent. A new loss has to bring it nearer
   to zero without passing it. If a recount shows that more fish left a batch than it had, the rest
   are recorded as found.
+- A recount that lowers `sent` first takes back the fish that the same transfer's recounts recorded
+  as found, and only the rest return to the batch. That leaves out any that were found under an
+  earlier release.
 - A recount can't take more fish from the new batch than it still has.
 - A clearance also ends after its last day, or when a veterinarian withdraws it. A recount that adds
   fish to a pen lapses it too. It outlasts the job of the veterinarian who gave it.
 - Stocking is checked against no limit or year class, even in a tank. At sea it's for entering fish
   that were already there.
+
+Room and outlook
+- Room ignores the quota of batches, so a proposal that has room may still be refused by that.
+- Within the batch's own site, the room shown is the most that the pen and the batch allow, if the
+  site can take that. Otherwise a larger count than the one shown may pass too, even if that's 0.
+- If a batch would weigh over 50 kg a fish on the day of the move, which no proposal can say, asking
+  for room without an `average_g` gets 400.
+- An outlook counts all of an approved transfer's fish at the destination, even if their batch no
+  longer has that many. Whether it has expired or missed a harvest is judged as of today.
 
 Emergencies
 - One veterinarian approves an emergency. It needs no health clearance, and may break a weight
