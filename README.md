@@ -108,6 +108,8 @@ Everyone with a job can read everything. A field with a `?` may be left out.
 A recount gives the right total, which may be zero, and adds a record such as `recounted_died`. It's
 taken whichever way it moves the discrepancy, and reopens a completed transfer that no longer
 balances. One that changes nothing, or leaves more fish lost than sent, gets 409 `does_not_explain`.
+A higher `sent` than the source batch can cover adds a `found` record to that batch, and a lower one
+takes those fish back by a `found_in_error` record.
 
 A list has `items` and `next`, and takes `from` (the last `next`) and `limit`. An error has `error`
 and `message`, and a 409 `blocked` also has `obstacles` and `breaches`. A write that's repeated with

@@ -51,6 +51,19 @@ pub fn is_recounted_down(before: State, after: State, batch: Str) -> Bool {
   })
 }
 
+// Whether a recount keeps count of the fish that it finds at the source. If it lowers `sent`, those
+// have to be taken back before the batch gains any.
+pub fn takes_back_found(before: State, after: State, was: Transfer, now: Transfer) -> Bool {
+  :received(earlier) = was.stage else return true
+  :received(later) = now.stage else return true
+  (more_sent, more_found) = (later.tally.sent - earlier.tally.sent, later.found - earlier.found)
+  if more_sent == 0 { return more_found == 0 }
+
+  gained = count_in(after, was.batch) - count_in(before, was.batch)
+  more_found == more_sent + gained
+    and (more_sent > 0 or gained == max(-more_sent - earlier.found, 0))
+}
+
 fn received_by(batch: Str, transfer: Transfer) -> Int {
   :received(delivery) = transfer.stage else return 0
   if delivery.batch == batch { delivery.tally.received } else { 0 }

@@ -354,12 +354,19 @@ fn rules_on_transfers(before: State, after: State, edit tx: Tx) {
 }
 
 fn rules_on_books(before: State, after: State, edit tx: Tx) {
-  State { sites, batches, .. } = after
+  State { sites, batches, transfers, .. } = after
   is_admin = tx.role >= access.admin_role
 
   books_add_up = ledger.all_add_up(before, after)
   kept_books_add_up = tx.keeps_rule("each batch's and transfer's books add up", books_add_up)
   proved require kept_books_add_up
+
+  found_go_first = transfers.all_changes(before.transfers, (_, was, now) => {
+    ledger.takes_back_found(before, after, was else return true, now else return true)
+  })
+
+  kept_found_go_first = tx.keeps_rule("found fish are taken back first", found_go_first)
+  proved require kept_found_go_first
 
   by_transfer = batches.all_changes(before.batches, (id, was, now) => {
     batch = now else return true

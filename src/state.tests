@@ -586,6 +586,48 @@ test "a loss is recorded for the batch or the transfer that had it" {
   expect broken == unless_right(loser == subject)
 }
 
+fn State.set_found(edit self, found: Size) {
+  @edit_move(move => {
+    if edit move.stage is :received(delivery) { delivery.found = found }
+  })
+}
+
+test "found fish are taken back first" {
+  var before = with_shortfall()
+  before.set_found(4)
+  (sent, count, found, is_right) = each(
+    (57, 40, 1, true),
+    (57, 43, 4, false),
+    (57, 40, 4, false),
+    (54, 42, 0, true),
+    (54, 43, 1, false),
+    (54, 40, 0, false),
+    (105, 0, 9, true),
+    (105, 0, 4, false),
+    (60, 40, 0, false),
+  )
+
+  broken = broken_rule(before, "nils", state => {
+    state.set_tally(sent, 50, 0)
+    state.set_count(count)
+    state.set_found(found)
+    recorded = count + sent - 100
+    kind: RecordKind = if recorded > 0 { :found } else { :found_in_error }
+    state.records.put(("smolt", "2"), record(kind, recorded.abs()))
+  })
+
+  expect broken == if is_right { "" } else { "found fish are taken back first" }
+}
+
+test "no fish have been found when a transfer arrives" {
+  broken = broken_rule(with_fish_in_transit(), "nils", state => {
+    state.receive(60)
+    state.set_found(1)
+  })
+
+  expect broken == "a transfer keeps its terms and goes in order"
+}
+
 test "only the administrator stocks a pen at sea" {
   var before = with_fish()
   (user, is_at_sea) = (each("admin", "nils"), each(false, true))

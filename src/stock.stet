@@ -87,6 +87,7 @@ pub table RecordKind | sign: Int {
   recounted_died     | -1
   recounted_escaped  | -1
   recounted_missing  | -1
+  found_in_error     | -1
 }
 
 pub RecordKind is Json

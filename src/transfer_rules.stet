@@ -21,10 +21,15 @@ pub fn goes_in_order(was: Transfer?, now: Transfer) -> Bool {
     (:proposed, :proposed | :approved | :canceled(_)) => true
     (:approved, :canceled(_)) => true
     (:approved, :in_transit(departure)) => departure.count <= now.fish.count
-    (:in_transit(departure), :received(delivery)) =>
-      delivery.tally.sent == departure.count and delivery.added_to_plans is none
-    (:received(earlier), :received(later)) => later
-      == Delivery { ..earlier, tally: later.tally, added_to_plans: later.added_to_plans }
+    (:in_transit(departure), :received(delivery)) => delivery.tally.sent == departure.count
+      and delivery.added_to_plans is none
+      and delivery.found == 0
+    (:received(earlier), :received(later)) => later == Delivery {
+      ..earlier,
+      tally: later.tally,
+      added_to_plans: later.added_to_plans,
+      found: later.found,
+    }
     _ => now == before
   }
 }

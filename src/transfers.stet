@@ -49,6 +49,7 @@ pub Departure is Json
 pub data AddedToPlans { source: Size, destination: Size }
 
 // `batch` is the one that the fish became. `added_to_plans` is none until there's a recount.
+// `found` is how many fish its recounts have recorded as found at the source, and not taken back.
 pub data Delivery {
   departure: Departure,
   batch: Text,
@@ -56,6 +57,7 @@ pub data Delivery {
   by: Text,
   at: Moment,
   added_to_plans: AddedToPlans? = none,
+  found: Size = 0,
 }
 
 pub type Stage =

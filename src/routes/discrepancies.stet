@@ -77,14 +77,16 @@ fn recount(caller: SignedIn<Text>, request: Request, id: Str, form: Recount) -> 
     )
 
     var added = delivery.added_to_plans else added_on_arrival(transfer, delivery)
+    var found = delivery.found
     if form.of is :sent {
-      take_from_source(edit state, edit tx, transfer.batch, count - was.sent, edit added.source)
+      more = count - was.sent
+      take_from_source(edit state, edit tx, transfer.batch, more, edit added.source, edit found)
     } else if form.of is :received {
       adjust_batch(edit state, tx, delivery.batch, count - was.received, edit added.destination)
     }
 
     state.add_record(edit tx, id, form.of.kind, count, transfer.fish.average_g, form.note, replaces)
-    transfer.stage = :received(Delivery { ..delivery, tally, added_to_plans: added })
+    transfer.stage = :received(Delivery { ..delivery, tally, added_to_plans: added, found })
     state.transfers.put(id, transfer)
     http.json_of(200, view(id, transfer))
   })
@@ -105,14 +107,25 @@ fn lost_to(state: State, id: Str, figure: Figure) -> Count {
 }
 
 // If more fish left a batch than its books had in it, then the books were wrong, and the rest are
-// recorded as found.
-fn take_from_source(edit state: State, edit tx: Tx, batch_id: Str, count: Int, edit added: Size) {
+// recorded as found. `count` is negative if fewer left after all. The fish that were `found` then
+// never existed, so they're taken back before any return to the batch.
+fn take_from_source(
+  edit state: State,
+  edit tx: Tx,
+  batch_id: Str,
+  count: Int,
+  edit added: Size,
+  edit found: Size,
+) {
   fish = state.batch(batch_id).fish
-  taken = min(count, fish.count)
+  taken = if count < 0 { min(count + found, 0) } else { min(count, fish.count) }
   if count > taken {
     state.add_record(edit tx, batch_id, :found, count - taken, fish.average_g)
+  } else if count < taken {
+    state.add_record(edit tx, batch_id, :found_in_error, taken - count, fish.average_g)
   }
 
+  found += count - taken
   adjust_batch(edit state, tx, batch_id, -taken, edit added)
 }
 

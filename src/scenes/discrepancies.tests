@@ -61,6 +61,54 @@ test "a surplus is explained by recounts, and may show that the source's books w
   })
 }
 
+// Each of a batch's records, as in "stocked 100".
+fn records_of(farm: Company, batch: Str) -> List<Text> {
+  records = farm.paul.get("/batches/{batch}/records")
+  List.filled_by(records.int_at("items.size"), at => {
+    "{records.text_at("items.{at}.kind")} {records.int_at("items.{at}.count")}"
+  })
+}
+
+test "a lower count of the fish sent first takes back those that were found" {
+  with_large_pens(farm => {
+    source = stock(farm.hanna, "hatchery-1", 120_000, 100)
+    clear_pen(farm, "hatchery-1")
+    path = approve(farm, Proposal { batch: source, count: 100_000 })
+    expect send(farm.hanna, path, 100_000).status() == 200
+    expect receive(farm.nils, path, 100_000).status() == 200
+
+    for sent in [1_000_000, 500_000] {
+      expect recount(farm.hanna, path, "sent", sent).text_at("status") == "discrepancy"
+      expect count_of(farm, source) == 0
+      expect farm.vera.get("/pens/hatchery-1").text_at("clearance.status") == "valid"
+    }
+
+    expect recount(farm.hanna, path, "sent", 100_000).text_at("status") == "completed"
+    expect count_of(farm, source) == 20_000
+    expect farm.vera.get("/pens/hatchery-1").text_at("clearance.status") == "lapsed"
+    expect records_of(farm, source)
+      == ["stocked 120000", "found 880000", "found_in_error 500000", "found_in_error 380000"]
+  })
+}
+
+test "a recount doesn't take back the fish that another transfer found" {
+  with_company(farm => {
+    smolt = Proposal { ..cleared_smolt(farm), count: 25_000, harvest_on: "2027-04-01" }
+    (first, second) = (approve(farm, smolt), approve(farm, smolt))
+    for path in [first, second] {
+      expect send(farm.hanna, path, 25_000).status() == 200
+      expect receive(farm.nils, path, 25_000).status() == 200
+    }
+
+    expect recount(farm.hanna, first, "sent", 25_100).status() == 200
+    expect recount(farm.hanna, second, "sent", 24_970).status() == 200
+    expect count_of(farm, smolt.batch) == 30
+    expect recount(farm.hanna, first, "sent", 25_000).status() == 200
+    expect count_of(farm, smolt.batch) == 30
+    expect records_of(farm, smolt.batch) == ["stocked 50000", "found 100", "found_in_error 100"]
+  })
+}
+
 test "a recount can't take back fish that have since been harvested" {
   with_company(farm => {
     Delivered { path, destination, .. } = deliver(farm, 100, 110)

@@ -13,8 +13,11 @@ type Cause = died | escaped | missing
 type Few = Int where 0 <= it <= 16
 type Entry = recount(Figure, Few) | loss(Cause, Few)
 
-// `figures` are by name, and `at_source` is how many fish the source batch has.
-data Books { figures: Map<Text, Int>, at_source: Int }
+// `figures` are by name.
+data Books { figures: Map<Text, Int> }
+
+// The source batch began with 14 fish. What it has now doesn't depend on any earlier miscount.
+fn Books.at_source(self) -> Int { max(14 - @figures["sent"], 0) }
 
 fn Books.lost(self) -> Int { @figures["died"] + @figures["escaped"] + @figures["missing"] }
 fn Books.discrepancy(self) -> Int { @figures["sent"] - @figures["received"] - @lost() }
@@ -29,7 +32,6 @@ fn Books.after(self, entry: Entry) -> Books? {
 
   if next.figures == @figures or next.lost() > next.figures["sent"] { return none }
   if entry is :loss(_, _) and next.discrepancy() < 0 { return none }
-  next.at_source = max(@at_source + @figures["sent"] - next.figures["sent"], 0)
   next
 }
 
@@ -52,7 +54,7 @@ test "any recount is taken, unless it changes nothing or loses more fish than we
       ("escaped", 0),
       ("missing", 0),
     ]
-    var books = Books { figures: Map.of_pairs(figures), at_source: 2 }
+    var books = Books { figures: Map.of_pairs(figures) }
 
     for entry in entries {
       earlier = farm.paul.get("{path}/records")
@@ -75,7 +77,7 @@ test "any recount is taken, unless it changes nothing or loses more fish than we
       tally = json.object().put("sent", sent).put("received", received).put("lost", books.lost())
       expect transfer.json_at("tally") == tally.put("discrepancy", books.discrepancy()).finish()
       expect (transfer.text_at("status") == "completed") == (books.discrepancy() == 0)
-      expect count_of(farm, source) == books.at_source and count_of(farm, destination) == received
+      expect count_of(farm, source) == books.at_source() and count_of(farm, destination) == received
       expect farm.paul.get("/batches/{destination}").int_at("harvests.0.count") == max(received, 12)
 
       (records, had) = (farm.paul.get("{path}/records"), earlier.int_at("items.size"))
