@@ -99,7 +99,7 @@ pub fn breaches_of_transfer(
 
 // The fish in the transfer's batch that haven't been promised to another. An emergency comes before
 // any ordinary transfer.
-fn fish_left_for(state: State, id: Str, transfer: Transfer) -> Int {
+pub fn fish_left_for(state: State, id: Str, transfer: Transfer) -> Int {
   var left = Int(state.batch(transfer.batch).fish.count)
   for row in state.transfers.all_with_key(it => it.approved_from, transfer.batch) {
     other = row.value()
@@ -149,7 +149,7 @@ fn is_first_plan(state: State, id: Str) -> Bool {
 pub type Occupant = batch(Text) | transfer(Text)
 
 // Fish that are approved to leave still count, since they may never go.
-fn stays_at(state: State, site: Str, today: Date) -> Map<Occupant, Stay> {
+pub fn stays_at(state: State, site: Str, today: Date) -> Map<Occupant, Stay> {
   // No fish at the site are overlooked, and nor are any that are approved to come or on their way.
   claim every id: Text {
     if state.batches.row(id) is some(batch) and batch.site == site and batch.fish.count > 0 {

@@ -7,7 +7,7 @@ import ./stay { fast_tables, fish }
 import ./stock { PositiveCount }
 import ./transfers { Cancellation, Departure, Stage }
 
-table Place | site: Str  | limit_kg: Int {
+pub table Place | site: Str  | limit_kg: Int {
   north1    | "north"    | 60
   north2    | "north"    | 90
   south1    | "south"    | 70
@@ -27,9 +27,9 @@ table empty_day(site: Str) -> Int? {
   else    => none
 }
 
-fn date(day: DayNumber) -> Date { Date.from_day_number(day) }
+pub fn date(day: DayNumber) -> Date { Date.from_day_number(day) }
 
-fn empty_farm() -> State {
+pub fn empty_farm() -> State {
   var state = State {}
   for place in Place.all {
     if empty_day(place.site) is some(day) {
@@ -46,13 +46,13 @@ fn empty_farm() -> State {
   state
 }
 
-type Days = Int where 0 <= it <= 4
-type Hundreds = Int where 1 <= it <= 6
-type Kind = batch | proposed | approved | half_sent | canceled
+pub type Days = Int where 0 <= it <= 4
+pub type Hundreds = Int where 1 <= it <= 6
+pub type Kind = batch | proposed | approved | half_sent | canceled
 
 // Fish of 100 g, which come on the day `from`, and are harvested `days` later. A batch is there
 // from day 0.
-data Group { kind: Kind, place: Place, is_older: Bool, hundreds: Hundreds, from: Days, days: Days }
+pub data Group { kind: Kind, place: Place, is_older: Bool, hundreds: Hundreds, from: Days, days: Days }
 
 fn Group.weighed_day(self) -> Int {
   if @kind is :batch { 0 } else { @from }
@@ -85,6 +85,14 @@ fn Group.transfer(self, source: Place) -> Transfer {
     proposed_by: "hanna",
     proposed_at: at,
     stage,
+  }
+}
+
+pub fn Group.add_to(self, edit state: State, id: Str, source: Place) {
+  if @kind is :batch {
+    state.batches.put(id, Batch { site: @place.site, pen: @place.name, fish: @fish() })
+  } else {
+    state.transfers.put(id, @transfer(source))
   }
 }
 
@@ -148,17 +156,7 @@ test "a transfer's breaches agree with a walk through the calendar" (
     // The source has just these fish, so nothing of it is left to count.
     moving = stock.Fish { ..mine.fish(), count: mine.transfer(source).count() }
     state.batches.put("source", Batch { site: source.site, pen: source.name, fish: moving })
-    for at, other in others {
-      if other.kind is :batch {
-        state.batches.put("{at}", Batch {
-          site: other.place.site,
-          pen: other.place.name,
-          fish: other.fish(),
-        })
-      } else {
-        state.transfers.put("{at}", other.transfer(source))
-      }
-    }
+    for at, other in others { other.add_to(edit state, "{at}", source) }
 
     found = breaches_of_transfer(state, "mine", mine.transfer(source), date(0))
     expect Set.of(found.map(breach => name_of(breach))) == expected_breaches(mine, others)

@@ -33,6 +33,17 @@ pub type Breach =
 
 pub Breach is Json { tag = :member("kind") }
 
+pub fn Breach.kind(self) -> Str {
+  match self {
+    :pen_limit(_) => "pen_limit"
+    :site_limit(_) => "site_limit"
+    :empty_period(_) => "empty_period"
+    :mixed_year_classes(_) => "mixed_year_classes"
+    :no_growth_tables => "no_growth_tables"
+    :outgrows_tables => "outgrows_tables"
+  }
+}
+
 // ## What the claims mean
 
 spec fn is_within(stays: [Stay], tables: GrowthTables, day: DayNumber, limit_kg: Int) -> Bool {
@@ -127,7 +138,7 @@ fn Destination.pen_with(self, newcomers: Stay) -> List<Stay> {
 }
 
 // A weight that's exactly at its limit is allowed.
-fn overweight(mg_by_day: [Int], first_day: DayNumber, limit_kg: Kilograms) -> Overweight? {
+pub fn overweight(mg_by_day: [Int], first_day: DayNumber, limit_kg: Kilograms) -> Overweight? {
   claim (result is none) == every mg in mg_by_day { mg <= limit_kg * 1_000_000 }
 
   at = try mg_by_day.find_where(mg => mg > limit_kg * mg_per_kg)
