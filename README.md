@@ -115,6 +115,25 @@ A list has `items` and `next`, and takes `from` (the last `next`) and `limit`. A
 and `message`, and a 409 `blocked` also has `obstacles` and `breaches`. A write that's repeated with
 the same `Idempotency-Key` header is done once.
 
+### Room
+`POST /sites/:id/room` says how many of a batch's fish each pen could take. It's for everyone with a
+job, and saves nothing. It takes `batch`, `move_on`, `harvests` and `average_g?`, which defaults to
+an assessment's `batch_average_g`. Each harvest has `on` and a whole `percent`. The days have to
+differ, the percents have to add up to 100, and a proposal's other limits apply.
+
+```bash
+call $hanna POST /sites/north/room '{"batch": "'$batch'", "move_on": "'$(day 0)'",
+  "harvests": [{"on": "'$(day 480)'", "percent": 40}, {"on": "'$(day 540)'", "percent": 60}]}'
+```
+
+The reply has the `average_g` used, and `pens`, in order of id and without the batch's own. Each is
+judged alone, and has:
+- `pen` and `max_count`: the most that an ordinary proposal could have now with no breach and no
+  obstacle but `no_clearance`, or 0. Within the batch's own site, a larger count may pass too.
+- `harvests`: the plan for that count. The fish left after each harvest are rounded up, and a harvest
+  that gets none is dropped.
+- `limited_by`: the obstacles and kinds of breach that one more fish would meet, alphabetically.
+
 ## What's proved
 These are proved for every route. Most are also checked whenever a change is saved, but the
 projection of a revised plan isn't repeated.

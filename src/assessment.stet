@@ -56,7 +56,8 @@ pub fn assess(state: State, id: Str, transfer: Transfer, today: Date) -> Assessm
 
   age = today.day_number() - time.date(transfer.proposed_at).day_number()
   if transfer.is_emergency() and age > emergency_days { obstacles.push(:emergency_expired) }
-  if transfer.fish.average_g * 100 < batch_average_g(state, transfer) * min_percent_of_batch {
+  batch_g = batch_average_g(state, transfer.batch, transfer.move_on())
+  if transfer.fish.average_g * 100 < batch_g * min_percent_of_batch {
     obstacles.push(:weight_below_batch)
   }
 
@@ -69,11 +70,11 @@ pub fn assess(state: State, id: Str, transfer: Transfer, today: Date) -> Assessm
   Assessment { obstacles, breaches: breaches_of_transfer(state, id, transfer, today) }
 }
 
-// What a fish of the transfer's batch weighs on the day of the move, by its own site's tables.
-pub fn batch_average_g(state: State, transfer: Transfer) -> Int {
-  batch = state.batch(transfer.batch)
+// What a fish of the batch weighs on the day of the move, by its own site's tables.
+pub fn batch_average_g(state: State, batch_id: Str, move_on: Date) -> Int {
+  batch = state.batch(batch_id)
   tables = state.growth_tables.get(batch.site)
-  stay.known_grams_on(batch.fish, tables, transfer.move_on().day_number())
+  stay.known_grams_on(batch.fish, tables, move_on.day_number())
 }
 
 // Returns what the transfer's fish would break at their destination.

@@ -8,11 +8,11 @@ import ./stock { PositiveCount }
 import ./transfers { Cancellation, Departure, Stage }
 
 pub table Place | site: Str  | limit_kg: Int {
-  north1    | "north"    | 60
-  north2    | "north"    | 90
-  south1    | "south"    | 70
-  tank1     | "hatchery" | 50
-  tank2     | "hatchery" | 80
+  north1        | "north"    | 60
+  north2        | "north"    | 90
+  south1        | "south"    | 70
+  tank1         | "hatchery" | 50
+  tank2         | "hatchery" | 80
 }
 
 table site_limit_kg(site: Str) -> Int {
@@ -52,7 +52,14 @@ pub type Kind = batch | proposed | approved | half_sent | canceled
 
 // Fish of 100 g, which come on the day `from`, and are harvested `days` later. A batch is there
 // from day 0.
-pub data Group { kind: Kind, place: Place, is_older: Bool, hundreds: Hundreds, from: Days, days: Days }
+pub data Group {
+  kind: Kind,
+  place: Place,
+  is_older: Bool,
+  hundreds: Hundreds,
+  from: Days,
+  days: Days,
+}
 
 fn Group.weighed_day(self) -> Int {
   if @kind is :batch { 0 } else { @from }

@@ -16,6 +16,7 @@ import ./routes/batches
 import ./routes/discrepancies
 import ./routes/pens
 import ./routes/places
+import ./routes/planning
 import ./routes/proposals
 import ./routes/records
 import ./routes/shipping
@@ -26,6 +27,7 @@ fn add_routes(edit router: http.Router<Text>) {
   places.add_routes(edit router)
   pens.add_routes(edit router)
   batches.add_routes(edit router)
+  planning.add_routes(edit router)
   proposals.add_routes(edit router)
   approvals.add_routes(edit router)
   shipping.add_routes(edit router)

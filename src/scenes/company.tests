@@ -1,6 +1,7 @@
 // Helpers for the tests that run the real server on a simulated network, disk and clock. Each scene
 // begins on Monday 2027-03-01.
 import json
+import time { Date }
 import server/scenarios { Reply, TestClient, anonymous, as_user }
 import ../main
 
@@ -107,6 +108,39 @@ pub fn with_large_pens(scene: fn(Company)) {
 
     scene(farm)
   })
+}
+
+// The same again, with the site "sea", which Nils manages. It may hold 3,120 tonnes, in the pens a,
+// b and c, and its fjord "bay" has no empty period.
+pub fn with_three_pens(scene: fn(Company)) {
+  with_large_pens(farm => {
+    expect farm.admin.put("/fjords/bay", `{"empty_periods":[]}`).status() == 200
+    expect farm.admin.put("/sites/sea", `{"fjord":"bay","limit_kg":3120000}`).status() == 200
+    for pen in ["c", "a", "b"] {
+      expect farm.admin.put("/pens/{pen}", `{"site":"sea","limit_kg":780000}`).status() == 200
+    }
+
+    job = `{"job":"site_manager","sites":["north","sea"]}`
+    expect farm.admin.put("/staff/{farm.ids["nils"]}", job).status() == 200
+    no_feed = one_percent_tables.replace("[1]", "[0]")
+    expect farm.paul.put("/sites/sea/growth-tables", no_feed).status() == 204
+    scene(farm)
+  })
+}
+
+// Fish gain 1% a day, up to the most that they can be given as weighing.
+pub const one_percent_tables = steady_tables.replace("8000", "50000").replace("1.1", "1")
+
+// The date that many days into a scene.
+pub fn on_day(days: Int) -> Text {
+  "{Date { year: 2027, month: 3, day: 1 }.plus_days(days) else panic("it's near")}"
+}
+
+// Enters fish that are all to be harvested on that day, and returns their batch's id.
+pub fn stock_until(farm: Company, pen: Str, count: Int, average_g: Int, day: Int) -> Text {
+  fish = json.object().put("count", count).put("year_class", 2027).put("average_g", average_g)
+  planned = fish.put("harvests", [HarvestForm { on: on_day(day), count }])
+  farm.admin.post("/pens/{pen}/batches", planned.finish()).text_at("id")
 }
 
 // Puts fish with no plan in a pen, and returns their batch's id.

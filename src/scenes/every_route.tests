@@ -24,6 +24,8 @@ fn work_a_season(farm: Company) {
   _ = farm.hanna.post("{batch}/weighings", `{"average_g":101}`)
   _ = farm.paul.put("{batch}/harvests", `{"harvests":[{"on":"2027-03-20","count":100}]}`)
   _ = farm.hanna.post("{propose(farm.hanna, smolt)}/cancellation", `{"reason":"Storm"}`)
+  shares = `"move_on":"2027-03-01","harvests":[{"on":"2027-03-20","percent":100}]`
+  _ = farm.hanna.post("/sites/north/room", "\{\"batch\":\"{smolt.batch}\",{shares}}")
   _ = propose(farm.hanna, smolt)
   _ = approve(farm, smolt)
   _ = send(farm.hanna, approve(farm, smolt), 10)
