@@ -44,6 +44,11 @@ const min_percent_of_batch = 80
 // An emergency lasts for this many days after the one that it's proposed on.
 const emergency_days = 3
 
+pub fn has_expired(transfer: Transfer, today: Date) -> Bool {
+  age = today.day_number() - time.date(transfer.proposed_at).day_number()
+  transfer.is_emergency() and age > emergency_days
+}
+
 pub fn assess(state: State, id: Str, transfer: Transfer, today: Date) -> Assessment {
   var obstacles = List<Obstacle>()
   if not state.pen(transfer.from_pen).is_cleared_on(today) { obstacles.push(:no_clearance) }
@@ -54,8 +59,7 @@ pub fn assess(state: State, id: Str, transfer: Transfer, today: Date) -> Assessm
     obstacles.push(:source_not_damaged)
   }
 
-  age = today.day_number() - time.date(transfer.proposed_at).day_number()
-  if transfer.is_emergency() and age > emergency_days { obstacles.push(:emergency_expired) }
+  if has_expired(transfer, today) { obstacles.push(:emergency_expired) }
   batch_g = batch_average_g(state, transfer.batch, transfer.move_on())
   if transfer.fish.average_g * 100 < batch_g * min_percent_of_batch {
     obstacles.push(:weight_below_batch)

@@ -5,7 +5,7 @@ import ./farm { EmptyPeriod, Kilograms }
 import ./growth { GrowthTables }
 import ./stay { Stay }
 
-const mg_per_kg = 1_000_000
+pub const mg_per_kg = 1_000_000
 
 // `others` is all the other fish that are at the site, or have been promised a place there.
 pub data Destination {

@@ -1,0 +1,120 @@
+// Where a site's weight is heading, if its approved transfers go ahead.
+import format
+import json { Json }
+import time { Date, DayNumber }
+import ./assessment
+import ./farm { Kilograms, PlaceId }
+import ./growth { GrowthTables }
+import ./projection { mg_per_kg }
+import ./state { State }
+import ./stay { Biomass, Stay }
+import ./stock { Fish }
+import ./transfers { Transfer }
+
+pub data SiteDay { on: Date, site_kg: Int }
+pub data Over { on: Date, projected_kg: Int }
+
+// `peak_on` is the earliest day with the highest weight. Weights are rounded up only to be shown.
+pub data Summary { limit_kg: Kilograms, peak_kg: Int, peak_on: Date, first_over: Over? }
+pub Summary is Json { writes_null = true }
+
+pub data PenSummary { pen: PlaceId, summary: format.Flat<Summary> }
+
+pub data Outlook {
+  days: List<SiteDay>,
+  site: Summary,
+  pens: List<PenSummary>,
+  is_lower_bound: Bool,
+}
+
+pub Outlook is Json
+
+// Returns the outlook from today through the day `last`, with the pens in order of id.
+pub fn of_site(state: State, site: Str, today: Date, last: DayNumber) -> Outlook {
+  require today.day_number() <= last
+
+  (spans, first) = (spans_at(state, site, today, last), today.day_number())
+  tables = state.growth_tables.get(site) else growth.no_growth
+  at_site = weigh(spans, tables, first, last)
+  pens = state.pens.all_with_key(it => it.site, site).keys().map(pen => {
+    in_pen = weigh(spans.filter(span => span.stay.pen == pen), tables, first, last)
+    summary = summarize(in_pen.mg_by_day, first, state.pen(pen).limit_kg)
+    PenSummary { pen, summary: format.Flat(summary) }
+  })
+
+  lacks_tables = not state.growth_tables.has(site) and at_site.mg_by_day.any(mg => mg > 0)
+  Outlook {
+    days: List.filled_by(at_site.mg_by_day.size, at => SiteDay {
+      on: Date.from_day_number(first + at),
+      site_kg: at_site.mg_by_day[at].ceil_div(mg_per_kg),
+    }),
+    site: summarize(at_site.mg_by_day, first, state.site(site).limit_kg),
+    pens,
+    is_lower_bound: lacks_tables or at_site.is_outgrown,
+  }
+}
+
+fn summarize(mg_by_day: [Int], first: DayNumber, limit_kg: Kilograms) -> Summary {
+  peak = mg_by_day.find_max_by(mg => mg) else panic("an outlook has at least one day")
+  over = projection.overweight(mg_by_day, first, limit_kg)
+  Summary {
+    limit_kg,
+    peak_kg: mg_by_day[peak].ceil_div(mg_per_kg),
+    peak_on: Date.from_day_number(first + peak),
+    first_over: over.map(day => Over { on: day.on, projected_kg: day.projected_kg }),
+  }
+}
+
+// A stay that only counts through the day `through`. A batch's stay ends on the day before some of
+// its fish are to leave, and the rest then begin another.
+data Span { stay: Stay, through: Int }
+
+fn spans_at(state: State, site: Str, today: Date, last: DayNumber) -> List<Span> {
+  var spans = List<Span>()
+  for occupant, its_stay in assessment.stays_at(state, site, today) {
+    var rest = copy its_stay
+    match occupant {
+      :batch(id) => for leaving in moves_from(state, id, today) {
+        spans.push(Span { stay: rest, through: leaving.first_day - 1 })
+        count = max(rest.count_on(leaving.first_day) - leaving.fish.count, 0)
+        rest = Stay { ..rest, first_day: leaving.first_day, fish: Fish { ..rest.fish, count } }
+      }
+      :transfer(id) => {
+        transfer = state.transfers.get(id) else panic("no transfer is ever removed")
+        if transfer.stage is :approved and not is_going(transfer, today) { continue }
+      }
+    }
+
+    spans.push(Span { stay: rest, through: last })
+  }
+
+  spans
+}
+
+// The stays that a batch's fish are to leave for, earliest first.
+fn moves_from(state: State, batch: Str, today: Date) -> List<Stay> {
+  state.transfers
+    .all_with_key(it => it.approved_from, batch)
+    .values()
+    .filter(transfer => is_going(transfer, today))
+    .map(transfer => transfer.stay(today))
+    .sorted_by(its_stay => its_stay.first_day)
+}
+
+// An approved transfer is taken to go, unless it has `emergency_expired` or `harvest_date_passed`.
+fn is_going(transfer: Transfer, today: Date) -> Bool {
+  not assessment.has_expired(transfer, today) and transfer.stay(today).unplanned() == 0
+}
+
+// Returns what the spans weigh together on each day from `first` through `last`.
+fn weigh(spans: [Span], tables: GrowthTables, first: DayNumber, last: DayNumber) -> Biomass {
+  var totals = List.filled(last - first + 1, 0), is_outgrown = false
+  for span in spans {
+    if span.through < first { continue }
+    biomass = span.stay.biomass_by_day(tables, first, min(span.through, last))
+    for at, mg in biomass.mg_by_day { totals[at] += mg }
+    if biomass.is_outgrown { is_outgrown = true }
+  }
+
+  Biomass { mg_by_day: totals, is_outgrown }
+}
