@@ -99,6 +99,7 @@ Everyone with a job can read everything. A field with a `?` may be left out.
 |-|-|
 | `/staff`, `/fjords`, `/sites`, `/sites/:id/pens`, `/pens/:id/batches` | Lists |
 | `/sites/:id/growth-tables`, `/pens/:id`, `/batches/:id`, `/transfers/:id` | One of each |
+| `/sites/:id/outlook?days=` | Where the site's weight is heading (below) |
 | `/transfers?status=` | All, or those `proposed`, `approved`, `in_transit`, `discrepancy`, `completed` or `canceled` |
 | `/transfers/:id/assessment` | What stands in its way now, and its projection |
 | `/batches/:id/records`, `/transfers/:id/records` | Who recorded what, and when |
@@ -133,6 +134,18 @@ judged alone, and has:
 - `harvests`: the plan for that count. The fish left after each harvest are rounded up, and a harvest
   that gets none is dropped.
 - `limited_by`: the obstacles and kinds of breach that one more fish would meet, alphabetically.
+
+### Outlook
+`GET /sites/:id/outlook?days=` says where a site's weight is heading, for 1 to 1,831 days starting
+today, or 730 by default. Fish count as in an assessment, except that approved transfers are taken to
+go ahead: from the day of the move, or today if that has passed, their fish count at the destination
+and not in their batch. One with `emergency_expired` or `harvest_date_passed` is taken not to go.
+- `days` has each day's `on` and `site_kg`.
+- `site` is a summary, and `pens` has one for each `pen`, in order of id. A summary has `limit_kg`,
+  `peak_kg`, `peak_on` (the earliest such day) and `first_over`, which is null or has `on` and
+  `projected_kg`. Weights are compared exactly, and shown rounded up.
+- `is_lower_bound` is true if any fish there on those days have no tables or have outgrown them. They
+  then count at their last known weight.
 
 ## What's proved
 These are proved for every route. Most are also checked whenever a change is saved, but the

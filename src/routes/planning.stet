@@ -9,6 +9,7 @@ import ../assessment
 import ../capacity { Move, PenRoom }
 import ../farm { PlaceId }
 import ../growth { Grams }
+import ../outlook { Outlook }
 import ../shares { Shares }
 import ../state { database }
 import ./checks
@@ -17,6 +18,7 @@ pub fn add_routes(edit router: http.Router<Text>) {
   // At a full site these take longer than a busy server would otherwise allow.
   router.with(http.Options { slow: :finish }, group => {
     group.read("POST /sites/:id/room", show_room)
+    group.read("GET /sites/:id/outlook", show_outlook)
   })
 }
 
@@ -36,5 +38,18 @@ fn show_room(_: Reader, request: Request, id: PlaceId, wanted: RoomWanted) -> Ro
     average_g = error.check_field("average_g", weight, "is needed, as the batch's is over 50 kg")
     move = Move { batch, move_on, average_g, shares: harvests, today }
     RoomView { average_g, pens: capacity.room_at(state, id, move) }
+  })
+}
+
+// The most reaches the last day that a harvest can be planned for.
+type Days = Int where 1 <= it <= 1831
+
+data OutlookWanted is http.Query { days: Days = 730 }
+
+fn show_outlook(_: Reader, request: Request, id: PlaceId, wanted: OutlookWanted) -> Outlook {
+  today = time.date(Clock.now())
+  database.read(request, state => {
+    _ = error.found(state.sites.get(id))
+    outlook.of_site(state, id, today, today.day_number() + wanted.days - 1)
   })
 }
