@@ -50,6 +50,12 @@ pub fn has_expired(transfer: Transfer, today: Date) -> Bool {
 }
 
 pub fn assess(state: State, id: Str, transfer: Transfer, today: Date) -> Assessment {
+  obstacles = obstacles_to(state, id, transfer, today)
+  if transfer.stay(today).unplanned() > 0 { return Assessment { obstacles, breaches: [] } }
+  Assessment { obstacles, breaches: breaches_of_transfer(state, id, transfer, today) }
+}
+
+pub fn obstacles_to(state: State, id: Str, transfer: Transfer, today: Date) -> List<Obstacle> {
   var obstacles = List<Obstacle>()
   if not state.pen(transfer.from_pen).is_cleared_on(today) { obstacles.push(:no_clearance) }
   if transfer.count() > fish_left_for(state, id, transfer) { obstacles.push(:not_enough_fish) }
@@ -65,13 +71,8 @@ pub fn assess(state: State, id: Str, transfer: Transfer, today: Date) -> Assessm
     obstacles.push(:weight_below_batch)
   }
 
-  newcomers = transfer.stay(today)
-  if newcomers.unplanned() > 0 {
-    obstacles.push(:harvest_date_passed)
-    return Assessment { obstacles, breaches: [] }
-  }
-
-  Assessment { obstacles, breaches: breaches_of_transfer(state, id, transfer, today) }
+  if transfer.stay(today).unplanned() > 0 { obstacles.push(:harvest_date_passed) }
+  obstacles
 }
 
 // What a fish of the batch weighs on the day of the move, by its own site's tables.
@@ -104,7 +105,7 @@ pub fn breaches_of_transfer(
 
 // The fish in the transfer's batch that haven't been promised to another. An emergency comes before
 // any ordinary transfer.
-pub fn fish_left_for(state: State, id: Str, transfer: Transfer) -> Int {
+fn fish_left_for(state: State, id: Str, transfer: Transfer) -> Int {
   var left = Int(state.batch(transfer.batch).fish.count)
   for row in state.transfers.all_with_key(it => it.approved_from, transfer.batch) {
     other = row.value()

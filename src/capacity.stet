@@ -1,15 +1,14 @@
-// How many of a batch's fish each pen of a site could take. An assessment decides that, so that the
-// answer can't differ from a proposal's. But it projects the whole site each time, which is too
-// slow to search with, so it starts from an estimate.
+// How many of a batch's fish each pen of a site could take. Each count that's tried gets the same
+// checks as in an assessment, but the other fish at the site are only projected once.
 import json { Json }
 import time { Date, DayNumber }
 import ./assessment { Assessment }
-import ./farm { Kilograms, PlaceId }
+import ./farm { PlaceId }
 import ./growth { Grams, GrowthTables }
-import ./projection { Overweight }
+import ./projection { Weights }
 import ./shares { Shares }
 import ./state { State }
-import ./stay { Stay }
+import ./stay { Biomass, Stay }
 import ./stock { Count, Fish, HarvestPlan, PositiveCount, max_count }
 import ./transfers { Transfer }
 
@@ -30,13 +29,24 @@ pub fn room_at(state: State, site: Str, move: Move) -> List<PenRoom> {
     .all_with_key(it => it.site, site)
     .keys()
     .filter(pen => pen != state.batch(move.batch).pen)
-    .map(pen => room_in(state, pen, move, estimate(state, pen, move, neighbors)))
+    .map(pen => room_in(state, pen, move, neighbors))
 }
 
-fn room_in(state: State, pen: PlaceId, move: Move, estimated: Count) -> PenRoom {
-  // If the estimate is blocked, it's by something other than weight, which blocks one fish too.
-  likely = [estimated, estimated + 1, 1]
-  (count, next) = search(max_count, likely, count => blockers(state, pen, move, count))
+fn room_in(state: State, pen: PlaceId, move: Move, neighbors: Neighbors) -> PenRoom {
+  in_pen = neighbors.weigh(neighbors.rest.filter(other => other.pen == pen))
+
+  // Within a site, too few fish can fail as well, since those that stay behind may be heavier or
+  // stay longer. So the search starts from the most that the batch and the pen allow.
+  (most, _) = search(max_count, [], count => {
+    found = try blockers(state, pen, move, count, neighbors, in_pen)
+    names(found).first_where(name => name is "not_enough_fish" | "pen_limit")
+  })
+
+  (count, next) = search(
+    max_count,
+    [most + 1, most],
+    count => blockers(state, pen, move, count, neighbors, in_pen),
+  )
   limited_by = names(next else past_the_largest_batch(state, pen, move))
   PenRoom { pen, max_count: count, harvests: shares.plan(move.shares, count), limited_by }
 }
@@ -80,12 +90,23 @@ fn proposal(state: State, pen: PlaceId, move: Move, count: Count) -> Transfer {
   }
 }
 
-// Returns what would block the proposal once it had a clearance, if anything would.
-fn blockers(state: State, pen: PlaceId, move: Move, count: Count) -> Assessment? {
+// Returns what would block the proposal once it had a clearance, if anything would. `in_pen` is
+// what the neighbors in that pen weigh.
+fn blockers(
+  state: State,
+  pen: PlaceId,
+  move: Move,
+  count: Count,
+  neighbors: Neighbors,
+  in_pen: Biomass,
+) -> Assessment? {
   transfer = proposal(state, pen, move, count)
-  var found = assessment.assess(state, unsaved, transfer, move.today)
-  found.obstacles.retain(obstacle => obstacle is not :no_clearance)
-  found.against(transfer)
+  obstacles = assessment.obstacles_to(state, unsaved, transfer, move.today)
+    .filter(obstacle => obstacle is not :no_clearance)
+  newcomers = transfer.stay(move.today)
+  breaches = assessment.destination_of(state, unsaved, transfer, move.today)
+    .breaches_given(newcomers, neighbors.weights_with(newcomers, in_pen))
+  Assessment { obstacles, breaches }.against(transfer)
 }
 
 // One fish more than a batch can have doesn't fit in a proposal, so it's projected beside one. The
@@ -102,17 +123,17 @@ fn names(found: Assessment) -> List<Text> {
   (obstacles + found.breaches.map(breach => Text(breach.kind()))).sorted()
 }
 
-// ## The estimate, which goes only by the weight limits and the fish that the batch has left
+// ## The weights that are the same for every count
 
 // The other fish at the site from `first` through `last`, which are the days of the move's stay.
-// `source` is the batch, if it's at this site, and `site_mg` is what the `rest` weigh on each day.
+// `source` is the batch, if it's at this site, and `at_site` is what the `rest` weigh.
 data Neighbors {
   first: DayNumber,
   last: DayNumber,
   tables: GrowthTables,
   source: Stay?,
   rest: List<Stay>,
-  site_mg: List<Int>,
+  at_site: Biomass,
 }
 
 fn neighbors_at(state: State, site: Str, move: Move) -> Neighbors {
@@ -122,39 +143,21 @@ fn neighbors_at(state: State, site: Str, move: Move) -> Neighbors {
   var stays = assessment.stays_at(state, site, move.today)
   source = stays.swap_remove(:batch(move.batch))
   rest = stays.values()
-  site_mg = stay.total_by_day(rest, tables, first, last).mg_by_day
-  Neighbors { first, last, tables, source, rest, site_mg }
+  at_site = stay.total_by_day(rest, tables, first, last)
+  Neighbors { first, last, tables, source, rest, at_site }
 }
 
-fn estimate(state: State, pen_id: PlaceId, move: Move, neighbors: Neighbors) -> Count {
-  pen = state.pen(pen_id)
-  pen_mg = neighbors.weigh(neighbors.rest.filter(other => other.pen == pen_id))
-  left = max(assessment.fish_left_for(state, unsaved, proposal(state, pen_id, move, 1)), 0)
-  (for_pen, _) = search(left, [left], count => {
-    newcomers = proposal(state, pen_id, move, count).stay(move.today)
-    neighbors.overweight(pen_mg, [newcomers], pen.limit_kg)
-  })
-
-  // The most is tried first, since a site that's too heavy with the batch as it is may only come
-  // within its limit if enough of those fish move to an earlier harvest.
-  (for_site, _) = search(for_pen, [for_pen], count => {
-    var stays: List<Stay> = [proposal(state, pen_id, move, count).stay(move.today)]
-    if neighbors.source is some(source) {
-      stays.push(Stay { ..source, fish: Fish { ..source.fish, count: source.fish.count - count } })
-    }
-
-    neighbors.overweight(neighbors.site_mg, stays, state.site(pen.site).limit_kg)
-  })
-
-  for_site
+fn Neighbors.weigh(self, stays: [Stay]) -> Biomass {
+  stay.total_by_day(stays, @tables, @first, @last)
 }
 
-fn Neighbors.weigh(self, stays: [Stay]) -> List<Int> {
-  stay.total_by_day(stays, @tables, @first, @last).mg_by_day
-}
+fn Neighbors.weights_with(self, newcomers: Stay, in_pen: Biomass) -> Weights {
+  own = @weigh([newcomers])
+  var at_site = @at_site.plus(own)
+  if @source is some(source) {
+    count = max(source.fish.count - newcomers.fish.count, 0)
+    at_site = at_site.plus(@weigh([Stay { ..source, fish: Fish { ..source.fish, count } }]))
+  }
 
-// `rest_mg` is what's there on each day besides the stays.
-fn Neighbors.overweight(self, rest_mg: [Int], stays: [Stay], limit_kg: Kilograms) -> Overweight? {
-  added = @weigh(stays)
-  projection.overweight(List.filled_by(added.size, at => rest_mg[at] + added[at]), @first, limit_kg)
+  Weights { in_pen: in_pen.plus(own), at_site }
 }

@@ -1,6 +1,6 @@
 import json
 import ./assessment { Days, Group, Place, date, empty_farm }
-import ./farm { Damage, Pen, Site }
+import ./farm { Damage, Kilograms, Pen, Site }
 import ./shares { Percent, shares_of }
 import ./stay { fish }
 import ./stock { Batch }
@@ -81,12 +81,10 @@ test "the room is what trying every count finds" (
       expect count == 0 or problems(copy state, pen, move, count) == []
       expect limited_by != [] and limited_by == problems(copy state, pen, move, count + 1)
       expect harvests == shares.plan(move.shares, count)
-
-      // A wrong estimate would only show as a slow answer.
-      expect count == 0 or count == estimate(state, pen, move, neighbors_at(state, site, move))
       if site == source.place.site { continue }
       for more in count + 1..=state.batch("source").fish.count {
-        expect blockers(state, pen, move, more) is not none
+        found = assessment.assess(state, unsaved, proposal(state, pen, move, more), move.today)
+        expect found != Assessment { obstacles: [:no_clearance], breaches: [] }
       }
     }
   }

@@ -3,7 +3,7 @@ import json { Json }
 import time { Date, DayNumber }
 import ./farm { EmptyPeriod, Kilograms }
 import ./growth { GrowthTables }
-import ./stay { Stay }
+import ./stay { Biomass, Stay }
 
 pub const mg_per_kg = 1_000_000
 
@@ -92,7 +92,26 @@ pub fn Destination.breaches(self, newcomers: Stay) -> List<Breach> {
     }
   }
 
-  var found = @weight_breaches(newcomers)
+  @breaches_given(newcomers, @weights(newcomers))
+}
+
+// What the pen and the site would hold on each day of the newcomers' stay.
+pub data Weights { in_pen: Biomass, at_site: Biomass }
+
+// An emergency goes ahead whatever is found. So even where growth can't be projected, the limits
+// are checked against the least that the fish can weigh.
+pub fn Destination.weights(self, newcomers: Stay) -> Weights {
+  tables = @tables else growth.no_growth
+  (first, last) = (newcomers.first_day, newcomers.last_day())
+  Weights {
+    in_pen: stay.total_by_day(@pen_with(newcomers), tables, first, last),
+    at_site: stay.total_by_day(@site_with(newcomers), tables, first, last),
+  }
+}
+
+// The same as `breaches`, for a caller who has a quicker way to work out the `weights`.
+pub fn Destination.breaches_given(self, newcomers: Stay, weights: Weights) -> List<Breach> {
+  var found = @weight_breaches(newcomers, weights)
   if @empty_periods.first_where(period => overlaps(newcomers, period)) is some(period) {
     found.push(:empty_period(period))
   }
@@ -104,18 +123,12 @@ pub fn Destination.breaches(self, newcomers: Stay) -> List<Breach> {
   found
 }
 
-fn Destination.weight_breaches(self, newcomers: Stay) -> List<Breach> {
-  claim if result.is_empty() {
+fn Destination.weight_breaches(self, newcomers: Stay, weights: Weights) -> List<Breach> {
+  claim if result.is_empty() and weights == @weights(newcomers) {
     every day in newcomers.first_day..=newcomers.last_day() { @is_light_enough(newcomers, day) }
   }
 
-  // An emergency goes ahead whatever is found. So even where growth can't be projected, the limits
-  // are checked against the least that the fish can weigh.
-  tables = @tables else growth.no_growth
-  (first, last) = (newcomers.first_day, newcomers.last_day())
-  in_pen = stay.total_by_day(@pen_with(newcomers), tables, first, last)
-  at_site = stay.total_by_day(@site_with(newcomers), tables, first, last)
-
+  (in_pen, at_site, first) = (weights.in_pen, weights.at_site, newcomers.first_day)
   var found = List<Breach>()
   if overweight(in_pen.mg_by_day, first, @pen_limit_kg) is some(over) {
     found.push(:pen_limit(over))

@@ -146,6 +146,13 @@ pub spec fn Stay.biomass_on(self, tables: GrowthTables, day: DayNumber) -> Int {
 // had reached. So if `is_outgrown`, the weights are only the least that they can be.
 pub data Biomass { mg_by_day: List<Int>, is_outgrown: Bool }
 
+pub fn Biomass.plus(self, other: Biomass) -> Biomass {
+  require other.mg_by_day.size == @mg_by_day.size
+
+  mg_by_day = List.filled_by(@mg_by_day.size, at => @mg_by_day[at] + other.mg_by_day[at])
+  Biomass { mg_by_day, is_outgrown: @is_outgrown or other.is_outgrown }
+}
+
 // Returns the fish's total weight on each day from `first` through `last`.
 pub fn Stay.biomass_by_day(
   self,

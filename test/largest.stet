@@ -1,7 +1,8 @@
 // Takes the largest transfer that the quotas allow through the built server: a pen that's full of
 // batches, the largest growth tables, the most empty periods, and five years of harvests. On the
-// way, a repair cancels a whole site's worth of emergencies. Then it kills the server, and checks
-// that the result was on the disk.
+// way, a repair cancels a whole site's worth of emergencies, and a full site of 20 pens is asked
+// for its room and its outlook. Then it kills the server, and checks that the result was on the
+// disk.
 import exec
 import json { Json }
 import settings
@@ -28,12 +29,13 @@ fn start() -> exec.Child {
   server
 }
 
-// Fails unless the response is a success.
+// Fails unless the response is a success, and comes within ten seconds.
 fn call(client: web.Client, method: Str, path: Url, body: Str = "") -> json.Doc {
   began = Clock.monotonic()
   response = client.request(path, web.Request { method, body: :bytes("application/json", body) })
   took = Clock.monotonic() - began
   if took > 50ms { Console.print("{method} {Str(path)} took {took}") }
+  if took > 10s { panic("a request took over ten seconds") }
   json.parse(if response.body.is_empty() { "null".bytes } else { response.body })
 }
 
@@ -57,6 +59,7 @@ fn in_days(days: Int) -> Date {
 }
 
 data Harvest is Json { on: Date, count: Int }
+data Share is Json { on: Date, percent: Int }
 data Period is Json { first_day: Date, last_day: Date }
 data Row is Json { up_to_g: Int, feed_percent: List<F64>, feed_conversion: F64 }
 
@@ -77,6 +80,42 @@ fn largest_tables() -> Text {
 
 fn harvests(last_day: Int) -> List<Harvest> {
   List.filled_by(24, at => Harvest { on: in_days(last_day - at), count: 100 })
+}
+
+// The site's limit leaves room for only part of the batch `own`, and less still of `outside`, so
+// each pen's count has to be searched for.
+fn look_ahead(admin: web.Client, planner: web.Client, stocking: Str) {
+  _ = call(admin, "PUT", "/sites/wide", `{"fjord":"fjord","limit_kg":1000000000}`)
+  _ = call(planner, "PUT", "/sites/wide/growth-tables", largest_tables())
+  for pen in 0..20 {
+    _ = call(admin, "PUT", "/pens/wide-{pen}", `{"site":"wide","limit_kg":1000000000}`)
+  }
+
+  for at in 1..batches_per_site {
+    _ = call(admin, "POST", "/pens/wide-{at % 20}/batches", stocking)
+  }
+
+  most = `{"count":10000000,"year_class":2027,"average_g":100}`
+  own = call(admin, "POST", "/pens/wide-0/batches", most).at("id").text()
+  outside = call(admin, "POST", "/pens/spare/batches", most).at("id").text()
+
+  outlook = call(planner, "GET", "/sites/wide/outlook?days=1831")
+  if outlook.at("days").items().count() != 1831 { panic("the outlook is cut short") }
+  limit = json.object()
+    .put("fjord", "fjord")
+    .put("limit_kg", outlook.at("site").at("peak_kg").int() + 1_000_000)
+  _ = call(admin, "PUT", "/sites/wide", limit.finish())
+
+  shares = List.filled_by(24, at => {
+    Share { on: in_days(days_ahead - at), percent: if at == 0 { 77 } else { 1 } }
+  })
+
+  terms = json.object().put("move_on", in_days(0)).put("harvests", shares).put("average_g", 200)
+  for (batch, pens) in [(own, 19), (outside, 20)] {
+    room = call(planner, "POST", "/sites/wide/room", (copy terms).put("batch", batch).finish())
+    found = room.at("pens").items().filter(pen => 0 < pen.at("max_count").int() < 10_000_000)
+    if found.size != pens { panic("a pen has no room, or room for every fish") }
+  }
 }
 
 fn main() {
@@ -130,6 +169,7 @@ fn main() {
   later = json.object().put("harvests", harvests(days_ahead)).finish()
   _ = call(planner, "PUT", "/batches/{batch}/harvests", later)
   _ = call(planner, "GET", "/fjords/fjord/conflicts")
+  look_ahead(admin, planner, stocking)
 
   _ = exec.stop(server, :kill, 0s)
   server = start()
