@@ -29,9 +29,57 @@ pub data Outlook {
 
 pub Outlook is Json
 
+// Whether `over` is the first day on which the spans weigh more than the limit, and is none only if
+// there's no such day.
+spec fn is_first_over(
+  over: Over?,
+  spans: [Span],
+  tables: GrowthTables,
+  first: DayNumber,
+  last: DayNumber,
+  limit_kg: Int,
+) -> Bool {
+  until = if over is some(found) { Int(found.on.day_number()) } else { last + 1 }
+  (every day in first..until { mg_on(spans, tables, day) <= limit_kg * 1_000_000 })
+    and (over is none
+      or (first <= until <= last and mg_on(spans, tables, until) > limit_kg * 1_000_000))
+}
+
 // Returns the outlook from today through the day `last`, with the pens in order of id.
 pub fn of_site(state: State, site: Str, today: Date, last: DayNumber) -> Outlook {
   require today.day_number() <= last
+  spec all = spans_at(state, site, today, last)
+  spec its_tables = state.growth_tables.row(site) else growth.no_growth
+  claim is_first_over(
+    result.site.first_over,
+    all,
+    its_tables,
+    today.day_number(),
+    last,
+    state.site(site).limit_kg,
+  )
+  claim every shown in result.pens {
+    in_pen = all.filter(span => span.stay.pen == shown.pen)
+    limit_kg = state.pen(shown.pen).limit_kg
+    is_first_over(
+      shown.summary.value.first_over,
+      in_pen,
+      its_tables,
+      today.day_number(),
+      last,
+      limit_kg,
+    )
+  }
+
+  // No pen is overlooked, and no day is shown over the site's limit without a warning by then.
+  claim every id: Text {
+    if state.pens.row(id)?.site == site { result.pens.any(shown => shown.pen == id) }
+  }
+
+  claim every day in result.days {
+    day.site_kg <= result.site.limit_kg
+      or (result.site.first_over is some(over) and over.on <= day.on)
+  }
 
   (spans, first) = (spans_at(state, site, today, last), today.day_number())
   tables = state.growth_tables.get(site) else growth.no_growth
@@ -106,8 +154,16 @@ fn is_going(transfer: Transfer, today: Date) -> Bool {
   not assessment.has_expired(transfer, today) and transfer.stay(today).unplanned() == 0
 }
 
+spec fn mg_on(spans: [Span], tables: GrowthTables, day: DayNumber) -> Int {
+  spans.sum(span => if day <= span.through { span.stay.known_biomass_on(tables, day) } else { 0 })
+}
+
 // Returns what the spans weigh together on each day from `first` through `last`.
 fn weigh(spans: [Span], tables: GrowthTables, first: DayNumber, last: DayNumber) -> Biomass {
+  require first <= last
+  claim result.mg_by_day.size == last - first + 1
+  claim every day in first..=last { result.mg_by_day[day - first] == mg_on(spans, tables, day) }
+
   var totals = List.filled(last - first + 1, 0), is_outgrown = false
   for span in spans {
     if span.through < first { continue }

@@ -90,6 +90,14 @@ pub spec fn weight_on(fish: Fish, tables: GrowthTables, day: DayNumber) -> Milli
   tables.grow(try weight_on(fish, tables, day - 1), day - 1)
 }
 
+// The same, but fish that have outgrown the tables keep the last weight that's known.
+spec fn known_weight_on(fish: Fish, tables: GrowthTables, day: DayNumber) -> Milligrams {
+  decreases max(day - fish.weighed_on.day_number(), 0)
+
+  if day <= fish.weighed_on.day_number() { return fish.average_g * 1000 }
+  weight_on(fish, tables, day) else known_weight_on(fish, tables, day - 1)
+}
+
 // Returns what one of the fish weighs on a day, in grams and rounded up. If their growth can't be
 // projected that far, it's the last weight that's known.
 pub fn known_grams_on(fish: Fish, tables: GrowthTables?, day: DayNumber) -> Int {
@@ -133,13 +141,32 @@ proof fn stays_outgrown(fish: Fish, tables: GrowthTables, first: DayNumber, last
   if first < last { stays_outgrown(fish, tables, first, last - 1) }
 }
 
+proof fn keeps_known_weight(fish: Fish, tables: GrowthTables, first: DayNumber, last: DayNumber) {
+  require first < last, fish.weighed_on.day_number() <= first
+  require weight_on(fish, tables, first + 1) is none
+  claim weight_on(fish, tables, last) is none
+  claim known_weight_on(fish, tables, last) == known_weight_on(fish, tables, first)
+  decreases last - first
+
+  if first + 1 < last { keeps_known_weight(fish, tables, first, last - 1) }
+}
+
 pub spec fn Stay.is_projected_on(self, tables: GrowthTables, day: DayNumber) -> Bool {
   @count_on(day) == 0 or weight_on(@fish, tables, day) is not none
+}
+
+pub spec fn Stay.outgrows(self, tables: GrowthTables, first: DayNumber, last: Int) -> Bool {
+  any day: DayNumber { first <= day <= last and not @is_projected_on(tables, day) }
 }
 
 // What all of the fish weigh on a day, in milligrams.
 pub spec fn Stay.biomass_on(self, tables: GrowthTables, day: DayNumber) -> Int {
   @count_on(day) * (weight_on(@fish, tables, day) else 0)
+}
+
+// The same, at their last known weight.
+pub spec fn Stay.known_biomass_on(self, tables: GrowthTables, day: DayNumber) -> Int {
+  @count_on(day) * known_weight_on(@fish, tables, day)
 }
 
 // Fish that outgrow the tables while they're still in their pen are held at the weight that they
@@ -168,6 +195,12 @@ pub fn Stay.biomass_by_day(
     }
   }
 
+  claim every day in first..=last {
+    result.mg_by_day[day - first] == @known_biomass_on(tables, day)
+  }
+
+  claim result.is_outgrown == @outgrows(tables, first, last)
+
   var biomass = List<Int>(), is_outgrown = false
   var weight: Milligrams = @fish.average_g * 1000
   var grown_to = @fish.weighed_on.day_number()
@@ -182,6 +215,10 @@ pub fn Stay.biomass_by_day(
       @is_projected_on(tables, done) and biomass[done - first] == @biomass_on(tables, done)
     }
 
+    invariant every done in first..day { biomass[done - first] == @known_biomass_on(tables, done) }
+    invariant is_outgrown == @outgrows(tables, first, day - 1)
+    invariant weight_on(@fish, tables, grown_to) == weight
+
     if day > counted_through {
       count = @count_on(day)
       counted_through = @same_count_through(day)
@@ -191,6 +228,7 @@ pub fn Stay.biomass_by_day(
       invariant weight_on(@fish, tables, grown_to) == weight
 
       weight = tables.grow(weight, grown_to) else {
+        proof keeps_known_weight(@fish, tables, grown_to, day)
         is_outgrown = true
         break
       }
@@ -219,6 +257,12 @@ pub fn total_by_day(
         and every stay in stays { stay.is_projected_on(tables, day) }
     }
   }
+
+  claim every day in first..=last {
+    result.mg_by_day[day - first] == stays.sum(stay => stay.known_biomass_on(tables, day))
+  }
+
+  claim result.is_outgrown == stays.any(stay => stay.outgrows(tables, first, last))
 
   var totals = List.filled(last - first + 1, 0), is_outgrown = false
   for next in stays {
