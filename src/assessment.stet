@@ -106,6 +106,8 @@ pub fn breaches_of_transfer(
 // The fish in the transfer's batch that haven't been promised to another. An emergency comes before
 // any ordinary transfer.
 fn fish_left_for(state: State, id: Str, transfer: Transfer) -> Int {
+  claim result <= state.batch(transfer.batch).fish.count
+
   var left = Int(state.batch(transfer.batch).fish.count)
   for row in state.transfers.all_with_key(it => it.approved_from, transfer.batch) {
     other = row.value()
@@ -171,6 +173,10 @@ pub fn stays_at(state: State, site: Str, today: Date) -> Map<Occupant, Stay> {
     }
   }
 
+  claim every id: Text {
+    if result.has(:transfer(id)) { state.transfers.has(id) }
+  }
+
   var stays = Map<Occupant, Stay>()
   for row in state.batches.all_with_key(it => it.at_site, site) {
     stays[:batch(row.key())] = Stay.of_batch(row.value(), today)
@@ -187,9 +193,28 @@ pub fn destination_of(state: State, id: Str, transfer: Transfer, today: Date) ->
   destination(state, transfer.to_pen, others_for(state, id, transfer, today).values())
 }
 
+pub spec fn listed(stay: Stay?) -> [Stay] {
+  if stay is some(one) { [one] } else { [] }
+}
+
+spec fn less(source: Stay?, count: stock.Count) -> Stay? {
+  stay = try source
+  Stay { ..stay, fish: stock.Fish { ..stay.fish, count: max(stay.fish.count - count, 0) } }
+}
+
 fn others_for(state: State, id: Str, transfer: Transfer, today: Date) -> Map<Occupant, Stay> {
   claim if state.is_valid() {
     room.has_all_others(state, Newcomers.of_transfer(id, transfer, today), result)
+  }
+
+  // Before it's saved, they're the stays at the site, with its fish taken out of their batch.
+  spec stays = stays_at(state, state.pen(transfer.to_pen).site, today)
+  spec batch = stays.get(:batch(transfer.batch))
+  claim if not state.transfers.has(id) {
+    every x: Stay {
+      result.values().count_of(x) + listed(batch).count_of(x)
+        == stays.values().count_of(x) + listed(less(batch, transfer.count())).count_of(x)
+    }
   }
 
   var others = stays_at(state, state.pen(transfer.to_pen).site, today)

@@ -1,11 +1,14 @@
 // How many of a batch's fish each pen of a site could take. Each count that's tried gets the same
 // checks as in an assessment, but the other fish at the site are only projected once.
+part proofs/capacity
+
 import json { Json }
 import time { Date, DayNumber }
 import ./assessment { Assessment }
 import ./farm { PlaceId }
 import ./growth { Grams, GrowthTables }
 import ./projection { Weights }
+import ./room { Newcomers }
 import ./shares { Shares }
 import ./state { State }
 import ./stay { Biomass, Stay }
@@ -22,17 +25,71 @@ pub PenRoom is Json
 // No stored transfer has this id.
 const unsaved = ""
 
+spec fn Move.is_askable(self, state: State) -> Bool {
+  not state.transfers.has(unsaved)
+    and @today <= @move_on
+    and every share in @shares { @move_on <= share.on }
+}
+
+// Whether an assessment of the proposal finds nothing but a missing clearance.
+fn would_pass(state: State, pen: PlaceId, move: Move, count: Count) -> Bool {
+  found = assessment.assess(state, unsaved, proposal(state, pen, move, count), move.today)
+  found.breaches.is_empty() and found.obstacles.all(obstacle => obstacle is :no_clearance)
+}
+
+spec fn is_judged(state: State, pen: PlaceId, move: Move, count: Count, passes: Bool) -> Bool {
+  opaque
+  if would_pass(state, pen, move, count) returns answer { answer == passes }
+}
+
+// Rule 9 of NOTES.md. No proposal can have one fish more than the largest batch.
+spec fn is_just_right(state: State, move: Move, shown: PenRoom) -> Bool {
+  opaque
+  count = shown.max_count
+  (count == 0 or is_judged(state, shown.pen, move, count, passes: true))
+    and (count == max_count or is_judged(state, shown.pen, move, count + 1, passes: false))
+}
+
+// Room is never shown for fish that don't exist, in a damaged pen, or against rules 1 and 2.
+pub proof fn what_passes_is_safe(state: State, pen: PlaceId, move: Move, count: PositiveCount) {
+  claim if state.is_valid() and would_pass(state, pen, move, count) returns true {
+    count <= state.batch(move.batch).fish.count
+      and state.pen(pen).damage is none
+      and room.has_room(
+        state,
+        Newcomers.of_transfer(unsaved, proposal(state, pen, move, count), move.today),
+      )
+  }
+}
+
 // Returns the room in each of the site's pens but the batch's own, in order of id.
 pub fn room_at(state: State, site: Str, move: Move) -> List<PenRoom> {
+  claim if move.is_askable(state) {
+    every shown in result { is_just_right(state, move, shown) }
+  }
+
+  claim every shown in result { shown.harvests == shares.plan(move.shares, shown.max_count) }
+
   neighbors = neighbors_at(state, site, move)
-  state.pens
-    .all_with_key(it => it.site, site)
-    .keys()
-    .filter(pen => pen != state.batch(move.batch).pen)
-    .map(pen => room_in(state, pen, move, neighbors))
+  var rooms = List<PenRoom>()
+  for row in state.pens.all_with_key(it => it.site, site) {
+    invariant if move.is_askable(state) {
+      every shown in rooms { is_just_right(state, move, shown) }
+    }
+
+    pen = row.key()
+    prove state.pens.row(pen)?.site == site
+    if pen != state.batch(move.batch).pen { rooms.push(room_in(state, pen, move, neighbors)) }
+  }
+
+  rooms
 }
 
 fn room_in(state: State, pen: PlaceId, move: Move, neighbors: Neighbors) -> PenRoom {
+  spec is_prepared = move.is_askable(state) and neighbors.are_at(state, state.pen(pen).site, move)
+  claim result.pen == pen and result.harvests == shares.plan(move.shares, result.max_count)
+  claim if is_prepared { is_just_right(state, move, result) }
+
   in_pen = neighbors.weigh(neighbors.rest.filter(other => other.pen == pen))
 
   // Within a site, too few fish can fail as well, since those that stay behind may be heavier or
@@ -42,18 +99,30 @@ fn room_in(state: State, pen: PlaceId, move: Move, neighbors: Neighbors) -> PenR
     names(found).first_where(name => name is "not_enough_fish" | "pen_limit")
   })
 
-  (count, next) = search(
-    max_count,
-    [most + 1, most],
-    count => blockers(state, pen, move, count, neighbors, in_pen),
-  )
+  spec var passed = 0, failed = max_count + 1
+  (count, next) = search(max_count, [most + 1, most], count => {
+    invariant 0 <= passed < failed <= max_count + 1
+    invariant if is_prepared {
+      passed == 0 or is_judged(state, pen, move, passed, passes: true)
+    }
+
+    invariant if is_prepared {
+      failed > max_count or is_judged(state, pen, move, failed, passes: false)
+    }
+
+    found = blockers(state, pen, move, count, neighbors, in_pen)
+    spec passed = if found is none { count } else { passed }
+    spec failed = if found is none { failed } else { count }
+    found
+  })
+
   limited_by = names(next else past_the_largest_batch(state, pen, move))
   PenRoom { pen, max_count: count, harvests: shares.plan(move.shares, count), limited_by }
 }
 
 // Returns a count up to `most` that's 0 or has no fault, and the fault of one more, unless that's
 // over `most`. It tries the `likely` counts first, and then halves the range.
-fn search<T>(most: Count, likely: [Int], fault: pure fn(PositiveCount) -> T?) -> (Count, T?) {
+fn search<T>(most: Count, likely: [Int], fault: fn(PositiveCount) -> T?) -> (Count, T?) {
   var good = 0, bad = most + 1, found: T? = none
   while good + 1 < bad {
     count = likely.first_where(count => good < count < bad) else (good + bad) / 2
@@ -96,17 +165,56 @@ fn blockers(
   state: State,
   pen: PlaceId,
   move: Move,
-  count: Count,
+  count: PositiveCount,
   neighbors: Neighbors,
   in_pen: Biomass,
 ) -> Assessment? {
+  spec is_prepared = move.is_askable(state)
+    and neighbors.are_at(state, state.pen(pen).site, move)
+    and neighbors.is_total(in_pen, neighbors.rest.filter(other => other.pen == pen))
+  claim if is_prepared { is_judged(state, pen, move, count, passes: result is none) }
+
   transfer = proposal(state, pen, move, count)
   obstacles = assessment.obstacles_to(state, unsaved, transfer, move.today)
-    .filter(obstacle => obstacle is not :no_clearance)
   newcomers = transfer.stay(move.today)
-  breaches = assessment.destination_of(state, unsaved, transfer, move.today)
-    .breaches_given(newcomers, neighbors.weights_with(newcomers, in_pen))
-  Assessment { obstacles, breaches }.against(transfer)
+  site = assessment.destination_of(state, unsaved, transfer, move.today)
+  spec behind = neighbors.left_behind(count)
+  weights = neighbors.weights_with(neighbors.left_behind(count) + [newcomers], pen, in_pen)
+  prove if is_prepared { newcomers.unplanned() == 0 }
+  prove if is_prepared { newcomers.first_day == neighbors.first }
+  prove if is_prepared { newcomers.last_day() == neighbors.last }
+  prove if is_prepared { (site.tables else growth.no_growth) == neighbors.tables }
+  prove if is_prepared { is_permutation(site.others, neighbors.rest + behind) }
+  proof if is_prepared and site.weights(newcomers) returns whole {
+    weights_agree(
+      neighbors,
+      pen,
+      whole,
+      site.others + [newcomers],
+      weights,
+      neighbors.rest + (behind + [newcomers]),
+    )
+  }
+
+  breaches = site.breaches_given(newcomers, weights)
+  prove if is_prepared and assessment.assess(state, unsaved, transfer, move.today) returns found {
+    found.obstacles == obstacles
+  }
+
+  prove if is_prepared and site.breaches(newcomers) returns found { found == breaches }
+  prove if is_prepared
+      and assessment.breaches_of_transfer(state, unsaved, transfer, move.today) returns found {
+    found == breaches
+  }
+
+  prove if is_prepared and assessment.assess(state, unsaved, transfer, move.today) returns found {
+    found.breaches == breaches
+  }
+
+  Assessment {
+    obstacles: obstacles.filter(obstacle => obstacle is not :no_clearance),
+    breaches,
+  }.against(transfer)
 }
 
 // One fish more than a batch can have doesn't fit in a proposal, so it's projected beside one. The
@@ -137,6 +245,8 @@ data Neighbors {
 }
 
 fn neighbors_at(state: State, site: Str, move: Move) -> Neighbors {
+  claim result.are_at(state, site, move)
+
   days = move.shares.map(share => share.on.day_number())
   (first, last) = (move.move_on.day_number(), days.max() else panic("shares add up to 100"))
   tables = state.growth_tables.get(site) else growth.no_growth
@@ -151,13 +261,21 @@ fn Neighbors.weigh(self, stays: [Stay]) -> Biomass {
   stay.total_by_day(stays, @tables, @first, @last)
 }
 
-fn Neighbors.weights_with(self, newcomers: Stay, in_pen: Biomass) -> Weights {
-  own = @weigh([newcomers])
-  var at_site = @at_site.plus(own)
-  if @source is some(source) {
-    count = max(source.fish.count - newcomers.fish.count, 0)
-    at_site = at_site.plus(@weigh([Stay { ..source, fish: Fish { ..source.fish, count } }]))
+// `in_pen` is what the `rest` that are in that pen weigh.
+fn Neighbors.weights_with(self, more: [Stay], pen: PlaceId, in_pen: Biomass) -> Weights {
+  claim if @is_total(@at_site, @rest)
+      and @is_total(in_pen, @rest.filter(other => other.pen == pen)) {
+    @are_weights(result, @rest + more, pen)
   }
 
-  Weights { in_pen: in_pen.plus(own), at_site }
+  Weights {
+    in_pen: in_pen.plus(@weigh(more.filter(other => other.pen == pen))),
+    at_site: @at_site.plus(@weigh(more)),
+  }
+}
+
+// The batch's fish that would stay behind, if it's at this site.
+fn Neighbors.left_behind(self, moved: Count) -> List<Stay> {
+  source = @source else return []
+  [Stay { ..source, fish: Fish { ..source.fish, count: max(source.fish.count - moved, 0) } }]
 }

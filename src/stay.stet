@@ -56,6 +56,7 @@ pub fn Stay.count_on(self, day: DayNumber) -> Count {
 // The day of the last harvest.
 pub fn Stay.last_day(self) -> DayNumber {
   claim result >= @first_day
+  claim result == @first_day or @fish.harvests.any(harvest => harvest.on.day_number() == result)
   claim every harvest in @fish.harvests { harvest.on.day_number() <= result }
 
   var last = @first_day
@@ -173,6 +174,21 @@ pub spec fn Stay.known_biomass_on(self, tables: GrowthTables, day: DayNumber) ->
 // had reached. So if `is_outgrown`, the weights are only the least that they can be.
 pub data Biomass { mg_by_day: List<Int>, is_outgrown: Bool }
 
+// Whether this is what the stays weigh together on each day from `first` through `last`.
+pub spec fn Biomass.is_of(
+  self,
+  stays: [Stay],
+  tables: GrowthTables,
+  first: DayNumber,
+  last: DayNumber,
+) -> Bool {
+  @mg_by_day.size == last - first + 1
+    and @is_outgrown == stays.any(stay => stay.outgrows(tables, first, last))
+    and every day in first..=last {
+      @mg_by_day[day - first] == stays.sum(stay => stay.known_biomass_on(tables, day))
+    }
+}
+
 pub fn Biomass.plus(self, other: Biomass) -> Biomass {
   require other.mg_by_day.size == @mg_by_day.size
 
@@ -258,11 +274,7 @@ pub fn total_by_day(
     }
   }
 
-  claim every day in first..=last {
-    result.mg_by_day[day - first] == stays.sum(stay => stay.known_biomass_on(tables, day))
-  }
-
-  claim result.is_outgrown == stays.any(stay => stay.outgrows(tables, first, last))
+  claim result.is_of(stays, tables, first, last)
 
   var totals = List.filled(last - first + 1, 0), is_outgrown = false
   for next in stays {

@@ -119,10 +119,9 @@ fn take_from_source(
 ) {
   fish = state.batch(batch_id).fish
   taken = if count < 0 { min(count + found, 0) } else { min(count, fish.count) }
-  if count > taken {
-    state.add_record(edit tx, batch_id, :found, count - taken, fish.average_g)
-  } else if count < taken {
-    state.add_record(edit tx, batch_id, :found_in_error, taken - count, fish.average_g)
+  if count != taken {
+    kind: RecordKind = if count > taken { :found } else { :found_in_error }
+    state.add_record(edit tx, batch_id, kind, (count - taken).abs(), fish.average_g)
   }
 
   found += count - taken

@@ -1,0 +1,66 @@
+// Why the weights that are kept from one count to the next are those that an assessment works out.
+part of capacity
+
+// Whether these are the other fish at the site, over the days of the move's stay.
+spec fn Neighbors.are_at(self, state: State, site: Text, move: Move) -> Bool {
+  stays = assessment.stays_at(state, site, move.today)
+  @first == move.move_on.day_number()
+    and (any share in move.shares { share.on.day_number() == @last })
+    and (every share in move.shares { share.on.day_number() <= @last })
+    and @tables == (state.growth_tables.row(site) else growth.no_growth)
+    and @source == stays.get(:batch(move.batch))
+    and is_permutation(stays.values(), @rest + assessment.listed(@source))
+    and @at_site.is_of(@rest, @tables, @first, @last)
+}
+
+spec fn Neighbors.is_total(self, total: Biomass, stays: [Stay]) -> Bool {
+  total.is_of(stays, @tables, @first, @last)
+}
+
+spec fn Neighbors.are_weights(self, weights: Weights, stays: [Stay], pen: Text) -> Bool {
+  @is_total(weights.at_site, stays)
+    and @is_total(weights.in_pen, stays.filter(stay => stay.pen == pen))
+}
+
+proof fn order_is_ignored(
+  neighbors: Neighbors,
+  a: Biomass,
+  a_stays: [Stay],
+  b: Biomass,
+  b_stays: [Stay],
+) {
+  require neighbors.is_total(a, a_stays),
+    neighbors.is_total(b, b_stays),
+    is_permutation(a_stays, b_stays)
+  claim a == b
+
+  Neighbors { first, last, tables, .. } = neighbors
+  permutation_has_same_items(a_stays, b_stays)
+  prove every day in first..=last { a.mg_by_day[day - first] == b.mg_by_day[day - first] } by {
+    permutation_sum(a_stays, b_stays, stay => stay.known_biomass_on(tables, day))
+  }
+}
+
+proof fn weights_agree(
+  neighbors: Neighbors,
+  pen: Text,
+  a: Weights,
+  a_stays: [Stay],
+  b: Weights,
+  b_stays: [Stay],
+) {
+  require neighbors.are_weights(a, a_stays, pen),
+    neighbors.are_weights(b, b_stays, pen),
+    is_permutation(a_stays, b_stays)
+  claim a == b
+
+  order_is_ignored(neighbors, a.at_site, a_stays, b.at_site, b_stays)
+  permutation_filter(a_stays, b_stays, stay => stay.pen == pen)
+  order_is_ignored(
+    neighbors,
+    a.in_pen,
+    a_stays.filter(stay => stay.pen == pen),
+    b.in_pen,
+    b_stays.filter(stay => stay.pen == pen),
+  )
+}
