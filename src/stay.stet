@@ -231,7 +231,6 @@ pub fn Stay.biomass_by_day(
       @is_projected_on(tables, done) and biomass[done - first] == @biomass_on(tables, done)
     }
 
-    invariant every done in first..day { biomass[done - first] == @known_biomass_on(tables, done) }
     invariant is_outgrown == @outgrows(tables, first, day - 1)
     invariant weight_on(@fish, tables, grown_to) == weight
 

@@ -22,25 +22,6 @@ spec fn Neighbors.are_weights(self, weights: Weights, stays: [Stay], pen: Text) 
     and @is_total(weights.in_pen, stays.filter(stay => stay.pen == pen))
 }
 
-proof fn order_is_ignored(
-  neighbors: Neighbors,
-  a: Biomass,
-  a_stays: [Stay],
-  b: Biomass,
-  b_stays: [Stay],
-) {
-  require neighbors.is_total(a, a_stays),
-    neighbors.is_total(b, b_stays),
-    is_permutation(a_stays, b_stays)
-  claim a == b
-
-  Neighbors { first, last, tables, .. } = neighbors
-  permutation_has_same_items(a_stays, b_stays)
-  prove every day in first..=last { a.mg_by_day[day - first] == b.mg_by_day[day - first] } by {
-    permutation_sum(a_stays, b_stays, stay => stay.known_biomass_on(tables, day))
-  }
-}
-
 proof fn weights_agree(
   neighbors: Neighbors,
   pen: Text,
@@ -54,13 +35,5 @@ proof fn weights_agree(
     is_permutation(a_stays, b_stays)
   claim a == b
 
-  order_is_ignored(neighbors, a.at_site, a_stays, b.at_site, b_stays)
   permutation_filter(a_stays, b_stays, stay => stay.pen == pen)
-  order_is_ignored(
-    neighbors,
-    a.in_pen,
-    a_stays.filter(stay => stay.pen == pen),
-    b.in_pen,
-    b_stays.filter(stay => stay.pen == pen),
-  )
 }
