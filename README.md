@@ -187,6 +187,8 @@ Counts
 - A transfer's fish sent equal those received, plus its losses and its discrepancy. So across the
   company too, the fish in pens, in transit and in open discrepancies change only by what's
   recorded.
+- A recount that lowers `sent` first takes back the fish that the transfer's recounts found, and the
+  source batch gains only the rest.
 - A new batch at sea comes from a transfer, unless the administrator enters it.
 - A clearance lapses when a batch in its pen gains fish or is added, and only a veterinarian gives
   one.
@@ -194,6 +196,16 @@ Counts
 Setting up
 - Only the administrator sets jobs, limits and empty periods, and only a planner the growth tables.
   No fjord, site or pen is moved or removed.
+
+Room and outlook save nothing, so these are proved of the functions that work out their answers.
+- Unless a pen's `max_count` is 0, an assessment of that count with the plan given finds nothing but
+  a missing clearance, and an assessment of one fish more finds something else. No proposal can have
+  more than 10 million, so at that count there's no "one more" to assess.
+- So room is never shown for more fish than the batch has, in a damaged pen, or where the fish would
+  break a weight limit or an empty period, or meet another year class.
+- An outlook lists every pen of the site. For each, and for the site, `first_over` is the first day
+  on which the fish that it counts are over the stored limit, and is null only if there's no such
+  day. That's so for a lower bound too. Which fish it counts on which days is only tested.
 
 The parts of a projection are proved exact. A day's gain is what the table gives for the fish's
 weight and the month's water, and a day's count is what the harvests before it leave.
@@ -206,11 +218,14 @@ weight and the month's water, and a day's count is what the harvests before it l
 - They're about what's saved. They don't say that it's what the caller sent, or what a reply shows.
 - A projection starts from the weight in the proposal, which may be 20% under the batch's. The
   batch's is only as good as its last weighing, or the proposal that it arrived by.
+- The proof about room is for an assessment of a proposal that isn't saved yet, with dates that a
+  proposal could have. That the route checks the dates, and that saving changes nothing, are tested.
 - If an earlier release saw a pen repaired and damaged anew, that looks like a changed note. An
   emergency from before the repair is then only stopped by its last day.
 - Three different people means three accounts. The administrator decides whose they are.
 - A projection holds for the day that it's made. A heavier sample, new tables, a new limit or empty
   period, extra fish, an emergency or a missed harvest can still put a pen over afterward.
+  An outlook shows that, but only to someone who asks for it.
 
 ## What's only tested
 - That a safe transfer or plan is accepted. A transfer's breaches are compared with a plain model of
@@ -221,5 +236,11 @@ weight and the month's water, and a day's count is what the harvests before it l
   proposals don't stop an emergency.
 - Which recounts are taken, and that each cause of loss then has the right total. Both are compared
   with a plain model, on generated cases.
+- That no larger count would pass at another site than the batch's, that a `max_count` of 0 is right,
+  and what `limited_by` names. They're compared with trying every count, on generated cases. How
+  percents are rounded is tested on generated cases too.
+- How an outlook moves approved fish, its peaks and `is_lower_bound`. They're compared with a model
+  that follows each fish.
+- That room and an outlook come within ten seconds, for 20 pens and 500 batches.
 - Which manager may do what, the figures in an assessment, and the list of conflicts.
 - Surviving crashes, full disks and races.

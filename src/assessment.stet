@@ -197,6 +197,7 @@ pub spec fn listed(stay: Stay?) -> [Stay] {
   if stay is some(one) { [one] } else { [] }
 }
 
+// The batch once that many of its fish have left.
 spec fn less(source: Stay?, count: stock.Count) -> Stay? {
   stay = try source
   Stay { ..stay, fish: stock.Fish { ..stay.fish, count: max(stay.fish.count - count, 0) } }

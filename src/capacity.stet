@@ -25,6 +25,9 @@ pub PenRoom is Json
 // No stored transfer has this id.
 const unsaved = ""
 
+// ## What the claims mean
+
+// The route checks these dates, and the store never gives out an empty id.
 spec fn Move.is_askable(self, state: State) -> Bool {
   not state.transfers.has(unsaved)
     and @today <= @move_on
@@ -37,6 +40,7 @@ fn would_pass(state: State, pen: PlaceId, move: Move, count: Count) -> Bool {
   found.breaches.is_empty() and found.obstacles.all(obstacle => obstacle is :no_clearance)
 }
 
+// Like any claim, this says nothing if the assessment would panic.
 spec fn is_judged(state: State, pen: PlaceId, move: Move, count: Count, passes: Bool) -> Bool {
   opaque
   if would_pass(state, pen, move, count) returns answer { answer == passes }
@@ -61,6 +65,8 @@ pub proof fn what_passes_is_safe(state: State, pen: PlaceId, move: Move, count: 
       )
   }
 }
+
+// ## The search
 
 // Returns the room in each of the site's pens but the batch's own, in order of id.
 pub fn room_at(state: State, site: Str, move: Move) -> List<PenRoom> {
@@ -99,6 +105,7 @@ fn room_in(state: State, pen: PlaceId, move: Move, neighbors: Neighbors) -> PenR
     names(found).first_where(name => name is "not_enough_fish" | "pen_limit")
   })
 
+  // `passed` and `failed` follow the two ends of the search, for the proof.
   spec var passed = 0, failed = max_count + 1
   (count, next) = search(max_count, [most + 1, most], count => {
     invariant 0 <= passed < failed <= max_count + 1
@@ -180,6 +187,8 @@ fn blockers(
   site = assessment.destination_of(state, unsaved, transfer, move.today)
   spec behind = neighbors.left_behind(count)
   weights = neighbors.weights_with(neighbors.left_behind(count) + [newcomers], pen, in_pen)
+
+  // An assessment projects the same fish over the same days, so it has the same weights.
   prove if is_prepared { newcomers.unplanned() == 0 }
   prove if is_prepared { newcomers.first_day == neighbors.first }
   prove if is_prepared { newcomers.last_day() == neighbors.last }
