@@ -1,10 +1,11 @@
 # Notes
 
 ## Open questions
-1. **In an outlook, which of a batch's harvests lose the fish that are approved to leave it?** Here
-   it's the earliest ones from the day of the move on, as it will be once they've left. So if 30,000
-   are to leave before two harvests of 50,000, the batch has 70,000 and then 50,000. Taking them off
-   every day's count would give 70,000 and then 20,000, and could hide a broken limit.
+1. **What should happen if an approved transfer's new days or weight would break rule 1, 2 or 8?**
+   The ticket has a postponed transfer keep its status, but those rules forbid such an approval, as
+   when the last harvest moves into an empty period. Here that postponement gets 409 `blocked`, and
+   the transfer stays approved as it was. It could instead go back to `proposed`, but would then
+   lose its room, and couldn't be signed.
 
 ## Rules that must always hold
 1. No ordinary transfer is approved if its fish would take the pen or the site over its weight limit
@@ -22,12 +23,15 @@
    its pen has been repaired, or after its last day.
 7. Fish arrive in the approved pen, with the approved year class, weight and harvest plan. Their
    harvest is only put off after a projection that passes rules 1 and 2, unless they're overdue and
-   are all to be harvested today.
+   are all to be harvested today. After a postponement, the weight and plan are the new ones.
 8. No ordinary transfer is approved or sent at less than 80% of its batch's weight.
 9. Unless the room shown for a pen is 0, proposing that count at once with the plan given is blocked
    by nothing but a missing clearance. One fish more is blocked, even with a clearance.
 10. If an outlook's projection takes a pen or the site over its limit, `first_over` gives the first
     such day.
+11. A postponement never changes which fish go, how many, to which pen, or the days between the move
+    and each harvest. An approved transfer is only postponed if it still meets rules 1, 2 and 8.
+12. Every postponement stays on its transfer, and none is edited or removed.
 
 ## Other rules
 People
@@ -50,8 +54,8 @@ Projections
 - Such fish still count toward the limits, at the last weight that's known. A breach's weight is
   then only the least that it can be.
 - A proposal's average weight is for the day of the move, and so is the batch's that it's compared
-  with. That's the day in the proposal, even if the fish leave later. A batch that would outgrow its
-  site's tables by then has the weight that it had reached.
+  with. That's the day in the proposal or its latest postponement, even if the fish leave later. A
+  batch that would outgrow its site's tables by then has the weight that it had reached.
 - Fish that die or leave are taken from a batch's earliest harvests. Fish that an arrival or a
   recount adds join the last harvest, unless the harvests from today on already cover them.
 - If a recount of the same transfer shows that such fish aren't there, they're taken back out of the
@@ -68,8 +72,12 @@ Projections
 
 Transfers
 - A proposal is saved even if it's blocked, and holds no room or fish. It can't be edited, only
-  canceled, which is possible until its fish leave.
+  postponed or canceled, which is possible until its fish leave.
 - Each signature, and the departure, is refused while the transfer is blocked.
+- Too few fish or a damaged destination doesn't stop a postponement. Any breach on the new days
+  stops an approved transfer's, even one that the old days had too.
+- A postponement's five years for harvests count from the day that it's asked for.
+- Postponing an emergency that has left or been canceled gets `wrong_status`, not `is_emergency`.
 - Until approval, a signature counts only while its signer has that job. A manager of both sites may
   propose a transfer and sign for receiving it.
 - Fish may leave on the day of the move or later, but no more of them than the harvests from today
@@ -96,6 +104,8 @@ Room and outlook
   site can take that. Otherwise a larger count than the one shown may pass too, even if that's 0.
 - If a batch would weigh over 50 kg a fish on the day of the move, which no proposal can say, asking
   for room without an `average_g` gets 400.
+- In an outlook, fish that are to leave a batch come out of its earliest harvests from the day of
+  the move on. So if 30,000 leave before two harvests of 50,000, it has 70,000 and then 50,000.
 - An outlook counts all of an approved transfer's fish at the destination, even if their batch no
   longer has that many. Whether it has expired or missed a harvest is judged as of today.
 
