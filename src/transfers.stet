@@ -3,6 +3,7 @@ import json { Json }
 import time { Date }
 import ./assessment { Assessment }
 import ./farm { Note, PlaceId }
+import ./growth { Grams }
 import ./staff { Job, Person }
 import ./stay { Stay }
 import ./stock { Count, Fish, PositiveCount }
@@ -41,6 +42,18 @@ pub fn Signatures.is_complete(self) -> Bool {
 pub data Cancellation { reason: Note, by: Text, at: Moment }
 pub Cancellation is Json
 
+// `from` and `to` are the days of the move, before and after.
+pub data Postponement {
+  from: Date,
+  to: Date,
+  from_average_g: Grams,
+  reason: Note,
+  by: Text,
+  at: Moment,
+}
+
+pub Postponement is Json
+
 // `waived` is what an emergency overrode when its fish left, which may be more than was signed for.
 pub data Departure { count: PositiveCount, by: Text, at: Moment, waived: Assessment? = none }
 pub Departure is Json
@@ -71,9 +84,9 @@ pub type Stage =
 pub type Status = proposed | approved | in_transit | discrepancy | completed | canceled
 pub Status is Json
 
-// `fish` is what was proposed. Its `weighed_on` is the day of the move, when the fish are to have
-// their average weight. `emergency` is the reason for taking the emergency path, and `waived` is
-// what that overrode when the transfer was approved.
+// `fish` is what was proposed, as last postponed. Its `weighed_on` is the day of the move, when the
+// fish are to have their average weight. `emergency` is the reason for taking the emergency path,
+// and `waived` is what that overrode when the transfer was approved.
 pub data Transfer {
   batch: Text,
   from_site: PlaceId,
@@ -87,9 +100,24 @@ pub data Transfer {
   waived: Assessment? = none,
   signatures: Signatures = Signatures {},
   stage: Stage = :proposed,
+  postponements: List<Postponement> = [],  // oldest first
 }
 
 pub fn Transfer.move_on(self) -> Date { @fish.weighed_on }
+
+pub fn Transfer.first_move_on(self) -> Date { @postponements.first()?.from else @move_on() }
+
+// Each harvest moves by as many days as the move does, so the fish have their full time at sea.
+pub fn Transfer.postpone(edit self, to: Date, average_g: Grams, reason: Note, by: Str, at: Moment) {
+  from = @move_on()
+  @postponements.push(Postponement { from, to, from_average_g: @fish.average_g, reason, by, at })
+  @fish.weighed_on = to
+  @fish.average_g = average_g
+  for edit harvest in @fish.harvests {
+    harvest.on = harvest.on.plus_days(time.days_between(from, to))
+      else panic("no harvest is near the year 9999")
+  }
+}
 
 pub fn Transfer.is_emergency(self) -> Bool { @emergency is not none }
 

@@ -4,7 +4,7 @@ import time { Date }
 import ../assessment { Assessment }
 import ../stock { Harvest }
 import ../tally { Tally }
-import ../transfers { Cancellation, Departure, Signatures, Status, Transfer }
+import ../transfers { Cancellation, Departure, Postponement, Signatures, Status, Transfer }
 
 pub data Arrival { batch: Text, by: Text, at: Moment }
 
@@ -24,6 +24,7 @@ pub data TransferView {
   emergency: Text?,
   waived: Assessment?,
   signatures: Signatures,
+  postponements: List<Postponement>,
   departure: Departure? = none,
   arrival: Arrival? = none,
   tally: Tally? = none,
@@ -49,6 +50,7 @@ pub fn view(id: Str, transfer: Transfer) -> TransferView {
     emergency: transfer.emergency,
     waived: transfer.waived,
     signatures: transfer.signatures,
+    postponements: transfer.postponements,
   }
 
   match transfer.stage {

@@ -13,6 +13,7 @@ test "the manager of the fish's site proposes a transfer" {
     transfer = farm.vera.get(propose(farm.hanna, proposal))
     expect transfer.text_at("status") == "proposed" and transfer.int_at("year_class") == 2027
     expect transfer.text_at("from_pen") == "hatchery-1" and transfer.text_at("to_pen") == "north-1"
+    expect transfer.json_at("postponements") == "[]"
   })
 }
 
