@@ -144,6 +144,7 @@ pub State is saved_state.Stored {
     rules_on_setting_up(before, after, edit tx)
     rules_on_stock(before, after, edit tx)
     rules_on_transfers(before, after, edit tx)
+    rules_on_postponing(before, after, edit tx)
     rules_on_books(before, after, edit tx)
     rules_on_projected_growth(before, after, edit tx)
 
@@ -267,11 +268,12 @@ fn rules_on_transfers(before: State, after: State, edit tx: Tx) {
   today = time.date(tx.now)
   is_safe = transfers.all_changes(before.transfers, (id, was, now) => {
     transfer = now else return true
-    if transfer.emergency is not none or not transfer_rules.is_going_ahead(was, transfer) {
+    if transfer.emergency is not none or not transfer_rules.takes_room(was, transfer) {
       return true
     }
 
-    transfer_rules.is_cleared(before, transfer, today)
+    needs_clearance = transfer_rules.is_going_ahead(was, transfer)
+    (not needs_clearance or transfer_rules.is_cleared(before, transfer, today))
       and transfer_rules.fits(before, id, transfer, today)
   })
 
@@ -281,7 +283,7 @@ fn rules_on_transfers(before: State, after: State, edit tx: Tx) {
   true_to_weight = transfers.all_changes(before.transfers, (_, was, now) => {
     transfer = now else return true
     transfer.emergency is not none
-      or not transfer_rules.is_going_ahead(was, transfer)
+      or not transfer_rules.takes_room(was, transfer)
       or transfer_rules.is_true_to_weight(before, transfer)
   })
 
@@ -351,6 +353,36 @@ fn rules_on_transfers(before: State, after: State, edit tx: Tx) {
 
   kept_as_approved = tx.keeps_rule("fish arrive as they were approved", as_approved)
   proved require kept_as_approved
+}
+
+fn rules_on_postponing(before: State, after: State, edit tx: Tx) {
+  State { transfers, .. } = after
+
+  all_stay = transfers.all_changes(before.transfers, (_, was, now) => {
+    transfer_rules.keeps_its_postponements(was else return true, now else return false)
+  })
+
+  kept_all_stay = tx.keeps_rule("a postponement is never edited or removed", all_stay)
+  proved require kept_all_stay
+
+  on_record = transfers.all_changes(before.transfers, (_, was, now) => {
+    (earlier, later) = (was else return true, now else return true)
+    not transfer_rules.is_being_postponed(was, later)
+      or transfer_rules.records_its_postponement(tx.user_id, tx.now, earlier, later)
+  })
+
+  kept_on_record = tx.keeps_rule("a postponement says what happened", on_record)
+  proved require kept_on_record
+
+  today = time.date(tx.now)
+  in_time = transfers.all_changes(before.transfers, (_, was, now) => {
+    (earlier, later) = (was else return true, now else return true)
+    not transfer_rules.is_being_postponed(was, later)
+      or transfer_rules.may_be_postponed_to(later.fish.weighed_on, earlier, today)
+  })
+
+  kept_in_time = tx.keeps_rule("only a waiting transfer is put off, by up to 60 days", in_time)
+  proved require kept_in_time
 }
 
 fn rules_on_books(before: State, after: State, edit tx: Tx) {
@@ -448,7 +480,7 @@ fn rules_on_projected_growth(before: State, after: State, edit tx: Tx) {
 
   // A projection goes by `before`, so two in one change could each count on the same room.
   one_at_a_time = transfers.all_changes(before.transfers, (id, was, now) => {
-    not transfer_rules.is_going_ahead(was, now else return true)
+    not transfer_rules.takes_room(was, now else return true)
       or (transfers.all_changes(before.transfers, (other, _, _) => other == id)
         and batches.all_changes(before.batches, (other, _, _) => other == now?.batch))
   })

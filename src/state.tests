@@ -380,6 +380,120 @@ test "no fish leave before the day of their move" {
   expect broken_by_sending(approved, 60, 40) == "no fish leave before the day of their move"
 }
 
+fn State.postpone(edit self, day: Int, average_g: Grams = 100, id: Str = "move") {
+  expect @transfers.update(id, move => {
+    move.postpone(in_days(day), average_g, "Gale", "nils", Moment.epoch())
+  })
+}
+
+test "a postponement changes only the days and the weight" {
+  (before, mistake) = (with_transfer(each(Stage.proposed, Stage.approved)), each(0..11))
+  broken = broken_rule(before, "nils", state => {
+    state.postpone(7, average_g: 110)
+    state.edit_move(move => match mistake {
+      0 => {}
+      1 => move.batch = "others"
+      2 => move.to_pen = "north-1"
+      3 => move.fish.count = 59
+      4 => move.fish.year_class = 2026
+      5 => move.fish.harvests = []
+      6 => move.fish.harvests[0].count = 61
+      7 => move.fish.harvests[0].on = in_days(8)
+      8 => move.signatures.planner = none
+      9 => move.stage = if move.stage is :approved { :proposed } else { :approved }
+      else => move.postponements = []
+    })
+  })
+
+  expect broken == if mistake == 0 { "" } else { "a transfer keeps its terms and goes in order" }
+}
+
+test "a new transfer hasn't been postponed" {
+  var before = with_transfer(:proposed)
+  before.postpone(7)
+  move = before.transfers.get("move") else panic("it's there")
+  proposal = Transfer { ..move, signatures: Signatures {} }
+  expect broken_rule(before, "nils", state => state.transfers.put("new", proposal))
+    == "a transfer keeps its terms and goes in order"
+}
+
+test "a postponement is never edited or removed" {
+  var before = with_transfer(:approved)
+  before.postpone(7)
+  expect broken_rule(before, "nils", state => state.edit_move(move => move.postponements.clear()))
+    == "a transfer keeps its terms and goes in order"
+
+  is_postponed_again = each(false, true)
+  broken = broken_rule(before, "nils", state => {
+    if is_postponed_again { state.postpone(14) }
+    state.edit_move(move => { move.postponements[0].reason = "No boat" })
+  })
+
+  expect broken
+    == if is_postponed_again {
+      "a postponement is never edited or removed"
+    } else {
+      "a transfer keeps its terms and goes in order"
+    }
+}
+
+test "a postponement says what happened" {
+  mistake = each(0..6)
+  broken = broken_rule(with_transfer(:approved), "nils", state => {
+    state.postpone(7, average_g: 110)
+    state.edit_move(move => match mistake {
+      0 => move.postponements[0].from = in_days(1)
+      1 => move.postponements[0].to = in_days(6)
+      2 => move.postponements[0].from_average_g = 110
+      3 => move.postponements[0].by = "paul"
+      4 => move.postponements[0].at += 1s
+      else => move.postponements.push(move.postponements[0])
+    })
+  })
+
+  expect broken == "a postponement says what happened"
+}
+
+const put_off_in_time = "only a waiting transfer is put off, by up to 60 days"
+
+test "a move is put off to a later day that hasn't passed, within 60 of the first" {
+  var before = with_transfer(:approved)
+  before.edit_move(move => { move.fish.weighed_on = in_days(-5) })
+  (is_second, day) = (each(false, true), each(-1, 0, 7, 8, 55, 56))
+  if is_second { before.postpone(7) }
+  earliest = if is_second { 8 } else { 0 }
+  expect broken_rule(before, "nils", state => state.postpone(day))
+    == if earliest <= day <= 55 { "" } else { put_off_in_time }
+}
+
+test "no emergency is postponed, nor a transfer that has left or been canceled" {
+  var before = with_transfer(:approved)
+  (by, at, kind) = ("nils", Moment.epoch(), each(0..3))
+  before.edit_move(move => match kind {
+    0 => move.emergency = "Torn net"
+    1 => move.stage = :in_transit(Departure { count: 60, by, at })
+    else => move.stage = :canceled(Cancellation { reason: "Storm", by, at })
+  })
+
+  expect broken_rule(before, "nils", state => state.postpone(7)) == put_off_in_time
+}
+
+test "a postponed approval has to fit and be true to weight, but needs no clearance" {
+  stage = each(Stage.proposed, Stage.approved)
+  var before = with_transfer(stage)
+  before.note_arrival("north-1")
+  before.pens.put("north-2", Pen { site: "north", limit_kg: 6 })
+  (average_g, rule) = each(
+    (79, "an ordinary transfer is true to weight"),
+    (80, ""),
+    (100, ""),
+    (101, "an ordinary transfer is cleared and fits"),
+  )
+
+  expect broken_rule(before, "nils", state => state.postpone(7, average_g))
+    == if stage is :approved { rule } else { "" }
+}
+
 // All 60 fish are on their way, to be harvested on days 20 and 10.
 fn with_fish_in_transit() -> State {
   var state = with_transfer(:in_transit(Departure { count: 60, by: "nils", at: Moment.epoch() }))
@@ -656,6 +770,14 @@ test "room is given out one change at a time" {
   })
 
   expect both_approved == rule
+
+  var approved = with_transfer(:approved)
+  approved.transfers.put("twin", Transfer { ..twin, stage: :approved })
+  both_postponed = broken_rule(approved, "nils", state => {
+    for id in ["move", "twin"] { state.postpone(7, id: id) }
+  })
+
+  expect both_postponed == rule
 
   both_replanned = broken_rule(with_shortfall(), "paul", state => {
     for id in ["smolt", "arrived"] {

@@ -6,11 +6,14 @@ import ./room { Newcomers }
 import ./staff { Job }
 import ./state { State }
 import ./stay
-import ./transfers { Delivery, Signature, Transfer }
+import ./transfers { Delivery, Postponement, Signature, Transfer }
 
-// What was signed for stays as it was proposed, and no stage is skipped or undone.
+// What was signed for stays as it was proposed, unless it's postponed, and no stage is skipped or
+// undone.
 pub fn goes_in_order(was: Transfer?, now: Transfer) -> Bool {
-  before = was else return now.stage is :proposed
+  before = was else return now.stage is :proposed and now.postponements.is_empty()
+  if is_being_postponed(was, now) { return keeps_all_but_days_and_weight(before, now) }
+
   unchanged = if before.stage is :proposed {
     Transfer { ..before, signatures: now.signatures, waived: now.waived, stage: now.stage }
   } else {
@@ -32,6 +35,50 @@ pub fn goes_in_order(was: Transfer?, now: Transfer) -> Bool {
     }
     _ => now == before
   }
+}
+
+pub fn is_being_postponed(was: Transfer?, now: Transfer) -> Bool {
+  was is some(before) and now.postponements.size > before.postponements.size
+}
+
+fn keeps_all_but_days_and_weight(was: Transfer, now: Transfer) -> Bool {
+  (planned, put_off) = (was.fish, now.fish)
+  now == Transfer { ..was, fish: put_off, postponements: now.postponements }
+    and (put_off.count, put_off.year_class) == (planned.count, planned.year_class)
+    and put_off.harvests.size == planned.harvests.size
+    and every at, harvest in put_off.harvests {
+      harvest.count == planned.harvests[at].count
+        and time.days_between(put_off.weighed_on, harvest.on)
+          == time.days_between(planned.weighed_on, planned.harvests[at].on)
+    }
+}
+
+// Whether the postponements that it had are all still there, in their places.
+pub fn keeps_its_postponements(was: Transfer, now: Transfer) -> Bool {
+  every at, earlier in was.postponements { now.postponements.get(at) == earlier }
+}
+
+// Whether there's one new postponement, which says what changed, who changed it and when.
+pub fn records_its_postponement(user_id: Str, at: Moment, was: Transfer, now: Transfer) -> Bool {
+  latest = now.postponements.last() else return false
+  now.postponements.size == was.postponements.size + 1
+    and latest == Postponement {
+      from: was.fish.weighed_on,
+      to: now.fish.weighed_on,
+      from_average_g: was.fish.average_g,
+      reason: latest.reason,
+      by: user_id,
+      at,
+    }
+}
+
+pub fn may_be_postponed_to(move_on: Date, was: Transfer, today: Date) -> Bool {
+  first_proposed = was.postponements.first()?.from else was.fish.weighed_on
+  was.emergency is none
+    and was.stage is :proposed | :approved
+    and was.fish.weighed_on < move_on
+    and today <= move_on
+    and time.days_between(first_proposed, move_on) <= 60
 }
 
 // The other rules go by these fields. With the wrong `from_pen`, a transfer could borrow another
@@ -62,6 +109,11 @@ pub fn is_being_approved(was: Transfer?, now: Transfer) -> Bool {
 // Whether it's being approved, or its fish are leaving their pen.
 pub fn is_going_ahead(was: Transfer?, now: Transfer) -> Bool {
   now.stage is :approved | :in_transit(_) and was?.stage != now.stage
+}
+
+// Whether it's going ahead, or its approval is being carried over to new days and a new weight.
+pub fn takes_room(was: Transfer?, now: Transfer) -> Bool {
+  is_going_ahead(was, now) or (now.stage is :approved and is_being_postponed(was, now))
 }
 
 pub fn has_its_signers(state: State, transfer: Transfer) -> Bool {
