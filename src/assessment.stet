@@ -38,6 +38,17 @@ pub fn Assessment.against(self, transfer: Transfer) -> Assessment? {
   if binding.obstacles.is_empty() and binding.breaches.is_empty() { none } else { binding }
 }
 
+// Returns the part of this that stops an approval from being carried over to new days, if any does.
+// The rest may be put right by the day of the move, and stops the fish from leaving if it isn't.
+pub fn Assessment.against_postponing(self) -> Assessment? {
+  obstacles = @obstacles.filter(obstacle => {
+    obstacle is not :no_clearance | :not_enough_fish | :destination_damaged
+  })
+
+  if obstacles.is_empty() and @breaches.is_empty() { return none }
+  Assessment { obstacles, breaches: @breaches }
+}
+
 // Graded fish may be lighter than their batch, but no lighter than this.
 const min_percent_of_batch = 80
 

@@ -1,4 +1,4 @@
-// Proposing a transfer, reading it, and calling it off.
+// Proposing a transfer, reading it, postponing it, and calling it off.
 import error
 import json { Json }
 import time { Date }
@@ -6,6 +6,7 @@ import server/http { Request, Response, SignedIn }
 import server/saved_state { Tx }
 import server/verbs { Verbs }
 import ../access { Reader }
+import ../assessment
 import ../farm { Note, PlaceId }
 import ../growth { Grams }
 import ../state { database, State }
@@ -20,6 +21,7 @@ pub fn add_routes(edit router: http.Router<Text>) {
   router.write("POST /transfers", propose)
   router.write("POST /emergency-transfers", propose_emergency)
   router.read("GET /transfers/:id", show)
+  router.write("POST /transfers/:id/postponement", postpone)
   router.write("POST /transfers/:id/cancellation", cancel)
 }
 
@@ -119,6 +121,42 @@ fn add(edit state: State, edit tx: Tx, proposal: Proposal, emergency: Note?) -> 
 
   state.transfers.insert(id, transfer)
   http.json_of(201, view(id, transfer))
+}
+
+// This counts from the day that was first proposed, however often the move is put off.
+const max_days_postponed = 60
+
+data Delay is Json { move_on: Date, average_g: Grams, reason: Note }
+
+fn postpone(caller: SignedIn<Text>, request: Request, id: Str, delay: Delay) -> Response {
+  database.write(request, caller, (state, tx) => {
+    actor = access.actor(state, tx)
+    var transfer = error.found(state.transfers.get(id))
+    actor.must_manage(transfer.from_site)
+    if not transfer.is_waiting() { fail checks.wrong_status(transfer) }
+    if transfer.is_emergency() {
+      fail error.conflict("An emergency can't be postponed.", code: "is_emergency")
+    }
+
+    Delay { move_on, average_g, reason } = delay
+    today = time.date(tx.now)
+    error.check(move_on > transfer.move_on(), "move_on has to be later than it is now.")
+    error.check(move_on >= today, "move_on is in the past.")
+    is_near = time.days_between(transfer.first_move_on(), move_on) <= max_days_postponed
+    error.check(is_near, "move_on is over {max_days_postponed} days after the day first proposed.")
+
+    transfer.postpone(move_on, average_g, reason, tx.user_id, tx.now)
+    checks.harvest_plan(transfer.fish.harvests, transfer.fish.count, move_on, today)
+
+    // A proposal is assessed at its next signature, but an approved transfer gets no more of those.
+    if transfer.stage is :approved {
+      found = assessment.assess(state, id, transfer, today)
+      if found.against_postponing() is some(binding) { return checks.blocked(binding) }
+    }
+
+    state.transfers.put(id, transfer)
+    http.json_of(200, view(id, transfer))
+  })
 }
 
 data Reason is Json { reason: Note }

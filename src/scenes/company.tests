@@ -223,6 +223,11 @@ pub fn approve(farm: Company, proposal: Proposal) -> Text {
   path
 }
 
+pub fn postpone(manager: TestClient, path: Str, day: Int, average_g: Int = 110) -> Reply {
+  form = json.object().put("move_on", on_day(day)).put("average_g", average_g).put("reason", "gale")
+  manager.post("{path}/postponement", form.finish())
+}
+
 pub fn send(manager: TestClient, path: Str, count: Int) -> Reply {
   manager.post("{path}/departure", json.object().put("count", count).finish())
 }

@@ -4,7 +4,7 @@ import server/access_test { Customer }
 import server/request_search
 import server/scenarios
 import ./company {
-  approve, cleared_smolt, Company, hire, join, Proposal, propose, receive, recount, send,
+  approve, cleared_smolt, Company, hire, join, postpone, Proposal, propose, receive, recount, send,
   set_up_company, sign, steady_tables, with_server,
 }
 
@@ -27,6 +27,7 @@ fn work_a_season(farm: Company) {
   shares = `"move_on":"2027-03-01","harvests":[{"on":"2027-03-20","percent":100}]`
   _ = farm.hanna.post("/sites/north/room", "\{\"batch\":\"{smolt.batch}\",{shares}}")
   _ = propose(farm.hanna, smolt)
+  expect postpone(farm.hanna, approve(farm, smolt), 2).status() == 200
   _ = approve(farm, smolt)
   _ = send(farm.hanna, approve(farm, smolt), 10)
 
