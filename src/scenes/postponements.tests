@@ -1,9 +1,10 @@
 // Putting off a transfer without signing it again.
 import json
+import tasks
 import server/scenarios { Reply, day, kill, move_clock, start }
 import ./company {
-  Company, Proposal, clear_pen, on_day, postpone, problems, propose_emergency, receive, refusal,
-  send, sign, stock, with_three_pens,
+  Company, Proposal, approve, clear_pen, cleared_smolt, on_day, postpone, problems, propose,
+  propose_emergency, receive, refusal, send, sign, stock, with_company, with_three_pens,
 }
 
 with scenarios
@@ -191,5 +192,112 @@ test "an approval isn't carried over at a weight that breaks a limit, or is unde
     expect problems(postpone(farm.hanna, path, 10, 7801)) == "pen_limit"
     expect postpone(farm.hanna, path, 10, 7800).status() == 200
     expect problems(postpone(farm.hanna, path, 11, 31_201)) == "pen_limit site_limit"
+  })
+}
+
+test "a proposal may be put off into an empty period, but then can't be approved" {
+  with_company(farm => {
+    path = propose(farm.hanna, Proposal { ..cleared_smolt(farm), count: 100 })
+    for signer in [farm.vera, farm.paul] { expect sign(signer, path).status() == 200 }
+    expect postpone(farm.hanna, path, 31, 140).text_at("harvests.0.on") == "2027-09-01"
+    expect problems(sign(farm.nils, path)) == "empty_period"
+  })
+}
+
+test "the new weight is compared with what the batch will have grown to" {
+  with_company(farm => {
+    path = approve(farm, cleared_smolt(farm))
+    expect problems(postpone(farm.hanna, path, 30, 107)) == "weight_below_batch"
+    expect postpone(farm.hanna, path, 30, 108).status() == 200
+    expect farm.vera.get("{path}/assessment").int_at("batch_average_g") == 135
+  })
+}
+
+test "too few fish and a damaged destination stop the departure, and not the postponement" {
+  with_company(farm => {
+    smolt = cleared_smolt(farm)
+    path = approve(farm, smolt)
+    deaths = `{"cause":"died","count":20001}`
+    expect farm.hanna.post("/batches/{smolt.batch}/removals", deaths).status() == 200
+    expect farm.nils.put("/pens/north-1/damage", `{"note":"Torn net"}`).status() == 200
+    expect postpone(farm.hanna, path, 1).text_at("status") == "approved"
+    move_clock(day)
+    expect problems(send(farm.hanna, path, 30_000)) == "not_enough_fish destination_damaged"
+  })
+}
+
+test "no harvest is put off to more than five years from today" {
+  with_company(farm => {
+    path = propose(farm.hanna, Proposal { ..cleared_smolt(farm), harvest_on: on_day(1829) })
+    expect refusal(postpone(farm.hanna, path, 2)) == "400 bad_plan"
+    expect postpone(farm.hanna, path, 1).status() == 200
+    move_clock(day)
+    expect postpone(farm.hanna, path, 2).status() == 200
+  })
+}
+
+// 500 tonnes of the batch for the pen a, which has room for that once but not twice.
+fn heavy_stay(batch: Str, first: Int, last: Int) -> Proposal {
+  (move_on, harvest_on) = (on_day(first), on_day(last))
+  Proposal { batch, to_pen: "a", move_on, count: 100_000, average_g: 5000, harvest_on }
+}
+
+fn heavy_batch(farm: Company) -> Text {
+  batch = stock(farm.hanna, "hatchery-1", 300_000, 5000)
+  clear_pen(farm, "hatchery-1")
+  batch
+}
+
+fn room_in_a(farm: Company, batch: Str, on: Int) -> Int {
+  harvests = "[\{\"on\":\"{on_day(on)}\",\"percent\":100}]"
+  wanted = "\{\"batch\":\"{batch}\",\"move_on\":\"{on_day(on)}\",\"harvests\":{harvests}}"
+  farm.vera.post("/sites/sea/room", wanted).int_at("pens.0.max_count")
+}
+
+test "a postponement gives up the room on its old days, and can't take another's" {
+  with_three_pens(farm => {
+    batch = heavy_batch(farm)
+    path = approve(farm, heavy_stay(batch, 2, 10))
+    _ = approve(farm, heavy_stay(batch, 20, 30))
+    expect [2, 19].map(on => room_in_a(farm, batch, on)) == [56_000, 100_000]
+
+    expect problems(postpone(farm.hanna, path, 12, 5000)) == "pen_limit"
+    expect postpone(farm.hanna, path, 11, 6000).status() == 200
+    expect [2, 19].map(on => room_in_a(farm, batch, on)) == [100_000, 36_000]
+
+    source = farm.vera.get("/sites/hatchery/outlook")
+    expect [10, 11].map(on => source.int_at("days.{on}.site_kg")) == [1_500_000, 1_000_000]
+  })
+}
+
+test "when a postponement and an approval race for the same room, only one gets it" {
+  with_three_pens(farm => {
+    batch = heavy_batch(farm)
+    early = approve(farm, heavy_stay(batch, 2, 10))
+    late = propose(farm.hanna, heavy_stay(batch, 20, 30))
+    for signer in [farm.vera, farm.paul] { expect sign(signer, late).status() == 200 }
+    replies = simulate(only: [], () => tasks.map_index(2, i => {
+      if i == 0 { postpone(farm.hanna, early, 15, 5000) } else { sign(farm.nils, late) }
+    }))
+
+    expect replies.map(reply => reply.status()).sorted() == [200, 409]
+    expect farm.vera.get("/sites/sea/outlook").int_at("pens.0.peak_kg") == 500_000
+  })
+}
+
+test "when postponements race with a departure, each one that's taken is kept" {
+  with_company(farm => {
+    path = approve(farm, cleared_smolt(farm))
+    replies = simulate(only: [], () => tasks.map_index(3, i => {
+      if i == 0 { send(farm.hanna, path, 30_000) } else { postpone(farm.hanna, path, i) }
+    }))
+
+    (outcome, transfer) = (replies.map(reply => reply.status()), farm.vera.get(path))
+    expect history(transfer) == match outcome {
+      [200, 409, 409] => []
+      [409, 400, 200] => [(on_day(0), on_day(2), 100)]
+      [409, 200, 200] => [(on_day(0), on_day(1), 100), (on_day(1), on_day(2), 110)]
+      else => panic("no order of the three gives {outcome}")
+    }
   })
 }
