@@ -1,8 +1,8 @@
 // Takes the largest transfer that the quotas allow through the built server: a pen that's full of
 // batches, the largest growth tables, the most empty periods, and five years of harvests. On the
-// way, a repair cancels a whole site's worth of emergencies, and a full site of 20 pens is asked
-// for its room and its outlook. Then it kills the server, and checks that the result was on the
-// disk.
+// way, another such transfer is postponed 60 times, a repair cancels a whole site's worth of
+// emergencies, and a full site of 20 pens is asked for its room and its outlook. Then it kills the
+// server, and checks that the result was on the disk.
 import exec
 import json { Json }
 import settings
@@ -118,6 +118,35 @@ fn look_ahead(admin: web.Client, planner: web.Client, stocking: Str) {
   }
 }
 
+// This gives the longest reason that's allowed.
+fn postpone(manager: web.Client, id: Str, day: Int) {
+  delay =
+    json.object().put("move_on", in_days(day)).put("average_g", 200).put("reason", "g".repeat(1000))
+  _ = call(manager, "POST", "/transfers/{id}/postponement", delay.finish())
+}
+
+// The last postponement is of an approved transfer, so it's projected. Returns the transfer's id.
+fn put_off_to_the_limit(
+  manager: web.Client,
+  vet: web.Client,
+  planner: web.Client,
+  batch: Str,
+) -> Text {
+  proposal = json.object()
+    .put("batch", batch)
+    .put("to_pen", "full")
+    .put("move_on", in_days(0))
+    .put("count", 2400)
+    .put("average_g", 100)
+    .put("harvests", harvests(days_ahead - 60))
+  id = call(manager, "POST", "/transfers", proposal.finish()).at("id").text()
+  for day in 1..60 { postpone(manager, id, day) }
+  for signer in [vet, planner, manager] { _ = call(signer, "POST", "/transfers/{id}/signatures") }
+  postpone(manager, id, 60)
+  _ = call(manager, "POST", "/transfers/{id}/cancellation", `{"reason":"No boat"}`)
+  id
+}
+
 fn main() {
   var server = start()
   admin = sign_in("/login", "admin").0
@@ -139,6 +168,7 @@ fn main() {
   for _ in 2..batches_per_site { _ = call(admin, "POST", "/pens/full/batches", stocking) }
   clearance = json.object().put("arrivals", 1).put("valid_through", in_days(7)).finish()
   _ = call(vet, "PUT", "/pens/source/clearance", clearance)
+  postponed = put_off_to_the_limit(manager, vet, planner, source)
 
   terms = fish.put("batch", source)
   proposal = (copy terms).put("to_pen", "full").put("move_on", in_days(0)).finish()
@@ -175,6 +205,10 @@ fn main() {
   server = start()
   if call(vet, "GET", "/transfers/{id}").at("status").text() != "completed" {
     panic("the transfer is lost")
+  }
+
+  if call(vet, "GET", "/transfers/{postponed}").at("postponements").items().count() != 60 {
+    panic("a postponement is lost")
   }
 
   if exec.stop(server, :term, 10s) is not :exited(0) { panic("the server didn't stop cleanly") }
