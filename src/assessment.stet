@@ -114,6 +114,16 @@ pub fn breaches_of_transfer(
   found
 }
 
+// A signature changes nothing that a projection goes by.
+pub proof fn projects_alike(state: State, id: Str, a: Transfer, b: Transfer, today: Date) {
+  claim if a.batch == b.batch
+      and a.to_pen == b.to_pen
+      and a.fish == b.fish
+      and a.count() == b.count() {
+    breaches_of_transfer(state, id, a, today) == breaches_of_transfer(state, id, b, today)
+  }
+}
+
 // The fish in the transfer's batch that haven't been promised to another. An emergency comes before
 // any ordinary transfer.
 fn fish_left_for(state: State, id: Str, transfer: Transfer) -> Int {

@@ -21,6 +21,7 @@ pub fn sign(state: State, tx: Tx, id: Str, edit transfer: Transfer, job: Job) ->
   transfer.signatures = signatures
   if transfer.is_emergency() { transfer.waived = found }
   if transfer.is_emergency() or signatures.is_complete() { transfer.stage = :approved }
+  proof assessment.projects_alike(state, id, old transfer, transfer, time.date(tx.now))
   none
 }
 

@@ -6,7 +6,7 @@ import ./farm { Note, PlaceId }
 import ./growth { Grams }
 import ./staff { Job, Person }
 import ./stay { Stay }
-import ./stock { Count, Fish, PositiveCount }
+import ./stock { Count, Fish, Harvest, HarvestPlan, PositiveCount }
 import ./tally { Tally }
 
 pub data Signature { by: Text, at: Moment }
@@ -113,10 +113,19 @@ pub fn Transfer.postpone(edit self, to: Date, average_g: Grams, reason: Note, by
   @postponements.push(Postponement { from, to, from_average_g: @fish.average_g, reason, by, at })
   @fish.weighed_on = to
   @fish.average_g = average_g
-  for edit harvest in @fish.harvests {
-    harvest.on = harvest.on.plus_days(time.days_between(from, to))
-      else panic("no harvest is near the year 9999")
+  @fish.harvests = put_off(@fish.harvests, time.days_between(from, to))
+}
+
+fn put_off(harvests: HarvestPlan, days: Int) -> HarvestPlan {
+  claim result.size == harvests.size
+  claim every at, harvest in result {
+    harvest.count == harvests[at].count and time.days_between(harvests[at].on, harvest.on) == days
   }
+
+  harvests.map(harvest => {
+    on = harvest.on.plus_days(days) else panic("no harvest is near the year 9999")
+    Harvest { on, count: harvest.count }
+  })
 }
 
 pub fn Transfer.is_emergency(self) -> Bool { @emergency is not none }
