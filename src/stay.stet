@@ -232,6 +232,8 @@ pub fn Stay.biomass_by_day(
     }
 
     invariant is_outgrown == @outgrows(tables, first, day - 1)
+
+    // The weight carries over from one day to the next, so no day's growth is worked out twice.
     invariant weight_on(@fish, tables, grown_to) == weight
 
     if day > counted_through {

@@ -34,6 +34,4 @@ proof fn weights_agree(
     neighbors.are_weights(b, b_stays, pen),
     is_permutation(a_stays, b_stays)
   claim a == b
-
-  permutation_filter(a_stays, b_stays, stay => stay.pen == pen)
 }
