@@ -89,6 +89,7 @@ Everyone with a job can read everything. A field with a `?` may be left out.
 | `POST /transfers` | sending manager | `batch`, `to_pen`, `move_on`, `count`, `average_g`, `harvests` |
 | `POST /emergency-transfers` | sending manager | the same, with `reason` in place of `move_on` |
 | `POST /transfers/:id/signatures` | each signer | |
+| `POST /transfers/:id/postponement` | sending manager | `move_on`, `average_g` (on that day), `reason` |
 | `POST /transfers/:id/cancellation` | either manager, veterinarian or planner | `reason` |
 | `POST /transfers/:id/departure` | sending manager | `count` |
 | `POST /transfers/:id/arrival` | receiving manager | `count` (alive), `died?` |
@@ -115,6 +116,19 @@ takes those fish back by a `found_in_error` record.
 A list has `items` and `next`, and takes `from` (the last `next`) and `limit`. An error has `error`
 and `message`, and a 409 `blocked` also has `obstacles` and `breaches`. A write that's repeated with
 the same `Idempotency-Key` header is done once.
+
+### Postponing
+`POST /transfers/:id/postponement` puts off an ordinary transfer that's `proposed` or `approved`. Any
+other status gets 409 `wrong_status`, and an emergency gets 409 `is_emergency`. The new day has to be
+later than the present one, not in the past, and at most 60 days after the one first proposed. A
+proposal's limits on weights and harvest dates apply.
+
+The transfer takes the new day and weight, and each harvest moves by as many days as the move did.
+It keeps its status and its signatures, and needs no clearance. But if it's approved, and the new
+days or weight have a breach or `weight_below_batch`, the reply is 409 `blocked` and nothing changes.
+
+Every transfer shows its `postponements`, oldest first. Each has `from` and `to` (the days of the
+move), `from_average_g`, `reason`, `by` and `at`.
 
 ### Room
 `POST /sites/:id/room` says how many of a batch's fish each pen could take. It's for everyone with a
@@ -164,14 +178,27 @@ Approvals
 - An emergency is approved only with a veterinarian's signature, and is approved or sent only while
   its source pen is reported damaged. At both times it saves all of its obstacles and breaches.
 - No emergency is approved or sent after its last day, and none stays open when its pen is repaired.
-- A transfer has its batch's year class, its terms never change, and no stage is skipped. Fish don't
-  leave before the day of the move, and the count at departure is at most what was approved.
-- A change that approves or sends a transfer touches no other transfer, and no batch but its source.
-  One that revises a plan touches no transfer and no other batch.
+- A transfer has its batch's year class, its terms only change by a postponement, and no stage is
+  skipped. Fish don't leave before the day of the move, and the count at departure is at most what
+  was approved.
+- A change that approves or sends a transfer, or postpones an approved one, touches no other
+  transfer, and no batch but its source. One that revises a plan touches no transfer and no other
+  batch.
+
+Postponements
+- A postponement changes only the transfer's days and weight. It keeps its batch, count, pens,
+  status and signatures, and each harvest keeps its count and its days from the move.
+- An approved transfer is only postponed if its new days and weight pass the same projection as an
+  approval, and the weight is at least 80% of its batch's on the new day.
+- Only an ordinary transfer that's proposed or approved is postponed, and only to a later day that
+  hasn't passed and is at most 60 days after the first.
+- Each postponement is saved with its two days, the earlier weight, and who made it and when. None is
+  edited or removed.
 
 After an approval
-- Fish arrive as a new batch in the approved pen, with the approved year class, weight and harvest
-  plan. Any extra fish that the plan doesn't cover join its last harvest, unless that has passed.
+- Fish arrive as a new batch in the approved pen, with the approved year class, and the weight and
+  harvest plan as approved or last postponed. Any extra fish that the plan doesn't cover join its
+  last harvest, unless that has passed.
 - A batch never changes its pen or its year class. A new weight is dated that day, and has a record.
 - If a recount takes fish from a batch, as many leave its plan's latest harvests, up to the number
   that the transfer's counts had added there.
@@ -216,8 +243,9 @@ weight and the month's water, and a day's count is what the harvests before it l
 - The proofs about room start from data in which each batch and transfer names its pen's site. Every
   change is proved to keep that true, but data that's already on disk isn't checked for it.
 - They're about what's saved. They don't say that it's what the caller sent, or what a reply shows.
-- A projection starts from the weight in the proposal, which may be 20% under the batch's. The
-  batch's is only as good as its last weighing, or the proposal that it arrived by.
+- A projection starts from the weight in the proposal or its latest postponement, which may be 20%
+  under the batch's. The batch's is only as good as its last weighing, or the transfer that it
+  arrived by. Signatures that were given before a postponement were for the earlier days and weight.
 - The proof about room is for an assessment of a proposal that isn't saved yet, with dates that a
   proposal could have. That the route checks the dates, and that saving changes nothing, are tested.
 - If an earlier release saw a pen repaired and damaged anew, that looks like a changed note. An
@@ -230,6 +258,8 @@ weight and the month's water, and a day's count is what the harvests before it l
 ## What's only tested
 - That a safe transfer or plan is accepted. A transfer's breaches are compared with a plain model of
   a farm, on generated cases.
+- That a safe postponement is accepted, even with no clearance, and that it puts no harvest more than
+  five years away.
 - That two approvals don't share the same fish, that a damaged pen can't be a destination, and that
   an emergency's assessment names each rule that it breaks.
 - That a repair cancels nothing else, and gives the reporter's name and its reason. That abandoned
