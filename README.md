@@ -118,14 +118,15 @@ and `message`, and a 409 `blocked` also has `obstacles` and `breaches`. A write 
 the same `Idempotency-Key` header is done once.
 
 ### Postponing
-`POST /transfers/:id/postponement` puts off an ordinary transfer that's `proposed` or `approved`. Any
-other status gets 409 `wrong_status`, and an emergency gets 409 `is_emergency`. The new day has to be
-later than the present one, not in the past, and at most 60 days after the one first proposed. A
-proposal's limits on weights and harvest dates apply.
+`POST /transfers/:id/postponement` puts off an ordinary transfer that's `proposed` or `approved`.
+Any other status gets 409 `wrong_status`, and an emergency gets 409 `is_emergency`. The new day has
+to be later than the present one, not in the past, and at most 60 days after the one first proposed.
+A proposal's limits on weights and harvest dates apply.
 
 The transfer takes the new day and weight, and each harvest moves by as many days as the move did.
 It keeps its status and its signatures, and needs no clearance. But if it's approved, and the new
-days or weight have a breach or `weight_below_batch`, the reply is 409 `blocked` and nothing changes.
+days or weight have a breach or `weight_below_batch`, the reply is 409 `blocked` and nothing
+changes.
 
 Every transfer shows its `postponements`, oldest first. Each has `from` and `to` (the days of the
 move), `from_average_g`, `reason`, `by` and `at`.
