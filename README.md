@@ -163,34 +163,35 @@ and not in their batch. One with `emergency_expired` or `harvest_date_passed` is
   then count at their last known weight.
 
 ## What's proved
-These are proved for every route. Most are also checked whenever a change is saved, but the
-projection of a revised plan isn't repeated.
+These are proved for every route, and most are checked again whenever a change is saved.
 
 Approvals
-- An ordinary transfer is approved, and its fish leave, only if on every day of their stay the
-  projected pen and site weights are within their limits, the fjord needn't be empty, and they meet
-  no other year class. That goes by the stored limits, periods and tables of their own pen, site and
-  fjord, and counts every batch there and every transfer that's approved to come or on its way.
-  src/room.stet says just what it means.
-- The pen that its fish are in has a valid clearance at both times, and its weight is at least 80%
-  of its batch's on the day of the move.
-- An ordinary approval has the signatures of three different people, who are then a veterinarian, a
-  planner and the receiving site's manager. Nobody signs for someone else.
+- An ordinary transfer is approved or sent only if it passes its projection. That means that on
+  every day of its fish's planned stay, the pen and the site are within their weight limits, the
+  fjord needn't be empty, and the fish meet no other year class. The projection goes by the
+  destination's stored limits, periods and tables. It counts every batch there, and every transfer
+  that's approved to come or on its way. src/room.stet has the exact rule.
+- An ordinary transfer is approved or sent only if its source pen has a valid clearance, and its
+  `average_g` is at least 80% of `batch_average_g`.
+- An ordinary approval has the signatures of three different people. At the time of approval they're
+  a veterinarian, a planner and the receiving site's manager. Nobody signs for someone else.
 - An emergency is approved only with a veterinarian's signature, and is approved or sent only while
-  its source pen is reported damaged. At both times it saves all of its obstacles and breaches.
+  its source pen is reported damaged.
+- An emergency saves what it overrides, at approval and at departure. What's proved is that it saves
+  its assessment. That the assessment names each broken rule is only tested, and it gives just one
+  example of each, such as one empty period out of two.
 - No emergency is approved or sent after its last day, and none stays open when its pen is repaired.
 - A transfer has its batch's year class, its terms only change by a postponement, and no stage is
   skipped. Fish don't leave before the day of the move, and the count at departure is at most what
   was approved.
-- A change that approves or sends a transfer, or postpones an approved one, touches no other
-  transfer, and no batch but its source. One that revises a plan touches no transfer and no other
-  batch.
+- Approvals, departures, postponed approvals and revised plans are saved one at a time, so each
+  one's projection counts those before it.
 
 Postponements
 - A postponement changes only the transfer's days and weight. It keeps its batch, count, pens,
   status and signatures, and each harvest keeps its count and its days from the move.
-- An approved transfer is only postponed if its new days and weight pass the same projection as an
-  approval, and the weight is at least 80% of its batch's on the new day.
+- An approved transfer is only postponed if its new days and weight pass the projection and the 80%
+  rule.
 - Only an ordinary transfer that's proposed or approved is postponed, and only to a later day that
   hasn't passed and is at most 60 days after the first.
 - Each postponement is saved with its two days, the earlier weight, and who made it and when. None is
@@ -201,34 +202,32 @@ After an approval
   harvest plan as approved or last postponed. Any extra fish that the plan doesn't cover join its
   last harvest, unless that has passed.
 - A batch never changes its pen or its year class. A new weight is dated that day, and has a record.
-- If a recount takes fish from a batch, as many leave its plan's latest harvests, up to the number
-  that the transfer's counts had added there.
-- Apart from following a recount, a plan is only changed by a planner, and then harvests every fish.
-  It passes the same projection as a transfer, unless it harvests them all today, harvests none
-  later than before, or is the first, which means that the batch has no plan and no record of one.
-  The check of a plan never finds a breach in one of those three kinds.
+- If a transfer's count added fish to a harvest plan, and a recount shows that they aren't there,
+  they're taken back out of the plan's latest harvests.
+- Apart from recounts, only a planner changes a harvest plan, and the new plan harvests every fish.
+- A new plan has to pass the same projection as a transfer. Three kinds needn't, and are never
+  blocked by it: a batch's first plan, one that harvests every fish today, and one that harvests no
+  fish later than before.
 
 Counts
-- Each batch's count changes by just its own records, plus what transfers count as received into it,
-  less what they count as sent from it. A transfer's losses are its own records. No record is edited
-  or removed.
+- A batch's count changes only by its own records, and by the fish that transfers send from it or
+  receive into it. A transfer's losses match its own records. No record is edited or removed.
 - A transfer's fish sent equal those received, plus its losses and its discrepancy. So across the
   company too, the fish in pens, in transit and in open discrepancies change only by what's
   recorded.
 - A recount that lowers `sent` first takes back the fish that the transfer's recounts found, and the
   source batch gains only the rest.
 - A new batch at sea comes from a transfer, unless the administrator enters it.
-- A clearance lapses when a batch in its pen gains fish or is added, and only a veterinarian gives
-  one.
+- A clearance lapses whenever fish join its pen, and only a veterinarian gives one.
 
 Setting up
 - Only the administrator sets jobs, limits and empty periods, and only a planner the growth tables.
   No fjord, site or pen is moved or removed.
 
-Room and outlook save nothing, so these are proved of the functions that work out their answers.
-- Unless a pen's `max_count` is 0, an assessment of that count with the plan given finds nothing but
-  a missing clearance, and an assessment of one fish more finds something else. No proposal can have
-  more than 10 million, so at that count there's no "one more" to assess.
+Room and outlook (which save nothing, so these are proved of the code that works out their answers)
+- Room agrees with an assessment. Unless a pen's `max_count` is 0, that count with the plan given is
+  blocked by nothing but a missing clearance. One fish more is blocked by something else, or is over
+  the 10 million that a proposal can have.
 - So room is never shown for more fish than the batch has, in a damaged pen, or where the fish would
   break a weight limit or an empty period, or meet another year class.
 - An outlook lists every pen of the site. For each, and for the site, `first_over` is the first day
@@ -241,16 +240,21 @@ weight and the month's water, and a day's count is what the harvests before it l
 ### Where the proofs stop
 - They trust the library's store, calendar and sign-in, and that it never gives a batch and a
   transfer the same id. They say nothing about a request that panics, which saves nothing.
-- The proofs about room start from data in which each batch and transfer names its pen's site. Every
-  change is proved to keep that true, but data that's already on disk isn't checked for it.
+- They assume that each saved batch and transfer names its pen's site. Every change is proved to
+  keep that true, but data that's already on disk isn't checked for it.
 - They're about what's saved. They don't say that it's what the caller sent, or what a reply shows.
+- They don't say that a blocked transfer is unsafe, or that the room shown is all there is. A move
+  within a site can have its fish counted twice (see REVIEWS.md).
 - A projection starts from the weight in the proposal or its latest postponement, which may be 20%
   under the batch's. The batch's is only as good as its last weighing, or the transfer that it
-  arrived by. Signatures that were given before a postponement were for the earlier days and weight.
-- The proof about room is for an assessment of a proposal that isn't saved yet, with dates that a
-  proposal could have. That the route checks the dates, and that saving changes nothing, are tested.
+  arrived by. It isn't grown at a site with no tables, or past the planned day of the move. So fish
+  that leave late can be far heavier than projected, unless they're weighed or the move is postponed.
+- Signatures that were given before a postponement were for the earlier days and weight.
+- The proof of `max_count` is for a proposal that has valid dates and isn't saved yet. That the
+  route checks the dates, and that the saved proposal gets the same assessment, are only tested.
 - If an earlier release saw a pen repaired and damaged anew, that looks like a changed note. An
   emergency from before the repair is then only stopped by its last day.
+- Fish that a recount found, or added to a plan, under an earlier release may not be taken back.
 - Three different people means three accounts. The administrator decides whose they are.
 - A projection holds for the day that it's made. A heavier sample, new tables, a new limit or empty
   period, extra fish, an emergency or a missed harvest can still put a pen over afterward.
@@ -261,8 +265,7 @@ weight and the month's water, and a day's count is what the harvests before it l
   a farm, on generated cases.
 - That a safe postponement is accepted, even with no clearance, and that it puts no harvest more than
   five years away.
-- That two approvals don't share the same fish, that a damaged pen can't be a destination, and that
-  an emergency's assessment names each rule that it breaks.
+- That two approvals don't share the same fish, and that a damaged pen can't be a destination.
 - That a repair cancels nothing else, and gives the reporter's name and its reason. That abandoned
   proposals don't stop an emergency.
 - Which recounts are taken, and that each cause of loss then has the right total. Both are compared
@@ -273,5 +276,6 @@ weight and the month's water, and a day's count is what the harvests before it l
 - How an outlook moves approved fish, its peaks and `is_lower_bound`. They're compared with a model
   that follows each fish.
 - That room and an outlook come within ten seconds, for 20 pens and 500 batches.
-- Which manager may do what, the figures in an assessment, and the list of conflicts.
+- Who may read, and who may make the changes that no rule above reserves to someone.
+- The figures in an assessment, and the list of conflicts.
 - Surviving crashes, full disks and races.
