@@ -68,3 +68,72 @@ README.md or NOTES.md names each of the first nine. All were tried, and each cou
 - A site with 100 pens, 499 batches, the largest tables and 24 harvests over five years. Room took 6 s,
   and an outlook or an assessment 0.1 s.
 - Cases that need days to pass ran as scenes on the simulated clock, which weren't committed.
+
+## 2027-01-09, at c1b13ea
+This looked where the review above didn't, and that one's bugs and gaps still stand. Two more bugs
+were seen, and the first approves an unsafe ordinary transfer. Day 0 is today. Pens hold 780,000 kg,
+sites have room, source pens are cleared and the tables give no feed, unless a case says otherwise.
+
+### Bugs
+1. **A move dated after its batch's harvest keeps the fish through an empty period, and is approved.**
+   - Input: a fjord stands empty on days 110 to 150. Its pen `a` has 100,000 fish of 4,000 g, to be
+     harvested on day 100. Propose moving them all to `b`, at the same site, on day 151, to be
+     harvested on day 200. All three sign.
+   - Right answer: 409 `blocked`. The fish can only leave `a` on day 151 by staying there through the
+     whole period. NOTES.md's rule 2 forbids an approval "if its fish would be in the fjord on any
+     day of a shared empty period", and they're to take up room "at their source until they leave".
+     A new plan that harvests them on day 200 does get 409, with `empty_period`.
+   - What it did: room showed 100,000, the assessment had no breach or obstacle, and the transfer was
+     approved. The outlook gave 0 kg on days 101 to 150, and then 400,000 kg. The fjord had no
+     `conflicts` until day 101, when the harvest was overdue. On day 151 the fish were sent and
+     received. The same move is approved for a batch with no plan, though `conflicts` then lists it.
+   - One manager can do it by postponing. With an empty period on days 15 to 55 and the batch's
+     harvest on day 10, a move to another fjord on day 5 was approved. Postponing it to day 30 got
+     200, with no conflict and no breach, where rule 11 asks for 409.
+   - The wait escapes the source's weight limit too. At 1% feed and a conversion of 1, `a` has 180,000
+     fish of 4,000 g until day 5. A new plan for day 60 got `pen_limit` from day 9. Two moves of 90,000
+     to another site on day 60, at 7,267 g, were approved. By then `a` would hold 1,308 t, but its
+     outlook peaked at 756,728 kg, with no `first_over`.
+   - The pen is also promised to others meanwhile. `a` has 150,000 fish of 4,000 g, of year class 2026,
+     until day 10, and their approved move is postponed from day 5 to day 30. Then 200,000 fish of
+     1,000 g, of 2027, were approved to enter `a` on day 15. On that day their departure was refused,
+     with `pen_limit` and `mixed_year_classes`.
+2. **Smaller: a write that's repeated more than a day later is done twice.**
+   - Input: a batch has 1,000 fish. Record 100 as `died` with an `Idempotency-Key`, and send the same
+     request 25 hours later, as a boat that lost the reply and its signal might.
+   - Right answer: 900 fish, or a README.md that gives the time limit. It says, with no limit, that
+     such a write "is done once".
+   - What it did: after 23 hours it gave the first reply, and after 25 it left 800 fish. No route takes
+     a removal back (gap 11 above).
+
+### Gaps for the owner to decide
+All were tried. README.md or NOTES.md names the first four.
+1. **Should an emergency's wrong weight stay with its fish?** 150,000 fish of 5,000 g were sent as
+   500 g, which an emergency may do, and arrived as a batch of 500 g. An ordinary transfer of 700 t
+   into that pen was then approved. It would hold 1,450 t, and the outlook showed 775 t.
+2. **Should the 20% margin add up from move to move?** Three ordinary moves of a whole batch, each at
+   80%, took it from 5,000 g to 2,560 g with no weighing. The outlook showed 384 t for 750 t.
+3. **Should a clearance have a longest term, or end with its veterinarian's job?** One through the year
+   9999 was taken, and fish left on it after that veterinarian had been dismissed.
+4. **Does data from earlier releases need checking by hand?** An emergency whose pen had been repaired
+   and damaged anew before the upgrade was still sent after it. And a `sent` that was mistyped as
+   1,000,000 before the upgrade, and put right after it, left 900,000 fish in a tank that has 20,000.
+5. **Should two emergencies from one pen block each other?** Each was approved for 50,000 of a torn
+   pen's 100,000 fish, and then 50,000 escaped. Neither could send even one fish until the other was
+   canceled, and the reply says only `not_enough_fish`.
+6. **Who signed, once they've left?** Signatures and records show only an account's id. After a
+   dismissal `/staff` no longer has that id, and no other list gives its name.
+
+### What was tried, and held
+- Data from five earlier releases, upgraded straight to this one and through each in turn. Every list
+  and record read the same afterward. Around the upgrades there were 40,000 random steps and 6,400
+  more recounts, with no 500, and each batch's and transfer's books added up. An earlier release
+  refuses upgraded data, and leaves it whole.
+- A key that's used after a refusal, with another body, by another person, or after a dismissal. A
+  signer who's dismissed before approval. Misspelled, doubled and null fields, and too many decimals.
+- A disk that refuses to grow the journal. The write got 507, and a restart had just the earlier ones.
+- A site with 986 approved transfers and 200 empty periods. With eight requests for room and five
+  approvals under way, an emergency left in 0.9 s. Room for 490 tanks took 3 s, and transfers with 60
+  long postponements each were paged in full. The largest tables fit in a request as compact JSON,
+  but get 413 if they're indented.
+- Cases that need days to pass ran as scenes on the simulated clock, which weren't committed.
