@@ -1,11 +1,7 @@
 # Notes
 
 ## Open questions
-1. **What should happen if an approved transfer's new days or weight would break rule 1, 2 or 8?**
-   The ticket has a postponed transfer keep its status, but those rules forbid such an approval, as
-   when the last harvest moves into an empty period. Here that postponement gets 409 `blocked`, and
-   the transfer stays approved as it was. It could instead go back to `proposed`, but would then
-   lose its room, and couldn't be signed.
+None.
 
 ## Rules that must always hold
 1. No ordinary transfer is approved if its fish would take the pen or the site over its weight limit
@@ -106,6 +102,7 @@ Room and outlook
   for room without an `average_g` gets 400.
 - In an outlook, fish that are to leave a batch come out of its earliest harvests from the day of
   the move on. So if 30,000 leave before two harvests of 50,000, it has 70,000 and then 50,000.
+  Overdue fish, and those with no plan, leave first.
 - An outlook counts all of an approved transfer's fish at the destination, even if their batch no
   longer has that many. Whether it has expired or missed a harvest is judged as of today.
 
