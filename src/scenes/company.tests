@@ -138,10 +138,31 @@ pub fn on_day(days: Int) -> Text {
 
 // Enters fish that are all to be harvested on that day, and returns their batch's id.
 pub fn stock_until(farm: Company, pen: Str, count: Int, average_g: Int, day: Int) -> Text {
+  stock_planned(farm, pen, average_g, [(day, count)])
+}
+
+// The same, for several harvests. Each is a day and a count.
+pub fn stock_planned(farm: Company, pen: Str, average_g: Int, harvests: [(Int, Int)]) -> Text {
+  count = harvests.sum(harvest => harvest.1)
   fish = json.object().put("count", count).put("year_class", 2027).put("average_g", average_g)
-  planned = fish.put("harvests", [HarvestForm { on: on_day(day), count }])
+  planned = fish.put("harvests", harvest_forms(harvests))
   farm.admin.post("/pens/{pen}/batches", planned.finish()).text_at("id")
 }
+
+pub fn set_plan(farm: Company, batch: Str, harvests: [(Int, Int)]) -> Reply {
+  plan = json.object().put("harvests", harvest_forms(harvests))
+  farm.paul.put("/batches/{batch}/harvests", plan.finish())
+}
+
+// Gives the fjord "bay" these empty periods. Each is a first and a last day.
+pub fn set_empty_periods(farm: Company, periods: [(Int, Int)]) {
+  forms =
+    periods.map(((first, last)) => PeriodForm { first_day: on_day(first), last_day: on_day(last) })
+  fjord = json.object().put("empty_periods", forms)
+  expect farm.admin.put("/fjords/bay", fjord.finish()).status() == 200
+}
+
+data PeriodForm is json.Json { first_day: Text, last_day: Text }
 
 // Puts fish with no plan in a pen, and returns their batch's id.
 pub fn stock(keeper: TestClient, pen: Str, count: Int, average_g: Int) -> Text {
@@ -184,7 +205,16 @@ pub fn Proposal.emergency_json(self) -> Text {
   @json().replace("\"move_on\":\"{@move_on}\"", `"reason":"Losing water"`)
 }
 
+// The same proposal, for a move and a harvest on those days.
+pub fn Proposal.for_days(self, move_day: Int, harvest_day: Int) -> Proposal {
+  Proposal { ..self, move_on: on_day(move_day), harvest_on: on_day(harvest_day) }
+}
+
 data HarvestForm is json.Json { on: Text, count: Int }
+
+fn harvest_forms(harvests: [(Int, Int)]) -> List<HarvestForm> {
+  harvests.map(((day, count)) => HarvestForm { on: on_day(day), count })
+}
 
 // Returns the new transfer's path.
 pub fn propose(manager: TestClient, proposal: Proposal) -> Text {
@@ -218,9 +248,22 @@ pub fn sign(signer: TestClient, path: Str) -> Reply { signer.post("{path}/signat
 
 // Has a transfer from the hatchery to the site north proposed and signed, and returns its path.
 pub fn approve(farm: Company, proposal: Proposal) -> Text {
-  path = propose(farm.hanna, proposal)
+  signed(farm, propose(farm.hanna, proposal))
+}
+
+// The same, for a transfer between pens that Nils manages.
+pub fn approve_at_sea(farm: Company, proposal: Proposal) -> Text {
+  signed(farm, propose(farm.nils, proposal))
+}
+
+fn signed(farm: Company, path: Str) -> Text {
   for signer in [farm.vera, farm.paul, farm.nils] { expect sign(signer, path).status() == 200 }
   path
+}
+
+// Makes the proposal, and returns its assessment.
+pub fn assessment_of(manager: TestClient, proposal: Proposal) -> Reply {
+  manager.get("{propose(manager, proposal)}/assessment")
 }
 
 pub fn postpone(manager: TestClient, path: Str, day: Int, average_g: Int = 110) -> Reply {
@@ -243,4 +286,46 @@ pub fn count_of(farm: Company, batch: Str) -> Int {
 pub fn recount(manager: TestClient, path: Str, of: Str, count: Int) -> Reply {
   form = json.object().put("of", of).put("count", count).put("note", "Counter's log")
   manager.post("{path}/recounts", form.finish())
+}
+
+// A request for room. Each harvest is a day and a percent.
+pub fn question(
+  batch: Str,
+  harvests: [(Int, Int)],
+  move_day: Int = 0,
+  average_g: Int? = none,
+) -> Text {
+  listed = harvests.map(((day, percent)) => ShareForm { on: on_day(day), percent })
+  json.encode(Question { batch, move_on: on_day(move_day), harvests: listed, average_g })
+}
+
+data ShareForm { on: Text, percent: Int }
+
+data Question is json.Json {
+  batch: Text,
+  move_on: Text,
+  harvests: List<ShareForm>,
+  average_g: Int?,
+}
+
+// Each pen's room, as in "a 100 pen_limit".
+pub fn rooms(reply: Reply) -> List<Text> {
+  List.filled_by(reply.int_at("pens.size"), at => {
+    limits = json.decode<List<Text>>(reply.json_at("pens.{at}.limited_by")) catch _ {
+      panic("it's a list")
+    }
+
+    "{reply.text_at("pens.{at}.pen")} {reply.int_at("pens.{at}.max_count")} {limits.join(" ")}"
+  })
+}
+
+// The room in each of the site's pens, for fish that come and are all harvested on those days.
+pub fn room_at(
+  farm: Company,
+  site: Str,
+  batch: Str,
+  move_day: Int,
+  harvest_day: Int,
+) -> List<Text> {
+  rooms(farm.sara.post("/sites/{site}/room", question(batch, [(harvest_day, 100)], move_day)))
 }

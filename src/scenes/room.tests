@@ -1,40 +1,13 @@
 // How many of a batch's fish each pen could take.
-import json
 import server/scenarios { Reply }
 import ./company {
-  Company, Proposal, approve, clear_pen, on_day, problems, propose, refusal, sign, stock,
-  stock_until, with_three_pens, one_percent_tables, steady_tables,
+  Company, Proposal, approve, clear_pen, on_day, problems, propose, question, refusal, rooms, sign,
+  stock, stock_until, with_three_pens, one_percent_tables, steady_tables,
 }
 
 with scenarios
 
-// Each harvest is a day and a percent.
-fn question(batch: Str, harvests: [(Int, Int)], move_day: Int = 0, average_g: Int? = none) -> Text {
-  listed = harvests.map(((day, percent)) => ShareForm { on: on_day(day), percent })
-  json.encode(Question { batch, move_on: on_day(move_day), harvests: listed, average_g })
-}
-
-data ShareForm { on: Text, percent: Int }
-
-data Question is json.Json {
-  batch: Text,
-  move_on: Text,
-  harvests: List<ShareForm>,
-  average_g: Int?,
-}
-
 fn ask(farm: Company, body: Str) -> Reply { farm.sara.post("/sites/sea/room", body) }
-
-// Each pen's answer, as in "a 100 pen_limit".
-fn rooms(reply: Reply) -> List<Text> {
-  List.filled_by(reply.int_at("pens.size"), at => {
-    limits = json.decode<List<Text>>(reply.json_at("pens.{at}.limited_by")) catch _ {
-      panic("it's a list")
-    }
-
-    "{reply.text_at("pens.{at}.pen")} {reply.int_at("pens.{at}.max_count")} {limits.join(" ")}"
-  })
-}
 
 test "each pen's room goes by its own fish and the site's, including those approved to come" {
   with_three_pens(farm => {
