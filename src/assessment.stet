@@ -5,7 +5,7 @@ import ./farm { EmptyPeriod }
 import ./projection { Breach, Destination }
 import ./room { Newcomers }
 import ./state { State }
-import ./stay { Stay }
+import ./stay { Leaving, Stay }
 import ./stock { Batch }
 import ./transfers { Transfer }
 
@@ -137,6 +137,18 @@ fn fish_left_for(state: State, id: Str, transfer: Transfer) -> Int {
   }
 
   left
+}
+
+// The fish that approved transfers other than `own` are to take from a batch.
+pub fn leaving_from(state: State, batch: Str, own: Occupant, today: Date) -> List<Leaving> {
+  claim result == room.leaving_from(state, batch, own, today)
+
+  ids = state.transfers.all_with_key(it => it.approved_from, batch).keys()
+  proof room.are_the_approved(state, batch, ids)
+  ids.filter_map(id => {
+    transfer = try state.transfers.get(id)
+    if own == :transfer(id) { none } else { transfer.leaving(today) }
+  })
 }
 
 // Returns what a batch would break by following a new plan, which has to harvest all of its fish.

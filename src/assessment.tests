@@ -169,3 +169,46 @@ test "a transfer's breaches agree with a walk through the calendar" (
     expect Set.of(found.map(breach => name_of(breach))) == expected_breaches(mine, others)
   }
 }
+
+// Some fish, and the day that they're harvested or moved.
+data Lot { day: Days, count: Hundreds }
+
+// Whether every move finds its fish in the pen, when each takes those that are due soonest.
+fn all_find_their_fish(harvests: [Lot], moves: [Lot]) -> Bool {
+  var due = harvests.flat_map(lot => List.filled(lot.count, lot.day)).sorted()
+  for move in moves.sorted_by(lot => lot.day) {
+    due.retain(day => day >= move.day)
+    if due.size < move.count { return false }
+    due.remove_range(0, move.count)
+  }
+
+  true
+}
+
+test "a move is held up just when it, or an approved one, wouldn't find its fish" (
+  harvests: [Lot; 3],
+  moves: [Lot; 4],
+) {
+  var state = empty_farm(), approved = List<Lot>()
+  plan = harvests.map(lot => (DayNumber(lot.day), PositiveCount(lot.count * 100)))
+  planned = fish(plan.sum(harvest => Int(harvest.1)), 100, plan)
+  state.batches.put("source", Batch { site: "hatchery", pen: "tank1", fish: planned })
+  state.growth_tables.remove("hatchery")
+  for at, move in moves {
+    group = Group {
+      kind: :approved,
+      place: :north1,
+      is_older: false,
+      hundreds: move.count,
+      from: move.day,
+      days: 0,
+    }
+
+    passes = obstacles_to(state, "{at}", group.transfer(:tank1), date(0)) == [:no_clearance]
+    expect passes == all_find_their_fish(harvests, approved + [move])
+    if passes {
+      group.add_to(edit state, "{at}", :tank1)
+      approved.push(move)
+    }
+  }
+}

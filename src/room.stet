@@ -9,7 +9,7 @@ import ./farm { Fjord }
 import ./growth { GrowthTables }
 import ./projection { Destination }
 import ./state { State }
-import ./stay { Stay }
+import ./stay { Leaving, Stay }
 import ./stock { Batch, Fish }
 import ./transfers { Transfer }
 
@@ -182,6 +182,22 @@ spec fn brought_by(transfer: Transfer, today: Date) -> Stay {
     fish: Fish { ..transfer.fish, count },
   }
 }
+
+// The fish that approved transfers other than `own` are to take from a batch.
+pub spec fn leaving_from(state: State, batch: Text, own: Occupant, today: Date) -> [Leaving] {
+  approved_from(state, batch).filter_map(id => {
+    transfer = try state.transfers.row(id)
+    if own == :transfer(id) { none } else { taken_by(brought_by(transfer, today)) }
+  })
+}
+
+spec fn approved_from(state: State, batch: Text) -> [Text] {
+  state.transfers.entries()
+    .filter(((_, transfer)) => transfer.stage is :approved and transfer.batch == batch)
+    .map(((id, _)) => id)
+}
+
+spec fn taken_by(move: Stay) -> Leaving { Leaving { day: move.first_day, count: move.fish.count } }
 
 pub spec fn Newcomers.of_transfer(id: Text, transfer: Transfer, today: Date) -> Newcomers {
   Newcomers { stay: brought_by(transfer, today), today, own: :transfer(id), source: transfer.batch }

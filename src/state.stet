@@ -290,6 +290,16 @@ fn rules_on_transfers(before: State, after: State, edit tx: Tx) {
   kept_true_to_weight = tx.keeps_rule("an ordinary transfer is true to weight", true_to_weight)
   proved require kept_true_to_weight
 
+  unharvested = transfers.all_changes(before.transfers, (id, was, now) => {
+    transfer = now else return true
+    transfer.emergency is not none
+      or not transfer_rules.takes_room(was, transfer)
+      or transfer_rules.outlasts_harvests(before, id, transfer, today)
+  })
+
+  kept_unharvested = tx.keeps_rule("no fish are harvested before their move", unharvested)
+  proved require kept_unharvested
+
   only_if_damaged = transfers.all_changes(before.transfers, (_, was, now) => {
     transfer = now else return true
     if transfer.emergency is none or not transfer_rules.is_going_ahead(was, transfer) {

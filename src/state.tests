@@ -494,6 +494,31 @@ test "a postponed approval has to fit and be true to weight, but needs no cleara
     == if stage is :approved { rule } else { "" }
 }
 
+test "no fish are harvested before their move, when it's approved or postponed" {
+  // The harvest on day 3 leaves 70 fish, and the move takes 60.
+  var before = with_transfer(:approved)
+  before.edit_batch("smolt", batch => {
+    batch.fish.harvests = [Harvest { on: in_days(3), count: 30 }]
+  })
+
+  (move_day, other_day, other_count) = (each(3, 4), each(3, 4), each(10, 11))
+  var other = before.transfers.get("move") else panic("it's there")
+  other.fish.count = other_count
+  before.transfers.put("other", other)
+  before.postpone(other_day, id: "other")
+
+  broken = if each(false, true) {
+    broken_rule(before, "nils", state => state.postpone(move_day))
+  } else {
+    before.postpone(move_day)
+    before.edit_move(move => { move.stage = :proposed })
+    broken_by_approving(before)
+  }
+
+  is_short = (move_day, other_day, other_count) == (4, 4, 11)
+  expect broken == if is_short { "no fish are harvested before their move" } else { "" }
+}
+
 // All 60 fish are on their way, to be harvested on days 20 and 10.
 fn with_fish_in_transit() -> State {
   var state = with_transfer(:in_transit(Departure { count: 60, by: "nils", at: Moment.epoch() }))

@@ -5,7 +5,7 @@ import ./assessment
 import ./room { Newcomers }
 import ./staff { Job }
 import ./state { State }
-import ./stay
+import ./stay { Stay }
 import ./transfers { Delivery, Postponement, Signature, Transfer }
 
 // What was signed for stays as it was proposed, unless it's postponed, and no stage is skipped or
@@ -146,6 +146,18 @@ pub fn is_true_to_weight(state: State, transfer: Transfer) -> Bool {
   tables = state.growth_tables.get(source.site)
   batch_g = stay.known_grams_on(source.fish, tables, transfer.fish.weighed_on.day_number())
   transfer.fish.average_g * 5 >= batch_g * 4
+}
+
+// Whether, on every day up to the move, the batch's plan leaves the fish that are still to go by
+// this transfer and by the approved ones, as far as the batch has them.
+pub fn outlasts_harvests(state: State, id: Str, transfer: Transfer, today: Date) -> Bool {
+  source = Stay.of_batch(state.batches.get(transfer.batch) else return false, today)
+  approved = assessment.leaving_from(state, transfer.batch, :transfer(id), today)
+  every day in today.day_number()..=transfer.fish.weighed_on.day_number() {
+    to_go =
+      transfer.count() + approved.sum(other => if other.day < day { 0 } else { Int(other.count) })
+    source.count_on(day) >= min(to_go, source.fish.count)
+  }
 }
 
 // Whether there's no emergency from the pen that could still be signed or sent.

@@ -5,7 +5,7 @@ import ./assessment { Assessment }
 import ./farm { Note, PlaceId }
 import ./growth { Grams }
 import ./staff { Job, Person }
-import ./stay { Stay }
+import ./stay { Leaving, Stay }
 import ./stock { Count, Fish, Harvest, HarvestPlan, PositiveCount }
 import ./tally { Tally }
 
@@ -169,4 +169,8 @@ pub fn Transfer.can_be_signed_by(self, person: Person) -> Bool {
 pub fn Transfer.stay(self, today: Date) -> Stay {
   first_day = max(@move_on().day_number(), today.day_number())
   Stay { pen: @to_pen, first_day, fish: Fish { ..@fish, count: @count() } }
+}
+
+pub fn Transfer.leaving(self, today: Date) -> Leaving {
+  Leaving { day: max(@move_on().day_number(), today.day_number()), count: @count() }
 }

@@ -139,3 +139,28 @@ proof fn sum_is_covered(
   map_sum_without(map.entry_list(), last, entry => of_stay(entry.value))
   sum_is_covered(keys[..keys.size - 1], map.without(last), of_key, of_stay)
 }
+
+// An index's walk gives the same ids as reading the whole table.
+pub proof fn are_the_approved(state: State, batch: Text, ids: [Text]) {
+  require every id: Text {
+    ids.has(id)
+      == (state.transfers.row(id) is some(transfer)
+        and transfer.stage is :approved
+        and transfer.batch == batch)
+  }
+
+  require every j in 0..ids.size {
+    every i in 0..j { ids[i] < ids[j] }
+  }
+
+  claim ids == approved_from(state, batch)
+
+  all = approved_from(state, batch)
+  prove every j in 0..all.size {
+    every i in 0..j { all[i] < all[j] }
+  }
+
+  prove every id in all { ids.has(id) }
+  prove every id in ids { all.has(id) }
+  same_members_sorted(ids, all, (a, b) => a < b)
+}
