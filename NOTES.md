@@ -1,7 +1,10 @@
 # Notes
 
 ## Open questions
-None.
+1. **Should fish with no plan cover a late move, if an earlier one will take them first?** Say that
+   a batch has 50,000 overdue fish and 50,000 due on day 10. Moves of 50,000 on days 5 and 20 are
+   both approved, since overdue fish count as staying. But they also leave first, so once the first
+   move is sent, the second has `harvested_before_move` until the planner makes a new plan.
 
 ## Rules that must always hold
 1. No ordinary transfer is approved if its fish would take the pen or the site over its weight limit
@@ -26,8 +29,11 @@ None.
 10. If an outlook's projection takes a pen or the site over its limit, `first_over` gives the first
     such day.
 11. A postponement never changes which fish go, how many, to which pen, or the days between the move
-    and each harvest. An approved transfer is only postponed if it still meets rules 1, 2 and 8.
+    and each harvest. An approved transfer is only postponed if it still meets rules 1, 2, 8
+    and 13.
 12. Every postponement stays on its transfer, and none is edited or removed.
+13. No ordinary transfer is approved, or postponed once approved, for fish that are to be harvested
+    before they move.
 
 ## Other rules
 People
@@ -76,6 +82,7 @@ Transfers
 - Postponing an emergency that has left or been canceled gets `wrong_status`, not `is_emergency`.
 - Until approval, a signature counts only while its signer has that job. A manager of both sites may
   propose a transfer and sign for receiving it.
+- An approved transfer that's late is taken to leave today, so it waits for no harvest.
 - Fish may leave on the day of the move or later, but no more of them than the harvests from today
   on cover. Fewer may be sent than were approved, and the rest of the approval then ends.
 - A damaged pen can't be a destination, even in an emergency.

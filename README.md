@@ -10,6 +10,11 @@ An assessment shows `batch_average_g`, which is the batch's last weighing, grown
 move by its own site's tables. A proposal's `average_g` may be as low as 80% of that, since fish may
 be graded. Below that it has the obstacle `weight_below_batch`, which only an emergency overrides.
 
+Fish can't wait past their harvest for a move. A transfer has the obstacle `harvested_before_move`
+if, on any day up to its move, its batch's plan leaves fewer fish than are still to go by it and by
+approved transfers, counting no more than the batch has. Fish may leave on their harvest day, and
+overdue or unplanned ones count as staying. The obstacle stops no new plan.
+
 An emergency can be signed and sent on the day that it's proposed and the three days after, and then
 has the obstacle `emergency_expired`. Reporting a repair cancels every emergency from that pen whose
 fish haven't left, in the reporter's name, with the reason `pen repaired`. A new note on the same
@@ -125,8 +130,8 @@ A proposal's limits on weights and harvest dates apply.
 
 The transfer takes the new day and weight, and each harvest moves by as many days as the move did.
 It keeps its status and its signatures, and needs no clearance. But if it's approved, and the new
-days or weight have a breach or `weight_below_batch`, the reply is 409 `blocked` and nothing
-changes.
+days or weight have a breach, `weight_below_batch` or `harvested_before_move`, the reply is 409
+`blocked` and nothing changes.
 
 Every transfer shows its `postponements`, oldest first. Each has `from` and `to` (the days of the
 move), `from_average_g`, `reason`, `by` and `at`.

@@ -18,6 +18,7 @@ pub type Obstacle =
   | source_not_damaged
   | weight_below_batch
   | emergency_expired
+  | harvested_before_move
 
 pub Obstacle is Json
 
@@ -83,7 +84,21 @@ pub fn obstacles_to(state: State, id: Str, transfer: Transfer, today: Date) -> L
   }
 
   if transfer.stay(today).unplanned() > 0 { obstacles.push(:harvest_date_passed) }
+  if is_harvested_first(state, id, transfer, today) { obstacles.push(:harvested_before_move) }
   obstacles
+}
+
+// Fish that waited past their harvest for a move would be missing from every projection meanwhile.
+// A batch can only fall short on the day after a harvest, so those are the days to look at.
+fn is_harvested_first(state: State, id: Str, transfer: Transfer, today: Date) -> Bool {
+  source = Stay.of_batch(state.batch(transfer.batch), today)
+  approved = leaving_from(state, transfer.batch, :transfer(id), today)
+  source.fish.harvests.any(harvest => {
+    if not today <= harvest.on < transfer.move_on() { return false }
+    day = harvest.on.day_number() + 1
+    waiting = approved.sum(other => if other.day >= day { Int(other.count) } else { 0 })
+    source.count_on(day) < min(transfer.count() + waiting, source.fish.count)
+  })
 }
 
 // What a fish of the batch weighs on the day of the move, by its own site's tables.
