@@ -1,8 +1,9 @@
 // A proposal's weight has to be near its batch's.
 import server/scenarios { day, move_clock }
 import ./company {
-  Company, Proposal, approve, clear_pen, problems, propose, propose_emergency, refusal, send, sign,
-  steady_tables, stock, with_large_pens,
+  Company, Proposal, approve, assessment_of, clear_pen, postpone, problems, propose,
+  propose_emergency, question, refusal, rooms, send, sign, steady_tables, stock, stock_until,
+  with_large_pens, with_three_pens,
 }
 
 with scenarios
@@ -38,6 +39,43 @@ test "fish can't be approved or sent at less than 80% of their batch's weight" {
     weigh(farm, whole.batch, 5001)
     stopped = send(farm.hanna, graded, 100_000)
     expect refusal(stopped) == "409 blocked" and problems(stopped) == "weight_below_batch"
+  })
+}
+
+test "more than three quarters of a batch needs 95% of its weight" {
+  with_three_pens(farm => {
+    batch = stock_until(farm, "north-1", 200_000, 4800, 100)
+    clear_pen(farm, "north-1")
+    light = Proposal { batch, to_pen: "a", count: 200_000, average_g: 3840 }
+    for (count, average_g, found) in [
+      (200_000, 3840, "weight_below_batch"),
+      (150_001, 3840, "weight_below_batch"),
+      (150_000, 3840, ""),
+      (160_000, 4559, "weight_below_batch"),
+      (160_000, 4560, ""),
+    ] {
+      expect problems(assessment_of(farm.nils, Proposal { ..light, count, average_g })) == found
+    }
+
+    room = farm.sara.post("/sites/sea/room", question(batch, [(100, 100)], average_g: 3840))
+    expect rooms(room)[0] == "a 150000 weight_below_batch"
+
+    expect farm.nils.put("/pens/north-1/damage", `{"note":"Torn net"}`).status() == 200
+    approved = sign(farm.vera, propose_emergency(farm.nils, light))
+    expect approved.text_at("status") == "approved"
+    expect approved.json_at("waived.obstacles") == `["weight_below_batch"]`
+  })
+}
+
+test "at departure, the margin goes by the fish that are sent and those that are still there" {
+  with_large_pens(farm => {
+    graded = Proposal { ..cleared_batch(farm, 5000), count: 150_000, average_g: 4000 }
+    path = approve(farm, graded)
+    deaths = `{"cause":"died","count":4}`
+    expect farm.hanna.post("/batches/{graded.batch}/removals", deaths).status() == 200
+    expect problems(postpone(farm.hanna, path, 1, 4749)) == "weight_below_batch"
+    expect problems(send(farm.hanna, path, 149_998)) == "weight_below_batch"
+    expect send(farm.hanna, path, 149_997).status() == 200
   })
 }
 
