@@ -282,6 +282,21 @@ test "an ordinary transfer is true to weight, when it's approved and when it's s
   expect broken == if batch_g <= 125 { "" } else { "an ordinary transfer is true to weight" }
 }
 
+test "more than three quarters of a batch has less of a margin, by the count that's sent" {
+  (sent, batch_g) = (each(none, some(59), some(60)), each(105, 106))
+  var before = with_transfer(if sent is none { :proposed } else { :approved })
+  before.set_count(79)
+  before.edit_batch("smolt", batch => { batch.fish.average_g = batch_g })
+  broken = if sent is some(count) {
+    broken_by_sending(before, count, 79 - count)
+  } else {
+    broken_by_approving(before)
+  }
+
+  expect broken
+    == if batch_g == 105 or sent == 59 { "" } else { "an ordinary transfer is true to weight" }
+}
+
 test "an emergency leaves a damaged pen, with a veterinarian's signature" {
   var before = with_transfer(:proposed)
   before.note_arrival("north-1")

@@ -140,12 +140,17 @@ pub fn is_cleared(state: State, transfer: Transfer, today: Date) -> Bool {
     and today <= clearance.valid_through
 }
 
-// Whether the proposal has at least 80% of what its batch weighs on the day of the move.
+// Whether the proposal has at least 80% of what its batch weighs on the day of the move, or 95% if
+// it leaves less than a quarter of the batch behind.
 pub fn is_true_to_weight(state: State, transfer: Transfer) -> Bool {
   source = state.batches.get(transfer.batch) else return false
   tables = state.growth_tables.get(source.site)
   batch_g = stay.known_grams_on(source.fish, tables, transfer.fish.weighed_on.day_number())
-  transfer.fish.average_g * 5 >= batch_g * 4
+  if (source.fish.count - transfer.count()) * 4 < source.fish.count {
+    transfer.fish.average_g * 20 >= batch_g * 19
+  } else {
+    transfer.fish.average_g * 5 >= batch_g * 4
+  }
 }
 
 // Whether, on every day up to the move, the batch's plan leaves the fish that are still to go by
