@@ -23,7 +23,8 @@
 7. Fish arrive in the approved pen, with the approved year class, weight and harvest plan. Their
    harvest is only put off after a projection that passes rules 1 and 2, unless they're overdue and
    are all to be harvested today. After a postponement, the weight and plan are the new ones.
-8. No ordinary transfer is approved or sent at less than 80% of its batch's weight.
+8. No ordinary transfer is approved or sent at less than 80% of its batch's weight, or 95% if it
+   takes more than three quarters of the batch's fish.
 9. Unless the room shown for a pen is 0, proposing that count at once with the plan given is blocked
    by nothing but a missing clearance. One fish more is blocked, even with a clearance.
 10. If an outlook's projection takes a pen or the site over its limit, `first_over` gives the first
@@ -82,6 +83,8 @@ Transfers
 - Postponing an emergency that has left or been canceled gets `wrong_status`, not `is_emergency`.
 - Until approval, a signature counts only while its signer has that job. A manager of both sites may
   propose a transfer and sign for receiving it.
+- The three quarters are of the fish that the batch has now, including any promised to others. So if
+  a batch leaves in two halves, the second needs 95% once the first has gone.
 - An approved transfer that's late is taken to leave today, so it waits for no harvest.
 - Fish may leave on the day of the move or later, but no more of them than the harvests from today
   on cover. Fewer may be sent than were approved, and the rest of the approval then ends.

@@ -8,7 +8,9 @@ NOTES.md has the open questions and the finer rules.
 
 An assessment shows `batch_average_g`, which is the batch's last weighing, grown to the day of the
 move by its own site's tables. A proposal's `average_g` may be as low as 80% of that, since fish may
-be graded. Below that it has the obstacle `weight_below_batch`, which only an emergency overrides.
+be graded. But a transfer of more than three quarters of the batch's present fish needs 95%, and at
+departure that goes by the count sent. Below its margin a transfer has the obstacle
+`weight_below_batch`, which only an emergency overrides.
 
 Fish can't wait past their harvest for a move. A transfer has the obstacle `harvested_before_move`
 if, on any day up to its move, its batch's plan leaves fewer fish than are still to go by it and by

@@ -6,7 +6,7 @@ import ./projection { Breach, Destination }
 import ./room { Newcomers }
 import ./state { State }
 import ./stay { Leaving, Stay }
-import ./stock { Batch }
+import ./stock { Batch, Count }
 import ./transfers { Transfer }
 
 // A reason to hold a transfer that doesn't come from its projection.
@@ -50,8 +50,10 @@ pub fn Assessment.against_postponing(self) -> Assessment? {
   Assessment { obstacles, breaches: @breaches }
 }
 
-// Graded fish may be lighter than their batch, but no lighter than this.
-const min_percent_of_batch = 80
+// Graded fish may be lighter than their batch, but not by much if they're most of it.
+fn min_percent_of_batch(count: Count, batch_count: Count) -> Int {
+  if count * 4 > batch_count * 3 { 95 } else { 80 }
+}
 
 // An emergency lasts for this many days after the one that it's proposed on.
 const emergency_days = 3
@@ -79,9 +81,8 @@ pub fn obstacles_to(state: State, id: Str, transfer: Transfer, today: Date) -> L
 
   if has_expired(transfer, today) { obstacles.push(:emergency_expired) }
   batch_g = batch_average_g(state, transfer.batch, transfer.move_on())
-  if transfer.fish.average_g * 100 < batch_g * min_percent_of_batch {
-    obstacles.push(:weight_below_batch)
-  }
+  percent = min_percent_of_batch(transfer.count(), state.batch(transfer.batch).fish.count)
+  if transfer.fish.average_g * 100 < batch_g * percent { obstacles.push(:weight_below_batch) }
 
   if transfer.stay(today).unplanned() > 0 { obstacles.push(:harvest_date_passed) }
   if is_harvested_first(state, id, transfer, today) { obstacles.push(:harvested_before_move) }
@@ -246,7 +247,7 @@ pub spec fn listed(stay: Stay?) -> [Stay] {
 }
 
 // The batch once that many of its fish have left.
-spec fn less(source: Stay?, count: stock.Count) -> Stay? {
+spec fn less(source: Stay?, count: Count) -> Stay? {
   stay = try source
   Stay { ..stay, fish: stock.Fish { ..stay.fish, count: max(stay.fish.count - count, 0) } }
 }

@@ -102,8 +102,9 @@ fn room_in(state: State, pen: PlaceId, move: Move, neighbors: Neighbors) -> PenR
   // stay longer. So the search starts from the most that the batch and the pen allow.
   (most, _) = search(max_count, [], count => {
     found = try blockers(state, pen, move, count, neighbors, in_pen)
-    names(found)
-      .first_where(name => name is "not_enough_fish" | "harvested_before_move" | "pen_limit")
+    names(found).first_where(name => {
+      name is "not_enough_fish" | "harvested_before_move" | "weight_below_batch" | "pen_limit"
+    })
   })
 
   // `passed` and `failed` follow the two ends of the search, for the proof.

@@ -112,8 +112,10 @@ fn room_in_b(state: State, average_g: Grams) -> (Int, Text) {
 
 test "within a site, a large count is found where the small ones fail" {
   // Each fish that moves takes 0.2 kg off the site, which is 150 kg over.
-  expect room_in_b(one_site(1000, 850, 720), 800) == (900, "pen_limit")
+  expect room_in_b(one_site(1000, 850, 720), 800) == (750, "weight_below_batch")
+  expect room_in_b(one_site(1000, 850, 600), 800) == (750, "pen_limit weight_below_batch")
   expect room_in_b(one_site(1000, 850, 599), 800) == (0, "site_limit")
+  expect room_in_b(one_site(1000, 870, 560), 800) == (700, "pen_limit")
   expect room_in_b(one_site(1000, 1100, 2000), 1200) == (500, "site_limit")
 }
 

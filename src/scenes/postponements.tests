@@ -187,8 +187,8 @@ test "an approval isn't carried into an empty period" {
 
 test "an approval isn't carried over at a weight that breaks a limit, or is under the batch's" {
   with_approved_move((farm, path) => {
-    expect problems(postpone(farm.hanna, path, 9, 79)) == "weight_below_batch"
-    expect postpone(farm.hanna, path, 9, 80).status() == 200
+    expect problems(postpone(farm.hanna, path, 9, 94)) == "weight_below_batch"
+    expect postpone(farm.hanna, path, 9, 95).status() == 200
     expect problems(postpone(farm.hanna, path, 10, 7801)) == "pen_limit"
     expect postpone(farm.hanna, path, 10, 7800).status() == 200
     expect problems(postpone(farm.hanna, path, 11, 31_201)) == "pen_limit site_limit"
