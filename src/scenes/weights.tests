@@ -1,9 +1,9 @@
 // A proposal's weight has to be near its batch's.
 import server/scenarios { day, move_clock }
 import ./company {
-  Company, Proposal, approve, assessment_of, clear_pen, postpone, problems, propose,
-  propose_emergency, question, refusal, rooms, send, sign, steady_tables, stock, stock_until,
-  with_large_pens, with_three_pens,
+  Company, Proposal, approve, assessment_of, clear_pen, one_percent_tables, postpone, problems,
+  propose, propose_emergency, question, refusal, rooms, send, sign, steady_tables, stock,
+  stock_until, with_large_pens, with_three_pens,
 }
 
 with scenarios
@@ -108,17 +108,46 @@ test "where growth can't be projected, a batch has its last known weight" {
   })
 }
 
-test "a late move goes by the day that was proposed, or by a weighing since then" {
+test "late fish are compared with what their batch weighs today" {
+  with_three_pens(farm => {
+    expect farm.paul.put("/sites/hatchery/growth-tables", one_percent_tables).status() == 204
+    grows_there_too = each(false, true)
+    if grows_there_too {
+      expect farm.paul.put("/sites/sea/growth-tables", one_percent_tables).status() == 204
+    } else {
+      expect farm.admin.put("/pens/a", `{"site":"sea","limit_kg":400000}`).status() == 200
+    }
+
+    batch = stock(farm.hanna, "hatchery-1", 190_000, 2000)
+    clear_pen(farm, "hatchery-1")
+    path = approve(
+      farm,
+      Proposal { batch, to_pen: "a", count: 190_000, average_g: 2000 }.for_days(0, 40),
+    )
+    for (days_on, batch_g, is_light) in [(5, 2103, false), (1, 2124, true), (22, 2643, true)] {
+      move_clock(day * days_on)
+      assessed = farm.vera.get("{path}/assessment")
+      expect assessed.int_at("batch_average_g") == batch_g
+      expect problems(assessed)
+        == if is_light and not grows_there_too { "weight_below_batch" } else { "" }
+    }
+
+    sent = send(farm.hanna, path, 190_000)
+    expect if grows_there_too { sent.status() == 200 } else { refusal(sent) == "409 blocked" }
+  })
+}
+
+test "a late move goes by a weighing since its day, grown to today" {
   with_large_pens(farm => {
     expect farm.paul.put("/sites/hatchery/growth-tables", steady_tables).status() == 204
     proposal = cleared_batch(farm, 1000)
     assessment = "{approve(farm, proposal)}/assessment"
     move_clock(day * 25)
-    expect farm.vera.get(assessment).int_at("batch_average_g") == 1000
+    weigh(farm, proposal.batch, 1052)
+    expect problems(farm.vera.get(assessment)) == ""
 
-    weigh(farm, proposal.batch, 1251)
     move_clock(day)
-    expect farm.vera.get(assessment).int_at("batch_average_g") == 1251
+    expect farm.vera.get(assessment).int_at("batch_average_g") == 1063
     expect problems(farm.vera.get(assessment)) == "weight_below_batch"
   })
 }
