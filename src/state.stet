@@ -284,7 +284,7 @@ fn rules_on_transfers(before: State, after: State, edit tx: Tx) {
     transfer = now else return true
     transfer.emergency is not none
       or not transfer_rules.takes_room(was, transfer)
-      or transfer_rules.is_true_to_weight(before, transfer)
+      or transfer_rules.is_true_to_weight(before, transfer, today)
   })
 
   kept_true_to_weight = tx.keeps_rule("an ordinary transfer is true to weight", true_to_weight)

@@ -5,6 +5,7 @@ import ./assessment { Assessment }
 import ./farm { Damage }
 import ./growth { FeedRow }
 import ./staff { Job }
+import ./stay { fast_tables }
 import ./stock { Fish, Harvest }
 import ./tally { Tally }
 import ./transfers { AddedToPlans, Cancellation, Delivery, Departure, Signature, Signatures, Stage }
@@ -295,6 +296,22 @@ test "more than three quarters of a batch has less of a margin, by the count tha
 
   expect broken
     == if batch_g == 105 or sent == 59 { "" } else { "an ordinary transfer is true to weight" }
+}
+
+test "late fish are true to today's weight, by the tables at each end" {
+  (days_late, grows_at_north) = (each(2, 3), each(false, true))
+  var before = with_transfer(:approved)
+  before.growth_tables.put("hatchery", fast_tables())
+  if grows_at_north { before.growth_tables.put("north", fast_tables()) }
+  before.edit_move(move => { move.fish.weighed_on = in_days(-days_late) })
+  before.edit_batch("smolt", batch => {
+    batch.site = "hatchery"
+    batch.fish.weighed_on = in_days(-days_late)
+  })
+
+  // The batch weighs 121 g after two days, and 134 g after three.
+  expect broken_by_sending(before, 60, 40)
+    == if days_late == 2 or grows_at_north { "" } else { "an ordinary transfer is true to weight" }
 }
 
 test "an emergency leaves a damaged pen, with a veterinarian's signature" {

@@ -140,16 +140,17 @@ pub fn is_cleared(state: State, transfer: Transfer, today: Date) -> Bool {
     and today <= clearance.valid_through
 }
 
-// Whether the proposal has at least 80% of what its batch weighs on the day of the move, or 95% if
-// it leaves less than a quarter of the batch behind.
-pub fn is_true_to_weight(state: State, transfer: Transfer) -> Bool {
+// Whether the fish are projected at 80% or more of what their batch weighs, or 95% if they leave
+// less than a quarter of it behind. That's on the day of the move, or today if they're late.
+pub fn is_true_to_weight(state: State, transfer: Transfer, today: Date) -> Bool {
   source = state.batches.get(transfer.batch) else return false
-  tables = state.growth_tables.get(source.site)
-  batch_g = stay.known_grams_on(source.fish, tables, transfer.fish.weighed_on.day_number())
+  day = max(transfer.fish.weighed_on.day_number(), today.day_number())
+  batch_g = stay.known_grams_on(source.fish, state.growth_tables.get(source.site), day)
+  projected_g = stay.known_grams_on(transfer.fish, state.growth_tables.get(transfer.to_site), day)
   if (source.fish.count - transfer.count()) * 4 < source.fish.count {
-    transfer.fish.average_g * 20 >= batch_g * 19
+    projected_g * 20 >= batch_g * 19
   } else {
-    transfer.fish.average_g * 5 >= batch_g * 4
+    projected_g * 5 >= batch_g * 4
   }
 }
 
