@@ -24,7 +24,7 @@
    harvest is only put off after a projection that passes rules 1 and 2, unless they're overdue and
    are all to be harvested today. After a postponement, the weight and plan are the new ones.
 8. No ordinary transfer is approved or sent at less than 80% of its batch's weight, or 95% if it
-   takes more than three quarters of the batch's fish.
+   takes more than three quarters of the batch's fish. That's so however late it leaves.
 9. Unless the room shown for a pen is 0, proposing that count at once with the plan given is blocked
    by nothing but a missing clearance. One fish more is blocked, even with a clearance.
 10. If an outlook's projection takes a pen or the site over its limit, `first_over` gives the first
@@ -56,9 +56,9 @@ Projections
   blocks an ordinary transfer. A last row with no feed says that fish stop growing.
 - Such fish still count toward the limits, at the last weight that's known. A breach's weight is
   then only the least that it can be.
-- A proposal's average weight is for the day of the move, and so is the batch's that it's compared
-  with. That's the day in the proposal or its latest postponement, even if the fish leave later. A
-  batch that would outgrow its site's tables by then has the weight that it had reached.
+- A proposal's average weight is for the day of the move, which is the day in the proposal or its
+  latest postponement, even if the fish leave later. When it's compared with the batch's, each is
+  rounded up to a gram, and fish that would have outgrown their tables have the weight they reached.
 - Fish that die or leave are taken from a batch's earliest harvests. Fish that an arrival or a
   recount adds join the last harvest, unless the harvests from today on already cover them.
 - If a recount of the same transfer shows that such fish aren't there, they're taken back out of the

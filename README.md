@@ -10,7 +10,9 @@ An assessment shows `batch_average_g`, which is the batch's last weighing, grown
 move by its own site's tables. A proposal's `average_g` may be as low as 80% of that, since fish may
 be graded. But a transfer of more than three quarters of the batch's present fish needs 95%, and at
 departure that goes by the count sent. Below its margin a transfer has the obstacle
-`weight_below_batch`, which only an emergency overrides.
+`weight_below_batch`, which only an emergency overrides. Once the day of the move has passed,
+`batch_average_g` is for today, and the margin applies to `average_g` grown to today by the
+destination's tables.
 
 Fish can't wait past their harvest for a move. A transfer has the obstacle `harvested_before_move`
 if, on any day up to its move, its batch's plan leaves fewer fish than are still to go by it and by
@@ -253,9 +255,8 @@ weight and the month's water, and a day's count is what the harvests before it l
 - They don't say that a blocked transfer is unsafe, or that the room shown is all there is. A move
   within a site can have its fish counted twice (see REVIEWS.md).
 - A projection starts from the weight in the proposal or its latest postponement, which may be 20%
-  under the batch's. The batch's is only as good as its last weighing, or the transfer that it
-  arrived by. It isn't grown at a site with no tables, or past the planned day of the move. So fish
-  that leave late can be far heavier than projected, unless they're weighed or the move is postponed.
+  under the batch's, or 5% for most of a batch. The batch's is only as good as its last weighing, or
+  the transfer that it arrived by, and it isn't grown at a site with no tables.
 - Signatures that were given before a postponement were for the earlier days and weight.
 - The proof of `max_count` is for a proposal that has valid dates and isn't saved yet. That the
   route checks the dates, and that the saved proposal gets the same assessment, are only tested.

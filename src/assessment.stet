@@ -1,6 +1,6 @@
 // What stands in the way of a transfer, judged by what's stored now.
 import json { Json }
-import time { Date }
+import time { Date, DayNumber }
 import ./farm { EmptyPeriod }
 import ./projection { Breach, Destination }
 import ./room { Newcomers }
@@ -50,11 +50,6 @@ pub fn Assessment.against_postponing(self) -> Assessment? {
   Assessment { obstacles, breaches: @breaches }
 }
 
-// Graded fish may be lighter than their batch, but not by much if they're most of it.
-fn min_percent_of_batch(count: Count, batch_count: Count) -> Int {
-  if count * 4 > batch_count * 3 { 95 } else { 80 }
-}
-
 // An emergency lasts for this many days after the one that it's proposed on.
 const emergency_days = 3
 
@@ -80,10 +75,7 @@ pub fn obstacles_to(state: State, id: Str, transfer: Transfer, today: Date) -> L
   }
 
   if has_expired(transfer, today) { obstacles.push(:emergency_expired) }
-  batch_g = batch_average_g(state, transfer.batch, transfer.move_on())
-  percent = min_percent_of_batch(transfer.count(), state.batch(transfer.batch).fish.count)
-  if transfer.fish.average_g * 100 < batch_g * percent { obstacles.push(:weight_below_batch) }
-
+  if is_below_batch(state, transfer, today) { obstacles.push(:weight_below_batch) }
   if transfer.stay(today).unplanned() > 0 { obstacles.push(:harvest_date_passed) }
   if is_harvested_first(state, id, transfer, today) { obstacles.push(:harvested_before_move) }
   obstacles
@@ -102,11 +94,20 @@ fn is_harvested_first(state: State, id: Str, transfer: Transfer, today: Date) ->
   })
 }
 
-// What a fish of the batch weighs on the day of the move, by its own site's tables.
-pub fn batch_average_g(state: State, batch_id: Str, move_on: Date) -> Int {
+// Graded fish may be lighter than their batch, but not by much if they're most of it. Late fish are
+// judged by what the projection at their destination has them weigh today.
+fn is_below_batch(state: State, transfer: Transfer, today: Date) -> Bool {
+  day = transfer.first_day(today)
+  own_g = stay.known_grams_on(transfer.fish, state.growth_tables.get(transfer.to_site), day)
+  is_most = transfer.count() * 4 > state.batch(transfer.batch).fish.count * 3
+  min_percent = if is_most { 95 } else { 80 }
+  own_g * 100 < batch_average_g(state, transfer.batch, day) * min_percent
+}
+
+// What a fish of the batch weighs on that day, by its own site's tables.
+pub fn batch_average_g(state: State, batch_id: Str, day: DayNumber) -> Int {
   batch = state.batch(batch_id)
-  tables = state.growth_tables.get(batch.site)
-  stay.known_grams_on(batch.fish, tables, move_on.day_number())
+  stay.known_grams_on(batch.fish, state.growth_tables.get(batch.site), day)
 }
 
 // Returns what the transfer's fish would break at their destination.

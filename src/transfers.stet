@@ -1,6 +1,6 @@
 // A move of fish from one pen to another, and the stages that it goes through.
 import json { Json }
-import time { Date }
+import time { Date, DayNumber }
 import ./assessment { Assessment }
 import ./farm { Note, PlaceId }
 import ./growth { Grams }
@@ -165,12 +165,16 @@ pub fn Transfer.can_be_signed_by(self, person: Person) -> Bool {
   person.job is not :site_manager or person.manages(@to_site)
 }
 
-// The fish's stay at the destination. If the move is late, it could be made today.
+// If the move is late, it could be made today.
+pub fn Transfer.first_day(self, today: Date) -> DayNumber {
+  max(@move_on().day_number(), today.day_number())
+}
+
+// The fish's stay at the destination.
 pub fn Transfer.stay(self, today: Date) -> Stay {
-  first_day = max(@move_on().day_number(), today.day_number())
-  Stay { pen: @to_pen, first_day, fish: Fish { ..@fish, count: @count() } }
+  Stay { pen: @to_pen, first_day: @first_day(today), fish: Fish { ..@fish, count: @count() } }
 }
 
 pub fn Transfer.leaving(self, today: Date) -> Leaving {
-  Leaving { day: max(@move_on().day_number(), today.day_number()), count: @count() }
+  Leaving { day: @first_day(today), count: @count() }
 }

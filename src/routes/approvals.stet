@@ -36,7 +36,7 @@ fn show_assessment(_: Reader, request: Request, id: Str) -> AssessmentView {
     days = assessment.destination_of(state, id, transfer, today).days(transfer.stay(today))
     is_blocked = found.against(transfer) is not none
     Assessment { obstacles, breaches } = found
-    batch_average_g = assessment.batch_average_g(state, transfer.batch, transfer.move_on())
+    batch_average_g = assessment.batch_average_g(state, transfer.batch, transfer.first_day(today))
     AssessmentView { is_blocked, obstacles, breaches, batch_average_g, days }
   })
 }

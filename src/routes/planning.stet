@@ -34,7 +34,8 @@ fn show_room(_: Reader, request: Request, id: PlaceId, wanted: RoomWanted) -> Ro
     error.check(move_on >= today, "move_on is in the past.")
     checks.harvest_plan(shares.plan(harvests, 100), 100, move_on, today)  // 100 fish use every day.
 
-    weight = wanted.average_g else Grams.of(assessment.batch_average_g(state, batch, move_on))
+    weight =
+      wanted.average_g else Grams.of(assessment.batch_average_g(state, batch, move_on.day_number()))
     average_g = error.check_field("average_g", weight, "is needed, as the batch's is over 50 kg")
     move = Move { batch, move_on, average_g, shares: harvests, today }
     RoomView { average_g, pens: capacity.room_at(state, id, move) }
