@@ -3,6 +3,8 @@
 // coming.
 import time { DayNumber }
 import ./farm { Fjord, Pen, Site }
+import ./projection { Overweight }
+import ./salmon { Source, walk }
 import ./stay { fast_tables, fish }
 import ./stock { PositiveCount }
 import ./transfers { Cancellation, Departure, Stage }
@@ -211,4 +213,92 @@ test "a move is held up just when it, or an approved one, wouldn't find its fish
       approved.push(move)
     }
   }
+}
+
+// A group that's moved from the first or the second of two batches.
+data Trip { group: Group, is_from_first: Bool }
+
+fn Trip.transfer(self, sources: [Source; 2]) -> Transfer {
+  at = if @is_from_first { 0 } else { 1 }
+  Transfer { ..@group.transfer(sources[at].place), batch: "batch {at}" }
+}
+
+// Half of the trips are approved, whatever kind was drawn.
+fn farm_with_trips(sources: [Source; 2], trips: [Trip; 4]) -> State {
+  var state = empty_farm()
+  for at, source in sources { state.batches.put("batch {at}", source.batch()) }
+  for at, trip in trips {
+    var transfer = trip.transfer(sources)
+    if at % 2 == 0 { transfer.stage = :approved }
+    state.transfers.put("{at}", transfer)
+  }
+
+  state
+}
+
+// The site's weight in kg on each of those days: the greater of two walks through the calendar, in
+// both of which the transfer "mine" is made. None if any fish there have outgrown the tables.
+fn site_kg(state: State, site: Str, today: Int, first: Int, last: Int) -> List<Int>? {
+  var kg = List.filled(last - first + 1, 0)
+  for are_made in [false, true] {
+    days = walk(state, site, today, (id, transfer) => {
+      transfer.to_site == site and (are_made or id == "mine" or transfer.from_site != site)
+    })
+
+    for at, salmon in days[first - today..last - today + 1] {
+      if salmon.any(one => one.is_outgrown) { return none }
+      kg[at] = max(kg[at], salmon.sum(one => one.mg).ceil_div(1_000_000))
+    }
+  }
+
+  kg
+}
+
+fn expect_site_limit(found: [Breach], kg_by_day: List<Int>?, first: Int, limit_kg: Int) {
+  expect found.has(:outgrows_tables) == (kg_by_day is none)
+  kg = kg_by_day else return
+  expected = kg.find_where(day_kg => day_kg > limit_kg).map(at => {
+    Breach.site_limit(Overweight { on: date(first + at), projected_kg: kg[at], limit_kg })
+  })
+
+  expect found.first_where(breach => breach is :site_limit(_)) == expected
+}
+
+test "a transfer's site weighs what its fish do, with all moves within it made or with none" (
+  sources: [Source; 2],
+  trips: [Trip; 4],
+  wanted: Trip,
+  today: Days,
+) {
+  for place in Place.all {
+    var state = farm_with_trips(sources, trips), trip = copy wanted
+    trip.group = Group { ..trip.group, place, kind: :approved }
+    mine = trip.transfer(sources)
+    (first, last) = (max(trip.group.from, today), trip.group.from + trip.group.days)
+    if mine.from_pen == mine.to_pen or last < today { continue }  // These are never projected.
+
+    state.transfers.put("mine", mine)
+    expected = site_kg(state, place.site, today, first, last)
+    days = destination_of(state, "mine", mine, date(today)).days(mine.stay(date(today)))
+    expect days.map(all => all.map(day => day.site_kg)) == expected
+    found = breaches_of_transfer(state, "mine", mine, date(today))
+    expect_site_limit(found, expected, first, site_limit_kg(place.site))
+  }
+}
+
+test "a new plan's site is weighed in the same way" (
+  sources: [Source; 2],
+  trips: [Trip; 4],
+  today: Days,
+) {
+  // The plan ends on day 9, so it's later than any that was drawn, and has to be projected.
+  var state = farm_with_trips(sources, trips), revised = sources[0].batch()
+  half = revised.fish.count / 2
+  revised.fish.harvests = fish(half * 2, 100, [(today + 1, half), (9, half)]).harvests
+  if is_first_plan(state, "batch 0") { return }
+
+  found = breaches_of_plan(state, "batch 0", revised, date(today))
+  state.batches.put("batch 0", revised)
+  expected = site_kg(state, revised.site, today, today, 9)
+  expect_site_limit(found, expected, today, site_limit_kg(revised.site))
 }
