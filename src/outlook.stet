@@ -7,8 +7,7 @@ import ./farm { Kilograms, PlaceId }
 import ./growth { GrowthTables }
 import ./projection { mg_per_kg }
 import ./state { State }
-import ./stay { Biomass, Stay }
-import ./stock { Fish }
+import ./stay { Biomass, Leaving, Stay }
 import ./transfers { Transfer }
 
 pub data SiteDay { on: Date, site_kg: Int }
@@ -29,26 +28,26 @@ pub data Outlook {
 
 pub Outlook is Json
 
-// Whether `over` is the first day on which the spans weigh more than the limit, and is none only if
-// there's no such day.
+// Whether `over` is the first day on which the groups weigh more than the limit, and is none only
+// if there's no such day.
 spec fn is_first_over(
   over: Over?,
-  spans: [Span],
+  groups: [Group],
   tables: GrowthTables,
   first: DayNumber,
   last: DayNumber,
   limit_kg: Int,
 ) -> Bool {
   until = if over is some(found) { Int(found.on.day_number()) } else { last + 1 }
-  (every day in first..until { mg_on(spans, tables, day) <= limit_kg * 1_000_000 })
+  (every day in first..until { mg_on(groups, tables, day) <= limit_kg * 1_000_000 })
     and (over is none
-      or (first <= until <= last and mg_on(spans, tables, until) > limit_kg * 1_000_000))
+      or (first <= until <= last and mg_on(groups, tables, until) > limit_kg * 1_000_000))
 }
 
 // Returns the outlook from today through the day `last`, with the pens in order of id.
 pub fn of_site(state: State, site: Str, today: Date, last: DayNumber) -> Outlook {
   require today.day_number() <= last
-  spec all = spans_at(state, site, today, last)
+  spec all = groups_at(state, site, today)
   spec its_tables = state.growth_tables.row(site) else growth.no_growth
   claim is_first_over(
     result.site.first_over,
@@ -59,7 +58,7 @@ pub fn of_site(state: State, site: Str, today: Date, last: DayNumber) -> Outlook
     state.site(site).limit_kg,
   )
   claim every shown in result.pens {
-    in_pen = all.filter(span => span.stay.pen == shown.pen)
+    in_pen = all.filter(group => group.stay.pen == shown.pen)
     limit_kg = state.pen(shown.pen).limit_kg
     is_first_over(
       shown.summary.value.first_over,
@@ -81,11 +80,11 @@ pub fn of_site(state: State, site: Str, today: Date, last: DayNumber) -> Outlook
       or (result.site.first_over is some(over) and over.on <= day.on)
   }
 
-  (spans, first) = (spans_at(state, site, today, last), today.day_number())
+  (groups, first) = (groups_at(state, site, today), today.day_number())
   tables = state.growth_tables.get(site) else growth.no_growth
-  at_site = weigh(spans, tables, first, last)
+  at_site = weigh(groups, tables, first, last)
   pens = state.pens.all_with_key(it => it.site, site).keys().map(pen => {
-    in_pen = weigh(spans.filter(span => span.stay.pen == pen), tables, first, last)
+    in_pen = weigh(groups.filter(group => group.stay.pen == pen), tables, first, last)
     summary = summarize(in_pen.mg_by_day, first, state.pen(pen).limit_kg)
     PenSummary { pen, summary: format.Flat(summary) }
   })
@@ -113,40 +112,26 @@ fn summarize(mg_by_day: [Int], first: DayNumber, limit_kg: Kilograms) -> Summary
   }
 }
 
-// A stay that only counts through the day `through`. A batch's stay ends on the day before some of
-// its fish are to leave, and the rest then begin another.
-data Span { stay: Stay, through: Int }
+// A stay, and the fish that approved transfers are to take from it.
+data Group { stay: Stay, leaving: List<Leaving> }
 
-fn spans_at(state: State, site: Str, today: Date, last: DayNumber) -> List<Span> {
-  var spans = List<Span>()
-  for occupant, its_stay in assessment.stays_at(state, site, today) {
-    var rest = copy its_stay
-    match occupant {
-      :batch(id) => for leaving in moves_from(state, id, today) {
-        spans.push(Span { stay: rest, through: leaving.first_day - 1 })
-        count = max(rest.count_on(leaving.first_day) - leaving.fish.count, 0)
-        rest = Stay { ..rest, first_day: leaving.first_day, fish: Fish { ..rest.fish, count } }
-      }
-      :transfer(id) => {
-        transfer = state.transfers.get(id) else panic("no transfer is ever removed")
-        if transfer.stage is :approved and not is_going(transfer, today) { continue }
-      }
+fn groups_at(state: State, site: Str, today: Date) -> List<Group> {
+  assessment.stays_at(state, site, today).filter_map((occupant, its_stay) => match occupant {
+    :batch(id) => Group { stay: its_stay, leaving: moves_from(state, id, today) }
+    :transfer(id) => {
+      transfer = state.transfers.get(id) else panic("no transfer is ever removed")
+      if transfer.stage is :approved and not is_going(transfer, today) { return none }
+      Group { stay: its_stay, leaving: [] }
     }
-
-    spans.push(Span { stay: rest, through: last })
-  }
-
-  spans
+  })
 }
 
-// The stays that a batch's fish are to leave for, earliest first.
-fn moves_from(state: State, batch: Str, today: Date) -> List<Stay> {
+fn moves_from(state: State, batch: Str, today: Date) -> List<Leaving> {
   state.transfers
     .all_with_key(it => it.approved_from, batch)
     .values()
     .filter(transfer => is_going(transfer, today))
-    .map(transfer => transfer.stay(today))
-    .sorted_by(its_stay => its_stay.first_day)
+    .map(transfer => transfer.leaving(today))
 }
 
 // An approved transfer is taken to go, unless it has `emergency_expired` or `harvest_date_passed`.
@@ -154,23 +139,20 @@ fn is_going(transfer: Transfer, today: Date) -> Bool {
   not assessment.has_expired(transfer, today) and transfer.stay(today).unplanned() == 0
 }
 
-spec fn mg_on(spans: [Span], tables: GrowthTables, day: DayNumber) -> Int {
-  spans.sum(span => if day <= span.through { span.stay.known_biomass_on(tables, day) } else { 0 })
+spec fn mg_on(groups: [Group], tables: GrowthTables, day: DayNumber) -> Int {
+  groups.sum(group => group.stay.known_biomass_on(tables, day, group.leaving))
 }
 
-// Returns what the spans weigh together on each day from `first` through `last`.
-fn weigh(spans: [Span], tables: GrowthTables, first: DayNumber, last: DayNumber) -> Biomass {
+// Returns what the groups weigh together on each day from `first` through `last`.
+fn weigh(groups: [Group], tables: GrowthTables, first: DayNumber, last: DayNumber) -> Biomass {
   require first <= last
   claim result.mg_by_day.size == last - first + 1
-  claim every day in first..=last { result.mg_by_day[day - first] == mg_on(spans, tables, day) }
+  claim every day in first..=last { result.mg_by_day[day - first] == mg_on(groups, tables, day) }
 
-  var totals = List.filled(last - first + 1, 0), is_outgrown = false
-  for span in spans {
-    if span.through < first { continue }
-    biomass = span.stay.biomass_by_day(tables, first, min(span.through, last))
-    for at, mg in biomass.mg_by_day { totals[at] += mg }
-    if biomass.is_outgrown { is_outgrown = true }
+  var total = Biomass.nothing(first, last)
+  for group in groups {
+    total = total.plus(group.stay.biomass_by_day(tables, first, last, group.leaving))
   }
 
-  Biomass { mg_by_day: totals, is_outgrown }
+  total
 }

@@ -47,8 +47,8 @@ pub fn Breach.kind(self) -> Str {
 // ## What the claims mean
 
 spec fn is_within(stays: [Stay], tables: GrowthTables, day: DayNumber, limit_kg: Int) -> Bool {
-  (every stay in stays { stay.is_projected_on(tables, day) })
-    and stays.sum(stay => stay.biomass_on(tables, day)) <= limit_kg * 1_000_000
+  (every stay in stays { stay.is_projected_on(tables, day, []) })
+    and stays.sum(stay => stay.biomass_on(tables, day, [])) <= limit_kg * 1_000_000
 }
 
 spec fn Destination.is_light_enough(self, newcomers: Stay, day: DayNumber) -> Bool {

@@ -75,12 +75,14 @@ spec fn is_within(
   day: DayNumber,
   limit_kg: Int,
 ) -> Bool {
-  newcomers.stay.biomass_on(tables, day) + others_mg(state, newcomers, area, tables, day)
+  newcomers.stay.biomass_on(tables, day, []) + others_mg(state, newcomers, area, tables, day)
       <= limit_kg * 1_000_000
     // Fish that have outgrown the tables have no weight to add, so there can't be any.
-    and newcomers.stay.is_projected_on(tables, day)
+    and newcomers.stay.is_projected_on(tables, day, [])
     and every who: Occupant {
-      if other_in(state, newcomers, area, who) is some(other) { other.is_projected_on(tables, day) }
+      if other_in(state, newcomers, area, who) is some(other) {
+        other.is_projected_on(tables, day, [])
+      }
     }
 }
 
@@ -103,7 +105,7 @@ spec fn weight_in(
   day: DayNumber,
 ) -> Int {
   if other_in(state, newcomers, area, who) is some(other) {
-    other.biomass_on(tables, day)
+    other.biomass_on(tables, day, [])
   } else {
     0
   }

@@ -67,23 +67,85 @@ pub fn Stay.last_day(self) -> DayNumber {
   last
 }
 
-// Returns a day, `day` or later, through which the count stays as it is on `day`.
-fn Stay.same_count_through(self, day: DayNumber) -> Int {
-  claim every later: DayNumber {
-    if day <= later <= result { @count_on(later) == @count_on(day) }
+// How many of the fish are left on a day, if transfers take some of them too. Those come out of the
+// earliest harvests from their day on, once any unplanned fish have gone.
+pub spec fn Stay.left_on(self, leaving: [Leaving], day: DayNumber) -> Count {
+  // A transfer takes no more fish than it moves, and none before its day.
+  claim @count_on(day) - leaving.sum(move => if move.day <= day { move.count } else { 0 })
+    <= result
+    <= @count_on(day)
+  decreases max(day - @first_day, 0)
+
+  if day < @first_day { return 0 }
+  unharvested = if day == @first_day {
+    @fish.count
+  } else {
+    after_harvest(@left_on(leaving, day - 1), due_from(@fish, day - 1), due_from(@fish, day))
   }
 
-  if day < @first_day { return @first_day - 1 }
-  var through = Int.max_value()
-  for at, harvest in @fish.harvests {
-    invariant every seen in @fish.harvests[..at] {
-      seen.on.day_number() < day or through <= seen.on.day_number()
+  max(unharvested - taken_on(leaving, day), 0)
+}
+
+// A day's harvest takes what was planned for it, but no fish that later ones call for.
+spec fn after_harvest(count: Int, due: Int, due_later: Int) -> Int {
+  min(count, max(count - (due - due_later), due_later))
+}
+
+spec fn taken_on(leaving: [Leaving], day: Int) -> Int {
+  leaving.sum(move => if move.day == day { move.count } else { 0 })
+}
+
+// Returns how many fish are taken on each day from `first` through `last`.
+fn taken_by_day(leaving: [Leaving], first: DayNumber, last: DayNumber) -> List<Int> {
+  require first <= last
+  claim result.size == last - first + 1
+  claim every day in first..=last { result[day - first] == taken_on(leaving, day) }
+
+  var taken = List.filled(last - first + 1, 0)
+  for move in leaving {
+    if first <= move.day <= last { taken[move.day - first] += move.count }
+  }
+
+  taken
+}
+
+// Returns how many of the fish are left on each day from `first` through `last`.
+fn Stay.left_by_day(self, leaving: [Leaving], first: DayNumber, last: DayNumber) -> List<Count> {
+  require first <= last
+  claim result.size == last - first + 1
+  claim every day in first..=last { result[day - first] == @left_on(leaving, day) }
+
+  var counts = List.filled(last - first + 1, Count(0))
+  if last < @first_day { return counts }
+
+  harvests =
+    @fish.harvests.map(harvest => Leaving { day: harvest.on.day_number(), count: harvest.count })
+  harvested = taken_by_day(harvests, @first_day, last)
+  moved = taken_by_day(leaving, @first_day, last)
+  var count = @fish.count, due = planned_from(@fish, @first_day)
+  for day in @first_day..last + 1 {
+    invariant due == due_from(@fish, day)
+    invariant count
+      == if day == @first_day {
+        @fish.count
+      } else {
+        after_harvest(@left_on(leaving, day - 1), due_from(@fish, day - 1), due)
+      }
+
+    invariant counts.size == last - first + 1
+    invariant every other in first..=last {
+      counts[other - first] == if other < day { @left_on(leaving, other) } else { 0 }
     }
 
-    if harvest.on.day_number() >= day { through = min(through, harvest.on.day_number()) }
+    count = max(count - moved[day - @first_day], 0)
+    prove count == @left_on(leaving, day)
+    prove due_from(@fish, day + 1) == due_from(@fish, day) - taken_on(harvests, day)
+    if day >= first { counts[day - first] = count }
+    due -= harvested[day - @first_day]
+    count = min(count, max(count - harvested[day - @first_day], due))
   }
 
-  through
+  counts
 }
 
 // What one of the fish weighs on a day, or none if it has outgrown the tables by then.
@@ -155,22 +217,40 @@ proof fn keeps_known_weight(fish: Fish, tables: GrowthTables, first: DayNumber, 
   if first + 1 < last { keeps_known_weight(fish, tables, first, last - 1) }
 }
 
-pub spec fn Stay.is_projected_on(self, tables: GrowthTables, day: DayNumber) -> Bool {
-  @count_on(day) == 0 or weight_on(@fish, tables, day) is not none
+pub spec fn Stay.is_projected_on(
+  self,
+  tables: GrowthTables,
+  day: DayNumber,
+  leaving: [Leaving],
+) -> Bool {
+  @left_on(leaving, day) == 0 or weight_on(@fish, tables, day) is not none
 }
 
-pub spec fn Stay.outgrows(self, tables: GrowthTables, first: DayNumber, last: Int) -> Bool {
-  any day: DayNumber { first <= day <= last and not @is_projected_on(tables, day) }
+pub spec fn Stay.outgrows(
+  self,
+  tables: GrowthTables,
+  first: DayNumber,
+  last: Int,
+  leaving: [Leaving],
+) -> Bool {
+  any day: DayNumber {
+    first <= day <= last and not @is_projected_on(tables, day, leaving)
+  }
 }
 
 // What all of the fish weigh on a day, in milligrams.
-pub spec fn Stay.biomass_on(self, tables: GrowthTables, day: DayNumber) -> Int {
-  @count_on(day) * (weight_on(@fish, tables, day) else 0)
+pub spec fn Stay.biomass_on(self, tables: GrowthTables, day: DayNumber, leaving: [Leaving]) -> Int {
+  @left_on(leaving, day) * (weight_on(@fish, tables, day) else 0)
 }
 
 // The same, at their last known weight.
-pub spec fn Stay.known_biomass_on(self, tables: GrowthTables, day: DayNumber) -> Int {
-  @count_on(day) * known_weight_on(@fish, tables, day)
+pub spec fn Stay.known_biomass_on(
+  self,
+  tables: GrowthTables,
+  day: DayNumber,
+  leaving: [Leaving],
+) -> Int {
+  @left_on(leaving, day) * known_weight_on(@fish, tables, day)
 }
 
 // Fish that outgrow the tables while they're still in their pen are held at the weight that they
@@ -186,10 +266,14 @@ pub spec fn Biomass.is_of(
   last: DayNumber,
 ) -> Bool {
   @mg_by_day.size == last - first + 1
-    and @is_outgrown == stays.any(stay => stay.outgrows(tables, first, last))
+    and @is_outgrown == stays.any(stay => stay.outgrows(tables, first, last, []))
     and every day in first..=last {
-      @mg_by_day[day - first] == stays.sum(stay => stay.known_biomass_on(tables, day))
+      @mg_by_day[day - first] == stays.sum(stay => stay.known_biomass_on(tables, day, []))
     }
+}
+
+pub fn Biomass.nothing(first: DayNumber, last: DayNumber) -> Biomass {
+  Biomass { mg_by_day: List.filled(last - first + 1, 0), is_outgrown: false }
 }
 
 pub fn Biomass.plus(self, other: Biomass) -> Biomass {
@@ -199,51 +283,47 @@ pub fn Biomass.plus(self, other: Biomass) -> Biomass {
   Biomass { mg_by_day, is_outgrown: @is_outgrown or other.is_outgrown }
 }
 
-// Returns the fish's total weight on each day from `first` through `last`.
+// Returns the fish's total weight on each day from `first` through `last`, without any that are
+// `leaving` by then.
 pub fn Stay.biomass_by_day(
   self,
   tables: GrowthTables,
   first: DayNumber,
   last: DayNumber,
+  leaving: [Leaving] = [],
 ) -> Biomass {
   require first <= last
   claim result.mg_by_day.size == last - first + 1
   claim if not result.is_outgrown {
     every day in first..=last {
-      @is_projected_on(tables, day) and result.mg_by_day[day - first] == @biomass_on(tables, day)
+      @is_projected_on(tables, day, leaving)
+        and result.mg_by_day[day - first] == @biomass_on(tables, day, leaving)
     }
   }
 
   claim every day in first..=last {
-    result.mg_by_day[day - first] == @known_biomass_on(tables, day)
+    result.mg_by_day[day - first] == @known_biomass_on(tables, day, leaving)
   }
 
-  claim result.is_outgrown == @outgrows(tables, first, last)
+  claim result.is_outgrown == @outgrows(tables, first, last, leaving)
 
   var biomass = List<Int>(), is_outgrown = false
   var weight: Milligrams = @fish.average_g * 1000
   var grown_to = @fish.weighed_on.day_number()
-  var count = @count_on(first), counted_through = @same_count_through(first)
+  counts = @left_by_day(leaving, first, last)
   for day in first..last + 1 {
-    invariant every later: DayNumber {
-      if day <= later <= counted_through { @count_on(later) == count }
-    }
-
     invariant @fish.weighed_on.day_number() <= grown_to <= max(day, @fish.weighed_on.day_number())
     invariant is_outgrown or every done in first..day {
-      @is_projected_on(tables, done) and biomass[done - first] == @biomass_on(tables, done)
+      @is_projected_on(tables, done, leaving)
+        and biomass[done - first] == @biomass_on(tables, done, leaving)
     }
 
-    invariant is_outgrown == @outgrows(tables, first, day - 1)
+    invariant is_outgrown == @outgrows(tables, first, day - 1, leaving)
 
     // The weight carries over from one day to the next, so no day's growth is worked out twice.
     invariant weight_on(@fish, tables, grown_to) == weight
 
-    if day > counted_through {
-      count = @count_on(day)
-      counted_through = @same_count_through(day)
-    }
-
+    count = counts[day - first]
     while count > 0 and grown_to < day {
       invariant weight_on(@fish, tables, grown_to) == weight
 
@@ -273,8 +353,8 @@ pub fn total_by_day(
   claim result.mg_by_day.size == last - first + 1
   claim if not result.is_outgrown {
     every day in first..=last {
-      result.mg_by_day[day - first] == stays.sum(stay => stay.biomass_on(tables, day))
-        and every stay in stays { stay.is_projected_on(tables, day) }
+      result.mg_by_day[day - first] == stays.sum(stay => stay.biomass_on(tables, day, []))
+        and every stay in stays { stay.is_projected_on(tables, day, []) }
     }
   }
 

@@ -48,6 +48,13 @@ test "fish with no plan, or whose harvest is overdue, stay for good" {
   expect counts(3, 6, [(2, 4), (4, 6)]) == [0, 0, 0, 6, 6, 0]
 }
 
+test "fish that leave come out of the earliest harvests from their day on" {
+  stay = Stay { pen: "a", first_day: 0, fish: fish(10, 100, [(1, 5), (4, 5)]) }
+  expect stay.left_by_day([Leaving { day: 1, count: 3 }], 0, 5) == [10, 7, 5, 5, 5, 0]
+  expect stay.left_by_day([Leaving { day: 2, count: 3 }], 0, 5) == [10, 10, 2, 2, 2, 0]
+  expect stay.left_by_day([Leaving { day: 3, count: 9 }], 2, 5) == [5, 0, 0, 0]
+}
+
 test "fish grow from the day that they were weighed, and stays add up" {
   early = Stay { pen: "a", first_day: 0, fish: fish(2, 100, [(2, 2)]) }
   late = Stay { pen: "b", first_day: 2, fish: fish(1, 100, [(3, 1)]) }

@@ -86,30 +86,30 @@ proof fn weights_are_covered(
 ) {
   require has_all_others(state, newcomers, others), state.pens.row(newcomers.stay.pen)?.site == site
   claim others_mg(state, newcomers, :site(site), tables, day)
-    <= others.values().sum(other => other.biomass_on(tables, day))
+    <= others.values().sum(other => other.biomass_on(tables, day, []))
   claim others_mg(state, newcomers, :pen(newcomers.stay.pen), tables, day)
     <= others.values()
       .filter(other => other.pen == newcomers.stay.pen)
-      .sum(other => other.biomass_on(tables, day))
+      .sum(other => other.biomass_on(tables, day, []))
 
   sum_is_covered(
     occupants(state),
     SpecMap.of(others),
     who => weight_in(state, newcomers, :site(site), who, tables, day),
-    other => other.biomass_on(tables, day),
+    other => other.biomass_on(tables, day, []),
   )
 
   sum_is_covered(
     occupants(state),
     SpecMap.of(others),
     who => weight_in(state, newcomers, :pen(newcomers.stay.pen), who, tables, day),
-    other => if other.pen == newcomers.stay.pen { other.biomass_on(tables, day) } else { 0 },
+    other => if other.pen == newcomers.stay.pen { other.biomass_on(tables, day, []) } else { 0 },
   )
 
   filter_sum(
     others.values(),
     other => other.pen == newcomers.stay.pen,
-    other => other.biomass_on(tables, day),
+    other => other.biomass_on(tables, day, []),
   )
 }
 
