@@ -9,6 +9,7 @@
 ## Rules that must always hold
 1. No ordinary transfer is approved if its fish would take the pen or the site over its weight limit
    on any day of their stay, counting the fish that are there and those already promised a place.
+   For the site, that's so whether all of its approved moves between pens are made or none is.
 2. No ordinary transfer is approved if its fish would be in the fjord on any day of a shared empty
    period, or would be mixed with another age group.
 3. No ordinary transfer is approved until a veterinarian, a production planner and the receiving
@@ -65,8 +66,12 @@ Projections
   latest harvests. That leaves out any that a recount added under an earlier release.
 - Fish with no plan, or whose harvest is overdue, are taken to stay for good, until they're removed
   or get a new plan.
-- Fish take up room at their destination from approval, and at their source until they leave. So a
-  move within a site counts twice in other transfers' checks until it's sent.
+- For a pen's limit and for year classes, fish take up room at their destination from approval, and
+  at their source until they leave.
+- For a site's limit, a move within it that's on its way is made in both totals. One that has expired
+  or missed a harvest is still among the approved moves, until it's canceled.
+- A site is only checked on the days of the newcomers' stay. So postponing or canceling a move that
+  would have made the site lighter isn't refused for the days that it gives up.
 - A new harvest plan has to pass a transfer's projection, unless it's the batch's first, harvests
   every fish today, or harvests no fish later than the old one did. A batch that was stocked with a
   plan or came by a transfer has had its first, even if it has no harvests left.

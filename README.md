@@ -14,6 +14,11 @@ departure that goes by the count sent. Below its margin a transfer has the obsta
 `batch_average_g` is for today, and the margin applies to `average_g` grown to today by the
 destination's tables.
 
+For a site's limit and an assessment's `site_kg`, a day's weight is the greater of two totals: with
+all the approved moves between the site's pens made, and with none made. The transfer being judged
+is made in both. Moved fish come out of their batch's earliest harvests from the day of the move on.
+Fish that are approved to leave the site count until they go.
+
 Fish can't wait past their harvest for a move. A transfer has the obstacle `harvested_before_move`
 if, on any day up to its move, its batch's plan leaves fewer fish than are still to go by it and by
 approved transfers, counting no more than the batch has. Fish may leave on their harvest day, and
@@ -252,8 +257,9 @@ weight and the month's water, and a day's count is what the harvests before it l
 - They assume that each saved batch and transfer names its pen's site. Every change is proved to
   keep that true, but data that's already on disk isn't checked for it.
 - They're about what's saved. They don't say that it's what the caller sent, or what a reply shows.
-- They don't say that a blocked transfer is unsafe, or that the room shown is all there is. A move
-  within a site can have its fish counted twice (see REVIEWS.md).
+- They don't say that a blocked transfer is unsafe, or that the room shown is all there is.
+- A site is weighed with all of its approved moves made and with none. If only some are made, it may
+  weigh more than either, and a departure that would take it over its limit is then refused.
 - A projection starts from the weight in the proposal or its latest postponement, which may be 20%
   under the batch's, or 5% for most of a batch. The batch's is only as good as its last weighing, or
   the transfer that it arrived by, and it isn't grown at a site with no tables.

@@ -4,9 +4,10 @@ import time { Date, DayNumber }
 import ./farm { EmptyPeriod }
 import ./projection { Breach, Destination }
 import ./room { Newcomers }
+import ./site_weight { Resident }
 import ./state { State }
 import ./stay { Leaving, Stay }
-import ./stock { Batch, Count }
+import ./stock { Batch }
 import ./transfers { Transfer }
 
 // A reason to hold a transfer that doesn't come from its projection.
@@ -85,7 +86,7 @@ pub fn obstacles_to(state: State, id: Str, transfer: Transfer, today: Date) -> L
 // A batch can only fall short on the day after a harvest, so those are the days to look at.
 fn is_harvested_first(state: State, id: Str, transfer: Transfer, today: Date) -> Bool {
   source = Stay.of_batch(state.batch(transfer.batch), today)
-  approved = leaving_from(state, transfer.batch, :transfer(id), today)
+  approved = leaving_from(state, transfer.batch, :transfer(id), none, today)
   source.fish.harvests.any(harvest => {
     if not today <= harvest.on < transfer.move_on() { return false }
     day = harvest.on.day_number() + 1
@@ -121,8 +122,8 @@ pub fn breaches_of_transfer(
     room.has_room(state, Newcomers.of_transfer(id, transfer, today))
   }
 
-  others = others_for(state, id, transfer, today)
-  site = destination(state, transfer.to_pen, others.values())
+  others = others_at(state, state.pen(transfer.to_pen).site, :transfer(id), transfer.batch, today)
+  site = destination(state, transfer.to_pen, others.values(), [])
   found = site.breaches(transfer.stay(today))
   proof if found.is_empty() and state.is_valid() {
     room.room_follows(state, Newcomers.of_transfer(id, transfer, today), others, site)
@@ -156,15 +157,23 @@ fn fish_left_for(state: State, id: Str, transfer: Transfer) -> Int {
   left
 }
 
-// The fish that approved transfers other than `own` are to take from a batch.
-pub fn leaving_from(state: State, batch: Str, own: Occupant, today: Date) -> List<Leaving> {
-  claim result == room.leaving_from(state, batch, own, today)
+// The fish that approved transfers other than `own` are to take from a batch, to the site `to` or
+// else to anywhere.
+pub fn leaving_from(
+  state: State,
+  batch: Str,
+  own: Occupant,
+  to: Text?,
+  today: Date,
+) -> List<Leaving> {
+  claim result == room.leaving_from(state, batch, own, to, today)
 
   ids = state.transfers.all_with_key(it => it.approved_from, batch).keys()
   proof room.are_the_approved(state, batch, ids)
   ids.filter_map(id => {
     transfer = try state.transfers.get(id)
-    if own == :transfer(id) { none } else { transfer.leaving(today) }
+    is_wanted = own != :transfer(id) and (to is none or to == transfer.to_site)
+    if is_wanted { transfer.leaving(today) } else { none }
   })
 }
 
@@ -184,9 +193,10 @@ pub fn breaches_of_plan(state: State, id: Str, revised: Batch, today: Date) -> L
   is_for_today = revised.fish.harvests.all(harvest => harvest.on <= today)
   if is_no_later or is_for_today or is_first_plan(state, id) { return [] }
 
-  var others = stays_at(state, state.pen(revised.pen).site, today)
-  _ = others.swap_remove(:batch(id))
-  site = destination(state, revised.pen, others.values())
+  site_id = state.pen(revised.pen).site
+  others = others_at(state, site_id, :batch(id), none, today)
+  own_leaving = leaving_from(state, id, :batch(id), site_id, today)
+  site = destination(state, revised.pen, others.values(), own_leaving)
   found = site.breaches(planned)
   proof if found.is_empty() and state.is_valid() {
     room.room_follows(state, Newcomers.of_batch(id, revised, today), others, site)
@@ -223,10 +233,6 @@ pub fn stays_at(state: State, site: Str, today: Date) -> Map<Occupant, Stay> {
     }
   }
 
-  claim every id: Text {
-    if result.has(:transfer(id)) { state.transfers.has(id) }
-  }
-
   var stays = Map<Occupant, Stay>()
   for row in state.batches.all_with_key(it => it.at_site, site) {
     stays[:batch(row.key())] = Stay.of_batch(row.value(), today)
@@ -239,48 +245,53 @@ pub fn stays_at(state: State, site: Str, today: Date) -> Map<Occupant, Stay> {
   stays
 }
 
-pub fn destination_of(state: State, id: Str, transfer: Transfer, today: Date) -> Destination {
-  destination(state, transfer.to_pen, others_for(state, id, transfer, today).values())
+// Where a transfer from that batch would go. It's the same whatever the transfer's count and days.
+pub fn destination_of(state: State, id: Str, batch: Str, to_pen: Str, today: Date) -> Destination {
+  others = others_at(state, state.pen(to_pen).site, :transfer(id), batch, today)
+  destination(state, to_pen, others.values(), [])
 }
 
-pub spec fn listed(stay: Stay?) -> [Stay] {
-  if stay is some(one) { [one] } else { [] }
-}
+// All the fish at a site but `own`, which are to leave the batch `source` if they're a transfer.
+pub fn others_at(
+  state: State,
+  site: Str,
+  own: Occupant,
+  source: Text?,
+  today: Date,
+) -> Map<Occupant, Resident> {
+  claim if state.is_valid() { room.has_all_others(state, site, own, source, today, result) }
 
-// The batch once that many of its fish have left.
-spec fn less(source: Stay?, count: Count) -> Stay? {
-  stay = try source
-  Stay { ..stay, fish: stock.Fish { ..stay.fish, count: max(stay.fish.count - count, 0) } }
-}
-
-fn others_for(state: State, id: Str, transfer: Transfer, today: Date) -> Map<Occupant, Stay> {
-  claim if state.is_valid() {
-    room.has_all_others(state, Newcomers.of_transfer(id, transfer, today), result)
-  }
-
-  // Before it's saved, they're the stays at the site, with its fish taken out of their batch.
-  spec stays = stays_at(state, state.pen(transfer.to_pen).site, today)
-  spec batch = stays.get(:batch(transfer.batch))
-  claim if not state.transfers.has(id) {
-    every x: Stay {
-      result.values().count_of(x) + listed(batch).count_of(x)
-        == stays.values().count_of(x) + listed(less(batch, transfer.count())).count_of(x)
+  var stays = stays_at(state, site, today)
+  _ = stays.swap_remove(own)
+  var others = Map<Occupant, Resident>()
+  for who, its_stay in stays {
+    others[who] = match who {
+      :batch(id) => Resident {
+        stay: its_stay,
+        leaving: leaving_from(state, id, own, site, today),
+        is_source: source == id,
+      }
+      :transfer(id) => Resident { stay: its_stay, is_move: is_approved_from(state, id, site) }
     }
-  }
-
-  var others = stays_at(state, state.pen(transfer.to_pen).site, today)
-  _ = others.swap_remove(:transfer(id))
-
-  // Fish that move within a site mustn't be counted in both pens.
-  if edit others.get(:batch(transfer.batch)) is some(source) {
-    source.fish.count -= min(transfer.count(), source.fish.count)
   }
 
   others
 }
 
-fn destination(state: State, pen_id: Str, take others: List<Stay>) -> Destination {
-  claim room.has_terms_of(state, pen_id, result) and identical(result.others, old others)
+// Fish that are on their way have already left their batch, so there's no doubt about that move.
+fn is_approved_from(state: State, id: Str, site: Str) -> Bool {
+  transfer = state.transfers.get(id) else panic("no transfer is ever removed")
+  transfer.stage is :approved and state.batch(transfer.batch).site == site
+}
+
+fn destination(
+  state: State,
+  pen_id: Str,
+  take others: List<Resident>,
+  take own_leaving: List<Leaving>,
+) -> Destination {
+  claim room.has_terms_of(state, pen_id, result)
+  claim identical(result.others, old others) and result.own_leaving == old own_leaving
 
   pen = state.pen(pen_id)
   site = state.site(pen.site)
@@ -291,6 +302,7 @@ fn destination(state: State, pen_id: Str, take others: List<Stay>) -> Destinatio
     empty_periods: if site.fjord is some(fjord) { state.fjord(fjord).empty_periods } else { [] },
     tables: state.growth_tables.get(pen.site),
     others,
+    own_leaving,
   }
 }
 

@@ -152,7 +152,8 @@ test "a transfer's breaches agree with a walk through the calendar" (
   others: [Group; 4],
   source: Place,
 ) {
-  for place in Place.all {
+  // A proposal for the pen that its fish are in is refused.
+  for place in Place.all.filter(place => place != source) {
     mine = Group {
       ..wanted,
       place,
@@ -279,7 +280,8 @@ test "a transfer's site weighs what its fish do, with all moves within it made o
 
     state.transfers.put("mine", mine)
     expected = site_kg(state, place.site, today, first, last)
-    days = destination_of(state, "mine", mine, date(today)).days(mine.stay(date(today)))
+    days = destination_of(state, "mine", mine.batch, mine.to_pen, date(today))
+      .days(mine.stay(date(today)))
     expect days.map(all => all.map(day => day.site_kg)) == expected
     found = breaches_of_transfer(state, "mine", mine, date(today))
     expect_site_limit(found, expected, first, site_limit_kg(place.site))

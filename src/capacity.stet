@@ -7,9 +7,10 @@ import time { Date, DayNumber }
 import ./assessment { Assessment }
 import ./farm { PlaceId }
 import ./growth { Grams, GrowthTables }
-import ./projection { Weights }
+import ./projection { Destination }
 import ./room { Newcomers }
 import ./shares { Shares }
+import ./site_weight { Resident, Totals }
 import ./state { State }
 import ./stay { Biomass, Stay }
 import ./stock { Count, Fish, HarvestPlan, PositiveCount, max_count }
@@ -96,12 +97,18 @@ fn room_in(state: State, pen: PlaceId, move: Move, neighbors: Neighbors) -> PenR
   claim result.pen == pen and result.harvests == shares.plan(move.shares, result.max_count)
   claim if is_prepared { is_just_right(state, move, result) }
 
-  in_pen = neighbors.weigh(neighbors.rest.filter(other => other.pen == pen))
+  site = assessment.destination_of(state, unsaved, move.batch, pen, move.today)
+  in_pen = stay.total_by_day(
+    projection.stays_in(site.others, pen),
+    neighbors.tables,
+    neighbors.first,
+    neighbors.last,
+  )
 
   // Within a site, too few fish can fail as well, since those that stay behind may be heavier or
   // stay longer. So the search starts from the most that the batch and the pen allow.
   (most, _) = search(max_count, [], count => {
-    found = try blockers(state, pen, move, count, neighbors, in_pen)
+    found = try blockers(state, pen, move, count, site, neighbors, in_pen)
     names(found).first_where(name => {
       name is "not_enough_fish" | "harvested_before_move" | "weight_below_batch" | "pen_limit"
     })
@@ -119,13 +126,13 @@ fn room_in(state: State, pen: PlaceId, move: Move, neighbors: Neighbors) -> PenR
       failed > max_count or is_judged(state, pen, move, failed, passes: false)
     }
 
-    found = blockers(state, pen, move, count, neighbors, in_pen)
+    found = blockers(state, pen, move, count, site, neighbors, in_pen)
     spec passed = if found is none { count } else { passed }
     spec failed = if found is none { failed } else { count }
     found
   })
 
-  limited_by = names(next else past_the_largest_batch(state, pen, move))
+  limited_by = names(next else past_the_largest_batch(state, pen, move, site))
   PenRoom { pen, max_count: count, harvests: shares.plan(move.shares, count), limited_by }
 }
 
@@ -175,37 +182,32 @@ fn blockers(
   pen: PlaceId,
   move: Move,
   count: PositiveCount,
+  site: Destination,
   neighbors: Neighbors,
   in_pen: Biomass,
 ) -> Assessment? {
   spec is_prepared = move.is_askable(state)
     and neighbors.are_at(state, state.pen(pen).site, move)
-    and neighbors.is_total(in_pen, neighbors.rest.filter(other => other.pen == pen))
+    and site == assessment.destination_of(state, unsaved, move.batch, pen, move.today)
+    and in_pen.is_of(
+      projection.stays_in(site.others, pen),
+      neighbors.tables,
+      neighbors.first,
+      neighbors.last,
+    )
   claim if is_prepared { is_judged(state, pen, move, count, passes: result is none) }
 
   transfer = proposal(state, pen, move, count)
   obstacles = assessment.obstacles_to(state, unsaved, transfer, move.today)
   newcomers = transfer.stay(move.today)
-  site = assessment.destination_of(state, unsaved, transfer, move.today)
-  spec behind = neighbors.left_behind(count)
-  weights = neighbors.weights_with(neighbors.left_behind(count) + [newcomers], pen, in_pen)
+  weights = site.weights_given(newcomers, in_pen, neighbors.at_site)
 
   // An assessment projects the same fish over the same days, so it has the same weights.
   prove if is_prepared { newcomers.unplanned() == 0 }
   prove if is_prepared { newcomers.first_day == neighbors.first }
   prove if is_prepared { newcomers.last_day() == neighbors.last }
   prove if is_prepared { (site.tables else growth.no_growth) == neighbors.tables }
-  prove if is_prepared { is_permutation(site.others, neighbors.rest + behind) }
-  proof if is_prepared and site.weights(newcomers) returns whole {
-    weights_agree(
-      neighbors,
-      pen,
-      whole,
-      site.others + [newcomers],
-      weights,
-      neighbors.rest + (behind + [newcomers]),
-    )
-  }
+  prove if is_prepared and site.weights(newcomers) returns whole { whole == weights }
 
   breaches = site.breaches_given(newcomers, weights)
   prove if is_prepared and assessment.assess(state, unsaved, transfer, move.today) returns found {
@@ -230,10 +232,14 @@ fn blockers(
 
 // One fish more than a batch can have doesn't fit in a proposal, so it's projected beside one. The
 // largest batch divides evenly by any percent, so that fish would stay until the last harvest.
-fn past_the_largest_batch(state: State, pen: PlaceId, move: Move) -> Assessment {
+fn past_the_largest_batch(
+  state: State,
+  pen: PlaceId,
+  move: Move,
+  take site: Destination,
+) -> Assessment {
   largest = proposal(state, pen, move, max_count)
-  var site = assessment.destination_of(state, unsaved, largest, move.today)
-  site.others.push(proposal(state, pen, move, 1).stay(move.today))
+  site.others.push(Resident { stay: proposal(state, pen, move, 1).stay(move.today) })
   Assessment { obstacles: [:not_enough_fish], breaches: site.breaches(largest.stay(move.today)) }
 }
 
@@ -244,16 +250,9 @@ fn names(found: Assessment) -> List<Text> {
 
 // ## The weights that are the same for every count
 
-// The other fish at the site from `first` through `last`, which are the days of the move's stay.
-// `source` is the batch, if it's at this site, and `at_site` is what the `rest` weigh.
-data Neighbors {
-  first: DayNumber,
-  last: DayNumber,
-  tables: GrowthTables,
-  source: Stay?,
-  rest: List<Stay>,
-  at_site: Biomass,
-}
+// `at_site` is what the fish at the site weigh, apart from the move's batch, from `first` through
+// `last`. Those are the days of the move's stay.
+data Neighbors { first: DayNumber, last: DayNumber, tables: GrowthTables, at_site: Totals }
 
 fn neighbors_at(state: State, site: Str, move: Move) -> Neighbors {
   claim result.are_at(state, site, move)
@@ -261,32 +260,7 @@ fn neighbors_at(state: State, site: Str, move: Move) -> Neighbors {
   days = move.shares.map(share => share.on.day_number())
   (first, last) = (move.move_on.day_number(), days.max() else panic("shares add up to 100"))
   tables = state.growth_tables.get(site) else growth.no_growth
-  var stays = assessment.stays_at(state, site, move.today)
-  source = stays.swap_remove(:batch(move.batch))
-  rest = stays.values()
-  at_site = stay.total_by_day(rest, tables, first, last)
-  Neighbors { first, last, tables, source, rest, at_site }
-}
-
-fn Neighbors.weigh(self, stays: [Stay]) -> Biomass {
-  stay.total_by_day(stays, @tables, @first, @last)
-}
-
-// `in_pen` is what the `rest` that are in that pen weigh.
-fn Neighbors.weights_with(self, more: [Stay], pen: PlaceId, in_pen: Biomass) -> Weights {
-  claim if @is_total(@at_site, @rest)
-      and @is_total(in_pen, @rest.filter(other => other.pen == pen)) {
-    @are_weights(result, @rest + more, pen)
-  }
-
-  Weights {
-    in_pen: in_pen.plus(@weigh(more.filter(other => other.pen == pen))),
-    at_site: @at_site.plus(@weigh(more)),
-  }
-}
-
-// The batch's fish that would stay behind, if it's at this site.
-fn Neighbors.left_behind(self, moved: Count) -> List<Stay> {
-  source = @source else return []
-  [Stay { ..source, fish: Fish { ..source.fish, count: max(source.fish.count - moved, 0) } }]
+  others = assessment.others_at(state, site, :transfer(unsaved), move.batch, move.today)
+  at_site = site_weight.totals(projection.bystanders(others.values()), [], tables, first, last)
+  Neighbors { first, last, tables, at_site }
 }

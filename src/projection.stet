@@ -3,18 +3,21 @@ import json { Json }
 import time { Date, DayNumber }
 import ./farm { EmptyPeriod, Kilograms }
 import ./growth { GrowthTables }
-import ./stay { Biomass, Stay }
+import ./site_weight { Resident, Totals }
+import ./stay { Biomass, Leaving, Stay }
 
 pub const mg_per_kg = 1_000_000
 
-// `others` is all the other fish that are at the site, or have been promised a place there.
+// `others` is all the other fish that are at the site, or have been promised a place there. If
+// the newcomers are a batch with a new plan, `own_leaving` has its approved moves within the site.
 pub data Destination {
   pen_limit_kg: Kilograms,
   site_limit_kg: Kilograms,
   is_at_sea: Bool,
   empty_periods: List<EmptyPeriod>,
   tables: GrowthTables?,
-  others: List<Stay>,
+  others: List<Resident>,
+  own_leaving: List<Leaving> = [],
 }
 
 // `on` is the first day over the limit, and `projected_kg` is that day's weight, rounded up.
@@ -51,15 +54,33 @@ spec fn is_within(stays: [Stay], tables: GrowthTables, day: DayNumber, limit_kg:
     and stays.sum(stay => stay.biomass_on(tables, day, [])) <= limit_kg * 1_000_000
 }
 
+// The transfer being judged takes its fish from its source, whichever other moves are made.
+pub spec fn judged_from(other: Resident, newcomers: Stay) -> [Leaving] {
+  if other.is_source { [newcomers.as_leaving()] } else { [] }
+}
+
+pub spec fn Destination.site_is_within(
+  self,
+  newcomers: Stay,
+  are_made: Bool,
+  tables: GrowthTables,
+  day: DayNumber,
+) -> Bool {
+  own = Resident { stay: newcomers, leaving: @own_leaving }
+  not own.outgrows([], are_made, tables, day, day)
+    and (every other in @others {
+      not other.outgrows(judged_from(other, newcomers), are_made, tables, day, day)
+    })
+    and own.mg_on([], are_made, tables, day)
+        + @others.sum(other => other.mg_on(judged_from(other, newcomers), are_made, tables, day))
+      <= @site_limit_kg * 1_000_000
+}
+
 spec fn Destination.is_light_enough(self, newcomers: Stay, day: DayNumber) -> Bool {
   @tables is some(tables)
-    and is_within(@others + [newcomers], tables, day, @site_limit_kg)
-    and is_within(
-      @others.filter(other => other.pen == newcomers.pen) + [newcomers],
-      tables,
-      day,
-      @pen_limit_kg,
-    )
+    and @site_is_within(newcomers, false, tables, day)
+    and @site_is_within(newcomers, true, tables, day)
+    and is_within(stays_in(@others, newcomers.pen) + [newcomers], tables, day, @pen_limit_kg)
 }
 
 spec fn includes(period: EmptyPeriod, day: DayNumber) -> Bool {
@@ -72,8 +93,8 @@ pub spec fn Destination.has_room_on(self, newcomers: Stay, day: DayNumber) -> Bo
   @is_light_enough(newcomers, day)
     and (every period in @empty_periods { not includes(period, day) })
     and every other in @others {
-      if other.count_on(day) > 0 and (@is_at_sea or other.pen == newcomers.pen) {
-        other.fish.year_class == newcomers.fish.year_class
+      if other.stay.count_on(day) > 0 and (@is_at_sea or other.stay.pen == newcomers.pen) {
+        other.stay.fish.year_class == newcomers.fish.year_class
       }
     }
 }
@@ -103,10 +124,41 @@ pub data Weights { in_pen: Biomass, at_site: Biomass }
 pub fn Destination.weights(self, newcomers: Stay) -> Weights {
   tables = @tables else growth.no_growth
   (first, last) = (newcomers.first_day, newcomers.last_day())
+  @weights_given(
+    newcomers,
+    stay.total_by_day(stays_in(@others, newcomers.pen), tables, first, last),
+    site_weight.totals(bystanders(@others), [], tables, first, last),
+  )
+}
+
+// The same, given what doesn't depend on the newcomers' count: the weights of the `stays_in` their
+// pen, and those of the `bystanders`.
+pub fn Destination.weights_given(
+  self,
+  newcomers: Stay,
+  of_pen: Biomass,
+  of_bystanders: Totals,
+) -> Weights {
+  tables = @tables else growth.no_growth
+  (first, last) = (newcomers.first_day, newcomers.last_day())
+  source = @others.filter(other => other.is_source)
+  own = Resident { stay: newcomers, leaving: @own_leaving }
+  at_site = of_bystanders
+    .plus(site_weight.totals(source, [newcomers.as_leaving()], tables, first, last))
+    .plus(site_weight.totals([own], [], tables, first, last))
   Weights {
-    in_pen: stay.total_by_day(@pen_with(newcomers), tables, first, last),
-    at_site: stay.total_by_day(@site_with(newcomers), tables, first, last),
+    in_pen: of_pen.plus(newcomers.biomass_by_day(tables, first, last)),
+    at_site: at_site.greater(),
   }
+}
+
+// For a pen's limit, fish count from their approval to come, and until they leave.
+pub fn stays_in(others: [Resident], pen: Str) -> List<Stay> {
+  others.filter(other => other.stay.pen == pen).map(other => other.stay)
+}
+
+pub fn bystanders(others: [Resident]) -> List<Resident> {
+  others.filter(other => not other.is_source)
 }
 
 // The same as `breaches`, for a caller who has a quicker way to work out the `weights`.
@@ -116,8 +168,11 @@ pub fn Destination.breaches_given(self, newcomers: Stay, weights: Weights) -> Li
     found.push(:empty_period(period))
   }
 
-  if @others.first_where(other => @would_mix(newcomers, other)) is some(other) {
-    found.push(:mixed_year_classes(Mixing { pen: other.pen, year_class: other.fish.year_class }))
+  if @others.first_where(other => @would_mix(newcomers, other.stay)) is some(other) {
+    found.push(:mixed_year_classes(Mixing {
+      pen: other.stay.pen,
+      year_class: other.stay.fish.year_class,
+    }))
   }
 
   found
@@ -128,7 +183,8 @@ fn Destination.weight_breaches(self, newcomers: Stay, weights: Weights) -> List<
     every day in newcomers.first_day..=newcomers.last_day() { @is_light_enough(newcomers, day) }
   }
 
-  (in_pen, at_site, first) = (weights.in_pen, weights.at_site, newcomers.first_day)
+  Weights { in_pen, at_site } = weights
+  first = newcomers.first_day
   var found = List<Breach>()
   if overweight(in_pen.mg_by_day, first, @pen_limit_kg) is some(over) {
     found.push(:pen_limit(over))
@@ -141,13 +197,6 @@ fn Destination.weight_breaches(self, newcomers: Stay, weights: Weights) -> List<
   if @tables is none { found.push(:no_growth_tables) }
   if in_pen.is_outgrown or at_site.is_outgrown { found.push(:outgrows_tables) }
   found
-}
-
-// All the fish at the site, and all those in the newcomers' pen.
-fn Destination.site_with(self, newcomers: Stay) -> List<Stay> { @others + [newcomers] }
-
-fn Destination.pen_with(self, newcomers: Stay) -> List<Stay> {
-  @others.filter(other => other.pen == newcomers.pen) + [newcomers]
 }
 
 // A weight that's exactly at its limit is allowed.
@@ -193,18 +242,17 @@ pub fn Destination.days(self, newcomers: Stay) -> List<ProjectedDay>? {
   if newcomers.unplanned() > 0 { return none }
   tables = try @tables
   (first, last) = (newcomers.first_day, newcomers.last_day())
-  at_site = stay.total_by_day(@site_with(newcomers), tables, first, last)
+  Weights { in_pen, at_site } = @weights(newcomers)
   if at_site.is_outgrown { return none }
 
   own = newcomers.biomass_by_day(tables, first, last).mg_by_day
-  in_pen = stay.total_by_day(@pen_with(newcomers), tables, first, last).mg_by_day
   List.filled_by(own.size, at => {
     count = newcomers.count_on(first + at)
     ProjectedDay {
       on: Date.from_day_number(first + at),
       count,
       average_g: own[at].ceil_div(count * 1000),
-      pen_kg: in_pen[at].ceil_div(mg_per_kg),
+      pen_kg: in_pen.mg_by_day[at].ceil_div(mg_per_kg),
       site_kg: at_site.mg_by_day[at].ceil_div(mg_per_kg),
     }
   })

@@ -21,7 +21,7 @@ fn site(others: List<Stay>) -> Destination {
     is_at_sea: true,
     empty_periods: [],
     tables: fast_tables(),
-    others,
+    others: others.map(other => Resident { stay: other }),
   }
 }
 

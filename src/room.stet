@@ -8,6 +8,7 @@ import ./assessment { Occupant }
 import ./farm { Fjord }
 import ./growth { GrowthTables }
 import ./projection { Destination }
+import ./site_weight { Resident }
 import ./state { State }
 import ./stay { Leaving, Stay }
 import ./stock { Batch, Fish }
@@ -55,9 +56,11 @@ spec fn has_room_on(state: State, newcomers: Newcomers, day: DayNumber) -> Bool 
   pen = state.pens.row(newcomers.stay.pen) else return false
   site = state.sites.row(pen.site) else return false
   tables = state.growth_tables.row(pen.site) else return false
-  (its_pen, its_site) = (Area.pen(newcomers.stay.pen), Area.site(pen.site))
+  its_pen = Area.pen(newcomers.stay.pen)
+  (unmoved, its_site) = (Area.site(pen.site, false), Area.site(pen.site, true))
 
   is_within(state, newcomers, its_pen, tables, day, pen.limit_kg)
+    and is_within(state, newcomers, unmoved, tables, day, site.limit_kg)
     and is_within(state, newcomers, its_site, tables, day, site.limit_kg)
     and match site.fjord {
       none => is_unmixed(state, newcomers, its_pen, day)
@@ -75,13 +78,14 @@ spec fn is_within(
   day: DayNumber,
   limit_kg: Int,
 ) -> Bool {
-  newcomers.stay.biomass_on(tables, day, []) + others_mg(state, newcomers, area, tables, day)
+  own_gone = gone_from(state, newcomers, area, newcomers.own)
+  newcomers.stay.biomass_on(tables, day, own_gone) + others_mg(state, newcomers, area, tables, day)
       <= limit_kg * 1_000_000
     // Fish that have outgrown the tables have no weight to add, so there can't be any.
-    and newcomers.stay.is_projected_on(tables, day, [])
+    and newcomers.stay.is_projected_on(tables, day, own_gone)
     and every who: Occupant {
       if other_in(state, newcomers, area, who) is some(other) {
-        other.is_projected_on(tables, day, [])
+        other.is_projected_on(tables, day, gone_from(state, newcomers, area, who))
       }
     }
 }
@@ -105,7 +109,7 @@ spec fn weight_in(
   day: DayNumber,
 ) -> Int {
   if other_in(state, newcomers, area, who) is some(other) {
-    other.biomass_on(tables, day, [])
+    other.biomass_on(tables, day, gone_from(state, newcomers, area, who))
   } else {
     0
   }
@@ -127,7 +131,8 @@ spec fn is_open(fjord: Fjord, day: DayNumber) -> Bool {
 
 // ## Which fish are where
 
-spec type Area = pen(Text) | site(Text)
+// A site is weighed twice: with all the approved moves between its pens made, and with none made.
+spec type Area = pen(Text) | site(id: Text, are_moves_made: Bool)
 
 // Every batch and every transfer that the company has.
 spec fn occupants(state: State) -> [Occupant] {
@@ -136,34 +141,47 @@ spec fn occupants(state: State) -> [Occupant] {
 }
 
 spec fn other_in(state: State, newcomers: Newcomers, area: Area, who: Occupant) -> Stay? {
-  other = try other_fish(state, newcomers, who)
+  other = try other_fish(state, newcomers.own, newcomers.today, who)
   is_inside = match area {
     :pen(pen) => other.pen == pen
-    :site(site) => state.pens.row(other.pen)?.site == site
+    :site(site, are_moves_made) => state.pens.row(other.pen)?.site == site
+      and (are_moves_made or not is_approved_from(state, site, who))
   }
 
   if is_inside { other } else { none }
 }
 
-// The fish that are in a batch, or that a transfer has been approved to bring, apart from the
-// newcomers themselves.
-spec fn other_fish(state: State, newcomers: Newcomers, who: Occupant) -> Stay? {
-  if who == newcomers.own { return none }
+spec fn is_approved_from(state: State, site: Text, who: Occupant) -> Bool {
+  :transfer(id) = who else return false
+  transfer = state.transfers.row(id) else return false
+  transfer.stage is :approved and state.batches.row(transfer.batch)?.site == site
+}
+
+// The fish that a batch is taken to lose. They only come off a site's weight, and only if they're
+// counted in another of its pens. The newcomers' own move is always made.
+spec fn gone_from(state: State, newcomers: Newcomers, area: Area, who: Occupant) -> [Leaving] {
+  :site(site, are_moves_made) = area else return []
+  :batch(id) = who else return []
+  own = if newcomers.source == id { [taken_by(newcomers.stay)] } else { [] }
+  if are_moves_made {
+    leaving_from(state, id, newcomers.own, site, newcomers.today) + own
+  } else {
+    own
+  }
+}
+
+// The fish that are in a batch, or that a transfer has been approved to bring, apart from `own`.
+spec fn other_fish(state: State, own: Occupant, today: Date, who: Occupant) -> Stay? {
+  if who == own { return none }
   match who {
     :batch(id) => {
       batch = try state.batches.row(id)
-      leaving = if newcomers.source == id { newcomers.stay.fish.count } else { 0 }
-      if batch.fish.count <= leaving { return none }
-      fish = Fish { ..batch.fish, count: batch.fish.count - leaving }
-      Stay { pen: batch.pen, first_day: newcomers.today.day_number(), fish }
+      if batch.fish.count == 0 { return none }
+      Stay { pen: batch.pen, first_day: today.day_number(), fish: batch.fish }
     }
     :transfer(id) => {
       transfer = try state.transfers.row(id)
-      if transfer.stage is :approved | :in_transit(_) {
-        brought_by(transfer, newcomers.today)
-      } else {
-        none
-      }
+      if transfer.stage is :approved | :in_transit(_) { brought_by(transfer, today) } else { none }
     }
   }
 }
@@ -185,11 +203,19 @@ spec fn brought_by(transfer: Transfer, today: Date) -> Stay {
   }
 }
 
-// The fish that approved transfers other than `own` are to take from a batch.
-pub spec fn leaving_from(state: State, batch: Text, own: Occupant, today: Date) -> [Leaving] {
+// The fish that approved transfers other than `own` are to take from a batch, to the site `to` or
+// else to anywhere.
+pub spec fn leaving_from(
+  state: State,
+  batch: Text,
+  own: Occupant,
+  to: Text?,
+  today: Date,
+) -> [Leaving] {
   approved_from(state, batch).filter_map(id => {
     transfer = try state.transfers.row(id)
-    if own == :transfer(id) { none } else { taken_by(brought_by(transfer, today)) }
+    is_wanted = own != :transfer(id) and (to is none or to == transfer.to_site)
+    if is_wanted { taken_by(brought_by(transfer, today)) } else { none }
   })
 }
 

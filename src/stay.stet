@@ -13,6 +13,9 @@ pub fn Stay.of_batch(batch: Batch, today: Date) -> Stay {
 // Fish that a transfer is to take out of their pen. They no longer count there on that day.
 pub data Leaving { day: DayNumber, count: Count }
 
+// The same fish, as the pen that they come from sees them.
+pub fn Stay.as_leaving(self) -> Leaving { Leaving { day: @first_day, count: @fish.count } }
+
 // How many fish the plan harvests on that day or later. Claims use this one, and code the next.
 pub spec fn due_from(fish: Fish, day: Int) -> Int {
   fish.harvests.filter(harvest => day <= harvest.on.day_number()).sum(harvest => harvest.count)

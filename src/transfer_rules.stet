@@ -158,7 +158,7 @@ pub fn is_true_to_weight(state: State, transfer: Transfer, today: Date) -> Bool 
 // this transfer and by the approved ones, as far as the batch has them.
 pub fn outlasts_harvests(state: State, id: Str, transfer: Transfer, today: Date) -> Bool {
   source = Stay.of_batch(state.batches.get(transfer.batch) else return false, today)
-  approved = assessment.leaving_from(state, transfer.batch, :transfer(id), today)
+  approved = assessment.leaving_from(state, transfer.batch, :transfer(id), none, today)
   every day in today.day_number()..=transfer.fish.weighed_on.day_number() {
     to_go =
       transfer.count() + approved.sum(other => if other.day < day { 0 } else { Int(other.count) })

@@ -1,16 +1,57 @@
 // Why a destination that the code finds no fault with has room by the stored rows.
 part of room
 
-// Whether `others` has all of the other fish at the newcomers' site.
+// Whether `others` has all of the fish at the site but `own`, each with its moves.
 pub spec fn has_all_others(
   state: State,
+  site: Text,
+  own: Occupant,
+  source: Text?,
+  today: Date,
+  others: Map<Occupant, Resident>,
+) -> Bool {
+  every who: Occupant {
+    if other_fish(state, own, today, who) is some(other)
+        and state.pens.row(other.pen)?.site == site {
+      others.get(who) is some(resident)
+        and resident.stay == other
+        and has_its_moves(state, site, own, source, today, who, resident)
+    }
+  }
+}
+
+pub spec fn has_its_moves(
+  state: State,
+  site: Text,
+  own: Occupant,
+  source: Text?,
+  today: Date,
+  who: Occupant,
+  resident: Resident,
+) -> Bool {
+  resident.is_move == is_approved_from(state, site, who) and match who {
+    :batch(id) => resident.is_source == (source == id)
+      and resident.leaving == leaving_from(state, id, own, site, today)
+    :transfer(_) => not resident.is_source and resident.leaving.is_empty()
+  }
+}
+
+// Whether the destination has the other fish at the site, and the newcomers' own approved moves.
+pub spec fn has_fish_of(
+  state: State,
   newcomers: Newcomers,
-  others: Map<Occupant, Stay>,
+  others: Map<Occupant, Resident>,
+  destination: Destination,
 ) -> Bool {
   pen = state.pens.row(newcomers.stay.pen) else return false
-  every who: Occupant {
-    if other_in(state, newcomers, :site(pen.site), who) is some(other) { others.get(who) == other }
-  }
+  has_all_others(state, pen.site, newcomers.own, newcomers.source, newcomers.today, others)
+    and identical(destination.others, others.values())
+    and match newcomers.own {
+      :batch(id) => newcomers.source is none
+        and destination.own_leaving
+          == leaving_from(state, id, newcomers.own, pen.site, newcomers.today)
+      :transfer(_) => destination.own_leaving.is_empty()
+    }
 }
 
 // Whether the destination has the limits, the tables and the empty periods that apply to the pen.
@@ -31,12 +72,11 @@ pub spec fn has_terms_of(state: State, pen_id: Text, destination: Destination) -
 pub proof fn room_follows(
   state: State,
   newcomers: Newcomers,
-  others: Map<Occupant, Stay>,
+  others: Map<Occupant, Resident>,
   destination: Destination,
 ) {
-  require has_all_others(state, newcomers, others),
+  require has_fish_of(state, newcomers, others, destination),
     has_terms_of(state, newcomers.stay.pen, destination)
-  require identical(destination.others, others.values())
   require every day: DayNumber {
     if newcomers.stay.count_on(day) > 0 { destination.has_room_on(newcomers.stay, day) }
   }
@@ -55,14 +95,13 @@ pub proof fn room_follows(
 proof fn room_follows_on(
   state: State,
   newcomers: Newcomers,
-  others: Map<Occupant, Stay>,
+  others: Map<Occupant, Resident>,
   destination: Destination,
   day: DayNumber,
 ) {
-  require has_all_others(state, newcomers, others),
+  require has_fish_of(state, newcomers, others, destination),
     has_terms_of(state, newcomers.stay.pen, destination)
-  require identical(destination.others, others.values()),
-    destination.has_room_on(newcomers.stay, day)
+  require destination.has_room_on(newcomers.stay, day)
   claim has_room_on(state, newcomers, day)
 
   pen = state.pens.row(newcomers.stay.pen) else return
@@ -71,45 +110,76 @@ proof fn room_follows_on(
     if others.get(who) is some(other) { destination.others.has(other) }
   }
 
-  weights_are_covered(state, newcomers, others, pen.site, tables, day)
-  prove is_within(state, newcomers, :site(pen.site), tables, day, destination.site_limit_kg)
+  pen_is_covered(state, newcomers, others, destination, tables, day)
   prove is_within(state, newcomers, :pen(newcomers.stay.pen), tables, day, destination.pen_limit_kg)
+  site_is_within(state, newcomers, others, destination, pen.site, false, tables, day)
+  site_is_within(state, newcomers, others, destination, pen.site, true, tables, day)
 }
 
-proof fn weights_are_covered(
+proof fn pen_is_covered(
   state: State,
   newcomers: Newcomers,
-  others: Map<Occupant, Stay>,
-  site: Text,
+  others: Map<Occupant, Resident>,
+  destination: Destination,
   tables: GrowthTables,
   day: DayNumber,
 ) {
-  require has_all_others(state, newcomers, others), state.pens.row(newcomers.stay.pen)?.site == site
-  claim others_mg(state, newcomers, :site(site), tables, day)
-    <= others.values().sum(other => other.biomass_on(tables, day, []))
+  require has_fish_of(state, newcomers, others, destination)
   claim others_mg(state, newcomers, :pen(newcomers.stay.pen), tables, day)
     <= others.values()
-      .filter(other => other.pen == newcomers.stay.pen)
-      .sum(other => other.biomass_on(tables, day, []))
-
-  sum_is_covered(
-    occupants(state),
-    SpecMap.of(others),
-    who => weight_in(state, newcomers, :site(site), who, tables, day),
-    other => other.biomass_on(tables, day, []),
-  )
+      .filter(other => other.stay.pen == newcomers.stay.pen)
+      .sum(other => other.stay.biomass_on(tables, day, []))
 
   sum_is_covered(
     occupants(state),
     SpecMap.of(others),
     who => weight_in(state, newcomers, :pen(newcomers.stay.pen), who, tables, day),
-    other => if other.pen == newcomers.stay.pen { other.biomass_on(tables, day, []) } else { 0 },
+    other => if other.stay.pen == newcomers.stay.pen {
+      other.stay.biomass_on(tables, day, [])
+    } else {
+      0
+    },
   )
 
   filter_sum(
     others.values(),
-    other => other.pen == newcomers.stay.pen,
-    other => other.biomass_on(tables, day, []),
+    other => other.stay.pen == newcomers.stay.pen,
+    other => other.stay.biomass_on(tables, day, []),
+  )
+}
+
+proof fn site_is_within(
+  state: State,
+  newcomers: Newcomers,
+  others: Map<Occupant, Resident>,
+  destination: Destination,
+  site: Text,
+  are_made: Bool,
+  tables: GrowthTables,
+  day: DayNumber,
+) {
+  require has_fish_of(state, newcomers, others, destination),
+    state.pens.row(newcomers.stay.pen)?.site == site
+  require destination.site_is_within(newcomers.stay, are_made, tables, day)
+  claim is_within(state, newcomers, :site(site, are_made), tables, day, destination.site_limit_kg)
+
+  area = Area.site(site, are_made)
+  prove every who: Occupant {
+    if other_in(state, newcomers, area, who) is some(other) {
+      others.get(who) is some(resident)
+        and destination.others.has(resident)
+        and resident.stay == other
+        and (are_made or not resident.is_move)
+        and resident.gone(projection.judged_from(resident, newcomers.stay), are_made)
+          == gone_from(state, newcomers, area, who)
+    }
+  }
+
+  sum_is_covered(
+    occupants(state),
+    SpecMap.of(others),
+    who => weight_in(state, newcomers, area, who, tables, day),
+    other => other.mg_on(projection.judged_from(other, newcomers.stay), are_made, tables, day),
   )
 }
 
@@ -122,22 +192,22 @@ spec fn are_distinct(keys: [Occupant]) -> Bool {
 // If each key's weight is covered by its own entry in the map, then so is their total.
 proof fn sum_is_covered(
   keys: [Occupant],
-  map: SpecMap<Occupant, Stay>,
+  map: SpecMap<Occupant, Resident>,
   of_key: fn(Occupant) -> Int,
-  of_stay: fn(Stay) -> Int,
+  of_resident: fn(Resident) -> Int,
 ) {
-  require are_distinct(keys), every stay: Stay { of_stay(stay) >= 0 }
+  require are_distinct(keys), every resident: Resident { of_resident(resident) >= 0 }
   require every key in keys {
-    of_key(key) <= if map.get(key) is some(stay) { of_stay(stay) } else { 0 }
+    of_key(key) <= if map.get(key) is some(resident) { of_resident(resident) } else { 0 }
   }
 
-  claim keys.sum(of_key) <= map.entry_list().map(entry => entry.value).sum(of_stay)
+  claim keys.sum(of_key) <= map.entry_list().map(entry => entry.value).sum(of_resident)
 
   last = keys.last() else return
 
   // The last key's entry is used up, so that it can't cover another key as well.
-  map_sum_without(map.entry_list(), last, entry => of_stay(entry.value))
-  sum_is_covered(keys[..keys.size - 1], map.without(last), of_key, of_stay)
+  map_sum_without(map.entry_list(), last, entry => of_resident(entry.value))
+  sum_is_covered(keys[..keys.size - 1], map.without(last), of_key, of_resident)
 }
 
 // An index's walk gives the same ids as reading the whole table.

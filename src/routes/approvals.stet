@@ -33,7 +33,8 @@ fn show_assessment(_: Reader, request: Request, id: Str) -> AssessmentView {
     if not transfer.is_waiting() { fail checks.wrong_status(transfer) }
 
     found = assessment.assess(state, id, transfer, today)
-    days = assessment.destination_of(state, id, transfer, today).days(transfer.stay(today))
+    destination = assessment.destination_of(state, id, transfer.batch, transfer.to_pen, today)
+    days = destination.days(transfer.stay(today))
     is_blocked = found.against(transfer) is not none
     Assessment { obstacles, breaches } = found
     batch_average_g = assessment.batch_average_g(state, transfer.batch, transfer.first_day(today))
