@@ -2,7 +2,8 @@ import tasks
 import server/scenarios { Reply, day, move_clock }
 import ./company {
   Company, Proposal, approve, cleared_smolt, count_of, problems, propose, propose_emergency,
-  receive, refusal, send, sign, stock, stock_hatchery, with_company,
+  receive, refusal, room_at, send, set_empty_periods, sign, stock, stock_hatchery, stock_until,
+  with_company, with_three_pens,
 }
 
 with scenarios
@@ -239,5 +240,24 @@ test "abandoned proposals don't stop an emergency" {
     expect sign(farm.vera, path).text_at("status") == "approved"
     expect send(farm.hanna, path, 10).status() == 200
     expect receive(farm.nils, path, 10).text_at("status") == "completed"
+  })
+}
+
+test "an emergency shows and saves every empty period that it breaks, in order" {
+  with_three_pens(farm => {
+    set_empty_periods(farm, [(300, 310), (5, 50), (500, 510)])
+    batch = stock_until(farm, "north-1", 1000, 4000, 100)
+    expect farm.nils.put("/pens/north-1/damage", `{"note":"Torn net"}`).status() == 200
+    rescue = Proposal { batch, to_pen: "a", count: 1000, average_g: 4000 }.for_days(0, 400)
+    first = `{"kind":"empty_period","first_day":"2027-03-06","last_day":"2027-04-20"}`
+    second = `{"kind":"empty_period","first_day":"2027-12-26","last_day":"2028-01-05"}`
+    both = "[{first},{second}]"
+    expect room_at(farm, "sea", batch, 0, 400)[0] == "a 0 empty_period"
+    expect sign(farm.vera, propose(farm.nils, rescue)).json_at("breaches") == both
+
+    path = propose_emergency(farm.nils, rescue)
+    expect farm.vera.get("{path}/assessment").json_at("breaches") == both
+    expect sign(farm.vera, path).json_at("waived.breaches") == both
+    expect send(farm.nils, path, 1000).json_at("departure.waived.breaches") == both
   })
 }
