@@ -113,6 +113,13 @@ pub fn Destination.breaches(self, newcomers: Stay) -> List<Breach> {
     }
   }
 
+  // An emergency goes ahead regardless, so one empty period mustn't hide another.
+  claim every period: EmptyPeriod {
+    result.has(:empty_period(period))
+      == (@empty_periods.has(period)
+        and any day: DayNumber { includes(period, day) and newcomers.count_on(day) > 0 })
+  }
+
   @breaches_given(newcomers, @weights(newcomers))
 }
 

@@ -29,6 +29,10 @@ fn over(day: DayNumber, projected_kg: Int, limit_kg: Int) -> Overweight {
   Overweight { on: Date.from_day_number(day), projected_kg, limit_kg }
 }
 
+fn period_of(first: DayNumber, last: DayNumber) -> EmptyPeriod {
+  EmptyPeriod { first_day: Date.from_day_number(first), last_day: Date.from_day_number(last) }
+}
+
 test "fish may grow right up to a pen's limit, and no further" {
   expect site([]).breaches(visit("a", 1000, 0, 2)) == []
   expect site([]).breaches(visit("a", 1001, 0, 2)) == [:pen_limit(over(2, 122, 121))]
@@ -109,6 +113,23 @@ test "it agrees with a walk through the calendar" (
 
   expect fjord.breaches(visit("a", mine.count, mine.from, mine.from + mine.extra)).is_empty()
     == is_safe
+}
+
+test "each empty period that's broken is reported, by first day and then last" (
+  mine: Visit,
+  periods: [(ModelDay, ModelDay); 4],
+) {
+  entered = periods.map(((from, extra)) => period_of(from, from + extra))
+  var expected = List<Breach>()
+  for first in 0..=mine.from + mine.extra {
+    for last in max(first, mine.from)..20 {
+      period = period_of(first, last)
+      expected.grow_by(entered.count(other => other == period), :empty_period(period))
+    }
+  }
+
+  fjord = Destination { ..site([]), empty_periods: entered }
+  expect fjord.breaches(visit("a", 1, mine.from, mine.from + mine.extra)) == expected
 }
 
 type HeavyCount = Int where 1 <= it <= 150
