@@ -125,6 +125,7 @@ Emergencies
 - One veterinarian approves an emergency. It needs no health clearance, and may break a weight
   limit, an empty period, the rule on age groups or rule 8. What it broke is saved with it, in
   `waived` when it's approved and in `departure.waived` when its fish leave.
+- A period that's entered twice is two breaches. `mixed_year_classes` names just one of the pens.
 - An emergency may take fish that were promised to an ordinary transfer.
 - One that has expired still holds any fish and room that it was approved for, until it's canceled.
 - If an earlier release left an emergency open after a repair, the pen's next report of damage or

@@ -24,6 +24,8 @@ if, on any day up to its move, its batch's plan leaves fewer fish than are still
 approved transfers, counting no more than the batch has. Fish may leave on their harvest day, and
 overdue or unplanned ones count as staying. The obstacle stops no new plan.
 
+There's one `empty_period` breach for each period broken, in order of first day and then last.
+
 An emergency can be signed and sent on the day that it's proposed and the three days after, and then
 has the obstacle `emergency_expired`. Reporting a repair cancels every emergency from that pen whose
 fish haven't left, in the reporter's name, with the reason `pen repaired`. A new note on the same
@@ -162,7 +164,8 @@ judged alone, and has:
   obstacle but `no_clearance`, or 0. Within the batch's own site, a larger count may pass too.
 - `harvests`: the plan for that count. The fish left after each harvest are rounded up, and a harvest
   that gets none is dropped.
-- `limited_by`: the obstacles and kinds of breach that one more fish would meet, alphabetically.
+- `limited_by`: the obstacles and kinds of breach that one more fish would meet, alphabetically
+  and each once.
 
 ### Outlook
 `GET /sites/:id/outlook?days=` says where a site's weight is heading, for 1 to 1,831 days starting

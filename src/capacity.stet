@@ -245,7 +245,9 @@ fn past_the_largest_batch(
 
 fn names(found: Assessment) -> List<Text> {
   obstacles = found.obstacles.map(obstacle => Text(obstacle.name))
-  (obstacles + found.breaches.map(breach => Text(breach.kind()))).sorted()
+  var all = (obstacles + found.breaches.map(breach => Text(breach.kind()))).sorted()
+  all.dedup()
+  all
 }
 
 // ## The weights that are the same for every count

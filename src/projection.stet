@@ -101,8 +101,8 @@ pub spec fn Destination.has_room_on(self, newcomers: Stay, day: DayNumber) -> Bo
 
 // ## The checks
 
-// Returns each kind of rule that the newcomers would break, once. Their plan has to harvest them
-// all.
+// Returns each empty period that the newcomers would break, and each other kind of rule once. Their
+// plan has to harvest them all.
 pub fn Destination.breaches(self, newcomers: Stay) -> List<Breach> {
   require newcomers.unplanned() == 0
 
@@ -171,9 +171,9 @@ pub fn bystanders(others: [Resident]) -> List<Resident> {
 // The same as `breaches`, for a caller who has a quicker way to work out the `weights`.
 pub fn Destination.breaches_given(self, newcomers: Stay, weights: Weights) -> List<Breach> {
   var found = @weight_breaches(newcomers, weights)
-  if @empty_periods.first_where(period => overlaps(newcomers, period)) is some(period) {
-    found.push(:empty_period(period))
-  }
+  broken = @empty_periods.filter(period => overlaps(newcomers, period))
+  in_order = broken.sorted_by(period => (period.first_day, period.last_day))
+  found.append(in_order.map(period => Breach.empty_period(period)))
 
   if @others.first_where(other => @would_mix(newcomers, other.stay)) is some(other) {
     found.push(:mixed_year_classes(Mixing {
