@@ -1,8 +1,9 @@
 // Takes the largest transfer that the quotas allow through the built server: a pen that's full of
 // batches, the largest growth tables, the most empty periods, and five years of harvests. On the
 // way, another such transfer is postponed 60 times, a repair cancels a whole site's worth of
-// emergencies, and a full site of 20 pens is asked for its room and its outlook. Then it kills the
-// server, and checks that the result was on the disk.
+// emergencies, and a full site of 20 pens is asked for its room and its outlook. Another
+// is filled with approved moves between its pens. Then it kills the server, and checks that the
+// result was on the disk.
 import exec
 import json { Json }
 import settings
@@ -82,6 +83,12 @@ fn harvests(last_day: Int) -> List<Harvest> {
   List.filled_by(24, at => Harvest { on: in_days(last_day - at), count: 100 })
 }
 
+fn shares() -> List<Share> {
+  List.filled_by(24, at => {
+    Share { on: in_days(days_ahead - at), percent: if at == 0 { 77 } else { 1 } }
+  })
+}
+
 // The site's limit leaves room for only part of the batch `own`, and less still of `outside`, so
 // each pen's count has to be searched for.
 fn look_ahead(admin: web.Client, planner: web.Client, stocking: Str) {
@@ -106,11 +113,7 @@ fn look_ahead(admin: web.Client, planner: web.Client, stocking: Str) {
     .put("limit_kg", outlook.at("site").at("peak_kg").int() + 1_000_000)
   _ = call(admin, "PUT", "/sites/wide", limit.finish())
 
-  shares = List.filled_by(24, at => {
-    Share { on: in_days(days_ahead - at), percent: if at == 0 { 77 } else { 1 } }
-  })
-
-  terms = json.object().put("move_on", in_days(0)).put("harvests", shares).put("average_g", 200)
+  terms = json.object().put("move_on", in_days(0)).put("harvests", shares()).put("average_g", 200)
   for (batch, pens) in [(own, 19), (outside, 20)] {
     room = call(planner, "POST", "/sites/wide/room", (copy terms).put("batch", batch).finish())
     found = room.at("pens").items().filter(pen => 0 < pen.at("max_count").int() < 10_000_000)
@@ -145,6 +148,83 @@ fn put_off_to_the_limit(
   postpone(manager, id, 60)
   _ = call(manager, "POST", "/transfers/{id}/cancellation", `{"reason":"No boat"}`)
   id
+}
+
+// Proposes a move of 2,400 fish, has everyone sign it, and returns its id.
+fn approve(
+  manager: web.Client,
+  vet: web.Client,
+  planner: web.Client,
+  batch: Str,
+  to_pen: Str,
+  day: Int,
+  plan: [Harvest],
+) -> Text {
+  proposal = json.object()
+    .put("batch", batch)
+    .put("to_pen", to_pen)
+    .put("move_on", in_days(day))
+    .put("count", 2400)
+    .put("average_g", 200)
+    .put("harvests", plan)
+  id = call(manager, "POST", "/transfers", proposal.finish()).at("id").text()
+  for signer in [vet, planner, manager] { _ = call(signer, "POST", "/transfers/{id}/signatures") }
+  id
+}
+
+// Each of the site's batches has an approved move, so each is projected for both totals. One has a
+// move on each of 100 days, and the site's limit leaves room for only part of the rest of it.
+fn move_within_a_site(admin: web.Client, vet: web.Client, planner: web.Client, stocking: Str) {
+  _ = call(admin, "PUT", "/sites/busy", `{"fjord":"fjord","limit_kg":1000000000}`)
+  _ = call(planner, "PUT", "/sites/busy/growth-tables", largest_tables())
+  for pen in 0..20 {
+    _ = call(admin, "PUT", "/pens/busy-{pen}", `{"site":"busy","limit_kg":1000000000}`)
+  }
+
+  manager = hire(admin, "sara", `{"job":"site_manager","sites":["busy"]}`)
+  small = List.filled_by(
+    199,
+    _ => Text(call(admin, "POST", "/pens/busy-0/batches", stocking).at("id").text()),
+  )
+  most = json.object()
+    .put("count", 9_600_000)
+    .put("year_class", 2027)
+    .put("average_g", 100)
+    .put("harvests", harvests(days_ahead - 1).map(harvest => Harvest { ..harvest, count: 400_000 }))
+  large = call(admin, "POST", "/pens/busy-0/batches", most.finish()).at("id").text()
+  clearance = json.object().put("arrivals", 200).put("valid_through", in_days(7)).finish()
+  _ = call(vet, "PUT", "/pens/busy-0/clearance", clearance)
+  for batch in small {
+    _ = approve(manager, vet, planner, batch, "busy-1", 1, [
+      Harvest { on: in_days(1), count: 2400 },
+    ])
+  }
+
+  for day in 1..=100 {
+    _ = approve(manager, vet, planner, large, "busy-1", day, [
+      Harvest { on: in_days(day), count: 2400 },
+    ])
+  }
+
+  id = approve(manager, vet, planner, large, "busy-2", 0, harvests(days_ahead - 1))
+  postpone(manager, id, 1)
+  later = harvests(days_ahead).map(harvest => Harvest { ..harvest, count: 400_000 })
+  _ = call(
+    planner,
+    "PUT",
+    "/batches/{large}/harvests",
+    json.object().put("harvests", later).finish(),
+  )
+
+  peak_kg = call(planner, "GET", "/sites/busy/outlook?days=1831").at("site").at("peak_kg").int()
+  limit = json.object().put("fjord", "fjord").put("limit_kg", peak_kg + 20_000_000)
+  _ = call(admin, "PUT", "/sites/busy", limit.finish())
+  terms = json.object().put("batch", large).put("move_on", in_days(0)).put("harvests", shares())
+  room = call(planner, "POST", "/sites/busy/room", terms.put("average_g", 200).finish())
+  found = room.at("pens").items().filter(pen => pen.at("limited_by").item(0).text() == "site_limit")
+  if found.size != 19 or found.any(pen => pen.at("max_count").int() == 0) {
+    panic("a pen has no room, or isn't limited by the site")
+  }
 }
 
 fn main() {
@@ -200,6 +280,7 @@ fn main() {
   _ = call(planner, "PUT", "/batches/{batch}/harvests", later)
   _ = call(planner, "GET", "/fjords/fjord/conflicts")
   look_ahead(admin, planner, stocking)
+  move_within_a_site(admin, vet, planner, stocking)
 
   _ = exec.stop(server, :kill, 0s)
   server = start()
