@@ -1,4 +1,6 @@
 // What stands in the way of a transfer, judged by what's stored now.
+part proofs/assessment
+
 import json { Json }
 import time { Date, DayNumber }
 import ./farm { EmptyPeriod }
@@ -8,6 +10,7 @@ import ./site_weight { Resident }
 import ./state { State }
 import ./stay { Leaving, Stay }
 import ./stock { Batch }
+import ./transfer_rules
 import ./transfers { Transfer }
 
 // A reason to hold a transfer that doesn't come from its projection.
@@ -78,21 +81,31 @@ pub fn obstacles_to(state: State, id: Str, transfer: Transfer, today: Date) -> L
   if has_expired(transfer, today) { obstacles.push(:emergency_expired) }
   if is_below_batch(state, transfer, today) { obstacles.push(:weight_below_batch) }
   if transfer.stay(today).unplanned() > 0 { obstacles.push(:harvest_date_passed) }
-  if is_harvested_first(state, id, transfer, today) { obstacles.push(:harvested_before_move) }
+  if is_harvested_first(state, id, transfer.batch, transfer.leaving(today), today) {
+    obstacles.push(:harvested_before_move)
+  }
+
   obstacles
 }
 
 // Fish that waited past their harvest for a move would be missing from every projection meanwhile.
 // A batch can only fall short on the day after a harvest, so those are the days to look at.
-fn is_harvested_first(state: State, id: Str, transfer: Transfer, today: Date) -> Bool {
-  source = Stay.of_batch(state.batch(transfer.batch), today)
-  approved = leaving_from(state, transfer.batch, :transfer(id), none, today)
-  source.fish.harvests.any(harvest => {
-    if not today <= harvest.on < transfer.move_on() { return false }
+fn is_harvested_first(state: State, id: Str, batch: Str, move: Leaving, today: Date) -> Bool {
+  claim if transfer_rules.outlasts_harvests(state, id, batch, move, today) returns does {
+    result == not does
+  }
+
+  source = Stay.of_batch(state.batch(batch), today)
+  approved = leaving_from(state, batch, :transfer(id), none, today)
+  falls_short = source.fish.harvests.any(harvest => {
+    if not source.first_day <= harvest.on.day_number() < move.day { return false }
     day = harvest.on.day_number() + 1
     waiting = approved.sum(other => if other.day >= day { Int(other.count) } else { 0 })
-    source.count_on(day) < min(transfer.count() + waiting, source.fish.count)
+    source.count_on(day) < min(move.count + waiting, source.fish.count)
   })
+
+  proof if not falls_short { lasts_through(source, move.count, approved, move.day) }
+  falls_short
 }
 
 // Graded fish may be lighter than their batch, but not by much if they're most of it. Late fish are
@@ -233,6 +246,10 @@ pub fn stays_at(state: State, site: Str, today: Date) -> Map<Occupant, Stay> {
     }
   }
 
+  claim every id: Text {
+    if result.has(:transfer(id)) { state.transfers.has(id) }
+  }
+
   var stays = Map<Occupant, Stay>()
   for row in state.batches.all_with_key(it => it.at_site, site) {
     stays[:batch(row.key())] = Stay.of_batch(row.value(), today)
@@ -265,6 +282,14 @@ pub fn others_at(
   _ = stays.swap_remove(own)
   var others = Map<Occupant, Resident>()
   for who, its_stay in stays {
+    invariant every done: Occupant {
+      if stays.get(done) is some(fish) and not _rest.has(done) {
+        others.get(done) is some(resident)
+          and resident.stay == fish
+          and room.has_its_moves(state, site, own, source, today, done, resident)
+      }
+    }
+
     others[who] = match who {
       :batch(id) => Resident {
         stay: its_stay,

@@ -7,7 +7,7 @@ import time { Date, DayNumber }
 import ./assessment { Assessment }
 import ./farm { PlaceId }
 import ./growth { Grams, GrowthTables }
-import ./projection { Destination }
+import ./projection { Destination, Weights }
 import ./room { Newcomers }
 import ./shares { Shares }
 import ./site_weight { Resident, Totals }
@@ -105,6 +105,11 @@ fn room_in(state: State, pen: PlaceId, move: Move, neighbors: Neighbors) -> PenR
     neighbors.last,
   )
 
+  prove if is_prepared { is_destination(site, state, pen, move) }
+  prove if is_prepared {
+    site.has_background(pen, in_pen, neighbors.at_site, neighbors.first, neighbors.last)
+  }
+
   // Within a site, too few fish can fail as well, since those that stay behind may be heavier or
   // stay longer. So the search starts from the most that the batch and the pen allow.
   (most, _) = search(max_count, [], count => {
@@ -175,8 +180,8 @@ fn proposal(state: State, pen: PlaceId, move: Move, count: Count) -> Transfer {
   }
 }
 
-// Returns what would block the proposal once it had a clearance, if anything would. `in_pen` is
-// what the neighbors in that pen weigh.
+// Returns what would block the proposal once it had a clearance, if anything would. `site` is its
+// destination, and `in_pen` is what the other fish in that pen weigh.
 fn blockers(
   state: State,
   pen: PlaceId,
@@ -187,14 +192,9 @@ fn blockers(
   in_pen: Biomass,
 ) -> Assessment? {
   spec is_prepared = move.is_askable(state)
-    and neighbors.are_at(state, state.pen(pen).site, move)
-    and site == assessment.destination_of(state, unsaved, move.batch, pen, move.today)
-    and in_pen.is_of(
-      projection.stays_in(site.others, pen),
-      neighbors.tables,
-      neighbors.first,
-      neighbors.last,
-    )
+    and neighbors.have_days_of(move)
+    and is_destination(site, state, pen, move)
+    and site.has_background(pen, in_pen, neighbors.at_site, neighbors.first, neighbors.last)
   claim if is_prepared { is_judged(state, pen, move, count, passes: result is none) }
 
   transfer = proposal(state, pen, move, count)
@@ -203,11 +203,10 @@ fn blockers(
   weights = site.weights_given(newcomers, in_pen, neighbors.at_site)
 
   // An assessment projects the same fish over the same days, so it has the same weights.
-  prove if is_prepared { newcomers.unplanned() == 0 }
-  prove if is_prepared { newcomers.first_day == neighbors.first }
-  prove if is_prepared { newcomers.last_day() == neighbors.last }
-  prove if is_prepared { (site.tables else growth.no_growth) == neighbors.tables }
-  prove if is_prepared and site.weights(newcomers) returns whole { whole == weights }
+  proof if is_prepared { fills_the_days(neighbors, move, count, newcomers) }
+  proof if is_prepared and site.weights(newcomers) returns whole {
+    weights_agree(site, newcomers, whole, weights)
+  }
 
   breaches = site.breaches_given(newcomers, weights)
   prove if is_prepared and assessment.assess(state, unsaved, transfer, move.today) returns found {

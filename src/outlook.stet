@@ -84,9 +84,11 @@ pub fn of_site(state: State, site: Str, today: Date, last: DayNumber) -> Outlook
   tables = state.growth_tables.get(site) else growth.no_growth
   at_site = weigh(groups, tables, first, last)
   pens = state.pens.all_with_key(it => it.site, site).keys().map(pen => {
-    in_pen = weigh(groups.filter(group => group.stay.pen == pen), tables, first, last)
-    summary = summarize(in_pen.mg_by_day, first, state.pen(pen).limit_kg)
-    PenSummary { pen, summary: format.Flat(summary) }
+    in_pen = groups.filter(group => group.stay.pen == pen)
+    PenSummary {
+      pen,
+      summary: format.Flat(summary_of(in_pen, tables, first, last, state.pen(pen).limit_kg)),
+    }
   })
 
   lacks_tables = not state.growth_tables.has(site) and at_site.mg_by_day.any(mg => mg > 0)
@@ -99,6 +101,18 @@ pub fn of_site(state: State, site: Str, today: Date, last: DayNumber) -> Outlook
     pens,
     is_lower_bound: lacks_tables or at_site.is_outgrown,
   }
+}
+
+fn summary_of(
+  groups: [Group],
+  tables: GrowthTables,
+  first: DayNumber,
+  last: DayNumber,
+  limit_kg: Kilograms,
+) -> Summary {
+  claim is_first_over(result.first_over, groups, tables, first, last, limit_kg)
+
+  summarize(weigh(groups, tables, first, last).mg_by_day, first, limit_kg)
 }
 
 fn summarize(mg_by_day: [Int], first: DayNumber, limit_kg: Kilograms) -> Summary {

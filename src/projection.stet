@@ -1,4 +1,6 @@
 // Whether fish fit at a destination for the whole of their stay.
+part proofs/projection
+
 import json { Json }
 import time { Date, DayNumber }
 import ./farm { EmptyPeriod, Kilograms }
@@ -51,12 +53,38 @@ pub fn Breach.kind(self) -> Str {
 
 spec fn is_within(stays: [Stay], tables: GrowthTables, day: DayNumber, limit_kg: Int) -> Bool {
   (every stay in stays { stay.is_projected_on(tables, day, []) })
-    and stays.sum(stay => stay.biomass_on(tables, day, [])) <= limit_kg * 1_000_000
+    and stays.sum(stay => stay.known_biomass_on(tables, day, [])) <= limit_kg * 1_000_000
 }
 
 // The transfer being judged takes its fish from its source, whichever other moves are made.
 pub spec fn judged_from(other: Resident, newcomers: Stay) -> [Leaving] {
   if other.is_source { [newcomers.as_leaving()] } else { [] }
+}
+
+// What the site weighs on a day, with the approved moves within it made or not.
+pub spec fn Destination.site_mg(
+  self,
+  newcomers: Stay,
+  are_made: Bool,
+  tables: GrowthTables,
+  day: DayNumber,
+) -> Int {
+  Resident { stay: newcomers, leaving: @own_leaving }.mg_on([], are_made, tables, day)
+    + @others.sum(other => other.mg_on(judged_from(other, newcomers), are_made, tables, day))
+}
+
+pub spec fn Destination.site_outgrows(
+  self,
+  newcomers: Stay,
+  are_made: Bool,
+  tables: GrowthTables,
+  first: DayNumber,
+  last: DayNumber,
+) -> Bool {
+  Resident { stay: newcomers, leaving: @own_leaving }.outgrows([], are_made, tables, first, last)
+    or @others.any(
+      other => other.outgrows(judged_from(other, newcomers), are_made, tables, first, last)
+    )
 }
 
 pub spec fn Destination.site_is_within(
@@ -66,21 +94,48 @@ pub spec fn Destination.site_is_within(
   tables: GrowthTables,
   day: DayNumber,
 ) -> Bool {
-  own = Resident { stay: newcomers, leaving: @own_leaving }
-  not own.outgrows([], are_made, tables, day, day)
-    and (every other in @others {
-      not other.outgrows(judged_from(other, newcomers), are_made, tables, day, day)
-    })
-    and own.mg_on([], are_made, tables, day)
-        + @others.sum(other => other.mg_on(judged_from(other, newcomers), are_made, tables, day))
-      <= @site_limit_kg * 1_000_000
+  not @site_outgrows(newcomers, are_made, tables, day, day)
+    and @site_mg(newcomers, are_made, tables, day) <= @site_limit_kg * 1_000_000
+}
+
+pub spec fn Destination.pen_holds(self, pen: Text) -> [Stay] {
+  @others.filter(other => other.stay.pen == pen).map(other => other.stay)
 }
 
 spec fn Destination.is_light_enough(self, newcomers: Stay, day: DayNumber) -> Bool {
   @tables is some(tables)
     and @site_is_within(newcomers, false, tables, day)
     and @site_is_within(newcomers, true, tables, day)
-    and is_within(stays_in(@others, newcomers.pen) + [newcomers], tables, day, @pen_limit_kg)
+    and is_within(@pen_holds(newcomers.pen) + [newcomers], tables, day, @pen_limit_kg)
+}
+
+// Whether these are the weights for the newcomers' stay. The site's is the greater of its totals.
+pub spec fn Destination.has_weights(self, newcomers: Stay, weights: Weights) -> Bool {
+  tables = @tables else growth.no_growth
+  (first, last, at_site) = (newcomers.first_day, newcomers.last_day(), weights.at_site)
+  weights.in_pen.is_of(@pen_holds(newcomers.pen) + [newcomers], tables, first, last)
+    and at_site.mg_by_day.size == last - first + 1
+    and at_site.is_outgrown
+      == (@site_outgrows(newcomers, false, tables, first, last)
+        or @site_outgrows(newcomers, true, tables, first, last))
+    and every day in first..=last {
+      at_site.mg_by_day[day - first]
+        == max(@site_mg(newcomers, false, tables, day), @site_mg(newcomers, true, tables, day))
+    }
+}
+
+// Whether these are the weights that don't depend on the newcomers' count.
+pub spec fn Destination.has_background(
+  self,
+  pen: Text,
+  of_pen: Biomass,
+  of_bystanders: Totals,
+  first: DayNumber,
+  last: DayNumber,
+) -> Bool {
+  tables = @tables else growth.no_growth
+  of_pen.is_of(@pen_holds(pen), tables, first, last)
+    and of_bystanders.are_of(@others.filter(other => not other.is_source), [], tables, first, last)
 }
 
 spec fn includes(period: EmptyPeriod, day: DayNumber) -> Bool {
@@ -129,6 +184,8 @@ pub data Weights { in_pen: Biomass, at_site: Biomass }
 // An emergency goes ahead whatever is found. So even where growth can't be projected, the limits
 // are checked against the least that the fish can weigh.
 pub fn Destination.weights(self, newcomers: Stay) -> Weights {
+  claim @has_weights(newcomers, result)
+
   tables = @tables else growth.no_growth
   (first, last) = (newcomers.first_day, newcomers.last_day())
   @weights_given(
@@ -146,8 +203,23 @@ pub fn Destination.weights_given(
   of_pen: Biomass,
   of_bystanders: Totals,
 ) -> Weights {
+  claim if @has_background(
+    newcomers.pen,
+    of_pen,
+    of_bystanders,
+    newcomers.first_day,
+    newcomers.last_day(),
+  ) {
+    @has_weights(newcomers, result)
+  }
+
   tables = @tables else growth.no_growth
   (first, last) = (newcomers.first_day, newcomers.last_day())
+  proof {
+    splits_at_source(self, newcomers, false, tables, first, last)
+    splits_at_source(self, newcomers, true, tables, first, last)
+  }
+
   source = @others.filter(other => other.is_source)
   own = Resident { stay: newcomers, leaving: @own_leaving }
   at_site = of_bystanders
@@ -170,10 +242,20 @@ pub fn bystanders(others: [Resident]) -> List<Resident> {
 
 // The same as `breaches`, for a caller who has a quicker way to work out the `weights`.
 pub fn Destination.breaches_given(self, newcomers: Stay, weights: Weights) -> List<Breach> {
+  claim every period: EmptyPeriod {
+    result.has(:empty_period(period))
+      == (@empty_periods.has(period) and overlaps(newcomers, period))
+  }
+
   var found = @weight_breaches(newcomers, weights)
   broken = @empty_periods.filter(period => overlaps(newcomers, period))
   in_order = broken.sorted_by(period => (period.first_day, period.last_day))
   found.append(in_order.map(period => Breach.empty_period(period)))
+  prove every period: EmptyPeriod {
+    in_order.has(period) == (@empty_periods.has(period) and overlaps(newcomers, period))
+  }
+
+  prove every period: EmptyPeriod { found.has(:empty_period(period)) == in_order.has(period) }
 
   if @others.first_where(other => @would_mix(newcomers, other.stay)) is some(other) {
     found.push(:mixed_year_classes(Mixing {
@@ -186,9 +268,11 @@ pub fn Destination.breaches_given(self, newcomers: Stay, weights: Weights) -> Li
 }
 
 fn Destination.weight_breaches(self, newcomers: Stay, weights: Weights) -> List<Breach> {
-  claim if result.is_empty() and weights == @weights(newcomers) {
+  claim if result.is_empty() and @has_weights(newcomers, weights) {
     every day in newcomers.first_day..=newcomers.last_day() { @is_light_enough(newcomers, day) }
   }
+
+  claim every breach in result { breach is not :empty_period(_) }
 
   Weights { in_pen, at_site } = weights
   first = newcomers.first_day

@@ -294,7 +294,13 @@ fn rules_on_transfers(before: State, after: State, edit tx: Tx) {
     transfer = now else return true
     transfer.emergency is not none
       or not transfer_rules.takes_room(was, transfer)
-      or transfer_rules.outlasts_harvests(before, id, transfer, today)
+      or transfer_rules.outlasts_harvests(
+        before,
+        id,
+        transfer.batch,
+        transfer.leaving(today),
+        today,
+      )
   })
 
   kept_unharvested = tx.keeps_rule("no fish are harvested before their move", unharvested)

@@ -5,7 +5,7 @@ import ./assessment
 import ./room { Newcomers }
 import ./staff { Job }
 import ./state { State }
-import ./stay { Stay }
+import ./stay { Leaving, Stay }
 import ./transfers { Delivery, Postponement, Signature, Transfer }
 
 // What was signed for stays as it was proposed, unless it's postponed, and no stage is skipped or
@@ -154,15 +154,14 @@ pub fn is_true_to_weight(state: State, transfer: Transfer, today: Date) -> Bool 
   }
 }
 
-// Whether, on every day up to the move, the batch's plan leaves the fish that are still to go by
-// this transfer and by the approved ones, as far as the batch has them.
-pub fn outlasts_harvests(state: State, id: Str, transfer: Transfer, today: Date) -> Bool {
-  source = Stay.of_batch(state.batches.get(transfer.batch) else return false, today)
-  approved = assessment.leaving_from(state, transfer.batch, :transfer(id), none, today)
-  every day in today.day_number()..=transfer.fish.weighed_on.day_number() {
-    to_go =
-      transfer.count() + approved.sum(other => if other.day < day { 0 } else { Int(other.count) })
-    source.count_on(day) >= min(to_go, source.fish.count)
+// Whether, on every day up to the transfer's `move`, the batch's plan leaves the fish that are
+// still to go by it and by the approved transfers, as far as the batch has them.
+pub fn outlasts_harvests(state: State, id: Str, batch: Str, move: Leaving, today: Date) -> Bool {
+  source = Stay.of_batch(state.batches.get(batch) else return false, today)
+  approved = assessment.leaving_from(state, batch, :transfer(id), none, today)
+  every day in today.day_number()..=move.day {
+    waiting = approved.sum(other => if other.day >= day { Int(other.count) } else { 0 })
+    source.count_on(day) >= min(move.count + waiting, source.fish.count)
   }
 }
 

@@ -128,14 +128,14 @@ proof fn pen_is_covered(
   claim others_mg(state, newcomers, :pen(newcomers.stay.pen), tables, day)
     <= others.values()
       .filter(other => other.stay.pen == newcomers.stay.pen)
-      .sum(other => other.stay.biomass_on(tables, day, []))
+      .sum(other => other.stay.known_biomass_on(tables, day, []))
 
   sum_is_covered(
     occupants(state),
     SpecMap.of(others),
     who => weight_in(state, newcomers, :pen(newcomers.stay.pen), who, tables, day),
     other => if other.stay.pen == newcomers.stay.pen {
-      other.stay.biomass_on(tables, day, [])
+      other.stay.known_biomass_on(tables, day, [])
     } else {
       0
     },
@@ -144,7 +144,7 @@ proof fn pen_is_covered(
   filter_sum(
     others.values(),
     other => other.stay.pen == newcomers.stay.pen,
-    other => other.stay.biomass_on(tables, day, []),
+    other => other.stay.known_biomass_on(tables, day, []),
   )
 }
 
