@@ -187,16 +187,21 @@ Approvals
   every day of its fish's planned stay, the pen and the site are within their weight limits, the
   fjord needn't be empty, and the fish meet no other year class. The projection goes by the
   destination's stored limits, periods and tables. It counts every batch there, and every transfer
-  that's approved to come or on its way. src/room.stet has the exact rule.
+  that's approved to come or on its way. The site is within its limit both with all of its other
+  approved moves between pens made and with none. src/room.stet has the exact rule.
+- An ordinary transfer is approved only if, on every day up to its move, its batch's plan leaves the
+  fish that are still to go by it and by approved transfers, as far as the batch has them. No other
+  transfer gets `harvested_before_move`.
 - An ordinary transfer is approved or sent only if its source pen has a valid clearance, and its
-  `average_g` is at least 80% of `batch_average_g`.
+  `average_g` is at least 80% of its batch's weight, or 95% for more than three quarters of the
+  batch. If it's late, both weights are grown to today.
 - An ordinary approval has the signatures of three different people. At the time of approval they're
   a veterinarian, a planner and the receiving site's manager. Nobody signs for someone else.
 - An emergency is approved only with a veterinarian's signature, and is approved or sent only while
   its source pen is reported damaged.
 - An emergency saves what it overrides, at approval and at departure. What's proved is that it saves
-  its assessment. That the assessment names each broken rule is only tested, and it gives just one
-  example of each, such as one empty period out of two.
+  its assessment, and that a projection names every empty period that it breaks and no other. Their
+  order is only tested, and so is naming the other broken rules, with one example of each.
 - No emergency is approved or sent after its last day, and none stays open when its pen is repaired.
 - A transfer has its batch's year class, its terms only change by a postponement, and no stage is
   skipped. Fish don't leave before the day of the move, and the count at departure is at most what
@@ -207,8 +212,8 @@ Approvals
 Postponements
 - A postponement changes only the transfer's days and weight. It keeps its batch, count, pens,
   status and signatures, and each harvest keeps its count and its days from the move.
-- An approved transfer is only postponed if its new days and weight pass the projection and the 80%
-  rule.
+- An approved transfer is only postponed if its new days and weight pass the projection, the margin
+  on weight and the rule on waiting past a harvest.
 - Only an ordinary transfer that's proposed or approved is postponed, and only to a later day that
   hasn't passed and is at most 60 days after the first.
 - Each postponement is saved with its two days, the earlier weight, and who made it and when. None is
@@ -252,7 +257,9 @@ Room and outlook (which save nothing, so these are proved of the code that works
   day. That's so for a lower bound too. Which fish it counts on which days is only tested.
 
 The parts of a projection are proved exact. A day's gain is what the table gives for the fish's
-weight and the month's water, and a day's count is what the harvests before it leave.
+weight and the month's water, and a day's count is what the harvests before it leave. A move
+takes no fish from its batch before its day, and no more than it moves. That they come out of the
+earliest harvests is compared with a model that follows each fish.
 
 ### Where the proofs stop
 - They trust the library's store, calendar and sign-in, and that it never gives a batch and a
@@ -266,6 +273,8 @@ weight and the month's water, and a day's count is what the harvests before it l
 - A projection starts from the weight in the proposal or its latest postponement, which may be 20%
   under the batch's, or 5% for most of a batch. The batch's is only as good as its last weighing, or
   the transfer that it arrived by, and it isn't grown at a site with no tables.
+- A new plan may harvest fish that are approved to move later. The transfer stays approved, and only
+  its assessment shows `harvested_before_move`. Approvals from earlier releases may have it too.
 - Signatures that were given before a postponement were for the earlier days and weight.
 - The proof of `max_count` is for a proposal that has valid dates and isn't saved yet. That the
   route checks the dates, and that the saved proposal gets the same assessment, are only tested.
@@ -280,6 +289,8 @@ weight and the month's water, and a day's count is what the harvests before it l
 ## What's only tested
 - That a safe transfer or plan is accepted. A transfer's breaches are compared with a plain model of
   a farm, on generated cases.
+- That fish moving within a site aren't counted twice. Each day's `site_kg`, and a transfer's or a
+  plan's `site_limit`, are compared with a model that follows each fish, on generated cases.
 - That a safe postponement is accepted, even with no clearance, and that it puts no harvest more than
   five years away.
 - That two approvals don't share the same fish, and that a damaged pen can't be a destination.
@@ -292,7 +303,8 @@ weight and the month's water, and a day's count is what the harvests before it l
   percents are rounded is tested on generated cases too.
 - How an outlook moves approved fish, its peaks and `is_lower_bound`. They're compared with a model
   that follows each fish.
-- That room and an outlook come within ten seconds, for 20 pens and 500 batches.
+- That room and an outlook come within ten seconds, for 20 pens and 500 batches, or 200 batches and
+  300 approved moves.
 - Who may read, and who may make the changes that no rule above reserves to someone.
 - The figures in an assessment, and the list of conflicts.
 - Surviving crashes, full disks and races.
