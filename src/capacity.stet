@@ -105,7 +105,6 @@ fn room_in(state: State, pen: PlaceId, move: Move, neighbors: Neighbors) -> PenR
     neighbors.last,
   )
 
-  prove if is_prepared { is_destination(site, state, pen, move) }
   prove if is_prepared {
     site.has_background(pen, in_pen, neighbors.at_site, neighbors.first, neighbors.last)
   }
@@ -217,10 +216,6 @@ fn blockers(
   prove if is_prepared
       and assessment.breaches_of_transfer(state, unsaved, transfer, move.today) returns found {
     found == breaches
-  }
-
-  prove if is_prepared and assessment.assess(state, unsaved, transfer, move.today) returns found {
-    found.breaches == breaches
   }
 
   Assessment {

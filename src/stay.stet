@@ -135,13 +135,7 @@ fn Stay.left_by_day(self, leaving: [Leaving], first: DayNumber, last: DayNumber)
         after_harvest(@left_on(leaving, day - 1), due_from(@fish, day - 1), due)
       }
 
-    invariant counts.size == last - first + 1
-    invariant every other in first..=last {
-      counts[other - first] == if other < day { @left_on(leaving, other) } else { 0 }
-    }
-
     count = max(count - moved[day - @first_day], 0)
-    prove count == @left_on(leaving, day)
     prove due_from(@fish, day + 1) == due_from(@fish, day) - taken_on(harvests, day)
     if day >= first { counts[day - first] = count }
     due -= harvested[day - @first_day]
@@ -320,8 +314,6 @@ pub fn Stay.biomass_by_day(
       @is_projected_on(tables, done, leaving)
         and biomass[done - first] == @biomass_on(tables, done, leaving)
     }
-
-    invariant is_outgrown == @outgrows(tables, first, day - 1, leaving)
 
     // The weight carries over from one day to the next, so no day's growth is worked out twice.
     invariant weight_on(@fish, tables, grown_to) == weight

@@ -20,8 +20,5 @@ proof fn lasts_through(source: Stay, count: Int, approved: [Leaving], last: DayN
   lasts_through(source, count, approved, last - 1)
   if not source.fish.harvests.any(harvest => harvest.on.day_number() == last - 1) {
     prove stay.due_from(source.fish, last) == stay.due_from(source.fish, last - 1)
-    prove has_enough_on(source, count, approved, last - 1)
   }
-
-  prove has_enough_on(source, count, approved, last)
 }

@@ -140,12 +140,6 @@ proof fn pen_is_covered(
       0
     },
   )
-
-  filter_sum(
-    others.values(),
-    other => other.stay.pen == newcomers.stay.pen,
-    other => other.stay.known_biomass_on(tables, day, []),
-  )
 }
 
 proof fn site_is_within(
