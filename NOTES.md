@@ -4,7 +4,7 @@
 1. **Should fish with no plan cover a late move, if an earlier one will take them first?** Say that
    a batch has 50,000 overdue fish and 50,000 due on day 10. Moves of 50,000 on days 5 and 20 are
    both approved, since overdue fish count as staying. But they also leave first, so once the first
-   move is sent, the second has `harvested_before_move` until the planner makes a new plan.
+   move is sent, the second has `harvested_before_move`. It stays approved.
 
 ## Rules that must always hold
 1. No ordinary transfer is approved if its fish would take the pen or the site over its weight limit
@@ -68,8 +68,8 @@ Projections
   or get a new plan.
 - For a pen's limit and for year classes, fish take up room at their destination from approval, and
   at their source until they leave.
-- For a site's limit, a move within it that's on its way is made in both totals. One that has expired
-  or missed a harvest is still among the approved moves, until it's canceled.
+- For a site's limit, a move within it that's on its way is made in both totals. One that has
+  expired or missed a harvest is still among the approved moves, until it's canceled.
 - A site is only checked on the days of the newcomers' stay. So postponing or canceling a move that
   would have made the site lighter isn't refused for the days that it gives up.
 - A new harvest plan has to pass a transfer's projection, unless it's the batch's first, harvests

@@ -190,8 +190,7 @@ Approvals
   that's approved to come or on its way. The site is within its limit both with all of its other
   approved moves between pens made and with none. src/room.stet has the exact rule.
 - An ordinary transfer is approved only if, on every day up to its move, its batch's plan leaves the
-  fish that are still to go by it and by approved transfers, as far as the batch has them. No other
-  transfer gets `harvested_before_move`.
+  fish that are still to go by it and by approved transfers, as far as the batch has them.
 - An ordinary transfer is approved or sent only if its source pen has a valid clearance, and its
   `average_g` is at least 80% of its batch's weight, or 95% for more than three quarters of the
   batch. If it's late, both weights are grown to today.
@@ -288,7 +287,7 @@ earliest harvests is compared with a model that follows each fish.
 
 ## What's only tested
 - That a safe transfer or plan is accepted. A transfer's breaches are compared with a plain model of
-  a farm, on generated cases.
+  a farm, on generated cases, and so is `harvested_before_move`.
 - That fish moving within a site aren't counted twice. Each day's `site_kg`, and a transfer's or a
   plan's `site_limit`, are compared with a model that follows each fish, on generated cases.
 - That a safe postponement is accepted, even with no clearance, and that it puts no harvest more than
