@@ -1,11 +1,5 @@
 # Notes
 
-## Open questions
-1. **Should fish with no plan cover a late move, if an earlier one will take them first?** Say that
-   a batch has 50,000 overdue fish and 50,000 due on day 10. Moves of 50,000 on days 5 and 20 are
-   both approved, since overdue fish count as staying. But they also leave first, so once the first
-   move is sent, the second has `harvested_before_move`. It stays approved.
-
 ## Rules that must always hold
 1. No ordinary transfer is approved if its fish would take the pen or the site over its weight limit
    on any day of their stay, counting the fish that are there and those already promised a place.
@@ -65,7 +59,8 @@ Projections
 - If a recount of the same transfer shows that such fish aren't there, they're taken back out of the
   latest harvests. That leaves out any that a recount added under an earlier release.
 - Fish with no plan, or whose harvest is overdue, are taken to stay for good, until they're removed
-  or get a new plan.
+  or get a new plan. So they cover a late move, but they're also the first to leave. Once an earlier
+  move has taken them, the late one may have `harvested_before_move`, and it stays approved.
 - For a pen's limit and for year classes, fish take up room at their destination from approval, and
   at their source until they leave.
 - For a site's limit, a move within it that's on its way is made in both totals. One that has
