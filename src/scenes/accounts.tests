@@ -31,3 +31,13 @@ test "a new password replaces the old one, and ends its sessions" {
     expect anonymous().post("/login", `{"name":"vera","password":"something else"}`).status() == 200
   })
 }
+
+test "logging out ends that session, and no other" {
+  with_server(() => {
+    _ = hire(log_in("admin"), "vera", `{"job":"veterinarian"}`)
+    (first, second) = (log_in("vera"), log_in("vera"))
+    expect first.post("/logout", "").status() == 204
+    expect first.get("/sites").status() == 401
+    expect second.get("/sites").status() == 200
+  })
+}

@@ -1,6 +1,7 @@
 import server/scenarios { day, move_clock }
 import ./company {
-  Company, Proposal, cleared_smolt, problems, propose, stock_hatchery, with_company,
+  Company, Proposal, assessment_of, clear_pen, cleared_smolt, on_day, problems, propose,
+  set_empty_periods, stock_hatchery, stock_until, with_company, with_three_pens,
 }
 
 with scenarios
@@ -60,5 +61,25 @@ test "fish that move within a site are counted once" {
     reply = farm.vera.get("{propose(farm.hanna, within)}/assessment")
     expect problems(reply) == ""
     expect reply.int_at("days.0.pen_kg") == 3000 and reply.int_at("days.0.site_kg") == 5000
+  })
+}
+
+test "an empty period that's entered twice is two breaches, but a batch is one conflict" {
+  with_three_pens(farm => {
+    set_empty_periods(farm, [(300, 310), (5, 50), (5, 50)])
+    batch = stock_until(farm, "a", 1000, 4000, 400)
+    clear_pen(farm, "a")
+    listed = farm.vera.get("/fjords/bay/conflicts")
+    expect listed.int_at("items.size") == 1 and listed.int_at("items.0.conflicts.size") == 1
+    expect listed.text_at("items.0.conflicts.0.fish.batch") == batch
+    expect listed.text_at("items.0.conflicts.0.period.first_day") == on_day(5)
+    expect listed.text_at("items.0.conflicts.0.period.last_day") == on_day(50)
+
+    all = Proposal { batch, to_pen: "b", count: 1000, average_g: 4000 }.for_days(0, 400)
+    assessed = assessment_of(farm.nils, all)
+    expect problems(assessed) == "empty_period empty_period empty_period"
+    for at, first_day in [5, 5, 300] {
+      expect assessed.text_at("breaches.{at}.first_day") == on_day(first_day)
+    }
   })
 }

@@ -1,5 +1,5 @@
 import server/scenarios { day, move_clock }
-import ./company { refusal, stock_hatchery, with_company }
+import ./company { count_of, refusal, stock, stock_hatchery, with_company }
 
 with scenarios
 
@@ -56,6 +56,18 @@ test "a harvest plan has to take every fish, within five years from today" {
     ] {
       fish = `{"count":1000,"year_class":2027,"average_g":100,"harvests":[{"on":` + harvest + "}]}"
       expect refusal(farm.admin.post("/pens/north-1/batches", fish)) == "400 bad_plan"
+    }
+  })
+}
+
+test "a write that's repeated with its key is done once, for a day" {
+  with_company(farm => {
+    batch = stock(farm.hanna, "hatchery-1", 1000, 100)
+    keyed = farm.hanna.with_header("idempotency-key", "deaths")
+    for (later, left) in [(0h, 900), (23h, 900), (2h, 800)] {
+      move_clock(later)
+      expect keyed.post("/batches/{batch}/removals", `{"cause":"died","count":100}`).status() == 200
+      expect count_of(farm, batch) == left
     }
   })
 }

@@ -1,9 +1,9 @@
 import tasks
 import server/scenarios { Reply, day, move_clock }
 import ./company {
-  Company, Proposal, approve, cleared_smolt, count_of, problems, propose, propose_emergency,
-  receive, refusal, room_at, send, set_empty_periods, sign, stock, stock_hatchery, stock_until,
-  with_company, with_three_pens,
+  Company, Proposal, approve, clear_pen, cleared_smolt, count_of, problems, propose,
+  propose_emergency, receive, refusal, room_at, send, set_empty_periods, sign, stock,
+  stock_hatchery, stock_until, with_company, with_three_pens,
 }
 
 with scenarios
@@ -81,6 +81,27 @@ test "an emergency takes fish promised to an ordinary transfer, but not to anoth
     expect sign(farm.vera, rescue(farm, smolt.batch)).status() == 200
     expect problems(sign(farm.vera, rescue(farm, smolt.batch))) == "not_enough_fish"
     expect problems(send(farm.hanna, ordinary, 1)) == "not_enough_fish pen_limit"
+  })
+}
+
+test "two emergencies whose fish have partly escaped block each other, until one is canceled" {
+  with_three_pens(farm => {
+    batch = stock_until(farm, "a", 100_000, 4000, 100)
+    clear_pen(farm, "a")
+    expect farm.nils.put("/pens/a/damage", `{"note":"Torn net"}`).status() == 200
+    half = Proposal { batch, count: 50_000, average_g: 4000 }.for_days(0, 100)
+    paths = ["b", "c"].map(to_pen => propose_emergency(farm.nils, Proposal { ..half, to_pen }))
+    for path in paths { expect sign(farm.vera, path).text_at("status") == "approved" }
+
+    escape = `{"cause":"escaped","count":50000}`
+    expect farm.nils.post("/batches/{batch}/removals", escape).status() == 200
+    for path in paths {
+      stopped = send(farm.nils, path, 1)
+      expect refusal(stopped) == "409 blocked" and problems(stopped) == "not_enough_fish"
+    }
+
+    expect farm.nils.post("{paths[1]}/cancellation", `{"reason":"They're gone"}`).status() == 200
+    expect send(farm.nils, paths[0], 50_000).status() == 200
   })
 }
 

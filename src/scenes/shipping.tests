@@ -1,7 +1,7 @@
 import server/scenarios { day, move_clock }
 import ./company {
   Proposal, approve, clear_pen, cleared_smolt, count_of, problems, propose, receive, refusal, send,
-  sign, stock_hatchery, with_company,
+  sign, stock_hatchery, with_company, with_three_pens,
 }
 
 with scenarios
@@ -75,5 +75,22 @@ test "fish beyond those that were planned for join the last harvest" {
       and arrived.int_at("tally.discrepancy") == -200
     batch = farm.nils.get("/batches/{arrived.text_at("arrival.batch")}")
     expect batch.json_at("harvests") == `[{"on":"2027-08-01","count":30200}]`
+  })
+}
+
+test "a boat can't turn back from a damaged pen, and its arrival is taken at any size" {
+  with_three_pens(farm => {
+    few = Proposal { ..cleared_smolt(farm), to_pen: "a", count: 1000 }.for_days(0, 100)
+    path = approve(farm, few)
+    expect send(farm.hanna, path, 1000).status() == 200
+    expect farm.nils.put("/pens/a/damage", `{"note":"Torn net"}`).status() == 200
+    expect refusal(farm.nils.post("{path}/cancellation", `{"reason":"Torn"}`)) == "409 wrong_status"
+
+    expect receive(farm.nils, path, 10_000_001).status() == 400
+    arrived = receive(farm.nils, path, 10_000_000)
+    expect arrived.text_at("status") == "discrepancy"
+    expect arrived.int_at("tally.discrepancy") == -9_999_000
+    batch = farm.nils.get("/batches/{arrived.text_at("arrival.batch")}")
+    expect batch.text_at("pen") == "a" and batch.int_at("count") == 10_000_000
   })
 }

@@ -66,3 +66,20 @@ test "a new plan may harvest fish that were to move, and they can still go if th
     expect send(farm.nils, path, 1000).status() == 200
   })
 }
+
+test "overdue fish cover a late move until an earlier one takes them, and it stays approved" {
+  with_three_pens(farm => {
+    batch = stock_planned(farm, "a", 4000, [(0, 50_000), (10, 50_000)])
+    clear_pen(farm, "a")
+    move_clock(day)
+    half = Proposal { batch, count: 50_000, average_g: 4000 }
+    first = approve_at_sea(farm, half.for_days(5, 100))
+    second = approve_at_sea(farm, half.for_days(20, 100))
+
+    move_clock(day * 4)
+    expect problems(farm.vera.get("{second}/assessment")) == ""
+    expect send(farm.nils, first, 50_000).status() == 200
+    expect problems(farm.vera.get("{second}/assessment")) == "harvested_before_move"
+    expect farm.vera.get(second).text_at("status") == "approved"
+  })
+}

@@ -1,9 +1,9 @@
 // A proposal's weight has to be near its batch's.
 import server/scenarios { day, move_clock }
 import ./company {
-  Company, Proposal, approve, assessment_of, clear_pen, one_percent_tables, postpone, problems,
-  propose, propose_emergency, question, refusal, rooms, send, sign, steady_tables, stock,
-  stock_until, with_large_pens, with_three_pens,
+  Company, Proposal, approve, approve_at_sea, assessment_of, clear_pen, one_percent_tables,
+  postpone, problems, propose, propose_emergency, question, refusal, rooms, send, sign,
+  steady_tables, stock, stock_until, with_large_pens, with_three_pens,
 }
 
 with scenarios
@@ -76,6 +76,22 @@ test "at departure, the margin goes by the fish that are sent and those that are
     expect problems(postpone(farm.hanna, path, 1, 4749)) == "weight_below_batch"
     expect problems(send(farm.hanna, path, 149_998)) == "weight_below_batch"
     expect send(farm.hanna, path, 149_997).status() == 200
+  })
+}
+
+test "once half of a batch has gone, the other half is most of what's left" {
+  with_three_pens(farm => {
+    batch = stock_until(farm, "a", 100_000, 5000, 100)
+    clear_pen(farm, "a")
+    half = Proposal { batch, count: 50_000, average_g: 4000 }.for_days(0, 100)
+    (first, second) = (approve_at_sea(farm, half), approve_at_sea(farm, half))
+    expect send(farm.nils, first, 50_000).status() == 200
+    for count in [50_000, 37_501] {
+      stopped = send(farm.nils, second, count)
+      expect refusal(stopped) == "409 blocked" and problems(stopped) == "weight_below_batch"
+    }
+
+    expect send(farm.nils, second, 37_500).status() == 200
   })
 }
 

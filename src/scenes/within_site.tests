@@ -1,11 +1,11 @@
 // A site has to be within its limit whether all of its approved moves between pens are made or none
 // is, but no fish count twice.
 import tasks
-import server/scenarios
+import server/scenarios { day, move_clock }
 import ./company {
   Company, Proposal, approve_at_sea, assessment_of, clear_pen, on_day, one_percent_tables, postpone,
-  problems, propose, question, room_at, rooms, send, set_plan, sign, stock, stock_planned,
-  stock_until, with_three_pens,
+  problems, propose, propose_emergency, question, room_at, rooms, send, set_plan, sign, stock,
+  stock_planned, stock_until, with_three_pens,
 }
 
 with scenarios
@@ -82,6 +82,21 @@ test "fish that are approved to leave the site count until they go" {
     expect room_at(farm, "sea", tank, 30, 90)[2] == "c 100000 site_limit"
     expect send(farm.nils, path, 100_000).status() == 200
     expect room_at(farm, "sea", tank, 30, 90)[2] == "c 200000 not_enough_fish"
+  })
+}
+
+test "an expired emergency is left out of the outlook, but holds its room until it's canceled" {
+  with_full_pen((farm, to_b, tank) => {
+    expect farm.nils.put("/pens/a/damage", `{"note":"Torn net"}`).status() == 200
+    path = propose_emergency(farm.nils, Proposal { ..to_b, average_g: 4400 })
+    expect sign(farm.vera, path).text_at("status") == "approved"
+    expect farm.vera.get("/sites/sea/outlook").int_at("site.peak_kg") == 640_000
+
+    move_clock(day * 4)
+    expect farm.vera.get("/sites/sea/outlook").int_at("site.peak_kg") == 600_000
+    expect room_at(farm, "sea", tank, 4, 100)[2] == "c 60000 site_limit"
+    expect farm.nils.post("{path}/cancellation", `{"reason":"Too late"}`).status() == 200
+    expect room_at(farm, "sea", tank, 4, 100)[2] == "c 100000 site_limit"
   })
 }
 
