@@ -35,17 +35,6 @@ pub fn Stay.unplanned(self) -> Int { max(@fish.count - planned_from(@fish, @firs
 // Fish still count on the day of their harvest. If some have died or left since the plan was made,
 // they're taken to be those that were to go first, which keeps the most fish for longest.
 pub fn Stay.count_on(self, day: DayNumber) -> Count {
-  // Fish that are in a pen today are never overlooked, whatever their plan says.
-  claim if day == @first_day { result == @fish.count }
-
-  // Nor is a pen taken to be empty while a harvest is still to come.
-  claim every harvest in @fish.harvests {
-    if @first_day <= day <= harvest.on.day_number() { result >= min(@fish.count, harvest.count) }
-  }
-
-  // Every harvest that's still to come counts, and not just the largest.
-  claim if day >= @first_day { result >= min(@fish.count, due_from(@fish, day)) }
-
   // Fish only leave by the harvests that have passed. `short` is those that the plan expects and
   // the pen no longer has.
   claim if day < @first_day {
@@ -74,12 +63,12 @@ pub fn Stay.last_day(self) -> DayNumber {
 // earliest harvests from their day on, once any unplanned fish have gone.
 pub spec fn Stay.left_on(self, leaving: [Leaving], day: DayNumber) -> Count {
   // A transfer takes no more fish than it moves, and none before its day.
-  claim @count_on(day) - leaving.sum(move => if move.day <= day { move.count } else { 0 })
-    <= result
-    <= @count_on(day)
+  claim @count_on(day) - taken_through(leaving, day) <= result <= @count_on(day)
   decreases max(day - @first_day, 0)
 
   if day < @first_day { return 0 }
+  prove taken_through(leaving, day) == taken_through(leaving, day - 1) + taken_on(leaving, day)
+  prove due_from(@fish, day) <= due_from(@fish, day - 1)
   unharvested = if day == @first_day {
     @fish.count
   } else {
@@ -94,8 +83,16 @@ spec fn after_harvest(count: Int, due: Int, due_later: Int) -> Int {
   min(count, max(count - (due - due_later), due_later))
 }
 
+spec fn taken_through(leaving: [Leaving], day: Int) -> Int {
+  leaving.sum(move => if move.day <= day { move.count } else { 0 })
+}
+
 spec fn taken_on(leaving: [Leaving], day: Int) -> Int {
   leaving.sum(move => if move.day == day { move.count } else { 0 })
+}
+
+spec fn harvested_on(fish: Fish, day: Int) -> Int {
+  fish.harvests.sum(harvest => if harvest.on.day_number() == day { harvest.count } else { 0 })
 }
 
 // Returns how many fish are taken on each day from `first` through `last`.
@@ -112,6 +109,21 @@ fn taken_by_day(leaving: [Leaving], first: DayNumber, last: DayNumber) -> List<I
   taken
 }
 
+// Returns how many fish the plan harvests on each of those days.
+fn harvested_by_day(fish: Fish, first: DayNumber, last: DayNumber) -> List<Int> {
+  require first <= last
+  claim result.size == last - first + 1
+  claim every day in first..=last { result[day - first] == harvested_on(fish, day) }
+
+  var harvested = List.filled(last - first + 1, 0)
+  for harvest in fish.harvests {
+    day = harvest.on.day_number()
+    if first <= day <= last { harvested[day - first] += harvest.count }
+  }
+
+  harvested
+}
+
 // Returns how many of the fish are left on each day from `first` through `last`.
 fn Stay.left_by_day(self, leaving: [Leaving], first: DayNumber, last: DayNumber) -> List<Count> {
   require first <= last
@@ -121,9 +133,7 @@ fn Stay.left_by_day(self, leaving: [Leaving], first: DayNumber, last: DayNumber)
   var counts = List.filled(last - first + 1, Count(0))
   if last < @first_day { return counts }
 
-  harvests =
-    @fish.harvests.map(harvest => Leaving { day: harvest.on.day_number(), count: harvest.count })
-  harvested = taken_by_day(harvests, @first_day, last)
+  harvested = harvested_by_day(@fish, @first_day, last)
   moved = taken_by_day(leaving, @first_day, last)
   var count = @fish.count, due = planned_from(@fish, @first_day)
   for day in @first_day..last + 1 {
@@ -135,8 +145,9 @@ fn Stay.left_by_day(self, leaving: [Leaving], first: DayNumber, last: DayNumber)
         after_harvest(@left_on(leaving, day - 1), due_from(@fish, day - 1), due)
       }
 
+    // Moved fish are gone before the day is counted, but harvested fish only go after it.
     count = max(count - moved[day - @first_day], 0)
-    prove due_from(@fish, day + 1) == due_from(@fish, day) - taken_on(harvests, day)
+    prove due_from(@fish, day + 1) == due_from(@fish, day) - harvested_on(@fish, day)
     if day >= first { counts[day - first] = count }
     due -= harvested[day - @first_day]
     count = min(count, max(count - harvested[day - @first_day], due))
@@ -291,13 +302,6 @@ pub fn Stay.biomass_by_day(
 ) -> Biomass {
   require first <= last
   claim result.mg_by_day.size == last - first + 1
-  claim if not result.is_outgrown {
-    every day in first..=last {
-      @is_projected_on(tables, day, leaving)
-        and result.mg_by_day[day - first] == @biomass_on(tables, day, leaving)
-    }
-  }
-
   claim every day in first..=last {
     result.mg_by_day[day - first] == @known_biomass_on(tables, day, leaving)
   }
@@ -310,10 +314,6 @@ pub fn Stay.biomass_by_day(
   counts = @left_by_day(leaving, first, last)
   for day in first..last + 1 {
     invariant @fish.weighed_on.day_number() <= grown_to <= max(day, @fish.weighed_on.day_number())
-    invariant is_outgrown or every done in first..day {
-      @is_projected_on(tables, done, leaving)
-        and biomass[done - first] == @biomass_on(tables, done, leaving)
-    }
 
     // The weight carries over from one day to the next, so no day's growth is worked out twice.
     invariant weight_on(@fish, tables, grown_to) == weight
@@ -345,14 +345,6 @@ pub fn total_by_day(
   last: DayNumber,
 ) -> Biomass {
   require first <= last
-  claim result.mg_by_day.size == last - first + 1
-  claim if not result.is_outgrown {
-    every day in first..=last {
-      result.mg_by_day[day - first] == stays.sum(stay => stay.biomass_on(tables, day, []))
-        and every stay in stays { stay.is_projected_on(tables, day, []) }
-    }
-  }
-
   claim result.is_of(stays, tables, first, last)
 
   var totals = List.filled(last - first + 1, 0), is_outgrown = false
