@@ -98,12 +98,7 @@ fn room_in(state: State, pen: PlaceId, move: Move, neighbors: Neighbors) -> PenR
   claim if is_prepared { is_just_right(state, move, result) }
 
   site = assessment.destination_of(state, unsaved, move.batch, pen, move.today)
-  in_pen = stay.total_by_day(
-    projection.stays_in(site.others, pen),
-    neighbors.tables,
-    neighbors.first,
-    neighbors.last,
-  )
+  in_pen = site.pen_weight(pen, neighbors.first, neighbors.last)
 
   prove if is_prepared {
     site.has_background(pen, in_pen, neighbors.at_site, neighbors.first, neighbors.last)

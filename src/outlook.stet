@@ -6,8 +6,9 @@ import ./assessment
 import ./farm { Kilograms, PlaceId }
 import ./growth { GrowthTables }
 import ./projection { mg_per_kg }
+import ./site_weight { Resident }
 import ./state { State }
-import ./stay { Biomass, Leaving, Stay }
+import ./stay { Leaving }
 import ./transfers { Transfer }
 
 pub data SiteDay { on: Date, site_kg: Int }
@@ -28,26 +29,26 @@ pub data Outlook {
 
 pub Outlook is Json
 
-// Whether `over` is the first day on which the groups weigh more than the limit, and is none only
-// if there's no such day.
+// Whether `over` is the first day on which the residents weigh more than the limit, and is none
+// only if there's no such day.
 spec fn is_first_over(
   over: Over?,
-  groups: [Group],
+  residents: [Resident],
   tables: GrowthTables,
   first: DayNumber,
   last: DayNumber,
   limit_kg: Int,
 ) -> Bool {
   until = if over is some(found) { Int(found.on.day_number()) } else { last + 1 }
-  (every day in first..until { mg_on(groups, tables, day) <= limit_kg * 1_000_000 })
+  (every day in first..until { mg_on(residents, tables, day) <= limit_kg * 1_000_000 })
     and (over is none
-      or (first <= until <= last and mg_on(groups, tables, until) > limit_kg * 1_000_000))
+      or (first <= until <= last and mg_on(residents, tables, until) > limit_kg * 1_000_000))
 }
 
 // Returns the outlook from today through the day `last`, with the pens in order of id.
 pub fn of_site(state: State, site: Str, today: Date, last: DayNumber) -> Outlook {
   require today.day_number() <= last
-  spec all = groups_at(state, site, today)
+  spec all = expected_at(state, site, today)
   spec its_tables = state.growth_tables.row(site) else growth.no_growth
   claim is_first_over(
     result.site.first_over,
@@ -58,7 +59,7 @@ pub fn of_site(state: State, site: Str, today: Date, last: DayNumber) -> Outlook
     state.site(site).limit_kg,
   )
   claim every shown in result.pens {
-    in_pen = all.filter(group => group.stay.pen == shown.pen)
+    in_pen = all.filter(one => one.stay.pen == shown.pen)
     limit_kg = state.pen(shown.pen).limit_kg
     is_first_over(
       shown.summary.value.first_over,
@@ -80,11 +81,11 @@ pub fn of_site(state: State, site: Str, today: Date, last: DayNumber) -> Outlook
       or (result.site.first_over is some(over) and over.on <= day.on)
   }
 
-  (groups, first) = (groups_at(state, site, today), today.day_number())
+  (residents, first) = (expected_at(state, site, today), today.day_number())
   tables = state.growth_tables.get(site) else growth.no_growth
-  at_site = weigh(groups, tables, first, last)
+  at_site = site_weight.total_by_day(residents, tables, first, last)
   pens = state.pens.all_with_key(it => it.site, site).keys().map(pen => {
-    in_pen = groups.filter(group => group.stay.pen == pen)
+    in_pen = residents.filter(one => one.stay.pen == pen)
     PenSummary {
       pen,
       summary: format.Flat(summary_of(in_pen, tables, first, last, state.pen(pen).limit_kg)),
@@ -104,15 +105,15 @@ pub fn of_site(state: State, site: Str, today: Date, last: DayNumber) -> Outlook
 }
 
 fn summary_of(
-  groups: [Group],
+  residents: [Resident],
   tables: GrowthTables,
   first: DayNumber,
   last: DayNumber,
   limit_kg: Kilograms,
 ) -> Summary {
-  claim is_first_over(result.first_over, groups, tables, first, last, limit_kg)
+  claim is_first_over(result.first_over, residents, tables, first, last, limit_kg)
 
-  summarize(weigh(groups, tables, first, last).mg_by_day, first, limit_kg)
+  summarize(site_weight.total_by_day(residents, tables, first, last).mg_by_day, first, limit_kg)
 }
 
 fn summarize(mg_by_day: [Int], first: DayNumber, limit_kg: Kilograms) -> Summary {
@@ -126,16 +127,14 @@ fn summarize(mg_by_day: [Int], first: DayNumber, limit_kg: Kilograms) -> Summary
   }
 }
 
-// A stay, and the fish that approved transfers are to take from it.
-data Group { stay: Stay, leaving: List<Leaving> }
-
-fn groups_at(state: State, site: Str, today: Date) -> List<Group> {
+// The fish at the site, and those that are taken to come, each with all that's taken to leave it.
+fn expected_at(state: State, site: Str, today: Date) -> List<Resident> {
   assessment.stays_at(state, site, today).filter_map((occupant, its_stay) => match occupant {
-    :batch(id) => Group { stay: its_stay, leaving: moves_from(state, id, today) }
+    :batch(id) => Resident { stay: its_stay, leaving: moves_from(state, id, today) }
     :transfer(id) => {
       transfer = state.transfers.get(id) else panic("no transfer is ever removed")
       if transfer.stage is :approved and not is_going(transfer, today) { return none }
-      Group { stay: its_stay, leaving: [] }
+      Resident { stay: its_stay }
     }
   })
 }
@@ -153,20 +152,6 @@ fn is_going(transfer: Transfer, today: Date) -> Bool {
   not assessment.has_expired(transfer, today) and transfer.stay(today).unplanned() == 0
 }
 
-spec fn mg_on(groups: [Group], tables: GrowthTables, day: DayNumber) -> Int {
-  groups.sum(group => group.stay.known_biomass_on(tables, day, group.leaving))
-}
-
-// Returns what the groups weigh together on each day from `first` through `last`.
-fn weigh(groups: [Group], tables: GrowthTables, first: DayNumber, last: DayNumber) -> Biomass {
-  require first <= last
-  claim result.mg_by_day.size == last - first + 1
-  claim every day in first..=last { result.mg_by_day[day - first] == mg_on(groups, tables, day) }
-
-  var total = Biomass.nothing(first, last)
-  for group in groups {
-    total = total.plus(group.stay.biomass_by_day(tables, first, last, group.leaving))
-  }
-
-  total
+spec fn mg_on(residents: [Resident], tables: GrowthTables, day: DayNumber) -> Int {
+  residents.sum(one => one.mg_on([], are_made: true, tables, day))
 }

@@ -190,13 +190,13 @@ pub fn Destination.weights(self, newcomers: Stay) -> Weights {
   (first, last) = (newcomers.first_day, newcomers.last_day())
   @weights_given(
     newcomers,
-    stay.total_by_day(stays_in(@others, newcomers.pen), tables, first, last),
+    @pen_weight(newcomers.pen, first, last),
     site_weight.totals(bystanders(@others), [], tables, first, last),
   )
 }
 
-// The same, given what doesn't depend on the newcomers' count: the weights of the `stays_in` their
-// pen, and those of the `bystanders`.
+// The same, given what doesn't depend on the newcomers' count: the `pen_weight`, and the weights
+// of the `bystanders`.
 pub fn Destination.weights_given(
   self,
   newcomers: Stay,
@@ -232,8 +232,12 @@ pub fn Destination.weights_given(
 }
 
 // For a pen's limit, fish count from their approval to come, and until they leave.
-pub fn stays_in(others: [Resident], pen: Str) -> List<Stay> {
-  others.filter(other => other.stay.pen == pen).map(other => other.stay)
+pub fn Destination.pen_weight(self, pen: Str, first: DayNumber, last: DayNumber) -> Biomass {
+  require first <= last
+  claim result.is_of(@pen_holds(pen), @tables else growth.no_growth, first, last)
+
+  staying = @others.filter(one => one.stay.pen == pen).map(one => Resident { stay: one.stay })
+  site_weight.total_by_day(staying, @tables else growth.no_growth, first, last)
 }
 
 pub fn bystanders(others: [Resident]) -> List<Resident> {

@@ -1,5 +1,7 @@
 // What a site would weigh. An approved move between its pens may be made or may not, so there are
 // two totals: with all such moves made, and with none made.
+part proofs/site_weight
+
 import time { DayNumber }
 import ./growth { GrowthTables }
 import ./stay { Biomass, Leaving, Stay }
@@ -58,7 +60,7 @@ pub spec fn Totals.are_of(
     and is_total(@all_made, residents, judged, true, tables, first, last)
 }
 
-spec fn is_total(
+pub spec fn is_total(
   total: Biomass,
   residents: [Resident],
   judged: [Leaving],
@@ -77,7 +79,30 @@ spec fn is_total(
 
 // ## The totals
 
-// Returns what the residents weigh on each of those days. `judged` leaves each of them in both.
+// Returns what the residents weigh together on each day from `first` through `last`, with their
+// approved moves made or not. `judged` leaves each of them either way.
+pub fn total_by_day(
+  residents: [Resident],
+  tables: GrowthTables,
+  first: DayNumber,
+  last: DayNumber,
+  judged: [Leaving] = [],
+  are_made: Bool = true,
+) -> Biomass {
+  require first <= last
+  claim is_total(result, residents, judged, are_made, tables, first, last)
+
+  var total = Biomass.nothing(first, last)
+  for one in residents {
+    if one.is_move and not are_made { continue }
+    gone = if are_made { one.leaving + judged } else { copy judged }
+    total = total.plus(one.stay.biomass_by_day(tables, first, last, gone))
+  }
+
+  total
+}
+
+// Returns both totals. Fish that no approved move touches are only projected once.
 pub fn totals(
   residents: [Resident],
   judged: [Leaving],
@@ -88,19 +113,20 @@ pub fn totals(
   require first <= last
   claim result.are_of(residents, judged, tables, first, last)
 
-  var none_made = Biomass.nothing(first, last), all_made = Biomass.nothing(first, last)
-  for one in residents {
-    unmoved = one.stay.biomass_by_day(tables, first, last, judged)
-    if not one.is_move { none_made = none_made.plus(unmoved) }
-    all_made = if one.leaving.is_empty() {
-      all_made.plus(unmoved)
-    } else {
-      all_made.plus(one.stay.biomass_by_day(tables, first, last, one.leaving + judged))
-    }
+  proof {
+    splits_by_moves(residents, judged, false, tables, first, last)
+    splits_by_moves(residents, judged, true, tables, first, last)
   }
 
-  Totals { none_made, all_made }
+  touched = residents.filter(one => one.has_moves())
+  rest = total_by_day(residents.filter(one => not one.has_moves()), tables, first, last, judged)
+  Totals {
+    none_made: rest.plus(total_by_day(touched, tables, first, last, judged, are_made: false)),
+    all_made: rest.plus(total_by_day(touched, tables, first, last, judged, are_made: true)),
+  }
 }
+
+fn Resident.has_moves(self) -> Bool { @is_move or not @leaving.is_empty() }
 
 pub fn Totals.plus(self, other: Totals) -> Totals {
   Totals { none_made: @none_made.plus(other.none_made), all_made: @all_made.plus(other.all_made) }

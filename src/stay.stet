@@ -336,23 +336,3 @@ pub fn Stay.biomass_by_day(
 
   Biomass { mg_by_day: biomass, is_outgrown }
 }
-
-// Returns what the stays weigh together on each of those days.
-pub fn total_by_day(
-  stays: [Stay],
-  tables: GrowthTables,
-  first: DayNumber,
-  last: DayNumber,
-) -> Biomass {
-  require first <= last
-  claim result.is_of(stays, tables, first, last)
-
-  var totals = List.filled(last - first + 1, 0), is_outgrown = false
-  for next in stays {
-    biomass = next.biomass_by_day(tables, first, last)
-    totals = List.filled_by(totals.size, at => totals[at] + biomass.mg_by_day[at])
-    if biomass.is_outgrown { is_outgrown = true }
-  }
-
-  Biomass { mg_by_day: totals, is_outgrown }
-}

@@ -55,13 +55,10 @@ test "fish that leave come out of the earliest harvests from their day on" {
   expect stay.left_by_day([Leaving { day: 3, count: 9 }], 2, 5) == [5, 0, 0, 0]
 }
 
-test "fish grow from the day that they were weighed, and stays add up" {
-  early = Stay { pen: "a", first_day: 0, fish: fish(2, 100, [(2, 2)]) }
-  late = Stay { pen: "b", first_day: 2, fish: fish(1, 100, [(3, 1)]) }
-  expect early.biomass_by_day(fast_tables(), 1, 3)
+test "fish grow from the day that they were weighed" {
+  stay = Stay { pen: "a", first_day: 0, fish: fish(2, 100, [(2, 2)]) }
+  expect stay.biomass_by_day(fast_tables(), 1, 3)
     == Biomass { mg_by_day: [220_000, 242_000, 0], is_outgrown: false }
-  expect total_by_day([early, late], fast_tables(), 1, 4)
-    == Biomass { mg_by_day: [220_000, 363_000, 133_100, 0], is_outgrown: false }
 }
 
 test "outgrowing the tables only matters while the fish are in the pen" {
