@@ -80,8 +80,9 @@ pub fn obstacles_to(state: State, id: Str, transfer: Transfer, today: Date) -> L
 
   if has_expired(transfer, today) { obstacles.push(:emergency_expired) }
   if is_below_batch(state, transfer, today) { obstacles.push(:weight_below_batch) }
-  if transfer.stay(today).unplanned() > 0 { obstacles.push(:harvest_date_passed) }
-  if is_harvested_first(state, id, transfer.batch, transfer.leaving(today), today) {
+  newcomers = transfer.stay(today)
+  if newcomers.unplanned() > 0 { obstacles.push(:harvest_date_passed) }
+  if is_harvested_first(state, id, transfer.batch, newcomers.as_leaving(), today) {
     obstacles.push(:harvested_before_move)
   }
 
@@ -181,12 +182,23 @@ pub fn leaving_from(
 ) -> List<Leaving> {
   claim result == room.leaving_from(state, batch, own, to, today)
 
+  leaving_by(state, batch, today, (id, transfer) => {
+    own != :transfer(id) and (to is none or to == transfer.to_site)
+  })
+}
+
+// The fish that are to leave a batch by those of its approved transfers that are wanted.
+pub fn leaving_by(
+  state: State,
+  batch: Str,
+  today: Date,
+  is_wanted: fn(Str, Transfer) -> Bool,
+) -> List<Leaving> {
   ids = state.transfers.all_with_key(it => it.approved_from, batch).keys()
   proof room.are_the_approved(state, batch, ids)
   ids.filter_map(id => {
     transfer = try state.transfers.get(id)
-    is_wanted = own != :transfer(id) and (to is none or to == transfer.to_site)
-    if is_wanted { transfer.leaving(today) } else { none }
+    if is_wanted(id, transfer) { transfer.stay(today).as_leaving() } else { none }
   })
 }
 

@@ -8,7 +8,6 @@ import ./growth { GrowthTables }
 import ./projection { mg_per_kg }
 import ./site_weight { Resident }
 import ./state { State }
-import ./stay { Leaving }
 import ./transfers { Transfer }
 
 pub data SiteDay { on: Date, site_kg: Int }
@@ -130,21 +129,16 @@ fn summarize(mg_by_day: [Int], first: DayNumber, limit_kg: Kilograms) -> Summary
 // The fish at the site, and those that are taken to come, each with all that's taken to leave it.
 fn expected_at(state: State, site: Str, today: Date) -> List<Resident> {
   assessment.stays_at(state, site, today).filter_map((occupant, its_stay) => match occupant {
-    :batch(id) => Resident { stay: its_stay, leaving: moves_from(state, id, today) }
+    :batch(id) => Resident {
+      stay: its_stay,
+      leaving: assessment.leaving_by(state, id, today, (_, transfer) => is_going(transfer, today)),
+    }
     :transfer(id) => {
       transfer = state.transfers.get(id) else panic("no transfer is ever removed")
       if transfer.stage is :approved and not is_going(transfer, today) { return none }
       Resident { stay: its_stay }
     }
   })
-}
-
-fn moves_from(state: State, batch: Str, today: Date) -> List<Leaving> {
-  state.transfers
-    .all_with_key(it => it.approved_from, batch)
-    .values()
-    .filter(transfer => is_going(transfer, today))
-    .map(transfer => transfer.leaving(today))
 }
 
 // An approved transfer is taken to go, unless it has `emergency_expired` or `harvest_date_passed`.

@@ -298,7 +298,7 @@ fn rules_on_transfers(before: State, after: State, edit tx: Tx) {
         before,
         id,
         transfer.batch,
-        transfer.leaving(today),
+        transfer.stay(today).as_leaving(),
         today,
       )
   })

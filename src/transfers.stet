@@ -5,7 +5,7 @@ import ./assessment { Assessment }
 import ./farm { Note, PlaceId }
 import ./growth { Grams }
 import ./staff { Job, Person }
-import ./stay { Leaving, Stay }
+import ./stay { Stay }
 import ./stock { Count, Fish, Harvest, HarvestPlan, PositiveCount }
 import ./tally { Tally }
 
@@ -173,8 +173,4 @@ pub fn Transfer.first_day(self, today: Date) -> DayNumber {
 // The fish's stay at the destination.
 pub fn Transfer.stay(self, today: Date) -> Stay {
   Stay { pen: @to_pen, first_day: @first_day(today), fish: Fish { ..@fish, count: @count() } }
-}
-
-pub fn Transfer.leaving(self, today: Date) -> Leaving {
-  Leaving { day: @first_day(today), count: @count() }
 }
