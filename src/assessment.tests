@@ -2,11 +2,13 @@
 // refused for another pen's limit, another fjord's period, or fish that are elsewhere or not
 // coming.
 import time { DayNumber }
-import ./farm { Fjord, Pen, Site }
+import ./farm { EmptyPeriod, Fjord, Pen, Site }
 import ./projection { Overweight }
+import ./replanning
 import ./salmon { Source, walk }
+import ./site_fish
 import ./stay { fast_tables, fish }
-import ./stock { PositiveCount }
+import ./stock { Batch, PositiveCount }
 import ./transfers { Cancellation, Departure, Stage }
 
 pub table Place | site: Str  | limit_kg: Int {
@@ -280,7 +282,7 @@ test "a transfer's site weighs what its fish do, with all moves within it made o
 
     state.transfers.put("mine", mine)
     expected = site_kg(state, place.site, today, first, last)
-    days = destination_of(state, "mine", mine.batch, mine.to_pen, date(today))
+    days = site_fish.destination_of(state, mine.to_pen, :transfer("mine"), mine.batch, date(today))
       .days(mine.stay(date(today)))
     expect days.map(all => all.map(day => day.site_kg)) == expected
     found = breaches_of_transfer(state, "mine", mine, date(today))
@@ -297,9 +299,9 @@ test "a new plan's site is weighed in the same way" (
   var state = farm_with_trips(sources, trips), revised = sources[0].batch()
   half = revised.fish.count / 2
   revised.fish.harvests = fish(half * 2, 100, [(today + 1, half), (9, half)]).harvests
-  if is_first_plan(state, "batch 0") { return }
+  if replanning.is_first_plan(state, "batch 0") { return }
 
-  found = breaches_of_plan(state, "batch 0", revised, date(today))
+  found = replanning.breaches_of_plan(state, "batch 0", revised, date(today))
   state.batches.put("batch 0", revised)
   expected = site_kg(state, revised.site, today, today, 9)
   expect_site_limit(found, expected, today, site_limit_kg(revised.site))

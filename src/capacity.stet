@@ -10,6 +10,7 @@ import ./growth { Grams, GrowthTables }
 import ./projection { Destination, Weights }
 import ./room { Newcomers }
 import ./shares { Shares }
+import ./site_fish
 import ./site_weight { Resident, Totals }
 import ./state { State }
 import ./stay { Biomass, Stay }
@@ -97,7 +98,7 @@ fn room_in(state: State, pen: PlaceId, move: Move, neighbors: Neighbors) -> PenR
   claim result.pen == pen and result.harvests == shares.plan(move.shares, result.max_count)
   claim if is_prepared { is_just_right(state, move, result) }
 
-  site = assessment.destination_of(state, unsaved, move.batch, pen, move.today)
+  site = site_fish.destination_of(state, pen, :transfer(unsaved), move.batch, move.today)
   in_pen = site.pen_weight(pen, neighbors.first, neighbors.last)
 
   prove if is_prepared {
@@ -251,7 +252,7 @@ fn neighbors_at(state: State, site: Str, move: Move) -> Neighbors {
   days = move.shares.map(share => share.on.day_number())
   (first, last) = (move.move_on.day_number(), days.max() else panic("shares add up to 100"))
   tables = state.growth_tables.get(site) else growth.no_growth
-  others = assessment.others_at(state, site, :transfer(unsaved), move.batch, move.today)
+  others = site_fish.others_at(state, site, :transfer(unsaved), move.batch, move.today)
   at_site = site_weight.totals(projection.bystanders(others.values()), [], tables, first, last)
   Neighbors { first, last, tables, at_site }
 }

@@ -6,6 +6,7 @@ import ./assessment
 import ./farm { Kilograms, PlaceId }
 import ./growth { GrowthTables }
 import ./projection { mg_per_kg }
+import ./site_fish
 import ./site_weight { Resident }
 import ./state { State }
 import ./transfers { Transfer }
@@ -128,10 +129,10 @@ fn summarize(mg_by_day: [Int], first: DayNumber, limit_kg: Kilograms) -> Summary
 
 // The fish at the site, and those that are taken to come, each with all that's taken to leave it.
 fn expected_at(state: State, site: Str, today: Date) -> List<Resident> {
-  assessment.stays_at(state, site, today).filter_map((occupant, its_stay) => match occupant {
+  site_fish.stays_at(state, site, today).filter_map((occupant, its_stay) => match occupant {
     :batch(id) => Resident {
       stay: its_stay,
-      leaving: assessment.leaving_by(state, id, today, (_, transfer) => is_going(transfer, today)),
+      leaving: site_fish.leaving_by(state, id, today, (_, transfer) => is_going(transfer, today)),
     }
     :transfer(id) => {
       transfer = state.transfers.get(id) else panic("no transfer is ever removed")

@@ -4,10 +4,10 @@
 part proofs/room
 
 import time { Date, DayNumber }
-import ./assessment { Occupant }
 import ./farm { Fjord }
 import ./growth { GrowthTables }
 import ./projection { Destination }
+import ./site_fish { Occupant }
 import ./site_weight { Resident }
 import ./state { State }
 import ./stay { Leaving, Stay }

@@ -3,6 +3,7 @@
 import time { Date }
 import ./assessment
 import ./room { Newcomers }
+import ./site_fish
 import ./staff { Job }
 import ./state { State }
 import ./stay { Leaving, Stay }
@@ -158,7 +159,7 @@ pub fn is_true_to_weight(state: State, transfer: Transfer, today: Date) -> Bool 
 // still to go by it and by the approved transfers, as far as the batch has them.
 pub fn outlasts_harvests(state: State, id: Str, batch: Str, move: Leaving, today: Date) -> Bool {
   source = Stay.of_batch(state.batches.get(batch) else return false, today)
-  approved = assessment.leaving_from(state, batch, :transfer(id), none, today)
+  approved = site_fish.leaving_from(state, batch, :transfer(id), none, today)
   every day in today.day_number()..=move.day {
     waiting = approved.sum(other => if other.day >= day { Int(other.count) } else { 0 })
     source.count_on(day) >= min(move.count + waiting, source.fish.count)

@@ -1,9 +1,11 @@
 // Why the weights that are kept from one count to the next are those that an assessment works out.
 part of capacity
 
+import ../site_fish
+
 // Whether these are the other fish at the site, over the days of the move's stay.
 spec fn Neighbors.are_at(self, state: State, site: Text, move: Move) -> Bool {
-  others = assessment.others_at(state, site, :transfer(unsaved), move.batch, move.today)
+  others = site_fish.others_at(state, site, :transfer(unsaved), move.batch, move.today)
   @have_days_of(move)
     and @tables == (state.growth_tables.row(site) else growth.no_growth)
     and @at_site.are_of(
@@ -30,8 +32,11 @@ proof fn fills_the_days(neighbors: Neighbors, move: Move, count: PositiveCount, 
 }
 
 spec fn is_destination(site: Destination, state: State, pen: Text, move: Move) -> Bool {
-  assessment.destination_of(state, unsaved, move.batch, pen, move.today) returns _
-    and identical(site, assessment.destination_of(state, unsaved, move.batch, pen, move.today))
+  site_fish.destination_of(state, pen, :transfer(unsaved), move.batch, move.today) returns _
+    and identical(
+      site,
+      site_fish.destination_of(state, pen, :transfer(unsaved), move.batch, move.today),
+    )
 }
 
 proof fn weights_agree(site: Destination, newcomers: Stay, a: Weights, b: Weights) {

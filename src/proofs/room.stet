@@ -1,16 +1,18 @@
 // Why a destination that the code finds no fault with has room by the stored rows.
 part of room
 
+import ../site_fish
+
 // Whether `others` has all of the fish at the site but `own`, each with its moves.
 pub spec fn has_all_others(
   state: State,
   site: Text,
-  own: Occupant,
+  own: site_fish.Occupant,
   source: Text?,
   today: Date,
-  others: Map<Occupant, Resident>,
+  others: Map<site_fish.Occupant, Resident>,
 ) -> Bool {
-  every who: Occupant {
+  every who: site_fish.Occupant {
     if other_fish(state, own, today, who) is some(other)
         and state.pens.row(other.pen)?.site == site {
       others.get(who) is some(resident)
@@ -23,10 +25,10 @@ pub spec fn has_all_others(
 pub spec fn has_its_moves(
   state: State,
   site: Text,
-  own: Occupant,
+  own: site_fish.Occupant,
   source: Text?,
   today: Date,
-  who: Occupant,
+  who: site_fish.Occupant,
   resident: Resident,
 ) -> Bool {
   resident.is_move == is_approved_from(state, site, who) and match who {
@@ -40,7 +42,7 @@ pub spec fn has_its_moves(
 pub spec fn has_fish_of(
   state: State,
   newcomers: Newcomers,
-  others: Map<Occupant, Resident>,
+  others: Map<site_fish.Occupant, Resident>,
   destination: Destination,
 ) -> Bool {
   pen = state.pens.row(newcomers.stay.pen) else return false
@@ -72,7 +74,7 @@ pub spec fn has_terms_of(state: State, pen_id: Text, destination: Destination) -
 pub proof fn room_follows(
   state: State,
   newcomers: Newcomers,
-  others: Map<Occupant, Resident>,
+  others: Map<site_fish.Occupant, Resident>,
   destination: Destination,
 ) {
   require has_fish_of(state, newcomers, others, destination),
@@ -95,7 +97,7 @@ pub proof fn room_follows(
 proof fn room_follows_on(
   state: State,
   newcomers: Newcomers,
-  others: Map<Occupant, Resident>,
+  others: Map<site_fish.Occupant, Resident>,
   destination: Destination,
   day: DayNumber,
 ) {
@@ -106,7 +108,7 @@ proof fn room_follows_on(
 
   pen = state.pens.row(newcomers.stay.pen) else return
   tables = destination.tables else return
-  prove every who: Occupant {
+  prove every who: site_fish.Occupant {
     if others.get(who) is some(other) { destination.others.has(other) }
   }
 
@@ -119,7 +121,7 @@ proof fn room_follows_on(
 proof fn pen_is_covered(
   state: State,
   newcomers: Newcomers,
-  others: Map<Occupant, Resident>,
+  others: Map<site_fish.Occupant, Resident>,
   destination: Destination,
   tables: GrowthTables,
   day: DayNumber,
@@ -145,7 +147,7 @@ proof fn pen_is_covered(
 proof fn site_is_within(
   state: State,
   newcomers: Newcomers,
-  others: Map<Occupant, Resident>,
+  others: Map<site_fish.Occupant, Resident>,
   destination: Destination,
   site: Text,
   are_made: Bool,
@@ -158,7 +160,7 @@ proof fn site_is_within(
   claim is_within(state, newcomers, :site(site, are_made), tables, day, destination.site_limit_kg)
 
   area = Area.site(site, are_made)
-  prove every who: Occupant {
+  prove every who: site_fish.Occupant {
     if other_in(state, newcomers, area, who) is some(other) {
       others.get(who) is some(resident)
         and destination.others.has(resident)
@@ -177,7 +179,7 @@ proof fn site_is_within(
   )
 }
 
-spec fn are_distinct(keys: [Occupant]) -> Bool {
+spec fn are_distinct(keys: [site_fish.Occupant]) -> Bool {
   every i in 0..keys.size {
     every j in 0..i { keys[i] != keys[j] }
   }
@@ -185,9 +187,9 @@ spec fn are_distinct(keys: [Occupant]) -> Bool {
 
 // If each key's weight is covered by its own entry in the map, then so is their total.
 proof fn sum_is_covered(
-  keys: [Occupant],
-  map: SpecMap<Occupant, Resident>,
-  of_key: fn(Occupant) -> Int,
+  keys: [site_fish.Occupant],
+  map: SpecMap<site_fish.Occupant, Resident>,
+  of_key: fn(site_fish.Occupant) -> Int,
   of_resident: fn(Resident) -> Int,
 ) {
   require are_distinct(keys), every resident: Resident { of_resident(resident) >= 0 }

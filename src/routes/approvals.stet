@@ -8,6 +8,7 @@ import ../access { Reader }
 import ../assessment { Assessment, Obstacle }
 import ../projection { Breach, ProjectedDay }
 import ../signing
+import ../site_fish
 import ../state { database }
 import ./checks
 import ./transfer_views
@@ -33,7 +34,8 @@ fn show_assessment(_: Reader, request: Request, id: Str) -> AssessmentView {
     if not transfer.is_waiting() { fail checks.wrong_status(transfer) }
 
     found = assessment.assess(state, id, transfer, today)
-    destination = assessment.destination_of(state, id, transfer.batch, transfer.to_pen, today)
+    destination =
+      site_fish.destination_of(state, transfer.to_pen, :transfer(id), transfer.batch, today)
     days = destination.days(transfer.stay(today))
     is_blocked = found.against(transfer) is not none
     Assessment { obstacles, breaches } = found

@@ -8,6 +8,7 @@ import ../access { Reader }
 import ../assessment { Assessment }
 import ../farm { PlaceId }
 import ../growth { Grams }
+import ../replanning
 import ../state { database }
 import ../stock { Batch, Fish, Harvest, HarvestPlan, PositiveCount, RecordKind, YearClass }
 import ./checks
@@ -128,7 +129,7 @@ fn replan(caller: SignedIn<Text>, request: Request, id: Str, plan: Plan) -> Resp
     checks.harvest_plan(plan.harvests, batch.fish.count, today, today)
 
     batch.fish.harvests = plan.harvests
-    breaches = assessment.breaches_of_plan(state, id, batch, today)
+    breaches = replanning.breaches_of_plan(state, id, batch, today)
     if not breaches.is_empty() {
       return checks.blocked(Assessment { obstacles: [], breaches })
     }

@@ -6,7 +6,7 @@ import time
 import server/http { Request, Response, SignedIn }
 import server/verbs { Verbs }
 import ../access { Admin, Reader }
-import ../assessment { Conflict }
+import ../conflicts { Conflict }
 import ../farm { EmptyPeriod, EmptyPeriods, Fjord, Kilograms, PlaceId, Site }
 import ../growth { GrowthTables }
 import ../state { database }
@@ -59,8 +59,8 @@ fn list_conflicts(
     fjord = error.found(state.fjords.get(id))
     page = state.sites.all().page(wanted.from, wanted.limit, (site_id, site) => {
       if site.fjord != id { return none }
-      conflicts = assessment.conflicts(state, site_id, fjord.empty_periods, today)
-      if conflicts.is_empty() { none } else { SiteConflicts { site: site_id, conflicts } }
+      found = conflicts.at_site(state, site_id, fjord.empty_periods, today)
+      if found.is_empty() { none } else { SiteConflicts { site: site_id, conflicts: found } }
     })
 
     Page { items: page.items, next: page.next }
