@@ -188,7 +188,7 @@ Approvals
   fjord needn't be empty, and the fish meet no other year class. The projection goes by the
   destination's stored limits, periods and tables. It counts every batch there, and every transfer
   that's approved to come or on its way. The site is within its limit both with all of its other
-  approved moves between pens made and with none. src/room.stet has the exact rule.
+  approved moves between pens made and with none. src/fit.stet has the exact rule.
 - An ordinary transfer is approved only if, on every day up to its move, its batch's plan leaves the
   fish that are still to go by it and by approved transfers, as far as the batch has them.
 - An ordinary transfer is approved or sent only if its source pen has a valid clearance, and its

@@ -3,9 +3,9 @@ part proofs/assessment
 
 import json { Json }
 import time { Date, DayNumber }
+import ./fit { Newcomers }
 import ./projection { Breach }
-import ./room { Newcomers }
-import ./site_fish { Occupant }
+import ./site_fish { ResidentId }
 import ./state { State }
 import ./stay { Leaving, Stay }
 import ./transfer_rules
@@ -133,15 +133,15 @@ pub fn breaches_of_transfer(
   today: Date,
 ) -> List<Breach> {
   claim if result.is_empty() and state.is_valid() {
-    room.has_room(state, Newcomers.of_transfer(id, transfer, today))
+    fit.fits(state, Newcomers.of_transfer(id, transfer, today))
   }
 
-  (pen, own) = (transfer.to_pen, Occupant.transfer(id))
+  (pen, own) = (transfer.to_pen, ResidentId.transfer(id))
   destination = site_fish.destination_of(state, pen, own, transfer.batch, today)
   found = destination.breaches(transfer.stay(today))
   proof if found.is_empty() and state.is_valid() {
-    others = site_fish.others_at(state, state.pen(pen).site, own, transfer.batch, today)
-    room.room_follows(state, Newcomers.of_transfer(id, transfer, today), others, destination)
+    residents = site_fish.residents_at(state, state.pen(pen).site, own, transfer.batch, today)
+    fit.fit_follows(state, Newcomers.of_transfer(id, transfer, today), residents, destination)
   }
 
   found

@@ -6,9 +6,9 @@ import json { Json }
 import time { Date, DayNumber }
 import ./assessment { Assessment }
 import ./farm { PlaceId }
+import ./fit { Newcomers }
 import ./growth { Grams, GrowthTables }
 import ./projection { Destination, Weights }
-import ./room { Newcomers }
 import ./shares { Shares }
 import ./site_fish
 import ./site_weight { Resident, Totals }
@@ -61,7 +61,7 @@ pub proof fn what_passes_is_safe(state: State, pen: PlaceId, move: Move, count: 
   claim if state.is_valid() and would_pass(state, pen, move, count) returns true {
     count <= state.batch(move.batch).fish.count
       and state.pen(pen).damage is none
-      and room.has_room(
+      and fit.fits(
         state,
         Newcomers.of_transfer(unsaved, proposal(state, pen, move, count), move.today),
       )
@@ -102,7 +102,7 @@ fn room_in(state: State, pen: PlaceId, move: Move, neighbors: Neighbors) -> PenR
   in_pen = site.pen_weight(pen, neighbors.first, neighbors.last)
 
   prove if is_prepared {
-    site.has_background(pen, in_pen, neighbors.at_site, neighbors.first, neighbors.last)
+    site.has_resident_weights(pen, in_pen, neighbors.at_site, neighbors.first, neighbors.last)
   }
 
   // Within a site, too few fish can fail as well, since those that stay behind may be heavier or
@@ -189,7 +189,7 @@ fn blockers(
   spec is_prepared = move.is_askable(state)
     and neighbors.have_days_of(move)
     and is_destination(site, state, pen, move)
-    and site.has_background(pen, in_pen, neighbors.at_site, neighbors.first, neighbors.last)
+    and site.has_resident_weights(pen, in_pen, neighbors.at_site, neighbors.first, neighbors.last)
   claim if is_prepared { is_judged(state, pen, move, count, passes: result is none) }
 
   transfer = proposal(state, pen, move, count)
@@ -229,7 +229,7 @@ fn past_the_largest_batch(
   take site: Destination,
 ) -> Assessment {
   largest = proposal(state, pen, move, max_count)
-  site.others.push(Resident { stay: proposal(state, pen, move, 1).stay(move.today) })
+  site.residents.push(Resident { stay: proposal(state, pen, move, 1).stay(move.today) })
   Assessment { obstacles: [:not_enough_fish], breaches: site.breaches(largest.stay(move.today)) }
 }
 
@@ -252,7 +252,8 @@ fn neighbors_at(state: State, site: Str, move: Move) -> Neighbors {
   days = move.shares.map(share => share.on.day_number())
   (first, last) = (move.move_on.day_number(), days.max() else panic("shares add up to 100"))
   tables = state.growth_tables.get(site) else growth.no_growth
-  others = site_fish.others_at(state, site, :transfer(unsaved), move.batch, move.today)
-  at_site = site_weight.totals(projection.bystanders(others.values()), [], tables, first, last)
+  residents = site_fish.residents_at(state, site, :transfer(unsaved), move.batch, move.today)
+  at_site =
+    site_weight.totals(projection.apart_from_source(residents.values()), [], tables, first, last)
   Neighbors { first, last, tables, at_site }
 }

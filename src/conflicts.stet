@@ -3,11 +3,11 @@ import json { Json }
 import time { Date }
 import ./farm { EmptyPeriod }
 import ./projection
-import ./site_fish { Occupant }
+import ./site_fish { ResidentId }
 import ./state { State }
 
 // Fish that are projected to be in a pen during an empty period. `period` is the first such.
-pub data Conflict { fish: Occupant, pen: Text, period: EmptyPeriod }
+pub data Conflict { fish: ResidentId, pen: Text, period: EmptyPeriod }
 pub Conflict is Json
 
 // No ordinary approval causes one of these, but a new period, an emergency or a late harvest can.

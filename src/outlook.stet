@@ -129,7 +129,7 @@ fn summarize(mg_by_day: [Int], first: DayNumber, limit_kg: Kilograms) -> Summary
 
 // The fish at the site, and those that are taken to come, each with all that's taken to leave it.
 fn expected_at(state: State, site: Str, today: Date) -> List<Resident> {
-  site_fish.stays_at(state, site, today).filter_map((occupant, its_stay) => match occupant {
+  site_fish.stays_at(state, site, today).filter_map((who, its_stay) => match who {
     :batch(id) => Resident {
       stay: its_stay,
       leaving: site_fish.leaving_by(state, id, today, (_, transfer) => is_going(transfer, today)),

@@ -10,15 +10,15 @@ import ./stay { Biomass, Leaving, Stay }
 
 pub const mg_per_kg = 1_000_000
 
-// `others` is all the other fish that are at the site, or have been promised a place there. If
-// the newcomers are a batch with a new plan, `own_leaving` has its approved moves within the site.
+// The fish being judged are the newcomers, and `residents` has the rest of the site's. If the
+// newcomers are a batch with a new plan, `own_leaving` has its approved moves within the site.
 pub data Destination {
   pen_limit_kg: Kilograms,
   site_limit_kg: Kilograms,
   is_at_sea: Bool,
   empty_periods: List<EmptyPeriod>,
   tables: GrowthTables?,
-  others: List<Resident>,
+  residents: List<Resident>,
   own_leaving: List<Leaving> = [],
 }
 
@@ -57,8 +57,8 @@ spec fn is_within(stays: [Stay], tables: GrowthTables, day: DayNumber, limit_kg:
 }
 
 // The transfer being judged takes its fish from its source, whichever other moves are made.
-pub spec fn judged_from(other: Resident, newcomers: Stay) -> [Leaving] {
-  if other.is_source { [newcomers.as_leaving()] } else { [] }
+pub spec fn judged_from(resident: Resident, newcomers: Stay) -> [Leaving] {
+  if resident.is_source { [newcomers.as_leaving()] } else { [] }
 }
 
 // What the site weighs on a day, with the approved moves within it made or not.
@@ -70,7 +70,9 @@ pub spec fn Destination.site_mg(
   day: DayNumber,
 ) -> Int {
   Resident { stay: newcomers, leaving: @own_leaving }.mg_on([], are_made, tables, day)
-    + @others.sum(other => other.mg_on(judged_from(other, newcomers), are_made, tables, day))
+    + @residents.sum(
+      resident => resident.mg_on(judged_from(resident, newcomers), are_made, tables, day)
+    )
 }
 
 pub spec fn Destination.site_outgrows(
@@ -82,8 +84,8 @@ pub spec fn Destination.site_outgrows(
   last: DayNumber,
 ) -> Bool {
   Resident { stay: newcomers, leaving: @own_leaving }.outgrows([], are_made, tables, first, last)
-    or @others.any(
-      other => other.outgrows(judged_from(other, newcomers), are_made, tables, first, last)
+    or @residents.any(
+      resident => resident.outgrows(judged_from(resident, newcomers), are_made, tables, first, last)
     )
 }
 
@@ -99,7 +101,7 @@ pub spec fn Destination.site_is_within(
 }
 
 pub spec fn Destination.pen_holds(self, pen: Text) -> [Stay] {
-  @others.filter(other => other.stay.pen == pen).map(other => other.stay)
+  @residents.filter(resident => resident.stay.pen == pen).map(resident => resident.stay)
 }
 
 spec fn Destination.is_light_enough(self, newcomers: Stay, day: DayNumber) -> Bool {
@@ -125,17 +127,23 @@ pub spec fn Destination.has_weights(self, newcomers: Stay, weights: Weights) -> 
 }
 
 // Whether these are the weights that don't depend on the newcomers' count.
-pub spec fn Destination.has_background(
+pub spec fn Destination.has_resident_weights(
   self,
   pen: Text,
   of_pen: Biomass,
-  of_bystanders: Totals,
+  of_site: Totals,
   first: DayNumber,
   last: DayNumber,
 ) -> Bool {
   tables = @tables else growth.no_growth
   of_pen.is_of(@pen_holds(pen), tables, first, last)
-    and of_bystanders.are_of(@others.filter(other => not other.is_source), [], tables, first, last)
+    and of_site.are_of(
+      @residents.filter(resident => not resident.is_source),
+      [],
+      tables,
+      first,
+      last,
+    )
 }
 
 spec fn includes(period: EmptyPeriod, day: DayNumber) -> Bool {
@@ -144,12 +152,12 @@ spec fn includes(period: EmptyPeriod, day: DayNumber) -> Bool {
 
 // The pen and the site are within their limits, the fjord needn't be empty, and the newcomers meet
 // no other year class.
-pub spec fn Destination.has_room_on(self, newcomers: Stay, day: DayNumber) -> Bool {
+pub spec fn Destination.fits_on(self, newcomers: Stay, day: DayNumber) -> Bool {
   @is_light_enough(newcomers, day)
     and (every period in @empty_periods { not includes(period, day) })
-    and every other in @others {
-      if other.stay.count_on(day) > 0 and (@is_at_sea or other.stay.pen == newcomers.pen) {
-        other.stay.fish.year_class == newcomers.fish.year_class
+    and every resident in @residents {
+      if resident.stay.count_on(day) > 0 and (@is_at_sea or resident.stay.pen == newcomers.pen) {
+        resident.stay.fish.year_class == newcomers.fish.year_class
       }
     }
 }
@@ -161,10 +169,10 @@ pub spec fn Destination.has_room_on(self, newcomers: Stay, day: DayNumber) -> Bo
 pub fn Destination.breaches(self, newcomers: Stay) -> List<Breach> {
   require newcomers.unplanned() == 0
 
-  // If nothing is reported, there's room on every day that any of the newcomers are there.
+  // If nothing is reported, the newcomers fit on every day that any of them are there.
   claim if result.is_empty() {
     every day: DayNumber {
-      if newcomers.count_on(day) > 0 { @has_room_on(newcomers, day) }
+      if newcomers.count_on(day) > 0 { @fits_on(newcomers, day) }
     }
   }
 
@@ -191,22 +199,22 @@ pub fn Destination.weights(self, newcomers: Stay) -> Weights {
   @weights_given(
     newcomers,
     @pen_weight(newcomers.pen, first, last),
-    site_weight.totals(bystanders(@others), [], tables, first, last),
+    site_weight.totals(apart_from_source(@residents), [], tables, first, last),
   )
 }
 
-// The same, given what doesn't depend on the newcomers' count: the `pen_weight`, and the weights
-// of the `bystanders`.
+// The same, given what doesn't depend on the newcomers' count: the `pen_weight`, and the totals
+// of the residents `apart_from_source`.
 pub fn Destination.weights_given(
   self,
   newcomers: Stay,
   of_pen: Biomass,
-  of_bystanders: Totals,
+  of_site: Totals,
 ) -> Weights {
-  claim if @has_background(
+  claim if @has_resident_weights(
     newcomers.pen,
     of_pen,
-    of_bystanders,
+    of_site,
     newcomers.first_day,
     newcomers.last_day(),
   ) {
@@ -220,9 +228,9 @@ pub fn Destination.weights_given(
     splits_at_source(self, newcomers, true, tables, first, last)
   }
 
-  source = @others.filter(other => other.is_source)
+  source = @residents.filter(resident => resident.is_source)
   own = Resident { stay: newcomers, leaving: @own_leaving }
-  at_site = of_bystanders
+  at_site = of_site
     .plus(site_weight.totals(source, [newcomers.as_leaving()], tables, first, last))
     .plus(site_weight.totals([own], [], tables, first, last))
   Weights {
@@ -236,12 +244,12 @@ pub fn Destination.pen_weight(self, pen: Str, first: DayNumber, last: DayNumber)
   require first <= last
   claim result.is_of(@pen_holds(pen), @tables else growth.no_growth, first, last)
 
-  staying = @others.filter(one => one.stay.pen == pen).map(one => Resident { stay: one.stay })
+  staying = @residents.filter(one => one.stay.pen == pen).map(one => Resident { stay: one.stay })
   site_weight.total_by_day(staying, @tables else growth.no_growth, first, last)
 }
 
-pub fn bystanders(others: [Resident]) -> List<Resident> {
-  others.filter(other => not other.is_source)
+pub fn apart_from_source(residents: [Resident]) -> List<Resident> {
+  residents.filter(resident => not resident.is_source)
 }
 
 // The same as `breaches`, for a caller who has a quicker way to work out the `weights`.
@@ -261,10 +269,10 @@ pub fn Destination.breaches_given(self, newcomers: Stay, weights: Weights) -> Li
 
   prove every period: EmptyPeriod { found.has(:empty_period(period)) == in_order.has(period) }
 
-  if @others.first_where(other => @would_mix(newcomers, other.stay)) is some(other) {
+  if @residents.first_where(resident => @would_mix(newcomers, resident.stay)) is some(resident) {
     found.push(:mixed_year_classes(Mixing {
-      pen: other.stay.pen,
-      year_class: other.stay.fish.year_class,
+      pen: resident.stay.pen,
+      year_class: resident.stay.fish.year_class,
     }))
   }
 
@@ -313,10 +321,10 @@ pub fn overlaps(fish: Stay, period: EmptyPeriod) -> Bool {
 }
 
 // At sea, disease passes from pen to pen, so a whole site holds one year class at a time.
-fn Destination.would_mix(self, newcomers: Stay, other: Stay) -> Bool {
-  (@is_at_sea or other.pen == newcomers.pen)
-    and other.fish.year_class != newcomers.fish.year_class
-    and meet(newcomers, other)
+fn Destination.would_mix(self, newcomers: Stay, resident: Stay) -> Bool {
+  (@is_at_sea or resident.pen == newcomers.pen)
+    and resident.fish.year_class != newcomers.fish.year_class
+    and meet(newcomers, resident)
 }
 
 fn meet(a: Stay, b: Stay) -> Bool {

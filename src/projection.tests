@@ -14,14 +14,14 @@ fn visit(
   Stay { pen, first_day: first, fish: visitors }
 }
 
-fn site(others: List<Stay>) -> Destination {
+fn site(stays: List<Stay>) -> Destination {
   Destination {
     pen_limit_kg: 121,
     site_limit_kg: 200,
     is_at_sea: true,
     empty_periods: [],
     tables: fast_tables(),
-    others: others.map(other => Resident { stay: other }),
+    residents: stays.map(its_stay => Resident { stay: its_stay }),
   }
 }
 

@@ -1,7 +1,7 @@
 // Whether a batch may have a new harvest plan.
 import time { Date, DayNumber }
+import ./fit { Newcomers }
 import ./projection { Breach }
-import ./room { Newcomers }
 import ./site_fish
 import ./state { State }
 import ./stay { Stay }
@@ -12,8 +12,8 @@ import ./stock { Batch }
 // that's how a breach is put right.
 pub fn breaches_of_plan(state: State, id: Str, revised: Batch, today: Date) -> List<Breach> {
   require Stay.of_batch(revised, today).unplanned() == 0
-  claim if result.is_empty() and state.is_valid() { room.allows_plan(state, id, revised, today) }
-  claim if room.needs_no_room(state, id, revised, today) { result.is_empty() }
+  claim if result.is_empty() and state.is_valid() { fit.allows_plan(state, id, revised, today) }
+  claim if fit.needs_no_projection(state, id, revised, today) { result.is_empty() }
 
   (current, planned) = (state.batch(id).fish, Stay.of_batch(revised, today))
   is_no_later = every day in planned.first_day..=planned.last_day() {
@@ -25,7 +25,9 @@ pub fn breaches_of_plan(state: State, id: Str, revised: Batch, today: Date) -> L
     if day > planned.last_day() { stay.due_from(revised.fish, day) == 0 }
   }
 
-  prove if is_no_later and state.batches.has(id) { room.needs_no_room(state, id, revised, today) }
+  prove if is_no_later and state.batches.has(id) {
+    fit.needs_no_projection(state, id, revised, today)
+  }
 
   is_for_today = revised.fish.harvests.all(harvest => harvest.on <= today)
   if is_no_later or is_for_today or is_first_plan(state, id) { return [] }
@@ -33,8 +35,8 @@ pub fn breaches_of_plan(state: State, id: Str, revised: Batch, today: Date) -> L
   destination = site_fish.destination_of(state, revised.pen, :batch(id), none, today)
   found = destination.breaches(planned)
   proof if found.is_empty() and state.is_valid() {
-    others = site_fish.others_at(state, state.pen(revised.pen).site, :batch(id), none, today)
-    room.room_follows(state, Newcomers.of_batch(id, revised, today), others, destination)
+    residents = site_fish.residents_at(state, state.pen(revised.pen).site, :batch(id), none, today)
+    fit.fit_follows(state, Newcomers.of_batch(id, revised, today), residents, destination)
   }
 
   found
@@ -42,7 +44,7 @@ pub fn breaches_of_plan(state: State, id: Str, revised: Batch, today: Date) -> L
 
 // A batch with no harvests may have had them replaced while it was empty, and since been recounted.
 pub fn is_first_plan(state: State, id: Str) -> Bool {
-  claim result == room.has_had_no_plan(state, id)
+  claim result == fit.has_had_no_plan(state, id)
 
   state.batch(id).fish.harvests.is_empty()
     and state.records.all().under(id).values().all(record => record.kind != :replanned)

@@ -1,17 +1,17 @@
 // The fish that are at a site or have been promised a place there, gathered from what's stored.
 import time { Date }
+import ./fit
 import ./projection { Destination }
-import ./room
 import ./site_weight { Resident }
 import ./state { State }
 import ./stay { Leaving, Stay }
 import ./transfers { Transfer }
 
-// What takes up room at a site, by its id.
-pub type Occupant = batch(Text) | transfer(Text)
+// The batch or the transfer that a resident is.
+pub type ResidentId = batch(Text) | transfer(Text)
 
 // Fish that are approved to leave still count, since they may never go.
-pub fn stays_at(state: State, site: Str, today: Date) -> Map<Occupant, Stay> {
+pub fn stays_at(state: State, site: Str, today: Date) -> Map<ResidentId, Stay> {
   // No fish at the site are overlooked, and nor are any that are approved to come or on their way.
   claim every id: Text {
     if state.batches.row(id) is some(batch) and batch.site == site and batch.fish.count > 0 {
@@ -31,7 +31,7 @@ pub fn stays_at(state: State, site: Str, today: Date) -> Map<Occupant, Stay> {
     if result.has(:transfer(id)) { state.transfers.has(id) }
   }
 
-  var stays = Map<Occupant, Stay>()
+  var stays = Map<ResidentId, Stay>()
   for row in state.batches.all_with_key(it => it.at_site, site) {
     stays[:batch(row.key())] = Stay.of_batch(row.value(), today)
   }
@@ -44,28 +44,30 @@ pub fn stays_at(state: State, site: Str, today: Date) -> Map<Occupant, Stay> {
 }
 
 // All the fish at a site but `own`, which are to leave the batch `source` if they're a transfer.
-pub fn others_at(
+pub fn residents_at(
   state: State,
   site: Str,
-  own: Occupant,
+  own: ResidentId,
   source: Text?,
   today: Date,
-) -> Map<Occupant, Resident> {
-  claim if state.is_valid() { room.has_all_others(state, site, own, source, today, result) }
+) -> Map<ResidentId, Resident> {
+  claim if state.is_valid() {
+    fit.has_all_residents(state, site, own, source, today, result)
+  }
 
   var stays = stays_at(state, site, today)
   _ = stays.swap_remove(own)
-  var others = Map<Occupant, Resident>()
+  var residents = Map<ResidentId, Resident>()
   for who, its_stay in stays {
-    invariant every done: Occupant {
+    invariant every done: ResidentId {
       if stays.get(done) is some(fish) and not _rest.has(done) {
-        others.get(done) is some(resident)
+        residents.get(done) is some(resident)
           and resident.stay == fish
-          and room.has_its_moves(state, site, own, source, today, done, resident)
+          and fit.has_its_moves(state, site, own, source, today, done, resident)
       }
     }
 
-    others[who] = match who {
+    residents[who] = match who {
       :batch(id) => Resident {
         stay: its_stay,
         leaving: leaving_from(state, id, own, site, today),
@@ -75,7 +77,7 @@ pub fn others_at(
     }
   }
 
-  others
+  residents
 }
 
 // Fish that are on their way have already left their batch, so there's no doubt about that move.
@@ -89,11 +91,11 @@ fn is_approved_from(state: State, id: Str, site: Str) -> Bool {
 pub fn leaving_from(
   state: State,
   batch: Str,
-  own: Occupant,
+  own: ResidentId,
   to: Text?,
   today: Date,
 ) -> List<Leaving> {
-  claim result == room.leaving_from(state, batch, own, to, today)
+  claim result == fit.leaving_from(state, batch, own, to, today)
 
   leaving_by(state, batch, today, (id, transfer) => {
     own != :transfer(id) and (to is none or to == transfer.to_site)
@@ -108,7 +110,7 @@ pub fn leaving_by(
   is_wanted: fn(Str, Transfer) -> Bool,
 ) -> List<Leaving> {
   ids = state.transfers.all_with_key(it => it.approved_from, batch).keys()
-  proof room.are_the_approved(state, batch, ids)
+  proof fit.are_the_approved(state, batch, ids)
   ids.filter_map(id => {
     transfer = try state.transfers.get(id)
     if is_wanted(id, transfer) { transfer.stay(today).as_leaving() } else { none }
@@ -120,15 +122,15 @@ pub fn leaving_by(
 pub fn destination_of(
   state: State,
   pen_id: Str,
-  own: Occupant,
+  own: ResidentId,
   source: Text?,
   today: Date,
 ) -> Destination {
   spec site_id = state.pen(pen_id).site
-  claim room.has_terms_of(state, pen_id, result)
-  claim identical(result.others, others_at(state, site_id, own, source, today).values())
+  claim fit.has_terms_of(state, pen_id, result)
+  claim identical(result.residents, residents_at(state, site_id, own, source, today).values())
   claim result.own_leaving == match own {
-    :batch(id) => room.leaving_from(state, id, own, site_id, today)
+    :batch(id) => fit.leaving_from(state, id, own, site_id, today)
     :transfer(_) => []
   }
 
@@ -140,7 +142,7 @@ pub fn destination_of(
     is_at_sea: site.fjord is not none,
     empty_periods: if site.fjord is some(fjord) { state.fjord(fjord).empty_periods } else { [] },
     tables: state.growth_tables.get(pen.site),
-    others: others_at(state, pen.site, own, source, today).values(),
+    residents: residents_at(state, pen.site, own, source, today).values(),
     own_leaving: match own {
       :batch(id) => leaving_from(state, id, own, pen.site, today)
       :transfer(_) => []

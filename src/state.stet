@@ -5,9 +5,9 @@ import server/store
 import ./access
 import ./batch_rules
 import ./farm { Clearance, Fjord, Note, Pen, Site }
+import ./fit
 import ./growth { Grams, GrowthTables }
 import ./ledger
-import ./room
 import ./staff { Person }
 import ./stock { Batch, Count, Record, RecordKind }
 import ./transfer_rules
@@ -489,7 +489,7 @@ fn rules_on_projected_growth(before: State, after: State, edit tx: Tx) {
           and before.batches.row(id) is some(was)
           and batches.row(id) is some(now)
           and batch_rules.is_replanned(was.fish, now.fish, today) {
-        room.allows_plan(before, id, now, today)
+        fit.allows_plan(before, id, now, today)
       }
     }
   }

@@ -2,7 +2,7 @@
 // don't share the signing code's helpers, so that a slip in one of those can't excuse itself.
 import time { Date }
 import ./assessment
-import ./room { Newcomers }
+import ./fit { Newcomers }
 import ./site_fish
 import ./staff { Job }
 import ./state { State }
@@ -187,7 +187,7 @@ pub fn saves_what_it_overrides(state: State, id: Str, transfer: Transfer, today:
 
 pub fn fits(state: State, id: Str, transfer: Transfer, today: Date) -> Bool {
   claim if result and state.is_valid() {
-    room.has_room(state, Newcomers.of_transfer(id, transfer, today))
+    fit.fits(state, Newcomers.of_transfer(id, transfer, today))
   }
 
   transfer.stay(today).unplanned() == 0

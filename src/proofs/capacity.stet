@@ -5,11 +5,11 @@ import ../site_fish
 
 // Whether these are the other fish at the site, over the days of the move's stay.
 spec fn Neighbors.are_at(self, state: State, site: Text, move: Move) -> Bool {
-  others = site_fish.others_at(state, site, :transfer(unsaved), move.batch, move.today)
+  residents = site_fish.residents_at(state, site, :transfer(unsaved), move.batch, move.today)
   @have_days_of(move)
     and @tables == (state.growth_tables.row(site) else growth.no_growth)
     and @at_site.are_of(
-      others.values().filter(other => not other.is_source),
+      residents.values().filter(other => not other.is_source),
       [],
       @tables,
       @first,

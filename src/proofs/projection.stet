@@ -9,18 +9,20 @@ proof fn splits_at_source(
   first: DayNumber,
   last: DayNumber,
 ) {
-  spec rest = site.others.filter(other => not other.is_source)
-  spec source = site.others.filter(other => other.is_source)
+  spec rest = site.residents.filter(resident => not resident.is_source)
+  spec source = site.residents.filter(resident => resident.is_source)
   spec judged = [newcomers.as_leaving()]
   claim every day in first..=last {
-    site.others.sum(other => other.mg_on(judged_from(other, newcomers), are_made, tables, day))
-      == rest.sum(other => other.mg_on([], are_made, tables, day))
-        + source.sum(other => other.mg_on(judged, are_made, tables, day))
+    site.residents.sum(
+      resident => resident.mg_on(judged_from(resident, newcomers), are_made, tables, day)
+    )
+      == rest.sum(resident => resident.mg_on([], are_made, tables, day))
+        + source.sum(resident => resident.mg_on(judged, are_made, tables, day))
   }
 
-  claim site.others.any(
-    other => other.outgrows(judged_from(other, newcomers), are_made, tables, first, last)
+  claim site.residents.any(
+    resident => resident.outgrows(judged_from(resident, newcomers), are_made, tables, first, last)
   )
-    == (rest.any(other => other.outgrows([], are_made, tables, first, last))
-      or source.any(other => other.outgrows(judged, are_made, tables, first, last)))
+    == (rest.any(resident => resident.outgrows([], are_made, tables, first, last))
+      or source.any(resident => resident.outgrows(judged, are_made, tables, first, last)))
 }

@@ -64,7 +64,7 @@ fn stock_pen(caller: SignedIn<Text>, request: Request, id: PlaceId, form: Stocki
     actor = access.actor(state, tx)
     pen = error.found(state.pens.get(id))
     actor.must_be_able_to_stock(pen.site, state.site(pen.site))
-    checks.site_has_room_for_a_batch(state, pen.site)
+    checks.site_is_under_quota(state, pen.site)
 
     Stocking { count, year_class, average_g, harvests } = form
     today = time.date(tx.now)

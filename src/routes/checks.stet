@@ -33,7 +33,7 @@ pub fn batch_has(batch: Batch, count: Int) {
 // A transfer that's bound for the site counts as the batch that it would become. But ordinary
 // proposals may have been abandoned, so they don't count against an emergency until they're
 // approved.
-pub fn site_has_room_for_a_batch(state: State, site: Str, is_emergency: Bool = false) {
+pub fn site_is_under_quota(state: State, site: Str, is_emergency: Bool = false) {
   present = state.batches.count_by(it => it.at_site, site)
   var coming: Int = state.transfers.count_by(it => it.bound_for, site)
   if is_emergency {

@@ -98,7 +98,7 @@ fn add(edit state: State, edit tx: Tx, proposal: Proposal, emergency: Note?) -> 
     fail error.conflict("The pen isn't reported damaged.", code: "not_damaged")
   }
 
-  checks.site_has_room_for_a_batch(state, to_site, is_emergency: emergency is not none)
+  checks.site_is_under_quota(state, to_site, is_emergency: emergency is not none)
 
   id = tx.new_id()
   transfer = Transfer {

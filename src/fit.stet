@@ -1,42 +1,42 @@
-// What it means for fish to have room in a pen: rules 1 and 2 of NOTES.md, in terms of the stored
-// rows. Only claims use this. It reads whole tables, and shares no index or lookup with the code in
-// assessment.stet, so that a slip there can't excuse itself.
-part proofs/room
+// What it means for fish to fit in a pen: rules 1 and 2 of NOTES.md, in terms of the stored rows.
+// Only claims use this. It reads whole tables, and shares no index or lookup with the code in
+// site_fish.stet, so that a slip there can't excuse itself.
+part proofs/fit
 
 import time { Date, DayNumber }
 import ./farm { Fjord }
 import ./growth { GrowthTables }
 import ./projection { Destination }
-import ./site_fish { Occupant }
+import ./site_fish { ResidentId }
 import ./site_weight { Resident }
 import ./state { State }
 import ./stay { Leaving, Stay }
 import ./stock { Batch, Fish }
 import ./transfers { Transfer }
 
-// Fish that ask for room. So that they aren't counted twice, `own` is the transfer or the batch
+// Fish that ask for a place. So that they aren't counted twice, `own` is the transfer or the batch
 // that they are, and `source` is any batch that they have yet to leave.
-pub spec data Newcomers { stay: Stay, today: Date, own: Occupant, source: Text? = none }
+pub spec data Newcomers { stay: Stay, today: Date, own: ResidentId, source: Text? = none }
 
 // On every day that any of the newcomers are there, their pen and its site are within their limits,
 // the fjord needn't be empty, and they meet no other year class.
-pub spec fn has_room(state: State, newcomers: Newcomers) -> Bool {
+pub spec fn fits(state: State, newcomers: Newcomers) -> Bool {
   every day: DayNumber {
-    if newcomers.stay.count_on(day) > 0 { has_room_on(state, newcomers, day) }
+    if newcomers.stay.count_on(day) > 0 { fits_on(state, newcomers, day) }
   }
 }
 
-// A batch's new plan harvests all of its fish, and they have room for the whole of their new stay
-// if they need it.
+// A batch's new plan harvests all of its fish, and they fit for the whole of their new stay if
+// it needs a projection.
 pub spec fn allows_plan(state: State, id: Text, revised: Batch, today: Date) -> Bool {
   stay.due_from(revised.fish, today.day_number()) >= revised.fish.count
-    and (needs_no_room(state, id, revised, today)
-      or has_room(state, Newcomers.of_batch(id, revised, today)))
+    and (needs_no_projection(state, id, revised, today)
+      or fits(state, Newcomers.of_batch(id, revised, today)))
 }
 
-// A new plan needs no room if it's the batch's first, if it harvests no fish after today, or if it
-// leaves no more of them to any later day than the old plan did.
-pub spec fn needs_no_room(state: State, id: Text, revised: Batch, today: Date) -> Bool {
+// A new plan needs no projection if it's the batch's first, if it harvests no fish after today, or
+// if it leaves no more of them to any later day than the old plan did.
+pub spec fn needs_no_projection(state: State, id: Text, revised: Batch, today: Date) -> Bool {
   current = state.batches.row(id) else return false
   is_for_today = every harvest in revised.fish.harvests { harvest.on <= today }
   is_no_later = every day: DayNumber {
@@ -52,7 +52,7 @@ pub spec fn has_had_no_plan(state: State, id: Text) -> Bool {
     and every key: (Text, Text) { key.0 != id or state.records.row(key)?.kind != :replanned }
 }
 
-spec fn has_room_on(state: State, newcomers: Newcomers, day: DayNumber) -> Bool {
+spec fn fits_on(state: State, newcomers: Newcomers, day: DayNumber) -> Bool {
   pen = state.pens.row(newcomers.stay.pen) else return false
   site = state.sites.row(pen.site) else return false
   tables = state.growth_tables.row(pen.site) else return false
@@ -79,46 +79,47 @@ spec fn is_within(
   limit_kg: Int,
 ) -> Bool {
   own_gone = gone_from(state, newcomers, area, newcomers.own)
-  newcomers.stay.biomass_on(tables, day, own_gone) + others_mg(state, newcomers, area, tables, day)
+  newcomers.stay.biomass_on(tables, day, own_gone)
+        + residents_mg(state, newcomers, area, tables, day)
       <= limit_kg * 1_000_000
     // Fish that have outgrown the tables have no weight to add, so there can't be any.
     and newcomers.stay.is_projected_on(tables, day, own_gone)
-    and every who: Occupant {
-      if other_in(state, newcomers, area, who) is some(other) {
-        other.is_projected_on(tables, day, gone_from(state, newcomers, area, who))
+    and every who: ResidentId {
+      if resident_in(state, newcomers, area, who) is some(its_stay) {
+        its_stay.is_projected_on(tables, day, gone_from(state, newcomers, area, who))
       }
     }
 }
 
-spec fn others_mg(
+spec fn residents_mg(
   state: State,
   newcomers: Newcomers,
   area: Area,
   tables: GrowthTables,
   day: DayNumber,
 ) -> Int {
-  occupants(state).sum(who => weight_in(state, newcomers, area, who, tables, day))
+  resident_ids(state).sum(who => weight_in(state, newcomers, area, who, tables, day))
 }
 
 spec fn weight_in(
   state: State,
   newcomers: Newcomers,
   area: Area,
-  who: Occupant,
+  who: ResidentId,
   tables: GrowthTables,
   day: DayNumber,
 ) -> Int {
-  if other_in(state, newcomers, area, who) is some(other) {
-    other.biomass_on(tables, day, gone_from(state, newcomers, area, who))
+  if resident_in(state, newcomers, area, who) is some(its_stay) {
+    its_stay.biomass_on(tables, day, gone_from(state, newcomers, area, who))
   } else {
     0
   }
 }
 
 spec fn is_unmixed(state: State, newcomers: Newcomers, area: Area, day: DayNumber) -> Bool {
-  every who: Occupant {
-    if other_in(state, newcomers, area, who) is some(other) and other.count_on(day) > 0 {
-      other.fish.year_class == newcomers.stay.fish.year_class
+  every who: ResidentId {
+    if resident_in(state, newcomers, area, who) is some(its_stay) and its_stay.count_on(day) > 0 {
+      its_stay.fish.year_class == newcomers.stay.fish.year_class
     }
   }
 }
@@ -135,23 +136,23 @@ spec fn is_open(fjord: Fjord, day: DayNumber) -> Bool {
 spec type Area = pen(Text) | site(id: Text, are_moves_made: Bool)
 
 // Every batch and every transfer that the company has.
-spec fn occupants(state: State) -> [Occupant] {
-  state.batches.entries().map(((id, _)) => Occupant.batch(id))
-    + state.transfers.entries().map(((id, _)) => Occupant.transfer(id))
+spec fn resident_ids(state: State) -> [ResidentId] {
+  state.batches.entries().map(((id, _)) => ResidentId.batch(id))
+    + state.transfers.entries().map(((id, _)) => ResidentId.transfer(id))
 }
 
-spec fn other_in(state: State, newcomers: Newcomers, area: Area, who: Occupant) -> Stay? {
-  other = try other_fish(state, newcomers.own, newcomers.today, who)
+spec fn resident_in(state: State, newcomers: Newcomers, area: Area, who: ResidentId) -> Stay? {
+  its_stay = try resident_stay(state, newcomers.own, newcomers.today, who)
   is_inside = match area {
-    :pen(pen) => other.pen == pen
-    :site(site, are_moves_made) => state.pens.row(other.pen)?.site == site
+    :pen(pen) => its_stay.pen == pen
+    :site(site, are_moves_made) => state.pens.row(its_stay.pen)?.site == site
       and (are_moves_made or not is_approved_from(state, site, who))
   }
 
-  if is_inside { other } else { none }
+  if is_inside { its_stay } else { none }
 }
 
-spec fn is_approved_from(state: State, site: Text, who: Occupant) -> Bool {
+spec fn is_approved_from(state: State, site: Text, who: ResidentId) -> Bool {
   :transfer(id) = who else return false
   transfer = state.transfers.row(id) else return false
   transfer.stage is :approved and state.batches.row(transfer.batch)?.site == site
@@ -159,7 +160,7 @@ spec fn is_approved_from(state: State, site: Text, who: Occupant) -> Bool {
 
 // The fish that a batch is taken to lose. They only come off a site's weight, and only if they're
 // counted in another of its pens. The newcomers' own move is always made.
-spec fn gone_from(state: State, newcomers: Newcomers, area: Area, who: Occupant) -> [Leaving] {
+spec fn gone_from(state: State, newcomers: Newcomers, area: Area, who: ResidentId) -> [Leaving] {
   :site(site, are_moves_made) = area else return []
   :batch(id) = who else return []
   own = if newcomers.source == id { [taken_by(newcomers.stay)] } else { [] }
@@ -171,7 +172,7 @@ spec fn gone_from(state: State, newcomers: Newcomers, area: Area, who: Occupant)
 }
 
 // The fish that are in a batch, or that a transfer has been approved to bring, apart from `own`.
-spec fn other_fish(state: State, own: Occupant, today: Date, who: Occupant) -> Stay? {
+spec fn resident_stay(state: State, own: ResidentId, today: Date, who: ResidentId) -> Stay? {
   if who == own { return none }
   match who {
     :batch(id) => {
@@ -208,7 +209,7 @@ spec fn brought_by(transfer: Transfer, today: Date) -> Stay {
 pub spec fn leaving_from(
   state: State,
   batch: Text,
-  own: Occupant,
+  own: ResidentId,
   to: Text?,
   today: Date,
 ) -> [Leaving] {

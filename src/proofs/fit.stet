@@ -1,22 +1,22 @@
-// Why a destination that the code finds no fault with has room by the stored rows.
-part of room
+// Why fish fit by the stored rows, if the code finds no fault with their destination.
+part of fit
 
 import ../site_fish
 
-// Whether `others` has all of the fish at the site but `own`, each with its moves.
-pub spec fn has_all_others(
+// Whether `residents` has all of the fish at the site but `own`, each with its moves.
+pub spec fn has_all_residents(
   state: State,
   site: Text,
-  own: site_fish.Occupant,
+  own: site_fish.ResidentId,
   source: Text?,
   today: Date,
-  others: Map<site_fish.Occupant, Resident>,
+  residents: Map<site_fish.ResidentId, Resident>,
 ) -> Bool {
-  every who: site_fish.Occupant {
-    if other_fish(state, own, today, who) is some(other)
-        and state.pens.row(other.pen)?.site == site {
-      others.get(who) is some(resident)
-        and resident.stay == other
+  every who: site_fish.ResidentId {
+    if resident_stay(state, own, today, who) is some(its_stay)
+        and state.pens.row(its_stay.pen)?.site == site {
+      residents.get(who) is some(resident)
+        and resident.stay == its_stay
         and has_its_moves(state, site, own, source, today, who, resident)
     }
   }
@@ -25,10 +25,10 @@ pub spec fn has_all_others(
 pub spec fn has_its_moves(
   state: State,
   site: Text,
-  own: site_fish.Occupant,
+  own: site_fish.ResidentId,
   source: Text?,
   today: Date,
-  who: site_fish.Occupant,
+  who: site_fish.ResidentId,
   resident: Resident,
 ) -> Bool {
   resident.is_move == is_approved_from(state, site, who) and match who {
@@ -38,16 +38,16 @@ pub spec fn has_its_moves(
   }
 }
 
-// Whether the destination has the other fish at the site, and the newcomers' own approved moves.
+// Whether the destination has the site's residents, and the newcomers' own approved moves.
 pub spec fn has_fish_of(
   state: State,
   newcomers: Newcomers,
-  others: Map<site_fish.Occupant, Resident>,
+  residents: Map<site_fish.ResidentId, Resident>,
   destination: Destination,
 ) -> Bool {
   pen = state.pens.row(newcomers.stay.pen) else return false
-  has_all_others(state, pen.site, newcomers.own, newcomers.source, newcomers.today, others)
-    and identical(destination.others, others.values())
+  has_all_residents(state, pen.site, newcomers.own, newcomers.source, newcomers.today, residents)
+    and identical(destination.residents, residents.values())
     and match newcomers.own {
       :batch(id) => newcomers.source is none
         and destination.own_leaving
@@ -71,73 +71,73 @@ pub spec fn has_terms_of(state: State, pen_id: Text, destination: Destination) -
     }
 }
 
-pub proof fn room_follows(
+pub proof fn fit_follows(
   state: State,
   newcomers: Newcomers,
-  others: Map<site_fish.Occupant, Resident>,
+  residents: Map<site_fish.ResidentId, Resident>,
   destination: Destination,
 ) {
-  require has_fish_of(state, newcomers, others, destination),
+  require has_fish_of(state, newcomers, residents, destination),
     has_terms_of(state, newcomers.stay.pen, destination)
   require every day: DayNumber {
-    if newcomers.stay.count_on(day) > 0 { destination.has_room_on(newcomers.stay, day) }
+    if newcomers.stay.count_on(day) > 0 { destination.fits_on(newcomers.stay, day) }
   }
 
-  claim has_room(state, newcomers)
+  claim fits(state, newcomers)
 
   prove every day: DayNumber {
-    if newcomers.stay.count_on(day) > 0 { has_room_on(state, newcomers, day) }
+    if newcomers.stay.count_on(day) > 0 { fits_on(state, newcomers, day) }
   } by {
     if newcomers.stay.count_on(day) > 0 {
-      room_follows_on(state, newcomers, others, destination, day)
+      fit_follows_on(state, newcomers, residents, destination, day)
     }
   }
 }
 
-proof fn room_follows_on(
+proof fn fit_follows_on(
   state: State,
   newcomers: Newcomers,
-  others: Map<site_fish.Occupant, Resident>,
+  residents: Map<site_fish.ResidentId, Resident>,
   destination: Destination,
   day: DayNumber,
 ) {
-  require has_fish_of(state, newcomers, others, destination),
+  require has_fish_of(state, newcomers, residents, destination),
     has_terms_of(state, newcomers.stay.pen, destination)
-  require destination.has_room_on(newcomers.stay, day)
-  claim has_room_on(state, newcomers, day)
+  require destination.fits_on(newcomers.stay, day)
+  claim fits_on(state, newcomers, day)
 
   pen = state.pens.row(newcomers.stay.pen) else return
   tables = destination.tables else return
-  prove every who: site_fish.Occupant {
-    if others.get(who) is some(other) { destination.others.has(other) }
+  prove every who: site_fish.ResidentId {
+    if residents.get(who) is some(resident) { destination.residents.has(resident) }
   }
 
-  pen_is_covered(state, newcomers, others, destination, tables, day)
+  pen_is_covered(state, newcomers, residents, destination, tables, day)
   prove is_within(state, newcomers, :pen(newcomers.stay.pen), tables, day, destination.pen_limit_kg)
-  site_is_within(state, newcomers, others, destination, pen.site, false, tables, day)
-  site_is_within(state, newcomers, others, destination, pen.site, true, tables, day)
+  site_is_within(state, newcomers, residents, destination, pen.site, false, tables, day)
+  site_is_within(state, newcomers, residents, destination, pen.site, true, tables, day)
 }
 
 proof fn pen_is_covered(
   state: State,
   newcomers: Newcomers,
-  others: Map<site_fish.Occupant, Resident>,
+  residents: Map<site_fish.ResidentId, Resident>,
   destination: Destination,
   tables: GrowthTables,
   day: DayNumber,
 ) {
-  require has_fish_of(state, newcomers, others, destination)
-  claim others_mg(state, newcomers, :pen(newcomers.stay.pen), tables, day)
-    <= others.values()
-      .filter(other => other.stay.pen == newcomers.stay.pen)
-      .sum(other => other.stay.known_biomass_on(tables, day, []))
+  require has_fish_of(state, newcomers, residents, destination)
+  claim residents_mg(state, newcomers, :pen(newcomers.stay.pen), tables, day)
+    <= residents.values()
+      .filter(resident => resident.stay.pen == newcomers.stay.pen)
+      .sum(resident => resident.stay.known_biomass_on(tables, day, []))
 
   sum_is_covered(
-    occupants(state),
-    SpecMap.of(others),
+    resident_ids(state),
+    SpecMap.of(residents),
     who => weight_in(state, newcomers, :pen(newcomers.stay.pen), who, tables, day),
-    other => if other.stay.pen == newcomers.stay.pen {
-      other.stay.known_biomass_on(tables, day, [])
+    resident => if resident.stay.pen == newcomers.stay.pen {
+      resident.stay.known_biomass_on(tables, day, [])
     } else {
       0
     },
@@ -147,24 +147,24 @@ proof fn pen_is_covered(
 proof fn site_is_within(
   state: State,
   newcomers: Newcomers,
-  others: Map<site_fish.Occupant, Resident>,
+  residents: Map<site_fish.ResidentId, Resident>,
   destination: Destination,
   site: Text,
   are_made: Bool,
   tables: GrowthTables,
   day: DayNumber,
 ) {
-  require has_fish_of(state, newcomers, others, destination),
+  require has_fish_of(state, newcomers, residents, destination),
     state.pens.row(newcomers.stay.pen)?.site == site
   require destination.site_is_within(newcomers.stay, are_made, tables, day)
   claim is_within(state, newcomers, :site(site, are_made), tables, day, destination.site_limit_kg)
 
   area = Area.site(site, are_made)
-  prove every who: site_fish.Occupant {
-    if other_in(state, newcomers, area, who) is some(other) {
-      others.get(who) is some(resident)
-        and destination.others.has(resident)
-        and resident.stay == other
+  prove every who: site_fish.ResidentId {
+    if resident_in(state, newcomers, area, who) is some(its_stay) {
+      residents.get(who) is some(resident)
+        and destination.residents.has(resident)
+        and resident.stay == its_stay
         and (are_made or not resident.is_move)
         and resident.gone(projection.judged_from(resident, newcomers.stay), are_made)
           == gone_from(state, newcomers, area, who)
@@ -172,14 +172,19 @@ proof fn site_is_within(
   }
 
   sum_is_covered(
-    occupants(state),
-    SpecMap.of(others),
+    resident_ids(state),
+    SpecMap.of(residents),
     who => weight_in(state, newcomers, area, who, tables, day),
-    other => other.mg_on(projection.judged_from(other, newcomers.stay), are_made, tables, day),
+    resident => resident.mg_on(
+      projection.judged_from(resident, newcomers.stay),
+      are_made,
+      tables,
+      day,
+    ),
   )
 }
 
-spec fn are_distinct(keys: [site_fish.Occupant]) -> Bool {
+spec fn are_distinct(keys: [site_fish.ResidentId]) -> Bool {
   every i in 0..keys.size {
     every j in 0..i { keys[i] != keys[j] }
   }
@@ -187,9 +192,9 @@ spec fn are_distinct(keys: [site_fish.Occupant]) -> Bool {
 
 // If each key's weight is covered by its own entry in the map, then so is their total.
 proof fn sum_is_covered(
-  keys: [site_fish.Occupant],
-  map: SpecMap<site_fish.Occupant, Resident>,
-  of_key: fn(site_fish.Occupant) -> Int,
+  keys: [site_fish.ResidentId],
+  map: SpecMap<site_fish.ResidentId, Resident>,
+  of_key: fn(site_fish.ResidentId) -> Int,
   of_resident: fn(Resident) -> Int,
 ) {
   require are_distinct(keys), every resident: Resident { of_resident(resident) >= 0 }
