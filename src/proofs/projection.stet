@@ -2,25 +2,25 @@
 part of projection
 
 proof fn splits_at_source(
-  site: Destination,
+  destination: Destination,
   newcomers: Stay,
   are_made: Bool,
   tables: GrowthTables,
   first: DayNumber,
   last: DayNumber,
 ) {
-  spec rest = site.residents.filter(resident => not resident.is_source)
-  spec source = site.residents.filter(resident => resident.is_source)
+  spec rest = destination.residents.filter(resident => not resident.is_source)
+  spec source = destination.residents.filter(resident => resident.is_source)
   spec judged = [newcomers.as_leaving()]
   claim every day in first..=last {
-    site.residents.sum(
+    destination.residents.sum(
       resident => resident.mg_on(judged_from(resident, newcomers), are_made, tables, day)
     )
       == rest.sum(resident => resident.mg_on([], are_made, tables, day))
         + source.sum(resident => resident.mg_on(judged, are_made, tables, day))
   }
 
-  claim site.residents.any(
+  claim destination.residents.any(
     resident => resident.outgrows(judged_from(resident, newcomers), are_made, tables, first, last)
   )
     == (rest.any(resident => resident.outgrows([], are_made, tables, first, last))

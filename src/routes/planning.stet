@@ -6,7 +6,7 @@ import server/http { Request }
 import server/verbs { Verbs }
 import ../access { Reader }
 import ../assessment
-import ../capacity { Move, PenRoom }
+import ../room { Move, PenRoom }
 import ../farm { PlaceId }
 import ../growth { Grams }
 import ../outlook { Outlook }
@@ -38,7 +38,7 @@ fn show_room(_: Reader, request: Request, id: PlaceId, wanted: RoomWanted) -> Ro
       wanted.average_g else Grams.of(assessment.batch_average_g(state, batch, move_on.day_number()))
     average_g = error.check_field("average_g", weight, "is needed, as the batch's is over 50 kg")
     move = Move { batch, move_on, average_g, shares: harvests, today }
-    RoomView { average_g, pens: capacity.room_at(state, id, move) }
+    RoomView { average_g, pens: room.room_at(state, id, move) }
   })
 }
 

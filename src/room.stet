@@ -1,13 +1,13 @@
 // How many of a batch's fish each pen of a site could take. Each count that's tried gets the same
-// checks as in an assessment, but the other fish at the site are only projected once.
-part proofs/capacity
+// checks as in an assessment, but the site's residents are only projected once.
+part proofs/room
 
 import json { Json }
 import time { Date, DayNumber }
 import ./assessment { Assessment }
 import ./farm { PlaceId }
 import ./fit { Newcomers }
-import ./growth { Grams, GrowthTables }
+import ./growth { Grams }
 import ./projection { Destination, Weights }
 import ./shares { Shares }
 import ./site_fish
@@ -19,6 +19,16 @@ import ./transfers { Transfer }
 
 // A proposal that has no pen or count yet, and the day that it would be made.
 pub data Move { batch: Text, move_on: Date, average_g: Grams, shares: Shares, today: Date }
+
+fn Move.first_day(self) -> DayNumber { @move_on.day_number() }
+
+// Whatever the count, the last harvest gets some of the fish.
+fn Move.last_day(self) -> DayNumber {
+  claim any share in @shares { share.on.day_number() == result }
+  claim every share in @shares { share.on.day_number() <= result }
+
+  @shares.map(share => share.on.day_number()).max() else panic("shares add up to 100")
+}
 
 // `limited_by` is what one more fish would meet.
 pub data PenRoom { pen: PlaceId, max_count: Count, harvests: HarvestPlan, limited_by: List<Text> }
@@ -78,7 +88,7 @@ pub fn room_at(state: State, site: Str, move: Move) -> List<PenRoom> {
 
   claim every shown in result { shown.harvests == shares.plan(move.shares, shown.max_count) }
 
-  neighbors = neighbors_at(state, site, move)
+  at_site = weigh_site(state, site, move)
   var rooms = List<PenRoom>()
   for row in state.pens.all_with_key(it => it.site, site) {
     invariant if move.is_askable(state) {
@@ -87,31 +97,25 @@ pub fn room_at(state: State, site: Str, move: Move) -> List<PenRoom> {
 
     pen = row.key()
     prove state.pens.row(pen)?.site == site
-    if pen != state.batch(move.batch).pen { rooms.push(room_in(state, pen, move, neighbors)) }
+    if pen == state.batch(move.batch).pen { continue }
+    rooms.push(room_in(state, Candidate(state, pen, move, at_site)))
   }
 
   rooms
 }
 
-fn room_in(state: State, pen: PlaceId, move: Move, neighbors: Neighbors) -> PenRoom {
-  spec is_prepared = move.is_askable(state) and neighbors.are_at(state, state.pen(pen).site, move)
-  claim result.pen == pen and result.harvests == shares.plan(move.shares, result.max_count)
-  claim if is_prepared { is_just_right(state, move, result) }
-
-  site = site_fish.destination_of(state, pen, :transfer(unsaved), move.batch, move.today)
-  in_pen = site.pen_weight(pen, neighbors.first, neighbors.last)
-
-  prove if is_prepared {
-    site.has_resident_weights(pen, in_pen, neighbors.at_site, neighbors.first, neighbors.last)
-  }
+fn room_in(state: State, candidate: Candidate) -> PenRoom {
+  spec is_prepared = candidate.is_prepared(state)
+  claim result.pen == candidate.pen
+  claim result.harvests == shares.plan(candidate.move.shares, result.max_count)
+  claim if is_prepared { is_just_right(state, candidate.move, result) }
 
   // Within a site, too few fish can fail as well, since those that stay behind may be heavier or
   // stay longer. So the search starts from the most that the batch and the pen allow.
+  Candidate { pen, move, .. } = candidate
   (most, _) = search(max_count, [], count => {
-    found = try blockers(state, pen, move, count, site, neighbors, in_pen)
-    names(found).first_where(name => {
-      name is "not_enough_fish" | "harvested_before_move" | "weight_below_batch" | "pen_limit"
-    })
+    found = try blockers(state, candidate, count)
+    if is_beyond_batch_or_pen(found) { found } else { none }
   })
 
   // `passed` and `failed` follow the two ends of the search, for the proof.
@@ -126,14 +130,20 @@ fn room_in(state: State, pen: PlaceId, move: Move, neighbors: Neighbors) -> PenR
       failed > max_count or is_judged(state, pen, move, failed, passes: false)
     }
 
-    found = blockers(state, pen, move, count, site, neighbors, in_pen)
+    found = blockers(state, candidate, count)
     spec passed = if found is none { count } else { passed }
     spec failed = if found is none { failed } else { count }
     found
   })
 
-  limited_by = names(next else past_the_largest_batch(state, pen, move, site))
+  limited_by = names(next else past_the_largest_batch(state, candidate))
   PenRoom { pen, max_count: count, harvests: shares.plan(move.shares, count), limited_by }
+}
+
+fn is_beyond_batch_or_pen(found: Assessment) -> Bool {
+  found.breaches.any(breach => breach is :pen_limit(_)) or found.obstacles.any(obstacle => {
+    obstacle is :not_enough_fish | :harvested_before_move | :weight_below_batch
+  })
 }
 
 // Returns a count up to `most` that's 0 or has no fault, and the fault of one more, unless that's
@@ -175,40 +185,31 @@ fn proposal(state: State, pen: PlaceId, move: Move, count: Count) -> Transfer {
   }
 }
 
-// Returns what would block the proposal once it had a clearance, if anything would. `site` is its
-// destination, and `in_pen` is what the other fish in that pen weigh.
-fn blockers(
-  state: State,
-  pen: PlaceId,
-  move: Move,
-  count: PositiveCount,
-  site: Destination,
-  neighbors: Neighbors,
-  in_pen: Biomass,
-) -> Assessment? {
-  spec is_prepared = move.is_askable(state)
-    and neighbors.have_days_of(move)
-    and is_destination(site, state, pen, move)
-    and site.has_resident_weights(pen, in_pen, neighbors.at_site, neighbors.first, neighbors.last)
-  claim if is_prepared { is_judged(state, pen, move, count, passes: result is none) }
+// Returns what would block the proposal once it had a clearance, if anything would.
+fn blockers(state: State, candidate: Candidate, count: PositiveCount) -> Assessment? {
+  spec is_prepared = candidate.is_prepared(state)
+  claim if is_prepared {
+    is_judged(state, candidate.pen, candidate.move, count, passes: result is none)
+  }
 
+  Candidate { pen, move, destination, in_pen, at_site } = candidate
   transfer = proposal(state, pen, move, count)
   obstacles = assessment.obstacles_to(state, unsaved, transfer, move.today)
   newcomers = transfer.stay(move.today)
-  weights = site.weights_given(newcomers, in_pen, neighbors.at_site)
+  weights = destination.weights_given(newcomers, in_pen, at_site)
 
   // An assessment projects the same fish over the same days, so it has the same weights.
-  proof if is_prepared { fills_the_days(neighbors, move, count, newcomers) }
-  proof if is_prepared and site.weights(newcomers) returns whole {
-    weights_agree(site, newcomers, whole, weights)
+  proof if is_prepared { fills_the_days(move, count, newcomers) }
+  proof if is_prepared and destination.weights(newcomers) returns whole {
+    weights_agree(destination, newcomers, whole, weights)
   }
 
-  breaches = site.breaches_given(newcomers, weights)
+  breaches = destination.breaches_given(newcomers, weights)
   prove if is_prepared and assessment.assess(state, unsaved, transfer, move.today) returns found {
     found.obstacles == obstacles
   }
 
-  prove if is_prepared and site.breaches(newcomers) returns found { found == breaches }
+  prove if is_prepared and destination.breaches(newcomers) returns found { found == breaches }
   prove if is_prepared
       and assessment.breaches_of_transfer(state, unsaved, transfer, move.today) returns found {
     found == breaches
@@ -222,15 +223,12 @@ fn blockers(
 
 // One fish more than a batch can have doesn't fit in a proposal, so it's projected beside one. The
 // largest batch divides evenly by any percent, so that fish would stay until the last harvest.
-fn past_the_largest_batch(
-  state: State,
-  pen: PlaceId,
-  move: Move,
-  take site: Destination,
-) -> Assessment {
-  largest = proposal(state, pen, move, max_count)
-  site.residents.push(Resident { stay: proposal(state, pen, move, 1).stay(move.today) })
-  Assessment { obstacles: [:not_enough_fish], breaches: site.breaches(largest.stay(move.today)) }
+fn past_the_largest_batch(state: State, candidate: Candidate) -> Assessment {
+  Candidate { pen, move, .. } = candidate
+  var destination = copy candidate.destination
+  destination.residents.push(Resident { stay: proposal(state, pen, move, 1).stay(move.today) })
+  largest = proposal(state, pen, move, max_count).stay(move.today)
+  Assessment { obstacles: [:not_enough_fish], breaches: destination.breaches(largest) }
 }
 
 fn names(found: Assessment) -> List<Text> {
@@ -240,20 +238,35 @@ fn names(found: Assessment) -> List<Text> {
   all
 }
 
-// ## The weights that are the same for every count
+// ## What's the same for every count
 
-// `at_site` is what the fish at the site weigh, apart from the move's batch, from `first` through
-// `last`. Those are the days of the move's stay.
-data Neighbors { first: DayNumber, last: DayNumber, tables: GrowthTables, at_site: Totals }
+// A pen that the move could go to. `in_pen` and `at_site` are what the residents weigh on each day
+// of the move's stay. `at_site` leaves out the move's own batch, which depends on the count.
+data Candidate {
+  pen: PlaceId,
+  move: Move,
+  destination: Destination,
+  in_pen: Biomass,
+  at_site: Totals,
+}
 
-fn neighbors_at(state: State, site: Str, move: Move) -> Neighbors {
-  claim result.are_at(state, site, move)
+fn Candidate.new(state: State, pen: PlaceId, move: Move, at_site: Totals) -> Candidate {
+  claim result.pen == pen and result.move == move
+  claim if move.is_askable(state) and is_weight_of(at_site, state, state.pen(pen).site, move) {
+    result.is_prepared(state)
+  }
 
-  days = move.shares.map(share => share.on.day_number())
-  (first, last) = (move.move_on.day_number(), days.max() else panic("shares add up to 100"))
+  destination = site_fish.destination_of(state, pen, :transfer(unsaved), move.batch, move.today)
+  in_pen = destination.pen_weight(pen, move.first_day(), move.last_day())
+  Candidate { pen, move, destination, in_pen, at_site }
+}
+
+// This is the same for every pen, too.
+fn weigh_site(state: State, site: Str, move: Move) -> Totals {
+  claim is_weight_of(result, state, site, move)
+
   tables = state.growth_tables.get(site) else growth.no_growth
-  residents = site_fish.residents_at(state, site, :transfer(unsaved), move.batch, move.today)
-  at_site =
-    site_weight.totals(projection.apart_from_source(residents.values()), [], tables, first, last)
-  Neighbors { first, last, tables, at_site }
+  all = site_fish.residents_at(state, site, :transfer(unsaved), move.batch, move.today)
+  residents = projection.apart_from_source(all.values())
+  site_weight.totals(residents, [], tables, move.first_day(), move.last_day())
 }
