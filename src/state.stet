@@ -144,6 +144,9 @@ pub State is saved_state.Stored {
     rules_on_setting_up(before, after, edit tx)
     rules_on_stock(before, after, edit tx)
     rules_on_transfers(before, after, edit tx)
+    rules_on_ordinary(before, after, edit tx)
+    rules_on_emergencies(before, after, edit tx)
+    rules_on_shipping(before, after, edit tx)
     rules_on_postponing(before, after, edit tx)
     rules_on_books(before, after, edit tx)
     rules_on_projected_growth(before, after, edit tx)
@@ -233,7 +236,7 @@ fn rules_on_stock(before: State, after: State, edit tx: Tx) {
 }
 
 fn rules_on_transfers(before: State, after: State, edit tx: Tx) {
-  State { pens, batches, transfers, .. } = after
+  State { transfers, .. } = after
 
   in_order = transfers.all_changes(before.transfers, (_, was, now) => {
     now is some(transfer) and transfer_rules.goes_in_order(was, transfer)
@@ -264,14 +267,12 @@ fn rules_on_transfers(before: State, after: State, edit tx: Tx) {
 
   kept_fully_signed = tx.keeps_rule("an approval has the signatures it needs", fully_signed)
   proved require kept_fully_signed
+}
 
+fn rules_on_ordinary(before: State, after: State, edit tx: Tx) {
   today = time.date(tx.now)
-  is_safe = transfers.all_changes(before.transfers, (id, was, now) => {
-    transfer = now else return true
-    if transfer.emergency is not none or not transfer_rules.takes_room(was, transfer) {
-      return true
-    }
 
+  is_safe = all_taking_room(before, after, (id, was, transfer) => {
     needs_clearance = transfer_rules.is_going_ahead(was, transfer)
     (not needs_clearance or transfer_rules.is_cleared(before, transfer, today))
       and transfer_rules.fits(before, id, transfer, today)
@@ -280,39 +281,47 @@ fn rules_on_transfers(before: State, after: State, edit tx: Tx) {
   kept_is_safe = tx.keeps_rule("an ordinary transfer is cleared and fits", is_safe)
   proved require kept_is_safe
 
-  true_to_weight = transfers.all_changes(before.transfers, (_, was, now) => {
-    transfer = now else return true
-    transfer.emergency is not none
-      or not transfer_rules.takes_room(was, transfer)
-      or transfer_rules.is_true_to_weight(before, transfer, today)
+  true_to_weight = all_taking_room(before, after, (_, _, transfer) => {
+    transfer_rules.is_true_to_weight(before, transfer, today)
   })
 
   kept_true_to_weight = tx.keeps_rule("an ordinary transfer is true to weight", true_to_weight)
   proved require kept_true_to_weight
 
-  unharvested = transfers.all_changes(before.transfers, (id, was, now) => {
-    transfer = now else return true
-    transfer.emergency is not none
-      or not transfer_rules.takes_room(was, transfer)
-      or transfer_rules.outlasts_harvests(
-        before,
-        id,
-        transfer.batch,
-        transfer.stay(today).as_leaving(),
-        today,
-      )
+  unharvested = all_taking_room(before, after, (id, _, transfer) => {
+    move = transfer.stay(today).as_leaving()
+    transfer_rules.outlasts_harvests(before, id, transfer.batch, move, today)
   })
 
   kept_unharvested = tx.keeps_rule("no fish are harvested before their move", unharvested)
   proved require kept_unharvested
+}
 
-  only_if_damaged = transfers.all_changes(before.transfers, (_, was, now) => {
+// Whether each ordinary transfer that takes room in this change passes. `passes` is given its id,
+// what it was and what it is now.
+fn all_taking_room(
+  before: State,
+  after: State,
+  passes: fn(Str, Transfer?, Transfer) -> Bool,
+) -> Bool {
+  after.transfers.all_changes(before.transfers, (id, was, now) => {
     transfer = now else return true
-    if transfer.emergency is none or not transfer_rules.is_going_ahead(was, transfer) {
-      return true
-    }
+    transfer.emergency is not none
+      or not transfer_rules.takes_room(was, transfer)
+      or passes(id, was, transfer)
+  })
+}
 
-    before.pens.get(transfer.from_pen)?.damage is not none
+// An emergency may go ahead for this many days after the one that it's proposed on. The code that
+// this rule checks has a constant of its own.
+const term_days = 3
+
+fn rules_on_emergencies(before: State, after: State, edit tx: Tx) {
+  State { pens, .. } = after
+  today = time.date(tx.now)
+
+  only_if_damaged = all_going_ahead(before, after, (_, emergency) => {
+    before.pens.get(emergency.from_pen)?.damage is not none
   })
 
   kept_only_if_damaged = tx.keeps_rule("an emergency leaves a damaged pen", only_if_damaged)
@@ -326,27 +335,34 @@ fn rules_on_transfers(before: State, after: State, edit tx: Tx) {
   kept_ends_with_damage = tx.keeps_rule("no emergency outlasts a repair", ends_with_damage)
   proved require kept_ends_with_damage
 
-  is_recent = transfers.all_changes(before.transfers, (_, was, now) => {
-    transfer = now else return true
-    transfer.emergency is none
-      or not transfer_rules.is_going_ahead(was, transfer)
-      or today.day_number() <= time.date(transfer.proposed_at).day_number() + 3
+  is_recent = all_going_ahead(before, after, (_, emergency) => {
+    today.day_number() <= time.date(emergency.proposed_at).day_number() + term_days
   })
 
   kept_is_recent = tx.keeps_rule("no emergency goes ahead after its last day", is_recent)
   proved require kept_is_recent
 
-  on_record = transfers.all_changes(before.transfers, (id, was, now) => {
-    transfer = now else return true
-    if transfer.emergency is none or not transfer_rules.is_going_ahead(was, transfer) {
-      return true
-    }
-
-    transfer_rules.saves_what_it_overrides(before, id, transfer, today)
+  on_record = all_going_ahead(before, after, (id, emergency) => {
+    transfer_rules.saves_what_it_overrides(before, id, emergency, today)
   })
 
   kept_on_record = tx.keeps_rule("an emergency saves what it overrides", on_record)
   proved require kept_on_record
+}
+
+// Whether each emergency that's approved or sent in this change passes.
+fn all_going_ahead(before: State, after: State, passes: fn(Str, Transfer) -> Bool) -> Bool {
+  after.transfers.all_changes(before.transfers, (id, was, now) => {
+    transfer = now else return true
+    transfer.emergency is none
+      or not transfer_rules.is_going_ahead(was, transfer)
+      or passes(id, transfer)
+  })
+}
+
+fn rules_on_shipping(before: State, after: State, edit tx: Tx) {
+  State { batches, transfers, .. } = after
+  today = time.date(tx.now)
 
   leave_in_time = transfers.all_changes(before.transfers, (_, was, now) => {
     transfer = now else return true
@@ -458,14 +474,14 @@ fn rules_on_projected_growth(before: State, after: State, edit tx: Tx) {
     source_follows = if later.tally.sent == earlier.tally.sent {
       has.source == had.source
     } else {
-      follows_recount(before, after, transfer.batch, had.source, has.source, today)
+      plan_follows_recount(before, after, transfer.batch, had.source, has.source, today)
     }
 
     source_follows
       and if later.tally.received == earlier.tally.received {
         has.destination == had.destination
       } else {
-        follows_recount(before, after, earlier.batch, had.destination, has.destination, today)
+        plan_follows_recount(before, after, earlier.batch, had.destination, has.destination, today)
       }
   })
 
@@ -511,7 +527,7 @@ fn rules_on_projected_growth(before: State, after: State, edit tx: Tx) {
   proved require kept_one_at_a_time
 }
 
-fn follows_recount(
+fn plan_follows_recount(
   before: State,
   after: State,
   batch: Str,
