@@ -1,5 +1,6 @@
-import ./assessment { Days, Group, Place, date, empty_farm }
-import ./salmon { Source, walk }
+import ./fixtures/basics { date }
+import ./fixtures/salmon { walk }
+import ./fixtures/small_farm { Days, Group, Place, Source, empty_farm }
 
 // Every transfer was proposed on day 0.
 fn is_taken_to_go(transfer: Transfer, today: Int) -> Bool {

@@ -1,4 +1,4 @@
-import ./stay { fast_tables, fish }
+import ./fixtures/basics { date, fast_tables, fish }
 import ./stock { PositiveCount, YearClass }
 
 // Fish of 100 g on day 0, which gain 10% a day and are all harvested on `last`.
@@ -26,11 +26,11 @@ fn site(stays: List<Stay>) -> Destination {
 }
 
 fn over(day: DayNumber, projected_kg: Int, limit_kg: Int) -> Overweight {
-  Overweight { on: Date.from_day_number(day), projected_kg, limit_kg }
+  Overweight { on: date(day), projected_kg, limit_kg }
 }
 
 fn period_of(first: DayNumber, last: DayNumber) -> EmptyPeriod {
-  EmptyPeriod { first_day: Date.from_day_number(first), last_day: Date.from_day_number(last) }
+  EmptyPeriod { first_day: date(first), last_day: date(last) }
 }
 
 test "fish may grow right up to a pen's limit, and no further" {
@@ -49,7 +49,7 @@ test "other fish count toward their own pen and the whole site, while they're th
 }
 
 test "a stay can't touch an empty period, even by a day" {
-  period = EmptyPeriod { first_day: Date.from_day_number(5), last_day: Date.from_day_number(7) }
+  period = period_of(5, 7)
   fjord = Destination { ..site([]), empty_periods: [period] }
   for (first, last) in [(0, 4), (8, 9)] { expect fjord.breaches(visit("a", 1, first, last)) == [] }
   for (first, last) in [(0, 5), (7, 9), (6, 6), (0, 9)] {
@@ -105,12 +105,7 @@ test "it agrees with a walk through the calendar" (
     visit(pen, other.count, other.from, other.from + other.extra, year)
   })
 
-  date = Date.from_day_number(empty_day)
-  fjord = Destination {
-    ..site(stays),
-    empty_periods: [EmptyPeriod { first_day: date, last_day: date }],
-  }
-
+  fjord = Destination { ..site(stays), empty_periods: [period_of(empty_day, empty_day)] }
   expect fjord.breaches(visit("a", mine.count, mine.from, mine.from + mine.extra)).is_empty()
     == is_safe
 }

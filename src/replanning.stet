@@ -43,7 +43,7 @@ pub fn breaches_of_plan(state: State, id: Str, revised: Batch, today: Date) -> L
 }
 
 // A batch with no harvests may have had them replaced while it was empty, and since been recounted.
-pub fn is_first_plan(state: State, id: Str) -> Bool {
+fn is_first_plan(state: State, id: Str) -> Bool {
   claim result == fit.has_had_no_plan(state, id)
 
   state.batch(id).fish.harvests.is_empty()

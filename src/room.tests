@@ -1,8 +1,8 @@
 import json
-import ./assessment { Days, Group, Place, date, empty_farm }
 import ./farm { Damage, Kilograms, Pen, Site }
-import ./shares { Percent, shares_of }
-import ./stay { fish }
+import ./fixtures/basics { date, fast_tables, fish, shares_of }
+import ./fixtures/small_farm { Days, Group, Place, empty_farm }
+import ./shares { Percent }
 import ./stock { Batch }
 
 type Some = Int where 0 <= it <= 40
@@ -40,7 +40,7 @@ fn Wanted.move(self, state: State) -> Move {
     shares_of([(last.0, last.1), (@from, @first_percent)])
   }
 
-  batch_g = stay.known_grams_on(state.batch("source").fish, stay.fast_tables(), @from)
+  batch_g = stay.known_grams_on(state.batch("source").fish, fast_tables(), @from)
   average_g = (batch_g * 4).ceil_div(5) + @extra_g
   Move { batch: "source", move_on: date(@from), average_g, shares, today: date(0) }
 }

@@ -1,9 +1,5 @@
 import time { DayNumber }
-
-// Each is a day and a percent.
-pub fn shares_of(percents: [(DayNumber, Percent)]) -> Shares {
-  percents.map(((day, percent)) => Share { on: Date.from_day_number(day), percent })
-}
+import ./fixtures/basics { shares_of }
 
 fn planned(percents: [(DayNumber, Percent)], count: Count) -> List<(Int, Int)> {
   plan(shares_of(percents), count)

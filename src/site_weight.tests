@@ -1,4 +1,4 @@
-import ./stay { fast_tables, fish }
+import ./fixtures/basics { fast_tables, fish }
 
 test "residents add up, each on the days of its own stay" {
   early = Stay { pen: "a", first_day: 0, fish: fish(2, 100, [(2, 2)]) }

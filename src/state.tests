@@ -1,12 +1,11 @@
 // These tests break each rule in `State.rules` on purpose. The routes never do, so nothing else
 // would notice if a rule were weakened or removed.
-import time { Date }
 import ./assessment { Assessment }
 import ./farm { Damage }
+import ./fixtures/basics { date, fast_tables, fish }
 import ./growth { FeedRow }
 import ./staff { Job }
-import ./stay { fast_tables }
-import ./stock { Fish, Harvest }
+import ./stock { Harvest }
 import ./tally { Tally }
 import ./transfers { AddedToPlans, Cancellation, Delivery, Departure, Signature, Signatures, Stage }
 
@@ -57,16 +56,6 @@ test "only a planner supplies growth tables" {
     == "only a planner supplies growth tables"
 }
 
-fn fish(count: Count) -> Fish {
-  Fish {
-    count,
-    year_class: 2027,
-    average_g: 100,
-    weighed_on: time.date(Moment.epoch()),
-    harvests: [],
-  }
-}
-
 fn record(kind: RecordKind, count: Count) -> Record {
   Record { kind, count, average_g: 100, by: "nils", at: Moment.epoch() }
 }
@@ -76,7 +65,7 @@ fn with_fish() -> State {
   var state = with_staff()
   state.sites.put("north", Site { fjord: none, limit_kg: 1000 })
   for pen in ["north-1", "north-2"] { state.pens.put(pen, Pen { site: "north", limit_kg: 1000 }) }
-  state.batches.put("smolt", Batch { site: "north", pen: "north-1", fish: fish(100) })
+  state.batches.put("smolt", Batch { site: "north", pen: "north-1", fish: fish(100, 100, []) })
   state.records.put(("smolt", "1"), record(:stocked, 100))
   state
 }
@@ -137,7 +126,7 @@ test "a record is never edited or removed" {
 }
 
 fn State.clear(edit self, pen_id: Str) {
-  clearance = Clearance { valid_through: time.date(Moment.epoch()), by: "vera", at: Moment.epoch() }
+  clearance = Clearance { valid_through: date(0), by: "vera", at: Moment.epoch() }
   expect @pens.update(pen_id, pen => { pen.clearance = clearance })
 }
 
@@ -173,7 +162,7 @@ fn with_transfer(stage: Stage) -> State {
     from_pen: "north-1",
     to_site: "north",
     to_pen: "north-2",
-    fish: Fish { ..fish(60), harvests: [Harvest { on: time.date(Moment.epoch()), count: 60 }] },
+    fish: fish(60, 100, [(0, 60)]),
     proposed_by: "nils",
     proposed_at: Moment.epoch(),
     signatures: Signatures {
@@ -303,10 +292,10 @@ test "late fish are true to today's weight, by the tables at each end" {
   var before = with_transfer(:approved)
   before.growth_tables.put("hatchery", fast_tables())
   if grows_at_north { before.growth_tables.put("north", fast_tables()) }
-  before.edit_move(move => { move.fish.weighed_on = in_days(-days_late) })
+  before.edit_move(move => { move.fish.weighed_on = date(-days_late) })
   before.edit_batch("smolt", batch => {
     batch.site = "hatchery"
-    batch.fish.weighed_on = in_days(-days_late)
+    batch.fish.weighed_on = date(-days_late)
   })
 
   // The batch weighs 121 g after two days, and 134 g after three.
@@ -400,13 +389,11 @@ test "no emergency is approved or sent after its last day" {
   expect broken == if age == 72h { "" } else { "no emergency goes ahead after its last day" }
 }
 
-fn in_days(days: Int) -> Date { Date.from_day_number(days) }
-
 test "no fish leave before the day of their move" {
   var approved = with_transfer(:approved)
   approved.edit_move(move => {
-    move.fish.weighed_on = in_days(1)
-    move.fish.harvests[0].on = in_days(1)
+    move.fish.weighed_on = date(1)
+    move.fish.harvests[0].on = date(1)
   })
 
   expect broken_by_sending(approved, 60, 40) == "no fish leave before the day of their move"
@@ -414,7 +401,7 @@ test "no fish leave before the day of their move" {
 
 fn State.postpone(edit self, day: Int, average_g: Grams = 100, id: Str = "move") {
   expect @transfers.update(id, move => {
-    move.postpone(in_days(day), average_g, "Gale", "nils", Moment.epoch())
+    move.postpone(date(day), average_g, "Gale", "nils", Moment.epoch())
   })
 }
 
@@ -430,7 +417,7 @@ test "a postponement changes only the days and the weight" {
       4 => move.fish.year_class = 2026
       5 => move.fish.harvests = []
       6 => move.fish.harvests[0].count = 61
-      7 => move.fish.harvests[0].on = in_days(8)
+      7 => move.fish.harvests[0].on = date(8)
       8 => move.signatures.planner = none
       9 => move.stage = if move.stage is :approved { :proposed } else { :approved }
       else => move.postponements = []
@@ -474,8 +461,8 @@ test "a postponement says what happened" {
   broken = broken_rule(with_transfer(:approved), "nils", state => {
     state.postpone(7, average_g: 110)
     state.edit_move(move => match mistake {
-      0 => move.postponements[0].from = in_days(1)
-      1 => move.postponements[0].to = in_days(6)
+      0 => move.postponements[0].from = date(1)
+      1 => move.postponements[0].to = date(6)
       2 => move.postponements[0].from_average_g = 110
       3 => move.postponements[0].by = "paul"
       4 => move.postponements[0].at += 1s
@@ -490,7 +477,7 @@ const put_off_in_time = "only a waiting transfer is put off, by up to 60 days"
 
 test "a move is put off to a later day that hasn't passed, within 60 of the first" {
   var before = with_transfer(:approved)
-  before.edit_move(move => { move.fish.weighed_on = in_days(-5) })
+  before.edit_move(move => { move.fish.weighed_on = date(-5) })
   (is_second, day) = (each(false, true), each(-1, 0, 7, 8, 55, 56))
   if is_second { before.postpone(7) }
   earliest = if is_second { 8 } else { 0 }
@@ -530,7 +517,7 @@ test "no fish are harvested before their move, when it's approved or postponed" 
   // The harvest on day 3 leaves 70 fish, and the move takes 60.
   var before = with_transfer(:approved)
   before.edit_batch("smolt", batch => {
-    batch.fish.harvests = [Harvest { on: in_days(3), count: 30 }]
+    batch.fish.harvests = [Harvest { on: date(3), count: 30 }]
   })
 
   (move_day, other_day, other_count) = (each(3, 4), each(3, 4), each(10, 11))
@@ -556,10 +543,7 @@ fn with_fish_in_transit() -> State {
   var state = with_transfer(:in_transit(Departure { count: 60, by: "nils", at: Moment.epoch() }))
   state.set_count(40)
   state.edit_move(move => {
-    move.fish.harvests = [
-      Harvest { on: in_days(20), count: 35 },
-      Harvest { on: in_days(10), count: 25 },
-    ]
+    move.fish.harvests = [Harvest { on: date(20), count: 35 }, Harvest { on: date(10), count: 25 }]
   })
 
   state
@@ -570,7 +554,7 @@ fn State.receive(edit self, count: Count) {
   move = @transfers.get("move") else panic("it's there")
   :in_transit(departure) = move.stage else panic("it's on its way")
   var batch = Batch { site: "north", pen: "north-2", fish: move.fish }
-  batch.fish.recount(count, in_days(0))
+  batch.fish.recount(count, date(0))
   @batches.put("arrived", batch)
   tally = Tally(departure.count, count, 0)
   delivery = Delivery { departure, batch: "arrived", tally, by: "nils", at: Moment.epoch() }
@@ -590,9 +574,9 @@ test "fish arrive as they were approved" {
       1 => batch.site = "south"
       2 => batch.fish.year_class = 2026
       3 => batch.fish.average_g = 99
-      4 => batch.fish.weighed_on = in_days(1)
+      4 => batch.fish.weighed_on = date(1)
       5 => batch.fish.harvests = []
-      6 => batch.fish.harvests[0].on = in_days(21)
+      6 => batch.fish.harvests[0].on = date(21)
       7 => batch.fish.harvests[0].count += 1
       else => batch.fish.harvests[1].count += 1
     })
@@ -606,7 +590,7 @@ test "a weight changes only by a recorded sample" {
   broken = broken_rule(with_fish(), "nils", state => {
     state.edit_batch("smolt", batch => {
       batch.fish.average_g = 90
-      batch.fish.weighed_on = in_days(day)
+      batch.fish.weighed_on = date(day)
     })
 
     if is_recorded { state.records.put(("smolt", "2"), record(:weighed, 100)) }
@@ -623,9 +607,9 @@ test "only a planner revises a harvest plan" {
   broken = broken_rule(before, user, state => {
     state.edit_batch("arrived", batch => match change {
       0 => batch.fish.harvests = []
-      1 => batch.fish.harvests[1].on = in_days(11)
+      1 => batch.fish.harvests[1].on = date(11)
       2 => batch.fish.harvests[0].count += 1
-      else => batch.fish.harvests.push(Harvest { on: in_days(30), count: 1 })
+      else => batch.fish.harvests.push(Harvest { on: date(30), count: 1 })
     })
   })
 
@@ -672,7 +656,7 @@ fn State.set_added(edit self, source: Size, destination: Size) {
 }
 
 fn State.plan_smolt(edit self, count: stock.PositiveCount) {
-  @edit_batch("smolt", batch => { batch.fish.harvests = [Harvest { on: in_days(30), count }] })
+  @edit_batch("smolt", batch => { batch.fish.harvests = [Harvest { on: date(30), count }] })
 }
 
 test "a recount keeps count of the fish that it adds to a plan, or takes back" {
@@ -807,7 +791,7 @@ test "only the administrator stocks a pen at sea" {
   }
 
   broken = broken_rule(before, user, state => {
-    state.batches.put("new", Batch { site: "north", pen: "north-2", fish: fish(5) })
+    state.batches.put("new", Batch { site: "north", pen: "north-2", fish: fish(5, 100, []) })
     state.records.put(("new", "1"), record(:stocked, 5))
   })
 
@@ -838,9 +822,7 @@ test "room is given out one change at a time" {
 
   both_replanned = broken_rule(with_shortfall(), "paul", state => {
     for id in ["smolt", "arrived"] {
-      state.edit_batch(id, batch => {
-        batch.fish.harvests = [Harvest { on: in_days(30), count: 50 }]
-      })
+      state.edit_batch(id, batch => { batch.fish.harvests = [Harvest { on: date(30), count: 50 }] })
     }
   })
 

@@ -1,26 +1,5 @@
-import time { Date }
-import ./growth { FeedRow, Grams }
-import ./stock { Harvest, PositiveCount }
-
-// Fish gain 10% a day, and the tables end at 1 kg.
-pub fn fast_tables() -> GrowthTables {
-  row = FeedRow { up_to_g: 1000, feed_percent: [10], feed_conversion: 1 }
-  GrowthTables { monthly_temperature_c: [8; 12], columns_up_to_c: [20], rows: [row] }
-}
-
-// Fish that were weighed on day 0. Each harvest is a day and a count.
-pub fn fish(count: Count, average_g: Grams, harvests: [(DayNumber, PositiveCount)]) -> Fish {
-  Fish {
-    count,
-    year_class: 2027,
-    average_g,
-    weighed_on: Date.from_day_number(0),
-    harvests: harvests.map(((day, taken)) => Harvest {
-      on: Date.from_day_number(day),
-      count: taken,
-    }),
-  }
-}
+import ./fixtures/basics { fast_tables, fish }
+import ./stock { PositiveCount }
 
 fn counts(first_day: DayNumber, count: Count, harvests: [(DayNumber, PositiveCount)]) -> List<Int> {
   stay = Stay { pen: "a", first_day, fish: fish(count, 100, harvests) }

@@ -1,6 +1,7 @@
 import ../farm { Damage, Pen }
+import ../fixtures/basics { date, fish }
 import ../staff { Person }
-import ../stock { Batch, Harvest }
+import ../stock { Batch }
 import ../transfers { Departure, Signature, Stage }
 
 // Something that's at the site north, or may come there.
@@ -15,16 +16,11 @@ table Kind           | stops_ordinary: Bool | stops_emergency: Bool {
   approved_emergency | true                 | true
 }
 
-const today = Date.from_day_number(0)
-
-fn fish() -> Fish {
-  harvests = [Harvest { on: today, count: 1 }]
-  Fish { count: 1, year_class: 2027, average_g: 100, weighed_on: today, harvests }
-}
+const one_fish = fish(1, 100, [(0, 1)])
 
 fn State.put_one(edit self, id: Str, kind: Kind) {
   if kind is :batch {
-    return @batches.put(id, Batch { site: "north", pen: "north-1", fish: fish() })
+    return @batches.put(id, Batch { site: "north", pen: "north-1", fish: one_fish })
   }
 
   (by, at) = ("hanna", Moment.epoch())
@@ -41,7 +37,7 @@ fn State.put_one(edit self, id: Str, kind: Kind) {
     from_pen: "tank",
     to_site: "north",
     to_pen: "north-1",
-    fish: fish(),
+    fish: one_fish,
     proposed_by: by,
     proposed_at: at,
     stage,
@@ -58,16 +54,16 @@ fn with_damaged_tank() -> State {
   state.staff.put("hanna", Person { name: "hanna", job: :site_manager, sites: ["hatchery"] })
   state.pens.put("tank", Pen { site: "hatchery", limit_kg: 1, damage })
   state.pens.put("north-1", Pen { site: "north", limit_kg: 1 })
-  state.batches.put("smolt", Batch { site: "hatchery", pen: "tank", fish: fish() })
+  state.batches.put("smolt", Batch { site: "hatchery", pen: "tank", fish: one_fish })
   state
 }
 
 fn is_refused(take state: State, emergency: Note?) -> Bool {
-  Fish { average_g, harvests, .. } = fish()
+  Fish { average_g, harvests, .. } = one_fish
   proposal = Proposal {
     batch: "smolt",
     to_pen: "north-1",
-    move_on: today,
+    move_on: date(0),
     count: 1,
     average_g,
     harvests,
