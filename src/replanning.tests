@@ -9,9 +9,10 @@ test "a new plan's site weighs what its fish do, with all moves within it made o
 ) {
   // The plan ends on day 9, so it's later than any that was drawn, and has to be projected.
   var state = farm_with_trips(sources, trips), revised = sources[0].batch()
-  half = revised.fish.count / 2
-  revised.fish.harvests = fish(half * 2, 100, [(today + 1, half), (9, half)]).harvests
-  if is_first_plan(state, "batch 0") { return }
+  count = revised.fish.count
+  if count < 2 or is_first_plan(state, "batch 0") { return }
+  revised.fish.harvests =
+    fish(count, 100, [(today + 1, count / 2), (9, count - count / 2)]).harvests
 
   found = breaches_of_plan(state, "batch 0", revised, date(today))
   state.batches.put("batch 0", revised)

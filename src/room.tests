@@ -1,33 +1,17 @@
 import json
 import ./farm { Damage, Kilograms, Pen, Site }
 import ./fixtures/basics { date, fast_tables, fish, shares_of }
-import ./fixtures/small_farm { Days, Group, Place, empty_farm }
+import ./fixtures/small_farm { Days, Few, Group, Place, Source, empty_farm }
 import ./shares { Percent }
 import ./stock { Batch }
 
-type Some = Int where 0 <= it <= 40
 type Trouble = damage | no_tables | too_light
 
-// The batch has `scores` times 20 fish. If it's heavy, any that stay soon outgrow the tables.
-data Source { place: Place, scores: Some, unplanned: Some, harvest_day: Days, is_heavy: Bool }
-
-data Wanted { from: Days, days: Days, first_percent: Percent, extra_g: Some }
+data Wanted { from: Days, days: Days, first_percent: Percent, extra_g: Few }
 
 fn farm_with(source: Source, others: [Group]) -> State {
   var state = empty_farm()
-  (planned, grams) = (source.scores * 20, if source.is_heavy { 800 } else { 100 })
-  its_fish = if planned == 0 {
-    fish(source.unplanned, grams, [])
-  } else {
-    fish(planned + source.unplanned, grams, [(source.harvest_day * 2, planned)])
-  }
-
-  state.batches.put("source", Batch {
-    site: source.place.site,
-    pen: source.place.name,
-    fish: its_fish,
-  })
-
+  state.batches.put("source", source.batch())
   for at, other in others { other.add_to(edit state, "{at}", source.place) }
   state
 }
