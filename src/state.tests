@@ -1,7 +1,8 @@
 // These tests break each rule in `State.rules` on purpose. The routes never do, so nothing else
 // would notice if a rule were weakened or removed.
+import ./access
 import ./assessment { Assessment }
-import ./farm { Damage }
+import ./farm { Clearance, Damage }
 import ./fixtures/basics { date, fast_tables, fish }
 import ./growth { FeedRow }
 import ./staff { Job }
