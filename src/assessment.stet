@@ -6,9 +6,8 @@ import time { Date, DayNumber }
 import ./fit { Newcomers }
 import ./projection { Breach }
 import ./site_fish { ResidentId }
-import ./state { State }
+import ./state { State, outlasts_harvests }
 import ./stay { Leaving, Stay }
-import ./transfer_rules
 import ./transfers { Transfer }
 
 // A reason to hold a transfer that doesn't come from its projection.
@@ -92,9 +91,7 @@ pub fn obstacles_to(state: State, id: Str, transfer: Transfer, today: Date) -> L
 // Fish that waited past their harvest for a move would be missing from every projection meanwhile.
 // A batch can only fall short on the day after a harvest, so those are the days to look at.
 fn is_harvested_first(state: State, id: Str, batch: Str, move: Leaving, today: Date) -> Bool {
-  claim if transfer_rules.outlasts_harvests(state, id, batch, move, today) returns does {
-    result == not does
-  }
+  claim if outlasts_harvests(state, id, batch, move, today) returns does { result == not does }
 
   source = Stay.of_batch(state.batch(batch), today)
   approved = site_fish.leaving_from(state, batch, :transfer(id), none, today)

@@ -1,5 +1,5 @@
 // A service that approves moving farmed salmon between pens. NOTES.md lists the rules that must
-// always hold, and `State.rules` in state.stet enforces them on every change that is saved.
+// always hold, and those in rules/ are checked on every change that is saved.
 
 import cores
 import settings

@@ -1,12 +1,21 @@
-// The stored data. rules.stet says how it may change.
+// The stored data. The parts in rules/ say how it may change. They're parts of this module since
+// the prover only follows a rule from the routes through its own module's private functions.
+part rules/all, rules/setting_up, rules/stock, rules/transfers, rules/ordinary, rules/emergencies
+part rules/shipping, rules/postponing, rules/books, rules/projected_growth
+
+import time { Date }
 import server/saved_state { Tx }
 import server/store
-import ./farm { Fjord, Note, Pen, Site }
+import ./access
+import ./assessment
+import ./farm { Clearance, Fjord, Note, Pen, Site }
+import ./fit { Newcomers }
 import ./growth { Grams, GrowthTables }
-import ./rules
-import ./staff { Person }
-import ./stock { Batch, Count, Record, RecordKind }
-import ./transfers { Transfer }
+import ./site_fish
+import ./staff { Job, Person }
+import ./stay { Leaving, Stay }
+import ./stock { Batch, Count, Fish, Record, RecordKind }
+import ./transfers { AddedToPlans, Delivery, Postponement, Signature, Transfer }
 
 pub data PenIndexes { site: store.Index<Text> }
 
@@ -117,30 +126,4 @@ pub fn State.add_record(
 ) {
   record = Record { kind, count, average_g, note, by: tx.user_id, at: tx.now, replaces }
   @records.insert((subject, tx.new_id()), record)
-}
-
-pub State is saved_state.Stored {
-  keeps_members = true
-
-  // This runs after every change, whichever route made it. If a rule is broken, nothing is saved.
-  fn rules(before: State, after: State, edit tx: Tx) {
-    // A new table won't compile until it's listed here.
-    State {
-      staff: _,
-      fjords: _,
-      sites: _,
-      growth_tables: _,
-      pens: _,
-      batches: _,
-      records: _,
-      transfers: _,
-    } = after
-
-    rules.keep_all(before, after, edit tx)
-
-    // This is only proved, since testing it would read every row.
-    if not tx.skips_proof {
-      proved require if before.is_valid() { after.is_valid() }
-    }
-  }
 }

@@ -1,9 +1,9 @@
 // The fish in the pens, and the records of what has happened to them.
 import json { Json }
 import time { Date, DayNumber }
-import ./batch_rules
 import ./farm { Note, PlaceId }
 import ./growth { Grams }
+import ./state
 import ./stay
 
 pub const max_count = 10_000_000
@@ -30,7 +30,7 @@ pub data Fish {
 // How many fish a recount would add to the last harvest: the new ones that the harvests still to
 // come don't cover. Harvests that have passed don't count, since they can't take any more fish.
 pub fn Fish.beyond_plan(self, count: Count, today: Date) -> Int {
-  claim result == batch_rules.uncovered(self, count, today)
+  claim result == state.uncovered(self, count, today)
 
   due = @harvests.sum(harvest => if harvest.on >= today { Int(harvest.count) } else { 0 })
   if due > 0 { max(count - max(@count, due), 0) } else { 0 }
@@ -38,7 +38,7 @@ pub fn Fish.beyond_plan(self, count: Count, today: Date) -> Int {
 
 pub fn Fish.recount(edit self, count: Count, today: Date) {
   claim @count == count
-  claim batch_rules.follows_plan(self, old self, today)
+  claim state.follows_plan(self, old self, today)
 
   extra = @beyond_plan(count, today)
   @count = count

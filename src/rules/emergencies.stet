@@ -1,5 +1,5 @@
 // When an emergency may go ahead, and what it has to save.
-part of rules
+part of state
 
 // An emergency may go ahead for this many days after the one that it's proposed on. The code that
 // this rule checks has a constant of its own.
@@ -18,7 +18,7 @@ fn rules_on_emergencies(before: State, after: State, edit tx: Tx) {
 
   // So an emergency is only ever used for the damage that it was proposed for.
   ends_with_damage = pens.all_changes(before.pens, (id, was, now) => {
-    (was?.damage is none) == (now?.damage is none) or transfer_rules.has_no_emergency(after, id)
+    (was?.damage is none) == (now?.damage is none) or has_no_emergency(after, id)
   })
 
   kept_ends_with_damage = tx.keeps_rule("no emergency outlasts a repair", ends_with_damage)
@@ -32,7 +32,7 @@ fn rules_on_emergencies(before: State, after: State, edit tx: Tx) {
   proved require kept_is_recent
 
   on_record = all_going_ahead(before, after, (id, emergency) => {
-    transfer_rules.saves_what_it_overrides(before, id, emergency, today)
+    saves_what_it_overrides(before, id, emergency, today)
   })
 
   kept_on_record = tx.keeps_rule("an emergency saves what it overrides", on_record)
@@ -43,8 +43,25 @@ fn rules_on_emergencies(before: State, after: State, edit tx: Tx) {
 fn all_going_ahead(before: State, after: State, passes: fn(Str, Transfer) -> Bool) -> Bool {
   after.transfers.all_changes(before.transfers, (id, was, now) => {
     transfer = now else return true
-    transfer.emergency is none
-      or not transfer_rules.is_going_ahead(was, transfer)
-      or passes(id, transfer)
+    transfer.emergency is none or not is_going_ahead(was, transfer) or passes(id, transfer)
   })
+}
+
+// Whether there's no emergency from the pen that could still be signed or sent.
+fn has_no_emergency(state: State, pen: Str) -> Bool {
+  claim if result {
+    every id: Text {
+      if state.transfers.row(id) is some(transfer) and transfer.from_pen == pen {
+        transfer.emergency is none or transfer.stage is not :proposed | :approved
+      }
+    }
+  }
+
+  state.transfers.count_by(it => it.emergencies_from, pen) == 0
+}
+
+// Whether an emergency that's going ahead has saved all that stands in its way.
+fn saves_what_it_overrides(state: State, id: Str, transfer: Transfer, today: Date) -> Bool {
+  waived = if transfer.stage is :in_transit(departure) { departure.waived } else { transfer.waived }
+  waived == assessment.assess(state, id, transfer, today)
 }

@@ -1,5 +1,5 @@
 // Who may set up the company, and what stays as it was set up.
-part of rules
+part of state
 
 fn rules_on_setting_up(before: State, after: State, edit tx: Tx) {
   State { staff, fjords, sites, growth_tables, pens, .. } = after

@@ -1,5 +1,5 @@
 // When fish may leave, and what they become when they arrive.
-part of rules
+part of state
 
 fn rules_on_shipping(before: State, after: State, edit tx: Tx) {
   State { batches, transfers, .. } = after
@@ -21,9 +21,20 @@ fn rules_on_shipping(before: State, after: State, edit tx: Tx) {
     if was?.stage is some(:received(_)) { return true }
     not before.batches.has(delivery.batch)
       and batches.get(delivery.batch) is some(batch)
-      and batch_rules.is_as_approved(batch, transfer, delivery.tally.sent, today)
+      and is_as_approved(batch, transfer, delivery.tally.sent, today)
   })
 
   kept_as_approved = tx.keeps_rule("fish arrive as they were approved", as_approved)
   proved require kept_as_approved
+}
+
+// The count may differ from what was approved, since an arrival records what has happened.
+fn is_as_approved(batch: Batch, transfer: Transfer, sent: Count, today: Date) -> Bool {
+  (fish, approved) = (batch.fish, Fish { ..transfer.fish, count: sent })
+  batch.site == transfer.to_site
+    and batch.pen == transfer.to_pen
+    and fish.year_class == approved.year_class
+    and fish.average_g == approved.average_g
+    and fish.weighed_on == approved.weighed_on
+    and follows_plan(fish, approved, today)
 }

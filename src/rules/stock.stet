@@ -1,5 +1,5 @@
 // Batches, their records, and the clearances of their pens.
-part of rules
+part of state
 
 fn rules_on_stock(before: State, after: State, edit tx: Tx) {
   State { pens, batches, records, transfers, .. } = after
