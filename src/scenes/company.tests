@@ -179,30 +179,33 @@ pub fn clear_pen(farm: Company, pen: Str) {
   expect farm.vera.put("/pens/{pen}/clearance", form).status() == 200
 }
 
-// By default, 30,000 fish that grow from 3 tonnes to 13.8 by their harvest.
+// By default, 30,000 fish that grow from 3 tonnes to 13.8 by their harvest. Each of the
+// `early_harvests` is a day and a count, and the rest of the fish are harvested on `harvest_on`.
 pub data Proposal {
   batch: Text,
   to_pen: Text = "north-1",
   move_on: Text = "2027-03-01",
   count: Int = 30_000,
   average_g: Int = 100,
+  early_harvests: List<(Int, Int)> = [],
   harvest_on: Text = "2027-08-01",
 }
 
-pub fn Proposal.json(self) -> Text {
+pub fn Proposal.json(self) -> Text { @json_with("move_on", @move_on) }
+
+// Asks for the same move as an emergency, which is always for today.
+pub fn Proposal.emergency_json(self) -> Text { @json_with("reason", "Losing water") }
+
+fn Proposal.json_with(self, name: Str, value: Str) -> Text {
+  last = HarvestForm { on: @harvest_on, count: @count - @early_harvests.sum(harvest => harvest.1) }
   json.object()
     .put("batch", @batch)
     .put("to_pen", @to_pen)
-    .put("move_on", @move_on)
+    .put(name, value)
     .put("count", @count)
     .put("average_g", @average_g)
-    .put("harvests", [HarvestForm { on: @harvest_on, count: @count }])
+    .put("harvests", harvest_forms(@early_harvests) + [last])
     .finish()
-}
-
-// Asks for the same move as an emergency.
-pub fn Proposal.emergency_json(self) -> Text {
-  @json().replace("\"move_on\":\"{@move_on}\"", `"reason":"Losing water"`)
 }
 
 // The same proposal, for a move and a harvest on those days.
@@ -215,6 +218,9 @@ data HarvestForm is json.Json { on: Text, count: Int }
 fn harvest_forms(harvests: [(Int, Int)]) -> List<HarvestForm> {
   harvests.map(((day, count)) => HarvestForm { on: on_day(day), count })
 }
+
+// The harvests as a reply shows them.
+pub fn harvests_json(harvests: [(Int, Int)]) -> Text { json.encode(harvest_forms(harvests)) }
 
 // Returns the new transfer's path.
 pub fn propose(manager: TestClient, proposal: Proposal) -> Text {
@@ -246,18 +252,14 @@ pub fn problems(reply: Reply) -> Text {
 
 pub fn sign(signer: TestClient, path: Str) -> Reply { signer.post("{path}/signatures", "") }
 
-// Has a transfer from the hatchery to the site north proposed and signed, and returns its path.
-pub fn approve(farm: Company, proposal: Proposal) -> Text {
-  signed(farm, propose(farm.hanna, proposal))
+pub fn sign_all(signers: [TestClient], path: Str) {
+  for signer in signers { expect sign(signer, path).status() == 200 }
 }
 
-// The same, for a transfer between pens that Nils manages.
-pub fn approve_at_sea(farm: Company, proposal: Proposal) -> Text {
-  signed(farm, propose(farm.nils, proposal))
-}
-
-fn signed(farm: Company, path: Str) -> Text {
-  for signer in [farm.vera, farm.paul, farm.nils] { expect sign(signer, path).status() == 200 }
+// Has a transfer to one of Nils's pens proposed and signed, and returns its path.
+pub fn approve(farm: Company, sender: TestClient, proposal: Proposal) -> Text {
+  path = propose(sender, proposal)
+  sign_all([farm.vera, farm.paul, farm.nils], path)
   path
 }
 

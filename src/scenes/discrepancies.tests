@@ -12,7 +12,7 @@ data Delivered { path: Text, source: Text, destination: Text }
 
 fn deliver(farm: Company, sent: Int, received: Int) -> Delivered {
   smolt = Proposal { ..cleared_smolt(farm), count: sent, harvest_on: "2027-04-01" }
-  path = approve(farm, smolt)
+  path = approve(farm, farm.hanna, smolt)
   expect send(farm.hanna, path, sent).status() == 200
   arrived = receive(farm.nils, path, received)
   Delivered { path, source: smolt.batch, destination: arrived.text_at("arrival.batch") }
@@ -73,7 +73,7 @@ test "a lower count of the fish sent first takes back those that were found" {
   with_large_pens(farm => {
     source = stock(farm.hanna, "hatchery-1", 120_000, 100)
     clear_pen(farm, "hatchery-1")
-    path = approve(farm, Proposal { batch: source, count: 100_000 })
+    path = approve(farm, farm.hanna, Proposal { batch: source, count: 100_000 })
     expect send(farm.hanna, path, 100_000).status() == 200
     expect receive(farm.nils, path, 100_000).status() == 200
 
@@ -94,7 +94,7 @@ test "a lower count of the fish sent first takes back those that were found" {
 test "a recount doesn't take back the fish that another transfer found" {
   with_company(farm => {
     smolt = Proposal { ..cleared_smolt(farm), count: 25_000, harvest_on: "2027-04-01" }
-    (first, second) = (approve(farm, smolt), approve(farm, smolt))
+    (first, second) = (approve(farm, farm.hanna, smolt), approve(farm, farm.hanna, smolt))
     for path in [first, second] {
       expect send(farm.hanna, path, 25_000).status() == 200
       expect receive(farm.nils, path, 25_000).status() == 200
@@ -141,7 +141,7 @@ test "a mistyped number of deaths is put right, and a completed transfer can be 
   with_large_pens(farm => {
     source = stock(farm.hanna, "hatchery-1", 200_000, 5000)
     clear_pen(farm, "hatchery-1")
-    path = approve(farm, Proposal { batch: source, count: 100_000, average_g: 5000 })
+    path = approve(farm, farm.hanna, Proposal { batch: source, count: 100_000, average_g: 5000 })
     expect send(farm.hanna, path, 100_000).status() == 200
     arrived = receive(farm.nils, path, 99_940, died: 600)
     expect arrived.int_at("tally.discrepancy") == -540

@@ -1,5 +1,5 @@
 import tasks
-import server/scenarios { Reply, day, move_clock }
+import server/scenarios { day, move_clock }
 import ./company {
   Company, Proposal, approve, clear_pen, cleared_smolt, count_of, problems, propose,
   propose_emergency, receive, refusal, room_at, send, set_empty_periods, sign, stock,
@@ -19,22 +19,15 @@ fn report_repair(farm: Company) {
 fn status_of(farm: Company, path: Str) -> Text { farm.vera.get(path).text_at("status") }
 
 // All 50,000 fish, which would outgrow the pen and stay into the empty period.
-fn ask_for_rescue(farm: Company, batch: Str) -> Reply {
-  rest = `"to_pen":"north-1","count":50000,"average_g":100,"reason":"Losing water",`
-    + `"harvests":[{"on":"2027-09-02","count":50000}]`
-  farm.hanna.post("/emergency-transfers", "\{\"batch\":\"{batch}\",{rest}}")
-}
-
-fn rescue(farm: Company, batch: Str) -> Text {
-  "/transfers/{ask_for_rescue(farm, batch).text_at("id")}"
-}
+fn whole(batch: Str) -> Proposal { Proposal { batch, count: 50_000, harvest_on: "2027-09-02" } }
 
 test "a veterinarian alone can get fish out of a damaged pen, and what that breaks is saved" {
   with_company(farm => {
     batch = stock_hatchery(farm)
-    expect refusal(ask_for_rescue(farm, batch)) == "409 not_damaged"
+    unneeded = farm.hanna.post("/emergency-transfers", whole(batch).emergency_json())
+    expect refusal(unneeded) == "409 not_damaged"
     report_damage(farm)
-    path = rescue(farm, batch)
+    path = propose_emergency(farm.hanna, whole(batch))
     assessed = farm.vera.get("{path}/assessment")
     expect problems(assessed) == "no_clearance pen_limit site_limit empty_period"
     expect assessed.json_at("is_blocked") == "false"
@@ -56,17 +49,18 @@ test "a repair closes the emergency path, and a damaged pen can't take the fish"
   with_company(farm => {
     batch = stock_hatchery(farm)
     report_damage(farm)
-    path = rescue(farm, batch)
+    path = propose_emergency(farm.hanna, whole(batch))
     _ = farm.nils.put("/pens/north-1/damage", `{"note":"Torn net"}`)
     expect problems(sign(farm.vera, path)) == "destination_damaged"
     _ = farm.nils.delete("/pens/north-1/damage")
 
     report_repair(farm)
     expect refusal(sign(farm.vera, path)) == "409 wrong_status"
-    expect refusal(ask_for_rescue(farm, batch)) == "409 not_damaged"
+    unneeded = farm.hanna.post("/emergency-transfers", whole(batch).emergency_json())
+    expect refusal(unneeded) == "409 not_damaged"
     report_damage(farm)
     expect refusal(sign(farm.vera, path)) == "409 wrong_status"
-    again = rescue(farm, batch)
+    again = propose_emergency(farm.hanna, whole(batch))
     expect sign(farm.vera, again).status() == 200
     report_repair(farm)
     expect refusal(send(farm.hanna, again, 50_000)) == "409 wrong_status"
@@ -76,10 +70,11 @@ test "a repair closes the emergency path, and a damaged pen can't take the fish"
 test "an emergency takes fish promised to an ordinary transfer, but not to another emergency" {
   with_company(farm => {
     smolt = cleared_smolt(farm)
-    ordinary = approve(farm, smolt)
+    ordinary = approve(farm, farm.hanna, smolt)
     report_damage(farm)
-    expect sign(farm.vera, rescue(farm, smolt.batch)).status() == 200
-    expect problems(sign(farm.vera, rescue(farm, smolt.batch))) == "not_enough_fish"
+    expect sign(farm.vera, propose_emergency(farm.hanna, whole(smolt.batch))).status() == 200
+    expect problems(sign(farm.vera, propose_emergency(farm.hanna, whole(smolt.batch))))
+      == "not_enough_fish"
     expect problems(send(farm.hanna, ordinary, 1)) == "not_enough_fish pen_limit"
   })
 }
@@ -119,7 +114,7 @@ test "what an emergency overrides when its fish leave is saved too" {
   with_company(farm => {
     batch = cleared_smolt(farm).batch
     report_damage(farm)
-    path = rescue(farm, batch)
+    path = propose_emergency(farm.hanna, whole(batch))
     approved = sign(farm.vera, path)
     expect approved.json_at("waived.obstacles") == "[]"
 
@@ -145,7 +140,7 @@ test "fish that outgrow the tables don't hide the limits that an emergency break
     expect farm.admin.post("/pens/north-2/batches", large).status() == 201
     batch = cleared_smolt(farm).batch
     report_damage(farm)
-    path = rescue(farm, batch)
+    path = propose_emergency(farm.hanna, whole(batch))
     assessed = farm.vera.get("{path}/assessment")
     expect problems(assessed) == "pen_limit site_limit outgrows_tables empty_period"
     expect sign(farm.vera, path).json_at("waived.breaches") == assessed.json_at("breaches")
@@ -194,7 +189,7 @@ test "a repair cancels each waiting emergency from its pen, and nothing else" {
       propose_emergency(farm.hanna, other_batch),
       propose_emergency(farm.hanna, other_pen),
       propose(farm.hanna, smolt),
-      approve(farm, smolt),
+      approve(farm, farm.hanna, smolt),
     ]
 
     report_repair(farm)
@@ -236,7 +231,7 @@ test "when a repair races a signature and a departure, the emergency is canceled
   with_company(farm => {
     batch = stock_hatchery(farm)
     report_damage(farm)
-    path = rescue(farm, batch)
+    path = propose_emergency(farm.hanna, whole(batch))
     replies = simulate(only: [], () => tasks.map_index(3, i => match i {
       0 => sign(farm.vera, path)
       1 => send(farm.hanna, path, 50_000)

@@ -4,8 +4,8 @@ import server/access_test { Customer }
 import server/request_search
 import server/scenarios
 import ./company {
-  approve, cleared_smolt, Company, hire, join, postpone, Proposal, propose, receive, recount, send,
-  set_up_company, sign, steady_tables, with_server,
+  Company, Proposal, approve, cleared_smolt, hire, join, postpone, propose, propose_emergency,
+  receive, recount, send, set_up_company, sign, steady_tables, with_server,
 }
 
 with scenarios
@@ -27,11 +27,11 @@ fn work_a_season(farm: Company) {
   shares = `"move_on":"2027-03-01","harvests":[{"on":"2027-03-20","percent":100}]`
   _ = farm.hanna.post("/sites/north/room", "\{\"batch\":\"{smolt.batch}\",{shares}}")
   _ = propose(farm.hanna, smolt)
-  expect postpone(farm.hanna, approve(farm, smolt), 2).status() == 200
-  _ = approve(farm, smolt)
-  _ = send(farm.hanna, approve(farm, smolt), 10)
+  expect postpone(farm.hanna, approve(farm, farm.hanna, smolt), 2).status() == 200
+  _ = approve(farm, farm.hanna, smolt)
+  _ = send(farm.hanna, approve(farm, farm.hanna, smolt), 10)
 
-  short = approve(farm, smolt)
+  short = approve(farm, farm.hanna, smolt)
   _ = send(farm.hanna, short, 10)
   _ = receive(farm.nils, short, 5, died: 1)
   _ = farm.nils.post("{short}/losses", `{"cause":"escaped","count":1,"note":"Hose"}`)
@@ -40,10 +40,8 @@ fn work_a_season(farm: Company) {
   for cause in ["died", "escaped", "missing"] { _ = recount(farm.nils, short, cause, 2) }
 
   _ = farm.hanna.put("/pens/hatchery-1/damage", `{"note":"Cracked tank"}`)
-  rest = `"to_pen":"south-1","count":10,"average_g":100,"reason":"Losing water",`
-    + `"harvests":[{"on":"2027-09-02","count":10}]`
-  rescue = farm.hanna.post("/emergency-transfers", "\{\"batch\":\"{smolt.batch}\",{rest}}")
-  expect sign(farm.vera, "/transfers/{rescue.text_at("id")}").status() == 200
+  rescue = Proposal { ..smolt, to_pen: "south-1", harvest_on: "2027-09-02" }
+  expect sign(farm.vera, propose_emergency(farm.hanna, rescue)).status() == 200
 }
 
 // There's one company, so every "customer" is a group of its staff.

@@ -20,7 +20,7 @@ fn ship(farm: Company, leaving: Str, arriving: Str) -> List<Reply> {
 test "whatever fails, an acknowledged move is kept and a retry doesn't move fish twice" {
   with_company(farm => {
     smolt = Proposal { ..cleared_smolt(farm), count: 1000 }
-    (leaving, arriving) = (approve(farm, smolt), approve(farm, smolt))
+    (leaving, arriving) = (approve(farm, farm.hanna, smolt), approve(farm, farm.hanna, smolt))
     expect send(farm.hanna, arriving, 1000).status() == 200
 
     replies = simulate(() => ship(farm, leaving, arriving))

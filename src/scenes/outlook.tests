@@ -2,8 +2,8 @@
 import json
 import server/scenarios { Reply, day, move_clock }
 import ./company {
-  Company, Proposal, clear_pen, on_day, one_percent_tables, propose, propose_emergency, send, sign,
-  stock, stock_until, with_three_pens,
+  Company, Proposal, approve, clear_pen, on_day, one_percent_tables, propose, propose_emergency,
+  send, sign, sign_all, stock, stock_until, with_three_pens,
 }
 
 with scenarios
@@ -28,14 +28,6 @@ fn site_kg(reply: Reply) -> List<Int> {
   shown.days.map(one => one.site_kg)
 }
 
-// Has a move from the site "sea" signed by everyone but its receiving manager, and returns its
-// path.
-fn nearly_approve(farm: Company, proposal: Proposal) -> Text {
-  path = propose(farm.nils, proposal)
-  for signer in [farm.vera, farm.paul] { expect sign(signer, path).status() == 200 }
-  path
-}
-
 test "splitting a pen raises no false alarm" {
   with_three_pens(farm => {
     expect farm.admin.put("/sites/sea", `{"fjord":"bay","limit_kg":600000}`).status() == 200
@@ -50,7 +42,8 @@ test "splitting a pen raises no false alarm" {
       harvest_on: on_day(100),
     }
 
-    path = nearly_approve(farm, half)
+    path = propose(farm.nils, half)
+    sign_all([farm.vera, farm.paul], path)
     expect peaks(outlook(farm))[1] == "b 0 2027-03-01"
 
     expect sign(farm.nils, path).text_at("status") == "approved"
@@ -139,8 +132,8 @@ test "an outlook is the same before approved fish leave for another site as afte
       + `{"on":"2027-03-07","count":50000}]}`
     expect farm.paul.put("/batches/{batch}/harvests", plan).status() == 200
     clear_pen(farm, "a")
-    path = nearly_approve(farm, Proposal { batch, move_on: on_day(3), average_g: 1000 })
-    expect sign(farm.nils, path).text_at("status") == "approved"
+    path = approve(farm, farm.nils, Proposal { batch, move_on: on_day(3), average_g: 1000 })
+    expect farm.vera.get(path).text_at("status") == "approved"
     expected = [150_000, 150_000, 100_000, 70_000, 70_000, 50_000, 50_000, 0]
     expect site_kg(outlook(farm, "?days=8")) == expected
 

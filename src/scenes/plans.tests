@@ -2,7 +2,7 @@ import json
 import server/scenarios { Reply, TestClient, day, move_clock }
 import ./company {
   Company, Proposal, approve, cleared_smolt, problems, propose, receive, recount, refusal, send,
-  sign, stock, with_company, with_large_pens,
+  stock, with_company, with_large_pens,
 }
 
 with scenarios
@@ -41,7 +41,12 @@ test "a planner can put off a harvest, but not into an empty period" {
 test "a harvest can't be put off into room that has been promised" {
   with_company(farm => {
     batch = stock_north(farm, 2026, "2027-03-31")
-    _ = approve(farm, Proposal { ..cleared_smolt(farm), move_on: "2027-04-01", average_g: 137 })
+    _ = approve(farm, farm.hanna, Proposal {
+      ..cleared_smolt(farm),
+      move_on: "2027-04-01",
+      average_g: 137,
+    })
+
     expect problems(replan(farm.paul, batch, "2027-04-01")) == "mixed_year_classes"
   })
 }
@@ -83,7 +88,7 @@ test "a fjord lists the fish that a new empty period or a late harvest leaves in
   with_company(farm => {
     conflicts = "/fjords/long-fjord/conflicts"
     batch = stock_north(farm, 2027, "2027-03-01")
-    transfer = farm.paul.get(approve(farm, cleared_smolt(farm))).text_at("id")
+    transfer = farm.paul.get(approve(farm, farm.hanna, cleared_smolt(farm))).text_at("id")
     expect farm.paul.get(conflicts).int_at("items.size") == 0
 
     move_clock(day)
@@ -99,13 +104,11 @@ test "a fjord lists the fish that a new empty period or a late harvest leaves in
 
 // Has 1,000 fish approved for north-1, to be harvested on 2 March (400) and 1 August (600).
 fn approve_two_harvests(farm: Company) -> Text {
-  harvests = `"harvests":[{"on":"2027-03-02","count":400},{"on":"2027-08-01","count":600}]`
-  terms = `"to_pen":"north-1","move_on":"2027-03-01","count":1000,"average_g":100`
-  batch = json.quote(cleared_smolt(farm).batch)
-  id = farm.hanna.post("/transfers", "\{\"batch\":{batch},{terms},{harvests}}").text_at("id")
-  path = "/transfers/{id}"
-  for signer in [farm.vera, farm.paul, farm.nils] { expect sign(signer, path).status() == 200 }
-  path
+  approve(farm, farm.hanna, Proposal {
+    ..cleared_smolt(farm),
+    count: 1000,
+    early_harvests: [(1, 400)],
+  })
 }
 
 test "fish that a recount adds after the first harvest join the last one" {
@@ -210,7 +213,7 @@ test "a recount that's undone leaves the destination's plan as it was" {
 test "a recount that's undone doesn't let the source's first harvest be put off" {
   with_company(farm => {
     smolt = Proposal { ..cleared_smolt(farm), count: 49_000, harvest_on: "2027-03-02" }
-    path = approve(farm, smolt)
+    path = approve(farm, farm.hanna, smolt)
     expect send(farm.hanna, path, 49_000).status() == 200
     expect receive(farm.nils, path, 49_000).status() == 200
     planned = farm.paul.put("/batches/{smolt.batch}/harvests", split_plan(600))

@@ -3,33 +3,26 @@ import json
 import tasks
 import server/scenarios { Reply, day, kill, move_clock, start }
 import ./company {
-  Company, Proposal, approve, clear_pen, cleared_smolt, on_day, postpone, problems, propose,
-  propose_emergency, receive, refusal, send, sign, stock, with_company, with_three_pens,
+  Company, Proposal, approve, clear_pen, cleared_smolt, harvests_json, on_day, postpone, problems,
+  propose, propose_emergency, receive, refusal, send, sign, sign_all, stock, with_company,
+  with_three_pens,
 }
 
 with scenarios
 
 // Harvests of 40,000 and 60,000 fish on those days.
-fn plan(first: Int, second: Int) -> Text {
-  "[\{\"on\":\"{on_day(first)}\",\"count\":40000},\{\"on\":\"{on_day(second)}\",\"count\":60000}]"
-}
+fn plan(first: Int, second: Int) -> Text { harvests_json([(first, 40_000), (second, 60_000)]) }
 
-// Proposes 100,000 of a tank's 120,000 fish of 100 g for the pen a on day 2, and returns the path.
-fn propose_move(farm: Company) -> Text {
+// A move of 100,000 of a tank's 120,000 fish of 100 g to the pen a on day 2, with `plan(100, 130)`.
+fn planned_move(farm: Company) -> Proposal {
   batch = stock(farm.hanna, "hatchery-1", 120_000, 100)
   clearance = json.object().put("arrivals", 1).put("valid_through", on_day(20))
   expect farm.vera.put("/pens/hatchery-1/clearance", clearance.finish()).status() == 200
-  terms = "\"to_pen\":\"a\",\"move_on\":\"{on_day(2)}\",\"count\":100000,\"average_g\":100"
-  body = "\{\"batch\":\"{batch}\",{terms},\"harvests\":{plan(100, 130)}}"
-  "/transfers/{farm.hanna.post("/transfers", body).text_at("id")}"
+  Proposal { batch, to_pen: "a", count: 100_000, early_harvests: [(100, 40_000)] }.for_days(2, 130)
 }
 
 fn with_approved_move(scene: fn(Company, Str)) {
-  with_three_pens(farm => {
-    path = propose_move(farm)
-    for signer in [farm.vera, farm.paul, farm.nils] { expect sign(signer, path).status() == 200 }
-    scene(farm, path)
-  })
+  with_three_pens(farm => scene(farm, approve(farm, farm.hanna, planned_move(farm))))
 }
 
 // Each postponement's days and earlier weight.
@@ -93,7 +86,7 @@ test "postponed fish leave and arrive by the new day and weight" {
 
 test "a postponed proposal keeps the signatures that it has" {
   with_three_pens(farm => {
-    path = propose_move(farm)
+    path = propose(farm.hanna, planned_move(farm))
     signatures = sign(farm.vera, path).json_at("signatures")
     postponed = postpone(farm.hanna, path, 9)
     expect postponed.text_at("status") == "proposed"
@@ -198,7 +191,7 @@ test "an approval isn't carried over at a weight that breaks a limit, or is unde
 test "a proposal may be put off into an empty period, but then can't be approved" {
   with_company(farm => {
     path = propose(farm.hanna, Proposal { ..cleared_smolt(farm), count: 100 })
-    for signer in [farm.vera, farm.paul] { expect sign(signer, path).status() == 200 }
+    sign_all([farm.vera, farm.paul], path)
     expect postpone(farm.hanna, path, 31, 140).text_at("harvests.0.on") == "2027-09-01"
     expect problems(sign(farm.nils, path)) == "empty_period"
   })
@@ -206,7 +199,7 @@ test "a proposal may be put off into an empty period, but then can't be approved
 
 test "the new weight is compared with what the batch will have grown to" {
   with_company(farm => {
-    path = approve(farm, cleared_smolt(farm))
+    path = approve(farm, farm.hanna, cleared_smolt(farm))
     expect problems(postpone(farm.hanna, path, 30, 107)) == "weight_below_batch"
     expect postpone(farm.hanna, path, 30, 108).status() == 200
     expect farm.vera.get("{path}/assessment").int_at("batch_average_g") == 135
@@ -216,7 +209,7 @@ test "the new weight is compared with what the batch will have grown to" {
 test "too few fish and a damaged destination stop the departure, and not the postponement" {
   with_company(farm => {
     smolt = cleared_smolt(farm)
-    path = approve(farm, smolt)
+    path = approve(farm, farm.hanna, smolt)
     deaths = `{"cause":"died","count":20001}`
     expect farm.hanna.post("/batches/{smolt.batch}/removals", deaths).status() == 200
     expect farm.nils.put("/pens/north-1/damage", `{"note":"Torn net"}`).status() == 200
@@ -257,8 +250,8 @@ fn room_in_a(farm: Company, batch: Str, on: Int) -> Int {
 test "a postponement gives up the room on its old days, and can't take another's" {
   with_three_pens(farm => {
     batch = heavy_batch(farm)
-    path = approve(farm, heavy_stay(batch, 2, 10))
-    _ = approve(farm, heavy_stay(batch, 20, 30))
+    path = approve(farm, farm.hanna, heavy_stay(batch, 2, 10))
+    _ = approve(farm, farm.hanna, heavy_stay(batch, 20, 30))
     expect [2, 19].map(on => room_in_a(farm, batch, on)) == [56_000, 100_000]
 
     expect problems(postpone(farm.hanna, path, 12, 5000)) == "pen_limit"
@@ -273,9 +266,9 @@ test "a postponement gives up the room on its old days, and can't take another's
 test "when a postponement and an approval race for the same room, only one gets it" {
   with_three_pens(farm => {
     batch = heavy_batch(farm)
-    early = approve(farm, heavy_stay(batch, 2, 10))
+    early = approve(farm, farm.hanna, heavy_stay(batch, 2, 10))
     late = propose(farm.hanna, heavy_stay(batch, 20, 30))
-    for signer in [farm.vera, farm.paul] { expect sign(signer, late).status() == 200 }
+    sign_all([farm.vera, farm.paul], late)
     replies = simulate(only: [], () => tasks.map_index(2, i => {
       if i == 0 { postpone(farm.hanna, early, 15, 5000) } else { sign(farm.nils, late) }
     }))
@@ -287,7 +280,7 @@ test "when a postponement and an approval race for the same room, only one gets 
 
 test "when postponements race with a departure, each one that's taken is kept" {
   with_company(farm => {
-    path = approve(farm, cleared_smolt(farm))
+    path = approve(farm, farm.hanna, cleared_smolt(farm))
     replies = simulate(only: [], () => tasks.map_index(3, i => {
       if i == 0 { send(farm.hanna, path, 30_000) } else { postpone(farm.hanna, path, i) }
     }))

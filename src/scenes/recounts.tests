@@ -43,7 +43,7 @@ test "any recount is taken, unless it changes nothing or loses more fish than we
   with_company(farm => {
     source = stock(farm.hanna, "hatchery-1", 14, 100)
     clear_pen(farm, "hatchery-1")
-    path = approve(farm, Proposal { batch: source, count: 12 })
+    path = approve(farm, farm.hanna, Proposal { batch: source, count: 12 })
     expect send(farm.hanna, path, 12).status() == 200
     dead = min(died, 12)
     destination = receive(farm.nils, path, alive, dead).text_at("arrival.batch")

@@ -1,8 +1,8 @@
 // How many of a batch's fish each pen could take.
 import server/scenarios { Reply }
 import ./company {
-  Company, Proposal, approve, clear_pen, on_day, problems, propose, question, refusal, rooms, sign,
-  stock, stock_until, with_three_pens, one_percent_tables, steady_tables,
+  Company, Proposal, approve, clear_pen, on_day, one_percent_tables, problems, propose, question,
+  rooms, stock, stock_until, with_three_pens,
 }
 
 with scenarios
@@ -31,7 +31,7 @@ test "each pen's room goes by its own fish and the site's, including those appro
     expect farm.admin.put("/sites/sea", `{"fjord":"bay","limit_kg":1000000}`).status() == 200
     expect rooms(ask(farm, asked))[..2] == ["a 125000 site_limit", "b 70000 pen_limit"]
     clear_pen(farm, "hatchery-1")
-    _ = approve(farm, Proposal { ..to_a, count: 100_000 })
+    _ = approve(farm, farm.hanna, Proposal { ..to_a, count: 100_000 })
     expect rooms(ask(farm, asked))[..2] == ["a 25000 site_limit", "b 25000 site_limit"]
   })
 }

@@ -10,7 +10,7 @@ test "fish leave one batch and arrive as another" {
   with_company(farm => {
     smolt = cleared_smolt(farm)
     clear_pen(farm, "north-1")
-    path = approve(farm, smolt)
+    path = approve(farm, farm.hanna, smolt)
     expect refusal(receive(farm.nils, path, 30_000)) == "409 wrong_status"
     expect send(farm.nils, path, 30_000).status() == 403
     expect refusal(send(farm.hanna, path, 30_001)) == "409 too_many_fish"
@@ -34,7 +34,7 @@ test "fish can't leave unapproved or early, but they can leave late" {
   with_company(farm => {
     smolt = Proposal { ..cleared_smolt(farm), move_on: "2027-03-02" }
     expect refusal(send(farm.hanna, propose(farm.hanna, smolt), 1)) == "409 wrong_status"
-    path = approve(farm, smolt)
+    path = approve(farm, farm.hanna, smolt)
     expect refusal(send(farm.hanna, path, 1)) == "409 too_early"
     move_clock(day * 5)
     expect send(farm.hanna, path, 1).status() == 200
@@ -43,7 +43,7 @@ test "fish can't leave unapproved or early, but they can leave late" {
 
 test "what has changed since the approval can stop the fish from leaving" {
   with_company(farm => {
-    path = approve(farm, cleared_smolt(farm))
+    path = approve(farm, farm.hanna, cleared_smolt(farm))
     _ = stock_hatchery(farm)
     expect problems(send(farm.hanna, path, 30_000)) == "no_clearance"
     clear_pen(farm, "hatchery-1")
@@ -57,7 +57,7 @@ test "what has changed since the approval can stop the fish from leaving" {
 test "fish take up room once, in transit and after they arrive" {
   with_company(farm => {
     smolt = Proposal { ..cleared_smolt(farm), count: 25_000 }
-    (first, second) = (approve(farm, smolt), propose(farm.hanna, smolt))
+    (first, second) = (approve(farm, farm.hanna, smolt), propose(farm.hanna, smolt))
     expect send(farm.hanna, first, 20_000).status() == 200
     expect farm.vera.get("{second}/assessment").int_at("days.0.pen_kg") == 4500
     expect receive(farm.nils, first, 19_000, died: 1000).status() == 200
@@ -68,7 +68,7 @@ test "fish take up room once, in transit and after they arrive" {
 
 test "fish beyond those that were planned for join the last harvest" {
   with_company(farm => {
-    path = approve(farm, cleared_smolt(farm))
+    path = approve(farm, farm.hanna, cleared_smolt(farm))
     expect send(farm.hanna, path, 30_000).status() == 200
     arrived = receive(farm.nils, path, 30_200)
     expect arrived.text_at("status") == "discrepancy"
@@ -81,7 +81,7 @@ test "fish beyond those that were planned for join the last harvest" {
 test "a boat can't turn back from a damaged pen, and its arrival is taken at any size" {
   with_three_pens(farm => {
     few = Proposal { ..cleared_smolt(farm), to_pen: "a", count: 1000 }.for_days(0, 100)
-    path = approve(farm, few)
+    path = approve(farm, farm.hanna, few)
     expect send(farm.hanna, path, 1000).status() == 200
     expect farm.nils.put("/pens/a/damage", `{"note":"Torn net"}`).status() == 200
     expect refusal(farm.nils.post("{path}/cancellation", `{"reason":"Torn"}`)) == "409 wrong_status"

@@ -1,7 +1,7 @@
 import tasks
 import server/scenarios
 import ./company {
-  Proposal, approve, clear_pen, cleared_smolt, hire, problems, propose, refusal, sign,
+  Proposal, approve, clear_pen, cleared_smolt, hire, problems, propose, refusal, sign, sign_all,
   stock_hatchery, with_company,
 }
 
@@ -31,7 +31,7 @@ test "a signature counts only while its signer has that job" {
   with_company(farm => {
     path = propose(farm.hanna, cleared_smolt(farm))
     (viggo, _) = hire(farm.admin, "viggo", `{"job":"veterinarian"}`)
-    for signer in [farm.vera, farm.nils] { expect sign(signer, path).status() == 200 }
+    sign_all([farm.vera, farm.nils], path)
     expect refusal(sign(viggo, path)) == "409 already_signed"
 
     expect farm.admin.put("/staff/{farm.ids["vera"]}", `{"job":"planner"}`).status() == 200
@@ -43,7 +43,7 @@ test "a signature counts only while its signer has that job" {
 test "what has changed since the first signatures can stop the last" {
   with_company(farm => {
     path = propose(farm.hanna, cleared_smolt(farm))
-    for signer in [farm.vera, farm.paul] { expect sign(signer, path).status() == 200 }
+    sign_all([farm.vera, farm.paul], path)
 
     _ = stock_hatchery(farm)
     blocked = sign(farm.nils, path)
@@ -60,7 +60,7 @@ test "what has changed since the first signatures can stop the last" {
 test "an approved transfer holds its room and its fish until it's called off" {
   with_company(farm => {
     smolt = Proposal { ..cleared_smolt(farm), count: 25_000 }
-    first = approve(farm, smolt)
+    first = approve(farm, farm.hanna, smolt)
     expect problems(farm.vera.get("{first}/assessment")) == ""
     same_room = propose(farm.hanna, smolt)
     same_fish = propose(farm.hanna, Proposal { ..smolt, count: 25_001, to_pen: "north-2" })

@@ -2,8 +2,8 @@
 // fjord than the pens a, b and c.
 import server/scenarios { day, move_clock }
 import ./company {
-  Proposal, approve_at_sea, assessment_of, clear_pen, postpone, problems, propose, refusal, room_at,
-  send, set_empty_periods, set_plan, sign, stock_planned, stock_until, with_three_pens,
+  Proposal, approve, assessment_of, clear_pen, postpone, problems, propose, refusal, room_at, send,
+  set_empty_periods, set_plan, sign, stock_planned, stock_until, with_three_pens,
 }
 
 with scenarios
@@ -21,7 +21,7 @@ test "fish can't wait through an empty period for a move" {
 
     far = Proposal { ..all, to_pen: "north-1" }
     expect problems(assessment_of(farm.nils, far.for_days(101, 150))) == "harvested_before_move"
-    _ = approve_at_sea(farm, far.for_days(100, 150))
+    _ = approve(farm, farm.nils, far.for_days(100, 150))
   })
 }
 
@@ -29,7 +29,11 @@ test "the fish that a harvest leaves are shared by every move that waits for the
   with_three_pens(farm => {
     batch = stock_planned(farm, "a", 4000, [(10, 50_000), (100, 50_000)])
     clear_pen(farm, "a")
-    _ = approve_at_sea(farm, Proposal { batch, count: 30_000, average_g: 4000 }.for_days(20, 100))
+    _ = approve(
+      farm,
+      farm.nils,
+      Proposal { batch, count: 30_000, average_g: 4000 }.for_days(20, 100),
+    )
     for move_day in [15, 30] {
       expect room_at(farm, "north", batch, move_day, 100)[1]
         == "north-2 20000 harvested_before_move"
@@ -37,7 +41,7 @@ test "the fish that a harvest leaves are shared by every move that waits for the
 
     expect room_at(farm, "north", batch, 5, 100)[1] == "north-2 70000 not_enough_fish"
     rest = Proposal { batch, to_pen: "north-2", count: 70_000, average_g: 4000 }
-    path = approve_at_sea(farm, rest.for_days(5, 100))
+    path = approve(farm, farm.nils, rest.for_days(5, 100))
     expect postpone(farm.nils, path, 10, 4000).status() == 200
     blocked = postpone(farm.nils, path, 11, 4000)
     expect refusal(blocked) == "409 blocked" and problems(blocked) == "harvested_before_move"
@@ -55,7 +59,8 @@ test "a new plan may harvest fish that were to move, and they can still go if th
   with_three_pens(farm => {
     batch = stock_until(farm, "a", 1000, 4000, 100)
     clear_pen(farm, "a")
-    path = approve_at_sea(farm, Proposal { batch, count: 1000, average_g: 4000 }.for_days(5, 100))
+    path =
+      approve(farm, farm.nils, Proposal { batch, count: 1000, average_g: 4000 }.for_days(5, 100))
     expect set_plan(farm, batch, [(2, 1000)]).status() == 200
     expect problems(farm.vera.get("{path}/assessment")) == "harvested_before_move"
     expect farm.vera.get(path).text_at("status") == "approved"
@@ -73,8 +78,8 @@ test "overdue fish cover a late move until an earlier one takes them, and it sta
     clear_pen(farm, "a")
     move_clock(day)
     half = Proposal { batch, count: 50_000, average_g: 4000 }
-    first = approve_at_sea(farm, half.for_days(5, 100))
-    second = approve_at_sea(farm, half.for_days(20, 100))
+    first = approve(farm, farm.nils, half.for_days(5, 100))
+    second = approve(farm, farm.nils, half.for_days(20, 100))
 
     move_clock(day * 4)
     expect problems(farm.vera.get("{second}/assessment")) == ""

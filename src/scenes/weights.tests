@@ -1,9 +1,9 @@
 // A proposal's weight has to be near its batch's.
 import server/scenarios { day, move_clock }
 import ./company {
-  Company, Proposal, approve, approve_at_sea, assessment_of, clear_pen, one_percent_tables,
-  postpone, problems, propose, propose_emergency, question, refusal, rooms, send, sign,
-  steady_tables, stock, stock_until, with_large_pens, with_three_pens,
+  Company, Proposal, approve, assessment_of, clear_pen, one_percent_tables, postpone, problems,
+  propose, propose_emergency, question, refusal, rooms, send, sign, steady_tables, stock,
+  stock_until, with_large_pens, with_three_pens,
 }
 
 with scenarios
@@ -35,7 +35,7 @@ test "fish can't be approved or sent at less than 80% of their batch's weight" {
       expect assessed.int_at("batch_average_g") == 5000
     }
 
-    graded = approve(farm, Proposal { ..half, average_g: 4000 })
+    graded = approve(farm, farm.hanna, Proposal { ..half, average_g: 4000 })
     weigh(farm, whole.batch, 5001)
     stopped = send(farm.hanna, graded, 100_000)
     expect refusal(stopped) == "409 blocked" and problems(stopped) == "weight_below_batch"
@@ -70,7 +70,7 @@ test "more than three quarters of a batch needs 95% of its weight" {
 test "at departure, the margin goes by the fish that are sent and those that are still there" {
   with_large_pens(farm => {
     graded = Proposal { ..cleared_batch(farm, 5000), count: 150_000, average_g: 4000 }
-    path = approve(farm, graded)
+    path = approve(farm, farm.hanna, graded)
     deaths = `{"cause":"died","count":4}`
     expect farm.hanna.post("/batches/{graded.batch}/removals", deaths).status() == 200
     expect problems(postpone(farm.hanna, path, 1, 4749)) == "weight_below_batch"
@@ -84,7 +84,7 @@ test "once half of a batch has gone, the other half is most of what's left" {
     batch = stock_until(farm, "a", 100_000, 5000, 100)
     clear_pen(farm, "a")
     half = Proposal { batch, count: 50_000, average_g: 4000 }.for_days(0, 100)
-    (first, second) = (approve_at_sea(farm, half), approve_at_sea(farm, half))
+    (first, second) = (approve(farm, farm.nils, half), approve(farm, farm.nils, half))
     expect send(farm.nils, first, 50_000).status() == 200
     for count in [50_000, 37_501] {
       stopped = send(farm.nils, second, count)
@@ -138,6 +138,7 @@ test "late fish are compared with what their batch weighs today" {
     clear_pen(farm, "hatchery-1")
     path = approve(
       farm,
+      farm.hanna,
       Proposal { batch, to_pen: "a", count: 190_000, average_g: 2000 }.for_days(0, 40),
     )
     for (days_on, batch_g, is_light) in [(5, 2103, false), (1, 2124, true), (22, 2643, true)] {
@@ -157,7 +158,7 @@ test "a late move goes by a weighing since its day, grown to today" {
   with_large_pens(farm => {
     expect farm.paul.put("/sites/hatchery/growth-tables", steady_tables).status() == 204
     proposal = cleared_batch(farm, 1000)
-    assessment = "{approve(farm, proposal)}/assessment"
+    assessment = "{approve(farm, farm.hanna, proposal)}/assessment"
     move_clock(day * 25)
     weigh(farm, proposal.batch, 1052)
     expect problems(farm.vera.get(assessment)) == ""

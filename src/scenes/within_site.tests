@@ -3,9 +3,9 @@
 import tasks
 import server/scenarios { day, move_clock }
 import ./company {
-  Company, Proposal, approve_at_sea, assessment_of, clear_pen, on_day, one_percent_tables, postpone,
-  problems, propose, propose_emergency, question, room_at, rooms, send, set_plan, sign, stock,
-  stock_planned, stock_until, with_three_pens,
+  Company, Proposal, approve, assessment_of, clear_pen, on_day, one_percent_tables, postpone,
+  problems, propose, propose_emergency, question, room_at, rooms, send, set_plan, sign, sign_all,
+  stock, stock_planned, stock_until, with_three_pens,
 }
 
 with scenarios
@@ -41,7 +41,7 @@ test "fish that move after a partial harvest are counted once" {
     expect problems(assessed) == "" and assessed.text_at("days.80.on") == on_day(100)
     expect assessed.int_at("days.80.site_kg") == 540_993
 
-    _ = approve_at_sea(farm, rest)
+    _ = approve(farm, farm.nils, rest)
     tank = stock(farm.hanna, "hatchery-1", 1000, 1000)
     few = Proposal { batch: tank, to_pen: "c", count: 1000, average_g: 1000 }.for_days(100, 100)
     expect assessment_of(farm.hanna, few).int_at("days.0.site_kg") == 541_993
@@ -50,8 +50,8 @@ test "fish that move after a partial harvest are counted once" {
 
 test "approved moves within a site take no room from each other, a new plan or other fish" {
   with_full_pen((farm, to_b, tank) => {
-    first = approve_at_sea(farm, Proposal { ..to_b, count: 20_000 })
-    second = approve_at_sea(farm, Proposal { ..to_b, to_pen: "c", count: 50_000 })
+    first = approve(farm, farm.nils, Proposal { ..to_b, count: 20_000 })
+    second = approve(farm, farm.nils, Proposal { ..to_b, to_pen: "c", count: 50_000 })
     expect room_at(farm, "sea", tank, 0, 100)[1] == "b 100000 site_limit"
     expect set_plan(farm, to_b.batch, [(120, 150_000)]).status() == 200
     expect send(farm.nils, first, 20_000).status() == 200
@@ -62,15 +62,15 @@ test "approved moves within a site take no room from each other, a new plan or o
 test "a move within a site takes room only if it would make the site heavier" {
   with_full_pen((farm, to_b, tank) => {
     (average_g, harvest_day, room) = each((4000, 20, 100_000), (4400, 100, 60_000))
-    _ = approve_at_sea(farm, Proposal { ..to_b, average_g }.for_days(5, harvest_day))
+    _ = approve(farm, farm.nils, Proposal { ..to_b, average_g }.for_days(5, harvest_day))
     expect room_at(farm, "sea", tank, 30, 90)[2] == "c {room} site_limit"
   })
 }
 
 test "a postponement is judged with the site's other moves made, and without them" {
   with_full_pen((farm, to_b, _) => {
-    _ = approve_at_sea(farm, Proposal { ..to_b, average_g: 4400 })
-    path = approve_at_sea(farm, Proposal { ..to_b, to_pen: "c", count: 50_000 })
+    _ = approve(farm, farm.nils, Proposal { ..to_b, average_g: 4400 })
+    path = approve(farm, farm.nils, Proposal { ..to_b, to_pen: "c", count: 50_000 })
     expect problems(postpone(farm.nils, path, 1, 5201)) == "site_limit"
     expect postpone(farm.nils, path, 1, 5200).status() == 200
   })
@@ -78,7 +78,7 @@ test "a postponement is judged with the site's other moves made, and without the
 
 test "fish that are approved to leave the site count until they go" {
   with_full_pen((farm, to_b, tank) => {
-    path = approve_at_sea(farm, Proposal { ..to_b, to_pen: "north-1" })
+    path = approve(farm, farm.nils, Proposal { ..to_b, to_pen: "north-1" })
     expect room_at(farm, "sea", tank, 30, 90)[2] == "c 100000 site_limit"
     expect send(farm.nils, path, 100_000).status() == 200
     expect room_at(farm, "sea", tank, 30, 90)[2] == "c 200000 not_enough_fish"
@@ -104,9 +104,7 @@ test "when two moves race to add weight that the site can only take once, one is
   with_full_pen((farm, to_b, _) => {
     heavier = Proposal { ..to_b, count: 60_000, average_g: 5000 }
     paths = ["b", "c"].map(to_pen => propose(farm.nils, Proposal { ..heavier, to_pen }))
-    for path in paths {
-      for signer in [farm.vera, farm.paul] { expect sign(signer, path).status() == 200 }
-    }
+    for path in paths { sign_all([farm.vera, farm.paul], path) }
 
     replies = simulate(only: [], () => tasks.map_index(2, at => sign(farm.nils, paths[at])))
     expect replies.map(reply => reply.status()).sorted() == [200, 409]
