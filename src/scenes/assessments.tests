@@ -1,18 +1,14 @@
 import server/scenarios { day, move_clock }
 import ./company {
-  Company, Proposal, assessment_of, clear_pen, cleared_smolt, on_day, problems, propose,
-  set_empty_periods, stock_hatchery, stock_until, with_company, with_three_pens,
+  Proposal, assessment_of, clear_pen, cleared_smolt, on_day, problems, propose, set_empty_periods,
+  stock_hatchery, stock_until, with_company, with_three_pens,
 }
 
 with scenarios
 
-fn problems_of(farm: Company, proposal: Proposal) -> Text {
-  problems(farm.vera.get("{propose(farm.hanna, proposal)}/assessment"))
-}
-
 test "an assessment projects the fish day by day" {
   with_company(farm => {
-    reply = farm.vera.get("{propose(farm.hanna, cleared_smolt(farm))}/assessment")
+    reply = assessment_of(farm.hanna, cleared_smolt(farm))
     expect problems(reply) == "" and reply.int_at("days.size") == 154
     expect reply.json_at("days.0")
       == `{"on":"2027-03-01","count":30000,"average_g":100,"pen_kg":3000,"site_kg":3000}`
@@ -27,15 +23,19 @@ test "an assessment projects the fish day by day" {
 test "an assessment finds each kind of breach" {
   with_company(farm => {
     good = cleared_smolt(farm)
-    expect problems_of(farm, Proposal { ..good, count: 50_000 }) == "pen_limit"
-    expect problems_of(farm, Proposal { ..good, harvest_on: "2027-08-31" }) == ""
-    expect problems_of(farm, Proposal { ..good, harvest_on: "2027-09-01" }) == "empty_period"
-    expect problems_of(farm, Proposal { ..good, count: 1, average_g: 7999 }) == "outgrows_tables"
+    for (proposal, found) in [
+      (Proposal { ..good, count: 50_000 }, "pen_limit"),
+      (Proposal { ..good, harvest_on: "2027-08-31" }, ""),
+      (Proposal { ..good, harvest_on: "2027-09-01" }, "empty_period"),
+      (Proposal { ..good, count: 1, average_g: 7999 }, "outgrows_tables"),
+    ] {
+      expect problems(assessment_of(farm.hanna, proposal)) == found
+    }
 
     older = `{"count":40000,"year_class":2026,"average_g":100}`
     expect farm.admin.post("/pens/north-2/batches", older).status() == 201
-    expect problems_of(farm, good) == "site_limit mixed_year_classes"
-    expect problems_of(farm, Proposal { ..good, to_pen: "south-1" }) == ""
+    expect problems(assessment_of(farm.hanna, good)) == "site_limit mixed_year_classes"
+    expect problems(assessment_of(farm.hanna, Proposal { ..good, to_pen: "south-1" })) == ""
   })
 }
 
@@ -58,7 +58,7 @@ test "an assessment finds each kind of obstacle" {
 test "fish that move within a site are counted once" {
   with_company(farm => {
     within = Proposal { ..cleared_smolt(farm), to_pen: "hatchery-2" }
-    reply = farm.vera.get("{propose(farm.hanna, within)}/assessment")
+    reply = assessment_of(farm.hanna, within)
     expect problems(reply) == ""
     expect reply.int_at("days.0.pen_kg") == 3000 and reply.int_at("days.0.site_kg") == 5000
   })

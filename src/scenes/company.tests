@@ -131,9 +131,14 @@ pub fn with_three_pens(scene: fn(Company)) {
 // Fish gain 1% a day, up to the most that they can be given as weighing.
 pub const one_percent_tables = steady_tables.replace("8000", "50000").replace("1.1", "1")
 
+const first_day = Date { year: 2027, month: 3, day: 1 }
+
 // The date that many days into a scene.
-pub fn on_day(days: Int) -> Text {
-  "{Date { year: 2027, month: 3, day: 1 }.plus_days(days) else panic("it's near")}"
+pub fn on_day(days: Int) -> Text { "{first_day.plus_days(days) else panic("it's near")}" }
+
+// How many days into a scene that date is.
+pub fn day_of(date: Str) -> Int {
+  time.days_between(first_day, Date.parse(date) else panic("it's a date"))
 }
 
 // Enters fish that are all to be harvested on that day, and returns their batch's id.
@@ -142,16 +147,22 @@ pub fn stock_until(farm: Company, pen: Str, count: Int, average_g: Int, day: Int
 }
 
 // The same, for several harvests. Each is a day and a count.
-pub fn stock_planned(farm: Company, pen: Str, average_g: Int, harvests: [(Int, Int)]) -> Text {
+pub fn stock_planned(
+  farm: Company,
+  pen: Str,
+  average_g: Int,
+  harvests: [(Int, Int)],
+  year_class: Int = 2027,
+) -> Text {
   count = harvests.sum(harvest => harvest.1)
-  fish = json.object().put("count", count).put("year_class", 2027).put("average_g", average_g)
+  fish = json.object().put("count", count).put("year_class", year_class).put("average_g", average_g)
   planned = fish.put("harvests", harvest_forms(harvests))
   farm.admin.post("/pens/{pen}/batches", planned.finish()).text_at("id")
 }
 
-pub fn set_plan(farm: Company, batch: Str, harvests: [(Int, Int)]) -> Reply {
+pub fn set_plan(planner: TestClient, batch: Str, harvests: [(Int, Int)]) -> Reply {
   plan = json.object().put("harvests", harvest_forms(harvests))
-  farm.paul.put("/batches/{batch}/harvests", plan.finish())
+  planner.put("/batches/{batch}/harvests", plan.finish())
 }
 
 // Gives the fjord "bay" these empty periods. Each is a first and a last day.

@@ -5,7 +5,8 @@ import server/request_search
 import server/scenarios
 import ./company {
   Company, Proposal, approve, cleared_smolt, hire, join, postpone, propose, propose_emergency,
-  receive, recount, send, set_up_company, sign, steady_tables, with_server,
+  question, receive, recount, send, set_plan, set_up_company, sign, steady_tables, stock_until,
+  with_server,
 }
 
 with scenarios
@@ -14,18 +15,15 @@ with scenarios
 fn work_a_season(farm: Company) {
   two_columns = steady_tables.replace("[20]", "[5, 20]").replace("[1.1]", "[0.5, 1.1]")
   _ = farm.paul.put("/sites/south/growth-tables", two_columns)
-  planned =
-    `{"count":9,"year_class":2027,"average_g":90,"harvests":[{"on":"2027-03-20","count":9}]}`
-  _ = farm.admin.post("/pens/south-2/batches", planned)
+  _ = stock_until(farm, "south-2", 9, 90, 19)
 
   smolt = Proposal { ..cleared_smolt(farm), count: 10, harvest_on: "2027-03-20" }
   batch = "/batches/{smolt.batch}"
   _ = farm.hanna.post("{batch}/removals", `{"cause":"died","count":49900}`)
   _ = farm.hanna.post("{batch}/weighings", `{"average_g":101}`)
-  _ = farm.paul.put("{batch}/harvests", `{"harvests":[{"on":"2027-03-20","count":100}]}`)
+  _ = set_plan(farm.paul, smolt.batch, [(19, 100)])
   _ = farm.hanna.post("{propose(farm.hanna, smolt)}/cancellation", `{"reason":"Storm"}`)
-  shares = `"move_on":"2027-03-01","harvests":[{"on":"2027-03-20","percent":100}]`
-  _ = farm.hanna.post("/sites/north/room", "\{\"batch\":\"{smolt.batch}\",{shares}}")
+  _ = farm.hanna.post("/sites/north/room", question(smolt.batch, [(19, 100)]))
   _ = propose(farm.hanna, smolt)
   expect postpone(farm.hanna, approve(farm, farm.hanna, smolt), 2).status() == 200
   _ = approve(farm, farm.hanna, smolt)

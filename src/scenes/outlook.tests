@@ -3,7 +3,7 @@ import json
 import server/scenarios { Reply, day, move_clock }
 import ./company {
   Company, Proposal, approve, clear_pen, on_day, one_percent_tables, propose, propose_emergency,
-  send, sign, sign_all, stock, stock_until, with_three_pens,
+  send, set_plan, sign, sign_all, stock, stock_until, with_three_pens,
 }
 
 with scenarios
@@ -128,9 +128,7 @@ test "an emergency is taken to go until it expires" {
 test "an outlook is the same before approved fish leave for another site as after" {
   with_three_pens(farm => {
     batch = stock_until(farm, "a", 150_000, 1000, 6)
-    plan = `{"harvests":[{"on":"2027-03-02","count":50000},{"on":"2027-03-05","count":50000},`
-      + `{"on":"2027-03-07","count":50000}]}`
-    expect farm.paul.put("/batches/{batch}/harvests", plan).status() == 200
+    expect set_plan(farm.paul, batch, [(1, 50_000), (4, 50_000), (6, 50_000)]).status() == 200
     clear_pen(farm, "a")
     path = approve(farm, farm.nils, Proposal { batch, move_on: on_day(3), average_g: 1000 })
     expect farm.vera.get(path).text_at("status") == "approved"

@@ -1,39 +1,31 @@
-import json
-import server/scenarios { Reply, TestClient, day, move_clock }
+import server/scenarios { day, move_clock }
 import ./company {
-  Company, Proposal, approve, cleared_smolt, problems, propose, receive, recount, refusal, send,
-  stock, with_company, with_large_pens,
+  Company, Proposal, approve, cleared_smolt, day_of, problems, propose, receive, recount, refusal,
+  send, set_plan, stock, stock_planned, with_company, with_large_pens,
 }
 
 with scenarios
 
-fn plan(harvest_on: Str) -> Text { "\"harvests\":[\{\"on\":\"{harvest_on}\",\"count\":1000}]" }
-
 // Puts 1,000 fish of 100 g in north-1, and returns their batch's id.
 fn stock_north(farm: Company, year_class: Int, harvest_on: Str) -> Text {
-  fish = "\{\"count\":1000,\"year_class\":{year_class},\"average_g\":100,{plan(harvest_on)}}"
-  farm.admin.post("/pens/north-1/batches", fish).text_at("id")
+  stock_planned(farm, "north-1", 100, all_on(harvest_on), year_class)
 }
 
-fn replan(planner: TestClient, batch: Str, harvest_on: Str) -> Reply {
-  planner.put("/batches/{batch}/harvests", "\{{plan(harvest_on)}}")
-}
+// A plan that harvests all 1,000 fish on that date.
+fn all_on(date: Str) -> List<(Int, Int)> { [(day_of(date), 1000)] }
 
-// Harvests `late` of the 1,000 fish on 1 August, and the rest on 1 April.
-fn split_plan(late: Int) -> Text {
-  `{"harvests":[{"on":"2027-08-01","count":`
-    + "{late}"
-    + `},{"on":"2027-04-01","count":`
-    + "{1000 - late}}]}"
+// A plan that harvests `late` of them on 1 August, and the rest on 1 April.
+fn split(late: Int) -> List<(Int, Int)> {
+  [(day_of("2027-08-01"), late), (day_of("2027-04-01"), 1000 - late)]
 }
 
 test "a planner can put off a harvest, but not into an empty period" {
   with_company(farm => {
     batch = stock_north(farm, 2027, "2027-08-01")
-    expect replan(farm.nils, batch, "2027-08-31").status() == 403
-    expect refusal(replan(farm.paul, batch, "2027-02-28")) == "400 bad_plan"
-    expect replan(farm.paul, batch, "2027-08-31").text_at("harvests.0.on") == "2027-08-31"
-    expect problems(replan(farm.paul, batch, "2027-09-01")) == "empty_period"
+    expect set_plan(farm.nils, batch, all_on("2027-08-31")).status() == 403
+    expect refusal(set_plan(farm.paul, batch, all_on("2027-02-28"))) == "400 bad_plan"
+    expect set_plan(farm.paul, batch, all_on("2027-08-31")).text_at("harvests.0.on") == "2027-08-31"
+    expect problems(set_plan(farm.paul, batch, all_on("2027-09-01"))) == "empty_period"
     expect farm.paul.get("/batches/{batch}").text_at("harvests.0.on") == "2027-08-31"
   })
 }
@@ -47,27 +39,27 @@ test "a harvest can't be put off into room that has been promised" {
       average_g: 137,
     })
 
-    expect problems(replan(farm.paul, batch, "2027-04-01")) == "mixed_year_classes"
+    expect problems(set_plan(farm.paul, batch, all_on("2027-04-01"))) == "mixed_year_classes"
   })
 }
 
 test "a harvest can always be brought forward, even if that isn't yet enough" {
   with_company(farm => {
     batch = stock_north(farm, 2027, "2027-10-15")
-    expect replan(farm.paul, batch, "2027-09-15").status() == 200
-    expect problems(replan(farm.paul, batch, "2027-09-16")) == "empty_period"
+    expect set_plan(farm.paul, batch, all_on("2027-09-15")).status() == 200
+    expect problems(set_plan(farm.paul, batch, all_on("2027-09-16"))) == "empty_period"
   })
 }
 
 test "moving fish from an early harvest to a later one is checked, though no date changes" {
   with_company(farm => {
-    path = "/batches/{stock_north(farm, 2027, "2027-08-01")}/harvests"
-    expect farm.paul.put(path, split_plan(500)).status() == 200
+    batch = stock_north(farm, 2027, "2027-08-01")
+    expect set_plan(farm.paul, batch, split(500)).status() == 200
 
     // On 1 August each fish weighs 459 g, and on 1 April 137 g.
     expect farm.admin.put("/pens/north-1", `{"site":"north","limit_kg":275}`).status() == 200
-    expect problems(farm.paul.put(path, split_plan(600))) == "pen_limit"
-    expect farm.paul.put(path, split_plan(599)).status() == 200
+    expect problems(set_plan(farm.paul, batch, split(600))) == "pen_limit"
+    expect set_plan(farm.paul, batch, split(599)).status() == 200
   })
 }
 
@@ -79,7 +71,7 @@ test "fish whose harvest is overdue keep their room until they get a new plan" {
     expect problems(farm.vera.get("{path}/assessment")) == ""
     move_clock(day)
     expect problems(farm.vera.get("{path}/assessment")) == "mixed_year_classes"
-    expect replan(farm.paul, batch, "2027-03-10").status() == 200
+    expect set_plan(farm.paul, batch, all_on("2027-03-10")).status() == 200
     expect problems(farm.vera.get("{path}/assessment")) == ""
   })
 }
@@ -147,7 +139,7 @@ test "a miscount at arrival doesn't let the first harvest be put off" {
     batch = receive(farm.nils, path, 1400).text_at("arrival.batch")
     expect recount(farm.nils, path, "received", 1000).text_at("status") == "completed"
 
-    all_late = replan(farm.paul, batch, "2027-08-01")
+    all_late = set_plan(farm.paul, batch, all_on("2027-08-01"))
     expect all_late.status() == 409 and problems(all_late) == "pen_limit"
     expect farm.paul.get("/batches/{batch}").json_at("harvests")
       == farm.paul.get(path).json_at("harvests")
@@ -178,13 +170,12 @@ test "miscounted fish come out of the latest harvests of a plan that was revised
   with_company(farm => {
     path = approve_two_harvests(farm)
     expect send(farm.hanna, path, 1000).status() == 200
-    batch = "/batches/{receive(farm.nils, path, 1400).text_at("arrival.batch")}"
-    revised = `{"harvests":[{"on":"2027-08-01","count":100},{"on":"2027-03-02","count":400},`
-      + `{"on":"2027-07-31","count":900}]}`
-    expect farm.paul.put("{batch}/harvests", revised).status() == 200
+    batch = receive(farm.nils, path, 1400).text_at("arrival.batch")
+    revised = [(day_of("2027-08-01"), 100), (1, 400), (day_of("2027-07-31"), 900)]
+    expect set_plan(farm.paul, batch, revised).status() == 200
 
     expect recount(farm.nils, path, "received", 1000).status() == 200
-    expect farm.paul.get(batch).json_at("harvests")
+    expect farm.paul.get("/batches/{batch}").json_at("harvests")
       == `[{"on":"2027-03-02","count":400},{"on":"2027-07-31","count":600}]`
   })
 }
@@ -216,32 +207,23 @@ test "a recount that's undone doesn't let the source's first harvest be put off"
     path = approve(farm, farm.hanna, smolt)
     expect send(farm.hanna, path, 49_000).status() == 200
     expect receive(farm.nils, path, 49_000).status() == 200
-    planned = farm.paul.put("/batches/{smolt.batch}/harvests", split_plan(600))
+    planned = set_plan(farm.paul, smolt.batch, split(600))
     expect farm.admin.put("/pens/hatchery-1", `{"site":"hatchery","limit_kg":300}`).status() == 200
 
     expect recount(farm.hanna, path, "sent", 48_600).status() == 200
     expect farm.paul.get("/batches/{smolt.batch}").int_at("harvests.0.count") == 1000
     expect recount(farm.hanna, path, "sent", 49_000).status() == 200
     expect farm.paul.get("/batches/{smolt.batch}").body == planned.body
-    expect problems(replan(farm.paul, smolt.batch, "2027-08-01")) == "pen_limit"
+    expect problems(set_plan(farm.paul, smolt.batch, all_on("2027-08-01"))) == "pen_limit"
   })
-}
-
-// Each harvest is a day of March and a count.
-fn plan_march(farm: Company, batch: Str, harvests: [(Int, Int)]) -> Reply {
-  listed = harvests.map(((on, count)) => {
-    json.object().put("on", "2027-03-{on.zero_pad(2)}").put("count", count).finish()
-  })
-
-  farm.paul.put("/batches/{batch}/harvests", "\{\"harvests\":[{listed.join(",")}]}")
 }
 
 test "a batch's first plan is accepted in a pen that's over its limit, and the next is checked" {
   with_large_pens(farm => {
     batch = stock(farm.admin, "north-1", 200_000, 4000)
-    expect refusal(plan_march(farm, batch, [(1, 199_999)])) == "400 bad_plan"
-    expect plan_march(farm, batch, [(1, 100_000), (6, 100_000)]).status() == 200
-    put_off = plan_march(farm, batch, [(1, 100_000), (7, 100_000)])
+    expect refusal(set_plan(farm.paul, batch, [(0, 199_999)])) == "400 bad_plan"
+    expect set_plan(farm.paul, batch, [(0, 100_000), (5, 100_000)]).status() == 200
+    put_off = set_plan(farm.paul, batch, [(0, 100_000), (6, 100_000)])
     expect refusal(put_off) == "409 blocked" and problems(put_off) == "pen_limit"
   })
 }
@@ -253,9 +235,9 @@ test "overdue fish can be planned for today in an empty period, but no later" {
     from_today = `{"empty_periods":[{"first_day":"2027-03-02","last_day":"2027-03-31"}]}`
     expect farm.admin.put("/fjords/long-fjord", from_today).status() == 200
 
-    expect refusal(plan_march(farm, batch, [(3, 1000)])) == "409 blocked"
-    expect refusal(plan_march(farm, batch, [(2, 999), (3, 1)])) == "409 blocked"
-    expect plan_march(farm, batch, [(2, 400), (2, 600)]).status() == 200
+    expect refusal(set_plan(farm.paul, batch, [(2, 1000)])) == "409 blocked"
+    expect refusal(set_plan(farm.paul, batch, [(1, 999), (2, 1)])) == "409 blocked"
+    expect set_plan(farm.paul, batch, [(1, 400), (1, 600)]).status() == 200
   })
 }
 
@@ -264,9 +246,9 @@ test "a batch whose plan was emptied doesn't get a second first plan" {
     path = approve_two_harvests(farm)
     expect send(farm.hanna, path, 1000).status() == 200
     batch = receive(farm.nils, path, 0).text_at("arrival.batch")
-    expect plan_march(farm, batch, []).status() == 200
+    expect set_plan(farm.paul, batch, []).status() == 200
     expect recount(farm.nils, path, "received", 1000).status() == 200
     expect farm.paul.get("/batches/{batch}").json_at("harvests") == "[]"
-    expect problems(replan(farm.paul, batch, "2027-09-01")) == "empty_period"
+    expect problems(set_plan(farm.paul, batch, all_on("2027-09-01"))) == "empty_period"
   })
 }

@@ -4,8 +4,8 @@ import tasks
 import server/scenarios { Reply, day, kill, move_clock, start }
 import ./company {
   Company, Proposal, approve, clear_pen, cleared_smolt, harvests_json, on_day, postpone, problems,
-  propose, propose_emergency, receive, refusal, send, sign, sign_all, stock, with_company,
-  with_three_pens,
+  propose, propose_emergency, receive, refusal, room_at, send, set_empty_periods, sign, sign_all,
+  stock, with_company, with_three_pens,
 }
 
 with scenarios
@@ -166,8 +166,7 @@ test "only the sending manager postpones, and only an ordinary transfer that's w
 
 test "an approval isn't carried into an empty period" {
   with_approved_move((farm, path) => {
-    period = "[\{\"first_day\":\"{on_day(137)}\",\"last_day\":\"{on_day(200)}\"}]"
-    expect farm.admin.put("/fjords/bay", "\{\"empty_periods\":{period}}").status() == 200
+    set_empty_periods(farm, [(137, 200)])
     expect farm.vera.delete("/pens/hatchery-1/clearance").status() == 204
     approved = farm.vera.get(path)
 
@@ -231,8 +230,7 @@ test "no harvest is put off to more than five years from today" {
 
 // 500 tonnes of the batch for the pen a, which has room for that once but not twice.
 fn heavy_stay(batch: Str, first: Int, last: Int) -> Proposal {
-  (move_on, harvest_on) = (on_day(first), on_day(last))
-  Proposal { batch, to_pen: "a", move_on, count: 100_000, average_g: 5000, harvest_on }
+  Proposal { batch, to_pen: "a", count: 100_000, average_g: 5000 }.for_days(first, last)
 }
 
 fn heavy_batch(farm: Company) -> Text {
@@ -241,22 +239,18 @@ fn heavy_batch(farm: Company) -> Text {
   batch
 }
 
-fn room_in_a(farm: Company, batch: Str, on: Int) -> Int {
-  harvests = "[\{\"on\":\"{on_day(on)}\",\"percent\":100}]"
-  wanted = "\{\"batch\":\"{batch}\",\"move_on\":\"{on_day(on)}\",\"harvests\":{harvests}}"
-  farm.vera.post("/sites/sea/room", wanted).int_at("pens.0.max_count")
-}
-
 test "a postponement gives up the room on its old days, and can't take another's" {
   with_three_pens(farm => {
     batch = heavy_batch(farm)
     path = approve(farm, farm.hanna, heavy_stay(batch, 2, 10))
     _ = approve(farm, farm.hanna, heavy_stay(batch, 20, 30))
-    expect [2, 19].map(on => room_in_a(farm, batch, on)) == [56_000, 100_000]
+    expect [2, 19].map(on => room_at(farm, "sea", batch, on, on)[0])
+      == ["a 56000 pen_limit", "a 100000 not_enough_fish"]
 
     expect problems(postpone(farm.hanna, path, 12, 5000)) == "pen_limit"
     expect postpone(farm.hanna, path, 11, 6000).status() == 200
-    expect [2, 19].map(on => room_in_a(farm, batch, on)) == [100_000, 36_000]
+    expect [2, 19].map(on => room_at(farm, "sea", batch, on, on)[0])
+      == ["a 100000 not_enough_fish", "a 36000 pen_limit"]
 
     source = farm.vera.get("/sites/hatchery/outlook")
     expect [10, 11].map(on => source.int_at("days.{on}.site_kg")) == [1_500_000, 1_000_000]

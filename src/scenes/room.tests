@@ -2,7 +2,7 @@
 import server/scenarios { Reply }
 import ./company {
   Company, Proposal, approve, clear_pen, on_day, one_percent_tables, problems, propose, question,
-  rooms, stock, stock_until, with_three_pens,
+  rooms, set_empty_periods, stock, stock_until, with_three_pens,
 }
 
 with scenarios
@@ -52,8 +52,7 @@ test "room has a plan for its count, and says what else stands in the way" {
     expect rooms(ask(farm, question(single, split)))[0] == "a 0 not_enough_fish"
 
     expect rooms(ask(farm, question(batch, split, average_g: 3199)))[0] == "a 0 weight_below_batch"
-    period = `{"empty_periods":[{"first_day":"2027-03-21","last_day":"2027-04-30"}]}`
-    expect farm.admin.put("/fjords/bay", period).status() == 200
+    set_empty_periods(farm, [(20, 60)])
     expect rooms(ask(farm, question(batch, split)))[0] == "a 0 empty_period"
     expect rooms(ask(farm, question(batch, split, average_g: 3199)))[0]
       == "a 0 empty_period weight_below_batch"

@@ -50,7 +50,7 @@ test "the fish that a harvest leaves are shared by every move that waits for the
     deaths = `{"cause":"died","count":10}`
     expect farm.nils.post("/batches/{batch}/removals", deaths).status() == 200
     expect problems(postpone(farm.nils, path, 11, 4000)) == "harvested_before_move"
-    expect set_plan(farm, batch, [(100, 99_990)]).status() == 200
+    expect set_plan(farm.paul, batch, [(100, 99_990)]).status() == 200
     expect postpone(farm.nils, path, 11, 4000).status() == 200
   })
 }
@@ -61,7 +61,7 @@ test "a new plan may harvest fish that were to move, and they can still go if th
     clear_pen(farm, "a")
     path =
       approve(farm, farm.nils, Proposal { batch, count: 1000, average_g: 4000 }.for_days(5, 100))
-    expect set_plan(farm, batch, [(2, 1000)]).status() == 200
+    expect set_plan(farm.paul, batch, [(2, 1000)]).status() == 200
     expect problems(farm.vera.get("{path}/assessment")) == "harvested_before_move"
     expect farm.vera.get(path).text_at("status") == "approved"
 

@@ -100,7 +100,7 @@ test "a batch's weight is grown to the day of the move, by its own site's tables
     expect farm.paul.put("/sites/hatchery/growth-tables", steady_tables).status() == 204
     later = Proposal { ..cleared_batch(farm, 1000), move_on: "2027-03-31" }
     for average_g in [1280, 1281] {
-      assessed = farm.vera.get("{propose(farm.hanna, Proposal { ..later, average_g })}/assessment")
+      assessed = assessment_of(farm.hanna, Proposal { ..later, average_g })
       expect assessed.int_at("batch_average_g") == 1348
       expect problems(assessed) == if average_g == 1280 { "weight_below_batch" } else { "" }
     }

@@ -53,7 +53,7 @@ test "approved moves within a site take no room from each other, a new plan or o
     first = approve(farm, farm.nils, Proposal { ..to_b, count: 20_000 })
     second = approve(farm, farm.nils, Proposal { ..to_b, to_pen: "c", count: 50_000 })
     expect room_at(farm, "sea", tank, 0, 100)[1] == "b 100000 site_limit"
-    expect set_plan(farm, to_b.batch, [(120, 150_000)]).status() == 200
+    expect set_plan(farm.paul, to_b.batch, [(120, 150_000)]).status() == 200
     expect send(farm.nils, first, 20_000).status() == 200
     expect send(farm.nils, second, 50_000).status() == 200
   })
