@@ -30,14 +30,34 @@ pub fn hire(admin: TestClient, name: Str, appointment: Str) -> (TestClient, Text
 // The status and the error code, as in "403 no_job".
 pub fn refusal(reply: Reply) -> Text { "{reply.status()} {reply.text_at("error")}" }
 
-// Fish gain 1% a day all year, so they double in 70 days.
-pub const steady_tables = `
-  {
-    "monthly_temperature_c": [8, 8, 8, 8, 8, 8, 8, 8, 8, 8, 8, 8],
-    "columns_up_to_c": [20],
-    "rows": [{"up_to_g": 8000, "feed_percent": [1.1], "feed_conversion": 1.1}]
-  }
-  `
+// Growth tables with one row, for water that's 8 °C all year.
+pub data Tables {
+  up_to_g: Int,
+  feed_percent: List<F64>,
+  feed_conversion: F64,
+  columns_up_to_c: List<Int> = [20],
+}
+
+// Fish gain 1% a day, so they double in 70 days.
+pub const steady_tables = Tables { up_to_g: 8000, feed_percent: [1.1], feed_conversion: 1.1 }
+
+// The same, up to the most that fish can be given as weighing.
+pub const one_percent_tables = Tables { up_to_g: 50_000, feed_percent: [1.0], feed_conversion: 1.0 }
+
+pub fn Tables.json(self) -> Text {
+  Tables { up_to_g, feed_percent, feed_conversion, columns_up_to_c } = self
+  json.object()
+    .put("monthly_temperature_c", List.filled(12, 8))
+    .put("columns_up_to_c", columns_up_to_c)
+    .put("rows", [RowForm { up_to_g, feed_percent, feed_conversion }])
+    .finish()
+}
+
+data RowForm is json.Json { up_to_g: Int, feed_percent: List<F64>, feed_conversion: F64 }
+
+pub fn set_tables(farm: Company, site: Str, tables: Tables) {
+  expect farm.paul.put("/sites/{site}/growth-tables", tables.json()).status() == 204
+}
 
 pub data Company {
   admin: TestClient,
@@ -73,9 +93,7 @@ pub fn set_up_company(prefix: Str = "") -> Company {
     ids,
   }
 
-  for site in ["hatchery", "north", "south"] {
-    expect company.paul.put("/sites/{site}/growth-tables", steady_tables).status() == 204
-  }
+  for site in ["hatchery", "north", "south"] { set_tables(company, site, steady_tables) }
 
   company
 }
@@ -100,10 +118,10 @@ pub fn with_company(scene: fn(Company)) { with_server(() => scene(set_up_company
 // The same company, but each pen may hold 780 tonnes, the sites have room, and no fish are fed.
 pub fn with_large_pens(scene: fn(Company)) {
   with_company(farm => {
-    no_feed = steady_tables.replace("[1.1]", "[0]")
+    no_feed = Tables { ..steady_tables, feed_percent: [0.0] }
     for site in ["hatchery", "north", "south"] {
       put_site(farm.admin, site, 10_000_000, 780_000)
-      expect farm.paul.put("/sites/{site}/growth-tables", no_feed).status() == 204
+      set_tables(farm, site, no_feed)
     }
 
     scene(farm)
@@ -122,14 +140,11 @@ pub fn with_three_pens(scene: fn(Company)) {
 
     job = `{"job":"site_manager","sites":["north","sea"]}`
     expect farm.admin.put("/staff/{farm.ids["nils"]}", job).status() == 200
-    no_feed = one_percent_tables.replace("[1]", "[0]")
-    expect farm.paul.put("/sites/sea/growth-tables", no_feed).status() == 204
+    no_feed = Tables { ..one_percent_tables, feed_percent: [0.0] }
+    set_tables(farm, "sea", no_feed)
     scene(farm)
   })
 }
-
-// Fish gain 1% a day, up to the most that they can be given as weighing.
-pub const one_percent_tables = steady_tables.replace("8000", "50000").replace("1.1", "1")
 
 const first_day = Date { year: 2027, month: 3, day: 1 }
 

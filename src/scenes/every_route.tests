@@ -4,17 +4,17 @@ import server/access_test { Customer }
 import server/request_search
 import server/scenarios
 import ./company {
-  Company, Proposal, approve, cleared_smolt, hire, join, postpone, propose, propose_emergency,
-  question, receive, recount, send, set_plan, set_up_company, sign, steady_tables, stock_until,
-  with_server,
+  Company, Proposal, Tables, approve, cleared_smolt, hire, join, postpone, propose,
+  propose_emergency, question, receive, recount, send, set_plan, set_tables, set_up_company, sign,
+  steady_tables, stock_until, with_server,
 }
 
 with scenarios
 
 // Leaves a transfer at each stage.
 fn work_a_season(farm: Company) {
-  two_columns = steady_tables.replace("[20]", "[5, 20]").replace("[1.1]", "[0.5, 1.1]")
-  _ = farm.paul.put("/sites/south/growth-tables", two_columns)
+  two_columns = Tables { ..steady_tables, columns_up_to_c: [5, 20], feed_percent: [0.5, 1.1] }
+  set_tables(farm, "south", two_columns)
   _ = stock_until(farm, "south-2", 9, 90, 19)
 
   smolt = Proposal { ..cleared_smolt(farm), count: 10, harvest_on: "2027-03-20" }

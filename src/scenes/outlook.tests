@@ -2,8 +2,9 @@
 import json
 import server/scenarios { Reply, day, move_clock }
 import ./company {
-  Company, Proposal, approve, clear_pen, on_day, one_percent_tables, propose, propose_emergency,
-  send, set_plan, sign, sign_all, stock, stock_until, with_three_pens,
+  Company, Proposal, Tables, approve, clear_pen, on_day, one_percent_tables, propose,
+  propose_emergency, send, set_plan, set_tables, sign, sign_all, stock, stock_until,
+  with_three_pens,
 }
 
 with scenarios
@@ -61,7 +62,7 @@ test "splitting a pen raises no false alarm" {
 
 test "a heavier sample shows the day that a pen will go over its limit" {
   with_three_pens(farm => {
-    expect farm.paul.put("/sites/sea/growth-tables", one_percent_tables).status() == 204
+    set_tables(farm, "sea", one_percent_tables)
     batch = stock_until(farm, "a", 200_000, 3000, 20)
     expect peaks(outlook(farm))[0] == "a 732117 2027-03-21"
     expect outlook(farm).json_at("pens.0.first_over") == "null"
@@ -101,8 +102,8 @@ test "fish that have no tables, or outgrow them, count at their last known weigh
     expect peaks(unknown) == ["new-1 660000 2027-03-01"]
 
     // The fish weigh 3,333 g after a day, which is past the last row.
-    short_tables = one_percent_tables.replace("50000", "3300")
-    expect farm.paul.put("/sites/new/growth-tables", short_tables).status() == 204
+    short_tables = Tables { ..one_percent_tables, up_to_g: 3300 }
+    set_tables(farm, "new", short_tables)
     expect farm.sara.get("/sites/new/outlook?days=2").json_at("is_lower_bound") == "false"
     outgrown = farm.sara.get("/sites/new/outlook?days=3")
     expect outgrown.json_at("is_lower_bound") == "true"

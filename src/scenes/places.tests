@@ -1,5 +1,5 @@
 import server/scenarios
-import ./company { refusal, steady_tables, with_company }
+import ./company { Tables, refusal, steady_tables, with_company }
 
 with scenarios
 
@@ -42,10 +42,10 @@ test "a planner supplies a site's growth tables" {
   with_company(farm => {
     path = "/sites/north/growth-tables"
     expect farm.nils.get(path).int_at("rows.0.up_to_g") == 8000
-    expect refusal(farm.nils.put(path, steady_tables)) == "403 wrong_job"
-    expect farm.paul.put("/sites/west/growth-tables", steady_tables).status() == 404
+    expect refusal(farm.nils.put(path, steady_tables.json())) == "403 wrong_job"
+    expect farm.paul.put("/sites/west/growth-tables", steady_tables.json()).status() == 404
 
-    too_cold = farm.paul.put(path, steady_tables.replace("[20]", "[7]"))
+    too_cold = farm.paul.put(path, Tables { ..steady_tables, columns_up_to_c: [7] }.json())
     expect too_cold.status() == 400 and too_cold.contains("a column for each month")
   })
 }

@@ -2,7 +2,7 @@
 import server/scenarios { Reply }
 import ./company {
   Company, Proposal, approve, clear_pen, on_day, one_percent_tables, problems, propose, question,
-  rooms, set_empty_periods, stock, stock_until, with_three_pens,
+  rooms, set_empty_periods, set_tables, stock, stock_until, with_three_pens,
 }
 
 with scenarios
@@ -61,7 +61,7 @@ test "room has a plan for its count, and says what else stands in the way" {
 
 test "room allows for growth, so an early harvest makes more" {
   with_three_pens(farm => {
-    expect farm.paul.put("/sites/sea/growth-tables", one_percent_tables).status() == 204
+    set_tables(farm, "sea", one_percent_tables)
     batch = stock(farm.hanna, "hatchery-1", 1_000_000, 1000)
     expect rooms(ask(farm, question(batch, [(120, 100)])))[0] == "a 236327 pen_limit"
     halves = ask(farm, question(batch, [(120, 50), (30, 50)]))
@@ -83,7 +83,7 @@ test "fish that move within their site aren't counted twice" {
 
 test "the weight defaults to the batch's on the day of the move, if a proposal could have that" {
   with_three_pens(farm => {
-    expect farm.paul.put("/sites/hatchery/growth-tables", one_percent_tables).status() == 204
+    set_tables(farm, "hatchery", one_percent_tables)
     batch = stock(farm.hanna, "hatchery-1", 10, 1000)
     expect ask(farm, question(batch, [(30, 100)], move_day: 30)).int_at("average_g") == 1348
 

@@ -1,9 +1,10 @@
 // A proposal's weight has to be near its batch's.
+import json
 import server/scenarios { day, move_clock }
 import ./company {
-  Company, Proposal, approve, assessment_of, clear_pen, one_percent_tables, postpone, problems,
-  propose, propose_emergency, question, refusal, rooms, send, sign, steady_tables, stock,
-  stock_until, with_large_pens, with_three_pens,
+  Company, Proposal, Tables, approve, assessment_of, clear_pen, one_percent_tables, postpone,
+  problems, propose, propose_emergency, question, refusal, rooms, send, set_tables, sign,
+  steady_tables, stock, stock_until, with_large_pens, with_three_pens,
 }
 
 with scenarios
@@ -16,8 +17,8 @@ fn cleared_batch(farm: Company, average_g: Int) -> Proposal {
 }
 
 fn weigh(farm: Company, batch: Str, average_g: Int) {
-  reply = farm.hanna.post("/batches/{batch}/weighings", "\{\"average_g\":{average_g}}")
-  expect reply.status() == 200
+  form = json.object().put("average_g", average_g)
+  expect farm.hanna.post("/batches/{batch}/weighings", form.finish()).status() == 200
 }
 
 test "fish can't be approved or sent at less than 80% of their batch's weight" {
@@ -97,7 +98,7 @@ test "once half of a batch has gone, the other half is most of what's left" {
 
 test "a batch's weight is grown to the day of the move, by its own site's tables" {
   with_large_pens(farm => {
-    expect farm.paul.put("/sites/hatchery/growth-tables", steady_tables).status() == 204
+    set_tables(farm, "hatchery", steady_tables)
     later = Proposal { ..cleared_batch(farm, 1000), move_on: "2027-03-31" }
     for average_g in [1280, 1281] {
       assessed = assessment_of(farm.hanna, Proposal { ..later, average_g })
@@ -118,18 +119,18 @@ test "where growth can't be projected, a batch has its last known weight" {
     expect farm.vera.get("{path}/assessment").int_at("batch_average_g") == 1000
 
     // The fish weigh 1,010 g after a day, and 1,020.1 g after two, which is past the last row.
-    short_tables = steady_tables.replace("8000", "1010")
-    expect farm.paul.put("/sites/new/growth-tables", short_tables).status() == 204
+    short_tables = Tables { ..steady_tables, up_to_g: 1010 }
+    set_tables(farm, "new", short_tables)
     expect farm.vera.get("{path}/assessment").int_at("batch_average_g") == 1021
   })
 }
 
 test "late fish are compared with what their batch weighs today" {
   with_three_pens(farm => {
-    expect farm.paul.put("/sites/hatchery/growth-tables", one_percent_tables).status() == 204
+    set_tables(farm, "hatchery", one_percent_tables)
     grows_there_too = each(false, true)
     if grows_there_too {
-      expect farm.paul.put("/sites/sea/growth-tables", one_percent_tables).status() == 204
+      set_tables(farm, "sea", one_percent_tables)
     } else {
       expect farm.admin.put("/pens/a", `{"site":"sea","limit_kg":400000}`).status() == 200
     }
@@ -156,7 +157,7 @@ test "late fish are compared with what their batch weighs today" {
 
 test "a late move goes by a weighing since its day, grown to today" {
   with_large_pens(farm => {
-    expect farm.paul.put("/sites/hatchery/growth-tables", steady_tables).status() == 204
+    set_tables(farm, "hatchery", steady_tables)
     proposal = cleared_batch(farm, 1000)
     assessment = "{approve(farm, farm.hanna, proposal)}/assessment"
     move_clock(day * 25)

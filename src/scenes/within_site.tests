@@ -4,8 +4,8 @@ import tasks
 import server/scenarios { day, move_clock }
 import ./company {
   Company, Proposal, approve, assessment_of, clear_pen, on_day, one_percent_tables, postpone,
-  problems, propose, propose_emergency, question, room_at, rooms, send, set_plan, sign, sign_all,
-  stock, stock_planned, stock_until, with_three_pens,
+  problems, propose, propose_emergency, question, room_at, rooms, send, set_plan, set_tables, sign,
+  sign_all, stock, stock_planned, stock_until, with_three_pens,
 }
 
 with scenarios
@@ -30,7 +30,7 @@ fn with_full_pen(scene: fn(Company, Proposal, Str)) {
 
 test "fish that move after a partial harvest are counted once" {
   with_limited_site(farm => {
-    expect farm.paul.put("/sites/sea/growth-tables", one_percent_tables).status() == 204
+    set_tables(farm, "sea", one_percent_tables)
     batch = stock_planned(farm, "a", 4000, [(10, 50_000), (100, 50_000)])
     clear_pen(farm, "a")
     room = farm.sara.post("/sites/sea/room", question(batch, [(100, 100)], move_day: 20))
