@@ -1,10 +1,8 @@
-// Takes the largest transfer that the quotas allow through the built server: a pen that's full of
-// batches, the largest growth tables, the most empty periods, and five years of harvests. On the
-// way, another such transfer is postponed 60 times, a repair cancels a whole site's worth of
-// emergencies, and a full site of 20 pens is asked for its room and its outlook. Another
-// is filled with approved moves between its pens. Then it kills the server, and checks that the
-// result was on the disk.
+// Takes the largest inputs that the quotas allow through the built server: sites that are full of
+// batches, the largest growth tables, the most empty periods, and five years of harvests. Then it
+// kills the server, and checks that the result was on the disk.
 import exec
+import format
 import json { Json }
 import settings
 import time { Date }
@@ -12,6 +10,9 @@ import web
 
 const batches_per_site = 500
 const days_ahead = 1829
+const no_limit_kg = 1_000_000_000
+
+// ## The server and its staff
 
 fn start() -> exec.Child {
   program = settings.program("PROGRAM") else panic("PROGRAM isn't set")
@@ -55,6 +56,11 @@ fn hire(admin: web.Client, name: Str, appointment: Str) -> web.Client {
   client
 }
 
+// `manager` manages both ends of each transfer.
+data Team { admin: web.Client, manager: web.Client, vet: web.Client, planner: web.Client }
+
+// ## The largest values
+
 fn in_days(days: Int) -> Date {
   time.date(Clock.now()).plus_days(days) else panic("it's near")
 }
@@ -79,8 +85,8 @@ fn largest_tables() -> Text {
     .finish()
 }
 
-fn harvests(last_day: Int) -> List<Harvest> {
-  List.filled_by(24, at => Harvest { on: in_days(last_day - at), count: 100 })
+fn harvests(last_day: Int, count: Int = 100) -> List<Harvest> {
+  List.filled_by(24, at => Harvest { on: in_days(last_day - at), count })
 }
 
 fn shares() -> List<Share> {
@@ -89,138 +95,191 @@ fn shares() -> List<Share> {
   })
 }
 
+// ## Requests
+
+fn Team.set_site_limit(self, site: Str, limit_kg: Int) {
+  form = json.object().put("fjord", "fjord").put("limit_kg", limit_kg)
+  _ = call(@admin, "PUT", "/sites/{site}", form.finish())
+}
+
+// Its pens are numbered from 0, as in "sea-0".
+fn Team.add_site(self, site: Str, pens: Int) {
+  @set_site_limit(site, no_limit_kg)
+  _ = call(@planner, "PUT", "/sites/{site}/growth-tables", largest_tables())
+  form = json.object().put("site", site).put("limit_kg", no_limit_kg).finish()
+  for pen in 0..pens { _ = call(@admin, "PUT", "/pens/{site}-{pen}", form) }
+}
+
+// Returns the new batch's id. By default, it has a plan for all of its fish.
+fn Team.stock(self, pen: Str, count: Int = 2400, is_planned: Bool = true) -> Text {
+  plan: List<Harvest> = if is_planned { harvests(days_ahead - 1, count / 24) } else { [] }
+  fish = json.object().put("count", count).put("year_class", 2027).put("average_g", 100)
+  call(@admin, "POST", "/pens/{pen}/batches", fish.put("harvests", plan).finish()).at("id").text()
+}
+
+fn Team.clear(self, pen: Str, arrivals: Int) {
+  clearance = json.object().put("arrivals", arrivals).put("valid_through", in_days(7))
+  _ = call(@vet, "PUT", "/pens/{pen}/clearance", clearance.finish())
+}
+
+fn Team.set_plan(self, batch: Str, plan: [Harvest]) {
+  _ = call(
+    @planner,
+    "PUT",
+    "/batches/{batch}/harvests",
+    json.object().put("harvests", plan).finish(),
+  )
+}
+
+// The terms of a transfer, apart from its day or its reason.
+data Move is Json {
+  batch: Text,
+  to_pen: Text,
+  count: Int = 2400,
+  average_g: Int = 100,
+  harvests: List<Harvest>,
+}
+
+data Proposal is Json { move: format.Flat<Move>, move_on: Date? = none, reason: Text? = none }
+
+// This and the next return the transfer's id.
+fn Team.propose(self, move: Move, day: Int) -> Text {
+  proposal = Proposal { move: format.Flat(move), move_on: in_days(day) }
+  call(@manager, "POST", "/transfers", json.encode(proposal)).at("id").text()
+}
+
+fn Team.propose_emergency(self, move: Move) -> Text {
+  proposal = Proposal { move: format.Flat(move), reason: "Torn net" }
+  call(@manager, "POST", "/emergency-transfers", json.encode(proposal)).at("id").text()
+}
+
+fn Team.approve(self, id: Str) {
+  for signer in [@vet, @planner, @manager] {
+    _ = call(signer, "POST", "/transfers/{id}/signatures")
+  }
+}
+
+// This gives the longest reason that's allowed.
+fn Team.postpone(self, id: Str, day: Int) {
+  delay =
+    json.object().put("move_on", in_days(day)).put("average_g", 200).put("reason", "g".repeat(1000))
+  _ = call(@manager, "POST", "/transfers/{id}/postponement", delay.finish())
+}
+
+fn Team.transfer(self, id: Str) -> json.Doc { call(@vet, "GET", "/transfers/{id}") }
+
+// Lowers the site's limit to that much over the peak of its longest outlook.
+fn Team.leave_room(self, site: Str, spare_kg: Int) {
+  outlook = call(@planner, "GET", "/sites/{site}/outlook?days=1831")
+  if outlook.at("days").items().count() != 1831 { panic("the outlook is cut short") }
+  @set_site_limit(site, outlook.at("site").at("peak_kg").int() + spare_kg)
+}
+
+fn Team.room(self, site: Str, batch: Str) -> json.Doc {
+  terms = json.object().put("batch", batch).put("move_on", in_days(0)).put("harvests", shares())
+  call(@planner, "POST", "/sites/{site}/room", terms.put("average_g", 200).finish())
+}
+
+// ## The steps
+
+// The fjord has the most empty periods, and they all begin after the last harvest.
+fn set_up() -> Team {
+  admin = sign_in("/login", "admin").0
+  periods =
+    List.filled_by(200, at => Period { first_day: in_days(2000 + at), last_day: in_days(3000) })
+  _ = call(admin, "PUT", "/fjords/fjord", json.object().put("empty_periods", periods).finish())
+  (manager, manager_id) = sign_in("/join", "nils")
+  vet = hire(admin, "vera", `{"job":"veterinarian"}`)
+  team = Team { admin, manager, vet, planner: hire(admin, "paul", `{"job":"planner"}`) }
+
+  for (site, pens) in [("sea", 2), ("spare", 1), ("wide", 20), ("busy", 20)] {
+    team.add_site(site, pens)
+  }
+
+  _ = call(admin, "PUT", "/staff/{manager_id}", `{"job":"site_manager","sites":["sea","busy"]}`)
+  team
+}
+
+// Leaves the site "sea" one batch short of its quota, and returns a move into its full pen.
+fn fill_a_pen(team: Team) -> Move {
+  batch = team.stock("sea-0")
+  for _ in 2..batches_per_site { _ = team.stock("sea-1") }
+  team.clear("sea-0", arrivals: 1)
+  Move { batch, to_pen: "sea-1", harvests: harvests(days_ahead - 1) }
+}
+
+// The last postponement is of an approved transfer, so it's projected. Returns the transfer's id.
+fn put_off_to_the_limit(team: Team, move: Move) -> Text {
+  id = team.propose(Move { ..move, harvests: harvests(days_ahead - 60) }, 0)
+  for day in 1..60 { team.postpone(id, day) }
+  team.approve(id)
+  team.postpone(id, 60)
+  _ = call(team.manager, "POST", "/transfers/{id}/cancellation", `{"reason":"No boat"}`)
+  id
+}
+
+// One repair cancels a whole site's worth of emergencies, and an approved one to the full pen.
+fn repair_a_pen(team: Team, move: Move) {
+  _ = call(team.manager, "PUT", "/pens/sea-0/damage", `{"note":"Torn net"}`)
+  elsewhere = Move { ..move, to_pen: "spare-0" }
+  for _ in 0..batches_per_site { _ = team.propose_emergency(elsewhere) }
+  id = team.propose_emergency(move)
+  _ = call(team.vet, "POST", "/transfers/{id}/signatures")
+  _ = call(team.manager, "DELETE", "/pens/sea-0/damage")
+  if team.transfer(id).at("status").text() != "canceled" {
+    panic("an emergency outlasts the repair")
+  }
+}
+
+// Takes a proposal from its assessment to its arrival, and then puts its harvests off by a day.
+fn carry_out(team: Team, id: Str) {
+  days = call(team.vet, "GET", "/transfers/{id}/assessment").at("days").items().count()
+  if days < days_ahead - 1 { panic("the projection is cut short") }
+
+  team.approve(id)
+  _ = call(team.manager, "POST", "/transfers/{id}/departure", `{"count":2400}`)
+  arrived = call(team.manager, "POST", "/transfers/{id}/arrival", `{"count":2400}`)
+  team.set_plan(arrived.at("arrival").at("batch").text(), harvests(days_ahead))
+  _ = call(team.planner, "GET", "/fjords/fjord/conflicts")
+}
+
 // The site's limit leaves room for only part of the batch `own`, and less still of `outside`, so
 // each pen's count has to be searched for.
-fn look_ahead(admin: web.Client, planner: web.Client, stocking: Str) {
-  _ = call(admin, "PUT", "/sites/wide", `{"fjord":"fjord","limit_kg":1000000000}`)
-  _ = call(planner, "PUT", "/sites/wide/growth-tables", largest_tables())
-  for pen in 0..20 {
-    _ = call(admin, "PUT", "/pens/wide-{pen}", `{"site":"wide","limit_kg":1000000000}`)
-  }
-
-  for at in 1..batches_per_site {
-    _ = call(admin, "POST", "/pens/wide-{at % 20}/batches", stocking)
-  }
-
-  most = `{"count":10000000,"year_class":2027,"average_g":100}`
-  own = call(admin, "POST", "/pens/wide-0/batches", most).at("id").text()
-  outside = call(admin, "POST", "/pens/spare/batches", most).at("id").text()
-
-  outlook = call(planner, "GET", "/sites/wide/outlook?days=1831")
-  if outlook.at("days").items().count() != 1831 { panic("the outlook is cut short") }
-  limit = json.object()
-    .put("fjord", "fjord")
-    .put("limit_kg", outlook.at("site").at("peak_kg").int() + 1_000_000)
-  _ = call(admin, "PUT", "/sites/wide", limit.finish())
-
-  terms = json.object().put("move_on", in_days(0)).put("harvests", shares()).put("average_g", 200)
+fn look_ahead(team: Team) {
+  for at in 1..batches_per_site { _ = team.stock("wide-{at % 20}") }
+  own = team.stock("wide-0", 10_000_000, is_planned: false)
+  outside = team.stock("spare-0", 10_000_000, is_planned: false)
+  team.leave_room("wide", 1_000_000)
   for (batch, pens) in [(own, 19), (outside, 20)] {
-    room = call(planner, "POST", "/sites/wide/room", (copy terms).put("batch", batch).finish())
+    room = team.room("wide", batch)
     found = room.at("pens").items().filter(pen => 0 < pen.at("max_count").int() < 10_000_000)
     if found.size != pens { panic("a pen has no room, or room for every fish") }
   }
 }
 
-// This gives the longest reason that's allowed.
-fn postpone(manager: web.Client, id: Str, day: Int) {
-  delay =
-    json.object().put("move_on", in_days(day)).put("average_g", 200).put("reason", "g".repeat(1000))
-  _ = call(manager, "POST", "/transfers/{id}/postponement", delay.finish())
-}
-
-// The last postponement is of an approved transfer, so it's projected. Returns the transfer's id.
-fn put_off_to_the_limit(
-  manager: web.Client,
-  vet: web.Client,
-  planner: web.Client,
-  batch: Str,
-) -> Text {
-  proposal = json.object()
-    .put("batch", batch)
-    .put("to_pen", "full")
-    .put("move_on", in_days(0))
-    .put("count", 2400)
-    .put("average_g", 100)
-    .put("harvests", harvests(days_ahead - 60))
-  id = call(manager, "POST", "/transfers", proposal.finish()).at("id").text()
-  for day in 1..60 { postpone(manager, id, day) }
-  for signer in [vet, planner, manager] { _ = call(signer, "POST", "/transfers/{id}/signatures") }
-  postpone(manager, id, 60)
-  _ = call(manager, "POST", "/transfers/{id}/cancellation", `{"reason":"No boat"}`)
-  id
-}
-
-// Proposes a move of 2,400 fish, has everyone sign it, and returns its id.
-fn approve(
-  manager: web.Client,
-  vet: web.Client,
-  planner: web.Client,
-  batch: Str,
-  to_pen: Str,
-  day: Int,
-  plan: [Harvest],
-) -> Text {
-  proposal = json.object()
-    .put("batch", batch)
-    .put("to_pen", to_pen)
-    .put("move_on", in_days(day))
-    .put("count", 2400)
-    .put("average_g", 200)
-    .put("harvests", plan)
-  id = call(manager, "POST", "/transfers", proposal.finish()).at("id").text()
-  for signer in [vet, planner, manager] { _ = call(signer, "POST", "/transfers/{id}/signatures") }
-  id
+// Approves a move of fish that are harvested on the day that they come.
+fn move_for_a_day(team: Team, batch: Str, day: Int) {
+  plan = [Harvest { on: in_days(day), count: 2400 }]
+  team.approve(team.propose(Move { batch, to_pen: "busy-1", average_g: 200, harvests: plan }, day))
 }
 
 // Each of the site's batches has an approved move, so each is projected for both totals. One has a
 // move on each of 100 days, and the site's limit leaves room for only part of the rest of it.
-fn move_within_a_site(admin: web.Client, vet: web.Client, planner: web.Client, stocking: Str) {
-  _ = call(admin, "PUT", "/sites/busy", `{"fjord":"fjord","limit_kg":1000000000}`)
-  _ = call(planner, "PUT", "/sites/busy/growth-tables", largest_tables())
-  for pen in 0..20 {
-    _ = call(admin, "PUT", "/pens/busy-{pen}", `{"site":"busy","limit_kg":1000000000}`)
-  }
+fn move_within_a_site(team: Team) {
+  small = List.filled_by(199, _ => team.stock("busy-0"))
+  large = team.stock("busy-0", 9_600_000)
+  team.clear("busy-0", arrivals: 200)
+  for batch in small { move_for_a_day(team, batch, 1) }
+  for day in 1..=100 { move_for_a_day(team, large, day) }
 
-  manager = hire(admin, "sara", `{"job":"site_manager","sites":["busy"]}`)
-  small = List.filled_by(
-    199,
-    _ => Text(call(admin, "POST", "/pens/busy-0/batches", stocking).at("id").text()),
-  )
-  most = json.object()
-    .put("count", 9_600_000)
-    .put("year_class", 2027)
-    .put("average_g", 100)
-    .put("harvests", harvests(days_ahead - 1).map(harvest => Harvest { ..harvest, count: 400_000 }))
-  large = call(admin, "POST", "/pens/busy-0/batches", most.finish()).at("id").text()
-  clearance = json.object().put("arrivals", 200).put("valid_through", in_days(7)).finish()
-  _ = call(vet, "PUT", "/pens/busy-0/clearance", clearance)
-  for batch in small {
-    _ = approve(manager, vet, planner, batch, "busy-1", 1, [
-      Harvest { on: in_days(1), count: 2400 },
-    ])
-  }
+  long = Move { batch: large, to_pen: "busy-2", average_g: 200, harvests: harvests(days_ahead - 1) }
+  id = team.propose(long, 0)
+  team.approve(id)
+  team.postpone(id, 1)
+  team.set_plan(large, harvests(days_ahead, 400_000))
 
-  for day in 1..=100 {
-    _ = approve(manager, vet, planner, large, "busy-1", day, [
-      Harvest { on: in_days(day), count: 2400 },
-    ])
-  }
-
-  id = approve(manager, vet, planner, large, "busy-2", 0, harvests(days_ahead - 1))
-  postpone(manager, id, 1)
-  later = harvests(days_ahead).map(harvest => Harvest { ..harvest, count: 400_000 })
-  _ = call(
-    planner,
-    "PUT",
-    "/batches/{large}/harvests",
-    json.object().put("harvests", later).finish(),
-  )
-
-  peak_kg = call(planner, "GET", "/sites/busy/outlook?days=1831").at("site").at("peak_kg").int()
-  limit = json.object().put("fjord", "fjord").put("limit_kg", peak_kg + 20_000_000)
-  _ = call(admin, "PUT", "/sites/busy", limit.finish())
-  terms = json.object().put("batch", large).put("move_on", in_days(0)).put("harvests", shares())
-  room = call(planner, "POST", "/sites/busy/room", terms.put("average_g", 200).finish())
+  team.leave_room("busy", 20_000_000)
+  room = team.room("busy", large)
   found = room.at("pens").items().filter(pen => pen.at("limited_by").item(0).text() == "site_limit")
   if found.size != 19 or found.any(pen => pen.at("max_count").int() == 0) {
     panic("a pen has no room, or isn't limited by the site")
@@ -229,66 +288,19 @@ fn move_within_a_site(admin: web.Client, vet: web.Client, planner: web.Client, s
 
 fn main() {
   var server = start()
-  admin = sign_in("/login", "admin").0
-  periods =
-    List.filled_by(200, at => Period { first_day: in_days(2000 + at), last_day: in_days(3000) })
-  _ = call(admin, "PUT", "/fjords/fjord", json.object().put("empty_periods", periods).finish())
-  _ = call(admin, "PUT", "/sites/sea", `{"fjord":"fjord","limit_kg":1000000000}`)
-  _ = call(admin, "PUT", "/pens/source", `{"site":"sea","limit_kg":1000000000}`)
-  _ = call(admin, "PUT", "/pens/full", `{"site":"sea","limit_kg":1000000000}`)
-  manager = hire(admin, "nils", `{"job":"site_manager","sites":["sea"]}`)
-  vet = hire(admin, "vera", `{"job":"veterinarian"}`)
-  planner = hire(admin, "paul", `{"job":"planner"}`)
-  _ = call(planner, "PUT", "/sites/sea/growth-tables", largest_tables())
-
-  fish =
-    json.object().put("count", 2400).put("average_g", 100).put("harvests", harvests(days_ahead - 1))
-  stocking = (copy fish).put("year_class", 2027).finish()
-  source = call(admin, "POST", "/pens/source/batches", stocking).at("id").text()
-  for _ in 2..batches_per_site { _ = call(admin, "POST", "/pens/full/batches", stocking) }
-  clearance = json.object().put("arrivals", 1).put("valid_through", in_days(7)).finish()
-  _ = call(vet, "PUT", "/pens/source/clearance", clearance)
-  postponed = put_off_to_the_limit(manager, vet, planner, source)
-
-  terms = fish.put("batch", source)
-  proposal = (copy terms).put("to_pen", "full").put("move_on", in_days(0)).finish()
-  id = call(manager, "POST", "/transfers", proposal).at("id").text()
-  if call(vet, "GET", "/transfers/{id}/assessment").at("days").items().count() < days_ahead - 1 {
-    panic("the projection is cut short")
-  }
-
-  _ = call(admin, "PUT", "/sites/spare", `{"fjord":"fjord","limit_kg":1000000000}`)
-  _ = call(admin, "PUT", "/pens/spare", `{"site":"spare","limit_kg":1000000000}`)
-  _ = call(manager, "PUT", "/pens/source/damage", `{"note":"Torn net"}`)
-  to_full = (copy terms).put("to_pen", "full").put("reason", "Torn net").finish()
-  to_spare = terms.put("to_pen", "spare").put("reason", "Torn net").finish()
-  for _ in 0..batches_per_site { _ = call(manager, "POST", "/emergency-transfers", to_spare) }
-  emergency = call(manager, "POST", "/emergency-transfers", to_full).at("id").text()
-  _ = call(vet, "POST", "/transfers/{emergency}/signatures")
-  _ = call(manager, "DELETE", "/pens/source/damage")
-  if call(vet, "GET", "/transfers/{emergency}").at("status").text() != "canceled" {
-    panic("an emergency outlasts the repair")
-  }
-
-  _ = call(vet, "POST", "/transfers/{id}/signatures")
-  _ = call(planner, "POST", "/transfers/{id}/signatures")
-  _ = call(manager, "POST", "/transfers/{id}/signatures")
-  _ = call(manager, "POST", "/transfers/{id}/departure", `{"count":2400}`)
-  arrived = call(manager, "POST", "/transfers/{id}/arrival", `{"count":2400}`)
-  batch = arrived.at("arrival").at("batch").text()
-  later = json.object().put("harvests", harvests(days_ahead)).finish()
-  _ = call(planner, "PUT", "/batches/{batch}/harvests", later)
-  _ = call(planner, "GET", "/fjords/fjord/conflicts")
-  look_ahead(admin, planner, stocking)
-  move_within_a_site(admin, vet, planner, stocking)
+  team = set_up()
+  move = fill_a_pen(team)
+  postponed = put_off_to_the_limit(team, move)
+  completed = team.propose(move, 0)
+  repair_a_pen(team, move)
+  carry_out(team, completed)
+  look_ahead(team)
+  move_within_a_site(team)
 
   _ = exec.stop(server, :kill, 0s)
   server = start()
-  if call(vet, "GET", "/transfers/{id}").at("status").text() != "completed" {
-    panic("the transfer is lost")
-  }
-
-  if call(vet, "GET", "/transfers/{postponed}").at("postponements").items().count() != 60 {
+  if team.transfer(completed).at("status").text() != "completed" { panic("the transfer is lost") }
+  if team.transfer(postponed).at("postponements").items().count() != 60 {
     panic("a postponement is lost")
   }
 
