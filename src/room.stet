@@ -140,6 +140,7 @@ fn room_in(state: State, candidate: Candidate) -> PenRoom {
   PenRoom { pen, max_count: count, harvests: shares.plan(move.shares, count), limited_by }
 }
 
+// Whether the count is more than the batch can give or the pen can hold.
 fn is_beyond_batch_or_pen(found: Assessment) -> Bool {
   found.breaches.any(breach => breach is :pen_limit(_)) or found.obstacles.any(obstacle => {
     obstacle is :not_enough_fish | :harvested_before_move | :weight_below_batch

@@ -7,8 +7,9 @@ import ./growth { GrowthTables }
 import ./stay { Biomass, Leaving, Stay }
 
 // Fish that are at a site, or have been promised a place there. `is_move` says that they're an
-// approved move from another of its pens, and `leaving` has such moves out of a batch. `is_source`
-// marks the batch that the transfer being judged is from.
+// approved move from another of its pens. `leaving` has the approved moves out of a batch: those
+// within the site for an assessment, and all that are taken to go for an outlook. `is_source` marks
+// the batch that the transfer being judged is from.
 pub data Resident {
   stay: Stay,
   is_move: Bool = false,

@@ -1,5 +1,5 @@
-// The rules that every change to the stored data has to follow. They don't share the routes'
-// helpers, so that a slip in one of those can't excuse itself.
+// The rules that every change to the stored data has to follow. Some look like the routes' own
+// checks, and are kept apart on purpose, so that a slip in one of those can't excuse itself.
 part of state
 
 pub State is saved_state.Stored {

@@ -5,6 +5,8 @@ import time { Date }
 import server/scenarios { Reply, TestClient, anonymous, as_user }
 import ../main
 
+// ## The server and its accounts
+
 pub fn with_server(scene: fn()) {
   scenarios.run(main.main, settings: ["ADMIN_NAME=admin", "ADMIN_PASSWORD=admin password"], scene)
 }
@@ -29,6 +31,8 @@ pub fn hire(admin: TestClient, name: Str, appointment: Str) -> (TestClient, Text
 
 // The status and the error code, as in "403 no_job".
 pub fn refusal(reply: Reply) -> Text { "{reply.status()} {reply.text_at("error")}" }
+
+// ## Growth tables
 
 // Growth tables with one row, for water that's 8 °C all year.
 pub data Tables {
@@ -58,6 +62,8 @@ data RowForm is json.Json { up_to_g: Int, feed_percent: List<F64>, feed_conversi
 pub fn set_tables(farm: Company, site: Str, tables: Tables) {
   expect farm.paul.put("/sites/{site}/growth-tables", tables.json()).status() == 204
 }
+
+// ## Companies to start from
 
 pub data Company {
   admin: TestClient,
@@ -140,11 +146,12 @@ pub fn with_three_pens(scene: fn(Company)) {
 
     job = `{"job":"site_manager","sites":["north","sea"]}`
     expect farm.admin.put("/staff/{farm.ids["nils"]}", job).status() == 200
-    no_feed = Tables { ..one_percent_tables, feed_percent: [0.0] }
-    set_tables(farm, "sea", no_feed)
+    set_tables(farm, "sea", Tables { ..one_percent_tables, feed_percent: [0.0] })
     scene(farm)
   })
 }
+
+// ## Days
 
 const first_day = Date { year: 2027, month: 3, day: 1 }
 
@@ -155,6 +162,8 @@ pub fn on_day(days: Int) -> Text { "{first_day.plus_days(days) else panic("it's 
 pub fn day_of(date: Str) -> Int {
   time.days_between(first_day, Date.parse(date) else panic("it's a date"))
 }
+
+// ## Fish and their pens
 
 // Enters fish that are all to be harvested on that day, and returns their batch's id.
 pub fn stock_until(farm: Company, pen: Str, count: Int, average_g: Int, day: Int) -> Text {
@@ -204,6 +213,8 @@ pub fn clear_pen(farm: Company, pen: Str) {
   form = json.object().put("arrivals", arrivals).put("valid_through", "2027-12-31").finish()
   expect farm.vera.put("/pens/{pen}/clearance", form).status() == 200
 }
+
+// ## Transfers
 
 // By default, 30,000 fish that grow from 3 tonnes to 13.8 by their harvest. Each of the
 // `early_harvests` is a day and a count, and the rest of the fish are harvested on `harvest_on`.
@@ -315,6 +326,8 @@ pub fn recount(manager: TestClient, path: Str, of: Str, count: Int) -> Reply {
   form = json.object().put("of", of).put("count", count).put("note", "Counter's log")
   manager.post("{path}/recounts", form.finish())
 }
+
+// ## Room
 
 // A request for room. Each harvest is a day and a percent.
 pub fn question(
