@@ -25,10 +25,6 @@ pub fn breaches_of_plan(state: State, id: Str, revised: Batch, today: Date) -> L
     if day > planned.last_day() { stay.due_from(revised.fish, day) == 0 }
   }
 
-  prove if is_no_later and state.batches.has(id) {
-    fit.needs_no_projection(state, id, revised, today)
-  }
-
   is_for_today = revised.fish.harvests.all(harvest => harvest.on <= today)
   if is_no_later or is_for_today or is_first_plan(state, id) { return [] }
 

@@ -122,6 +122,8 @@ fn room_in(state: State, candidate: Candidate) -> PenRoom {
   spec var passed = 0, failed = max_count + 1
   (count, next) = search(max_count, [most + 1, most], count => {
     invariant 0 <= passed < failed <= max_count + 1
+
+    // An assessment would accept the lower end, and refuse the upper one.
     invariant if is_prepared {
       passed == 0 or is_judged(state, pen, move, passed, passes: true)
     }

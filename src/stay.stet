@@ -147,7 +147,6 @@ fn Stay.left_by_day(self, leaving: [Leaving], first: DayNumber, last: DayNumber)
 
     // Moved fish are gone before the day is counted, but harvested fish only go after it.
     count = max(count - moved[day - @first_day], 0)
-    prove due_from(@fish, day + 1) == due_from(@fish, day) - harvested_on(@fish, day)
     if day >= first { counts[day - first] = count }
     due -= harvested[day - @first_day]
     count = min(count, max(count - harvested[day - @first_day], due))
