@@ -17,119 +17,120 @@
    its pen has been repaired, or after its last day.
 7. Fish arrive in the approved pen, with the approved year class, weight and harvest plan. Their
    harvest is only put off after a projection that passes rules 1 and 2, unless they're overdue and
-   are all to be harvested today. After a postponement, the weight and plan are the new ones.
+   are all to be harvested today.
 8. No ordinary transfer is approved or sent at less than 80% of its batch's weight, or 95% if it
    takes more than three quarters of the batch's fish. That's so however late it leaves.
 9. Unless the room shown for a pen is 0, proposing that count at once with the plan given is blocked
    by nothing but a missing clearance. One fish more is blocked, even with a clearance.
 10. If an outlook's projection takes a pen or the site over its limit, `first_over` gives the first
     such day.
-11. A postponement never changes which fish go, how many, to which pen, or the days between the move
-    and each harvest. An approved transfer is only postponed if it still meets rules 1, 2, 8
-    and 13.
-12. Every postponement stays on its transfer, and none is edited or removed.
-13. No ordinary transfer is approved, or postponed once approved, for fish that are to be harvested
-    before they move.
+11. No ordinary transfer is approved for fish that are to be harvested before they move.
+12. A postponement never changes which fish go, how many, to which pen, or the days between the move
+    and each harvest. An approved transfer is only postponed if it still meets rules 1, 2, 8 and 11,
+    and rule 7 then goes by its new weight and plan. Every postponement stays on its transfer, and
+    none is edited or removed.
 
 ## Other rules
-People
-- The service serves one company, whose staff all see everything. Its administrator enters the empty
-  periods that the fjord's farms have agreed on.
-- The administrator may hold a job and sign, and a planner may both supply tables and sign. Earlier
-  tables and limits aren't kept.
+### People
+- The service serves one company. Its administrator enters the empty periods that the fjord's farms
+  have agreed on.
+- The administrator may hold a job and sign, and a planner may both supply tables and sign. A
+  manager of both sites may propose a transfer and sign for receiving it.
+- Until approval, a signature counts only while its signer has that job.
+- Signatures and records show only an account's id, so a dismissed signer's name can't be looked up.
 
-Projections
-- A day's gain is the day's feed divided by the feed conversion ratio. No fish are assumed to die,
-  so a projection errs on the heavy side.
-- A site at sea holds one year class at a time, in all of its pens. A hatchery on land only keeps
-  them apart pen by pen.
+### Projections
 - A day is a date in UTC. An empty period includes its first and last days, and fish count on the
   days of their move and their harvest. A weight that's exactly at its limit is allowed.
+- A day's gain is the day's feed divided by the feed conversion ratio, rounded up to a milligram. No
+  fish are assumed to die, so a projection errs on the heavy side.
 - A row or a column of the feeding table applies up to and including its bound, with no
-  interpolation. Each day's gain is rounded up to a milligram.
-- A site with no tables, or any fish there that outgrow the last row during the newcomers' stay,
-  blocks an ordinary transfer. A last row with no feed says that fish stop growing.
-- Such fish still count toward the limits, at the last weight that's known. A breach's weight is
-  then only the least that it can be.
-- A proposal's average weight is for the day of the move, which is the day in the proposal or its
-  latest postponement, even if the fish leave later. When it's compared with the batch's, each is
-  rounded up to a gram, and fish that would have outgrown their tables have the weight they reached.
-- Fish that die or leave are taken from a batch's earliest harvests. Fish that an arrival or a
-  recount adds join the last harvest, unless the harvests from today on already cover them.
-- If a recount of the same transfer shows that such fish aren't there, they're taken back out of the
-  latest harvests. That leaves out any that a recount added under an earlier release.
-- Fish with no plan, or whose harvest is overdue, are taken to stay for good, until they're removed
-  or get a new plan. So they cover a late move, but they're also the first to leave. Once an earlier
-  move has taken them, the late one may have `harvested_before_move`, and it stays approved.
+  interpolation. A last row with no feed says that fish stop growing.
+- Fish that have no tables, or outgrow them, still count toward the limits at the last weight that's
+  known. A breach's weight is then only the least that it can be.
 - For a pen's limit and for year classes, fish take up room at their destination from approval, and
   at their source until they leave.
-- For a site's limit, a move within it that's on its way is made in both totals. One that has
-  expired or missed a harvest is still among the approved moves, until it's canceled.
+- For a site's limit and `site_kg`, a day's weight is the greater of the two totals in rule 1. The
+  transfer being judged is made in both, and so is one that's on its way. Fish that are approved to
+  leave the site count until they go.
 - A site is only checked on the days of the newcomers' stay. So postponing or canceling a move that
   would have made the site lighter isn't refused for the days that it gives up.
-- A new harvest plan has to pass a transfer's projection, unless it's the batch's first, harvests
-  every fish today, or harvests no fish later than the old one did. A batch that was stocked with a
-  plan or came by a transfer has had its first, even if it has no harvests left.
 - A new empty period or a lower limit is always accepted. It doesn't undo an approval, but can stop
-  the fish from leaving.
+  the fish from leaving. Earlier tables and limits aren't kept.
+- An empty period that's entered twice is two breaches. A fjord's `conflicts` list each batch or
+  transfer once, with the earliest period that it breaks.
 
-Transfers
-- A proposal is saved even if it's blocked, and holds no room or fish. It can't be edited, only
-  postponed or canceled, which is possible until its fish leave.
-- Each signature, and the departure, is refused while the transfer is blocked.
-- Too few fish or a damaged destination doesn't stop a postponement. Any breach on the new days
-  stops an approved transfer's, even one that the old days had too.
-- A postponement's five years for harvests count from the day that it's asked for.
-- Postponing an emergency that has left or been canceled gets `wrong_status`, not `is_emergency`.
-- Until approval, a signature counts only while its signer has that job. A manager of both sites may
-  propose a transfer and sign for receiving it.
-- The three quarters are of the fish that the batch has now, including any promised to others. So if
-  a batch leaves in two halves, the second needs 95% once the first has gone.
-- An approved transfer that's late is taken to leave today, so it waits for no harvest.
-- Fish may leave on the day of the move or later, but no more of them than the harvests from today
-  on cover. Fewer may be sent than were approved, and the rest of the approval then ends.
-- A damaged pen can't be a destination, even in an emergency.
-- An ordinary approval doesn't expire. One whose harvests have all passed can't be sent, but holds
-  its room until it's canceled.
-- An arrival is recorded whatever it breaks, and always in the approved pen.
-- A discrepancy is negative if more fish arrived than were sent. A new loss has to bring it nearer
-  to zero without passing it. If a recount shows that more fish left a batch than it had, the rest
-  are recorded as found.
-- A recount that lowers `sent` first takes back the fish that the same transfer's recounts recorded
-  as found, and only the rest return to the batch. That leaves out any that were found under an
-  earlier release.
-- A recount can't take more fish from the new batch than it still has.
-- A clearance also ends after its last day, or when a veterinarian withdraws it. A recount that adds
-  fish to a pen lapses it too. It outlasts the job of the veterinarian who gave it.
-- Stocking is checked against no limit or year class, even in a tank. At sea it's for entering fish
-  that were already there.
+### Harvest plans
+- Fish with no plan, or whose harvest is overdue, are taken to stay for good, until they're removed
+  or get a new plan.
+- Fish that die or leave are taken from those first, and then from the earliest harvests. For a move
+  that's still to come, that means the earliest from its day on. So if 30,000 leave before two
+  harvests of 50,000, the batch has 70,000 and then 50,000.
+- For rule 11, on each day up to the move, the batch's plan has to leave the fish that are still to
+  go by this transfer and by approved ones, counting no more than the batch has. Fish may leave on
+  their harvest day, and a move that's late is taken to be today.
+- So overdue fish cover a late move, until an earlier move takes them. The late one may then have
+  `harvested_before_move`, and it stays approved.
+- Fish that an arrival or a recount adds join the last harvest, unless the harvests from today on
+  already cover them.
+- A batch that was stocked with a plan or came by a transfer has had its first plan, even if it has
+  no harvests left.
 
-Room and outlook
-- Room ignores the quota of batches, so a proposal that has room may still be refused by that.
-- Within the batch's own site, the room shown is the most that the pen and the batch allow, if the
-  site can take that. Otherwise a larger count than the one shown may pass too, even if that's 0.
-- If a batch would weigh over 50 kg a fish on the day of the move, which no proposal can say, asking
-  for room without an `average_g` gets 400.
-- In an outlook, fish that are to leave a batch come out of its earliest harvests from the day of
-  the move on. So if 30,000 leave before two harvests of 50,000, it has 70,000 and then 50,000.
-  Overdue fish, and those with no plan, leave first.
-- An outlook counts all of an approved transfer's fish at the destination, even if their batch no
-  longer has that many. Whether it has expired or missed a harvest is judged as of today.
+### Weights
+- A batch's weight is its last weighing, grown to the day of the move by its own site's tables. If
+  that day has passed, it's grown to today, and so is the proposal's `average_g`, by the
+  destination's tables. Each is rounded up to a gram before rule 8 compares them.
+- The three quarters in rule 8 are of the fish that the batch has now, including any promised to
+  others, and a departure goes by the count sent. So if a batch leaves in two halves, the second
+  needs 95% once the first has gone.
+- Fish arrive with the weight in their proposal, dated the day of the move even if they leave later.
+  So an emergency's wrong weight stays with its fish until they're weighed, and the margins add up
+  from move to move.
 
-Emergencies
-- One veterinarian approves an emergency. It needs no health clearance, and may break a weight
-  limit, an empty period, the rule on age groups or rule 8. What it broke is saved with it, in
-  `waived` when it's approved and in `departure.waived` when its fish leave.
-- A period that's entered twice is two breaches. `mixed_year_classes` names just one of the pens.
-- An emergency may take fish that were promised to an ordinary transfer.
-- One that has expired still holds any fish and room that it was approved for, until it's canceled.
+### Transfers
+- A proposal holds no room or fish. It can't be edited, only postponed or canceled, which is
+  possible until its fish leave.
+- A postponement can't lower the count, so a transfer that fills its pen may need a new proposal.
+  Any breach on the new days stops an approved transfer's postponement, even one that the old days
+  had too. Its five years for harvests count from the day that it's asked for.
+- An ordinary approval doesn't expire. One that has missed a harvest, like an emergency that has
+  expired, holds its fish and its room until it's canceled.
+- Fewer fish may be sent than were approved, and the rest of the approval then ends.
+- A boat can't turn back. Its arrival is recorded whatever it breaks, always in the approved pen,
+  and at any size that a batch can have.
+- A clearance has no longest term, and outlasts the job of the veterinarian who gave it. A recount
+  that adds fish to the pen lapses it.
+
+### Emergencies
+- An emergency may take fish that were promised to an ordinary transfer, but not to another
+  emergency. So an approved one that has expired, or whose fish have escaped, blocks another with
+  `not_enough_fish` until it's canceled.
 - If an earlier release left an emergency open after a repair, the pen's next report of damage or
   repair cancels it.
 
-Sizes
-- A site can't change its fjord, nor a pen its site, and none of them can be removed.
+### Counts
+- A discrepancy is negative if more fish arrived than were sent. A new loss has to bring it nearer
+  to zero without passing it.
+- A recount can't take more fish from the new batch than it still has.
+- A recount only takes back what its own transfer found or added to a plan, so found fish aren't
+  taken back across transfers.
+- A mistyped removal can't be taken back. The fish can only be stocked again.
+- Stocking is checked against no limit or year class, even in a tank. At sea it's for entering fish
+  that were already there.
+
+### Room and outlook
+- Room ignores the quota of batches, so a proposal that has room may still be refused by that.
+- Within the batch's own site, the room shown is the most that the pen and the batch allow, if the
+  site can take that.
+- If a batch would weigh over 50 kg a fish on the day of the move, which no proposal can say, asking
+  for room without an `average_g` gets 400.
+- An outlook counts all of an approved transfer's fish at the destination, even if their batch no
+  longer has that many. Whether it has expired or missed a harvest is judged as of today.
+
+### Sizes
 - Nothing can be stocked at a site, or proposed to it, once it has 500 batches, counting the open
   transfers to it. Against an emergency, ordinary proposals only count once they're approved. Those
   can still be approved afterward, so a site may come to have up to 1,000.
 - A batch can have 10 million fish of up to 50 kg, and 24 harvests within five years. A fjord can
   have 200 empty periods, and a feeding table 100 rows and 50 columns.
+- A request's body can have 64 KiB, so the largest tables only fit if their JSON isn't indented.

@@ -1,45 +1,31 @@
 # Salmon pen transfer approval
 
-An HTTP service that approves moving farmed salmon between pens. It projects the fish's growth at
-the destination, day by day until their last harvest, and checks the pen's and the site's weight
-limits, the mixing of year classes, and the periods when the whole fjord has to stand empty. A
-veterinarian, a planner and the receiving manager sign. Damaged pens have an emergency path.
-NOTES.md has the open questions and the finer rules.
+Moving young salmon into a pen commits a farming company for many months. This HTTP service helps
+its staff to decide whether a move is safe, and keeps the record of what happened.
 
-An assessment shows `batch_average_g`, which is the batch's last weighing, grown to the day of the
-move by its own site's tables. A proposal's `average_g` may be as low as 80% of that, since fish may
-be graded. But a transfer of more than three quarters of the batch's present fish needs 95%, and at
-departure that goes by the count sent. Below its margin a transfer has the obstacle
-`weight_below_batch`, which only an emergency overrides. Once the day of the move has passed,
-`batch_average_g` is for today, and the margin applies to `average_g` grown to today by the
-destination's tables.
+A site manager proposes a *transfer* of some fish from a *batch*, which is a group of fish that came
+into a pen together. The service projects their growth at the destination, day by day until their
+last harvest. It checks that the pen and its site stay within their weight limits, that the fish
+meet no other year class, and that they're gone whenever the whole fjord has to stand empty. If
+nothing stands in the way, a veterinarian, a planner and the receiving site's manager sign. Fish in
+a damaged pen can take a shorter path, as an emergency.
 
-For a site's limit and an assessment's `site_kg`, a day's weight is the greater of two totals: with
-all the approved moves between the site's pens made, and with none made. The transfer being judged
-is made in both. Moved fish come out of their batch's earliest harvests from the day of the move on.
-Fish that are approved to leave the site count until they go.
-
-Fish can't wait past their harvest for a move. A transfer has the obstacle `harvested_before_move`
-if, on any day up to its move, its batch's plan leaves fewer fish than are still to go by it and by
-approved transfers, counting no more than the batch has. Fish may leave on their harvest day, and
-overdue or unplanned ones count as staying. The obstacle stops no new plan.
-
-There's one `empty_period` breach for each period broken, in order of first day and then last.
-
-An emergency can be signed and sent on the day that it's proposed and the three days after, and then
-has the obstacle `emergency_expired`. Reporting a repair cancels every emergency from that pen whose
-fish haven't left, in the reporter's name, with the reason `pen repaired`. A new note on the same
-damage cancels nothing.
+NOTES.md lists the rules that must always hold, and the finer ones that this page leaves out.
 
 ## Running it
 
     stet build
     ADMIN_NAME=admin ADMIN_PASSWORD='admin password' tmp/main
 
-It listens on `HOST` and `PORT` (127.0.0.1:8080), and keeps its data in the folder `DATA` (data).
+The service listens on `HOST` and `PORT`, which default to 127.0.0.1 and 8080. It keeps its data in
+the folder that `DATA` names, which defaults to `data`.
 
-## A first transfer
-This uses bash, curl, jq and GNU date, on a new server.
+## From proposal to arrival
+This example needs bash, curl, jq and GNU date. Start a new server as above, and run each block in
+turn in another shell.
+
+**1. The administrator sets up the company.** It has a hatchery on land, and one site in a fjord.
+Anyone can open an account, but it gives them nothing until the administrator gives them a job.
 
 ```bash
 call() { curl -s -X "$2" "127.0.0.1:8080$3" ${1:+-H "Authorization: Bearer $1"} ${4:+--json "$4"}; echo; }
@@ -60,7 +46,12 @@ hanna=$(hire hanna '{"job":"site_manager","sites":["hatchery"]}')
 nils=$(hire nils '{"job":"site_manager","sites":["north"]}')
 vera=$(hire vera '{"job":"veterinarian"}')
 paul=$(hire paul '{"job":"planner"}')
+```
 
+**2. The planner supplies the site's growth tables.** They give the water's temperature in each
+month, and how much fish of each weight eat in a day at that temperature.
+
+```bash
 call $paul PUT /sites/north/growth-tables '{
   "monthly_temperature_c": [6, 5, 5, 6, 8, 11, 13, 14, 13, 11, 9, 7],
   "columns_up_to_c": [6, 10, 16],
@@ -68,23 +59,99 @@ call $paul PUT /sites/north/growth-tables '{
     {"up_to_g": 500,  "feed_percent": [0.8, 1.3, 1.8],  "feed_conversion": 1.0},
     {"up_to_g": 2000, "feed_percent": [0.5, 0.8, 1.1],  "feed_conversion": 1.1},
     {"up_to_g": 9000, "feed_percent": [0.25, 0.4, 0.6], "feed_conversion": 1.25}]}'
+```
 
+**3. The hatchery's manager enters a batch, and the veterinarian clears its tank.** The clearance
+lapses if any more fish join the tank.
+
+```bash
 batch=$(call $hanna POST /pens/tank-1/batches '{"count":120000,"year_class":2027,"average_g":100}' | jq -r .id)
 call $vera PUT /pens/tank-1/clearance '{"arrivals":1,"valid_through":"'$(day 21)'"}'
+```
+
+**4. The manager proposes a transfer, and anyone with a job can read its assessment.** The proposal
+gives the number of fish, their average weight on the day of the move, and a plan that harvests all
+of them. The assessment says what stands in the way now, and its `days` have the projection.
+
+```bash
 transfer=/transfers/$(call $hanna POST /transfers '{
   "batch": "'$batch'", "to_pen": "north-1", "move_on": "'$(day 0)'", "count": 100000, "average_g": 100,
   "harvests": [{"on": "'$(day 480)'", "count": 40000}, {"on": "'$(day 540)'", "count": 60000}]}' | jq -r .id)
-
-call $vera GET $transfer/assessment | jq -c '{is_blocked, obstacles, breaches, last_day: .days[-1]}'
-for signer in $vera $paul $nils; do call $signer POST $transfer/signatures | jq .status; done
-call $hanna POST $transfer/departure '{"count":100000}' | jq .status
-call $nils POST $transfer/arrival '{"count":99900,"died":60}' | jq -c '{status, tally}'
-call $nils POST $transfer/losses '{"cause":"escaped","count":40,"note":"A hose came off"}' | jq -c '{status, tally}'
+call $vera GET $transfer/assessment | jq -c '{is_blocked, obstacles, breaches}'
+# {"is_blocked":false,"obstacles":[],"breaches":[]}
 ```
 
+**5. Three people sign, in any order.** The transfer is assessed again at each signature. The last
+one approves it, and from then on it holds its fish and their room in the pen.
+
+```bash
+for signer in $vera $paul $nils; do call $signer POST $transfer/signatures | jq -r .status; done
+# proposed
+# proposed
+# approved
+```
+
+**6. The sending manager records the departure,** on the day of the move or later. The transfer is
+assessed once more, since weeks may have passed.
+
+```bash
+call $hanna POST $transfer/departure '{"count":100000}' | jq -r .status
+# in_transit
+```
+
+**7. The receiving manager records the arrival,** and the fish become a new batch in the pen. Any
+that nobody has accounted for stay open as a discrepancy, until a loss or a recount explains them.
+
+```bash
+call $nils POST $transfer/arrival '{"count":99900,"died":60}' | jq -c '{status, tally}'
+# {"status":"discrepancy","tally":{"sent":100000,"received":99900,"lost":60,"discrepancy":40}}
+call $nils POST $transfer/losses '{"cause":"escaped","count":40,"note":"A hose came off"}' | jq -c '{status, tally}'
+# {"status":"completed","tally":{"sent":100000,"received":99900,"lost":100,"discrepancy":0}}
+```
+
+## What can block a transfer
+An assessment lists `obstacles` and `breaches`. While an ordinary transfer has any of either, each
+signature and the departure get 409 `blocked`. A blocked proposal is still saved, and can go ahead
+once the cause is put right.
+
+An *obstacle* is something wrong with the fish, the pens or the dates.
+
+| Obstacle | What it means |
+|-|-|
+| `no_clearance` | The source pen has no valid health clearance. It never had one, or its clearance has expired, lapsed or been withdrawn. |
+| `not_enough_fish` | The batch has too few fish, apart from those that other approved transfers are to take. |
+| `destination_damaged` | The destination pen is reported damaged. |
+| `weight_below_batch` | The proposal's `average_g` is under 80% of the batch's weight, or under 95% if it takes more than three quarters of the batch. The margin is there because fish may be graded. The assessment shows the batch's weight as `batch_average_g`. |
+| `harvested_before_move` | The batch's plan harvests fish that would have to wait for this move, or for another approved one. |
+| `harvest_date_passed` | The move is so late that the harvests still to come don't cover all of its fish. There's then no projection, so no breaches are shown. |
+| `emergency_expired` | It's an emergency, and more than three days have passed since the day that it was proposed. |
+| `source_not_damaged` | It's an emergency, and its pen isn't reported damaged. A repair cancels its pen's emergencies, so this only arises for one that an earlier release left open. |
+
+A *breach* is a rule that the fish would break at their destination. Each has a `kind`.
+
+| Breach | What it means |
+|-|-|
+| `pen_limit` | The pen would be over its `limit_kg`. The first such day is `on`, and `projected_kg` is the weight on that day. |
+| `site_limit` | The whole site would be over its limit. It has the same fields. |
+| `empty_period` | The fish would be in the fjord when it has to stand empty. There's one breach for each period that's broken, in order of `first_day` and then `last_day`. |
+| `mixed_year_classes` | The fish would meet another year class. At sea that means anywhere at the site, and on land only in the same pen. The breach names one such `pen` and its `year_class`. |
+| `no_growth_tables` | The site has no growth tables, so the fish's growth can't be projected. |
+| `outgrows_tables` | During the stay, some fish at the site would grow past the last row of its tables. |
+
+## Emergencies
+Once a site's manager has reported a pen as damaged, they can propose an emergency transfer from it.
+It's always for today, and one veterinarian's signature approves it. It can be signed and sent on
+the day that it's proposed and the three days after.
+
+An emergency overrides `no_clearance`, `weight_below_batch` and every breach. The other obstacles
+still block it. What it overrides is saved with it, in `waived` when it's approved and in
+`departure.waived` when its fish leave.
+
+Reporting a repair cancels every emergency from that pen whose fish haven't left, in the reporter's
+name, with the reason `pen repaired`. A new note on the same damage cancels nothing.
+
 ## Routes
-Anyone can open an account, which gives them nothing until the administrator gives them a job.
-Everyone with a job can read everything. A field with a `?` may be left out.
+Everyone with a job can read everything. In these tables, a field with a `?` may be left out.
 
 | Write | Who | Body |
 |-|-|-|
@@ -123,26 +190,29 @@ Everyone with a job can read everything. A field with a `?` may be left out.
 | `/fjords/:id/conflicts` | Fish that are on course to be there in an empty period |
 | `/healthz` | Whether it's up, to anyone |
 
+A list has `items` and `next`, and takes `from` (the last `next`) and `limit`. An error has `error`
+and `message`, and a 409 `blocked` also has `obstacles` and `breaches`.
+
+A write that's repeated with the same `Idempotency-Key` header is done once. This lasts a day, and
+after that the same request is done again.
+
+### Recounts
 A recount gives the right total, which may be zero, and adds a record such as `recounted_died`. It's
 taken whichever way it moves the discrepancy, and reopens a completed transfer that no longer
 balances. One that changes nothing, or leaves more fish lost than sent, gets 409 `does_not_explain`.
 A higher `sent` than the source batch can cover adds a `found` record to that batch, and a lower one
 takes those fish back by a `found_in_error` record.
 
-A list has `items` and `next`, and takes `from` (the last `next`) and `limit`. An error has `error`
-and `message`, and a 409 `blocked` also has `obstacles` and `breaches`. A write that's repeated with
-the same `Idempotency-Key` header is done once.
-
 ### Postponing
 `POST /transfers/:id/postponement` puts off an ordinary transfer that's `proposed` or `approved`.
-Any other status gets 409 `wrong_status`, and an emergency gets 409 `is_emergency`. The new day has
-to be later than the present one, not in the past, and at most 60 days after the one first proposed.
-A proposal's limits on weights and harvest dates apply.
+Any other status gets 409 `wrong_status`, and an emergency that's still waiting gets 409
+`is_emergency`. The new day has to be later than the present one, not in the past, and at most 60
+days after the one first proposed. A proposal's limits on weights and harvest dates apply.
 
 The transfer takes the new day and weight, and each harvest moves by as many days as the move did.
-It keeps its status and its signatures, and needs no clearance. But if it's approved, and the new
-days or weight have a breach, `weight_below_batch` or `harvested_before_move`, the reply is 409
-`blocked` and nothing changes.
+It keeps its status and its signatures. But if it's approved, and the new days or weight have a
+breach, `weight_below_batch` or `harvested_before_move`, the reply is 409 `blocked` and nothing
+changes. A missing clearance, too few fish or a damaged destination doesn't stop it.
 
 Every transfer shows its `postponements`, oldest first. Each has `from` and `to` (the days of the
 move), `from_average_g`, `reason`, `by` and `at`.
@@ -153,15 +223,20 @@ job, and saves nothing. It takes `batch`, `move_on`, `harvests` and `average_g?`
 an assessment's `batch_average_g`. Each harvest has `on` and a whole `percent`. The days have to
 differ, the percents have to add up to 100, and a proposal's other limits apply.
 
+This asks about the 20,000 fish that the example left in the tank.
+
 ```bash
 call $hanna POST /sites/north/room '{"batch": "'$batch'", "move_on": "'$(day 0)'",
-  "harvests": [{"on": "'$(day 480)'", "percent": 40}, {"on": "'$(day 540)'", "percent": 60}]}'
+  "harvests": [{"on": "'$(day 480)'", "percent": 40}, {"on": "'$(day 540)'", "percent": 60}]}' |
+  jq -c '.pens[] | {pen, max_count, limited_by}'
+# {"pen":"north-1","max_count":20000,"limited_by":["not_enough_fish"]}
 ```
 
 The reply has the `average_g` used, and `pens`, in order of id and without the batch's own. Each is
-judged alone, and has:
+judged alone, and has these fields:
 - `pen` and `max_count`: the most that an ordinary proposal could have now with no breach and no
-  obstacle but `no_clearance`, or 0. Within the batch's own site, a larger count may pass too.
+  obstacle but `no_clearance`, or 0. Within the batch's own site, a larger count may pass too,
+  even if this is 0.
 - `harvests`: the plan for that count. The fish left after each harvest are rounded up, and a harvest
   that gets none is dropped.
 - `limited_by`: the obstacles and kinds of breach that one more fish would meet, alphabetically
@@ -180,9 +255,10 @@ and not in their batch. One with `emergency_expired` or `harvest_date_passed` is
   then count at their last known weight.
 
 ## What's proved
-These are proved for every route, and most are checked again whenever a change is saved.
+`stet prove` shows that these hold for every input and every route. Most are checked again whenever
+a change is saved.
 
-Approvals
+### Approvals
 - An ordinary transfer is approved or sent only if it passes its projection. That means that on
   every day of its fish's planned stay, the pen and the site are within their weight limits, the
   fjord needn't be empty, and the fish meet no other year class. The projection goes by the
@@ -208,7 +284,7 @@ Approvals
 - Approvals, departures, postponed approvals and revised plans are saved one at a time, so each
   one's projection counts those before it.
 
-Postponements
+### Postponements
 - A postponement changes only the transfer's days and weight. It keeps its batch, count, pens,
   status and signatures, and each harvest keeps its count and its days from the move.
 - An approved transfer is only postponed if its new days and weight pass the projection, the margin
@@ -218,7 +294,7 @@ Postponements
 - Each postponement is saved with its two days, the earlier weight, and who made it and when. None is
   edited or removed.
 
-After an approval
+### After an approval
 - Fish arrive as a new batch in the approved pen, with the approved year class, and the weight and
   harvest plan as approved or last postponed. Any extra fish that the plan doesn't cover join its
   last harvest, unless that has passed.
@@ -230,7 +306,7 @@ After an approval
   blocked by it: a batch's first plan, one that harvests every fish today, and one that harvests no
   fish later than before.
 
-Counts
+### Counts
 - A batch's count changes only by its own records, and by the fish that transfers send from it or
   receive into it. A transfer's losses match its own records. No record is edited or removed.
 - A transfer's fish sent equal those received, plus its losses and its discrepancy. So across the
@@ -241,11 +317,12 @@ Counts
 - A new batch at sea comes from a transfer, unless the administrator enters it.
 - A clearance lapses whenever fish join its pen, and only a veterinarian gives one.
 
-Setting up
+### Setting up
 - Only the administrator sets jobs, limits and empty periods, and only a planner the growth tables.
   No fjord, site or pen is moved or removed.
 
-Room and outlook (which save nothing, so these are proved of the code that works out their answers)
+### Room and outlook
+These save nothing, so what's proved is about the code that works out their answers.
 - Room agrees with an assessment. Unless a pen's `max_count` is 0, that count with the plan given is
   blocked by nothing but a missing clearance. One fish more is blocked by something else, or is over
   the 10 million that a proposal can have.
@@ -255,6 +332,7 @@ Room and outlook (which save nothing, so these are proved of the code that works
   on which the fish that it counts are over the stored limit, and is null only if there's no such
   day. That's so for a lower bound too. Which fish it counts on which days is only tested.
 
+### Projections
 The parts of a projection are proved exact. A day's gain is what the table gives for the fish's
 weight and the month's water, and a day's count is what the harvests before it leave. A move
 takes no fish from its batch before its day, and no more than it moves. That they come out of the
@@ -286,24 +364,26 @@ earliest harvests is compared with a model that follows each fish.
   An outlook shows that, but only to someone who asks for it.
 
 ## What's only tested
-- That a safe transfer or plan is accepted. A transfer's breaches are compared with a plain model of
-  a farm, on generated cases, and so is `harvested_before_move`.
-- That fish moving within a site aren't counted twice. Each day's `site_kg`, and a transfer's or a
-  plan's `site_limit`, are compared with a model that follows each fish, on generated cases.
-- That a safe postponement is accepted, even with no clearance, and that it puts no harvest more than
-  five years away.
-- That two approvals don't share the same fish, and that a damaged pen can't be a destination.
-- That a repair cancels nothing else, and gives the reporter's name and its reason. That abandoned
-  proposals don't stop an emergency.
-- Which recounts are taken, and that each cause of loss then has the right total. Both are compared
-  with a plain model, on generated cases.
-- That no larger count would pass at another site than the batch's, that a `max_count` of 0 is right,
-  and what `limited_by` names. They're compared with trying every count, on generated cases. How
-  percents are rounded is tested on generated cases too.
-- How an outlook moves approved fish, its peaks and `is_lower_bound`. They're compared with a model
-  that follows each fish.
-- That room and an outlook come within ten seconds, for 20 pens and 500 batches, or 200 batches and
-  300 approved moves.
-- Who may read, and who may make the changes that no rule above reserves to someone.
-- The figures in an assessment, and the list of conflicts.
-- Surviving crashes, full disks and races.
+The tests compare these with a plain model or with trying every count, on generated cases.
+- A safe transfer is accepted. Its breaches are the right ones, and it has `harvested_before_move`
+  only when it should.
+- Fish that move within a site aren't counted twice, in a day's `site_kg` or in a transfer's or a
+  plan's `site_limit`.
+- The right recounts are taken, and each cause of loss then has the right total.
+- At another site than the batch's, no count over `max_count` would pass, even if that's 0.
+  `limited_by` names the right things, and percents are rounded as described.
+- An outlook moves approved fish as described, and has the right peaks and `is_lower_bound`.
+
+The tests try these on chosen examples.
+- A safe plan is accepted. So is a safe postponement, even with no clearance, and it puts no harvest
+  more than five years away.
+- Two approvals don't share the same fish, and a damaged pen can't be a destination.
+- A repair cancels nothing but its pen's emergencies, and gives the reporter's name and its reason.
+  Abandoned proposals don't stop an emergency.
+- The figures in an assessment and the list of conflicts are right.
+- Only people with a job may read, and only the right people may make the changes that no proved
+  rule reserves to someone.
+- A repeated write is done once for a day, and logging out ends just that session.
+- Room and an outlook come within ten seconds, for 20 pens and 500 batches, or 200 batches and 300
+  approved moves.
+- The service survives crashes, full disks and races.
